@@ -1,0 +1,18 @@
+// The values that cross the wire. Each one's range is part of its type, so it's checked once, where
+// it's read.
+
+pub const max_amount = 100_000_000_000
+
+// Money is counted in the currency's smallest unit, which the comments call cents.
+pub type Amount = Int where 1 <= it <= max_amount
+
+pub type Currency = Text where is_currency(it), "must be three capital letters"
+
+// A gift's id, or a payment token.
+pub type Word = Text where is_word(it), "must be 1 to 256 ASCII characters, with no spaces"
+
+fn is_currency(text: Str) -> Bool { text.size == 3 and text.bytes.all(c => c is 'A'..='Z') }
+
+fn is_word(text: Str) -> Bool {
+  1 <= text.size <= 256 and text.bytes.all(c => c is '!'..='~')
+}

@@ -1,0 +1,26 @@
+// Splits a line into a command and its arguments, and reads the arguments.
+import ./fields { Amount, Currency, Word }
+import ./rejection { Rejection }
+
+pub const max_line_size = 4_096
+
+// Returns the line's first word, and the words after it.
+pub fn split(line: [u8]) -> (Str, List<Str>) {
+  (command, rest) = (line.utf8() else fail Rejection.unknown).cut(' ')
+  (command, if rest is some(arguments) { arguments.split(' ').list() } else { [] })
+}
+
+pub fn word(text: Str) -> Word { Word.of(text) else fail Rejection.bad }
+
+pub fn currency(text: Str) -> Currency { Currency.of(text) else fail Rejection.bad }
+
+pub fn number(text: Str) -> Int { text.parse_digits(10) else fail Rejection.bad }
+
+pub fn amount(text: Str) -> Amount { Amount.of(number(text)) else fail Rejection.bad }
+
+// Returns the reply to a rejected line, unless the rejection is one that ends the connection. A
+// client that sends an unknown command may be speaking another protocol.
+pub fn rejection_reply(reason: Rejection) -> Text {
+  if reason is :unknown { fail reason }
+  "ERR {reason.name}"
+}
