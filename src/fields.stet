@@ -5,11 +5,16 @@ pub const max_amount = 100_000_000_000
 
 // Money is counted in the currency's smallest unit, which the comments call cents.
 pub type Amount = Int where 1 <= it <= max_amount
+pub type FixedFee = Int where 0 <= it <= max_amount
+pub type Fee = Int where 0 <= it <= 2 * max_amount
 
 pub type Currency = Text where is_currency(it), "must be three capital letters"
 
 // A gift's id, or a payment token.
 pub type Word = Text where is_word(it), "must be 1 to 256 ASCII characters, with no spaces"
+
+// A processor and its worker have the same name.
+pub type Processor = Word
 
 fn is_currency(text: Str) -> Bool { text.size == 3 and text.bytes.all(c => c is 'A'..='Z') }
 
