@@ -34,5 +34,5 @@ pub fn State.give(edit self, key: GiftKey, donation: Donation) {
     return
   }
 
-  @gifts.insert(key, Gift { donation })
+  @gifts.insert(key, Gift(donation))
 }
