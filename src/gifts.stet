@@ -8,6 +8,9 @@ import ./routing { Route }
 // Each page chooses its own ids, so a gift is known by its page's name and its id.
 pub type GiftKey = (Text, Word)
 
+// The name by which workers know a gift. The relay makes it up.
+pub type Reference = Text
+
 pub data Donation { amount: Amount, currency: Currency, token: Word }
 
 // A decline is final. A refusal is temporary, and promises that the attempt will never charge.
@@ -19,7 +22,11 @@ pub data Attempt { route: Route, month: time.YearMonth, outcome: Outcome? = none
 
 pub type Status = pending | paid(Route) | declined | unrouted
 
-pub type Gift { pub readonly donation: Donation, pub readonly attempts: List<Attempt> = [] }
+pub type Gift {
+  pub readonly donation: Donation,
+  pub readonly reference: Reference,
+  pub readonly attempts: List<Attempt> = [],
+}
   // **One at a time.** An attempt has another after it only if it was refused.
   claim every i in 1..@attempts.size { @attempts[i - 1].outcome is some(:refused) }
 
@@ -31,7 +38,7 @@ pub type Gift { pub readonly donation: Donation, pub readonly attempts: List<Att
 
 pub Gift is store.Row, Equal
 
-pub fn Gift.new(donation: Donation) -> Gift { Gift { donation } }
+pub fn Gift.new(donation: Donation, reference: Reference) -> Gift { Gift { donation, reference } }
 
 // **Nobody is charged twice.** At most one attempt has charged the donor or still might.
 pub proof fn charges_at_most_once(gift: Gift) {

@@ -3,7 +3,7 @@ fn route_to(processor: Processor) -> Route { Route { processor, fee: 40, dearest
 const january = time.YearMonth { year: 2027, month: 1 }
 
 fn new_gift() -> Gift {
-  Gift(Donation { amount: 1000, currency: "USD", token: "tok" })
+  Gift(Donation { amount: 1000, currency: "USD", token: "tok" }, "ref")
 }
 
 // Acorn has refused this gift, and birch has it now.

@@ -1,40 +1,60 @@
-// gift-relay --listen HOST:PORT [--data DIR]
+// gift-relay --listen HOST:PORT --rates FILE [--data DIR]
 //
 // Passes each donation to the connected payment worker with the lowest fee. README.md describes the
 // protocol and the settings.
 import cli
 import net
+import settings
 import system
 import tasks
 import server/config
 import server/listener
 import server/saved_state
+import ./rates { Rates }
 import ./state { database }
 import ./talk
 
 data Options is cli.Cli {
   listen: net.Address,  // where clients connect
+  rates: cli.File,      // the processors' plans, as JSON
   data: cli.File?,      // the folder that holds the gifts (data by default)
 }
 
-fn run_listener(address: net.Address, access: talk.Access) {
+fn run_listener(address: net.Address, access: talk.Access, rates: Rates) {
   has_listened = listener.serve(
     address.host,
     address.port,
     talk.options,
     port => Console.line("listening on {address.line_with_port(port)}"),
-    connection => talk.handle_connection(edit connection, access),
+    connection => talk.handle_connection(edit connection, access, rates),
     talk.send_goodbye,
   )
   if not has_listened { tasks.quit(1) }
 }
 
+fn read_access(rates: Rates) -> talk.Access {
+  pages = config.tokens_from_env("PAGE_TOKENS")
+  workers = config.tokens_from_env("WORKER_TOKENS")
+  if pages.overlaps(workers) { fail config.exit_error(2, "a token can have only one role") }
+
+  // A misspelled name would quietly send gifts by a dearer route. A worker with no plan is fine,
+  // since a processor that's being retired may still have attempts to settle.
+  for plan in rates.plans {
+    if not workers.has(plan.processor) {
+      fail config.exit_error(2, "WORKER_TOKENS has no token for {plan.processor}")
+    }
+  }
+
+  talk.Access { pages, workers }
+}
+
 fn main() {
   system.private_file_modes()  // The saved gifts hold payment tokens.
   options = cli.read<Options>("gift-relay")
-  access = talk.Access { pages: config.tokens_from_env("PAGE_TOKENS") }
+  rates = settings.json_file<Rates>(options.rates.path())
+  access = read_access(rates)
   data: Path = options.data?.path() else "data"
   with saved_state.Store = database.open_in(data, saved_state.Options {}) {
-    database.upkeep().run(() => run_listener(options.listen, access))
+    database.upkeep().run(() => run_listener(options.listen, access, rates))
   }
 }

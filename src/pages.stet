@@ -1,33 +1,72 @@
 // Serves a donation page. Each request gets one reply.
 import server/listener
-import ./gifts { Donation }
+import ./gifts { Donation, GiftKey, Status }
+import ./rates { Rates }
 import ./rejection { Rejection }
-import ./state { save }
+import ./relay
+import ./state { database, save }
 import ./wire
 
-pub fn serve(edit connection: listener.Connection, page: Str) {
+// How long a request waits for news of its gift, before it's told that the gift is pending.
+const max_wait = 20s
+
+pub fn serve(edit connection: listener.Connection, rates: Rates, page: Str) {
+  connection.send("OK\n")
   loop {
     connection.mark_idle()
     line = connection.read_line(wire.max_line_size)
-    reply = respond(page, line) catch Rejection(reason) { wire.rejection_reply(reason) }
+    reply = respond(edit connection, rates, page, line) catch Rejection(reason) {
+      wire.rejection_reply(reason)
+    }
+
     connection.send("{reply}\n")
   }
 }
 
-fn respond(page: Str, line: [u8]) -> Text {
+fn respond(edit connection: listener.Connection, rates: Rates, page: Str, line: [u8]) -> Text {
   match wire.split(line) {
     ("GIVE", [id, amount, currency, token]) => {
-      key = (copy page, wire.word(id))
+      key: GiftKey = (page, wire.word(id))
       donation = Donation {
         amount: wire.amount(amount),
         currency: wire.currency(currency),
         token: wire.word(token),
       }
 
-      save((state, _) => state.give(key, donation))
-      "UNROUTED {id}"
+      save((state, tx) => relay.give(edit state, edit tx, rates, key, donation))
+      await_news(edit connection, key)
     }
-    ("GIVE", _) => fail Rejection.bad
+    ("WAIT", [id]) => await_news(edit connection, (page, wire.word(id)))
+    ("PING", []) => "OK"
+    ("GIVE" | "WAIT" | "PING", _) => fail Rejection.bad
     else => fail Rejection.unknown
+  }
+}
+
+// Returns the reply once the gift isn't pending, time is up, or the relay is shutting down.
+fn await_news(edit connection: listener.Connection, key: GiftKey) -> Text {
+  connection.flush()
+  deadline = Clock.monotonic() + max_wait
+  loop {
+    status = database.state().gift(key).status()
+    is_time_up = Clock.monotonic() >= deadline or listener.is_draining()
+    if status is not :pending or is_time_up { return status_line(key.1, status) }
+
+    news = database.watch(state => state.gifts.get(key)?.status() != status) catch _ {
+      fail Rejection.down
+    }
+
+    // A shutdown doesn't end a wait, so each is short. A page that has stopped sending may still
+    // be reading.
+    _ = connection.wait_for(news.key, 500ms, () => news.is_due())
+  }
+}
+
+fn status_line(id: Str, status: Status) -> Text {
+  match status {
+    :pending => "PENDING {id}"
+    :paid(route) => "PAID {id} {route.processor} {route.fee}"
+    :declined => "DECLINED {id}"
+    :unrouted => "UNROUTED {id}"
   }
 }

@@ -2,6 +2,7 @@
 pub type Rejection =
   | unknown   // There's no such command for this kind of client. The connection is closed.
   | denied    // The access token is wrong. The connection is closed.
+  | replaced  // The worker has signed in again elsewhere. This connection is closed.
   | bad       // An argument is missing, malformed or out of range.
   | missing   // This client has no such gift.
   | conflict  // A gift's id or an attempt's outcome was given differently before.

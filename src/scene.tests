@@ -2,13 +2,16 @@
 import server/scenarios { write_bytes }
 
 pub const settings: [Str] = [
-  "--listen",
-  "127.0.0.1:8090",
+  "--listen", "127.0.0.1:8090", "--rates", "rates.json",
+  "WORKER_TOKENS=acorn:secret-token-of-acorn,birch:secret-token-of-birch,cedar:secret-token-of-cedar",
   "PAGE_TOKENS=web:secret-token-of-web,kiosk:secret-token-of-kiosk",
 ]
 
 // Sends a line on the named connection, which stays open, and returns what arrives at once.
 pub fn say(connection: Str, line: Str) -> Text { exchange(connection, "{line}\n") }
+
+// Returns what has arrived on the named connection.
+pub fn hear(connection: Str) -> Text { exchange(connection, "") }
 
 fn exchange(connection: Str, text: Str) -> Text {
   write_bytes(connection, text, 200ms).bytes().utf8_lossy().trim_end()
@@ -17,4 +20,20 @@ fn exchange(connection: Str, text: Str) -> Text {
 // Opens a new connection as a page.
 pub fn open_page(connection: Str, page: Str = "web") {
   expect say(connection, "PAGE secret-token-of-{page}") == "OK"
+}
+
+// Opens a new connection for each of these workers, named after it.
+pub fn open_workers(processors: [Str]) {
+  for processor in processors {
+    expect say(processor, "WORKER secret-token-of-{processor}") == "OK"
+  }
+}
+
+// Expects the worker to have been sent exactly one order, to charge this donation. Returns its
+// reference.
+pub fn hear_charge(worker: Str, donation: Str) -> Text {
+  order = hear(worker)
+  reference = order.split(' ').get(1) else ""
+  expect order == "CHARGE {reference} {donation}"
+  copy reference
 }

@@ -3,10 +3,20 @@ import error
 import server/rules
 import server/saved_state { Tx }
 import server/store
-import ./gifts { Donation, Gift, GiftKey }
+import ./gifts { Gift, GiftKey, Reference }
 import ./rejection { Rejection }
+import ./switchboard { Switchboard }
 
-pub type State { pub readonly gifts: store.Table<GiftKey, Gift> = store.Table() }
+pub data GiftIndexes { reference: store.Index<Reference> }
+
+pub GiftIndexes is store.Indexes<GiftKey, Gift> {
+  fn add_keys(edit self, _key: GiftKey, gift: Gift) { @reference.add_unique(gift.reference) }
+}
+
+pub type State {
+  pub gifts: store.Table<GiftKey, Gift, store.InMemory, GiftIndexes> = store.Table(),
+  pub switchboard: Switchboard = Switchboard(),
+}
 
 pub State is store.Tables
 
@@ -27,12 +37,8 @@ pub fn save(apply: pure fn(edit State, edit Tx) fails Rejection) {
   }
 }
 
-// A page may repeat a gift as often as it likes, and only the first time counts.
-pub fn State.give(edit self, key: GiftKey, donation: Donation) {
-  if @gifts.get(key) is some(earlier) {
-    if earlier.donation != donation { fail Rejection.conflict }
-    return
-  }
+pub fn State.gift(self, key: GiftKey) -> Gift { @gifts.get(key) else fail Rejection.missing }
 
-  @gifts.insert(key, Gift(donation))
+pub fn State.gift_with_reference(self, reference: Reference) -> (GiftKey, Gift) {
+  @gifts.find(it => it.reference, reference) else fail Rejection.missing
 }

@@ -2,13 +2,10 @@
 // ends every connection.
 import server/store
 import ./fields { Processor }
-import ./gifts { Donation }
+import ./gifts { Donation, Reference }
 
 // Tells one connection of a worker from its earlier and later ones.
 pub type Session = distinct Text
-
-// The name by which workers know a gift.
-pub type Reference = Text
 
 pub type Order = charge(Donation) | check
 
@@ -73,6 +70,11 @@ pub fn Switchboard.order(edit self, processor: Processor, reference: Reference, 
 
 pub fn Switchboard.finish(edit self, processor: Processor, reference: Reference) {
   @errands.remove((processor, reference))
+}
+
+// Whether this session has orders to send after this serial, or has been replaced.
+pub fn Switchboard.has_news(self, processor: Processor, session: Session, serial: Int) -> Bool {
+  not @is_current(processor, session) or not @errands_after(processor, serial, 1).is_empty()
 }
 
 // Returns the worker's errands after this serial, in order.

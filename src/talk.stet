@@ -4,8 +4,10 @@ import server/auth_throttle
 import server/config
 import server/listener
 import ./pages
+import ./rates { Rates }
 import ./rejection { Rejection }
 import ./wire
+import ./workers
 
 pub const options: listener.Options = listener.Options {
   idle_timeout: 60s,
@@ -14,29 +16,29 @@ pub const options: listener.Options = listener.Options {
 }
 
 // Each kind of client has its own access tokens, and a token's name says who is calling.
-pub data Access { pages: config.Tokens }
+pub data Access { pages: config.Tokens, workers: config.Tokens }
 
-pub fn handle_connection(edit connection: listener.Connection, access: Access) {
-  serve(edit connection, access) catch Rejection(reason) { connection.send("ERR {reason.name}\n") }
+pub fn handle_connection(edit connection: listener.Connection, access: Access, rates: Rates) {
+  serve(edit connection, access, rates) catch Rejection(reason) {
+    connection.send("ERR {reason.name}\n")
+  }
 }
 
-fn serve(edit connection: listener.Connection, access: Access) {
+fn serve(edit connection: listener.Connection, access: Access, rates: Rates) {
   connection.mark_idle()
   line = connection.read_line(wire.max_line_size)
+  socket = connection.socket
   match wire.split(line) {
-    ("PAGE", [token]) => {
-      page = sign_in(edit connection, token, access.pages)
-      pages.serve(edit connection, page)
-    }
+    ("PAGE", [token]) => pages.serve(edit connection, rates, identify(socket, token, access.pages))
+    ("WORKER", [token]) =>
+      workers.serve(edit connection, rates, wire.word(identify(socket, token, access.workers)))
     else => fail Rejection.unknown
   }
 }
 
-// Returns the client's name.
-fn sign_in(edit connection: listener.Connection, token: Str, tokens: config.Tokens) -> Text {
-  :valid(name) =
-    auth_throttle.verify_token_text(connection.socket, token, tokens) else fail Rejection.denied
-  connection.send("OK\n")
+// Returns the name of the token's owner.
+fn identify(socket: net.Conn, token: Str, tokens: config.Tokens) -> Text {
+  :valid(name) = auth_throttle.verify_token_text(socket, token, tokens) else fail Rejection.denied
   name
 }
 

@@ -1,0 +1,78 @@
+// What the relay does when a page or a worker speaks. Each function is one change to the State, and
+// none of them waits.
+import time
+import server/saved_state { Tx }
+import ./fields { Processor }
+import ./gifts { Donation, Gift, GiftKey, Outcome, Reference }
+import ./rates { Rates }
+import ./rejection { Rejection }
+import ./routing { Candidates }
+import ./state { State }
+import ./switchboard { Session }
+
+// ## Pages
+
+// A page may repeat a gift as often as it likes, and only the first time counts.
+pub fn give(edit state: State, edit tx: Tx, rates: Rates, key: GiftKey, donation: Donation) {
+  if state.gifts.get(key) is some(earlier) {
+    if earlier.donation != donation { fail Rejection.conflict }
+    return
+  }
+
+  var gift = Gift(donation, tx.new_id())
+  try_next_route(edit state, edit gift, rates, tx.now)
+  state.gifts.insert(key, gift)
+}
+
+// ## Routing
+
+// Sends the gift to the cheapest worker that hasn't had it yet. If there's none, it stays unrouted.
+fn try_next_route(edit state: State, edit gift: Gift, rates: Rates, now: Moment) {
+  proved require gift.status() is :unrouted
+
+  month = time.date(now).year_month()
+  donation = gift.donation
+  route = routing.cheapest(
+    rates,
+    donation.amount,
+    donation.currency,
+    candidates(state, gift, rates),
+  ) else return
+  gift.begin_attempt(route, month)
+  state.switchboard.order(route.processor, gift.reference, :charge(gift.donation))
+}
+
+fn candidates(state: State, gift: Gift, rates: Rates) -> Candidates {
+  var found = Candidates()
+  for plan in rates.plans {
+    if state.switchboard.is_ready(plan.processor) and not gift.has_tried(plan.processor) {
+      found[plan.processor] = 0
+    }
+  }
+
+  found
+}
+
+// ## Workers
+
+pub fn connect(edit state: State, processor: Processor, session: Session) {
+  state.switchboard.connect(processor, session)
+}
+
+pub fn settle(
+  edit state: State,
+  edit tx: Tx,
+  rates: Rates,
+  processor: Processor,
+  reference: Reference,
+  outcome: Outcome,
+) {
+  tx.allow_when_full()  // The money may have moved already.
+  (key, found) = state.gift_with_reference(reference)
+  var gift = found
+  if not gift.settle(processor, outcome) { return }
+
+  state.switchboard.finish(processor, reference)
+  if outcome is :refused { try_next_route(edit state, edit gift, rates, tx.now) }
+  state.gifts.put(key, gift)
+}
