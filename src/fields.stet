@@ -5,6 +5,7 @@ pub const max_amount = 100_000_000_000
 
 // Money is counted in the currency's smallest unit, which the comments call cents.
 pub type Amount = Int where 1 <= it <= max_amount
+pub type Volume = Int where it >= 0
 pub type FixedFee = Int where 0 <= it <= max_amount
 pub type Fee = Int where 0 <= it <= 2 * max_amount
 

@@ -35,7 +35,10 @@ fn run_listener(address: net.Address, access: talk.Access, rates: Rates) {
 fn read_access(rates: Rates) -> talk.Access {
   pages = config.tokens_from_env("PAGE_TOKENS")
   workers = config.tokens_from_env("WORKER_TOKENS")
-  if pages.overlaps(workers) { fail config.exit_error(2, "a token can have only one role") }
+  staff = config.tokens_from_env("STAFF_TOKENS")
+  if pages.overlaps(workers) or pages.overlaps(staff) or workers.overlaps(staff) {
+    fail config.exit_error(2, "a token can have only one role")
+  }
 
   // A misspelled name would quietly send gifts by a dearer route. A worker with no plan is fine,
   // since a processor that's being retired may still have attempts to settle.
@@ -45,7 +48,7 @@ fn read_access(rates: Rates) -> talk.Access {
     }
   }
 
-  talk.Access { pages, workers }
+  talk.Access { pages, workers, staff }
 }
 
 fn main() {

@@ -1,8 +1,8 @@
 // These tests run the real main on a simulated network, disk and clock.
 import tasks
-import server/scenarios { checkpoint, close, power_loss, start, write_bytes }
+import server/scenarios { checkpoint, close, day, move_clock, power_loss, start, write_bytes }
 import ./sample
-import ./scene { hear, hear_charge, open_page, open_workers, say }
+import ./scene { hear, hear_charge, open_page, open_workers, report, say, this_month }
 
 with scenarios
 
@@ -38,6 +38,8 @@ test "a client that hasn't signed in gets one error, and is disconnected" {
       ("PAGE wrong", "denied"),
       ("WORKER secret-token-of-web", "denied"),
       ("PAGE secret-token-of-acorn", "denied"),
+      ("STAFF secret-token-of-web", "denied"),
+      ("REPORT 2027-01", "unknown"),
       ("PAGE", "unknown"),
       ("GIVE g1 1000 USD tok", "unknown"),
     ] {
@@ -176,5 +178,79 @@ test "pages that send the same gift at once cause one charge" {
     _ = simulate(only: [], () => tasks.map(pages, page => say(page, "GIVE g1 1000 USD tok")))
     expect say("birch", "APPROVED {hear_charge("birch", "1000 USD tok")}") == "OK"
     expect pages.all(page => hear(page) == "PAID g1 birch 40")
+  })
+}
+
+// ## Tiers and the report
+
+// Gives this many cents, expects the gift to go to this worker, and has it report this outcome.
+fn give_through(worker: Str, id: Str, amount: Str, outcome: Str) -> Text {
+  expect say("page", "GIVE {id} {amount} tok") == ""
+  expect say(worker, "{outcome} {hear_charge(worker, "{amount} tok")}") == "OK"
+  hear("page")
+}
+
+test "only successful gifts advance a tier, and each does so once" {
+  with_everyone(() => {
+    expect give_through("cedar", "g1", "50000 EUR", "DECLINED") == "DECLINED g1"
+    expect give_through("cedar", "g2", "50000 EUR", "REFUSED") == "UNROUTED g2"
+    open_page("other")
+    expect say("other", "GIVE open 50000 EUR tok") == ""
+    _ = hear_charge("cedar", "50000 EUR tok")
+
+    expect say("page", "GIVE g3 49999 EUR tok") == ""
+    reference = hear_charge("cedar", "49999 EUR tok")
+    for _ in 0..2 { expect say("cedar", "APPROVED {reference}") == "OK" }
+    expect hear("page") == "PAID g3 cedar 725"
+
+    // The gift that crosses into a tier is still priced at the one before.
+    expect give_through("cedar", "g4", "10000 EUR", "APPROVED") == "PAID g4 cedar 165"
+    expect give_through("cedar", "g5", "10000 EUR", "APPROVED") == "PAID g5 cedar 140"
+  })
+}
+
+test "a discount changes the route, until the month ends" {
+  with_everyone(() => {
+    expect say("page", "GIVE g1 100000 USD tok") == ""
+    reference = hear_charge("acorn", "100000 USD tok")
+    expect say("acorn", "REFUSED {reference}") == "OK"
+    expect say("birch", "APPROVED {hear_charge("birch", "100000 USD tok")}") == "OK"
+    expect hear("page") == "PAID g1 birch 3505"
+    expect give_through("birch", "g2", "10000 USD", "APPROVED") == "PAID g2 birch 155"
+
+    move_clock(day * 31)
+    expect give_through("acorn", "g3", "10000 USD", "APPROVED") == "PAID g3 acorn 250"
+  })
+}
+
+test "a gift counts toward the month in which its attempt began" {
+  with_everyone(() => {
+    first_month = this_month()
+    reference = give_ten_dollars()
+    move_clock(day * 31)
+    expect say("birch", "APPROVED {reference}") == "OK"
+    expect report() == []
+    expect report(first_month).last() == "TOTAL USD gifts=1 volume=1000 fees=40 saved=30"
+  })
+}
+
+test "the report adds up the fees paid and saved, by route and by currency" {
+  with_everyone(() => {
+    _ = give_through("birch", "g1", "1000 USD", "APPROVED")
+    _ = give_through("birch", "g2", "500 USD", "APPROVED")
+    _ = give_through("birch", "g3", "700 USD", "DECLINED")
+    _ = give_through("acorn", "g4", "10000 USD", "APPROVED")
+    _ = give_through("cedar", "g5", "1000 EUR", "APPROVED")
+
+    power_loss()
+    start([])
+    expect report() == [
+      "ROUTE cedar EUR gifts=1 volume=1000 fees=39 saved=0",
+      "ROUTE acorn USD gifts=1 volume=10000 fees=250 saved=180",
+      "ROUTE birch USD gifts=2 volume=1500 fees=63 saved=57",
+      "TOTAL EUR gifts=1 volume=1000 fees=39 saved=0",
+      "TOTAL USD gifts=3 volume=11500 fees=313 saved=237",
+    ]
+    expect say("staff", "STAFF secret-token-of-tess\nREPORT 2027-13") == "OK\nERR bad"
   })
 }

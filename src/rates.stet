@@ -2,7 +2,7 @@
 must not panic
 
 import json { Json }
-import ./fields { Amount, Currency, Fee, FixedFee, Processor }
+import ./fields { Amount, Currency, Fee, FixedFee, Processor, Volume }
 
 pub type Percent = Decimal(4) where 0 <= it <= 100
 
@@ -10,7 +10,7 @@ pub type Percent = Decimal(4) where 0 <= it <= 100
 const million = 1_000_000
 
 // The price of a gift once the month's successful gifts add up to `from` cents.
-pub data Tier { from: Int, fixed: FixedFee, percent: Percent }
+pub data Tier { from: Volume, fixed: FixedFee, percent: Percent }
 
 // One processor's prices in one currency.
 pub data Plan { processor: Processor, currency: Currency, tiers: List<Tier> }
@@ -39,7 +39,7 @@ pub fn Tier.fee(self, amount: Amount) -> Fee {
 }
 
 // Returns the tier that this much volume has reached.
-pub fn Plan.tier(self, volume: Size) -> Tier {
+pub fn Plan.tier(self, volume: Volume) -> Tier {
   claim @tiers.has(result) and result.from <= volume
   claim every tier in @tiers {
     if tier.from <= volume { tier.from <= result.from }

@@ -9,6 +9,7 @@ import ./rejection { Rejection }
 import ./routing { Candidates }
 import ./state { State }
 import ./switchboard { Session }
+import ./totals
 
 // ## Pages
 
@@ -36,17 +37,18 @@ fn try_next_route(edit state: State, edit gift: Gift, rates: Rates, now: Moment)
     rates,
     donation.amount,
     donation.currency,
-    candidates(state, gift, rates),
+    candidates(state, gift, rates, month),
   ) else return
   gift.begin_attempt(route, month)
   state.switchboard.order(route.processor, gift.reference, :charge(gift.donation))
 }
 
-fn candidates(state: State, gift: Gift, rates: Rates) -> Candidates {
+fn candidates(state: State, gift: Gift, rates: Rates, month: time.YearMonth) -> Candidates {
   var found = Candidates()
   for plan in rates.plans {
     if state.switchboard.is_ready(plan.processor) and not gift.has_tried(plan.processor) {
-      found[plan.processor] = 0
+      found[plan.processor] =
+        state.total((month.first_day(), gift.donation.currency, plan.processor)).volume
     }
   }
 
@@ -74,5 +76,9 @@ pub fn settle(
 
   state.switchboard.finish(processor, reference)
   if outcome is :refused { try_next_route(edit state, edit gift, rates, tx.now) }
+  if totals.share_of(gift) is some((total_key, share)) {
+    state.totals.put(total_key, state.total(total_key).plus(share))
+  }
+
   state.gifts.put(key, gift)
 }

@@ -1,14 +1,14 @@
 // Chooses the cheapest route for a gift.
 must not panic
 
-import ./fields { Amount, Currency, Fee, Processor }
+import ./fields { Amount, Currency, Fee, Processor, Volume }
 import ./rates { Plan, Rates }
 
 // `dearest_fee` is the most that an eligible route would have cost. Savings are measured from it.
 pub data Route { processor: Processor, fee: Fee, dearest_fee: Fee }
 
 // The processors that could take the gift now, each with this month's volume in its currency.
-pub type Candidates = Map<Processor, Size>
+pub type Candidates = Map<Processor, Volume>
 
 data Quote { processor: Processor, fee: Fee }
 

@@ -1,6 +1,6 @@
 import ./sample
 
-fn route(amount: Amount, currency: Currency = "USD", birch_volume: Size = 0) -> Text {
+fn route(amount: Amount, currency: Currency = "USD", birch_volume: Volume = 0) -> Text {
   var candidates = Candidates()
   candidates["cedar"] = 0
   candidates["birch"] = birch_volume

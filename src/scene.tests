@@ -1,9 +1,11 @@
 // Helpers for the tests that run the real main on a simulated network, disk and clock.
-import server/scenarios { write_bytes }
+import time
+import server/scenarios { close, write_bytes }
 
 pub const settings: [Str] = [
   "--listen", "127.0.0.1:8090", "--rates", "rates.json",
   "WORKER_TOKENS=acorn:secret-token-of-acorn,birch:secret-token-of-birch,cedar:secret-token-of-cedar",
+  "STAFF_TOKENS=tess:secret-token-of-tess",
   "PAGE_TOKENS=web:secret-token-of-web,kiosk:secret-token-of-kiosk",
 ]
 
@@ -36,4 +38,15 @@ pub fn hear_charge(worker: Str, donation: Str) -> Text {
   reference = order.split(' ').get(1) else ""
   expect order == "CHARGE {reference} {donation}"
   copy reference
+}
+
+pub fn this_month() -> time.YearMonth { time.date(Clock.now()).year_month() }
+
+// Returns the lines of the report for a month, or else for this one.
+pub fn report(month: time.YearMonth? = none) -> List<Text> {
+  expect say("staff", "STAFF secret-token-of-tess") == "OK"
+  lines = say("staff", "REPORT {month else this_month()}").lines().map(line => copy line)
+  close("staff")
+  expect lines.first() == "OK {lines.size - 1}"
+  copy lines[1..]
 }

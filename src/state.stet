@@ -6,6 +6,7 @@ import server/store
 import ./gifts { Gift, GiftKey, Reference }
 import ./rejection { Rejection }
 import ./switchboard { Switchboard }
+import ./totals { Total, TotalKey }
 
 pub data GiftIndexes { reference: store.Index<Reference> }
 
@@ -15,6 +16,7 @@ pub GiftIndexes is store.Indexes<GiftKey, Gift> {
 
 pub type State {
   pub gifts: store.Table<GiftKey, Gift, store.InMemory, GiftIndexes> = store.Table(),
+  pub totals: store.Table<TotalKey, Total> = store.Table(),
   pub switchboard: Switchboard = Switchboard(),
 }
 
@@ -42,3 +44,5 @@ pub fn State.gift(self, key: GiftKey) -> Gift { @gifts.get(key) else fail Reject
 pub fn State.gift_with_reference(self, reference: Reference) -> (GiftKey, Gift) {
   @gifts.find(it => it.reference, reference) else fail Rejection.missing
 }
+
+pub fn State.total(self, key: TotalKey) -> Total { @totals.get(key) else Total {} }

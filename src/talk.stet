@@ -6,6 +6,7 @@ import server/listener
 import ./pages
 import ./rates { Rates }
 import ./rejection { Rejection }
+import ./staff
 import ./wire
 import ./workers
 
@@ -16,7 +17,7 @@ pub const options: listener.Options = listener.Options {
 }
 
 // Each kind of client has its own access tokens, and a token's name says who is calling.
-pub data Access { pages: config.Tokens, workers: config.Tokens }
+pub data Access { pages: config.Tokens, workers: config.Tokens, staff: config.Tokens }
 
 pub fn handle_connection(edit connection: listener.Connection, access: Access, rates: Rates) {
   serve(edit connection, access, rates) catch Rejection(reason) {
@@ -32,6 +33,10 @@ fn serve(edit connection: listener.Connection, access: Access, rates: Rates) {
     ("PAGE", [token]) => pages.serve(edit connection, rates, identify(socket, token, access.pages))
     ("WORKER", [token]) =>
       workers.serve(edit connection, rates, wire.word(identify(socket, token, access.workers)))
+    ("STAFF", [token]) => {
+      _ = identify(socket, token, access.staff)
+      staff.serve(edit connection)
+    }
     else => fail Rejection.unknown
   }
 }
