@@ -55,6 +55,12 @@ pub fn Gift.status(self) -> Status {
   }
 }
 
+// Returns the processor whose attempt is open.
+pub fn Gift.holder(self) -> Processor? {
+  last = try @attempts.last()
+  if last.outcome is none { last.route.processor } else { none }
+}
+
 pub fn Gift.has_tried(self, processor: Str) -> Bool {
   @attempts.any(attempt => attempt.route.processor == processor)
 }

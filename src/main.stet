@@ -11,6 +11,7 @@ import server/config
 import server/listener
 import server/saved_state
 import ./rates { Rates }
+import ./reminders
 import ./state { database }
 import ./talk
 
@@ -28,6 +29,7 @@ fn run_listener(address: net.Address, access: talk.Access, rates: Rates) {
     port => Console.line("listening on {address.line_with_port(port)}"),
     connection => talk.handle_connection(edit connection, access, rates),
     talk.send_goodbye,
+    background: reminders.run,
   )
   if not has_listened { tasks.quit(1) }
 }

@@ -1,6 +1,8 @@
 // These tests run the real main on a simulated network, disk and clock.
 import tasks
-import server/scenarios { checkpoint, close, day, move_clock, power_loss, start, write_bytes }
+import server/scenarios {
+  checkpoint, close, day, move_clock, power_loss, send_sigterm, start, wait, write_bytes,
+}
 import ./sample
 import ./scene { hear, hear_charge, open_page, open_workers, report, say, this_month }
 
@@ -252,5 +254,101 @@ test "the report adds up the fees paid and saved, by route and by currency" {
       "TOTAL USD gifts=3 volume=11500 fees=313 saved=237",
     ]
     expect say("staff", "STAFF secret-token-of-tess\nREPORT 2027-13") == "OK\nERR bad"
+  })
+}
+
+// ## Silence
+
+test "a silent worker is asked again and again, and nobody else gets its gift" {
+  with_everyone(() => {
+    reference = give_ten_dollars()
+    wait(9s)
+    expect hear("birch") == ""
+    for pause in [3s, 10s, 10s, 10s] {
+      wait(pause)
+      expect hear("birch") == "CHECK {reference}"
+    }
+
+    expect hear("page") == "PENDING g1"
+    expect hear("acorn") == "" and hear("cedar") == ""
+    expect say("page", "WAIT g1") == ""
+    expect say("birch", "APPROVED {reference}") == "OK"
+    expect hear("page") == "PAID g1 birch 40"
+    wait(30s)
+    expect hear("birch") == ""
+  })
+}
+
+test "a silent worker gets no new gifts until it replies, even if it pings" {
+  with_everyone(() => {
+    reference = give_ten_dollars()
+    wait(11s)
+    expect hear("birch") == "CHECK {reference}"
+    expect say("birch", "PING") == "OK"
+    open_page("other")
+    expect say("other", "GIVE g2 1000 USD tok") == ""
+    expect say("acorn", "APPROVED {hear_charge("acorn", "1000 USD tok")}") == "OK"
+    expect hear("other") == "PAID g2 acorn 52"
+
+    // Being asked again after a reply isn't silence.
+    expect say("acorn", "PENDING {reference}") == "ERR missing"
+    expect say("birch", "PENDING {reference}") == "OK"
+    wait(11s)
+    expect hear("birch") == "CHECK {reference}"
+    expect say("other", "GIVE g3 1000 USD tok") == ""
+    _ = hear_charge("birch", "1000 USD tok")
+  })
+}
+
+type Mishap = worker_drops | relay_stops | power_fails
+
+test "after a mishap the same worker is asked, and isn't told to charge again" {
+  with_everyone(() => {
+    reference = give_ten_dollars()
+    match each(Mishap.all) {
+      :worker_drops => {}
+      :relay_stops => {
+        send_sigterm()
+        expect hear("page") == "PENDING g1"
+        start([])
+      }
+      :power_fails => {
+        power_loss()
+        start([])
+      }
+    }
+
+    for connection in ["page", "acorn", "birch"] { close(connection) }
+    open_page("page")
+    open_workers(["acorn"])
+    expect say("page", "GIVE g1 1000 USD tok") == ""
+    wait(30s)
+    expect hear("page") == "PENDING g1"
+    expect hear("acorn") == ""
+
+    expect say("birch", "WORKER secret-token-of-birch") == "OK\nCHECK {reference}"
+    expect say("page", "GIVE g2 500 USD tok") == ""
+    _ = hear_charge("acorn", "500 USD tok")
+    expect say("birch", "REFUSED {reference}") == "OK"
+    expect hear_charge("acorn", "1000 USD tok") == reference
+  })
+}
+
+test "a worker that says nothing at all for a minute is disconnected" {
+  with_everyone(() => {
+    wait(50s)
+    expect say("page", "PING") == "OK" and say("acorn", "PING") == "OK"
+    wait(15s)
+    expect say("page", "GIVE g1 1000 USD tok") == ""
+    _ = hear_charge("acorn", "1000 USD tok")
+  })
+}
+
+test "setting the clock back doesn't put off a reminder" {
+  with_everyone(() => {
+    reference = give_ten_dollars()
+    move_clock(-1h)
+    wait(11s)
+    expect hear("birch") == "CHECK {reference}"
   })
 }

@@ -8,7 +8,7 @@ import ./rates { Rates }
 import ./rejection { Rejection }
 import ./routing { Candidates }
 import ./state { State }
-import ./switchboard { Session }
+import ./switchboard { Session, Standing }
 import ./totals
 
 // ## Pages
@@ -57,8 +57,20 @@ fn candidates(state: State, gift: Gift, rates: Rates, month: time.YearMonth) -> 
 
 // ## Workers
 
+// The worker may have missed any order, and we may have missed any reply. So it's asked about each
+// of its open attempts, and has to reply before it's given more.
 pub fn connect(edit state: State, processor: Processor, session: Session) {
   state.switchboard.connect(processor, session)
+  for gift in state.gifts.all_with_key(it => it.holder, processor).values() {
+    state.switchboard.order(processor, gift.reference, :check, :overdue)
+  }
+}
+
+// The worker says that it doesn't know the outcome yet.
+pub fn note_pending(edit state: State, processor: Processor, reference: Reference) {
+  (_, gift) = state.gift_with_reference(reference)
+  if not gift.has_tried(processor) { fail Rejection.missing }
+  state.switchboard.note_reply(processor, reference)
 }
 
 pub fn settle(
@@ -81,4 +93,21 @@ pub fn settle(
   }
 
   state.gifts.put(key, gift)
+}
+
+// ## Silence
+
+const errands_per_change = 1_000
+
+// Asks again about some of the attempts that have fallen due. Time alone never settles an attempt.
+pub fn follow_up(edit state: State, edit tx: Tx) {
+  tx.allow_when_full()
+  for ((processor, reference), errand) in state.switchboard.due_errands(errands_per_change) {
+    if errand.standing is :awaited {
+      tx.log_after_commit("{processor} is silent about {reference}")
+    }
+
+    standing: Standing = if errand.standing is :heard { :awaited } else { :overdue }
+    state.switchboard.order(processor, reference, :check, standing)
+  }
 }

@@ -3,15 +3,19 @@ import error
 import server/rules
 import server/saved_state { Tx }
 import server/store
+import ./fields { Processor }
 import ./gifts { Gift, GiftKey, Reference }
 import ./rejection { Rejection }
 import ./switchboard { Switchboard }
 import ./totals { Total, TotalKey }
 
-pub data GiftIndexes { reference: store.Index<Reference> }
+pub data GiftIndexes { reference: store.Index<Reference>, holder: store.Index<Processor> }
 
 pub GiftIndexes is store.Indexes<GiftKey, Gift> {
-  fn add_keys(edit self, _key: GiftKey, gift: Gift) { @reference.add_unique(gift.reference) }
+  fn add_keys(edit self, _key: GiftKey, gift: Gift) {
+    @reference.add_unique(gift.reference)
+    if gift.holder() is some(processor) { @holder.add(processor) }
+  }
 }
 
 pub type State {
@@ -29,7 +33,7 @@ pub State is saved_state.Stored {
 }
 
 // Makes one change, and returns once it's on disk.
-pub fn save(apply: pure fn(edit State, edit Tx) fails Rejection) {
+pub fn save(apply: fn(edit State, edit Tx) fails Rejection) {
   database.change(
     rules.no_caller(),
     (state, tx) => apply(edit state, edit tx),

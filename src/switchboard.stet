@@ -9,19 +9,37 @@ pub type Session = distinct Text
 
 pub type Order = charge(Donation) | check
 
+// How long a worker has to reply to an order, and how long after a reply it's asked again.
+const patience = 10s
+
+pub type Standing =
+  | awaited  // The worker owes a reply, and still has time.
+  | overdue  // The worker owes a reply, and gets no new gifts until it gives one.
+  | heard    // The worker has replied, but the attempt is still open.
+
 // An errand is the latest order about one open attempt. Serials count up within a session, so that
-// its connection can send each order once.
-pub data Errand { order: Order, serial: Int }
+// its connection can send each order once. Another order follows when it falls due.
+pub data Errand { order: Order, serial: Int, standing: Standing, due: MonotonicTime }
 
 data Link { session: Session, last_serial: Int = 0 }
 
-type ErrandKey = (Processor, Reference)
+pub type ErrandKey = (Processor, Reference)
 
-data ErrandIndexes { serial: store.Index<(Processor, Int)> }
+data ErrandIndexes {
+  serial: store.Index<(Processor, Int)>,
+  due: store.Index<Int>,
+  overdue: store.Index<Processor>,
+}
 
 ErrandIndexes is store.Indexes<ErrandKey, Errand> {
-  fn add_keys(edit self, key: ErrandKey, errand: Errand) { @serial.add((key.0, errand.serial)) }
+  fn add_keys(edit self, key: ErrandKey, errand: Errand) {
+    @serial.add((key.0, errand.serial))
+    @due.add(time_key(errand.due))
+    if errand.standing is :overdue { @overdue.add(key.0) }
+  }
 }
+
+fn time_key(time: MonotonicTime) -> Int { (time - MonotonicTime.distant_past()).ms() }
 
 pub type Switchboard {
   links: store.Table<Processor, Link, store.Unsaved> = store.Table(),
@@ -57,15 +75,33 @@ pub fn Switchboard.is_current(self, processor: Processor, session: Session) -> B
 }
 
 // Whether the worker can be given a new gift.
-pub fn Switchboard.is_ready(self, processor: Processor) -> Bool { @links.has(processor) }
+pub fn Switchboard.is_ready(self, processor: Processor) -> Bool {
+  @links.has(processor) and @errands.count_by(it => it.overdue, processor) == 0
+}
 
 // ## Orders
 
-pub fn Switchboard.order(edit self, processor: Processor, reference: Reference, order: Order) {
+pub fn Switchboard.order(
+  edit self,
+  processor: Processor,
+  reference: Reference,
+  order: Order,
+  standing: Standing = :awaited,
+) {
   var link = @links.get(processor) else panic("only a connected worker is given orders")
   link.last_serial += 1
-  @errands.put((processor, reference), Errand { order, serial: link.last_serial })
+  due = Clock.monotonic() + patience
+  @errands.put((processor, reference), Errand { order, serial: link.last_serial, standing, due })
   @links.put(processor, link)
+}
+
+// The order is kept, since the reply may be to an earlier one, and this one may not be sent yet.
+pub fn Switchboard.note_reply(edit self, processor: Processor, reference: Reference) {
+  due = Clock.monotonic() + patience
+  _ = @errands.update((processor, reference), errand => {
+    errand.standing = :heard
+    errand.due = due
+  })
 }
 
 pub fn Switchboard.finish(edit self, processor: Processor, reference: Reference) {
@@ -92,3 +128,9 @@ pub fn Switchboard.errands_after(
     .to_list()
     .map(((key, errand)) => (key.1, errand))
 }
+
+pub fn Switchboard.due_errands(self, limit: Size) -> List<(ErrandKey, Errand)> {
+  @errands.all_by(it => it.due).through(time_key(Clock.monotonic())).limit(limit).to_list()
+}
+
+pub fn Switchboard.has_due_errands(self) -> Bool { not @due_errands(1).is_empty() }

@@ -71,8 +71,10 @@ fn respond(rates: Rates, processor: Processor, line: [u8]) -> Text {
     ("APPROVED", [reference]) => settle(rates, processor, reference, :approved)
     ("DECLINED", [reference]) => settle(rates, processor, reference, :declined)
     ("REFUSED", [reference]) => settle(rates, processor, reference, :refused)
+    ("PENDING", [reference]) =>
+      save((state, _) => relay.note_pending(edit state, processor, reference))
     ("PING", []) => {}
-    ("APPROVED" | "DECLINED" | "REFUSED" | "PING", _) => fail Rejection.bad
+    ("APPROVED" | "DECLINED" | "REFUSED" | "PENDING" | "PING", _) => fail Rejection.bad
     else => fail Rejection.unknown
   }
 
