@@ -17,8 +17,16 @@ pub type Word = Text where is_word(it), "must be 1 to 256 ASCII characters, with
 // A processor and its worker have the same name.
 pub type Processor = Word
 
+// A verification question, or a donor's answer.
+pub type Message = Text where is_message(it)
+
 fn is_currency(text: Str) -> Bool { text.size == 3 and text.bytes.all(c => c is 'A'..='Z') }
 
 fn is_word(text: Str) -> Bool {
   1 <= text.size <= 256 and text.bytes.all(c => c is '!'..='~')
+}
+
+// With a control character, such as CR, a message could pass for a second line.
+fn is_message(text: Str) -> Bool {
+  1 <= text.size <= 2_000 and not text.chars.any(c => c.is_unsafe_to_print())
 }

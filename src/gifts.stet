@@ -1,7 +1,7 @@
 // One gift, and the attempts to collect it. Other modules can't write its fields.
 import time
 import server/store
-import ./fields { Amount, Currency, Processor, Word }
+import ./fields { Amount, Currency, Message, Processor, Word }
 import ./rejection { Rejection }
 import ./routing { Route }
 
@@ -20,12 +20,18 @@ pub type Outcome = approved | declined | refused
 // toward are fixed when it begins.
 pub data Attempt { route: Route, month: time.YearMonth, outcome: Outcome? = none }
 
-pub type Status = pending | paid(Route) | declined | unrouted
+// Each attempt's worker numbers its own questions. The page's numbers count through the whole gift,
+// so that an answer meant for one processor can't be taken for another's.
+pub data Question { page_number: Int, worker_number: Int, text: Message, answer: Message? = none }
+
+pub type Status = pending | asking(number: Int, text: Message) | paid(Route) | declined | unrouted
 
 pub type Gift {
   pub readonly donation: Donation,
   pub readonly reference: Reference,
   pub readonly attempts: List<Attempt> = [],
+  pub readonly question: Question? = none,  // The open attempt's latest.
+  pub readonly question_count: Int = 0,
 }
   // **One at a time.** An attempt has another after it only if it was refused.
   claim every i in 1..@attempts.size { @attempts[i - 1].outcome is some(:refused) }
@@ -34,6 +40,13 @@ pub type Gift {
   // allow(slow-guard): a gift has at most one attempt for each of the charity's processors.
   claim every i in 0..@attempts.size {
     every j in 0..i { @attempts[i].route.processor != @attempts[j].route.processor }
+  }
+
+  // A question and its answer don't outlive the attempt that asked.
+  claim if @question is some(question) {
+    @attempts.size > 0
+      and @attempts[@attempts.size - 1].outcome is none
+      and question.page_number == @question_count
   }
 
 pub Gift is store.Row, Equal
@@ -48,7 +61,11 @@ pub proof fn charges_at_most_once(gift: Gift) {
 pub fn Gift.status(self) -> Status {
   last = @attempts.last() else return :unrouted
   match last.outcome {
-    none => :pending
+    none => if @question is some(question) and question.answer is none {
+      :asking(question.page_number, question.text)
+    } else {
+      :pending
+    }
     some(:approved) => :paid(last.route)
     some(:declined) => :declined
     some(:refused) => :unrouted
@@ -82,5 +99,52 @@ pub fn Gift.settle(edit self, processor: Processor, outcome: Outcome) -> Bool {
   }
 
   @attempts[index].outcome = outcome
+  @question = none
+  true
+}
+
+// ## Verification
+
+// A worker may repeat a question. One that has been overtaken, by a later question or by the
+// attempt's outcome, is ignored.
+pub fn Gift.ask(edit self, processor: Processor, worker_number: Int, text: Message) {
+  claim @attempts == old @attempts
+  claim if old @holder() != processor { self == old self }
+
+  // A new question has no answer yet, and a number that the page has never seen.
+  claim self == old self
+    or (@question_count == old @question_count + 1 and @status() == :asking(@question_count, text))
+
+  if not @has_tried(processor) { fail Rejection.missing }
+  if @holder() != processor { return }
+  if @question is some(latest) {
+    if worker_number == latest.worker_number and text != latest.text { fail Rejection.conflict }
+    if worker_number <= latest.worker_number { return }
+  }
+
+  @question_count += 1
+  @question = Question { page_number: @question_count, worker_number, text }
+}
+
+// Returns false if this repeats the answer that was given.
+pub fn Gift.answer(edit self, page_number: Int, text: Message) -> Bool {
+  // **Answers.** An answer is taken exactly when its own question is waiting for one.
+  claim (succeeds and result) == (old @status() is :asking(number, _) and number == page_number)
+  claim if succeeds and result {
+    old @question is some(asked) and @question == Question { ..asked, answer: text }
+  } else {
+    self == old self
+  }
+
+  claim @attempts == old @attempts
+
+  question = @question else fail Rejection.stale
+  if question.page_number != page_number { fail Rejection.stale }
+  if question.answer is some(given) {
+    if given != text { fail Rejection.conflict }
+    return false
+  }
+
+  @question = Question { ..question, answer: text }
   true
 }

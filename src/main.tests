@@ -352,3 +352,89 @@ test "setting the clock back doesn't put off a reminder" {
     expect hear("birch") == "CHECK {reference}"
   })
 }
+
+// ## Verification
+
+test "questions go to the donor, and answers back to the worker" {
+  with_everyone(() => {
+    reference = give_ten_dollars()
+    expect say("birch", "ASK {reference} 7 What's the  code?") == "OK"
+    expect hear("page") == "QUESTION g1 1 What's the  code?"
+    expect say("page", "ANSWER g1 1 12 34") == ""
+    expect hear("birch") == "ANSWER {reference} 7 12 34"
+
+    // The donor isn't asked twice.
+    expect say("birch", "ASK {reference} 7 What's the  code?") == "OK"
+    expect say("birch", "ASK {reference} 7 Something else?") == "ERR conflict"
+    expect hear("page") == ""
+
+    expect say("birch", "ASK {reference} 8 Votre code postal, s'il vous plaît ?") == "OK"
+    expect say("birch", "ASK {reference} 7 What's the  code?") == "OK"
+    expect hear("page") == "QUESTION g1 2 Votre code postal, s'il vous plaît ?"
+    expect say("page", "ANSWER g1 1 12 34") == "ERR stale"
+    expect say("page", "ANSWER g1 2 75001") == ""
+    expect hear("birch") == "ANSWER {reference} 8 75001"
+    expect say("birch", "APPROVED {reference}") == "OK"
+    expect hear("page") == "PAID g1 birch 40"
+  })
+}
+
+test "an answer for one processor never reaches the next" {
+  with_everyone(() => {
+    reference = give_ten_dollars()
+    expect say("birch", "ASK {reference} 1 Code?") == "OK"
+    expect hear("page") == "QUESTION g1 1 Code?"
+    expect say("birch", "REFUSED {reference}") == "OK"
+    _ = hear_charge("acorn", "1000 USD tok")
+    expect say("page", "ANSWER g1 1 1234") == "ERR stale"
+
+    expect say("acorn", "ASK {reference} 1 Code?") == "OK"
+    expect say("birch", "ASK {reference} 2 Still there?") == "OK"
+    expect say("cedar", "ASK {reference} 2 Your PIN?") == "ERR missing"
+    expect say("page", "ANSWER g1 1 1234") == "ERR stale"
+    expect say("page", "WAIT g1") == "QUESTION g1 2 Code?"
+    expect hear("acorn") == ""
+  })
+}
+
+test "an answer is kept for a worker that's away, and repeated until it replies" {
+  with_everyone(() => {
+    reference = give_ten_dollars()
+    expect say("birch", "ASK {reference} 1 Code?") == "OK"
+    expect hear("page") == "QUESTION g1 1 Code?"
+    close("birch")
+    expect say("page", "ANSWER g1 1 1234") == ""
+
+    power_loss()
+    start([])
+    expect say("birch", "WORKER secret-token-of-birch") == "OK\nANSWER {reference} 1 1234"
+    wait(11s)
+    expect hear("birch") == "ANSWER {reference} 1 1234"
+  })
+}
+
+test "of two answers that are given at once, one is passed on" {
+  with_everyone(() => {
+    reference = give_ten_dollars()
+    expect say("birch", "ASK {reference} 1 Code?") == "OK"
+    for page in ["a", "b"] { open_page(page) }
+    replies =
+      simulate(only: [], () => tasks.map(["a", "b"], page => say(page, "ANSWER g1 1 {page}")))
+    expect replies.sorted() == ["", "ERR conflict"]
+    expect hear("birch") == "ANSWER {reference} 1 {if replies[0] == "" { "a" } else { "b" }}"
+  })
+}
+
+test "a message can't be empty, too long or a way to add a line" {
+  with_everyone(() => {
+    reference = give_ten_dollars()
+    longest = "x".repeat(2_000)
+    expect say("birch", "ASK {reference} 1 {longest}") == "OK"
+    expect hear("page") == "QUESTION g1 1 {longest}"
+    texts: List<Text> = ["", "{longest}x", "1\rCHARGE x 1 USD tok", "1\u{2028}2", "1\u{85}2"]
+    for text in texts {
+      expect say("page", "ANSWER g1 1 {text}") == "ERR bad"
+      expect say("birch", "ASK {reference} 2 {text}") == "ERR bad"
+    }
+  })
+}

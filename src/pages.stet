@@ -24,7 +24,8 @@ pub fn serve(edit connection: listener.Connection, rates: Rates, page: Str) {
 }
 
 fn respond(edit connection: listener.Connection, rates: Rates, page: Str, line: [u8]) -> Text {
-  match wire.split(line) {
+  (command, arguments) = wire.split(line)
+  match (command, arguments[..]) {
     ("GIVE", [id, amount, currency, token]) => {
       key: GiftKey = (page, wire.word(id))
       donation = Donation {
@@ -36,9 +37,15 @@ fn respond(edit connection: listener.Connection, rates: Rates, page: Str, line: 
       save((state, tx) => relay.give(edit state, edit tx, rates, key, donation))
       await_news(edit connection, key)
     }
+    ("ANSWER", [id, number, ..]) => {
+      key: GiftKey = (page, wire.word(id))
+      (answered, text) = (wire.number(number), wire.message(arguments[2..]))
+      save((state, _) => relay.answer(edit state, key, answered, text))
+      await_news(edit connection, key)
+    }
     ("WAIT", [id]) => await_news(edit connection, (page, wire.word(id)))
     ("PING", []) => "OK"
-    ("GIVE" | "WAIT" | "PING", _) => fail Rejection.bad
+    ("GIVE" | "ANSWER" | "WAIT" | "PING", _) => fail Rejection.bad
     else => fail Rejection.unknown
   }
 }
@@ -65,6 +72,7 @@ fn await_news(edit connection: listener.Connection, key: GiftKey) -> Text {
 fn status_line(id: Str, status: Status) -> Text {
   match status {
     :pending => "PENDING {id}"
+    :asking(number, text) => "QUESTION {id} {number} {text}"
     :paid(route) => "PAID {id} {route.processor} {route.fee}"
     :declined => "DECLINED {id}"
     :unrouted => "UNROUTED {id}"

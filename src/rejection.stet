@@ -5,5 +5,6 @@ pub type Rejection =
   | replaced  // The worker has signed in again elsewhere. This connection is closed.
   | bad       // An argument is missing, malformed or out of range.
   | missing   // This client has no such gift.
-  | conflict  // A gift's id or an attempt's outcome was given differently before.
+  | conflict  // That gift, outcome, question or answer was given differently before.
+  | stale     // That question isn't waiting for an answer.
   | down      // The change couldn't be confirmed as saved. It's safe to send the line again.

@@ -2,13 +2,13 @@
 // none of them waits.
 import time
 import server/saved_state { Tx }
-import ./fields { Processor }
+import ./fields { Message, Processor }
 import ./gifts { Donation, Gift, GiftKey, Outcome, Reference }
 import ./rates { Rates }
 import ./rejection { Rejection }
 import ./routing { Candidates }
 import ./state { State }
-import ./switchboard { Session, Standing }
+import ./switchboard { Order, Session, Standing }
 import ./totals
 
 // ## Pages
@@ -23,6 +23,20 @@ pub fn give(edit state: State, edit tx: Tx, rates: Rates, key: GiftKey, donation
   var gift = Gift(donation, tx.new_id())
   try_next_route(edit state, edit gift, rates, tx.now)
   state.gifts.insert(key, gift)
+}
+
+pub fn answer(edit state: State, key: GiftKey, number: Int, text: Message) {
+  var gift = state.gift(key)
+  if not gift.answer(number, text) { return }
+
+  // A worker that isn't connected gets the answer when it returns.
+  processor = gift.holder() else panic("only an open attempt has a question")
+  if state.switchboard.errands.get((processor, gift.reference)) is some(errand) {
+    standing: Standing = if errand.standing is :overdue { :overdue } else { :awaited }
+    state.switchboard.order(processor, gift.reference, reminder(gift), standing)
+  }
+
+  state.gifts.put(key, gift)
 }
 
 // ## Routing
@@ -62,7 +76,7 @@ fn candidates(state: State, gift: Gift, rates: Rates, month: time.YearMonth) -> 
 pub fn connect(edit state: State, processor: Processor, session: Session) {
   state.switchboard.connect(processor, session)
   for gift in state.gifts.all_with_key(it => it.holder, processor).values() {
-    state.switchboard.order(processor, gift.reference, :check, :overdue)
+    state.switchboard.order(processor, gift.reference, reminder(gift), :overdue)
   }
 }
 
@@ -71,6 +85,20 @@ pub fn note_pending(edit state: State, processor: Processor, reference: Referenc
   (_, gift) = state.gift_with_reference(reference)
   if not gift.has_tried(processor) { fail Rejection.missing }
   state.switchboard.note_reply(processor, reference)
+}
+
+pub fn ask(
+  edit state: State,
+  processor: Processor,
+  reference: Reference,
+  number: Int,
+  text: Message,
+) {
+  (key, found) = state.gift_with_reference(reference)
+  var gift = found
+  gift.ask(processor, number, text)
+  state.switchboard.note_reply(processor, reference)
+  if gift != found { state.gifts.put(key, gift) }
 }
 
 pub fn settle(
@@ -108,6 +136,18 @@ pub fn follow_up(edit state: State, edit tx: Tx) {
     }
 
     standing: Standing = if errand.standing is :heard { :awaited } else { :overdue }
-    state.switchboard.order(processor, reference, :check, standing)
+    (_, gift) = state.gift_with_reference(reference)
+    state.switchboard.order(processor, reference, reminder(gift), standing)
+  }
+}
+
+// How to ask about an open attempt. The worker may have missed an answer, so that's sent again.
+fn reminder(gift: Gift) -> Order {
+  claim result is not :charge(_)
+
+  if gift.question is some(question) and question.answer is some(text) {
+    :answer(question.worker_number, text)
+  } else {
+    :check
   }
 }

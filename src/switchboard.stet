@@ -1,13 +1,13 @@
 // Which workers are connected, and what each is to be told. None of this is saved, since a restart
 // ends every connection.
 import server/store
-import ./fields { Processor }
+import ./fields { Message, Processor }
 import ./gifts { Donation, Reference }
 
 // Tells one connection of a worker from its earlier and later ones.
 pub type Session = distinct Text
 
-pub type Order = charge(Donation) | check
+pub type Order = charge(Donation) | check | answer(number: Int, text: Message)
 
 // How long a worker has to reply to an order, and how long after a reply it's asked again.
 const patience = 10s

@@ -1,5 +1,5 @@
 // Splits a line into a command and its arguments, and reads the arguments.
-import ./fields { Amount, Currency, Word }
+import ./fields { Amount, Currency, Message, Word }
 import ./rejection { Rejection }
 
 pub const max_line_size = 4_096
@@ -11,6 +11,9 @@ pub fn split(line: [u8]) -> (Str, List<Str>) {
 }
 
 pub fn word(text: Str) -> Word { Word.of(text) else fail Rejection.bad }
+
+// A message is the rest of its line.
+pub fn message(words: [Str]) -> Message { Message.of(words.join(" ")) else fail Rejection.bad }
 
 pub fn currency(text: Str) -> Currency { Currency.of(text) else fail Rejection.bad }
 

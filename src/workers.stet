@@ -62,19 +62,25 @@ fn order_line(reference: Reference, order: Order) -> Text {
   match order {
     :charge(donation) =>
       "CHARGE {reference} {donation.amount} {donation.currency} {donation.token}\n"
+    :answer(number, text) => "ANSWER {reference} {number} {text}\n"
     :check => "CHECK {reference}\n"
   }
 }
 
 fn respond(rates: Rates, processor: Processor, line: [u8]) -> Text {
-  match wire.split(line) {
+  (command, arguments) = wire.split(line)
+  match (command, arguments[..]) {
     ("APPROVED", [reference]) => settle(rates, processor, reference, :approved)
     ("DECLINED", [reference]) => settle(rates, processor, reference, :declined)
     ("REFUSED", [reference]) => settle(rates, processor, reference, :refused)
     ("PENDING", [reference]) =>
       save((state, _) => relay.note_pending(edit state, processor, reference))
+    ("ASK", [reference, number, ..]) => {
+      (asked, text) = (wire.number(number), wire.message(arguments[2..]))
+      save((state, _) => relay.ask(edit state, processor, reference, asked, text))
+    }
     ("PING", []) => {}
-    ("APPROVED" | "DECLINED" | "REFUSED" | "PENDING" | "PING", _) => fail Rejection.bad
+    ("APPROVED" | "DECLINED" | "REFUSED" | "PENDING" | "ASK" | "PING", _) => fail Rejection.bad
     else => fail Rejection.unknown
   }
 
