@@ -5,6 +5,9 @@ import ./fields { Amount, Currency, Message, Processor, Word }
 import ./rejection { Rejection }
 import ./routing { Route }
 
+// How long a donor has to answer a question.
+const time_to_answer = 5m
+
 // Each page chooses its own ids, so a gift is known by its page's name and its id.
 pub type GiftKey = (Text, Word)
 
@@ -22,9 +25,21 @@ pub data Attempt { route: Route, month: time.YearMonth, outcome: Outcome? = none
 
 // Each attempt's worker numbers its own questions. The page's numbers count through the whole gift,
 // so that an answer meant for one processor can't be taken for another's.
-pub data Question { page_number: Int, worker_number: Int, text: Message, answer: Message? = none }
+pub data Question {
+  page_number: Int,
+  worker_number: Int,
+  text: Message,
+  asked_at: Moment,
+  answer: Message? = none,
+}
 
-pub type Status = pending | asking(number: Int, text: Message) | paid(Route) | declined | unrouted
+pub type Status =
+  | pending
+  | asking(number: Int, text: Message)
+  | paid(Route)
+  | declined
+  | abandoned
+  | unrouted
 
 pub type Gift {
   pub readonly donation: Donation,
@@ -32,6 +47,7 @@ pub type Gift {
   pub readonly attempts: List<Attempt> = [],
   pub readonly question: Question? = none,  // The open attempt's latest.
   pub readonly question_count: Int = 0,
+  pub readonly has_donor_left: Bool = false,
 }
   // **One at a time.** An attempt has another after it only if it was refused.
   claim every i in 1..@attempts.size { @attempts[i - 1].outcome is some(:refused) }
@@ -47,6 +63,7 @@ pub type Gift {
     @attempts.size > 0
       and @attempts[@attempts.size - 1].outcome is none
       and question.page_number == @question_count
+      and not @has_donor_left
   }
 
 pub Gift is store.Row, Equal
@@ -68,7 +85,7 @@ pub fn Gift.status(self) -> Status {
     }
     some(:approved) => :paid(last.route)
     some(:declined) => :declined
-    some(:refused) => :unrouted
+    some(:refused) => if @has_donor_left { :abandoned } else { :unrouted }
   }
 }
 
@@ -105,9 +122,9 @@ pub fn Gift.settle(edit self, processor: Processor, outcome: Outcome) -> Bool {
 
 // ## Verification
 
-// A worker may repeat a question. One that has been overtaken, by a later question or by the
-// attempt's outcome, is ignored.
-pub fn Gift.ask(edit self, processor: Processor, worker_number: Int, text: Message) {
+// A worker may repeat a question. One that has been overtaken, by a later question, the attempt's
+// outcome or the donor's leaving, is ignored.
+pub fn Gift.ask(edit self, processor: Processor, worker_number: Int, text: Message, now: Moment) {
   claim @attempts == old @attempts
   claim if old @holder() != processor { self == old self }
 
@@ -116,14 +133,14 @@ pub fn Gift.ask(edit self, processor: Processor, worker_number: Int, text: Messa
     or (@question_count == old @question_count + 1 and @status() == :asking(@question_count, text))
 
   if not @has_tried(processor) { fail Rejection.missing }
-  if @holder() != processor { return }
+  if @holder() != processor or @has_donor_left { return }
   if @question is some(latest) {
     if worker_number == latest.worker_number and text != latest.text { fail Rejection.conflict }
     if worker_number <= latest.worker_number { return }
   }
 
   @question_count += 1
-  @question = Question { page_number: @question_count, worker_number, text }
+  @question = Question { page_number: @question_count, worker_number, text, asked_at: now }
 }
 
 // Returns false if this repeats the answer that was given.
@@ -146,5 +163,17 @@ pub fn Gift.answer(edit self, page_number: Int, text: Message) -> Bool {
   }
 
   @question = Question { ..question, answer: text }
+  true
+}
+
+// Gives up on a donor who has left a question unanswered for too long, and returns whether it did.
+// The attempt stays open, since only its worker knows whether it has charged.
+pub fn Gift.give_up_on_silent_donor(edit self, now: Moment) -> Bool {
+  claim @attempts == old @attempts
+
+  question = @question else return false
+  if question.answer is not none or now - question.asked_at < time_to_answer { return false }
+  @question = none
+  @has_donor_left = true
   true
 }

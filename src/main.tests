@@ -438,3 +438,41 @@ test "a message can't be empty, too long or a way to add a line" {
     }
   })
 }
+
+test "a donor's silence cancels the attempt, but only the worker can say how it ended" {
+  with_everyone(() => {
+    reference = give_ten_dollars()
+    expect say("birch", "ASK {reference} 1 Code?") == "OK"
+    expect hear("page") == "QUESTION g1 1 Code?"
+    move_clock(280s)
+    wait(11s)
+    expect hear("birch") == "CHECK {reference}"
+    wait(11s)
+    expect hear("birch") == "CANCEL {reference}"
+
+    expect say("page", "ANSWER g1 1 1234") == "ERR stale"
+    expect say("birch", "ASK {reference} 2 Hello?") == "OK"
+    expect say("page", "WAIT g1") == ""
+    (outcome, reply) = each(
+      ("REFUSED", "ABANDONED g1"),
+      ("DECLINED", "DECLINED g1"),
+      ("APPROVED", "PAID g1 birch 40"),
+    )
+    expect say("birch", "{outcome} {reference}") == "OK"
+    expect hear("page") == reply
+    expect hear("acorn") == ""
+  })
+}
+
+test "a donor who has answered isn't given up on" {
+  with_everyone(() => {
+    reference = give_ten_dollars()
+    expect say("birch", "ASK {reference} 1 Code?") == "OK"
+    expect hear("page") == "QUESTION g1 1 Code?"
+    expect say("page", "ANSWER g1 1 1234") == ""
+    expect hear("birch") == "ANSWER {reference} 1 1234"
+    move_clock(1h)
+    wait(11s)
+    expect hear("birch") == "ANSWER {reference} 1 1234"
+  })
+}

@@ -89,6 +89,7 @@ pub fn note_pending(edit state: State, processor: Processor, reference: Referenc
 
 pub fn ask(
   edit state: State,
+  now: Moment,
   processor: Processor,
   reference: Reference,
   number: Int,
@@ -96,7 +97,7 @@ pub fn ask(
 ) {
   (key, found) = state.gift_with_reference(reference)
   var gift = found
-  gift.ask(processor, number, text)
+  gift.ask(processor, number, text, now)
   state.switchboard.note_reply(processor, reference)
   if gift != found { state.gifts.put(key, gift) }
 }
@@ -115,7 +116,7 @@ pub fn settle(
   if not gift.settle(processor, outcome) { return }
 
   state.switchboard.finish(processor, reference)
-  if outcome is :refused { try_next_route(edit state, edit gift, rates, tx.now) }
+  if gift.status() is :unrouted { try_next_route(edit state, edit gift, rates, tx.now) }
   if totals.share_of(gift) is some((total_key, share)) {
     state.totals.put(total_key, state.total(total_key).plus(share))
   }
@@ -136,7 +137,9 @@ pub fn follow_up(edit state: State, edit tx: Tx) {
     }
 
     standing: Standing = if errand.standing is :heard { :awaited } else { :overdue }
-    (_, gift) = state.gift_with_reference(reference)
+    (key, found) = state.gift_with_reference(reference)
+    var gift = found
+    if gift.give_up_on_silent_donor(tx.now) { state.gifts.put(key, gift) }
     state.switchboard.order(processor, reference, reminder(gift), standing)
   }
 }
@@ -145,7 +148,9 @@ pub fn follow_up(edit state: State, edit tx: Tx) {
 fn reminder(gift: Gift) -> Order {
   claim result is not :charge(_)
 
-  if gift.question is some(question) and question.answer is some(text) {
+  if gift.has_donor_left {
+    :cancel
+  } else if gift.question is some(question) and question.answer is some(text) {
     :answer(question.worker_number, text)
   } else {
     :check

@@ -7,7 +7,7 @@ import ./gifts { Donation, Reference }
 // Tells one connection of a worker from its earlier and later ones.
 pub type Session = distinct Text
 
-pub type Order = charge(Donation) | check | answer(number: Int, text: Message)
+pub type Order = charge(Donation) | check | answer(number: Int, text: Message) | cancel
 
 // How long a worker has to reply to an order, and how long after a reply it's asked again.
 const patience = 10s

@@ -63,6 +63,7 @@ fn order_line(reference: Reference, order: Order) -> Text {
     :charge(donation) =>
       "CHARGE {reference} {donation.amount} {donation.currency} {donation.token}\n"
     :answer(number, text) => "ANSWER {reference} {number} {text}\n"
+    :cancel => "CANCEL {reference}\n"
     :check => "CHECK {reference}\n"
   }
 }
@@ -77,7 +78,7 @@ fn respond(rates: Rates, processor: Processor, line: [u8]) -> Text {
       save((state, _) => relay.note_pending(edit state, processor, reference))
     ("ASK", [reference, number, ..]) => {
       (asked, text) = (wire.number(number), wire.message(arguments[2..]))
-      save((state, _) => relay.ask(edit state, processor, reference, asked, text))
+      save((state, tx) => relay.ask(edit state, tx.now, processor, reference, asked, text))
     }
     ("PING", []) => {}
     ("APPROVED" | "DECLINED" | "REFUSED" | "PENDING" | "ASK" | "PING", _) => fail Rejection.bad
