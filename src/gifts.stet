@@ -166,13 +166,19 @@ pub fn Gift.answer(edit self, page_number: Int, text: Message) -> Bool {
   true
 }
 
+// Returns none unless a question is waiting for its answer.
+pub fn Gift.answer_deadline(self) -> Moment? {
+  question = try @question
+  if question.answer is none { question.asked_at + time_to_answer } else { none }
+}
+
 // Gives up on a donor who has left a question unanswered for too long, and returns whether it did.
 // The attempt stays open, since only its worker knows whether it has charged.
 pub fn Gift.give_up_on_silent_donor(edit self, now: Moment) -> Bool {
   claim @attempts == old @attempts
 
-  question = @question else return false
-  if question.answer is not none or now - question.asked_at < time_to_answer { return false }
+  deadline = @answer_deadline() else return false
+  if now < deadline { return false }
   @question = none
   @has_donor_left = true
   true

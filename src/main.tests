@@ -444,10 +444,10 @@ test "a donor's silence cancels the attempt, but only the worker can say how it 
     reference = give_ten_dollars()
     expect say("birch", "ASK {reference} 1 Code?") == "OK"
     expect hear("page") == "QUESTION g1 1 Code?"
-    move_clock(280s)
-    wait(11s)
-    expect hear("birch") == "CHECK {reference}"
-    wait(11s)
+    move_clock(297s)
+    wait(2s)
+    expect hear("birch") == ""
+    wait(1s)
     expect hear("birch") == "CANCEL {reference}"
 
     expect say("page", "ANSWER g1 1 1234") == "ERR stale"
@@ -461,6 +461,19 @@ test "a donor's silence cancels the attempt, but only the worker can say how it 
     expect say("birch", "{outcome} {reference}") == "OK"
     expect hear("page") == reply
     expect hear("acorn") == ""
+  })
+}
+
+test "a donor's time runs out even while the worker is away" {
+  with_everyone(() => {
+    reference = give_ten_dollars()
+    expect say("birch", "ASK {reference} 1 Code?") == "OK"
+    expect hear("page") == "QUESTION g1 1 Code?"
+    close("birch")
+    move_clock(5m)
+    wait(1s)
+    expect say("page", "ANSWER g1 1 1234") == "ERR stale"
+    expect say("birch", "WORKER secret-token-of-birch") == "OK\nCANCEL {reference}"
   })
 }
 

@@ -29,13 +29,7 @@ pub fn answer(edit state: State, key: GiftKey, number: Int, text: Message) {
   var gift = state.gift(key)
   if not gift.answer(number, text) { return }
 
-  // A worker that isn't connected gets the answer when it returns.
-  processor = gift.holder() else panic("only an open attempt has a question")
-  if state.switchboard.errands.get((processor, gift.reference)) is some(errand) {
-    standing: Standing = if errand.standing is :overdue { :overdue } else { :awaited }
-    state.switchboard.order(processor, gift.reference, reminder(gift), standing)
-  }
-
+  tell_holder(edit state, gift)
   state.gifts.put(key, gift)
 }
 
@@ -137,11 +131,25 @@ pub fn follow_up(edit state: State, edit tx: Tx) {
     }
 
     standing: Standing = if errand.standing is :heard { :awaited } else { :overdue }
-    (key, found) = state.gift_with_reference(reference)
-    var gift = found
-    if gift.give_up_on_silent_donor(tx.now) { state.gifts.put(key, gift) }
+    (_, gift) = state.gift_with_reference(reference)
     state.switchboard.order(processor, reference, reminder(gift), standing)
   }
+}
+
+pub fn give_up_on_donor(edit state: State, now: Moment, key: GiftKey) {
+  var gift = state.gift(key)
+  if not gift.give_up_on_silent_donor(now) { return }
+
+  tell_holder(edit state, gift)
+  state.gifts.put(key, gift)
+}
+
+// Passes on what the donor has done. A worker that isn't connected is told when it returns.
+fn tell_holder(edit state: State, gift: Gift) {
+  processor = gift.holder() else panic("only an open attempt has a question")
+  errand = state.switchboard.errands.get((processor, gift.reference)) else return
+  standing: Standing = if errand.standing is :overdue { :overdue } else { :awaited }
+  state.switchboard.order(processor, gift.reference, reminder(gift), standing)
 }
 
 // How to ask about an open attempt. The worker may have missed an answer, so that's sent again.

@@ -1,15 +1,25 @@
-// The background work that asks workers again about the attempts that they haven't settled.
+// The background work that notices silence, from workers and from donors.
 import tasks
 import ./relay
 import ./state { database, save }
 
 const interval = 500ms
 
-pub fn run() {
+pub fn run() { _ = tasks.all(remind_workers, give_up_on_donors) }
+
+fn remind_workers() {
   while tasks.sleep(interval) is :woke {
     while database.state().switchboard.has_due_errands() {
       // `save` has logged a failure, and the errands will still be due next time.
       save((state, tx) => relay.follow_up(edit state, edit tx)) catch _ { break }
+    }
+  }
+}
+
+fn give_up_on_donors() {
+  while tasks.sleep(interval) is :woke {
+    for key in database.state().gifts_with_silent_donors(Clock.now()) {
+      save((state, tx) => relay.give_up_on_donor(edit state, tx.now, key)) catch _ { break }
     }
   }
 }

@@ -9,12 +9,17 @@ import ./rejection { Rejection }
 import ./switchboard { Switchboard }
 import ./totals { Total, TotalKey }
 
-pub data GiftIndexes { reference: store.Index<Reference>, holder: store.Index<Processor> }
+pub data GiftIndexes {
+  reference: store.Index<Reference>,
+  holder: store.Index<Processor>,
+  answer_deadline: store.Index<Moment>,
+}
 
 pub GiftIndexes is store.Indexes<GiftKey, Gift> {
   fn add_keys(edit self, _key: GiftKey, gift: Gift) {
     @reference.add_unique(gift.reference)
     if gift.holder() is some(processor) { @holder.add(processor) }
+    if gift.answer_deadline() is some(deadline) { @answer_deadline.add(deadline) }
   }
 }
 
@@ -47,6 +52,10 @@ pub fn State.gift(self, key: GiftKey) -> Gift { @gifts.get(key) else fail Reject
 
 pub fn State.gift_with_reference(self, reference: Reference) -> (GiftKey, Gift) {
   @gifts.find(it => it.reference, reference) else fail Rejection.missing
+}
+
+pub fn State.gifts_with_silent_donors(self, now: Moment) -> List<GiftKey> {
+  @gifts.all_by(it => it.answer_deadline).through(now).keys()
 }
 
 pub fn State.total(self, key: TotalKey) -> Total { @totals.get(key) else Total {} }
