@@ -108,6 +108,17 @@ pub fn Gift.begin_attempt(edit self, route: Route, month: time.YearMonth) {
 
 // Records what a worker says became of its own attempt. Returns false if that was already known.
 pub fn Gift.settle(edit self, processor: Processor, outcome: Outcome) -> Bool {
+  // Only the worker that has the gift can settle it, and it always can.
+  claim (succeeds and result) == (old @holder() == processor)
+  claim if succeeds and result {
+    spec last = old @attempts.size - 1
+    @attempts.size == last + 1
+      and @attempts[last] == Attempt { ..(old @attempts)[last], outcome }
+      and every i in 0..last { @attempts[i] == (old @attempts)[i] }
+  } else {
+    self == old self
+  }
+
   index = @attempts.find_where(attempt => attempt.route.processor == processor)
     else fail Rejection.missing
   if @attempts[index].outcome is some(known) {
@@ -176,6 +187,7 @@ pub fn Gift.answer_deadline(self) -> Moment? {
 // The attempt stays open, since only its worker knows whether it has charged.
 pub fn Gift.give_up_on_silent_donor(edit self, now: Moment) -> Bool {
   claim @attempts == old @attempts
+  claim if result { @holder() is not none } else { self == old self }
 
   deadline = @answer_deadline() else return false
   if now < deadline { return false }

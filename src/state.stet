@@ -1,4 +1,4 @@
-// The stored data, and the rules that every change to it has to follow.
+// The stored data, and the one way to change it.
 import error
 import server/rules
 import server/saved_state { Tx }
@@ -6,6 +6,7 @@ import server/store
 import ./fields { Processor }
 import ./gifts { Gift, GiftKey, Reference }
 import ./rejection { Rejection }
+import ./safeguards
 import ./switchboard { Switchboard }
 import ./totals { Total, TotalKey }
 
@@ -34,7 +35,25 @@ pub State is store.Tables
 pub const database = saved_state.Database<State>.new()
 
 pub State is saved_state.Stored {
-  fn rules(_before: State, _after: State, edit _tx: Tx) {}
+  // This runs after every change, and nothing is saved if a rule is broken.
+  fn rules(before: State, after: State, edit tx: Tx) {
+    kept_histories = tx.keeps_rule(
+      "a gift's history is only added to, and an ended gift never changes",
+      safeguards.keeps_histories(before, after),
+    )
+    proved require kept_histories
+
+    kept_totals = tx.keeps_rule(
+      "the totals are those of the approved attempts",
+      safeguards.totals_add_up(before, after),
+    )
+    proved require kept_totals
+
+    tx.guard_rule(
+      "a worker is told to charge only as its attempt begins",
+      safeguards.charges_only_new_attempts(before, after),
+    )
+  }
 }
 
 // Makes one change, and returns once it's on disk.

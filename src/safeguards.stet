@@ -1,0 +1,93 @@
+// The rules that every change to the State has to follow. They call none of the relay's helpers, so
+// that one slip can't be in both.
+import time
+import ./gifts { Attempt, Gift }
+import ./state { State }
+import ./switchboard { Errand, ErrandKey }
+import ./totals { Total, TotalKey }
+
+pub inline fn keeps_histories(before: State, after: State) -> Bool {
+  after.gifts.all_changes(before.gifts, (_, was, now) => keeps_history(was, now))
+}
+
+pub inline fn totals_add_up(before: State, after: State) -> Bool {
+  adds_up(before, after, total => total.gifts, (_, _) => 1)
+    and adds_up(before, after, total => total.volume, (gift, _) => gift.donation.amount)
+    and adds_up(before, after, total => total.fees, (_, paid) => paid.route.fee)
+    and adds_up(
+      before,
+      after,
+      total => total.saved,
+      (_, paid) => paid.route.dearest_fee - paid.route.fee,
+    )
+}
+
+pub fn charges_only_new_attempts(before: State, after: State) -> Bool {
+  after.switchboard.errands.all_changes(
+    before.switchboard.errands,
+    (key, was, now) => is_fair_errand(before, after, key, was, now),
+  )
+}
+
+fn keeps_history(old_row: Gift?, new_row: Gift?) -> Bool {
+  now = new_row else return false
+  was = old_row else return true
+  was.attempts.last() is some(last)
+    and last.outcome is none
+    and now.donation == was.donation
+    and now.reference == was.reference
+    and now.attempts.size >= was.attempts.size
+    and every i in 0..was.attempts.size {
+      was.attempts[i] == now.attempts[i]
+        or was.attempts[i] == Attempt { ..now.attempts[i], outcome: none }
+    }
+}
+
+// Whether one figure of the totals has moved by just what the approved attempts are worth.
+inline fn adds_up(
+  before: State,
+  after: State,
+  figure: fn(Total) -> Int,
+  worth: fn(Gift, Attempt) -> Int,
+) -> Bool {
+  after.gifts.totals_match(
+    before.gifts,
+    key: gift => total_key(gift),
+    amount: gift => if gift.attempts.last() is some(last) and last.outcome is some(:approved) {
+      worth(gift, last)
+    } else {
+      0
+    },
+    totals: after.totals,
+    totals_before: before.totals,
+    total: total => figure(total),
+  )
+}
+
+fn total_key(gift: Gift) -> TotalKey {
+  currency = gift.donation.currency
+
+  // A gift with no attempts is worth nothing, so any key will do for it.
+  last =
+    gift.attempts.last() else return (time.Date { year: 1970, month: 1, day: 1 }, currency, "-")
+  (last.month.first_day(), currency, last.route.processor)
+}
+
+fn is_fair_errand(before: State, after: State, key: ErrandKey, was: Errand?, now: Errand?) -> Bool {
+  errand = now else return true
+  :charge(donation) = errand.order else return true
+
+  // An errand that keeps its serial isn't sent again.
+  if was is some(earlier) and earlier.serial == errand.serial {
+    return earlier.order == errand.order
+  }
+
+  (processor, reference) = key
+  (gift_key, gift) = after.gifts.find(it => it.reference, reference) else return false
+  earlier_attempts = before.gifts.get(gift_key)?.attempts.size else 0
+  gift.donation == donation
+    and gift.attempts.size > earlier_attempts
+    and gift.attempts.last() is some(last)
+    and last.route.processor == processor
+    and last.outcome is none
+}
