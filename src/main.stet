@@ -10,10 +10,15 @@ import tasks
 import server/config
 import server/listener
 import server/saved_state
+import ./gifts
 import ./rates { Rates }
+import ./relay
 import ./reminders
 import ./state { database }
 import ./talk
+
+// No attempt begins except by the cheapest route.
+claim never uses gifts.Gift.begin_attempt except [relay.try_next_route]
 
 data Options is cli.Cli {
   listen: net.Address,  // where clients connect

@@ -2,11 +2,11 @@
 // none of them waits.
 import time
 import server/saved_state { Tx }
-import ./fields { Message, Processor }
+import ./fields { Message, Processor, Volume }
 import ./gifts { Donation, Gift, GiftKey, Outcome, Reference }
-import ./rates { Rates }
+import ./rates { Plan, Rates }
 import ./rejection { Rejection }
-import ./routing { Candidates }
+import ./routing { Candidates, Route }
 import ./state { State }
 import ./switchboard { Order, Session, Standing }
 import ./totals
@@ -40,20 +40,55 @@ fn try_next_route(edit state: State, edit gift: Gift, rates: Rates, now: Moment)
   proved require gift.status() is :unrouted
 
   month = time.date(now).year_month()
-  donation = gift.donation
-  route = routing.cheapest(
-    rates,
-    donation.amount,
-    donation.currency,
-    candidates(state, gift, rates, month),
-  ) else return
+  route = next_route(state, gift, rates, month) else return
   gift.begin_attempt(route, month)
   state.switchboard.order(route.processor, gift.reference, :charge(gift.donation))
 }
 
+fn next_route(state: State, gift: Gift, rates: Rates, month: time.YearMonth) -> Route? {
+  // **At that moment.** The route is the cheapest by the workers and totals of this very State.
+  claim (result is not none) == any plan in rates.plans { can_take(plan, state, gift, month) }
+  claim if result is some(route) {
+    any plan in rates.plans {
+      can_take(plan, state, gift, month)
+        and plan.processor == route.processor
+        and fee_now(plan, state, gift, month) == route.fee
+    }
+  }
+
+  claim if result is some(route) {
+    every plan in rates.plans {
+      if can_take(plan, state, gift, month) { route.fee <= fee_now(plan, state, gift, month) }
+    }
+  }
+
+  donation = gift.donation
+  available = candidates(state, gift, rates, month)
+  prove every plan in rates.plans {
+    routing.is_eligible(plan, donation.amount, donation.currency, available)
+      == can_take(plan, state, gift, month)
+  }
+
+  routing.cheapest(rates, donation.amount, donation.currency, available)
+}
+
 fn candidates(state: State, gift: Gift, rates: Rates, month: time.YearMonth) -> Candidates {
+  claim every plan in rates.plans {
+    result.has(plan.processor) == is_free(plan.processor, state, gift)
+  }
+
+  claim every processor, volume in result { volume == volume_now(processor, state, gift, month) }
+
   var found = Candidates()
-  for plan in rates.plans {
+  for done, plan in rates.plans {
+    invariant every processor, volume in found {
+      is_free(processor, state, gift) and volume == volume_now(processor, state, gift, month)
+    }
+
+    invariant every i in 0..done {
+      if is_free(rates.plans[i].processor, state, gift) { found.has(rates.plans[i].processor) }
+    }
+
     if state.switchboard.is_ready(plan.processor) and not gift.has_tried(plan.processor) {
       found[plan.processor] =
         state.total((month.first_day(), gift.donation.currency, plan.processor)).volume
@@ -61,6 +96,30 @@ fn candidates(state: State, gift: Gift, rates: Rates, month: time.YearMonth) -> 
   }
 
   found
+}
+
+spec fn can_take(plan: Plan, state: State, gift: Gift, month: time.YearMonth) -> Bool {
+  plan.currency == gift.donation.currency
+    and is_free(plan.processor, state, gift)
+    and fee_now(plan, state, gift, month) <= gift.donation.amount
+}
+
+spec fn is_free(processor: Processor, state: State, gift: Gift) -> Bool {
+  state.switchboard.is_ready(processor)
+    and every attempt in gift.attempts { attempt.route.processor != processor }
+}
+
+spec fn fee_now(plan: Plan, state: State, gift: Gift, month: time.YearMonth) -> Int {
+  plan.tier(volume_now(plan.processor, state, gift, month)).fee(gift.donation.amount)
+}
+
+spec fn volume_now(
+  processor: Processor,
+  state: State,
+  gift: Gift,
+  month: time.YearMonth,
+) -> Volume {
+  state.totals.row((month.first_day(), gift.donation.currency, processor))?.volume else 0
 }
 
 // ## Workers
