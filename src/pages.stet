@@ -34,7 +34,7 @@ fn respond(edit connection: listener.Connection, rates: Rates, page: Str, line: 
         token: wire.word(token),
       }
 
-      save((state, tx) => relay.give(edit state, edit tx, rates, key, donation))
+      save((state, tx) => relay.give(edit state, tx.now, rates, key, donation, tx.new_id()))
       await_news(edit connection, key)
     }
     ("ANSWER", [id, number, ..]) => {

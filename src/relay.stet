@@ -14,14 +14,21 @@ import ./totals
 // ## Pages
 
 // A page may repeat a gift as often as it likes, and only the first time counts.
-pub fn give(edit state: State, edit tx: Tx, rates: Rates, key: GiftKey, donation: Donation) {
+pub fn give(
+  edit state: State,
+  now: Moment,
+  rates: Rates,
+  key: GiftKey,
+  donation: Donation,
+  new_reference: Reference,
+) {
   if state.gifts.get(key) is some(earlier) {
     if earlier.donation != donation { fail Rejection.conflict }
     return
   }
 
-  var gift = Gift(donation, tx.new_id())
-  try_next_route(edit state, edit gift, rates, tx.now)
+  var gift = Gift(donation, new_reference)
+  try_next_route(edit state, edit gift, rates, now)
   state.gifts.insert(key, gift)
 }
 

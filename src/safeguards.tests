@@ -13,16 +13,9 @@ const donation = Donation { amount: 1000, currency: "USD", token: "tok" }
 fn state_with_gift(outcome: Outcome? = none) -> State {
   var state = State {}, tx = saved_state.fake_tx("", Moment.epoch())
   relay.connect(edit state, "birch", Session("b"))
-  relay.give(edit state, edit tx, sample.parsed_rates(), key, donation)
+  relay.give(edit state, tx.now, sample.parsed_rates(), key, donation, "ref")
   if outcome is some(known) {
-    relay.settle(
-      edit state,
-      edit tx,
-      sample.parsed_rates(),
-      "birch",
-      state.gift(key).reference,
-      known,
-    )
+    relay.settle(edit state, edit tx, sample.parsed_rates(), "birch", "ref", known)
   }
 
   relay.connect(edit state, "acorn", Session("a"))
