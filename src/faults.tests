@@ -1,0 +1,134 @@
+// Runs the real main through crashes, power failures and a bad disk. `simulate` tries each fault at
+// each write and sync in turn.
+import server/scenarios { close, set_disk_fault, wait, write_bytes }
+import ./main
+import ./sample
+import ./scene { hear, hear_charge, open_page, open_workers, report, say }
+
+with scenarios
+
+fn with_relay(scenario: fn()) {
+  scenarios.run(
+    main.main,
+    settings: scene.settings,
+    files: [("rates.json", sample.rates_json)],
+    scenario,
+  )
+}
+
+// The processors' side of one gift. Birch refuses it, and the others approve it after a question.
+// `outcomes` has what each has done, or promised never to do.
+type Processors {
+  outcomes: Map<Text, Text> = Map(),
+  told_to_charge: List<Text> = [],
+  cut_off: Set<Text> = Set(),
+}
+
+fn Processors.obey(edit self, worker: Str, order: Str) -> Text? {
+  match order.words().list() {
+    ["CHARGE", reference, "1000", "USD", "tok"] => {
+      expect not @told_to_charge.has(worker)
+      expect @outcomes.all((other, outcome) => other == worker or outcome == "REFUSED")
+      @told_to_charge.push(worker)
+      _ = @outcomes.get_or_insert(worker, if worker == "birch" { "REFUSED" } else { "ASK" })
+      @state_of(worker, reference)
+    }
+    ["ANSWER", reference, "1", "1234"] => {
+      expect @outcomes.get(worker) is some("ASK" | "APPROVED")
+      @outcomes[worker] = "APPROVED"
+      @state_of(worker, reference)
+    }
+    ["CHECK", reference] => @state_of(worker, reference)
+    ["OK"] | ["ERR", "down"] => none
+    else => panic("{worker} was sent {order}")
+  }
+}
+
+fn Processors.state_of(edit self, worker: Str, reference: Str) -> Text {
+  outcome = @outcomes.get_or_insert(worker, "REFUSED")
+  if outcome == "ASK" { "ASK {reference} 1 Code?" } else { "{outcome} {reference}" }
+}
+
+// Sends this text, and replies to the orders that arrive. A worker whose connection has ended says
+// no more, since a scene would open another for it without signing in.
+fn Processors.work(edit self, worker: Str, text: Str = "") {
+  if @cut_off.has(worker) { return }
+  received = write_bytes(worker, text, 200ms)
+  if received.is_closed() { @cut_off.add(worker) }
+  for order in received.bytes().utf8_lossy().lines() {
+    if @obey(worker, order) is some(reply) { @work(worker, "{reply}\n") }
+  }
+}
+
+const workers: [Str] = ["birch", "acorn", "cedar"]
+
+// Sends a request on a new connection, and gives each worker a turn. Returns the page's reply.
+fn Processors.round(edit self, request: Str) -> Text {
+  var received = say("page", "PAGE secret-token-of-web\n{request}")
+  for worker in workers { @work(worker) }
+  received += hear("page")
+  close("page")
+  copy received.trim_prefix("OK").trim()
+}
+
+test "whatever fails, a gift is charged once, and the page and the report say so" {
+  with_relay(() => {
+    var processors = Processors {}
+    open_workers(workers)
+    last_told = simulate(() => {
+      reply = processors.round("GIVE g1 1000 USD tok")
+      if reply == "QUESTION g1 1 Code?" { processors.round("ANSWER g1 1 1234") } else { reply }
+    })
+
+    // Everyone dials in again, dearest first so that a refusal has somewhere to go.
+    for worker in workers { close(worker) }
+    processors.cut_off.clear()
+    for worker in reverse workers { processors.work(worker, "WORKER secret-token-of-{worker}\n") }
+
+    var reply = processors.round("GIVE g1 1000 USD tok")
+    if reply == "QUESTION g1 1 Code?" { reply = processors.round("ANSWER g1 1 1234") }
+
+    // Acorn refuses a gift whose order it never got.
+    (payee, fee, saved) = if processors.told_to_charge.has("acorn") {
+      ("acorn", 52, 18)
+    } else {
+      ("cedar", 70, 0)
+    }
+
+    expect reply == "PAID g1 {payee} {fee}"
+    expect last_told is "" | "ERR down" | "PENDING g1" | "QUESTION g1 1 Code?" or last_told == reply
+    expect processors.outcomes.filter((_, outcome) => outcome != "REFUSED").keys() == [copy payee]
+    expect report().last() == "TOTAL USD gifts=1 volume=1000 fees={fee} saved={saved}"
+  })
+}
+
+test "a gift that can't be saved isn't charged" {
+  with_relay(() => {
+    open_page("page")
+    open_workers(workers)
+    set_disk_fault(:full)
+    expect say("page", "GIVE g1 1000 USD tok") == "ERR down"
+    expect hear("birch") == ""
+
+    // The relay still notices who comes and goes.
+    close("birch")
+    wait(1s)
+    set_disk_fault(:ok)
+    wait(5s)
+    expect say("page", "GIVE g1 1000 USD tok") == ""
+    _ = hear_charge("acorn", "1000 USD tok")
+  })
+}
+
+test "no worker hears of a gift before it's on disk" {
+  with_relay(() => {
+    open_page("page")
+    open_workers(workers)
+    set_disk_fault(:slow(3s))
+    expect say("page", "GIVE g1 1000 USD tok") == ""
+    wait(2s)
+    expect hear("birch") == ""
+    wait(5s)
+    _ = hear_charge("birch", "1000 USD tok")
+  })
+}
