@@ -13,6 +13,9 @@ import ./totals
 
 // ## Pages
 
+// This bounds the work of asking about open attempts.
+const max_open_gifts_per_page = 10_000
+
 // A page may repeat a gift as often as it likes, and only the first time counts.
 pub fn give(
   edit state: State,
@@ -25,6 +28,10 @@ pub fn give(
   if state.gifts.get(key) is some(earlier) {
     if earlier.donation != donation { fail Rejection.conflict }
     return
+  }
+
+  if state.gifts.count_by(it => it.open_by_page, key.0) >= max_open_gifts_per_page {
+    fail Rejection.busy
   }
 
   var gift = Gift(donation, new_reference)

@@ -201,3 +201,20 @@ test "the relay agrees with a plain model" (seed: u64) {
     }
   }
 }
+
+test "a page with 10,000 open gifts can't add another until one ends" {
+  var state = State {}, tx = saved_state.fake_tx("", Moment.epoch())
+  (rates, donation) =
+    (sample.parsed_rates(), Donation { amount: 1000, currency: "USD", token: "tok" })
+  connect(edit state, "birch", Session("session"))
+  for id in 0..10_000 {
+    give(edit state, tx.now, rates, key_of(id), donation, "ref{id}")
+  }
+
+  expect give(edit state, tx.now, rates, key_of(10_000), donation, "over") fails :busy
+  give(edit state, tx.now, rates, key_of(0), donation, "repeat")
+  give(edit state, tx.now, rates, ("kiosk", "g0"), donation, "other page")
+
+  settle(edit state, edit tx, rates, "birch", "ref0", :declined)
+  give(edit state, tx.now, rates, key_of(10_000), donation, "over")
+}

@@ -13,13 +13,18 @@ import ./totals { Total, TotalKey }
 pub data GiftIndexes {
   reference: store.Index<Reference>,
   holder: store.Index<Processor>,
+  open_by_page: store.Index<Text>,
   answer_deadline: store.Index<Moment>,
 }
 
 pub GiftIndexes is store.Indexes<GiftKey, Gift> {
-  fn add_keys(edit self, _key: GiftKey, gift: Gift) {
+  fn add_keys(edit self, key: GiftKey, gift: Gift) {
     @reference.add_unique(gift.reference)
-    if gift.holder() is some(processor) { @holder.add(processor) }
+    if gift.holder() is some(processor) {
+      @holder.add(processor)
+      @open_by_page.add(key.0)
+    }
+
     if gift.answer_deadline() is some(deadline) { @answer_deadline.add(deadline) }
   }
 }
