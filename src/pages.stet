@@ -34,7 +34,10 @@ fn respond(edit connection: listener.Connection, rates: Rates, page: Str, line: 
         token: wire.word(token),
       }
 
-      save((state, tx) => relay.give(edit state, tx.now, rates, key, donation, tx.new_id()))
+      save(
+        (state, tx) => relay.give(edit state, tx.now, rates, key, donation, tx.new_id()),
+        adds_gift: true,
+      )
       await_news(edit connection, key)
     }
     ("ANSWER", [id, number, ..]) => {

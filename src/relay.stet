@@ -171,19 +171,18 @@ pub fn ask(
 
 pub fn settle(
   edit state: State,
-  edit tx: Tx,
+  now: Moment,
   rates: Rates,
   processor: Processor,
   reference: Reference,
   outcome: Outcome,
 ) {
-  tx.allow_when_full()  // The money may have moved already.
   (key, found) = state.gift_with_reference(reference)
   var gift = found
   if not gift.settle(processor, outcome) { return }
 
   state.switchboard.finish(processor, reference)
-  if gift.status() is :unrouted { try_next_route(edit state, edit gift, rates, tx.now) }
+  if gift.status() is :unrouted { try_next_route(edit state, edit gift, rates, now) }
   if totals.share_of(gift) is some((total_key, share)) {
     state.totals.put(total_key, state.total(total_key).plus(share))
   }
@@ -197,7 +196,6 @@ const errands_per_change = 1_000
 
 // Asks again about some of the attempts that have fallen due. Time alone never settles an attempt.
 pub fn follow_up(edit state: State, edit tx: Tx) {
-  tx.allow_when_full()
   for ((processor, reference), errand) in state.switchboard.due_errands(errands_per_change) {
     if errand.standing is :awaited {
       tx.log_after_commit("{processor} is silent about {reference}")

@@ -99,7 +99,7 @@ fn Pair.report(edit self, id: Size, worker: Processor, outcome: Outcome?) {
   reference = @state.gift(key_of(id)).reference
   @change((state, tx, rates) => match outcome {
     none => note_pending(edit state, worker, reference)
-    some(known) => settle(edit state, edit tx, rates, worker, reference, known)
+    some(known) => settle(edit state, tx.now, rates, worker, reference, known)
   })
 
   if not @model.gifts[id].is_open_at(worker) { return }
@@ -203,18 +203,19 @@ test "the relay agrees with a plain model" (seed: u64) {
 }
 
 test "a page with 10,000 open gifts can't add another until one ends" {
-  var state = State {}, tx = saved_state.fake_tx("", Moment.epoch())
+  var state = State {}
+  now = Moment.epoch()
   (rates, donation) =
     (sample.parsed_rates(), Donation { amount: 1000, currency: "USD", token: "tok" })
   connect(edit state, "birch", Session("session"))
   for id in 0..10_000 {
-    give(edit state, tx.now, rates, key_of(id), donation, "ref{id}")
+    give(edit state, now, rates, key_of(id), donation, "ref{id}")
   }
 
-  expect give(edit state, tx.now, rates, key_of(10_000), donation, "over") fails :busy
-  give(edit state, tx.now, rates, key_of(0), donation, "repeat")
-  give(edit state, tx.now, rates, ("kiosk", "g0"), donation, "other page")
+  expect give(edit state, now, rates, key_of(10_000), donation, "over") fails :busy
+  give(edit state, now, rates, key_of(0), donation, "repeat")
+  give(edit state, now, rates, ("kiosk", "g0"), donation, "other page")
 
-  settle(edit state, edit tx, rates, "birch", "ref0", :declined)
-  give(edit state, tx.now, rates, key_of(10_000), donation, "over")
+  settle(edit state, now, rates, "birch", "ref0", :declined)
+  give(edit state, now, rates, key_of(10_000), donation, "over")
 }

@@ -11,11 +11,11 @@ const donation = Donation { amount: 1000, currency: "USD", token: "tok" }
 
 // Returns a State with one gift, which birch has, or has settled in this way.
 fn state_with_gift(outcome: Outcome? = none) -> State {
-  var state = State {}, tx = saved_state.fake_tx("", Moment.epoch())
+  var state = State {}
   relay.connect(edit state, "birch", Session("b"))
-  relay.give(edit state, tx.now, sample.parsed_rates(), key, donation, "ref")
+  relay.give(edit state, Moment.epoch(), sample.parsed_rates(), key, donation, "ref")
   if outcome is some(known) {
-    relay.settle(edit state, edit tx, sample.parsed_rates(), "birch", "ref", known)
+    relay.settle(edit state, Moment.epoch(), sample.parsed_rates(), "birch", "ref", known)
   }
 
   relay.connect(edit state, "acorn", Session("a"))

@@ -61,12 +61,13 @@ pub State is saved_state.Stored {
   }
 }
 
-// Makes one change, and returns once it's on disk.
-pub fn save(apply: fn(edit State, edit Tx) fails Rejection) {
-  database.change(
-    rules.no_caller(),
-    (state, tx) => apply(edit state, edit tx),
-  ) catch error.Error(e) {
+// Makes one change, and returns once it's on disk. When memory or the disk is nearly full, only new
+// gifts are refused, since money may be moving for those that are open.
+pub fn save(apply: fn(edit State, edit Tx) fails Rejection, adds_gift: Bool = false) {
+  database.change(rules.no_caller(), (state, tx) => {
+    if not adds_gift { tx.allow_when_full() }
+    apply(edit state, edit tx)
+  }) catch error.Error(e) {
     Log.line("can't save a change: {e}")
     fail Rejection.down
   }

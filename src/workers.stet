@@ -90,7 +90,7 @@ fn respond(rates: Rates, processor: Processor, line: [u8]) -> Text {
 
 fn settle(rates: Rates, processor: Processor, reference: Str, outcome: Outcome) {
   save(
-    (state, tx) => relay.settle(edit state, edit tx, rates, processor, reference, outcome)
+    (state, tx) => relay.settle(edit state, tx.now, rates, processor, reference, outcome)
   ) catch Rejection(:conflict) {
     // The donor may have been charged twice, or told something false, so a person has to look.
     Log.line("{processor} changed the outcome of {reference} to {outcome.name}, which is ignored")

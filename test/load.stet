@@ -1,5 +1,6 @@
 // Runs the built relay at its largest: a page fills its quota with gifts of the greatest amount and
-// the longest ids, the relay is killed, and the worker comes back to settle them all.
+// the longest ids, the relay is killed, and the worker comes back to settle them all. Then it
+// fills a small relay's memory.
 import exec
 import io
 import net
@@ -16,13 +17,21 @@ const fee = 30 + amount / 100
 const rates =
   `{"plans":[{"processor":"acorn","currency":"USD","tiers":[{"from":0,"fixed":30,"percent":1}]}]}`
 
-fn start_relay(port: net.Port) -> exec.Child {
+fn start_relay(port: net.Port, data: Setting, memory: Setting) -> exec.Child {
   program = Env.get("PROGRAM") else panic("PROGRAM isn't set")
-  command = exec.any_program(program, ["--listen", "127.0.0.1:{port}", "--rates", "rates.json"])
+  command = exec.any_program(program, [
+    "--listen",
+    "127.0.0.1:{port}",
+    "--rates",
+    "rates.json",
+    "--data",
+    copy Str(data),
+  ])
   tokens: List<exec.EnvVar> = [
     exec.EnvVar { name: "PAGE_TOKENS", value: "web:secret-token-of-web" },
     exec.EnvVar { name: "WORKER_TOKENS", value: "acorn:secret-token-of-acorn" },
     exec.EnvVar { name: "STAFF_TOKENS", value: "tess:secret-token-of-tess" },
+    exec.EnvVar { name: "STET_MEMORY", value: memory },
   ]
   :started(relay) = exec.start(command, exec.Start {
     output: :pipe,
@@ -95,15 +104,66 @@ fn settle_all(port: net.Port) {
   work(edit worker, reference => "APPROVED {reference}")
 }
 
+// Leaves one gift open at a worker that then disconnects.
+fn leave_gift_open(port: net.Port) {
+  page_socket = net.connect("127.0.0.1", port)
+  var page = sign_in(page_socket, "PAGE secret-token-of-web")
+  socket = net.connect("127.0.0.1", port)
+  var worker = sign_in(socket, "WORKER secret-token-of-acorn")
+  page.send("GIVE open 1000 USD tok\n")
+  page.flush()
+  if not read(edit worker).starts_with("CHARGE") { panic("the gift wasn't sent") }
+}
+
+fn fill_memory(port: net.Port) {
+  _ = tasks.map_index(connections, client => {
+    socket = net.connect("127.0.0.1", port)
+    var page = sign_in(socket, "PAGE secret-token-of-web")
+    for gift in 0..10_000 {
+      id = (gift * connections + client).zero_pad(256)
+      page.send("GIVE {id} 1000 GBP {id}\n")
+      reply = read(edit page)
+      if reply == "ERR down" { return }
+      if reply != "UNROUTED {id}" { panic("the page was sent {reply}") }
+    }
+
+    panic("the relay's memory never filled")
+  })
+}
+
+fn settle_with_memory_full(port: net.Port) {
+  leave_gift_open(port)
+  fill_memory(port)
+
+  worker_socket = net.connect("127.0.0.1", port)
+  var worker = sign_in(worker_socket, "WORKER secret-token-of-acorn")
+  order = read(edit worker)
+  expect_reply(edit worker, order.replace("CHECK", "APPROVED"), "OK")
+
+  page_socket = net.connect("127.0.0.1", port)
+  var page = sign_in(page_socket, "PAGE secret-token-of-web")
+  expect_reply(edit page, "WAIT open", "PAID open acorn 40")
+}
+
+fn stop_cleanly(relay: exec.Child) {
+  if exec.stop(relay, :term, 10s) is not :exited(0) { panic("the relay didn't stop cleanly") }
+}
+
 fn main() {
   port = settings.port("PORT") else panic("PORT isn't set")
   io.save("rates.json", rates)
-  first = start_relay(port)
+  first = start_relay(port, "large", "1G")
   fill_quota(port)
   _ = exec.stop(first, :kill, 10s)
 
-  second = start_relay(port)
+  second = start_relay(port, "large", "1G")
   settle_all(port)
   give_all(port, id => "PAID {id} acorn {fee}")
-  if exec.stop(second, :term, 10s) is not :exited(0) { panic("the relay didn't stop cleanly") }
+  stop_cleanly(second)
+
+  // With much less, the connections use up the last quarter, which the store leaves free, and the
+  // runtime starts to end them before any gift is refused.
+  small = start_relay(port, "small", "128M")
+  settle_with_memory_full(port)
+  stop_cleanly(small)
 }
