@@ -2,6 +2,7 @@
 import tasks
 import server/scenarios {
   checkpoint, close, day, move_clock, power_loss, send_sigterm, start, wait, write_bytes,
+  write_file,
 }
 import ./sample
 import ./scene { hear, hear_charge, open_page, open_workers, report, say, this_month }
@@ -487,5 +488,37 @@ test "a donor who has answered isn't given up on" {
     move_clock(1h)
     wait(11s)
     expect hear("birch") == "ANSWER {reference} 1 1234"
+  })
+}
+
+// ## Settings
+
+test "the relay doesn't start with a processor that has no token, or a token with two roles" {
+  with_relay(() => {
+    (setting, complaint): (Text, Text) = each(
+      ("WORKER_TOKENS=acorn:secret-token-of-acorn,brich:secret-token-of-birch", "no token for"),
+      ("STAFF_TOKENS=tess:secret-token-of-web", "only one role"),
+    )
+    send_sigterm()
+    since = checkpoint()
+    start([setting])
+    wait(1s)
+    expect since.exit_codes() == [2]
+    expect since.was_logged(complaint)
+  })
+}
+
+test "new rates leave an open attempt's fee alone, and a retired processor can still settle" {
+  with_everyone(() => {
+    reference = give_ten_dollars()
+    send_sigterm()
+    write_file("rates.json", `{"plans": []}`)
+    start([])
+    expect say("birch again", "WORKER secret-token-of-birch") == "OK\nCHECK {reference}"
+    expect say("birch again", "APPROVED {reference}") == "OK"
+
+    open_page("other")
+    expect say("other", "WAIT g1") == "PAID g1 birch 40"
+    expect say("other", "GIVE g2 1000 USD tok") == "UNROUTED g2"
   })
 }
