@@ -3,7 +3,7 @@
 import time
 import server/saved_state { Tx }
 import ./fields { Message, Processor, Volume }
-import ./gifts { Donation, Gift, GiftKey, Outcome, Reference }
+import ./gifts { Attempt, Donation, Gift, GiftKey, Outcome, Reference }
 import ./rates { Plan, Rates }
 import ./rejection { Rejection }
 import ./routing { Candidates, Route }
@@ -52,6 +52,11 @@ pub fn answer(edit state: State, key: GiftKey, number: Int, text: Message) {
 // Sends the gift to the cheapest worker that hasn't had it yet. If there's none, it stays unrouted.
 fn try_next_route(edit state: State, edit gift: Gift, rates: Rates, now: Moment) {
   proved require gift.status() is :unrouted
+  spec this_month = time.date(now).year_month()
+  claim match next_route(old state, old gift, rates, this_month) {
+    none => gift == old gift
+    some(route) => gift.attempts == old gift.attempts + [Attempt { route, month: this_month }]
+  }
 
   month = time.date(now).year_month()
   route = next_route(state, gift, rates, month) else return
@@ -75,6 +80,8 @@ fn next_route(state: State, gift: Gift, rates: Rates, month: time.YearMonth) -> 
       if can_take(plan, state, gift, month) { route.fee <= fee_now(plan, state, gift, month) }
     }
   }
+
+  claim if result is some(route) { route.fee <= route.dearest_fee <= gift.donation.amount }
 
   donation = gift.donation
   available = candidates(state, gift, rates, month)
