@@ -16,3 +16,18 @@ SPEC.md is a brief. These are the decisions that its owner is most likely to wan
 5. **Only money that arrived earns a discount.** A gift advances a tier once, and only if it succeeded.
 6. **What a donor was told stays true,** even after a crash or a power failure.
 7. **A donor's answer goes only to the processor that asked,** and only for the question that the donor saw.
+
+## Other rules
+- Months are calendar months in UTC. A gift counts toward the month in which its successful attempt began, however late that's settled.
+- Currencies are never converted. Each plan has its own volume, in its own currency.
+- Of routes that cost the same, the first in the rates file wins.
+- A gift with no eligible route ends at once as `UNROUTED`, and doesn't wait for a worker. Repeating its id gets the same reply.
+- An attempt whose worker never returns stays pending forever. Nobody else can settle it, so keep a retired processor's token until its attempts have ended.
+- A worker that contradicts an outcome that it gave gets `ERR conflict`. The first outcome stands, and the log says so, since a person has to look into it.
+- A processor has one connection. A new one replaces the old, which gets `ERR replaced`.
+- After `CANCEL`, the gift goes to no other processor, but may still turn out to be paid or declined.
+- Gift ids belong to the name of the page's token, so pages can't see each other's gifts.
+- A gift is 1 to 100,000,000,000 cents, and a percentage has up to four decimal places. An id or a payment token is up to 256 ASCII characters with no spaces. A question or an answer is up to 2,000 bytes with no control characters or text direction marks. A line of over 4,096 bytes closes the connection.
+- A page may have 10,000 open gifts, and gets `ERR busy` for more.
+- Gifts are kept forever, in memory and on disk, along with their payment tokens. When memory is nearly full, new gifts get `ERR down`, and open ones can still be settled.
+- The relay doesn't start if a plan's processor has no token, or if one token has two roles.

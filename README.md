@@ -1,3 +1,89 @@
 # Cheapest Route for Gifts
 
-A TCP relay that passes each donation to the connected payment worker with the lowest fee.
+A TCP relay for a charity's donations. Each payment processor's connector dials in as a *worker*, and donation pages send gifts. The relay gives each gift to the connected worker with the lowest fee, counting this month's volume tiers. It carries verification questions to the donor, tries the next cheapest worker after a temporary refusal, and reports the fees paid and saved. If a worker goes silent, the relay keeps asking that same worker, and nobody else gets the gift.
+
+## Running it
+`stet build` writes tmp/main.
+
+    export PAGE_TOKENS=web:demo-token-of-web
+    export WORKER_TOKENS=acorn:demo-token-of-acorn,birch:demo-token-of-birch,cedar:demo-token-of-cedar
+    export STAFF_TOKENS=tess:demo-token-of-tess
+    tmp/main --listen 127.0.0.1:7000 --rates sample-rates.json --data data
+
+In a second terminal, bash can play a worker, a page and a member of staff:
+
+    exec 3<>/dev/tcp/127.0.0.1/7000 4<>/dev/tcp/127.0.0.1/7000 5<>/dev/tcp/127.0.0.1/7000
+    echo WORKER demo-token-of-birch >&3; read ok <&3
+    echo PAGE demo-token-of-web >&4; read ok <&4
+    echo GIVE gift-1 1000 USD tok_visa >&4
+    read order reference rest <&3; echo APPROVED $reference >&3
+    head -n 1 <&4    # PAID gift-1 birch 40
+    echo STAFF demo-token-of-tess >&5; echo REPORT $(date -u +%Y-%m) >&5
+    head -n 4 <&5    # ends with TOTAL USD gifts=1 volume=1000 fees=40 saved=0
+
+Use long random tokens for real. There's no TLS, so keep the relay on a trusted network or behind a tunnel.
+
+The rates file is read at startup, and has a plan for each processor and currency, as [sample-rates.json](sample-rates.json) shows. Each tier applies once the month's successful gifts on that plan add up to `from`. Its fee is `fixed` plus `percent` of the gift, rounded to the nearest cent, with half a cent going up. All money, here and on the wire, is a whole number of the currency's smallest unit. A worker's token is named after its processor.
+
+A route is **eligible** if its worker is connected and isn't silent, it takes the gift's currency, it hasn't had this gift already, and its fee isn't more than the gift.
+
+## The protocol
+Each message is a line of UTF-8, with one space between words. The first is `PAGE token`, `WORKER token` or `STAFF token`. Every line gets one reply, in order, which is `OK` unless it's given below, or else `ERR word` ([src/rejection.stet](src/rejection.stet) explains each word). After `ERR down` or a lost connection, it's safe to send the same line again. A client that sends nothing for a minute is disconnected, so an idle one should send `PING`.
+
+### Pages
+| Request | Meaning |
+|-|-|
+| `GIVE id amount currency token` | Collect this gift. The page chooses the id, and repeating the request never charges again. |
+| `ANSWER id number text` | The donor's answer to that question. |
+| `WAIT id` | What has become of this gift? |
+
+Each waits up to 20 seconds for news, so use a connection for each gift that's under way.
+
+| Reply | Meaning |
+|-|-|
+| `PAID id processor fee` | The gift succeeded. |
+| `DECLINED id` | It was declined for good. |
+| `UNROUTED id` | No eligible route was left. Nothing was charged, and the donor may try again under a new id. |
+| `ABANDONED id` | The donor left a question unanswered for five minutes. Nothing was charged. |
+| `QUESTION id number text` | Show this to the donor, and send `ANSWER`. |
+| `PENDING id` | The outcome isn't known yet. Send `WAIT`, and **don't** try again under a new id. |
+
+### Workers
+Orders arrive at any time, between the replies to the worker's own lines.
+
+| Order | Meaning |
+|-|-|
+| `CHARGE reference amount currency token` | Begin an attempt. This is sent once at most. |
+| `CHECK reference` | How does the attempt stand? |
+| `ANSWER reference number text` | The donor's answer. It's repeated in place of `CHECK`, so use it only once. |
+| `CANCEL reference` | The donor has left, so stop the attempt if that's still possible. It's repeated too. |
+
+The worker responds to every order with how the attempt stands, and may also say so unasked.
+
+| Report | Meaning |
+|-|-|
+| `APPROVED reference` | The donor was charged. |
+| `DECLINED reference` | A final decline. |
+| `REFUSED reference` | A temporary refusal or a cancellation. Nothing was charged, **or ever will be.** |
+| `ASK reference number text` | The attempt is waiting for this question's answer. Each new question needs a higher number. |
+| `PENDING reference` | The worker doesn't know yet. |
+
+An open attempt is asked about every ten seconds, and whenever its worker reconnects. A worker is **silent** from when it misses those ten seconds, or reconnects with open attempts, until it has reported on each of them.
+
+Charging only once depends on workers keeping their word. A worker has to remember its attempts through its own restarts. If it's asked about a reference that it has never seen, it says `REFUSED`, and has to ignore a `CHARGE` for that reference that turns up later.
+
+### Staff
+`REPORT yyyy-mm` gets `OK n` and then n lines: a `ROUTE processor currency …` for each plan that had a successful gift, and a `TOTAL currency …` for each currency. Each ends with `gifts=… volume=… fees=… saved=…`. Savings are measured from the dearest route that was eligible for the successful attempt.
+
+## What's proved
+These take the store library's word for how its tables behave.
+- In a gift's record, an attempt has another after it only if it was refused, and no processor is tried twice. So nothing follows an unknown outcome, a decline or an approval. Only the worker that has the gift can settle it.
+- No saved change removes a gift, alters an attempt's price or known outcome, or changes a gift that has ended.
+- The route that's chosen for an attempt is an eligible one, and none is cheaper by the totals at that moment. One is always found if any is eligible. Working out which workers are connected and not silent is only tested.
+- A fee is the exact price of the tier that the volume has reached, rounded to the nearest cent. It's never more than the gift, and savings are never negative.
+- Each saved change moves the monthly totals, which decide the tiers, by just the gifts that it approves.
+- A gift takes an answer only while the question with that number is waiting for one, and drops it when that attempt ends. Delivering it is only tested.
+
+One more rule is checked on every change: a worker is ordered to charge only in the change that begins its attempt.
+
+The rest is only tested. That includes the protocol and the report's text, sign-in, the timers, that each order is sent once and only after it's on disk, and recovery from crashes, power failures and a full disk. Random histories are compared with a plain model, and a script runs the built relay with 10,000 open gifts.
