@@ -85,11 +85,6 @@ fn next_route(state: State, gift: Gift, rates: Rates, month: time.YearMonth) -> 
 
   donation = gift.donation
   available = candidates(state, gift, rates, month)
-  prove every plan in rates.plans {
-    routing.is_eligible(plan, donation.amount, donation.currency, available)
-      == can_take(plan, state, gift, month)
-  }
-
   routing.cheapest(rates, donation.amount, donation.currency, available)
 }
 

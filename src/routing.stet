@@ -73,7 +73,7 @@ spec fn true_fee(plan: Plan, amount: Amount, candidates: Candidates) -> Int {
   plan.tier(candidates.get(plan.processor) else 0).fee(amount)
 }
 
-pub spec fn is_eligible(
+spec fn is_eligible(
   plan: Plan,
   amount: Amount,
   currency: Currency,
