@@ -76,6 +76,30 @@ pub proof fn charges_at_most_once(gift: Gift) {
 }
 
 pub fn Gift.status(self) -> Status {
+  // **What a donor is told.** Each status says what became of all the attempts. The first two mean
+  // that nothing was charged, or can be.
+  claim (result is :unrouted | :abandoned)
+    == every attempt in @attempts { attempt.outcome is some(:refused) }
+  claim (result is :paid(_)) == any attempt in @attempts { attempt.outcome is some(:approved) }
+  claim (result is :declined) == any attempt in @attempts { attempt.outcome is some(:declined) }
+  claim (result is :pending | :asking(_, _)) == any attempt in @attempts { attempt.outcome is none }
+
+  // Each attempt but the one that's reported was refused.
+  claim every attempt in @attempts {
+    attempt.outcome is some(:refused) or match result {
+      :paid(route) => attempt.outcome is some(:approved) and attempt.route == route
+      :declined => attempt.outcome is some(:declined)
+      else => attempt.outcome is none
+    }
+  }
+
+  claim if result is :abandoned { @has_donor_left }
+  claim if result is :unrouted and @has_donor_left { @attempts.is_empty() }
+  claim (result is :asking(_, _)) == (@question is some(question) and question.answer is none)
+  claim if result is :asking(number, text) {
+    @question is some(question) and number == question.page_number and text == question.text
+  }
+
   last = @attempts.last() else return :unrouted
   match last.outcome {
     none => if @question is some(question) and question.answer is none {
@@ -91,6 +115,11 @@ pub fn Gift.status(self) -> Status {
 
 // Returns the processor whose attempt is open.
 pub fn Gift.holder(self) -> Processor? {
+  claim (result is not none) == any attempt in @attempts { attempt.outcome is none }
+  claim every attempt in @attempts {
+    if attempt.outcome is none { result == attempt.route.processor }
+  }
+
   last = try @attempts.last()
   if last.outcome is none { last.route.processor } else { none }
 }
@@ -137,11 +166,19 @@ pub fn Gift.settle(edit self, processor: Processor, outcome: Outcome) -> Bool {
 // outcome or the donor's leaving, is ignored.
 pub fn Gift.ask(edit self, processor: Processor, worker_number: Int, text: Message, now: Moment) {
   claim @attempts == old @attempts
-  claim if old @holder() != processor { self == old self }
 
-  // A new question has no answer yet, and a number that the page has never seen.
-  claim self == old self
-    or (@question_count == old @question_count + 1 and @status() == :asking(@question_count, text))
+  // A new question is always taken. It has no answer yet, and a number that the page has never
+  // seen.
+  spec is_new = old @holder() == processor
+    and not old @has_donor_left
+    and not (old @question is some(latest) and worker_number <= latest.worker_number)
+  claim if is_new {
+    succeeds
+      and @question_count == old @question_count + 1
+      and @question == Question { page_number: @question_count, worker_number, text, asked_at: now }
+  } else {
+    self == old self
+  }
 
   if not @has_tried(processor) { fail Rejection.missing }
   if @holder() != processor or @has_donor_left { return }
@@ -187,7 +224,9 @@ pub fn Gift.answer_deadline(self) -> Moment? {
 // The attempt stays open, since only its worker knows whether it has charged.
 pub fn Gift.give_up_on_silent_donor(edit self, now: Moment) -> Bool {
   claim @attempts == old @attempts
-  claim if result { @holder() is not none } else { self == old self }
+  claim result
+    == (old @question is some(asked) and asked.answer is none and now >= asked.asked_at + 5m)
+  claim if result { @holder() is not none and @has_donor_left } else { self == old self }
 
   deadline = @answer_deadline() else return false
   if now < deadline { return false }

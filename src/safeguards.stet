@@ -10,6 +10,10 @@ pub inline fn keeps_histories(before: State, after: State) -> Bool {
   after.gifts.all_changes(before.gifts, (_, was, now) => keeps_history(was, now))
 }
 
+pub inline fn stops_when_donor_leaves(before: State, after: State) -> Bool {
+  after.gifts.all_changes(before.gifts, (_, was, now) => goes_no_further(was, now))
+}
+
 pub inline fn totals_add_up(before: State, after: State) -> Bool {
   adds_up(before, after, total => total.gifts, (_, _) => 1)
     and adds_up(before, after, total => total.volume, (gift, _) => gift.donation.amount)
@@ -41,6 +45,20 @@ fn keeps_history(old_row: Gift?, new_row: Gift?) -> Bool {
       was.attempts[i] == now.attempts[i]
         or was.attempts[i] == Attempt { ..now.attempts[i], outcome: none }
     }
+}
+
+// **An ending is final.** `keeps_history` allows no change to a gift that a page was told has
+// ended.
+pub proof fn ended_gift_never_changes(was: Gift, now: Gift?) {
+  claim if was.status() is :paid(_) | :declined | :abandoned | :unrouted {
+    not keeps_history(was, now)
+  }
+}
+
+fn goes_no_further(old_row: Gift?, new_row: Gift?) -> Bool {
+  was = old_row else return true
+  not was.has_donor_left
+    or (new_row is some(now) and now.has_donor_left and now.attempts.size == was.attempts.size)
 }
 
 // Whether one figure of the totals has moved by just what the approved attempts are worth.

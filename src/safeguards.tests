@@ -42,6 +42,21 @@ test "a gift can't be removed, started afresh or sent on after it has ended" {
   }).contains("history")
 }
 
+test "a gift can't be sent on, or have its donor back, once the donor has left" {
+  var deserted = state_with_gift()
+  relay.ask(edit deserted, Moment.epoch(), "birch", "ref", 1, "Code?")
+  relay.give_up_on_donor(edit deserted, Moment.epoch() + 5m, key)
+  expect broken_rule(deserted, (_, gift) => { _ = gift.settle("birch", :refused) }) == ""
+
+  // This is the same gift, in a State where its donor never left.
+  var attended = state_with_gift()
+  if each(false, true) {
+    relay.settle(edit attended, Moment.epoch(), sample.parsed_rates(), "birch", "ref", :refused)
+  }
+
+  expect broken_rule(deserted, (_, gift) => { gift = attended.gift(key) }).contains("has left")
+}
+
 test "the totals can't miss an approved gift, or move without one" {
   expect broken_rule(state_with_gift(), (_, gift) => { _ = gift.settle("birch", :approved) })
     .contains("totals")

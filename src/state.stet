@@ -48,6 +48,12 @@ pub State is saved_state.Stored {
     )
     proved require kept_histories
 
+    kept_departures = tx.keeps_rule(
+      "a gift goes no further once its donor has left",
+      safeguards.stops_when_donor_leaves(before, after),
+    )
+    proved require kept_departures
+
     kept_totals = tx.keeps_rule(
       "the totals are those of the approved attempts",
       safeguards.totals_add_up(before, after),
