@@ -66,6 +66,9 @@ pub type Gift {
       and not @has_donor_left
   }
 
+  // Only `settle` gives an attempt an outcome.
+  claim every method except [settle, begin_attempt] { @attempts == old @attempts }
+
 pub Gift is store.Row, Equal
 
 pub fn Gift.new(donation: Donation, reference: Reference) -> Gift { Gift { donation, reference } }

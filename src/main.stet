@@ -16,9 +16,17 @@ import ./relay
 import ./reminders
 import ./state { database }
 import ./talk
+import ./workers
 
 // No attempt begins except by the cheapest route.
 claim never uses gifts.Gift.begin_attempt except [relay.try_next_route]
+
+// **A worker's own word.** An attempt gets an outcome only from a line that its worker has sent.
+// Each function here claims how it passes that line on to the one above.
+claim never uses gifts.Gift.settle except [relay.settle]
+claim never uses relay.settle except [workers.respond]
+claim never uses workers.respond except [workers.serve]
+claim never uses workers.serve except [talk.serve]
 
 data Options is cli.Cli {
   listen: net.Address,  // where clients connect
@@ -41,21 +49,21 @@ fn run_listener(address: net.Address, access: talk.Access, rates: Rates) {
 
 fn read_access(rates: Rates) -> talk.Access {
   pages = config.tokens_from_env("PAGE_TOKENS")
-  workers = config.tokens_from_env("WORKER_TOKENS")
+  processors = config.tokens_from_env("WORKER_TOKENS")
   staff = config.tokens_from_env("STAFF_TOKENS")
-  if pages.overlaps(workers) or pages.overlaps(staff) or workers.overlaps(staff) {
+  if pages.overlaps(processors) or pages.overlaps(staff) or processors.overlaps(staff) {
     fail config.exit_error(2, "a token can have only one role")
   }
 
   // A misspelled name would quietly send gifts by a dearer route. A worker with no plan is fine,
   // since a processor that's being retired may still have attempts to settle.
   for plan in rates.plans {
-    if not workers.has(plan.processor) {
+    if not processors.has(plan.processor) {
       fail config.exit_error(2, "WORKER_TOKENS has no token for {plan.processor}")
     }
   }
 
-  talk.Access { pages, workers, staff }
+  talk.Access { pages, workers: processors, staff }
 }
 
 fn main() {

@@ -179,6 +179,10 @@ pub fn settle(
   reference: Reference,
   outcome: Outcome,
 ) {
+  claim before Gift.settle(settled, by, reported) {
+    settled.reference == reference and by == processor and reported == outcome
+  }
+
   (key, found) = state.gift_with_reference(reference)
   var gift = found
   if not gift.settle(processor, outcome) { return }

@@ -26,6 +26,15 @@ pub fn handle_connection(edit connection: listener.Connection, access: Access, r
 }
 
 fn serve(edit connection: listener.Connection, access: Access, rates: Rates) {
+  // A client is served only in the role, and under the name, of a token that it has shown.
+  claim before workers.serve(_, _, processor) { has_signed_in(processor, access.workers) }
+  claim before pages.serve(_, _, page) { has_signed_in(page, access.pages) }
+  claim before staff.serve(_) {
+    any auth_throttle.verify_token_text(_, _, checked) returned :valid(_) {
+      identical(checked, access.staff)
+    }
+  }
+
   connection.mark_idle()
   line = connection.read_line(wire.max_line_size)
   socket = connection.socket
@@ -38,6 +47,12 @@ fn serve(edit connection: listener.Connection, access: Access, rates: Rates) {
       staff.serve(edit connection)
     }
     else => fail Rejection.unknown
+  }
+}
+
+spec fn has_signed_in(name: Str, tokens: config.Tokens) -> Bool {
+  any auth_throttle.verify_token_text(_, _, checked) returned :valid(owner) {
+    owner == name and identical(checked, tokens)
   }
 }
 

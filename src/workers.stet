@@ -25,6 +25,10 @@ fn end_shift(processor: Processor, session: Session) {
 }
 
 pub fn serve(edit connection: listener.Connection, rates: Rates, processor: Processor) {
+  claim before respond(_, by, line) {
+    by == processor and last listener.Connection.read_line_or returned some(read) and read == line
+  }
+
   shift = Shift { processor, session: Session(codec.hex(Random.bytes(16))) }
   save((state, _) => relay.connect(edit state, processor, shift.session))
   connection.send("OK\n")
@@ -69,6 +73,10 @@ fn order_line(reference: Reference, order: Order) -> Text {
 }
 
 fn respond(rates: Rates, processor: Processor, line: [u8]) -> Text {
+  claim before relay.settle(_, _, _, by, reference, outcome) {
+    by == processor and line == "{word_for(outcome)} {reference}".bytes
+  }
+
   (command, arguments) = wire.split(line)
   match (command, arguments[..]) {
     ("APPROVED", [reference]) => settle(rates, processor, reference, :approved)
@@ -95,5 +103,13 @@ fn settle(rates: Rates, processor: Processor, reference: Str, outcome: Outcome) 
     // The donor may have been charged twice, or told something false, so a person has to look.
     Log.line("{processor} changed the outcome of {reference} to {outcome.name}, which is ignored")
     fail Rejection.conflict
+  }
+}
+
+spec fn word_for(outcome: Outcome) -> Str {
+  match outcome {
+    :approved => "APPROVED"
+    :declined => "DECLINED"
+    :refused => "REFUSED"
   }
 }
