@@ -25,6 +25,22 @@ pub fn give(
   donation: Donation,
   new_reference: Reference,
 ) {
+  claim if (old state).gifts.row(key) is some(earlier) {
+    identical(state, old state) and succeeds == (earlier.donation == donation)
+  }
+
+  // A new gift is taken unless its page is at the limit, and is routed at once.
+  claim if (old state).gifts.row(key) is none {
+    succeeds == ((old state).gifts.rows_with(it => it.open_by_page, key.0).size() < 10_000)
+  }
+
+  claim if (old state).gifts.row(key) is none and succeeds {
+    state.gifts.row(key) is some(gift)
+      and gift.donation == donation
+      and gift.reference == new_reference
+      and is_routed(Gift(donation, new_reference), gift, old state, state, rates, now)
+  }
+
   if state.gifts.get(key) is some(earlier) {
     if earlier.donation != donation { fail Rejection.conflict }
     return
@@ -57,6 +73,8 @@ fn try_next_route(edit state: State, edit gift: Gift, rates: Rates, now: Moment)
     none => gift == old gift
     some(route) => gift.attempts == old gift.attempts + [Attempt { route, month: this_month }]
   }
+
+  claim is_routed(old gift, gift, old state, state, rates, now)
 
   month = time.date(now).year_month()
   route = next_route(state, gift, rates, month) else return
@@ -114,6 +132,38 @@ fn candidates(state: State, gift: Gift, rates: Rates, month: time.YearMonth) -> 
   found
 }
 
+// Whether `gift` is `was` with one more attempt, by the cheapest route that was eligible in
+// `before`, whose worker has an order to charge it in `after`. With no such route, it has no more
+// attempts.
+spec fn is_routed(
+  was: Gift,
+  gift: Gift,
+  before: State,
+  after: State,
+  rates: Rates,
+  now: Moment,
+) -> Bool {
+  month = time.date(now).year_month()
+  if not any plan in rates.plans { can_take(plan, before, was, month) } {
+    return gift.attempts.size == was.attempts.size
+  }
+
+  attempt = gift.attempts.last() else return false
+  route = attempt.route
+  gift.attempts.size == was.attempts.size + 1
+    and attempt == Attempt { route, month }
+    and (any plan in rates.plans {
+      can_take(plan, before, was, month)
+        and plan.processor == route.processor
+        and fee_now(plan, before, was, month) == route.fee
+    })
+    and (every plan in rates.plans {
+      if can_take(plan, before, was, month) { route.fee <= fee_now(plan, before, was, month) }
+    })
+    and after.switchboard.errands.row((route.processor, was.reference))?.order
+      == :charge(was.donation)
+}
+
 spec fn can_take(plan: Plan, state: State, gift: Gift, month: time.YearMonth) -> Bool {
   plan.currency == gift.donation.currency
     and is_free(plan.processor, state, gift)
@@ -121,7 +171,8 @@ spec fn can_take(plan: Plan, state: State, gift: Gift, month: time.YearMonth) ->
 }
 
 spec fn is_free(processor: Processor, state: State, gift: Gift) -> Bool {
-  state.switchboard.is_ready(processor)
+  state.switchboard.is_connected(processor)
+    and not state.switchboard.is_silent(processor)
     and every attempt in gift.attempts { attempt.route.processor != processor }
 }
 
@@ -183,12 +234,51 @@ pub fn settle(
     settled.reference == reference and by == processor and reported == outcome
   }
 
+  // The worker that has a gift can always settle it, and the outcome that it gave is saved.
+  claim every key: GiftKey {
+    if (old state).gifts.row(key) is some(was)
+        and was.reference == reference
+        and was.holder() == processor {
+      succeeds
+        and state.gifts.row(key) is some(gift)
+        and gift.attempts[was.attempts.size - 1].outcome == outcome
+    }
+  }
+
+  // **A refused gift goes on,** unless its donor has left.
+  claim every key: GiftKey {
+    if (old state).gifts.row(key) is some(was)
+        and was.reference == reference
+        and was.holder() == processor
+        and outcome is :refused
+        and not was.has_donor_left {
+      state.gifts.row(key) is some(gift) and is_routed(was, gift, old state, state, rates, now)
+    }
+  }
+
   (key, found) = state.gift_with_reference(reference)
+  spec unsettled = found
   var gift = found
   if not gift.settle(processor, outcome) { return }
 
   state.switchboard.finish(processor, reference)
+
+  // Ending the attempt has changed no other route.
+  spec month = time.date(now).year_month()
+  prove every plan in rates.plans {
+    is_free(plan.processor, state, gift) == is_free(plan.processor, old state, unsettled)
+  }
+
+  prove every plan in rates.plans {
+    can_take(plan, state, gift, month) == can_take(plan, old state, unsettled, month)
+      and fee_now(plan, state, gift, month) == fee_now(plan, old state, unsettled, month)
+  }
+
   if gift.status() is :unrouted { try_next_route(edit state, edit gift, rates, now) }
+  prove if outcome is :refused and not unsettled.has_donor_left {
+    is_routed(unsettled, gift, old state, state, rates, now)
+  }
+
   if totals.share_of(gift) is some((total_key, share)) {
     state.totals.put(total_key, state.total(total_key).plus(share))
   }

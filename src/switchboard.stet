@@ -56,18 +56,51 @@ pub fn Switchboard.new() -> Switchboard { Switchboard {} }
 // A new session replaces the worker's last, which may be dead without anyone knowing. It doesn't
 // inherit the errands, because nobody can say which of those the worker received.
 pub fn Switchboard.connect(edit self, processor: Processor, session: Session) {
+  claim @is_connected(processor) and not @is_silent(processor)
+  claim @leaves_others_alone(old self, processor)
+
   @drop_errands(processor)
   @links.put(processor, Link { session })
 }
 
 pub fn Switchboard.disconnect(edit self, processor: Processor, session: Session) {
+  // The end of a session that has been replaced changes nothing.
+  claim if (old self).is_current(processor, session) {
+    not @is_connected(processor)
+  } else {
+    identical(self, old self)
+  }
+
+  claim @leaves_others_alone(old self, processor)
+
   if not @is_current(processor, session) { return }
   @drop_errands(processor)
   @links.remove(processor)
 }
 
 fn Switchboard.drop_errands(edit self, processor: Processor) {
-  for key in @errands.all().under(processor).keys() { @errands.remove(key) }
+  claim identical(@links, old @links)
+  claim every key: ErrandKey {
+    @errands.row(key) == if key.0 == processor { none } else { (old @errands).row(key) }
+  }
+
+  keys = @errands.all().under(processor).keys()
+  for done, dropped in keys {
+    invariant every key: ErrandKey {
+      @errands.row(key) == if keys[..done].has(key) { none } else { (old @errands).row(key) }
+    }
+
+    @errands.remove(dropped)
+  }
+}
+
+spec fn Switchboard.leaves_others_alone(self, before: Switchboard, processor: Processor) -> Bool {
+  (every other: Processor {
+    other == processor or @links.row(other) == before.links.row(other)
+  })
+    and every key: ErrandKey {
+      key.0 == processor or @errands.row(key) == before.errands.row(key)
+    }
 }
 
 pub fn Switchboard.is_current(self, processor: Processor, session: Session) -> Bool {
@@ -76,7 +109,19 @@ pub fn Switchboard.is_current(self, processor: Processor, session: Session) -> B
 
 // Whether the worker can be given a new gift.
 pub fn Switchboard.is_ready(self, processor: Processor) -> Bool {
+  claim result == (@is_connected(processor) and not @is_silent(processor))
+
   @links.has(processor) and @errands.count_by(it => it.overdue, processor) == 0
+}
+
+pub spec fn Switchboard.is_connected(self, processor: Processor) -> Bool {
+  @links.row(processor) is not none
+}
+
+pub spec fn Switchboard.is_silent(self, processor: Processor) -> Bool {
+  any key: ErrandKey {
+    key.0 == processor and @errands.row(key)?.standing is some(:overdue)
+  }
 }
 
 // ## Orders
@@ -105,6 +150,12 @@ pub fn Switchboard.note_reply(edit self, processor: Processor, reference: Refere
 }
 
 pub fn Switchboard.finish(edit self, processor: Processor, reference: Reference) {
+  claim @errands.row((processor, reference)) is none
+  claim every other: Processor {
+    @is_connected(other) == (old self).is_connected(other)
+      and (other == processor or @is_silent(other) == (old self).is_silent(other))
+  }
+
   @errands.remove((processor, reference))
 }
 
