@@ -8,7 +8,7 @@ import ./rates { Plan, Rates }
 import ./rejection { Rejection }
 import ./routing { Candidates, Route }
 import ./state { State }
-import ./switchboard { Order, Session, Standing }
+import ./switchboard { ErrandKey, Order, Session, Standing }
 import ./totals
 
 // ## Pages
@@ -194,8 +194,19 @@ spec fn volume_now(
 // The worker may have missed any order, and we may have missed any reply. So it's asked about each
 // of its open attempts, and has to reply before it's given more.
 pub fn connect(edit state: State, processor: Processor, session: Session) {
+  // A new session is sent all of its worker's errands, so none of them may be to charge.
+  claim every key: ErrandKey {
+    if key.0 == processor {
+      state.switchboard.errands.row(key)?.order is not some(:charge(_))
+    }
+  }
+
+  claim only_reminds(old state, state)
+
   state.switchboard.connect(processor, session)
   for gift in state.gifts.all_with_key(it => it.holder, processor).values() {
+    invariant only_reminds(old state, state)
+
     state.switchboard.order(processor, gift.reference, reminder(gift), :overdue)
   }
 }
@@ -292,7 +303,11 @@ const errands_per_change = 1_000
 
 // Asks again about some of the attempts that have fallen due. Time alone never settles an attempt.
 pub fn follow_up(edit state: State, edit tx: Tx) {
+  claim only_reminds(old state, state)
+
   for ((processor, reference), errand) in state.switchboard.due_errands(errands_per_change) {
+    invariant only_reminds(old state, state)
+
     if errand.standing is :awaited {
       tx.log_after_commit("{processor} is silent about {reference}")
     }
@@ -319,9 +334,36 @@ fn tell_holder(edit state: State, gift: Gift) {
   state.switchboard.order(processor, gift.reference, reminder(gift), standing)
 }
 
+// Whether no gift has changed, and each new order is its gift's reminder, to that gift's holder.
+spec fn only_reminds(before: State, after: State) -> Bool {
+  identical(after.gifts, before.gifts)
+    and identical(after.totals, before.totals)
+    and if before.is_valid() {
+      after.switchboard.has_serials_in_use() and every key: ErrandKey {
+        if after.switchboard.errands.row(key) is some(errand) {
+          before.switchboard.errands.row(key) == errand or is_reminder(before, key, errand.order)
+        }
+      }
+    }
+}
+
+spec fn is_reminder(state: State, key: ErrandKey, order: Order) -> Bool {
+  any gift_key: GiftKey {
+    state.gifts.row(gift_key) is some(gift)
+      and gift.reference == key.1
+      and gift.holder() == key.0
+      and order == reminder(gift)
+  }
+}
+
 // How to ask about an open attempt. The worker may have missed an answer, so that's sent again.
 fn reminder(gift: Gift) -> Order {
   claim result is not :charge(_)
+  claim (result is :cancel) == gift.has_donor_left
+  claim (result is :answer(_, _)) == (gift.question?.answer is not none)
+  claim if result is :answer(number, text) {
+    gift.question is some(question) and question.worker_number == number and question.answer == text
+  }
 
   if gift.has_donor_left {
     :cancel

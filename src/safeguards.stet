@@ -1,7 +1,7 @@
 // The rules that every change to the State has to follow. They call none of the relay's helpers, so
 // that one slip can't be in both.
 import time
-import ./gifts { Attempt, Gift }
+import ./gifts { Attempt, Gift, Question }
 import ./state { State }
 import ./switchboard { Errand, ErrandKey }
 import ./totals { Total, TotalKey }
@@ -26,11 +26,22 @@ pub inline fn totals_add_up(before: State, after: State) -> Bool {
     )
 }
 
-pub fn charges_only_new_attempts(before: State, after: State) -> Bool {
+pub inline fn charges_only_new_attempts(before: State, after: State) -> Bool {
   after.switchboard.errands.all_changes(
     before.switchboard.errands,
     (key, was, now) => is_fair_errand(before, after, key, was, now),
   )
+}
+
+pub inline fn answers_only_the_asker(before: State, after: State) -> Bool {
+  after.switchboard.errands.all_changes(
+    before.switchboard.errands,
+    (key, was, now) => is_fair_answer(after, key, was, now),
+  )
+}
+
+pub inline fn keeps_questions(before: State, after: State) -> Bool {
+  after.gifts.all_changes(before.gifts, (_, was, now) => keeps_question(was, now))
 }
 
 fn keeps_history(old_row: Gift?, new_row: Gift?) -> Bool {
@@ -108,4 +119,31 @@ fn is_fair_errand(before: State, after: State, key: ErrandKey, was: Errand?, now
     and gift.attempts.last() is some(last)
     and last.route.processor == processor
     and last.outcome is none
+}
+
+fn is_fair_answer(after: State, key: ErrandKey, was: Errand?, now: Errand?) -> Bool {
+  errand = now else return true
+  :answer(number, text) = errand.order else return true
+  if was?.order == errand.order { return true }
+
+  (processor, reference) = key
+  (_, gift) = after.gifts.find(it => it.reference, reference) else return false
+  gift.attempts.last()?.route.processor == processor
+    and gift.question is some(question)
+    and question.worker_number == number
+    and question.answer == text
+}
+
+// A number that a page has seen never stands for another question, or for another attempt's.
+fn keeps_question(old_row: Gift?, new_row: Gift?) -> Bool {
+  was = old_row else return true
+  now = new_row else return true
+  if now.question_count != was.question_count {
+    return now.question_count > was.question_count and now.question?.answer is none
+  }
+
+  question = now.question else return true
+  now.attempts == was.attempts
+    and was.question is some(earlier)
+    and (earlier == question or earlier == Question { ..question, answer: none })
 }

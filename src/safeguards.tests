@@ -1,5 +1,6 @@
 // These tests break each rule on purpose, which the relay never does.
 import server/saved_state
+import ./fields
 import ./gifts { Donation, GiftKey, Outcome }
 import ./relay
 import ./routing
@@ -72,4 +73,40 @@ test "no worker can be told to charge a gift that one has been told to" {
   expect broken_rule(state_with_gift(), (state, gift) => {
     state.switchboard.order(worker, gift.reference, :charge(donation))
   }).contains("charge")
+}
+
+// Returns a State in which birch has asked this, as its question 7.
+fn state_with_question(text: fields.Message = "Code?", answer: fields.Message? = none) -> State {
+  var state = state_with_gift()
+  relay.ask(edit state, Moment.epoch(), "birch", "ref", 7, text)
+  if answer is some(given) { relay.answer(edit state, key, 1, given) }
+  state
+}
+
+test "a question or an answer can't be swapped for another under the same number" {
+  answered = state_with_question(answer: "1234")
+  expect broken_rule(state_with_question(), (_, gift) => { gift = answered.gift(key) }) == ""
+
+  other = each(
+    state_with_question("PIN?", "1234"),
+    state_with_question(answer: "9999"),
+    state_with_question(),
+    state_with_gift(),
+  )
+  expect broken_rule(answered, (_, gift) => { gift = other.gift(key) }).contains("question")
+}
+
+test "only the worker that asked can be sent an answer, and only the donor's" {
+  (worker, number, text, is_fair): (Text, Int, Text, Bool) = each(
+    ("birch", 7, "1234", true),
+    ("acorn", 7, "1234", false),
+    ("birch", 1, "1234", false),
+    ("birch", 7, "9999", false),
+  )
+  broken = broken_rule(state_with_question(), (state, gift) => {
+    expect gift.answer(1, "1234")
+    state.switchboard.order(worker, gift.reference, :answer(number, text))
+  })
+
+  expect broken == if is_fair { "" } else { "an answer goes only to the worker that asked for it" }
 }

@@ -7,7 +7,7 @@ import ./fields { Processor }
 import ./gifts { Gift, GiftKey, Reference }
 import ./rejection { Rejection }
 import ./safeguards
-import ./switchboard { Switchboard }
+import ./switchboard { ErrandKey, Switchboard }
 import ./totals { Total, TotalKey }
 
 pub data GiftIndexes {
@@ -60,11 +60,42 @@ pub State is saved_state.Stored {
     )
     proved require kept_totals
 
-    tx.guard_rule(
-      "a worker is told to charge only as its attempt begins",
-      safeguards.charges_only_new_attempts(before, after),
+    kept_questions = tx.keeps_rule(
+      "a question keeps its number, its attempt and its first answer",
+      safeguards.keeps_questions(before, after),
     )
+    proved require kept_questions
+
+    are_charges_new = safeguards.charges_only_new_attempts(before, after)
+    tx.guard_rule("a worker is told to charge only as its attempt begins", are_charges_new)
+    are_answers_asked_for = safeguards.answers_only_the_asker(before, after)
+    tx.guard_rule("an answer goes only to the worker that asked for it", are_answers_asked_for)
+
+    // The proofs of those two depend on the errands that a change doesn't touch.
+    if not tx.skips_proof {
+      proved require if before.is_valid() { after.is_valid() }
+      proved require if before.is_valid() { are_charges_new }
+      proved require if before.is_valid() { are_answers_asked_for }
+    }
   }
+}
+
+// **Only the worker that has a gift has orders about it.**
+pub spec fn State.is_valid(self) -> Bool {
+  @switchboard.has_serials_in_use() and every key: ErrandKey {
+    if @switchboard.errands.row(key) is not none { @is_held_by(key.0, key.1) }
+  }
+}
+
+pub spec fn State.is_held_by(self, processor: Processor, reference: Reference) -> Bool {
+  any key: GiftKey {
+    @gifts.row(key) is some(gift) and gift.reference == reference and gift.holder() == processor
+  }
+}
+
+// Errands aren't saved, so this is how the relay starts, whatever gifts it has.
+pub proof fn starts_valid(gifts: store.Table<GiftKey, Gift, store.InMemory, GiftIndexes>) {
+  claim State { gifts }.is_valid()
 }
 
 // Makes one change, and returns once it's on disk. When memory or the disk is nearly full, only new

@@ -57,6 +57,10 @@ pub fn Switchboard.new() -> Switchboard { Switchboard {} }
 // inherit the errands, because nobody can say which of those the worker received.
 pub fn Switchboard.connect(edit self, processor: Processor, session: Session) {
   claim @is_connected(processor) and not @is_silent(processor)
+  claim every key: ErrandKey {
+    if key.0 == processor { @errands.row(key) is none }
+  }
+
   claim @leaves_others_alone(old self, processor)
 
   @drop_errands(processor)
@@ -125,6 +129,15 @@ pub spec fn Switchboard.is_silent(self, processor: Processor) -> Bool {
 }
 
 // ## Orders
+
+// Every errand belongs to a session, and the next serial there is higher than its own.
+pub spec fn Switchboard.has_serials_in_use(self) -> Bool {
+  every key: ErrandKey {
+    if @errands.row(key) is some(errand) {
+      @links.row(key.0) is some(link) and errand.serial <= link.last_serial
+    }
+  }
+}
 
 pub fn Switchboard.order(
   edit self,
