@@ -20,22 +20,41 @@ table price(worker: Str, currency: Str, volume: Int) -> (Int, Int)? {
   _       | _     | _          => none
 }
 
+data ModelQuestion { worker_number: Int, text: Message, asked_at: Moment, answer: Message? = none }
+
 data ModelGift {
   donation: Donation,
   status: Text = "unrouted",
   tried: List<Text> = [],
+  outcomes: Map<Text, Outcome> = Map(),
   fee: Int = 0,
   saved: Int = 0,
   month: Int = 0,
   // 0 once its worker has replied, and 1 while a reply is due. With more, the worker is silent.
   lateness: Int = 0,
+  question: ModelQuestion? = none,
+  questions_shown: Int = 0,
+  has_donor_left: Bool = false,
 }
 
 fn ModelGift.is_open_at(self, worker: Str) -> Bool {
   @status == "pending" and @tried.last() == worker
 }
 
-type Model { gifts: List<ModelGift> = [], connected: Set<Text> = Set(), month: Int = 1 }
+// `orders` has what the workers have to be sent in this step, each with its gift's reference.
+type Model {
+  gifts: List<ModelGift> = [],
+  connected: Set<Text> = Set(),
+  month: Int = 1,
+  minute: Int = 0,
+  orders: List<(Text, Reference, Order)> = [],
+}
+
+fn first_of(month: Int) -> time.Date { time.Date.of(2027, month, 1) else panic("that's a month") }
+
+fn reference_of(id: Int) -> Reference { "ref{id}" }
+
+fn Model.now(self) -> Moment { first_of(@month).start_of_day() + 1m * @minute }
 
 fn Model.paid(self, worker: Str, currency: Str, month: Int) -> List<ModelGift> {
   @gifts.filter(gift => {
@@ -67,19 +86,117 @@ fn Model.route(edit self, id: Size) {
   gift.saved = offers[offers.size - 1].0 - fee
   gift.month = @month
   gift.lateness = 1
+  @orders.push((worker, reference_of(id), :charge(gift.donation)))
 }
 
-// The real relay and the model, which take each step together.
-type Pair { state: State = State {}, model: Model = Model {}, rates: Rates }
+// Asks an open gift's worker about it, if that worker is connected.
+fn Model.remind(edit self, id: Size) {
+  edit gift = @gifts[id]
+  worker = gift.tried[gift.tried.size - 1]
+  var order = if gift.has_donor_left { Order.cancel } else { Order.check }
+  if gift.question is some(asked) and asked.answer is some(text) {
+    order = :answer(asked.worker_number, text)
+  }
 
-fn first_of(month: Int) -> time.Date { time.Date.of(2027, month, 1) else panic("that's a month") }
+  gift.lateness = max(gift.lateness, 1)
+  if @connected.has(worker) { @orders.push((worker, reference_of(id), order)) }
+}
 
-fn key_of(id: Int) -> GiftKey { ("web", "g{id}") }
+fn Model.give(edit self, id: Size, donation: Donation) -> Rejection? {
+  if @gifts.get(id) is some(earlier) {
+    return if earlier.donation == donation { none } else { :conflict }
+  }
 
-// Makes a change as the store does. One that's rejected leaves no trace.
-fn Pair.change(edit self, apply: fn(edit State, edit Tx, Rates) fails Rejection) {
-  var draft = copy @state, tx = saved_state.fake_tx("", first_of(@model.month).start_of_day())
-  apply(edit draft, edit tx, @rates) catch _ { return }
+  @gifts.push(ModelGift { donation })
+  @route(id)
+  none
+}
+
+fn Model.has_had(self, id: Size, worker: Str) -> Bool {
+  @gifts.get(id) is some(gift) and gift.tried.has(worker)
+}
+
+// With no outcome, the worker says that the attempt is pending.
+fn Model.report(edit self, id: Size, worker: Str, outcome: Outcome?) -> Rejection? {
+  if not @has_had(id, worker) { return :missing }
+  edit gift = @gifts[id]
+  if not gift.is_open_at(worker) {
+    return if outcome is none or gift.outcomes.get(worker) == outcome { none } else { :conflict }
+  }
+
+  gift.lateness = 0
+  known = try outcome
+  gift.outcomes[worker] = known
+  gift.question = none
+  match known {
+    :approved => gift.status = "paid"
+    :declined => gift.status = "declined"
+    :refused if gift.has_donor_left => gift.status = "abandoned"
+    :refused => @route(id)
+  }
+
+  none
+}
+
+fn Model.ask(edit self, id: Size, worker: Str, question: ModelQuestion) -> Rejection? {
+  if not @has_had(id, worker) { return :missing }
+  edit gift = @gifts[id]
+  if not gift.is_open_at(worker) { return none }
+  latest_number = gift.question?.worker_number else -1
+  if question.worker_number == latest_number and gift.question?.text != question.text {
+    return :conflict
+  }
+
+  gift.lateness = 0
+  if question.worker_number > latest_number and not gift.has_donor_left {
+    gift.question = question
+    gift.questions_shown += 1
+  }
+
+  none
+}
+
+fn Model.answer(edit self, id: Size, number: Int, text: Message) -> Rejection? {
+  edit gift = @gifts.get(id) else return :missing
+  if number != gift.questions_shown { return :stale }
+  edit question = gift.question else return :stale
+  if question.answer is some(given) {
+    return if given == text { none } else { :conflict }
+  }
+
+  question.answer = text
+  @remind(id)
+  none
+}
+
+// The real relay and the model, which take each step together. `last_sent` has the serial of the
+// last order that each worker's connection has sent.
+type Pair {
+  state: State = State {},
+  model: Model = Model {},
+  rates: Rates,
+  last_sent: Map<Processor, Int> = Map(),
+}
+
+// Two pages use the same ids.
+fn key_of(id: Int) -> GiftKey {
+  (if id % 2 == 0 { "web" } else { "kiosk" }, "g{id / 2}")
+}
+
+// Makes a change as the store does, so one that's rejected leaves no trace. The model has already
+// made it, and says what should be rejected and ordered.
+fn Pair.change(
+  edit self,
+  expected: Rejection?,
+  apply: fn(edit State, edit Tx, Rates) fails Rejection,
+) {
+  var draft = copy @state, tx = saved_state.fake_tx("", @model.now())
+  apply(edit draft, edit tx, @rates) catch rejection {
+    expect expected == rejection
+    return
+  }
+
+  expect expected is none
   saved_state.run_rules(@state, draft, edit tx)
   expect tx.broken_rule is none
   @state = draft
@@ -87,59 +204,116 @@ fn Pair.change(edit self, apply: fn(edit State, edit Tx, Rates) fails Rejection)
 
 // The id is either the next one, or a repeat.
 fn Pair.give(edit self, id: Size, donation: Donation) {
-  @change((state, tx, rates) => give(edit state, tx.now, rates, key_of(id), donation, "ref{id}"))
-  if id < @model.gifts.size { return }
-  @model.gifts.push(ModelGift { donation })
-  @model.route(id)
+  @change(
+    @model.give(id, donation),
+    (state, tx, rates) => give(edit state, tx.now, rates, key_of(id), donation, reference_of(id)),
+  )
 }
 
-// With no outcome, the worker says that the attempt is pending.
 fn Pair.report(edit self, id: Size, worker: Processor, outcome: Outcome?) {
-  if id == @model.gifts.size or not @model.connected.has(worker) { return }
-  reference = @state.gift(key_of(id)).reference
-  @change((state, tx, rates) => match outcome {
-    none => note_pending(edit state, worker, reference)
-    some(known) => settle(edit state, tx.now, rates, worker, reference, known)
+  if not @model.connected.has(worker) { return }
+  @change(@model.report(id, worker, outcome), (state, tx, rates) => match outcome {
+    none => note_pending(edit state, worker, reference_of(id))
+    some(known) => settle(edit state, tx.now, rates, worker, reference_of(id), known)
   })
+}
 
-  if not @model.gifts[id].is_open_at(worker) { return }
-  match outcome {
-    none => @model.gifts[id].lateness = 0
-    some(:approved) => @model.gifts[id].status = "paid"
-    some(:declined) => @model.gifts[id].status = "declined"
-    some(:refused) => @model.route(id)
-  }
+fn Pair.ask(edit self, id: Size, worker: Processor, number: Int, text: Message) {
+  if not @model.connected.has(worker) { return }
+  question = ModelQuestion { worker_number: number, text, asked_at: @model.now() }
+  @change(
+    @model.ask(id, worker, question),
+    (state, tx, _) => ask(edit state, tx.now, worker, reference_of(id), number, text),
+  )
+}
+
+fn Pair.answer(edit self, id: Size, number: Int, text: Message) {
+  @change(
+    @model.answer(id, number, text),
+    (state, _, _) => answer(edit state, key_of(id), number, text),
+  )
 }
 
 fn Pair.connect(edit self, worker: Processor) {
-  @change((state, _, _) => connect(edit state, worker, Session("session")))
   @model.connected.add(worker)
-  for edit gift in @model.gifts {
-    if gift.is_open_at(worker) { gift.lateness = 2 }
+  for id in 0..@model.gifts.size {
+    if not @model.gifts[id].is_open_at(worker) { continue }
+    @model.gifts[id].lateness = 2
+    @model.remind(id)
   }
+
+  @change(none, (state, _, _) => connect(edit state, worker, Session("session")))
+  @last_sent[worker] = 0
 }
 
 fn Pair.disconnect(edit self, worker: Processor) {
-  @change((state, _, _) => state.switchboard.disconnect(worker, Session("session")))
   @model.connected.swap_remove(worker)
+  @change(none, (state, _, _) => state.switchboard.disconnect(worker, Session("session")))
+}
+
+// Only the saved tables are left.
+fn Pair.restart(edit self) {
+  @model.connected.clear()
+  @state.switchboard = Switchboard()
 }
 
 fn Pair.wait_ten_seconds(edit self) {
+  for id in 0..@model.gifts.size {
+    if @model.gifts[id].status != "pending" { continue }
+    @model.gifts[id].lateness += 1
+    @model.remind(id)
+  }
+
   _ = tasks.sleep(10s)
-  @change((state, tx, _) => follow_up(edit state, edit tx))
-  for edit gift in @model.gifts { gift.lateness += 1 }
+  @change(none, (state, tx, _) => follow_up(edit state, edit tx))
+}
+
+// Moves the date, which only the donors' time to answer depends on.
+fn Pair.move_clock(edit self, minutes: Int) {
+  @model.minute += minutes
+  now = @model.now()
+  for id in 0..@model.gifts.size {
+    edit gift = @model.gifts[id]
+    if gift.question is some(asked) and asked.answer is none and now - asked.asked_at >= 5m {
+      gift.question = none
+      gift.has_donor_left = true
+      @model.remind(id)
+    }
+  }
+
+  for key in @state.gifts_with_silent_donors(now) {
+    @change(none, (state, tx, _) => give_up_on_donor(edit state, tx.now, key))
+  }
+}
+
+// Takes the new orders, as the workers' connections do.
+fn Pair.expect_same_orders(edit self) {
+  var sent = List<(Text, Reference, Order)>()
+  for worker in workers {
+    last_sent = @last_sent.get(worker) else 0
+    for (reference, errand) in @state.switchboard.errands_after(worker, last_sent, 1_000) {
+      sent.push((worker, reference, errand.order))
+      @last_sent[worker] = errand.serial
+    }
+  }
+
+  expect sent.sorted_by(order => order.1[..]) == @model.orders.sorted_by(order => order.1[..])
+  @model.orders.clear()
 }
 
 fn Pair.expect_same_gifts(self) {
   for id, expected in @model.gifts {
     gift = @state.gift(key_of(id))
     expect gift.attempts.map(attempt => copy attempt.route.processor) == expected.tried
+    is_asking = expected.question is some(asked) and asked.answer is none
     match gift.status() {
       :paid(route) => expect expected.status == "paid" and route.fee == expected.fee
-      :pending => expect expected.status == "pending"
+      :pending => expect expected.status == "pending" and not is_asking
+      :asking(number, text) =>
+        expect is_asking and number == expected.questions_shown and expected.question?.text == text
       :declined => expect expected.status == "declined"
       :unrouted => expect expected.status == "unrouted"
-      :asking(_, _) | :abandoned => panic("no question was asked")
+      :abandoned => expect expected.status == "abandoned"
     }
 
     // No open attempt is forgotten, and no settled one is asked about.
@@ -160,37 +334,51 @@ fn Pair.expect_same_totals(self, worker: Processor, currency: fields.Currency, m
   }
 }
 
+fn Pair.take_random_step(edit self, edit rng: random.Rng) {
+  // A step is mostly about a recent gift, and by the worker that has it.
+  id = max(@model.gifts.size - 1 - rng.below(3), 0)
+  anyone = workers[rng.below(3)]
+  worker =
+    copy (if rng.below(5) == 0 { anyone } else { @model.gifts.get(id)?.tried.last() else anyone })
+  messages: List<Message> = ["red", "green"]
+  match rng.below(70) {
+    0..=11 => @give(if rng.below(5) == 0 { id } else { @model.gifts.size }, Donation {
+      amount: 1 + rng.below([40, 3_000, 150_000][rng.below(3)]),
+      currency: if rng.below(4) == 0 { "EUR" } else { "USD" },
+      token: "tok{@model.gifts.size}",
+    })
+    12 => if @model.gifts.get(id) is some(gift) { @give(id, gift.donation) }
+    13..=30 => {
+      outcomes: List<Outcome?> = [:approved, :approved, :refused, :refused, :declined, none]
+      @report(id, worker, outcomes[rng.below(6)])
+    }
+    31..=41 => @ask(id, worker, rng.below(4), messages[rng.below(2)])
+    42..=49 => {
+      latest = @model.gifts.get(id)?.questions_shown else 0
+      @answer(id, latest + [0, 0, 0, -1, 1][rng.below(5)], messages[rng.below(2)])
+    }
+    50..=53 => for each in 0..@model.gifts.size { @report(each, anyone, none) }
+    54..=57 => @connect(anyone)
+    58 => @disconnect(anyone)
+    59 => {
+      @restart()
+      for returning in workers {
+        if rng.below(4) > 0 { @connect(returning) }
+      }
+    }
+    60..=62 => @wait_ten_seconds()
+    63..=68 => @move_clock([1, 4, 5][rng.below(3)])
+    else => @model.month = 1 + rng.below(2)
+  }
+}
+
 test "the relay agrees with a plain model" (seed: u64) {
   var rng = random.new(seed), pair = Pair { rates: sample.parsed_rates() }
   for worker in workers { pair.connect(worker) }
 
-  for _ in 0..100 {
-    worker = workers[rng.below(3)]
-    recent = max(pair.model.gifts.size - rng.below(3), 0)
-    match rng.below(40) {
-      0..=13 => pair.give(recent, Donation {
-        amount: 1 + rng.below([40, 3_000, 150_000][rng.below(3)]),
-        currency: if rng.below(4) == 0 { "EUR" } else { "USD" },
-        token: "tok",
-      })
-      14..=30 => {
-        // This is mostly the worker that has the gift.
-        id = max(recent - 1, 0)
-        holder = pair.model.gifts.get(id)?.tried.last() else worker
-        outcomes: List<Outcome?> = [:approved, :approved, :refused, :refused, :declined, none]
-        pair.report(
-          id,
-          copy (if rng.below(5) == 0 { worker } else { holder }),
-          outcomes[rng.below(6)],
-        )
-      }
-      31..=32 => for id in 0..pair.model.gifts.size { pair.report(id, worker, none) }
-      33..=35 => pair.connect(worker)
-      36 => pair.disconnect(worker)
-      37..=38 => pair.wait_ten_seconds()
-      else => pair.model.month = 1 + rng.below(2)
-    }
-
+  for _ in 0..150 {
+    pair.take_random_step(edit rng)
+    pair.expect_same_orders()
     pair.expect_same_gifts()
   }
 
@@ -209,13 +397,13 @@ test "a page with 10,000 open gifts can't add another until one ends" {
     (sample.parsed_rates(), Donation { amount: 1000, currency: "USD", token: "tok" })
   connect(edit state, "birch", Session("session"))
   for id in 0..10_000 {
-    give(edit state, now, rates, key_of(id), donation, "ref{id}")
+    give(edit state, now, rates, ("web", "g{id}"), donation, "ref{id}")
   }
 
-  expect give(edit state, now, rates, key_of(10_000), donation, "over") fails :busy
-  give(edit state, now, rates, key_of(0), donation, "repeat")
+  expect give(edit state, now, rates, ("web", "extra"), donation, "over") fails :busy
+  give(edit state, now, rates, ("web", "g0"), donation, "repeat")
   give(edit state, now, rates, ("kiosk", "g0"), donation, "other page")
 
   settle(edit state, now, rates, "birch", "ref0", :declined)
-  give(edit state, now, rates, key_of(10_000), donation, "over")
+  give(edit state, now, rates, ("web", "extra"), donation, "over")
 }
