@@ -174,6 +174,20 @@ test "a worker's new connection replaces its old one" {
   })
 }
 
+// The store's own ids begin with the time, and count up while the clock stands still.
+test "a worker can't count other gifts, or date its own, by their references" {
+  with_everyone(() => {
+    move_clock(-1h)
+    var beginnings = Set<Text>()
+    for id in ["g1", "g2", "g3"] {
+      reference = give_ten_dollars(id)
+      expect beginnings.add(reference[..6])
+      expect say("birch", "DECLINED {reference}") == "OK"
+      expect hear("page") == "DECLINED {id}"
+    }
+  })
+}
+
 test "pages that send the same gift at once cause one charge" {
   with_everyone(() => {
     pages = ["a", "b", "c"]

@@ -1,4 +1,5 @@
 // Serves a donation page. Each request gets one reply.
+import codec
 import server/listener
 import ./gifts { Donation, GiftKey, Status }
 import ./rates { Rates }
@@ -34,8 +35,10 @@ fn respond(edit connection: listener.Connection, rates: Rates, page: Str, line: 
         token: wire.word(token),
       }
 
+      // This isn't `tx.new_id()`, by which a worker could count the gifts that went to others.
+      reference = codec.hex(Random.bytes(16))
       save(
-        (state, tx) => relay.give(edit state, tx.now, rates, key, donation, tx.new_id()),
+        (state, tx) => relay.give(edit state, tx.now, rates, key, donation, reference),
         adds_gift: true,
       )
       await_news(edit connection, key)
