@@ -11,6 +11,7 @@ import server/config
 import server/listener
 import server/saved_state
 import ./gifts
+import ./privacy
 import ./rates { Rates }
 import ./relay
 import ./reminders

@@ -8,8 +8,8 @@ import ./rates { Plan, Rates }
 import ./rejection { Rejection }
 import ./routing { Candidates, Route }
 import ./state { State }
-import ./switchboard { ErrandKey, Order, Session, Standing }
-import ./totals
+import ./switchboard { ErrandKey, Order, Session, Standing, Switchboard }
+import ./totals { Totals }
 
 // ## Pages
 
@@ -102,30 +102,37 @@ fn next_route(state: State, gift: Gift, rates: Rates, month: time.YearMonth) -> 
   claim if result is some(route) { route.fee <= route.dearest_fee <= gift.donation.amount }
 
   donation = gift.donation
-  available = candidates(state, gift, rates, month)
+  available = candidates(state.switchboard, state.totals, gift, rates, month)
   routing.cheapest(rates, donation.amount, donation.currency, available)
 }
 
-fn candidates(state: State, gift: Gift, rates: Rates, month: time.YearMonth) -> Candidates {
+// This isn't given the other gifts, which count only through the totals and their workers' silence.
+fn candidates(
+  board: Switchboard,
+  monthly: Totals,
+  gift: Gift,
+  rates: Rates,
+  month: time.YearMonth,
+) -> Candidates {
   claim every plan in rates.plans {
-    result.has(plan.processor) == is_free(plan.processor, state, gift)
+    result.has(plan.processor) == is_free(plan.processor, board, gift)
   }
 
-  claim every processor, volume in result { volume == volume_now(processor, state, gift, month) }
+  claim every processor, volume in result { volume == volume_now(processor, monthly, gift, month) }
 
   var found = Candidates()
   for done, plan in rates.plans {
     invariant every processor, volume in found {
-      is_free(processor, state, gift) and volume == volume_now(processor, state, gift, month)
+      is_free(processor, board, gift) and volume == volume_now(processor, monthly, gift, month)
     }
 
     invariant every i in 0..done {
-      if is_free(rates.plans[i].processor, state, gift) { found.has(rates.plans[i].processor) }
+      if is_free(rates.plans[i].processor, board, gift) { found.has(rates.plans[i].processor) }
     }
 
-    if state.switchboard.is_ready(plan.processor) and not gift.has_tried(plan.processor) {
+    if board.is_ready(plan.processor) and not gift.has_tried(plan.processor) {
       found[plan.processor] =
-        state.total((month.first_day(), gift.donation.currency, plan.processor)).volume
+        monthly.get((month.first_day(), gift.donation.currency, plan.processor))?.volume else 0
     }
   }
 
@@ -166,27 +173,27 @@ spec fn is_routed(
 
 spec fn can_take(plan: Plan, state: State, gift: Gift, month: time.YearMonth) -> Bool {
   plan.currency == gift.donation.currency
-    and is_free(plan.processor, state, gift)
+    and is_free(plan.processor, state.switchboard, gift)
     and fee_now(plan, state, gift, month) <= gift.donation.amount
 }
 
-spec fn is_free(processor: Processor, state: State, gift: Gift) -> Bool {
-  state.switchboard.is_connected(processor)
-    and not state.switchboard.is_silent(processor)
+spec fn is_free(processor: Processor, board: Switchboard, gift: Gift) -> Bool {
+  board.is_connected(processor)
+    and not board.is_silent(processor)
     and every attempt in gift.attempts { attempt.route.processor != processor }
 }
 
 spec fn fee_now(plan: Plan, state: State, gift: Gift, month: time.YearMonth) -> Int {
-  plan.tier(volume_now(plan.processor, state, gift, month)).fee(gift.donation.amount)
+  plan.tier(volume_now(plan.processor, state.totals, gift, month)).fee(gift.donation.amount)
 }
 
 spec fn volume_now(
   processor: Processor,
-  state: State,
+  monthly: Totals,
   gift: Gift,
   month: time.YearMonth,
 ) -> Volume {
-  state.totals.row((month.first_day(), gift.donation.currency, processor))?.volume else 0
+  monthly.row((month.first_day(), gift.donation.currency, processor))?.volume else 0
 }
 
 // ## Workers
@@ -211,8 +218,21 @@ pub fn connect(edit state: State, processor: Processor, session: Session) {
   }
 }
 
+// A worker that never had a gift is answered just as if there were no such gift.
+spec fn has_had(state: State, processor: Processor, reference: Reference) -> Bool {
+  any key: GiftKey {
+    state.gifts.row(key) is some(gift)
+      and gift.reference == reference
+      and any attempt in gift.attempts { attempt.route.processor == processor }
+  }
+}
+
 // The worker says that it doesn't know the outcome yet.
 pub fn note_pending(edit state: State, processor: Processor, reference: Reference) {
+  claim if not has_had(old state, processor, reference) {
+    fails :missing and identical(state, old state)
+  }
+
   (_, gift) = state.gift_with_reference(reference)
   if not gift.has_tried(processor) { fail Rejection.missing }
   state.switchboard.note_reply(processor, reference)
@@ -226,6 +246,10 @@ pub fn ask(
   number: Int,
   text: Message,
 ) {
+  claim if not has_had(old state, processor, reference) {
+    fails :missing and identical(state, old state)
+  }
+
   (key, found) = state.gift_with_reference(reference)
   var gift = found
   gift.ask(processor, number, text, now)
@@ -243,6 +267,10 @@ pub fn settle(
 ) {
   claim before Gift.settle(settled, by, reported) {
     settled.reference == reference and by == processor and reported == outcome
+  }
+
+  claim if not has_had(old state, processor, reference) {
+    fails :missing and identical(state, old state)
   }
 
   // The worker that has a gift can always settle it, and the outcome that it gave is saved.
@@ -277,7 +305,8 @@ pub fn settle(
   // Ending the attempt has changed no other route.
   spec month = time.date(now).year_month()
   prove every plan in rates.plans {
-    is_free(plan.processor, state, gift) == is_free(plan.processor, old state, unsettled)
+    is_free(plan.processor, state.switchboard, gift)
+      == is_free(plan.processor, old state.switchboard, unsettled)
   }
 
   prove every plan in rates.plans {

@@ -28,7 +28,7 @@ fn respond(line: [u8]) -> Text {
 }
 
 // Currencies are never converted, so each has its own sum.
-fn report(state: State, month: time.YearMonth) -> Text {
+pub fn report(state: State, month: time.YearMonth) -> Text {
   var lines = List<Text>(), sums = Map<Currency, Total>()
   for ((_, currency, processor), total) in state.totals.all().under(month.first_day()).to_list() {
     lines.push("ROUTE {processor} {currency} {figures(total)}")

@@ -1,5 +1,6 @@
 // The monthly totals of successful gifts, which decide the tiers and make up the report.
 import time
+import server/store
 import ./fields { Currency, Processor, Volume }
 import ./gifts { Gift }
 
@@ -7,6 +8,8 @@ import ./gifts { Gift }
 pub type TotalKey = (time.Date, Currency, Processor)
 
 pub data Total { gifts: Int = 0, volume: Volume = 0, fees: Int = 0, saved: Int = 0 }
+
+pub type Totals = store.Table<TotalKey, Total>
 
 pub fn Total.plus(self, other: Total) -> Total {
   Total {
