@@ -11,6 +11,7 @@ import server/config
 import server/listener
 import server/saved_state
 import ./gifts
+import ./pages
 import ./privacy
 import ./rates { Rates }
 import ./relay
@@ -28,6 +29,12 @@ claim never uses gifts.Gift.settle except [relay.settle]
 claim never uses relay.settle except [workers.respond]
 claim never uses workers.respond except [workers.serve]
 claim never uses workers.serve except [talk.serve]
+
+// In the same way, an answer comes only from a line that its gift's page has sent.
+claim never uses gifts.Gift.answer except [relay.answer]
+claim never uses relay.answer except [pages.respond]
+claim never uses pages.respond except [pages.serve]
+claim never uses pages.serve except [talk.serve]
 
 data Options is cli.Cli {
   listen: net.Address,  // where clients connect
@@ -49,22 +56,27 @@ fn run_listener(address: net.Address, access: talk.Access, rates: Rates) {
 }
 
 fn read_access(rates: Rates) -> talk.Access {
-  pages = config.tokens_from_env("PAGE_TOKENS")
-  processors = config.tokens_from_env("WORKER_TOKENS")
-  staff = config.tokens_from_env("STAFF_TOKENS")
-  if pages.overlaps(processors) or pages.overlaps(staff) or processors.overlaps(staff) {
+  access = talk.Access {
+    pages: config.tokens_from_env("PAGE_TOKENS"),
+    workers: config.tokens_from_env("WORKER_TOKENS"),
+    staff: config.tokens_from_env("STAFF_TOKENS"),
+  }
+
+  if access.pages.overlaps(access.workers)
+      or access.pages.overlaps(access.staff)
+      or access.workers.overlaps(access.staff) {
     fail config.exit_error(2, "a token can have only one role")
   }
 
   // A misspelled name would quietly send gifts by a dearer route. A worker with no plan is fine,
   // since a processor that's being retired may still have attempts to settle.
   for plan in rates.plans {
-    if not processors.has(plan.processor) {
+    if not access.workers.has(plan.processor) {
       fail config.exit_error(2, "WORKER_TOKENS has no token for {plan.processor}")
     }
   }
 
-  talk.Access { pages, workers: processors, staff }
+  access
 }
 
 fn main() {

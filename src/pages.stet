@@ -1,17 +1,22 @@
 // Serves a donation page. Each request gets one reply.
 import codec
 import server/listener
+import server/saved_state
 import ./gifts { Donation, GiftKey, Status }
 import ./rates { Rates }
 import ./rejection { Rejection }
 import ./relay
-import ./state { database, save }
+import ./state { database, save, State }
 import ./wire
 
 // How long a request waits for news of its gift, before it's told that the gift is pending.
 const max_wait = 20s
 
 pub fn serve(edit connection: listener.Connection, rates: Rates, page: Str) {
+  claim before respond(_, _, by, line) {
+    by == page and last listener.Connection.read_line returned read and read == line
+  }
+
   connection.send("OK\n")
   loop {
     connection.mark_idle()
@@ -25,6 +30,21 @@ pub fn serve(edit connection: listener.Connection, rates: Rates, page: Str) {
 }
 
 fn respond(edit connection: listener.Connection, rates: Rates, page: Str, line: [u8]) -> Text {
+  // A page only reaches its own gifts.
+  claim before relay.give(_, _, _, key, _, _) { key.0 == page }
+  claim before await_news(_, key) { key.0 == page }
+
+  // An answer is the one in the line, for the gift and the question that the line names.
+  claim before relay.answer(_, key, number, text) {
+    key.0 == page
+      and wire.split(line) returns parts
+      and parts.0 == "ANSWER"
+      and parts.1.size >= 2
+      and key.1 == parts.1[0]
+      and parts.1[1].parse_digits(10) == number
+      and wire.message(parts.1[2..]) == text
+  }
+
   (command, arguments) = wire.split(line)
   match (command, arguments[..]) {
     ("GIVE", [id, amount, currency, token]) => {
@@ -58,6 +78,13 @@ fn respond(edit connection: listener.Connection, rates: Rates, page: Str, line: 
 
 // Returns the reply once the gift isn't pending, time is up, or the relay is shutting down.
 fn await_news(edit connection: listener.Connection, key: GiftKey) -> Text {
+  // The reply is the status of the gift as it is on disk.
+  claim if succeeds {
+    any saved_state.Database<State>.state(_) returned saved {
+      saved.gifts.row(key) is some(gift) and result == status_line(key.1, gift.status())
+    }
+  }
+
   connection.flush()
   deadline = Clock.monotonic() + max_wait
   loop {

@@ -56,6 +56,24 @@ pub fn give(
 }
 
 pub fn answer(edit state: State, key: GiftKey, number: Int, text: Message) {
+  claim before Gift.answer(answered, for_number, given) {
+    (old state).gifts.row(key) == answered and for_number == number and given == text
+  }
+
+  // An answer that's waited for is saved. If its worker is connected, it's ordered to be sent too.
+  claim if (old state).gifts.row(key) is some(was)
+      and was.question is some(asked)
+      and asked.answer is none
+      and asked.page_number == number
+      and was.holder() is some(processor) {
+    succeeds
+      and state.gifts.row(key)?.question?.answer == text
+      and if (old state).switchboard.errands.row((processor, was.reference)) is not none {
+        state.switchboard.errands.row((processor, was.reference))?.order
+          == :answer(asked.worker_number, text)
+      }
+  }
+
   var gift = state.gift(key)
   if not gift.answer(number, text) { return }
 
@@ -246,6 +264,13 @@ pub fn ask(
   number: Int,
   text: Message,
 ) {
+  claim before Gift.ask(asked, by, worker_number, question, _) {
+    asked.reference == reference
+      and by == processor
+      and worker_number == number
+      and question == text
+  }
+
   claim if not has_had(old state, processor, reference) {
     fails :missing and identical(state, old state)
   }

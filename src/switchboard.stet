@@ -184,6 +184,10 @@ pub fn Switchboard.errands_after(
   serial: Int,
   limit: Size,
 ) -> List<(Reference, Errand)> {
+  claim every item in result {
+    @errands.row((processor, item.0)) == item.1 and item.1.serial > serial
+  }
+
   @errands
     .all_by(it => it.serial)
     .under(processor)

@@ -2,12 +2,13 @@
 // reply.
 import codec
 import server/listener
+import server/saved_state
 import ./fields { Processor }
 import ./gifts { Outcome, Reference }
 import ./rates { Rates }
 import ./rejection { Rejection }
 import ./relay
-import ./state { database, save }
+import ./state { database, save, State }
 import ./switchboard { Errand, Order, Session, Switchboard }
 import ./wire
 
@@ -27,6 +28,13 @@ fn end_shift(processor: Processor, session: Session) {
 pub fn serve(edit connection: listener.Connection, rates: Rates, processor: Processor) {
   claim before respond(_, by, line) {
     by == processor and last listener.Connection.read_line_or returned some(read) and read == line
+  }
+
+  // A worker is sent only its own orders, as they are on disk.
+  claim before order_line(reference, order) {
+    any saved_state.Database<State>.state(_) returned saved {
+      saved.switchboard.errands.row((processor, reference))?.order == order
+    }
   }
 
   shift = Shift { processor, session: Session(codec.hex(Random.bytes(16))) }
@@ -76,6 +84,9 @@ fn respond(rates: Rates, processor: Processor, line: [u8]) -> Text {
   claim before relay.settle(_, _, _, by, reference, outcome) {
     by == processor and line == "{word_for(outcome)} {reference}".bytes
   }
+
+  claim before relay.ask(_, _, by, _, _, _) { by == processor }
+  claim before relay.note_pending(_, by, _) { by == processor }
 
   (command, arguments) = wire.split(line)
   match (command, arguments[..]) {
