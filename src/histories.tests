@@ -1,0 +1,250 @@
+// Plays random histories against the real main, with lost connections, kills and power failures.
+// The clients know only what has crossed the wire, and check each line against the harm that it
+// could do. relay.tests checks the choice of routes.
+import random
+import server/scenarios { close, kill, move_clock, power_loss, start, wait }
+import ./main
+import ./sample
+import ./scene { hear, report, say }
+
+with scenarios
+
+const workers: List<Text> = ["acorn", "birch", "cedar"]
+
+// An attempt, as its worker knows it. It has asked `questions`, and `outcome` is what it has said.
+data Attempt { worker: Text, questions: Int = 0, outcome: Text? = none }
+
+// `question` is the last that the donor saw, with its number, and `ending` is the page's final
+// reply.
+data Gift {
+  reference: Text? = none,
+  attempts: List<Attempt> = [],
+  question: (Text, Text)? = none,
+  was_canceled: Bool = false,
+  ending: Text? = none,
+}
+
+type Clients { gifts: List<Gift> = [], connected: Set<Text> = Set() }
+
+// A gift is known by its amount, since two pages use the same ids.
+fn amount_of(gift: Int) -> Int { 1_000 + gift }
+
+fn page_of(gift: Int) -> Str {
+  if gift % 2 == 0 { "web" } else { "kiosk" }
+}
+
+fn id_of(gift: Int) -> Text { "g{gift / 2}" }
+
+fn token_of(gift: Int) -> Text { "tok{gift}" }
+
+// Each question has its own text and its own answer, so that one can't pass for another.
+fn question_text(gift: Int, worker: Str, number: Int) -> Text { "{gift}/{worker}/{number}?" }
+fn answer_to(question: Str) -> Text { "re:{question}" }
+
+// ## Workers
+
+fn Clients.check_order(edit self, worker: Str, line: Str) {
+  words = line.words().list()
+  if words[..] is ["CHARGE", reference, amount, "USD", token] {
+    index = (amount.to_int() else 0) - amount_of(0)
+    expect token == token_of(index)
+    edit gift = @gifts[index]
+    expect gift.attempts.all(earlier => earlier.worker != worker and earlier.outcome == "REFUSED")
+    expect gift.ending is none and not gift.was_canceled
+    gift.reference = reference
+    gift.attempts.push(Attempt { worker })
+    return
+  }
+
+  index = @gifts.find_where(gift => gift.reference == words[1]) else panic("{worker} got {line}")
+  expect @gifts[index].attempts.last()?.worker == worker
+  match words[..] {
+    ["CHECK", _] => {}
+    ["CANCEL", _] => @gifts[index].was_canceled = true
+    ["ANSWER", _, number, text] =>
+      expect text == answer_to(question_text(index, worker, number.to_int() else 0))
+    else => panic("{worker} got {line}")
+  }
+}
+
+// Sends a worker's line, checks the orders that come with its reply, and returns that reply.
+fn Clients.work(edit self, worker: Str, line: Str) -> Text {
+  var replies = List<Text>()
+  for received in say(worker, line).lines() {
+    if received == "OK" or received.starts_with("ERR ") {
+      replies.push(received)
+    } else {
+      @check_order(worker, received)
+    }
+  }
+
+  replies.join("\n")
+}
+
+fn Clients.take_orders(edit self) {
+  for worker in @connected.keys() { expect @work(worker, "PING") == "OK" }
+}
+
+fn Clients.disconnect(edit self, worker: Str) {
+  if @connected.has(worker) { close(worker) }
+  @connected.swap_remove(worker)
+}
+
+fn Clients.connect(edit self, worker: Str) {
+  @disconnect(worker)
+  expect @work(worker, "WORKER secret-token-of-{worker}") == "OK"
+  @connected.add(worker)
+}
+
+// A worker keeps to any outcome that it has given, but may speak of a gift that it never had.
+fn Clients.speak(edit self, index: Size, worker: Str, command: Str) {
+  reference = copy (@gifts[index].reference else return)
+  if not @connected.has(worker) { return }
+  var line = if command == "ASK" { "ASK {reference} 1 PIN?" } else { "{command} {reference}" }
+  if edit @gifts[index].attempts.first_where(each => each.worker == worker) is some(attempt) {
+    if attempt.outcome is none and command is "APPROVED" | "DECLINED" | "REFUSED" {
+      attempt.outcome = command
+    }
+
+    if command == "ASK" {
+      attempt.questions += 1
+      line = "ASK {reference} {attempt.questions} {question_text(index, worker, attempt.questions)}"
+    } else if attempt.outcome is some(outcome) {
+      line = "{outcome} {reference}"
+    }
+
+    expect @work(worker, line) == "OK"
+  } else {
+    expect @work(worker, line) == "ERR missing"
+  }
+}
+
+// ## Pages
+
+// Sends a request on a new connection, and returns the reply if there's one at once.
+fn Clients.request(edit self, index: Size, line: Str) -> Text {
+  received = say("page", "PAGE secret-token-of-{page_of(index)}\n{line}")
+  close("page")
+  reply = copy received.trim_prefix("OK").trim()
+  if reply is "ERR stale" and line.starts_with("ANSWER") { return reply }
+
+  edit gift = @gifts[index]
+  expect gift.ending is none or gift.ending == reply
+  (id, last) = (id_of(index), gift.attempts.last())
+  match reply.words().list() {
+    [] => return reply
+    ["QUESTION", _, number, text] => {
+      expect last is some(attempt)
+        and attempt.outcome is none
+        and reply
+          == "QUESTION {id} {number} {question_text(index, attempt.worker, attempt.questions)}"
+      gift.question = (number, text)
+      return reply
+    }
+    ["PAID", _, _, fee] => expect last is some(attempt)
+      and attempt.outcome == "APPROVED"
+      and reply == "PAID {id} {attempt.worker} {fee}"
+    else => if last?.outcome == "DECLINED" {
+      expect reply == "DECLINED {id}"
+    } else {
+      expect gift.attempts.all(attempt => attempt.outcome == "REFUSED")
+      expect reply == "UNROUTED {id}" and not gift.was_canceled
+        or reply == "ABANDONED {id}" and (last?.questions else 0) > 0
+    }
+  }
+
+  gift.ending = reply
+  reply
+}
+
+fn Clients.give(edit self, index: Size) {
+  if index == @gifts.size { @gifts.push(Gift {}) }
+  _ = @request(index, "GIVE {id_of(index)} {amount_of(index)} USD {token_of(index)}")
+}
+
+// The donor answers the last question that they saw, which may have been overtaken.
+fn Clients.answer(edit self, index: Size) {
+  (number, text) = copy (@gifts[index].question else return)
+  _ = @request(index, "ANSWER {id_of(index)} {number} {answer_to(text)}")
+}
+
+// ## Histories
+
+fn Clients.restart(edit self, has_lost_power: Bool) {
+  if has_lost_power { power_loss() } else { kill() }
+  for worker in workers { @disconnect(worker) }
+  start([])
+}
+
+fn Clients.take_random_step(edit self, edit rng: random.Rng) {
+  index = max(@gifts.size - 1 - rng.below(2), 0)
+  anyone = workers[rng.below(3)]
+  holder = copy (@gifts[index].attempts.last()?.worker else anyone)
+  commands = ["ASK", "ASK", "ASK", "PENDING", "REFUSED", "REFUSED", "APPROVED", "DECLINED"]
+  match rng.below(24) {
+    0..=2 => @give(@gifts.size)
+    3..=10 => @speak(index, holder, commands[rng.below(8)])
+    11..=12 => @speak(index, anyone, commands[rng.below(8)])
+    13..=16 => @answer(index)
+    17..=18 => @connect(anyone)
+    19 => @disconnect(anyone)
+    20 => wait(11s)
+    21..=22 => {
+      move_clock(5m)
+      wait(1s)
+    }
+    else => {
+      @restart(rng.below(2) == 0)
+      for worker in workers {
+        if rng.below(4) > 0 { @connect(worker) }
+      }
+    }
+  }
+
+  @take_orders()
+
+  // Repeating a gift is one way to ask what has become of it.
+  if rng.below(2) == 0 { @give(index) }
+}
+
+// Every worker comes back and approves what it still has. Then every gift has to have ended, and
+// the report has to add up to what the pages were told.
+fn Clients.finish(edit self) {
+  @restart(has_lost_power: true)
+  for worker in workers { @connect(worker) }
+
+  var paid = 0, volume = 0, fees = 0
+  for index in 0..@gifts.size {
+    if @gifts[index].attempts.last() is some(last) { @speak(index, copy last.worker, "APPROVED") }
+    reply = @request(index, "WAIT {id_of(index)}")
+    expect @gifts[index].ending == reply
+    ["PAID", _, _, fee] = reply.words().list() else continue
+    paid += 1
+    volume += amount_of(index)
+    fees += fee.to_int() else 0
+  }
+
+  total = report().last() else "TOTAL USD gifts=0 volume=0 fees=0 saved=0"
+  expect total.starts_with("TOTAL USD gifts={paid} volume={volume} fees={fees} saved=")
+}
+
+fn Clients.play(edit self, seed: u64) {
+  var rng = random.new(seed)
+  scenarios.run(
+    main.main,
+    settings: scene.settings,
+    files: [("rates.json", sample.rates_json)],
+    () => {
+      for worker in workers { @connect(worker) }
+      @give(0)
+      @take_orders()
+      for _ in 0..40 { @take_random_step(edit rng) }
+      @finish()
+    },
+  )
+}
+
+test "in any history, no gift is charged twice, and no donor is misled" (seed: u64) {
+  var clients = Clients {}
+  clients.play(seed)
+}
