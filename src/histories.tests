@@ -2,7 +2,7 @@
 // The clients know only what has crossed the wire, and check each line against the harm that it
 // could do. relay.tests checks the choice of routes.
 import random
-import server/scenarios { close, kill, move_clock, power_loss, start, wait }
+import server/scenarios { checkpoint, close, kill, move_clock, power_loss, start, wait }
 import ./main
 import ./sample
 import ./scene { hear, report, say }
@@ -24,7 +24,14 @@ data Gift {
   ending: Text? = none,
 }
 
-type Clients { gifts: List<Gift> = [], connected: Set<Text> = Set() }
+// `seen` has every line that the relay has sent or logged, but for the token in a CHARGE and the
+// text of an ANSWER, which `check_order` has checked.
+type Clients {
+  has_plain_secrets: Bool = false,
+  gifts: List<Gift> = [],
+  connected: Set<Text> = Set(),
+  seen: List<Text> = [],
+}
 
 // A gift is known by its amount, since two pages use the same ids.
 fn amount_of(gift: Int) -> Int { 1_000 + gift }
@@ -35,11 +42,27 @@ fn page_of(gift: Int) -> Str {
 
 fn id_of(gift: Int) -> Text { "g{gift / 2}" }
 
-fn token_of(gift: Int) -> Text { "tok{gift}" }
+fn Clients.token_of(self, gift: Int) -> Text {
+  if @has_plain_secrets { "t" } else { "tok{gift}".pad_end(256, 'x') }
+}
 
 // Each question has its own text and its own answer, so that one can't pass for another.
 fn question_text(gift: Int, worker: Str, number: Int) -> Text { "{gift}/{worker}/{number}?" }
-fn answer_to(question: Str) -> Text { "re:{question}" }
+
+fn Clients.answer_to(self, question: Str) -> Text {
+  if @has_plain_secrets { "a" } else { "re:{question}".pad_end(2_000, 'x') }
+}
+
+// References are random, and so is the order of reminders that fall due together.
+fn Clients.note(edit self, source: Str, lines: [Str]) {
+  var known = lines.map(line => "{source}: {line}")
+  for index, gift in @gifts {
+    reference = gift.reference else continue
+    known = known.map(line => line.replace(reference, "<{index}>"))
+  }
+
+  @seen.append(known.sorted())
+}
 
 // ## Workers
 
@@ -47,7 +70,7 @@ fn Clients.check_order(edit self, worker: Str, line: Str) {
   words = line.words().list()
   if words[..] is ["CHARGE", reference, amount, "USD", token] {
     index = (amount.to_int() else 0) - amount_of(0)
-    expect token == token_of(index)
+    expect token == @token_of(index)
     edit gift = @gifts[index]
     expect gift.attempts.all(earlier => earlier.worker != worker and earlier.outcome == "REFUSED")
     expect gift.ending is none and not gift.was_canceled
@@ -62,22 +85,26 @@ fn Clients.check_order(edit self, worker: Str, line: Str) {
     ["CHECK", _] => {}
     ["CANCEL", _] => @gifts[index].was_canceled = true
     ["ANSWER", _, number, text] =>
-      expect text == answer_to(question_text(index, worker, number.to_int() else 0))
+      expect text == @answer_to(question_text(index, worker, number.to_int() else 0))
     else => panic("{worker} got {line}")
   }
 }
 
 // Sends a worker's line, checks the orders that come with its reply, and returns that reply.
 fn Clients.work(edit self, worker: Str, line: Str) -> Text {
-  var replies = List<Text>()
+  var replies = List<Text>(), shown = List<Text>()
   for received in say(worker, line).lines() {
     if received == "OK" or received.starts_with("ERR ") {
       replies.push(received)
     } else {
       @check_order(worker, received)
     }
+
+    has_secret = received.starts_with("CHARGE") or received.starts_with("ANSWER")
+    shown.push(if has_secret { received.cut_last(' ').0 } else { received })
   }
 
+  @note(worker, shown.map(each => each[..]))
   replies.join("\n")
 }
 
@@ -125,6 +152,7 @@ fn Clients.speak(edit self, index: Size, worker: Str, command: Str) {
 fn Clients.request(edit self, index: Size, line: Str) -> Text {
   received = say("page", "PAGE secret-token-of-{page_of(index)}\n{line}")
   close("page")
+  @note(page_of(index), [received])
   reply = copy received.trim_prefix("OK").trim()
   if reply is "ERR stale" and line.starts_with("ANSWER") { return reply }
 
@@ -159,13 +187,13 @@ fn Clients.request(edit self, index: Size, line: Str) -> Text {
 
 fn Clients.give(edit self, index: Size) {
   if index == @gifts.size { @gifts.push(Gift {}) }
-  _ = @request(index, "GIVE {id_of(index)} {amount_of(index)} USD {token_of(index)}")
+  _ = @request(index, "GIVE {id_of(index)} {amount_of(index)} USD {@token_of(index)}")
 }
 
 // The donor answers the last question that they saw, which may have been overtaken.
 fn Clients.answer(edit self, index: Size) {
   (number, text) = copy (@gifts[index].question else return)
-  _ = @request(index, "ANSWER {id_of(index)} {number} {answer_to(text)}")
+  _ = @request(index, "ANSWER {id_of(index)} {number} {@answer_to(text)}")
 }
 
 // ## Histories
@@ -224,7 +252,9 @@ fn Clients.finish(edit self) {
     fees += fee.to_int() else 0
   }
 
-  total = report().last() else "TOTAL USD gifts=0 volume=0 fees=0 saved=0"
+  lines = report()
+  @note("staff", [lines.join("\n")])
+  total = lines.last() else "TOTAL USD gifts=0 volume=0 fees=0 saved=0"
   expect total.starts_with("TOTAL USD gifts={paid} volume={volume} fees={fees} saved=")
 }
 
@@ -235,11 +265,14 @@ fn Clients.play(edit self, seed: u64) {
     settings: scene.settings,
     files: [("rates.json", sample.rates_json)],
     () => {
+      since = checkpoint()
       for worker in workers { @connect(worker) }
       @give(0)
       @take_orders()
       for _ in 0..40 { @take_random_step(edit rng) }
       @finish()
+      @note("log", since.log_lines().map(line => line[..]))
+      @note("output", since.output().lines())
     },
   )
 }
@@ -247,4 +280,13 @@ fn Clients.play(edit self, seed: u64) {
 test "in any history, no gift is charged twice, and no donor is misled" (seed: u64) {
   var clients = Clients {}
   clients.play(seed)
+}
+
+test "nothing that's sent or logged depends on a token or an answer, but the order that carries it" (
+  seed: u64,
+) {
+  var plain = Clients { has_plain_secrets: true }, varied = Clients {}
+  plain.play(seed)
+  varied.play(seed)
+  expect plain.seen == varied.seen
 }
