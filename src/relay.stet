@@ -139,13 +139,9 @@ fn candidates(
   claim every processor, volume in result { volume == volume_now(processor, monthly, gift, month) }
 
   var found = Candidates()
-  for done, plan in rates.plans {
+  for plan in rates.plans {
     invariant every processor, volume in found {
       is_free(processor, board, gift) and volume == volume_now(processor, monthly, gift, month)
-    }
-
-    invariant every i in 0..done {
-      if is_free(rates.plans[i].processor, board, gift) { found.has(rates.plans[i].processor) }
     }
 
     if board.is_ready(plan.processor) and not gift.has_tried(plan.processor) {
