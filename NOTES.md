@@ -7,6 +7,7 @@ SPEC.md is a brief. These are the decisions that its owner is most likely to wan
 - **Does a gift that crosses a tier get the discount?** Here it doesn't. The whole gift is priced at the tier that earlier successful gifts have reached, and that price stands however late the attempt is settled.
 - **May a fee be more than the gift?** Here it may not, since the charity would lose money. Such a route isn't eligible, so a gift of a few cents may have no route.
 - **Is a declined card that comes back under a new gift id the same gift?** Here it's a new one, and is routed afresh. Only the page's id tells gifts apart.
+- **May one page's gifts affect another's routes?** Here they may, since the tiers and the workers are the whole charity's. So from its own fees and routes, a page can notice that others' gifts have reached a tier, or that a worker is silent. The report has the sums of paid gifts, which give away the amount of a route's only gift.
 
 ## Rules that must always hold
 1. **Nobody is charged twice.** A gift goes to another processor only after the last one has said that it refused for now. Silence, a lost connection, a restart or a repeated request never sends it on.
@@ -16,6 +17,7 @@ SPEC.md is a brief. These are the decisions that its owner is most likely to wan
 5. **Only money that arrived earns a discount.** A gift advances a tier once, and only if it succeeded.
 6. **What a donor was told stays true,** even after a crash or a power failure.
 7. **A donor's answer goes only to the processor that asked,** and only for the question that the donor saw.
+8. **A gift is private.** Its payment token goes only to the workers that are told to charge it. Other pages, other workers and the staff learn nothing of it, except through the monthly totals and its worker's silence. The log may name its reference, its processor and an outcome that the processor contradicts, but never its id, token, questions or answers.
 
 ## Other rules
 - Months are calendar months in UTC. A gift counts toward the month in which its successful attempt began, however late that's settled.

@@ -76,14 +76,36 @@ Charging only once depends on workers keeping their word. A worker has to rememb
 `REPORT yyyy-mm` gets `OK n` and then n lines: a `ROUTE processor currency …` for each plan that had a successful gift, and a `TOTAL currency …` for each currency. Each ends with `gifts=… volume=… fees=… saved=…`. Savings are measured from the dearest route that was eligible for the successful attempt.
 
 ## What's proved
-These take the store library's word for how its tables behave.
-- In a gift's record, an attempt has another after it only if it was refused, and no processor is tried twice. So nothing follows an unknown outcome, a decline or an approval. Only the worker that has the gift can settle it.
-- No saved change removes a gift, alters an attempt's price or known outcome, or changes a gift that has ended.
-- The route that's chosen for an attempt is an eligible one, and none is cheaper by the totals at that moment. One is always found if any is eligible. Working out which workers are connected and not silent is only tested.
+The proofs take the libraries' word for how the store's tables and a connection's reads behave, and for whose an access token is.
+
+**Charging once**
+- In a gift's record, an attempt has another after it only if it was refused, and no processor is tried twice. So nothing follows an unknown outcome, a decline or an approval.
+- An attempt is settled only by a line `APPROVED`, `DECLINED` or `REFUSED` with its reference, read from a client that signed in as its worker. No timer or lost connection can do it. This covers every method of a Gift and all code outside src/gifts.stet, but a plain function added to that file could get round it.
+- Only the worker that has a gift has an order waiting about it. It's ordered to charge only in the change that begins its attempt, and never when it reconnects. A connection sends only its own worker's orders, as they are on disk. That it sends each once is only tested.
+
+**What a donor is told**
+- A page is given the status of its gift as it is on disk. Unrouted and abandoned mean that every attempt, if any, was refused. Paid gives the processor and fee of the one attempt that was approved, and declined means that one was declined. Wording the status as a line is only tested.
+- No saved change removes a gift, alters an attempt's price or known outcome, or changes a gift that has ended. Once a donor has left, the gift gets no further attempt.
+
+**Routes and fees**
+- A new gift is taken unless its page has 10,000 open. It goes at once by the cheapest route that's eligible by the totals at that moment, and so does a refused gift whose donor hasn't left. It's unrouted only if no route is eligible.
+- A worker counts as able to take a gift exactly when it has a session and no overdue order. That sessions end with their connections, and when an order becomes overdue, are only tested.
 - A fee is the exact price of the tier that the volume has reached, rounded to the nearest cent. It's never more than the gift, and savings are never negative.
-- Each saved change moves the monthly totals, which decide the tiers, by just the gifts that it approves.
-- A gift takes an answer only while the question with that number is waiting for one, and drops it when that attempt ends. Delivering it is only tested.
+- Each saved change moves the monthly totals, which decide the tiers, by just the gifts that it approves. Adding them up for the report is only tested.
 
-One more rule is checked on every change: a worker is ordered to charge only in the change that begins its attempt.
+**Questions and answers**
+- A gift takes an answer only from a line that its own page sent, and only while the question with that number is waiting for one. A number never comes to stand for another question, and an answer is never swapped for another.
+- An answer is ordered to be sent only to the worker that asked, under that worker's number for the question. That it's repeated until the attempt moves on is only tested.
 
-The rest is only tested. That includes the protocol and the report's text, sign-in, the timers, that each order is sent once and only after it's on disk, and recovery from crashes, power failures and a full disk. Random histories are compared with a plain model, and a script runs the built relay with 10,000 open gifts.
+**Privacy**
+- Adding, changing or removing a gift's record, with its token and answer, makes no difference to another page's gift or rejection, or to the report. This holds the totals and the workers' orders fixed, so it leaves out what NOTES.md says can be noticed.
+- A worker's report on a gift that it never had changes nothing, and is rejected just as if there were no such gift.
+
+The rules on saved changes are also checked on every change as the relay runs.
+
+## What's only tested
+Everything else is only tested. That includes the rest of the protocol's text, the timers, what's logged, and recovery from crashes, power failures and a full disk.
+- Random histories, with questions, answers, departed donors and restarts, are compared with a plain model, down to each order and rejection (src/relay.tests).
+- Others are played on the wire, with kills and power failures. Each is also played with two sets of tokens and answers, and no reply, report or log line may differ, apart from the order that carries one (src/histories.tests).
+- Another page, a worker that never had a gift and the staff look for it, and have to see what they would if it didn't exist, but for the totals once it's paid (src/privacy.tests). Nothing checks how long a reply takes.
+- A script runs the built relay with 10,000 open gifts, and with its memory full.

@@ -60,7 +60,7 @@ pub fn answer(edit state: State, key: GiftKey, number: Int, text: Message) {
     (old state).gifts.row(key) == answered and for_number == number and given == text
   }
 
-  // An answer that's waited for is saved. If its worker is connected, it's ordered to be sent too.
+  // An answer that's waited for is saved, and becomes the order of its attempt's errand, if any.
   claim if (old state).gifts.row(key) is some(was)
       and was.question is some(asked)
       and asked.answer is none
