@@ -76,19 +76,19 @@ Charging only once depends on workers keeping their word. A worker has to rememb
 `REPORT yyyy-mm` gets `OK n` and then n lines: a `ROUTE processor currency …` for each plan that had a successful gift, and a `TOTAL currency …` for each currency. Each ends with `gifts=… volume=… fees=… saved=…`. Savings are measured from the dearest route that was eligible for the successful attempt.
 
 ## What's proved
-The proofs take the libraries' word for how the store's tables and a connection's reads behave, and for whose an access token is.
+The proofs take the libraries' word for how the store's tables and a connection's reads behave, and for who owns an access token. The claims on where outcomes and answers come from cover every method that edits a Gift, and all code outside src/gifts.stet. Another kind of function in that file could get round them by building a Gift itself, which today only `Gift.new` does.
 
 **Charging once**
 - In a gift's record, an attempt has another after it only if it was refused, and no processor is tried twice. So nothing follows an unknown outcome, a decline or an approval.
-- An attempt is settled only by a line `APPROVED`, `DECLINED` or `REFUSED` with its reference, read from a client that signed in as its worker. No timer or lost connection can do it. This covers every method of a Gift and all code outside src/gifts.stet, but a plain function added to that file could get round it.
-- Only the worker that has a gift has an order waiting about it. It's ordered to charge only in the change that begins its attempt, and never when it reconnects. A connection sends only its own worker's orders, as they are on disk. That it sends each once is only tested.
+- An attempt is settled only by a line `APPROVED`, `DECLINED` or `REFUSED` with its reference, read from a client that signed in as its worker. No timer or lost connection can do it.
+- Only the worker that has a gift has an order waiting about it. It's ordered to charge only in the change that begins its attempt, and never when it reconnects. A connection takes only its own worker's orders, from the state that's on disk. Wording them, and sending each once, are only tested.
 
 **What a donor is told**
 - A page is given the status of its gift as it is on disk. Unrouted and abandoned mean that every attempt, if any, was refused. Paid gives the processor and fee of the one attempt that was approved, and declined means that one was declined. Wording the status as a line is only tested.
 - No saved change removes a gift, alters an attempt's price or known outcome, or changes a gift that has ended. Once a donor has left, the gift gets no further attempt.
 
 **Routes and fees**
-- A new gift is taken unless its page has 10,000 open. It goes at once by the cheapest route that's eligible by the totals at that moment, and so does a refused gift whose donor hasn't left. It's unrouted only if no route is eligible.
+- A new gift is taken unless its page has 10,000 open, or it can't be saved. It goes at once by the cheapest route that's eligible by the totals at that moment, and so does a refused gift whose donor hasn't left. It's unrouted only if no route is eligible.
 - A worker counts as able to take a gift exactly when it has a session and no overdue order. That sessions end with their connections, and when an order becomes overdue, are only tested.
 - A fee is the exact price of the tier that the volume has reached, rounded to the nearest cent. It's never more than the gift, and savings are never negative.
 - Each saved change moves the monthly totals, which decide the tiers, by just the gifts that it approves. Adding them up for the report is only tested.

@@ -69,6 +69,9 @@ pub type Gift {
   // Only `settle` gives an attempt an outcome.
   claim every method except [settle, begin_attempt] { @attempts == old @attempts }
 
+  // Only `answer` gives a question an answer.
+  claim every method except [answer] { @question?.answer is none or @question == old @question }
+
 pub Gift is store.Row, Equal
 
 pub fn Gift.new(donation: Donation, reference: Reference) -> Gift { Gift { donation, reference } }

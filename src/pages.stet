@@ -30,6 +30,8 @@ pub fn serve(edit connection: listener.Connection, rates: Rates, page: Str) {
 }
 
 fn respond(edit connection: listener.Connection, rates: Rates, page: Str, line: [u8]) -> Text {
+  claim if succeeds { result == "OK" or await_news returned result }
+
   // A page only reaches its own gifts.
   claim before relay.give(_, _, _, key, _, _) { key.0 == page }
   claim before await_news(_, key) { key.0 == page }
