@@ -492,6 +492,24 @@ test "a donor's time runs out even while the worker is away" {
   })
 }
 
+test "a donor whose time ran out while the relay was down isn't charged elsewhere" {
+  with_everyone(() => {
+    reference = give_ten_dollars()
+    expect say("birch", "ASK {reference} 1 Code?") == "OK"
+    expect hear("page") == "QUESTION g1 1 Code?"
+    power_loss()
+    for connection in ["page", "acorn", "birch"] { close(connection) }
+    move_clock(1h)
+    start([])
+
+    open_workers(["acorn"])
+    _ = say("birch", "WORKER secret-token-of-birch\nREFUSED {reference}")
+    expect hear("acorn") == ""
+    open_page("page")
+    expect say("page", "WAIT g1") == "ABANDONED g1"
+  })
+}
+
 test "a donor who has answered isn't given up on" {
   with_everyone(() => {
     reference = give_ten_dollars()
