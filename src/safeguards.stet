@@ -10,8 +10,8 @@ pub inline fn keeps_histories(before: State, after: State) -> Bool {
   after.gifts.all_changes(before.gifts, (_, was, now) => keeps_history(was, now))
 }
 
-pub inline fn stops_when_donor_leaves(before: State, after: State) -> Bool {
-  after.gifts.all_changes(before.gifts, (_, was, now) => goes_no_further(was, now))
+pub inline fn stops_when_donor_leaves(before: State, after: State, at: Moment) -> Bool {
+  after.gifts.all_changes(before.gifts, (_, was, now) => goes_no_further(was, now, at))
 }
 
 pub inline fn totals_add_up(before: State, after: State) -> Bool {
@@ -66,9 +66,11 @@ pub proof fn ended_gift_never_changes(was: Gift, now: Gift?) {
   }
 }
 
-fn goes_no_further(old_row: Gift?, new_row: Gift?) -> Bool {
+// A donor has left once their time is up, whether or not the relay has noticed yet.
+fn goes_no_further(old_row: Gift?, new_row: Gift?, at: Moment) -> Bool {
   was = old_row else return true
-  not was.has_donor_left
+  is_time_up = was.question is some(asked) and asked.answer is none and at >= asked.asked_at + 5m
+  not (was.has_donor_left or is_time_up)
     or (new_row is some(now) and now.has_donor_left and now.attempts.size == was.attempts.size)
 }
 

@@ -50,7 +50,7 @@ pub State is saved_state.Stored {
 
     kept_departures = tx.keeps_rule(
       "a gift goes no further once its donor has left",
-      safeguards.stops_when_donor_leaves(before, after),
+      safeguards.stops_when_donor_leaves(before, after, tx.now),
     )
     proved require kept_departures
 
