@@ -27,7 +27,7 @@ SPEC.md is a brief. These are the decisions that its owner is most likely to wan
 - An attempt whose worker never returns stays pending forever. Nobody else can settle it, so keep a retired processor's token until its attempts have ended.
 - A worker that contradicts an outcome that it gave gets `ERR conflict`. The first outcome stands, and the log says so, since a person has to look into it.
 - A processor has one connection. A new one replaces the old, which gets `ERR replaced`.
-- After `CANCEL`, the gift goes to no other processor, but may still turn out to be paid or declined.
+- A donor's five minutes go by the date, so they also run while the relay is down. Once they're over, the gift goes to no other processor, but may still turn out to be paid or declined.
 - Gift ids belong to the name of the page's token, so pages can't see each other's gifts.
 - A gift's reference is random, so it tells a worker nothing about when the gift was made or how many others there were.
 - A gift is 1 to 100,000,000,000 cents, and a percentage has up to four decimal places. An id or a payment token is up to 256 ASCII characters with no spaces. A question or an answer is up to 2,000 bytes with no control characters or text direction marks. A line of over 4,096 bytes closes the connection.

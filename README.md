@@ -85,7 +85,7 @@ The proofs take the libraries' word for how the store's tables and a connection'
 
 **What a donor is told**
 - A page is given the status of its gift as it is on disk. Unrouted and abandoned mean that every attempt, if any, was refused. Paid gives the processor and fee of the one attempt that was approved, and declined means that one was declined. Wording the status as a line is only tested.
-- No saved change removes a gift, alters an attempt's price or known outcome, or changes a gift that has ended. Once a donor has left, the gift gets no further attempt.
+- No saved change removes a gift, alters an attempt's price or known outcome, or changes a gift that has ended. Once a question has gone unanswered for five minutes, the gift gets no further attempt, question or answer.
 
 **Routes and fees**
 - A new gift is taken unless its page has 10,000 open, or it can't be saved. It goes at once by the cheapest route that's eligible by the totals at that moment, and so does a refused gift whose donor hasn't left. It's unrouted only if no route is eligible.

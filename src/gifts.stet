@@ -177,6 +177,7 @@ pub fn Gift.ask(edit self, processor: Processor, worker_number: Int, text: Messa
   // seen.
   spec is_new = old @holder() == processor
     and not old @has_donor_left
+    and not old @is_time_up(now)
     and not (old @question is some(latest) and worker_number <= latest.worker_number)
   claim if is_new {
     succeeds
@@ -187,7 +188,7 @@ pub fn Gift.ask(edit self, processor: Processor, worker_number: Int, text: Messa
   }
 
   if not @has_tried(processor) { fail Rejection.missing }
-  if @holder() != processor or @has_donor_left { return }
+  if @holder() != processor or @has_donor_left or @is_time_up(now) { return }
   if @question is some(latest) {
     if worker_number == latest.worker_number and text != latest.text { fail Rejection.conflict }
     if worker_number <= latest.worker_number { return }
@@ -226,16 +227,22 @@ pub fn Gift.answer_deadline(self) -> Moment? {
   if question.answer is none { question.asked_at + time_to_answer } else { none }
 }
 
-// Gives up on a donor who has left a question unanswered for too long, and returns whether it did.
-// The attempt stays open, since only its worker knows whether it has charged.
+// Whether the donor has left a question unanswered for too long. A line may arrive before the
+// reminders have noticed that, as it does after a restart.
+pub fn Gift.is_time_up(self, now: Moment) -> Bool {
+  claim result == (@question is some(asked) and asked.answer is none and now >= asked.asked_at + 5m)
+
+  @answer_deadline() is some(deadline) and now >= deadline
+}
+
+// Gives up on a donor whose time is up, and returns whether it did. The attempt stays open, since
+// only its worker knows whether it has charged.
 pub fn Gift.give_up_on_silent_donor(edit self, now: Moment) -> Bool {
   claim @attempts == old @attempts
-  claim result
-    == (old @question is some(asked) and asked.answer is none and now >= asked.asked_at + 5m)
+  claim result == old @is_time_up(now)
   claim if result { @holder() is not none and @has_donor_left } else { self == old self }
 
-  deadline = @answer_deadline() else return false
-  if now < deadline { return false }
+  if not @is_time_up(now) { return false }
   @question = none
   @has_donor_left = true
   true

@@ -37,7 +37,7 @@ fn respond(edit connection: listener.Connection, rates: Rates, page: Str, line: 
   claim before await_news(_, key) { key.0 == page }
 
   // An answer is the one in the line, for the gift and the question that the line names.
-  claim before relay.answer(_, key, number, text) {
+  claim before relay.answer(_, _, key, number, text) {
     key.0 == page
       and wire.split(line) returns parts
       and parts.0 == "ANSWER"
@@ -68,7 +68,7 @@ fn respond(edit connection: listener.Connection, rates: Rates, page: Str, line: 
     ("ANSWER", [id, number, ..]) => {
       key: GiftKey = (page, wire.word(id))
       (answered, text) = (wire.number(number), wire.message(arguments[2..]))
-      save((state, _) => relay.answer(edit state, key, answered, text))
+      save((state, tx) => relay.answer(edit state, tx.now, key, answered, text))
       await_news(edit connection, key)
     }
     ("WAIT", [id]) => await_news(edit connection, (page, wire.word(id)))

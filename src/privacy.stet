@@ -18,7 +18,7 @@ type Reply = told_of(Gift) | rejected(Rejection)
 fn serve(edit state: State, now: Moment, rates: Rates, key: GiftKey, request: Request) -> Gift {
   match request {
     :give(donation, reference) => relay.give(edit state, now, rates, key, donation, reference)
-    :answer(number, text) => relay.answer(edit state, key, number, text)
+    :answer(number, text) => relay.answer(edit state, now, key, number, text)
     :wait => {}
   }
 

@@ -55,7 +55,7 @@ pub fn give(
   state.gifts.insert(key, gift)
 }
 
-pub fn answer(edit state: State, key: GiftKey, number: Int, text: Message) {
+pub fn answer(edit state: State, now: Moment, key: GiftKey, number: Int, text: Message) {
   claim before Gift.answer(answered, for_number, given) {
     (old state).gifts.row(key) == answered and for_number == number and given == text
   }
@@ -65,6 +65,7 @@ pub fn answer(edit state: State, key: GiftKey, number: Int, text: Message) {
       and was.question is some(asked)
       and asked.answer is none
       and asked.page_number == number
+      and not was.is_time_up(now)
       and was.holder() is some(processor) {
     succeeds
       and state.gifts.row(key)?.question?.answer == text
@@ -75,6 +76,7 @@ pub fn answer(edit state: State, key: GiftKey, number: Int, text: Message) {
   }
 
   var gift = state.gift(key)
+  if gift.is_time_up(now) { fail Rejection.stale }
   if not gift.answer(number, text) { return }
 
   tell_holder(edit state, gift)
@@ -311,7 +313,8 @@ pub fn settle(
         and was.reference == reference
         and was.holder() == processor
         and outcome is :refused
-        and not was.has_donor_left {
+        and not was.has_donor_left
+        and not was.is_time_up(now) {
       state.gifts.row(key) is some(gift) and is_routed(was, gift, old state, state, rates, now)
     }
   }
@@ -319,6 +322,7 @@ pub fn settle(
   (key, found) = state.gift_with_reference(reference)
   spec unsettled = found
   var gift = found
+  _ = gift.give_up_on_silent_donor(now)
   if not gift.settle(processor, outcome) { return }
 
   state.switchboard.finish(processor, reference)
@@ -336,7 +340,7 @@ pub fn settle(
   }
 
   if gift.status() is :unrouted { try_next_route(edit state, edit gift, rates, now) }
-  prove if outcome is :refused and not unsettled.has_donor_left {
+  prove if outcome is :refused and not unsettled.has_donor_left and not unsettled.is_time_up(now) {
     is_routed(unsettled, gift, old state, state, rates, now)
   }
 

@@ -116,9 +116,14 @@ fn Model.has_had(self, id: Size, worker: Str) -> Bool {
   @gifts.get(id) is some(gift) and gift.tried.has(worker)
 }
 
+fn Model.is_donor_late(self, id: Size) -> Bool {
+  @gifts.get(id)?.question is some(asked) and asked.answer is none and @now() - asked.asked_at >= 5m
+}
+
 // With no outcome, the worker says that the attempt is pending.
 fn Model.report(edit self, id: Size, worker: Str, outcome: Outcome?) -> Rejection? {
   if not @has_had(id, worker) { return :missing }
+  is_late = @is_donor_late(id)
   edit gift = @gifts[id]
   if not gift.is_open_at(worker) {
     return if outcome is none or gift.outcomes.get(worker) == outcome { none } else { :conflict }
@@ -128,6 +133,7 @@ fn Model.report(edit self, id: Size, worker: Str, outcome: Outcome?) -> Rejectio
   known = try outcome
   gift.outcomes[worker] = known
   gift.question = none
+  if is_late { gift.has_donor_left = true }
   match known {
     :approved => gift.status = "paid"
     :declined => gift.status = "declined"
@@ -140,15 +146,16 @@ fn Model.report(edit self, id: Size, worker: Str, outcome: Outcome?) -> Rejectio
 
 fn Model.ask(edit self, id: Size, worker: Str, question: ModelQuestion) -> Rejection? {
   if not @has_had(id, worker) { return :missing }
+  is_late = @is_donor_late(id)
   edit gift = @gifts[id]
   if not gift.is_open_at(worker) { return none }
-  latest_number = gift.question?.worker_number else -1
+  latest_number = if is_late { -1 } else { gift.question?.worker_number else -1 }
   if question.worker_number == latest_number and gift.question?.text != question.text {
     return :conflict
   }
 
   gift.lateness = 0
-  if question.worker_number > latest_number and not gift.has_donor_left {
+  if question.worker_number > latest_number and not gift.has_donor_left and not is_late {
     gift.question = question
     gift.questions_shown += 1
   }
@@ -157,6 +164,7 @@ fn Model.ask(edit self, id: Size, worker: Str, question: ModelQuestion) -> Rejec
 }
 
 fn Model.answer(edit self, id: Size, number: Int, text: Message) -> Rejection? {
+  if @is_donor_late(id) { return :stale }
   edit gift = @gifts.get(id) else return :missing
   if number != gift.questions_shown { return :stale }
   edit question = gift.question else return :stale
@@ -230,7 +238,7 @@ fn Pair.ask(edit self, id: Size, worker: Processor, number: Int, text: Message) 
 fn Pair.answer(edit self, id: Size, number: Int, text: Message) {
   @change(
     @model.answer(id, number, text),
-    (state, _, _) => answer(edit state, key_of(id), number, text),
+    (state, tx, _) => answer(edit state, tx.now, key_of(id), number, text),
   )
 }
 
@@ -268,20 +276,15 @@ fn Pair.wait_ten_seconds(edit self) {
   @change(none, (state, tx, _) => follow_up(edit state, edit tx))
 }
 
-// Moves the date, which only the donors' time to answer depends on.
-fn Pair.move_clock(edit self, minutes: Int) {
-  @model.minute += minutes
-  now = @model.now()
+fn Pair.give_up_on_donors(edit self) {
   for id in 0..@model.gifts.size {
-    edit gift = @model.gifts[id]
-    if gift.question is some(asked) and asked.answer is none and now - asked.asked_at >= 5m {
-      gift.question = none
-      gift.has_donor_left = true
-      @model.remind(id)
-    }
+    if not @model.is_donor_late(id) { continue }
+    @model.gifts[id].question = none
+    @model.gifts[id].has_donor_left = true
+    @model.remind(id)
   }
 
-  for key in @state.gifts_with_silent_donors(now) {
+  for key in @state.gifts_with_silent_donors(@model.now()) {
     @change(none, (state, tx, _) => give_up_on_donor(edit state, tx.now, key))
   }
 }
@@ -367,7 +370,11 @@ fn Pair.take_random_step(edit self, edit rng: random.Rng) {
       }
     }
     60..=62 => @wait_ten_seconds()
-    63..=68 => @move_clock([1, 4, 5][rng.below(3)])
+    63..=68 => {
+      // Only the donors' time to answer depends on the date, and the sweep may not come first.
+      @model.minute += [1, 4, 5][rng.below(3)]
+      if rng.below(3) > 0 { @give_up_on_donors() }
+    }
     else => @model.month = 1 + rng.below(2)
   }
 }

@@ -79,7 +79,7 @@ test "no worker can be told to charge a gift that one has been told to" {
 fn state_with_question(text: fields.Message = "Code?", answer: fields.Message? = none) -> State {
   var state = state_with_gift()
   relay.ask(edit state, Moment.epoch(), "birch", "ref", 7, text)
-  if answer is some(given) { relay.answer(edit state, key, 1, given) }
+  if answer is some(given) { relay.answer(edit state, Moment.epoch(), key, 1, given) }
   state
 }
 
