@@ -315,6 +315,22 @@ test "a silent worker gets no new gifts until it replies, even if it pings" {
   })
 }
 
+test "a donor's answer doesn't give a silent worker more time" {
+  with_everyone(() => {
+    reference = give_ten_dollars()
+    expect say("birch", "ASK {reference} 1 Code?") == "OK"
+    expect hear("page") == "QUESTION g1 1 Code?"
+    wait(18s)
+    expect hear("birch") == "CHECK {reference}"
+    expect say("page", "ANSWER g1 1 1234") == ""
+    wait(4s)
+
+    open_page("other")
+    expect say("other", "GIVE g2 1000 USD tok") == ""
+    _ = hear_charge("acorn", "1000 USD tok")
+  })
+}
+
 type Mishap = worker_drops | relay_stops | power_fails
 
 test "after a mishap the same worker is asked, and isn't told to charge again" {
