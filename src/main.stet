@@ -17,6 +17,7 @@ import ./rates { Rates }
 import ./relay
 import ./reminders
 import ./state { database }
+import ./switchboard
 import ./talk
 import ./workers
 
@@ -29,6 +30,11 @@ claim never uses gifts.Gift.settle except [relay.settle]
 claim never uses relay.settle except [workers.respond]
 claim never uses workers.respond except [workers.serve]
 claim never uses workers.serve except [talk.serve]
+
+// Only a worker's own report counts as its reply to an order.
+claim never uses switchboard.Switchboard.note_reply except [relay.note_pending, relay.ask]
+claim never uses relay.note_pending except [workers.respond]
+claim never uses relay.ask except [workers.respond]
 
 // In the same way, an answer comes only from a line that its gift's page has sent.
 claim never uses gifts.Gift.answer except [relay.answer]

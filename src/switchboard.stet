@@ -146,6 +146,14 @@ pub fn Switchboard.order(
   order: Order,
   standing: Standing = :awaited,
 ) {
+  // No order gives a worker more time for a reply that it owes, or ends its silence.
+  claim every key: ErrandKey {
+    if (old @errands).row(key) is some(was) and was.standing is not :heard {
+      @errands.row(key) is some(now)
+        and (now.standing is :overdue or (now.standing == was.standing and now.due == was.due))
+    }
+  }
+
   var link = @links.get(processor) else panic("only a connected worker is given orders")
   link.last_serial += 1
   due = Clock.monotonic() + patience
