@@ -89,7 +89,7 @@ The proofs take the libraries' word for how the store's tables and a connection'
 
 **Routes and fees**
 - A new gift is taken unless its page has 10,000 open, or it can't be saved. It goes at once by the cheapest route that's eligible by the totals at that moment, and so does a refused gift whose donor hasn't left. It's unrouted only if no route is eligible.
-- A worker counts as able to take a gift exactly when it has a session and no overdue order. That sessions end with their connections, and when an order becomes overdue, are only tested.
+- A worker counts as able to take a gift exactly when it has a session and no overdue order. A further order never gives it more time for a reply that it owes. That sessions end with their connections, and when an order becomes overdue, are only tested.
 - A fee is the exact price of the tier that the volume has reached, rounded to the nearest cent. It's never more than the gift, and savings are never negative.
 - Each saved change moves the monthly totals, which decide the tiers, by just the gifts that it approves. Adding them up for the report is only tested.
 

@@ -230,7 +230,7 @@ pub fn connect(edit state: State, processor: Processor, session: Session) {
   for gift in state.gifts.all_with_key(it => it.holder, processor).values() {
     invariant only_reminds(old state, state)
 
-    state.switchboard.order(processor, gift.reference, reminder(gift), :overdue)
+    state.switchboard.order(processor, gift.reference, reminder(gift), is_overdue: true)
   }
 }
 
@@ -366,9 +366,9 @@ pub fn follow_up(edit state: State, edit tx: Tx) {
       tx.log_after_commit("{processor} is silent about {reference}")
     }
 
-    standing: Standing = if errand.standing is :heard { :awaited } else { :overdue }
+    is_overdue = errand.standing is not :heard
     (_, gift) = state.gift_with_reference(reference)
-    state.switchboard.order(processor, reference, reminder(gift), standing)
+    state.switchboard.order(processor, reference, reminder(gift), is_overdue)
   }
 }
 
@@ -383,9 +383,8 @@ pub fn give_up_on_donor(edit state: State, now: Moment, key: GiftKey) {
 // Passes on what the donor has done. A worker that isn't connected is told when it returns.
 fn tell_holder(edit state: State, gift: Gift) {
   processor = gift.holder() else panic("only an open attempt has a question")
-  errand = state.switchboard.errands.get((processor, gift.reference)) else return
-  standing: Standing = if errand.standing is :overdue { :overdue } else { :awaited }
-  state.switchboard.order(processor, gift.reference, reminder(gift), standing)
+  if not state.switchboard.errands.has((processor, gift.reference)) { return }
+  state.switchboard.order(processor, gift.reference, reminder(gift))
 }
 
 // Whether no gift has changed, and each new order is its gift's reminder, to that gift's holder.

@@ -144,7 +144,7 @@ pub fn Switchboard.order(
   processor: Processor,
   reference: Reference,
   order: Order,
-  standing: Standing = :awaited,
+  is_overdue: Bool = false,
 ) {
   // No order gives a worker more time for a reply that it owes, or ends its silence.
   claim every key: ErrandKey {
@@ -156,7 +156,14 @@ pub fn Switchboard.order(
 
   var link = @links.get(processor) else panic("only a connected worker is given orders")
   link.last_serial += 1
-  due = Clock.monotonic() + patience
+  later = Clock.monotonic() + patience
+  (standing, due) = match @errands.get((processor, reference)) {
+    _ if is_overdue => (Standing.overdue, later)
+    some(owed) if owed.standing is :overdue => (Standing.overdue, later)
+    some(owed) if owed.standing is :awaited => (Standing.awaited, owed.due)
+    else => (Standing.awaited, later)
+  }
+
   @errands.put((processor, reference), Errand { order, serial: link.last_serial, standing, due })
   @links.put(processor, link)
 }
