@@ -132,3 +132,20 @@ test "no worker hears of a gift before it's on disk" {
     _ = hear_charge("birch", "1000 USD tok")
   })
 }
+
+test "a page that reconnects isn't told that its gift is missing while it's being saved" {
+  with_relay(() => {
+    open_page("page")
+    open_workers(workers)
+    set_disk_fault(:slow(3s))
+    expect say("page", "GIVE g1 1000 USD tok") == ""
+    close("page")
+    open_page("page")
+    expect say("page", "WAIT g1") == ""
+
+    set_disk_fault(:ok)
+    wait(5s)
+    expect say("birch", "APPROVED {hear_charge("birch", "1000 USD tok")}") == "OK"
+    expect hear("page") == "PAID g1 birch 40"
+  })
+}
