@@ -1,6 +1,6 @@
 // Runs the real main through crashes, power failures and a bad disk. `simulate` tries each fault at
 // each write and sync in turn.
-import server/scenarios { close, set_disk_fault, wait, write_bytes }
+import server/scenarios { close, kill, set_disk_fault, start, wait, write_bytes }
 import ./main
 import ./sample
 import ./scene { hear, hear_charge, open_page, open_workers, report, say }
@@ -147,5 +147,27 @@ test "a page that reconnects isn't told that its gift is missing while it's bein
     wait(5s)
     expect say("birch", "APPROVED {hear_charge("birch", "1000 USD tok")}") == "OK"
     expect hear("page") == "PAID g1 birch 40"
+  })
+}
+
+test "whatever the disk does, a gift that was reported missing never turns up" {
+  with_relay(() => {
+    for page in ["page", "other"] { open_page(page) }
+    set_disk_fault(each(:slow(3s), :error, :full))
+    _ = say("page", "GIVE g1 1000 USD tok")
+    request: Text = each("WAIT g1", "ANSWER g1 1 1234", "GIVE g1 1000 USD tok")
+    var told = say("other", request)
+
+    is_killed = each(false, true)
+    if is_killed { kill() }
+    set_disk_fault(:ok)
+    if is_killed { start([]) }
+    wait(10s)
+    if not is_killed { told += hear("other") }
+
+    open_page("later")
+    is_missing = say("later", "WAIT g1") == "ERR missing"
+    expect is_missing or told != "ERR missing"
+    expect is_killed or told != ""
   })
 }
