@@ -37,7 +37,7 @@ Each message is a line of UTF-8, with one space between words. The first is `PAG
 | `ANSWER id number text` | The donor's answer to that question. |
 | `WAIT id` | What has become of this gift? |
 
-Each waits up to 20 seconds for news, so use a connection for each gift that's under way.
+Each waits up to 20 seconds for news, so use a connection for each gift that's under way. If a `GIVE` got no reply, repeat it. `ERR missing` covers the lines that the relay has acted on, but not one that's still on its way.
 
 | Reply | Meaning |
 |-|-|

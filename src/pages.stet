@@ -71,7 +71,16 @@ fn respond(edit connection: listener.Connection, rates: Rates, page: Str, line: 
       save((state, tx) => relay.answer(edit state, tx.now, key, answered, text))
       await_news(edit connection, key)
     }
-    ("WAIT", [id]) => await_news(edit connection, (page, wire.word(id)))
+    ("WAIT", [id]) => {
+      key: GiftKey = (page, wire.word(id))
+
+      // The gift may be on its way to the disk, and even an empty change waits for earlier ones.
+      if not database.state().gifts.has(key) {
+        save((_, _) => {})
+      }
+
+      await_news(edit connection, key)
+    }
     ("PING", []) => "OK"
     ("GIVE" | "ANSWER" | "WAIT" | "PING", _) => fail Rejection.bad
     else => fail Rejection.unknown
