@@ -9,10 +9,11 @@ import tasks
 import server/listener { Connection }
 
 const connections = 100
-const gifts_per_connection = 100
-const gift_count = connections * gifts_per_connection
+const quota = 10_000
+const open_when_full = 2_000
 const amount = 100_000_000_000
 const fee = 30 + amount / 100
+const longest_message: Text = "?".repeat(2_000)
 
 const rates =
   `{"plans":[{"processor":"acorn","currency":"USD","tiers":[{"from":0,"fixed":30,"percent":1}]}]}`
@@ -58,7 +59,7 @@ fn sign_in(socket: net.Conn, line: Str) -> Connection {
 }
 
 // Replies to each order, until the relay has confirmed a reply about every gift.
-fn work(edit worker: Connection, reply_to: fn(Str) -> Text) {
+fn work(edit worker: Connection, gift_count: Int, reply_to: fn(Str) -> Text) {
   var unconfirmed = Deque<Text>(), confirmed = Set<Text>()
   while confirmed.size < gift_count {
     line = read(edit worker)
@@ -74,45 +75,39 @@ fn work(edit worker: Connection, reply_to: fn(Str) -> Text) {
 }
 
 // Sends every gift, from many connections at once.
-fn give_all(port: net.Port, expected_reply: fn(Str) -> Text) {
+fn give_all(port: net.Port, gift_count: Int, expected_reply: fn(Str) -> Text) {
   _ = tasks.map_index(connections, client => {
     socket = net.connect("127.0.0.1", port)
     var page = sign_in(socket, "PAGE secret-token-of-web")
-    for gift in 0..gifts_per_connection {
-      id = (client * gifts_per_connection + gift).zero_pad(256)
+    for gift in client..gift_count by connections {
+      id = gift.zero_pad(256)
       expect_reply(edit page, "GIVE {id} {amount} USD {id}", expected_reply(id))
     }
   })
 }
 
-fn fill_quota(port: net.Port) {
-  (worker_socket, page_socket) = (net.connect("127.0.0.1", port), net.connect("127.0.0.1", port))
-  var worker = sign_in(worker_socket, "WORKER secret-token-of-acorn")
-  question = "?".repeat(2_000)
+// The worker signs in and asks this about every gift, and the page sends them all and sees it.
+fn ask_all(port: net.Port, gift_count: Int, question: Str) {
+  socket = net.connect("127.0.0.1", port)
+  var worker = sign_in(socket, "WORKER secret-token-of-acorn")
   _ = tasks.all(
-    () => work(edit worker, reference => "ASK {reference} 1 {question}"),
-    () => give_all(port, id => "QUESTION {id} 1 {question}"),
+    () => work(edit worker, gift_count, reference => "ASK {reference} 1 {question}"),
+    () => give_all(port, gift_count, id => "QUESTION {id} 1 {question}"),
   )
+}
 
-  var page = sign_in(page_socket, "PAGE secret-token-of-web")
+fn fill_quota(port: net.Port) {
+  ask_all(port, quota, longest_message)
+  socket = net.connect("127.0.0.1", port)
+  var page = sign_in(socket, "PAGE secret-token-of-web")
   expect_reply(edit page, "GIVE extra 1000 USD tok", "ERR busy")
 }
 
-fn settle_all(port: net.Port) {
+fn settle_all(port: net.Port, gift_count: Int) {
   socket = net.connect("127.0.0.1", port)
   var worker = sign_in(socket, "WORKER secret-token-of-acorn")
-  work(edit worker, reference => "APPROVED {reference}")
-}
-
-// Leaves one gift open at a worker that then disconnects.
-fn leave_gift_open(port: net.Port) {
-  page_socket = net.connect("127.0.0.1", port)
-  var page = sign_in(page_socket, "PAGE secret-token-of-web")
-  socket = net.connect("127.0.0.1", port)
-  var worker = sign_in(socket, "WORKER secret-token-of-acorn")
-  page.send("GIVE open 1000 USD tok\n")
-  page.flush()
-  if not read(edit worker).starts_with("CHARGE") { panic("the gift wasn't sent") }
+  work(edit worker, gift_count, reference => "APPROVED {reference}")
+  give_all(port, gift_count, id => "PAID {id} acorn {fee}")
 }
 
 fn fill_memory(port: net.Port) {
@@ -120,7 +115,7 @@ fn fill_memory(port: net.Port) {
     socket = net.connect("127.0.0.1", port)
     var page = sign_in(socket, "PAGE secret-token-of-web")
     for gift in 0..10_000 {
-      id = (gift * connections + client).zero_pad(256)
+      id = (quota + gift * connections + client).zero_pad(256)
       page.send("GIVE {id} 1000 GBP {id}\n")
       reply = read(edit page)
       if reply == "ERR down" { return }
@@ -129,20 +124,6 @@ fn fill_memory(port: net.Port) {
 
     panic("the relay's memory never filled")
   })
-}
-
-fn settle_with_memory_full(port: net.Port) {
-  leave_gift_open(port)
-  fill_memory(port)
-
-  worker_socket = net.connect("127.0.0.1", port)
-  var worker = sign_in(worker_socket, "WORKER secret-token-of-acorn")
-  order = read(edit worker)
-  expect_reply(edit worker, order.replace("CHECK", "APPROVED"), "OK")
-
-  page_socket = net.connect("127.0.0.1", port)
-  var page = sign_in(page_socket, "PAGE secret-token-of-web")
-  expect_reply(edit page, "WAIT open", "PAID open acorn 40")
 }
 
 fn stop_cleanly(relay: exec.Child) {
@@ -157,13 +138,14 @@ fn main() {
   _ = exec.stop(first, :kill, 10s)
 
   second = start_relay(port, "large", "1G")
-  settle_all(port)
-  give_all(port, id => "PAID {id} acorn {fee}")
+  settle_all(port, quota)
   stop_cleanly(second)
 
   // With much less, the connections use up the last quarter, which the store leaves free, and the
   // runtime starts to end them before any gift is refused.
   small = start_relay(port, "small", "128M")
-  settle_with_memory_full(port)
+  ask_all(port, open_when_full, longest_message)
+  fill_memory(port)
+  settle_all(port, open_when_full)
   stop_cleanly(small)
 }
