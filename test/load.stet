@@ -59,13 +59,19 @@ fn sign_in(socket: net.Conn, line: Str) -> Connection {
 }
 
 // Replies to each order, until the relay has confirmed a reply about every gift.
-fn work(edit worker: Connection, gift_count: Int, reply_to: fn(Str) -> Text) {
+fn work(
+  edit worker: Connection,
+  gift_count: Int,
+  reply_to: fn(Str) -> Text,
+  ignores_checks: Bool = false,
+) {
   var unconfirmed = Deque<Text>(), confirmed = Set<Text>()
-  while confirmed.size < gift_count {
+  while confirmed.size < gift_count or not unconfirmed.is_empty() {
     line = read(edit worker)
     match line.words().list() {
       ["OK"] => confirmed.add(unconfirmed.pop_front() else panic("an OK came unasked"))
-      ["CHARGE" | "CHECK", reference, ..] => {
+      ["CHECK", _] if ignores_checks => {}
+      ["CHARGE" | "CHECK" | "ANSWER", reference, ..] => {
         worker.send("{reply_to(reference)}\n")
         unconfirmed.push_back(reference)
       }
@@ -110,12 +116,12 @@ fn settle_all(port: net.Port, gift_count: Int) {
   give_all(port, gift_count, id => "PAID {id} acorn {fee}")
 }
 
-fn fill_memory(port: net.Port) {
+fn fill_memory(port: net.Port, round: Str) {
   _ = tasks.map_index(connections, client => {
     socket = net.connect("127.0.0.1", port)
     var page = sign_in(socket, "PAGE secret-token-of-web")
     for gift in 0..10_000 {
-      id = (quota + gift * connections + client).zero_pad(256)
+      id = "{round}-{client}-{gift}".pad_start(256, '0')
       page.send("GIVE {id} 1000 GBP {id}\n")
       reply = read(edit page)
       if reply == "ERR down" { return }
@@ -124,6 +130,24 @@ fn fill_memory(port: net.Port) {
 
     panic("the relay's memory never filled")
   })
+}
+
+// Makes every open gift as large as it can be, with the longest question and answer, and a
+// connection that waits for its news.
+fn grow_open_gifts(port: net.Port) {
+  worker_socket = net.connect("127.0.0.1", port)
+  var worker = sign_in(worker_socket, "WORKER secret-token-of-acorn")
+  work(edit worker, open_when_full, reference => "ASK {reference} 2 {longest_message}")
+
+  // The relay goes on waiting after a page has stopped sending.
+  for gift in 0..open_when_full {
+    socket = net.connect("127.0.0.1", port)
+    var page = sign_in(socket, "PAGE secret-token-of-web")
+    page.send("ANSWER {gift.zero_pad(256)} 2 {longest_message}\n")
+    page.flush()
+  }
+
+  work(edit worker, open_when_full, reference => "PENDING {reference}", ignores_checks: true)
 }
 
 fn stop_cleanly(relay: exec.Child) {
@@ -144,8 +168,13 @@ fn main() {
   // With much less, the connections use up the last quarter, which the store leaves free, and the
   // runtime starts to end them before any gift is refused.
   small = start_relay(port, "small", "128M")
-  ask_all(port, open_when_full, longest_message)
-  fill_memory(port)
+  ask_all(port, open_when_full, "?")
+  fill_memory(port, "first")
+  grow_open_gifts(port)
+  _ = exec.stop(small, :kill, 10s)
+
+  restarted = start_relay(port, "small", "128M")
+  fill_memory(port, "second")
   settle_all(port, open_when_full)
-  stop_cleanly(small)
+  stop_cleanly(restarted)
 }
