@@ -57,6 +57,11 @@ fn respond(edit connection: listener.Connection, rates: Rates, page: Str, line: 
         token: wire.word(token),
       }
 
+      if not database.state().gifts.has(key) and not database.state().has_memory_for_new_gift() {
+        Log.line("can't take a new gift: the memory that's left is kept for open ones")
+        fail Rejection.down
+      }
+
       // This isn't `tx.new_id()`, by which a worker could count the gifts that went to others.
       reference = codec.hex(Random.bytes(16))
       save(

@@ -1,5 +1,6 @@
 // The stored data, and the one way to change it.
 import error
+import server/config
 import server/rules
 import server/saved_state { Tx }
 import server/store
@@ -121,3 +122,12 @@ pub fn State.gifts_with_silent_donors(self, now: Moment) -> List<GiftKey> {
 }
 
 pub fn State.total(self, key: TotalKey) -> Total { @totals.get(key) else Total {} }
+
+// The most that an open gift can come to need: the longest question and answer, its orders, their
+// copies while its worker signs in, and a page's connection.
+const room_per_open_gift = 32 << 10
+
+// The store counts only what gifts use now, so it would let new ones take what the open ones need.
+pub fn State.has_memory_for_new_gift(self) -> Bool {
+  config.has_memory_for_growth(@gifts.all_by(it => it.holder).count() * room_per_open_gift)
+}
