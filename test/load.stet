@@ -1,6 +1,6 @@
 // Runs the built relay at its largest: a page fills its quota with gifts of the greatest amount and
 // the longest ids, the relay is killed, and the worker comes back to settle them all. Then it
-// fills a small relay's memory.
+// fills a small relay's memory, and takes all of another's connections.
 import exec
 import io
 import net
@@ -150,6 +150,28 @@ fn grow_open_gifts(port: net.Port) {
   work(edit worker, open_when_full, reference => "PENDING {reference}", ignores_checks: true)
 }
 
+// Clients sign in with this line until one is turned away, and then a worker has to get in.
+fn crowd_with(port: net.Port, line: Str) {
+  var crowd = List<net.Conn>()
+  loop {
+    socket = net.connect("127.0.0.1", port)
+    if not is_let_in(socket, line) { break }
+    crowd.push(socket)
+  }
+
+  if crowd.size < 700 { panic("only {crowd.size} clients were let in") }
+  if not is_let_in(net.connect("127.0.0.1", port), "WORKER secret-token-of-acorn") {
+    panic("the worker was shut out")
+  }
+}
+
+fn is_let_in(socket: net.Conn, line: Str) -> Bool {
+  var connection = listener.wrap_outgoing(socket.id(), 60s)
+  connection.send("{line}\n") catch _ { return false }
+  reply = read(edit connection) catch _ { return false }
+  reply == "OK"
+}
+
 fn stop_cleanly(relay: exec.Child) {
   if exec.stop(relay, :term, 10s) is not :exited(0) { panic("the relay didn't stop cleanly") }
 }
@@ -177,4 +199,9 @@ fn main() {
   fill_memory(port, "second")
   settle_all(port, open_when_full)
   stop_cleanly(restarted)
+
+  // This much memory has room for about 800 connections.
+  crowded = start_relay(port, "crowded", "32M")
+  crowd_with(port, "PAGE secret-token-of-web")
+  stop_cleanly(crowded)
 }
