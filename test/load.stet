@@ -160,9 +160,8 @@ fn crowd_with(port: net.Port, line: Str) {
   }
 
   if crowd.size < 700 { panic("only {crowd.size} clients were let in") }
-  if not is_let_in(net.connect("127.0.0.1", port), "WORKER secret-token-of-acorn") {
-    panic("the worker was shut out")
-  }
+  socket = net.connect("127.0.0.1", port)
+  if not is_let_in(socket, "WORKER secret-token-of-acorn") { panic("the worker was shut out") }
 }
 
 fn is_let_in(socket: net.Conn, line: Str) -> Bool {
@@ -201,7 +200,9 @@ fn main() {
   stop_cleanly(restarted)
 
   // This much memory has room for about 800 connections.
-  crowded = start_relay(port, "crowded", "32M")
-  crowd_with(port, "PAGE secret-token-of-web")
-  stop_cleanly(crowded)
+  for line in ["PAGE secret-token-of-web", "STAFF secret-token-of-tess"] {
+    crowded = start_relay(port, "crowded", "32M")
+    crowd_with(port, line)
+    stop_cleanly(crowded)
+  }
 }
