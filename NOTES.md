@@ -32,5 +32,6 @@ SPEC.md is a brief. These are the decisions that its owner is most likely to wan
 - A gift's reference is random, so it tells a worker nothing about when the gift was made or how many others there were.
 - A gift is 1 to 100,000,000,000 cents, and a percentage has up to four decimal places. An id or a payment token is up to 256 ASCII characters with no spaces. A question or an answer is up to 2,000 bytes with no control characters or text direction marks. A line of over 4,096 bytes closes the connection.
 - A page may have 10,000 open gifts, and gets `ERR busy` for more.
+- Pages and staff share nine tenths of the connections that fit in the relay's memory and file limits, and the rest are kept for workers. A sign-in beyond that gets `ERR busy` and is disconnected.
 - Gifts are kept forever, in memory and on disk, along with their payment tokens. New gifts get `ERR down` once 70% of memory is taken, counting 32 KB more for each open gift, so that those can still be settled. So 10,000 open gifts need a limit of at least 512 MB.
 - The relay doesn't start if a plan's processor has no token, or if one token has two roles.

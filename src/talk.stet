@@ -6,6 +6,7 @@ import server/listener
 import ./pages
 import ./rates { Rates }
 import ./rejection { Rejection }
+import ./seats { Seat, Seats }
 import ./staff
 import ./wire
 import ./workers
@@ -14,6 +15,7 @@ pub const options: listener.Options = listener.Options {
   idle_timeout: 60s,
   request_read_timeout: 30s,
   shutdown_timeout: 4s,
+  files_per_connection: 0,
 }
 
 // Each kind of client has its own access tokens, and a token's name says who is calling.
@@ -39,11 +41,16 @@ fn serve(edit connection: listener.Connection, access: Access, rates: Rates) {
   line = connection.read_line(wire.max_line_size)
   socket = connection.socket
   match wire.split(line) {
-    ("PAGE", [token]) => pages.serve(edit connection, rates, identify(socket, token, access.pages))
+    ("PAGE", [token]) => {
+      page = identify(socket, token, access.pages)
+      _seat = take_seat()
+      pages.serve(edit connection, rates, page)
+    }
     ("WORKER", [token]) =>
       workers.serve(edit connection, rates, wire.word(identify(socket, token, access.workers)))
     ("STAFF", [token]) => {
       _ = identify(socket, token, access.staff)
+      _seat = take_seat()
       staff.serve(edit connection)
     }
     else => fail Rejection.unknown
@@ -60,6 +67,10 @@ spec fn has_signed_in(name: Str, tokens: config.Tokens) -> Bool {
 fn identify(socket: net.Conn, token: Str, tokens: config.Tokens) -> Text {
   :valid(name) = auth_throttle.verify_token_text(socket, token, tokens) else fail Rejection.denied
   name
+}
+
+fn take_seat() -> Seat {
+  Seats.reserve(options.effective_max_connections()) else fail Rejection.busy
 }
 
 // The protocol has no message for the end of a connection.
