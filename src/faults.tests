@@ -171,3 +171,24 @@ test "whatever the disk does, a gift that was reported missing never turns up" {
     expect is_killed or told != ""
   })
 }
+
+test "a worker that replies at once to a rush of gifts isn't taken for silent" {
+  with_relay(() => {
+    pages = List.filled_by(150, page => "p{page}")
+    for page in pages { open_page(page) }
+    open_page("page")
+    open_workers(workers)
+    set_disk_fault(:slow(100ms))
+    for page in pages { _ = write_bytes(page, "GIVE {page} 500 USD tok\n", 1ms) }
+    wait(1s)
+    reports = hear("birch").lines().map(order => "APPROVED {order.words().list()[1]}\n")
+    expect reports.size == pages.size
+    _ = write_bytes("birch", reports.join(""), 1ms)
+
+    wait(11s)
+    expect say("page", "GIVE late 1000 USD tok") == ""
+    wait(1s)
+    expect hear("acorn") == ""
+    expect hear("birch").ends_with("1000 USD tok")
+  })
+}
