@@ -26,6 +26,7 @@ SPEC.md is a brief. These are the decisions that its owner is most likely to wan
 - A gift with no eligible route ends at once as `UNROUTED`, and doesn't wait for a worker. Repeating its id gets the same reply.
 - An attempt whose worker never returns stays pending forever. Nobody else can settle it, so keep a retired processor's token until its attempts have ended.
 - A worker that contradicts an outcome that it gave gets `ERR conflict`. The first outcome stands, and the log says so, since a person has to look into it.
+- A worker's ten seconds include the relay's own time on the disk, so a disk that stalls for that long makes busy workers briefly silent.
 - A processor has one connection. A new one replaces the old, which gets `ERR replaced`.
 - A donor's five minutes go by the date, so they also run while the relay is down. Once they're over, the gift goes to no other processor, but may still turn out to be paid or declined.
 - Gift ids belong to the name of the page's token, so pages can't see each other's gifts.

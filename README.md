@@ -108,4 +108,5 @@ Everything else is only tested. That includes the rest of the protocol's text, t
 - Random histories, with questions, answers, departed donors and restarts, are compared with a plain model, down to each order and rejection (src/relay.tests).
 - Others are played on the wire, with kills and power failures. Each is also played with two sets of tokens and answers, and no reply, report or log line may differ, apart from the order that carries one (src/histories.tests).
 - Another page, a worker that never had a gift and the staff look for it, and have to see what they would if it didn't exist, but for the totals once it's paid (src/privacy.tests). Nothing checks how long a reply takes.
+- Random bursts of a worker's lines have to share their syncs, and do just what they would one at a time (src/workers.tests).
 - A script runs the built relay with 10,000 open gifts, and settles 2,000 of the largest with its memory full. It also checks that pages and staff can't shut a worker out.

@@ -28,7 +28,8 @@ claim never uses gifts.Gift.begin_attempt except [relay.try_next_route]
 // Each function here claims how it passes that line on to the one above.
 claim never uses gifts.Gift.settle except [relay.settle]
 claim never uses relay.settle except [workers.respond]
-claim never uses workers.respond except [workers.serve]
+claim never uses workers.respond except [workers.respond_to_all]
+claim never uses workers.respond_to_all except [workers.serve]
 claim never uses workers.serve except [talk.serve]
 
 // Only a worker's own report counts as its reply to an order.

@@ -1,6 +1,7 @@
 // Serves a payment worker. It's sent orders as they arise, and each of its own lines gets one
 // reply.
 import codec
+import tasks
 import server/listener
 import server/saved_state
 import ./fields { Processor }
@@ -12,7 +13,10 @@ import ./state { database, save, State }
 import ./switchboard { Errand, Order, Session, Switchboard }
 import ./wire
 
+const commands: [Str] = ["APPROVED", "DECLINED", "REFUSED", "PENDING", "ASK", "PING"]
+
 const orders_per_write = 100
+const max_lines_at_once = 250
 
 // A worker may be writing reports while we write orders, so each write also reads this far ahead.
 const max_read_ahead = 4 << 20
@@ -26,8 +30,8 @@ fn end_shift(processor: Processor, session: Session) {
 }
 
 pub fn serve(edit connection: listener.Connection, rates: Rates, processor: Processor) {
-  claim before respond(_, by, line) {
-    by == processor and last listener.Connection.read_line_or returned some(read) and read == line
+  claim before respond_to_all(_, by, lines) {
+    by == processor and last read_lines returned read and read == lines
   }
 
   // A worker is sent only its own orders, as they are on disk.
@@ -47,8 +51,8 @@ pub fn serve(edit connection: listener.Connection, rates: Rates, processor: Proc
   loop {
     errands = next_errands(database.state().switchboard, shift, last_sent)
     if errands.last() is some((_, last)) {
-      lines = errands.map(((reference, errand)) => order_line(reference, errand.order))
-      connection.send_while_reading(lines.join(""), max_read_ahead)
+      orders = errands.map(((reference, errand)) => order_line(reference, errand.order))
+      connection.send_while_reading(orders.join(""), max_read_ahead)
       last_sent = last.serial
     }
 
@@ -59,9 +63,11 @@ pub fn serve(edit connection: listener.Connection, rates: Rates, processor: Proc
     }
 
     connection.mark_idle()
-    line = connection.read_line_or(wire.max_line_size, news.key, () => news.is_due()) else continue
-    reply = respond(rates, processor, line) catch Rejection(reason) { wire.rejection_reply(reason) }
-    connection.send_while_reading("{reply}\n", max_read_ahead)
+    lines = read_lines(edit connection, news)
+    for rejection in respond_to_all(rates, processor, lines) {
+      reply = if rejection is some(reason) { wire.rejection_reply(reason) } else { "OK" }
+      connection.send_while_reading("{reply}\n", max_read_ahead)
+    }
   }
 }
 
@@ -80,7 +86,52 @@ fn order_line(reference: Reference, order: Order) -> Text {
   }
 }
 
-fn respond(rates: Rates, processor: Processor, line: [u8]) -> Text {
+// Waits for a line, unless there's news first, and returns it with those that have arrived since.
+// It stops after an unknown command, since that ends the connection.
+fn read_lines(edit connection: listener.Connection, news: saved_state.Watch) -> List<List<u8>> {
+  claim if succeeds {
+    every line in result {
+      listener.Connection.read_line_or returned some(line)
+        or listener.Connection.read_line returned line
+    }
+  }
+
+  first = connection.read_line_or(wire.max_line_size, news.key, () => news.is_due()) else return []
+  var lines: List<List<u8>> = [first]
+  while lines.size < max_lines_at_once
+      and subject(lines[lines.size - 1]) is not none
+      and connection.buffered().first_items(wire.max_line_size).has('\n') {
+    lines.push(connection.read_line(wire.max_line_size))
+  }
+
+  lines
+}
+
+// Returns the reference that a line is about, which may be empty, or none for an unknown command.
+fn subject(line: [u8]) -> Reference? {
+  (command, arguments) = wire.split(line) catch _ { return none }
+  if commands.has(command) { arguments.first() else "" } else { none }
+}
+
+// Returns each line's rejection, if any. One gift's lines go in turn, and different gifts' go side
+// by side, to share their syncs. Otherwise we'd fall behind a busy worker, and take it for silent.
+fn respond_to_all(rates: Rates, processor: Processor, lines: [List<u8>]) -> List<Rejection?> {
+  claim before respond(_, by, line) { by == processor and lines.any(sent => sent == line) }
+
+  by_gift = List.filled_by(lines.size, at => at).group_by(at => subject(lines[at]))
+  results = tasks.map(
+    by_gift.values(),
+    positions => positions.map(at => (at, try_respond(rates, processor, lines[at]))),
+  )
+  results.flat_map(group => group).sorted_by(((at, _)) => at).map(((_, rejection)) => rejection)
+}
+
+fn try_respond(rates: Rates, processor: Processor, line: [u8]) -> Rejection? {
+  respond(rates, processor, line) catch reason { return reason }
+  none
+}
+
+fn respond(rates: Rates, processor: Processor, line: [u8]) {
   claim before relay.settle(_, _, _, by, reference, outcome) {
     by == processor and line == "{word_for(outcome)} {reference}".bytes
   }
@@ -100,11 +151,9 @@ fn respond(rates: Rates, processor: Processor, line: [u8]) -> Text {
       save((state, tx) => relay.ask(edit state, tx.now, processor, reference, asked, text))
     }
     ("PING", []) => {}
-    ("APPROVED" | "DECLINED" | "REFUSED" | "PENDING" | "ASK" | "PING", _) => fail Rejection.bad
+    _ if commands.has(command) => fail Rejection.bad
     else => fail Rejection.unknown
   }
-
-  "OK"
 }
 
 fn settle(rates: Rates, processor: Processor, reference: Str, outcome: Outcome) {
