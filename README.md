@@ -76,7 +76,7 @@ Charging only once depends on workers keeping their word. A worker has to rememb
 `REPORT yyyy-mm` gets `OK n` and then n lines: a `ROUTE processor currency …` for each plan that had a successful gift, and a `TOTAL currency …` for each currency. Each ends with `gifts=… volume=… fees=… saved=…`. Savings are measured from the dearest route that was eligible for the successful attempt.
 
 ## What's proved
-The proofs take the libraries' word for how the store's tables and a connection's reads behave, and for who owns an access token. The claims on where outcomes and answers come from cover every method that edits a Gift, and all code outside src/gifts.stet. Another kind of function in that file could get round them by building a Gift itself, which today only `Gift.new` does.
+The proofs take the libraries' word for how the store's tables and a connection's reads behave, and for who owns an access token. The claims on where outcomes and answers come from cover every method that edits a Gift, and all code outside src/gifts.stet. Another kind of function in that file could get round them by building a Gift itself, which today only `Gift.new` does. So it's also checked on every change that only a worker's report saves an outcome, and only a page's request an answer.
 
 **Charging once**
 - In a gift's record, an attempt has another after it only if it was refused, and no processor is tried twice. So nothing follows an unknown outcome, a decline or an approval.

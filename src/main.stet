@@ -43,6 +43,19 @@ claim never uses relay.answer except [pages.respond]
 claim never uses pages.respond except [pages.serve]
 claim never uses pages.serve except [talk.serve]
 
+// However a Gift was built, no other change can save an outcome or an answer.
+claim never uses saved_state.Database.change except [state.commit]
+
+claim never uses state.commit except [
+  state.save,
+  state.save_gift,
+  state.save_outcome,
+  state.save_answer,
+]
+
+claim never uses state.save_outcome except [workers.settle]
+claim never uses state.save_answer except [pages.respond]
+
 data Options is cli.Cli {
   listen: net.Address,  // where clients connect
   rates: cli.File,      // the processors' plans, as JSON

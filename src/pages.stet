@@ -6,7 +6,7 @@ import ./gifts { Donation, GiftKey, Status }
 import ./rates { Rates }
 import ./rejection { Rejection }
 import ./relay
-import ./state { database, save, State }
+import ./state { database, save, save_answer, save_gift, State }
 import ./wire
 
 // How long a request waits for news of its gift, before it's told that the gift is pending.
@@ -64,16 +64,13 @@ fn respond(edit connection: listener.Connection, rates: Rates, page: Str, line: 
 
       // This isn't `tx.new_id()`, by which a worker could count the gifts that went to others.
       reference = codec.hex(Random.bytes(16))
-      save(
-        (state, tx) => relay.give(edit state, tx.now, rates, key, donation, reference),
-        adds_gift: true,
-      )
+      save_gift((state, tx) => relay.give(edit state, tx.now, rates, key, donation, reference))
       await_news(edit connection, key)
     }
     ("ANSWER", [id, number, ..]) => {
       key: GiftKey = (page, wire.word(id))
       (answered, text) = (wire.number(number), wire.message(arguments[2..]))
-      save((state, tx) => relay.answer(edit state, tx.now, key, answered, text))
+      save_answer((state, tx) => relay.answer(edit state, tx.now, key, answered, text))
       await_news(edit connection, key)
     }
     ("WAIT", [id]) => {

@@ -60,6 +60,15 @@ pub fn answer(edit state: State, now: Moment, key: GiftKey, number: Int, text: M
     (old state).gifts.row(key) == answered and for_number == number and given == text
   }
 
+  // It changes only the gift that's named, and only if that question is waiting.
+  claim every other: GiftKey {
+    state.gifts.row(other) == (old state).gifts.row(other)
+      or (other == key
+        and (old state).gifts.row(key)?.question is some(asked)
+        and asked.answer is none
+        and asked.page_number == number)
+  }
+
   // An answer that's waited for is saved, and becomes the order of its attempt's errand, if any.
   claim if (old state).gifts.row(key) is some(was)
       and was.question is some(asked)
@@ -294,6 +303,14 @@ pub fn settle(
 
   claim if not has_had(old state, processor, reference) {
     fails :missing and identical(state, old state)
+  }
+
+  // It changes only the gift that's named, and only if this worker has it.
+  claim every key: GiftKey {
+    state.gifts.row(key) == (old state).gifts.row(key)
+      or ((old state).gifts.row(key) is some(was)
+        and was.reference == reference
+        and was.holder() == processor)
   }
 
   // The worker that has a gift can always settle it, and the outcome that it gave is saved.

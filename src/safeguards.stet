@@ -44,6 +44,21 @@ pub inline fn keeps_questions(before: State, after: State) -> Bool {
   after.gifts.all_changes(before.gifts, (_, was, now) => keeps_question(was, now))
 }
 
+pub fn adds_no_outcome(before: State, after: State) -> Bool {
+  after.gifts.all_changes(before.gifts, (_, was, now) => outcome_count(now) == outcome_count(was))
+}
+
+pub fn adds_no_answer(before: State, after: State) -> Bool {
+  after.gifts.all_changes(
+    before.gifts,
+    (_, was, now) => now?.question?.answer is none or now?.question == was?.question,
+  )
+}
+
+fn outcome_count(row: Gift?) -> Int {
+  row?.attempts.count(attempt => attempt.outcome is not none) else 0
+}
+
 fn keeps_history(old_row: Gift?, new_row: Gift?) -> Bool {
   now = new_row else return false
   was = old_row else return true

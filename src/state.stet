@@ -99,16 +99,45 @@ pub proof fn starts_valid(gifts: store.Table<GiftKey, Gift, store.InMemory, Gift
   claim State { gifts }.is_valid()
 }
 
-// Makes one change, and returns once it's on disk. When memory or the disk is nearly full, only new
-// gifts are refused, since money may be moving for those that are open.
-pub fn save(apply: fn(edit State, edit Tx) fails Rejection, adds_gift: Bool = false) {
-  database.change(rules.no_caller(), (state, tx) => {
-    if not adds_gift { tx.allow_when_full() }
-    apply(edit state, edit tx)
-  }) catch error.Error(e) {
+// Each of these makes one change, and returns once it's on disk. main.stet says who may save an
+// outcome or an answer.
+pub fn save(apply: fn(edit State, edit Tx) fails Rejection) { commit(:nothing, apply) }
+pub fn save_gift(apply: fn(edit State, edit Tx) fails Rejection) { commit(:gift, apply) }
+pub fn save_outcome(apply: fn(edit State, edit Tx) fails Rejection) { commit(:outcome, apply) }
+pub fn save_answer(apply: fn(edit State, edit Tx) fails Rejection) { commit(:answer, apply) }
+
+type Addition = nothing | gift | outcome | answer
+
+fn commit(adds: Addition, apply: fn(edit State, edit Tx) fails Rejection) {
+  database.change(
+    rules.no_caller(),
+    (state, tx) => make_change(edit state, edit tx, adds, apply),
+  ) catch error.Error(e) {
     Log.line("can't save a change: {e}")
     fail Rejection.down
   }
+}
+
+fn make_change(
+  edit state: State,
+  edit tx: Tx,
+  adds: Addition,
+  apply: fn(edit State, edit Tx) fails Rejection,
+) {
+  // When memory or the disk is nearly full, only new gifts are refused, since money may be moving
+  // for those that are open.
+  if adds is not :gift { tx.allow_when_full() }
+
+  before = copy state
+  apply(edit state, edit tx)
+  tx.guard_rule(
+    "an outcome comes only from a worker's report",
+    adds is :outcome or safeguards.adds_no_outcome(before, state),
+  )
+  tx.guard_rule(
+    "an answer comes only from a page's request",
+    adds is :answer or safeguards.adds_no_answer(before, state),
+  )
 }
 
 pub fn State.gift(self, key: GiftKey) -> Gift { @gifts.get(key) else fail Rejection.missing }

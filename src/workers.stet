@@ -9,7 +9,7 @@ import ./gifts { Outcome, Reference }
 import ./rates { Rates }
 import ./rejection { Rejection }
 import ./relay
-import ./state { database, save, State }
+import ./state { database, save, save_outcome, State }
 import ./switchboard { Errand, Order, Session, Switchboard }
 import ./wire
 
@@ -157,7 +157,7 @@ fn respond(rates: Rates, processor: Processor, line: [u8]) {
 }
 
 fn settle(rates: Rates, processor: Processor, reference: Str, outcome: Outcome) {
-  save(
+  save_outcome(
     (state, tx) => relay.settle(edit state, tx.now, rates, processor, reference, outcome)
   ) catch Rejection(:conflict) {
     // The donor may have been charged twice, or told something false, so a person has to look.

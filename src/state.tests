@@ -1,0 +1,23 @@
+import ./gifts { Donation }
+import ./relay
+import ./sample
+import ./switchboard { Session }
+
+test "a change can't save an outcome or an answer unless that's what it's for" {
+  var state = State {}, tx = saved_state.fake_tx("", Moment.epoch())
+  key: GiftKey = ("web", "g1")
+  (now, rates) = (Moment.epoch(), sample.parsed_rates())
+  donation = Donation { amount: 1000, currency: "USD", token: "tok" }
+  relay.connect(edit state, "birch", Session("b"))
+  relay.give(edit state, now, rates, key, donation, "ref")
+  relay.ask(edit state, now, "birch", "ref", 1, "Code?")
+
+  (allowed, added) = (each(Addition.all), each(Addition.outcome, Addition.answer))
+  make_change(edit state, edit tx, allowed, (draft, _) => if added is :outcome {
+    relay.settle(edit draft, now, rates, "birch", "ref", :refused)
+  } else {
+    relay.answer(edit draft, now, key, 1, "1234")
+  })
+
+  expect (tx.broken_rule is none) == (added == allowed)
+}
