@@ -88,9 +88,9 @@ The proofs take the libraries' word for how the store's tables and a connection'
 - No saved change removes a gift, alters an attempt's price or known outcome, or changes a gift that has ended. Once a question has gone unanswered for five minutes, the gift gets no further attempt, question or answer.
 
 **Routes and fees**
-- A new gift is taken unless its page has 10,000 open, or it can't be saved. It goes at once by the cheapest route that's eligible by the totals at that moment, and so does a refused gift whose donor hasn't left. It's unrouted only if no route is eligible.
+- A new gift has the id, amount, currency and token that its page sent. It's taken unless that page has 10,000 open, memory is short, or it can't be saved. It goes at once by the cheapest route that's eligible by the totals at that moment, and so does a refused gift whose donor hasn't left. It's unrouted only if no route is eligible. That the routing is given the file's rates and today's date is only tested.
 - A worker counts as able to take a gift exactly when it has a session and no overdue order. A further order never gives it more time for a reply that it owes. That sessions end with their connections, and when an order becomes overdue, are only tested.
-- A fee is the exact price of the tier that the volume has reached, rounded to the nearest cent. It's never more than the gift, and savings are never negative.
+- A fee is the exact price of the tier that the volume has reached, rounded to the nearest cent. It's never more than the gift, and savings are never negative. That a saved attempt measures them from the dearest eligible route is only tested.
 - Each saved change moves the monthly totals, which decide the tiers, by just the gifts that it approves. Adding them up for the report is only tested.
 
 **Questions and answers**

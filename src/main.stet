@@ -37,7 +37,8 @@ claim never uses switchboard.Switchboard.note_reply except [relay.note_pending, 
 claim never uses relay.note_pending except [workers.respond]
 claim never uses relay.ask except [workers.respond]
 
-// In the same way, an answer comes only from a line that its gift's page has sent.
+// In the same way, a gift or an answer comes only from a line that its page has sent.
+claim never uses relay.give except [pages.respond]
 claim never uses gifts.Gift.answer except [relay.answer]
 claim never uses relay.answer except [pages.respond]
 claim never uses pages.respond except [pages.serve]

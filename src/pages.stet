@@ -32,9 +32,22 @@ pub fn serve(edit connection: listener.Connection, rates: Rates, page: Str) {
 fn respond(edit connection: listener.Connection, rates: Rates, page: Str, line: [u8]) -> Text {
   claim if succeeds { result == "OK" or await_news returned result }
 
-  // A page only reaches its own gifts.
-  claim before relay.give(_, _, _, key, _, _) { key.0 == page }
-  claim before await_news(_, key) { key.0 == page }
+  // A page is told only of its own gift, with the id that it gave.
+  claim before await_news(_, key) {
+    key.0 == page and wire.split(line) returns parts and parts.1.first() == key.1
+  }
+
+  // A gift has the id, amount, currency and token that are in the line.
+  claim before relay.give(_, _, _, key, donation, _) {
+    key.0 == page
+      and wire.split(line) returns parts
+      and parts.0 == "GIVE"
+      and parts.1.size == 4
+      and key.1 == parts.1[0]
+      and parts.1[1].parse_digits(10) == donation.amount
+      and donation.currency == parts.1[2]
+      and donation.token == parts.1[3]
+  }
 
   // An answer is the one in the line, for the gift and the question that the line names.
   claim before relay.answer(_, _, key, number, text) {
