@@ -8,6 +8,11 @@ SPEC.md is a brief. These are the decisions that its owner is most likely to wan
 - **May a fee be more than the gift?** Here it may not, since the charity would lose money. Such a route isn't eligible, so a gift of a few cents may have no route.
 - **Is a declined card that comes back under a new gift id the same gift?** Here it's a new one, and is routed afresh. Only the page's id tells gifts apart.
 - **May one page's gifts affect another's routes?** Here they may, since the tiers and the workers are the whole charity's. So from its own fees and routes, a page can notice that others' gifts have reached a tier, or that a worker is silent. The report has the sums of paid gifts, which give away the amount of a route's only gift.
+- **How long must gifts and their payment tokens be kept?** Here, forever, so that a repeated id never charges again. Nothing limits a page's ended gifts, so one page can fill the memory in seconds or minutes with gifts that have no route, and then no page can give until the limit is raised. The alternatives are a daily quota for each page, or forgetting ended gifts after some months.
+- **Should staff be able to settle an attempt whose worker is gone for good?** Here they can't, since a wrong guess could charge twice. Such gifts count toward their page's 10,000 forever.
+- **Should a refusal that comes days late still send the gift on?** Here it does, unless the donor left a question unanswered. The alternative is to end it as `UNROUTED` after some time.
+- **What if a worker says `APPROVED` after `REFUSED`?** Here that's only logged, and the next attempt goes on, so the donor may pay twice. The relay could cancel that attempt instead.
+- **Should a question with a tab or a text direction mark be passed on?** Here it's rejected, though Hebrew or Arabic text may have such marks. The relay could remove them instead.
 
 ## Rules that must always hold
 1. **Nobody is charged twice.** A gift goes to another processor only after the last one has said that it refused for now. Silence, a lost connection, a restart or a repeated request never sends it on.

@@ -21,7 +21,7 @@ In a second terminal, bash can play a worker, a page and a member of staff:
     echo STAFF demo-token-of-tess >&5; echo REPORT $(date -u +%Y-%m) >&5
     head -n 4 <&5    # ends with TOTAL USD gifts=1 volume=1000 fees=40 saved=0
 
-Use long random tokens for real. There's no TLS, so keep the relay on a trusted network or behind a tunnel.
+Use long random tokens for real, with no spaces. There's no TLS, so keep the relay on a trusted network or behind a tunnel.
 
 The rates file is read at startup, and has a plan for each processor and currency, as [sample-rates.json](sample-rates.json) shows. Each tier applies once the month's successful gifts on that plan add up to `from`. Its fee is `fixed` plus `percent` of the gift, rounded to the nearest cent, with half a cent going up. All money, here and on the wire, is a whole number of the currency's smallest unit. A worker's token is named after its processor.
 
@@ -68,7 +68,7 @@ The worker responds to every order with how the attempt stands, and may also say
 | `ASK reference number text` | The attempt is waiting for this question's answer. Each new question needs a higher number. |
 | `PENDING reference` | The worker doesn't know yet. |
 
-An open attempt is asked about every ten seconds, and whenever its worker reconnects. A worker is **silent** from when it misses those ten seconds, or reconnects with open attempts, until it has reported on each of them.
+An open attempt is asked about every ten seconds, and whenever its worker reconnects. A worker is **silent** from when it misses those ten seconds, or reconnects with open attempts, until it has reported on each of them. A rejected line isn't a report, so a worker whose `ASK` gets `ERR bad` has to reword it or end the attempt.
 
 Charging only once depends on workers keeping their word. A worker has to remember its attempts through its own restarts. If it's asked about a reference that it has never seen, it says `REFUSED`, and has to ignore a `CHARGE` for that reference that turns up later.
 
@@ -98,7 +98,7 @@ The proofs take the libraries' word for how the store's tables and a connection'
 - An answer is ordered to be sent only to the worker that asked, under that worker's number for the question. That it's repeated until the attempt moves on is only tested.
 
 **Privacy**
-- Adding, changing or removing a gift's record, with its token and answer, makes no difference to another page's gift or rejection, or to the report. This holds the totals and the workers' orders fixed, so it leaves out what NOTES.md says can be noticed.
+- Adding, changing or removing a gift's record, with its token and answer, makes no difference to another page's gift or rejection, or to the report. This holds the totals and the workers' orders fixed, so it leaves out what NOTES.md says can be noticed. It also leaves out `ERR down` when memory is short.
 - A worker's report on a gift that it never had changes nothing, and is rejected just as if there were no such gift.
 
 The rules on saved changes are also checked on every change as the relay runs.
