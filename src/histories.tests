@@ -2,6 +2,7 @@
 // The clients know only what has crossed the wire, and check each line against the harm that it
 // could do. relay.tests checks the choice of routes.
 import random
+import sim
 import server/scenarios { checkpoint, close, kill, move_clock, power_loss, start, wait }
 import ./main
 import ./sample
@@ -62,6 +63,7 @@ fn Clients.note(edit self, source: Str, lines: [Str]) {
   }
 
   @seen.append(known.sorted())
+  @seen.push("at {Clock.now()}")
 }
 
 // ## Workers
@@ -285,8 +287,15 @@ test "in any history, no gift is charged twice, and no donor is misled" (seed: u
 test "nothing that's sent or logged depends on a token or an answer, but the order that carries it" (
   seed: u64,
 ) {
-  var plain = Clients { has_plain_secrets: true }, varied = Clients {}
-  plain.play(seed)
+  // In a run of its own, each gets the same simulated delays. Otherwise they'd drift apart, and a
+  // reminder could come a step later in one of them.
+  seen_with_plain = sim.in_own_run(() => {
+    var plain = Clients { has_plain_secrets: true }
+    plain.play(seed)
+    plain.seen.join("\n").into_bytes()
+  })
+
+  var varied = Clients {}
   varied.play(seed)
-  expect plain.seen == varied.seen
+  expect seen_with_plain.utf8_lossy() == varied.seen.join("\n")
 }
