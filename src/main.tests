@@ -1,7 +1,7 @@
 // These tests run the real main on a simulated network, disk and clock.
 import tasks
 import server/scenarios {
-  checkpoint, close, day, move_clock, power_loss, send_sigterm, start, wait, write_bytes,
+  checkpoint, close, day, kill, move_clock, power_loss, send_sigterm, start, wait, write_bytes,
   write_file,
 }
 import ./sample
@@ -195,6 +195,99 @@ test "pages that send the same gift at once cause one charge" {
     _ = simulate(only: [], () => tasks.map(pages, page => say(page, "GIVE g1 1000 USD tok")))
     expect say("birch", "APPROVED {hear_charge("birch", "1000 USD tok")}") == "OK"
     expect pages.all(page => hear(page) == "PAID g1 birch 40")
+  })
+}
+
+// ## A refusal that's taken back
+
+// Birch refuses a gift, and acorn has it now. Returns its reference.
+fn send_on_to_acorn() -> Text {
+  reference = give_ten_dollars()
+  expect say("birch", "REFUSED {reference}") == "OK"
+  expect hear_charge("acorn", "1000 USD tok") == reference
+  reference
+}
+
+test "a gift goes no further once a refusal is taken back, and ends as disputed" {
+  with_everyone(() => {
+    reference = send_on_to_acorn()
+    since = checkpoint()
+    outcome: Text = each("APPROVED", "DECLINED")
+    expect say("birch", "{outcome} {reference}") == "ERR conflict"
+    expect since.was_logged("changed the outcome")
+    expect hear("acorn") == "CANCEL {reference}"
+    wait(11s)
+    expect hear("acorn") == "CANCEL {reference}"
+
+    expect say("acorn", "REFUSED {reference}") == "OK"
+    expect hear("cedar") == ""
+    expect hear("page") == "DISPUTED g1"
+    expect say("page", "WAIT g1") == "DISPUTED g1"
+    expect say("page", "GIVE g1 1000 USD tok") == "DISPUTED g1"
+    expect report() == []
+  })
+}
+
+test "a canceled attempt is still canceled after a crash, and is paid if it's approved anyway" {
+  with_everyone(() => {
+    reference = send_on_to_acorn()
+    expect say("birch", "APPROVED {reference}") == "ERR conflict"
+    if each(false, true) { power_loss() } else { kill() }
+    for connection in ["page", "acorn"] { close(connection) }
+    start([])
+
+    expect say("acorn", "WORKER secret-token-of-acorn") == "OK\nCANCEL {reference}"
+    expect say("acorn", "APPROVED {reference}") == "OK"
+    open_page("page")
+    expect say("page", "WAIT g1") == "PAID g1 acorn 52"
+    expect report().last() == "TOTAL USD gifts=1 volume=1000 fees=52 saved=18"
+  })
+}
+
+test "taking back a refusal withdraws the question, and no new one is passed on" {
+  with_everyone(() => {
+    reference = send_on_to_acorn()
+    expect say("acorn", "ASK {reference} 1 code?") == "OK"
+    expect hear("page") == "QUESTION g1 1 code?"
+    expect say("birch", "DECLINED {reference}") == "ERR conflict"
+    expect hear("acorn") == "CANCEL {reference}"
+    expect say("page", "ANSWER g1 1 1234") == "ERR stale"
+
+    expect say("acorn", "ASK {reference} 2 PIN?") == "OK"
+    expect say("page", "WAIT g1") == ""
+    expect say("acorn", "DECLINED {reference}") == "OK"
+    expect hear("page") == "DISPUTED g1"
+  })
+}
+
+test "a donor who has left isn't told that nothing was charged, once a refusal is taken back" {
+  with_everyone(() => {
+    reference = send_on_to_acorn()
+    expect say("acorn", "ASK {reference} 1 code?") == "OK"
+    expect hear("page") == "QUESTION g1 1 code?"
+    move_clock(5m)
+    wait(1s)
+    expect hear("acorn") == "CANCEL {reference}"
+
+    expect say("birch", "APPROVED {reference}") == "ERR conflict"
+    _ = hear("acorn")
+    expect say("acorn", "REFUSED {reference}") == "OK"
+    expect say("page", "WAIT g1") == "DISPUTED g1"
+  })
+}
+
+test "taking back a refusal doesn't change a gift that has ended" {
+  with_relay(() => {
+    open_page("page")
+    open_workers(["birch"])
+    reference = give_ten_dollars()
+    expect say("birch", "REFUSED {reference}") == "OK"
+    expect hear("page") == "UNROUTED g1"
+
+    since = checkpoint()
+    expect say("birch", "APPROVED {reference}") == "ERR conflict"
+    expect since.was_logged("changed the outcome")
+    expect say("page", "WAIT g1") == "UNROUTED g1"
   })
 }
 
