@@ -16,12 +16,13 @@ const workers: List<Text> = ["acorn", "birch", "cedar"]
 data Attempt { worker: Text, questions: Int = 0, outcome: Text? = none }
 
 // `question` is the last that the donor saw, with its number, and `ending` is the page's final
-// reply.
+// reply. `was_taken_back` is whether a worker took back its refusal while the gift was open.
 data Gift {
   reference: Text? = none,
   attempts: List<Attempt> = [],
   question: (Text, Text)? = none,
   was_canceled: Bool = false,
+  was_taken_back: Bool = false,
   ending: Text? = none,
 }
 
@@ -75,7 +76,7 @@ fn Clients.check_order(edit self, worker: Str, line: Str) {
     expect token == @token_of(index)
     edit gift = @gifts[index]
     expect gift.attempts.all(earlier => earlier.worker != worker and earlier.outcome == "REFUSED")
-    expect gift.ending is none and not gift.was_canceled
+    expect gift.ending is none and not gift.was_canceled and not gift.was_taken_back
     gift.reference = reference
     gift.attempts.push(Attempt { worker })
     return
@@ -112,6 +113,10 @@ fn Clients.work(edit self, worker: Str, line: Str) -> Text {
 
 fn Clients.take_orders(edit self) {
   for worker in @connected.keys() { expect @work(worker, "PING") == "OK" }
+  for gift in @gifts {
+    last = gift.attempts.last() else continue
+    if gift.was_taken_back and @connected.has(last.worker) { expect gift.was_canceled }
+  }
 }
 
 fn Clients.disconnect(edit self, worker: Str) {
@@ -148,6 +153,19 @@ fn Clients.speak(edit self, index: Size, worker: Str, command: Str) {
   }
 }
 
+// One of the workers that have given the gift an outcome now gives another.
+fn Clients.contradict(edit self, index: Size, edit rng: random.Rng) {
+  edit gift = @gifts[index]
+  reference = copy (gift.reference else return)
+  settled = gift.attempts.filter(each => each.outcome is not none)
+  attempt = rng.choice(settled) else return
+  if not @connected.has(attempt.worker) { return }
+
+  others = ["APPROVED", "DECLINED", "REFUSED"].filter(other => attempt.outcome != other)
+  if gift.attempts.any(each => each.outcome is none) { gift.was_taken_back = true }
+  expect @work(attempt.worker, "{others[rng.below(2)]} {reference}") == "ERR conflict"
+}
+
 // ## Pages
 
 // Sends a request on a new connection, and returns the reply if there's one at once.
@@ -164,6 +182,7 @@ fn Clients.request(edit self, index: Size, line: Str) -> Text {
   match reply.words().list() {
     [] => return reply
     ["QUESTION", _, number, text] => {
+      expect not gift.was_taken_back
       expect last is some(attempt)
         and attempt.outcome is none
         and reply
@@ -174,7 +193,9 @@ fn Clients.request(edit self, index: Size, line: Str) -> Text {
     ["PAID", _, _, fee] => expect last is some(attempt)
       and attempt.outcome == "APPROVED"
       and reply == "PAID {id} {attempt.worker} {fee}"
-    else => if last?.outcome == "DECLINED" {
+    else => if gift.was_taken_back {
+      expect last?.outcome is some("REFUSED" | "DECLINED") and reply == "DISPUTED {id}"
+    } else if last?.outcome == "DECLINED" {
       expect reply == "DECLINED {id}"
     } else {
       expect gift.attempts.all(attempt => attempt.outcome == "REFUSED")
@@ -211,7 +232,7 @@ fn Clients.take_random_step(edit self, edit rng: random.Rng) {
   anyone = workers[rng.below(3)]
   holder = copy (@gifts[index].attempts.last()?.worker else anyone)
   commands = ["ASK", "ASK", "ASK", "PENDING", "REFUSED", "REFUSED", "APPROVED", "DECLINED"]
-  match rng.below(24) {
+  match rng.below(27) {
     0..=2 => @give(@gifts.size)
     3..=10 => @speak(index, holder, commands[rng.below(8)])
     11..=12 => @speak(index, anyone, commands[rng.below(8)])
@@ -223,6 +244,7 @@ fn Clients.take_random_step(edit self, edit rng: random.Rng) {
       move_clock(5m)
       wait(1s)
     }
+    23..=25 => @contradict(index, edit rng)
     else => {
       @restart(rng.below(2) == 0)
       for worker in workers {
@@ -271,7 +293,7 @@ fn Clients.play(edit self, seed: u64) {
       for worker in workers { @connect(worker) }
       @give(0)
       @take_orders()
-      for _ in 0..40 { @take_random_step(edit rng) }
+      for _ in 0..45 { @take_random_step(edit rng) }
       @finish()
       @note("log", since.log_lines().map(line => line[..]))
       @note("output", since.output().lines())

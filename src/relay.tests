@@ -35,6 +35,7 @@ data ModelGift {
   question: ModelQuestion? = none,
   questions_shown: Int = 0,
   has_donor_left: Bool = false,
+  was_taken_back: Bool = false,
 }
 
 fn ModelGift.is_open_at(self, worker: Str) -> Bool {
@@ -93,7 +94,7 @@ fn Model.route(edit self, id: Size) {
 fn Model.remind(edit self, id: Size) {
   edit gift = @gifts[id]
   worker = gift.tried[gift.tried.size - 1]
-  var order = if gift.has_donor_left { Order.cancel } else { Order.check }
+  var order = if gift.has_donor_left or gift.was_taken_back { Order.cancel } else { Order.check }
   if gift.question is some(asked) and asked.answer is some(text) {
     order = :answer(asked.worker_number, text)
   }
@@ -126,7 +127,14 @@ fn Model.report(edit self, id: Size, worker: Str, outcome: Outcome?) -> Rejectio
   is_late = @is_donor_late(id)
   edit gift = @gifts[id]
   if not gift.is_open_at(worker) {
-    return if outcome is none or gift.outcomes.get(worker) == outcome { none } else { :conflict }
+    if outcome is none or gift.outcomes.get(worker) == outcome { return none }
+    if gift.status == "pending" and not gift.was_taken_back {
+      gift.was_taken_back = true
+      gift.question = none
+      @remind(id)
+    }
+
+    return :conflict
   }
 
   gift.lateness = 0
@@ -136,6 +144,7 @@ fn Model.report(edit self, id: Size, worker: Str, outcome: Outcome?) -> Rejectio
   if is_late { gift.has_donor_left = true }
   match known {
     :approved => gift.status = "paid"
+    _ if gift.was_taken_back => gift.status = "disputed"
     :declined => gift.status = "declined"
     :refused if gift.has_donor_left => gift.status = "abandoned"
     :refused => @route(id)
@@ -155,7 +164,8 @@ fn Model.ask(edit self, id: Size, worker: Str, question: ModelQuestion) -> Rejec
   }
 
   gift.lateness = 0
-  if question.worker_number > latest_number and not gift.has_donor_left and not is_late {
+  is_stopped = gift.has_donor_left or is_late or gift.was_taken_back
+  if question.worker_number > latest_number and not is_stopped {
     gift.question = question
     gift.questions_shown += 1
   }
@@ -344,7 +354,7 @@ fn Pair.take_random_step(edit self, edit rng: random.Rng) {
   worker =
     copy (if rng.below(5) == 0 { anyone } else { @model.gifts.get(id)?.tried.last() else anyone })
   messages: List<Message> = ["red", "green"]
-  match rng.below(70) {
+  match rng.below(73) {
     0..=11 => @give(if rng.below(5) == 0 { id } else { @model.gifts.size }, Donation {
       amount: 1 + rng.below([40, 3_000, 150_000][rng.below(3)]),
       currency: if rng.below(4) == 0 { "EUR" } else { "USD" },
@@ -374,6 +384,9 @@ fn Pair.take_random_step(edit self, edit rng: random.Rng) {
       // Only the donors' time to answer depends on the date, and the sweep may not come first.
       @model.minute += [1, 4, 5][rng.below(3)]
       if rng.below(3) > 0 { @give_up_on_donors() }
+    }
+    69..=71 => if @model.gifts.get(id)?.tried.first() is some(first) {
+      @report(id, copy first, Outcome.all[rng.below(3)])
     }
     else => @model.month = 1 + rng.below(2)
   }
