@@ -11,7 +11,6 @@ SPEC.md is a brief. These are the decisions that its owner is most likely to wan
 - **How long must gifts and their payment tokens be kept?** Here, forever, so that a repeated id never charges again. Nothing limits a page's ended gifts, so one page can fill the memory in seconds or minutes with gifts that have no route, and then no page can give until the limit is raised. The alternatives are a daily quota for each page, or forgetting ended gifts after some months.
 - **Should staff be able to settle an attempt whose worker is gone for good?** Here they can't, since a wrong guess could charge twice. Such gifts count toward their page's 10,000 forever.
 - **Should a refusal that comes days late still send the gift on?** Here it does, unless the donor left a question unanswered. The alternative is to end it as `UNROUTED` after some time.
-- **What if a worker says `APPROVED` after `REFUSED`?** Here that's only logged, and the next attempt goes on, so the donor may pay twice. The relay could cancel that attempt instead.
 - **Should a question with a tab or a text direction mark be passed on?** Here it's rejected, though Hebrew or Arabic text may have such marks. The relay could remove them instead.
 
 ## Rules that must always hold
@@ -23,6 +22,7 @@ SPEC.md is a brief. These are the decisions that its owner is most likely to wan
 6. **What a donor was told stays true,** even after a crash or a power failure.
 7. **A donor's answer goes only to the processor that asked,** and only for the question that the donor saw.
 8. **A gift is private.** Its payment token goes only to the workers that are told to charge it. Other pages, other workers and the staff learn nothing of it, except through the monthly totals and its worker's silence. The log may name its reference, its processor and an outcome that the processor contradicts, but never its id, token, questions or answers.
+9. **A refusal that's taken back stops the gift.** Once a worker has taken back its refusal of an open gift, no further attempt begins, and its donor is never told that nothing was charged.
 
 ## Other rules
 - Months are calendar months in UTC. A gift counts toward the month in which its successful attempt began, however late that's settled.
@@ -30,7 +30,8 @@ SPEC.md is a brief. These are the decisions that its owner is most likely to wan
 - Of routes that cost the same, the first in the rates file wins.
 - A gift with no eligible route ends at once as `UNROUTED`, and doesn't wait for a worker. Repeating its id gets the same reply.
 - An attempt whose worker never returns stays pending forever. Nobody else can settle it, so keep a retired processor's token until its attempts have ended.
-- A worker that contradicts an outcome that it gave gets `ERR conflict`. The first outcome stands, and the log says so, since a person has to look into it.
+- A refusal is taken back from the worker's `ERR conflict` on. If that can't be saved, it's logged, but the worker gets `ERR down` and has to say it again. Saying `REFUSED` once more doesn't end the dispute.
+- A dispute also withdraws a question that has been answered. The worker gets `CANCEL` in place of the answer, and repeating the answer gets `ERR stale`.
 - A worker's ten seconds include the relay's own time on the disk, so a disk that stalls for that long makes busy workers briefly silent.
 - A processor has one connection. A new one replaces the old, which gets `ERR replaced`.
 - A donor's five minutes go by the date, so they also run while the relay is down. Once they're over, the gift goes to no other processor, but may still turn out to be paid or declined.

@@ -44,6 +44,7 @@ Each waits up to 20 seconds for news, so use a connection for each gift that's u
 | `PAID id processor fee` | The gift succeeded. |
 | `DECLINED id` | It was declined for good. |
 | `UNROUTED id` | No eligible route was left. Nothing was charged, and the donor may try again under a new id. |
+| `DISPUTED id` | A processor took back its refusal, and the last attempt wasn't approved. The donor **may have been charged,** and mustn't try again. It counts toward no tier or report. |
 | `ABANDONED id` | The donor left a question unanswered for five minutes. Nothing was charged. |
 | `QUESTION id number text` | Show this to the donor, and send `ANSWER`. |
 | `PENDING id` | The outcome isn't known yet. Send `WAIT`, and **don't** try again under a new id. |
@@ -56,7 +57,7 @@ Orders arrive at any time, between the replies to the worker's own lines.
 | `CHARGE reference amount currency token` | Begin an attempt. This is sent once at most. |
 | `CHECK reference` | How does the attempt stand? |
 | `ANSWER reference number text` | The donor's answer. It's repeated in place of `CHECK`, so use it only once. |
-| `CANCEL reference` | The donor has left, so stop the attempt if that's still possible. It's repeated too. |
+| `CANCEL reference` | The donor has left, or another worker has taken back its refusal, so stop the attempt if that's still possible. It's repeated too. |
 
 The worker responds to every order with how the attempt stands, and may also say so unasked.
 
@@ -72,23 +73,26 @@ An open attempt is asked about every ten seconds, and whenever its worker reconn
 
 Charging only once depends on workers keeping their word. A worker has to remember its attempts through its own restarts. If it's asked about a reference that it has never seen, it says `REFUSED`, and has to ignore a `CHARGE` for that reference that turns up later.
 
+A worker that contradicts its own outcome gets `ERR conflict`, and the log names the reference for a person to look into. If it follows `REFUSED` with `APPROVED` or `DECLINED` while the gift is still open, the gift is also **disputed**: it goes to no further processor, its question is withdrawn, and its open attempt is canceled. It ends as `PAID` if that attempt is approved anyway, so the donor may have paid twice, and otherwise as `DISPUTED`. **Other contradictions, and any about a gift that has ended, are only logged.** So a donor who was told `UNROUTED` or `ABANDONED` isn't told if a worker later says that it charged them.
+
 ### Staff
 `REPORT yyyy-mm` gets `OK n` and then n lines: a `ROUTE processor currency …` for each plan that had a successful gift, and a `TOTAL currency …` for each currency. Each ends with `gifts=… volume=… fees=… saved=…`. Savings are measured from the dearest route that was eligible for the successful attempt.
 
 ## What's proved
-The proofs take the libraries' word for how the store's tables and a connection's reads behave, and for who owns an access token. The claims on where outcomes and answers come from cover every method that edits a Gift, and all code outside src/gifts.stet. Another kind of function in that file could get round them by building a Gift itself, which today only `Gift.new` does. So it's also checked on every change that only a worker's report saves an outcome, and only a page's request an answer.
+The proofs take the libraries' word for how the store's tables and a connection's reads behave, and for who owns an access token. The claims on where outcomes and answers come from cover every method that edits a Gift, and all code outside src/gifts.stet. Another kind of function in that file could get round them by building a Gift itself, which today only `Gift.new` does. So it's also checked on every change that only a worker's report saves an outcome or a dispute, and only a page's request an answer.
 
 **Charging once**
 - In a gift's record, an attempt has another after it only if it was refused, and no processor is tried twice. So nothing follows an unknown outcome, a decline or an approval.
 - An attempt is settled only by a line `APPROVED`, `DECLINED` or `REFUSED` with its reference, read from a client that signed in as its worker. No timer or lost connection can do it.
+- When a worker takes back its refusal of an open gift, that change marks the gift as disputed, and orders its open attempt to be canceled if that worker is connected. Every later reminder is to cancel too. The gift stays disputed, has no question, and gets no further attempt. That `ERR conflict` waits until this is on disk is only tested.
 - Only the worker that has a gift has an order waiting about it. It's ordered to charge only in the change that begins its attempt, and never when it reconnects. A connection takes only its own worker's orders, from the state that's on disk. Wording them, and sending each once, are only tested.
 
 **What a donor is told**
-- A page is given the status of its gift as it is on disk. Unrouted and abandoned mean that every attempt, if any, was refused. Paid gives the processor and fee of the one attempt that was approved, and declined means that one was declined. Wording the status as a line is only tested.
+- A page is given the status of its gift as it is on disk. Unrouted and abandoned mean that every attempt, if any, was refused, and that the gift isn't disputed. Paid gives the processor and fee of the one attempt that was approved, and declined means that one was declined. A disputed gift that has ended is reported as paid or else as disputed. Wording the status as a line is only tested.
 - No saved change removes a gift, alters an attempt's price or known outcome, or changes a gift that has ended. Once a question has gone unanswered for five minutes, the gift gets no further attempt, question or answer.
 
 **Routes and fees**
-- A new gift has the id, amount, currency and token that its page sent. It's taken unless that page has 10,000 open, memory is short, or it can't be saved. It goes at once by the cheapest route that's eligible by the totals at that moment, and so does a refused gift whose donor hasn't left. It's unrouted only if no route is eligible. That the routing is given the file's rates and today's date is only tested.
+- A new gift has the id, amount, currency and token that its page sent. It's taken unless that page has 10,000 open, memory is short, or it can't be saved. It goes at once by the cheapest route that's eligible by the totals at that moment, and so does a refused gift that isn't disputed and whose donor hasn't left. It's unrouted only if no route is eligible. That the routing is given the file's rates and today's date is only tested.
 - A worker counts as able to take a gift exactly when it has a session and no overdue order. A further order never gives it more time for a reply that it owes. That sessions end with their connections, and when an order becomes overdue, are only tested.
 - A fee is the exact price of the tier that the volume has reached, rounded to the nearest cent. It's never more than the gift, and savings are never negative. That a saved attempt measures them from the dearest eligible route is only tested.
 - Each saved change moves the monthly totals, which decide the tiers, by just the gifts that it approves. Adding them up for the report is only tested.
@@ -105,7 +109,7 @@ The rules on saved changes are also checked on every change as the relay runs.
 
 ## What's only tested
 Everything else is only tested. That includes the rest of the protocol's text, the timers, what's logged, and recovery from crashes, power failures and a full disk.
-- Random histories, with questions, answers, departed donors and restarts, are compared with a plain model, down to each order and rejection (src/relay.tests).
+- Random histories, with questions, answers, departed donors, contradictions and restarts, are compared with a plain model, down to each order and rejection (src/relay.tests).
 - Others are played on the wire, with kills and power failures. Each is also played with two sets of tokens and answers, and no reply, report or log line may differ, apart from the order that carries one (src/histories.tests).
 - Another page, a worker that never had a gift and the staff look for it, and have to see what they would if it didn't exist, but for the totals once it's paid (src/privacy.tests). Nothing checks how long a reply takes.
 - Random bursts of a worker's lines have to share their syncs, and do just what they would one at a time (src/workers.tests).

@@ -1,6 +1,8 @@
 // Runs the real main through crashes, power failures and a bad disk. `simulate` tries each fault at
 // each write and sync in turn.
-import server/scenarios { close, kill, set_disk_fault, start, wait, write_bytes }
+import server/scenarios {
+  checkpoint, close, kill, power_loss, set_disk_fault, start, wait, write_bytes,
+}
 import ./main
 import ./sample
 import ./scene { hear, hear_charge, open_page, open_workers, report, say }
@@ -117,6 +119,63 @@ test "a gift that can't be saved isn't charged" {
     wait(5s)
     expect say("page", "GIVE g1 1000 USD tok") == ""
     _ = hear_charge("acorn", "1000 USD tok")
+  })
+}
+
+// Birch refuses a gift, and acorn has it now. Returns its reference.
+fn send_on_to_acorn() -> Text {
+  open_page("page")
+  open_workers(workers)
+  expect say("page", "GIVE g1 1000 USD tok") == ""
+  reference = hear_charge("birch", "1000 USD tok")
+  expect say("birch", "REFUSED {reference}") == "OK"
+  expect hear_charge("acorn", "1000 USD tok") == reference
+  reference
+}
+
+test "whatever fails, a gift goes no further once a worker has heard that its refusal conflicts" {
+  with_relay(() => {
+    reference = send_on_to_acorn()
+    reply = simulate(() => say("birch", "APPROVED {reference}"))
+    power_loss()
+    for connection in ["page", "acorn", "birch", "cedar"] { close(connection) }
+    start([])
+
+    // Any other reply leaves the worker to say it again.
+    if reply != "ERR conflict" {
+      expect reply is "" | "ERR down"
+      expect say("birch", "WORKER secret-token-of-birch\nAPPROVED {reference}")
+        == "OK\nERR conflict"
+    }
+
+    open_workers(["cedar"])
+    expect say("acorn", "WORKER secret-token-of-acorn") == "OK\nCANCEL {reference}"
+    expect say("acorn", "REFUSED {reference}") == "OK"
+    expect hear("cedar") == ""
+    expect say("page", "PAGE secret-token-of-web\nWAIT g1") == "OK\nDISPUTED g1"
+  })
+}
+
+test "a refusal that's taken back is logged even if that can't be saved" {
+  with_relay(() => {
+    reference = send_on_to_acorn()
+    since = checkpoint()
+    set_disk_fault(:full)
+    expect say("birch", "APPROVED {reference}") == "ERR down"
+    expect since.was_logged("changed the outcome")
+  })
+}
+
+test "a refusal that's taken back stops the gift while that's still on its way to the disk" {
+  with_relay(() => {
+    reference = send_on_to_acorn()
+    set_disk_fault(:slow(1s))
+    expect say("birch", "APPROVED {reference}") == ""
+    expect say("acorn", "REFUSED {reference}") == ""
+    wait(5s)
+    expect hear("birch") == "ERR conflict"
+    expect hear("cedar") == ""
+    expect hear("page") == "DISPUTED g1"
   })
 }
 

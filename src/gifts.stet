@@ -38,6 +38,7 @@ pub type Status =
   | asking(number: Int, text: Message)
   | paid(Route)
   | declined
+  | disputed
   | abandoned
   | unrouted
 
@@ -48,6 +49,7 @@ pub type Gift {
   pub readonly question: Question? = none,  // The open attempt's latest.
   pub readonly question_count: Int = 0,
   pub readonly has_donor_left: Bool = false,
+  pub readonly is_disputed: Bool = false,  // A worker took back its refusal while this was open.
 }
   // **One at a time.** An attempt has another after it only if it was refused.
   claim every i in 1..@attempts.size { @attempts[i - 1].outcome is some(:refused) }
@@ -66,17 +68,24 @@ pub type Gift {
       and not @has_donor_left
   }
 
+  // A disputed gift asks its donor nothing.
+  claim if @is_disputed { @attempts.size > 1 and @question is none }
+
   // Only `settle` gives an attempt an outcome.
   claim every method except [settle, begin_attempt] { @attempts == old @attempts }
 
   // Only `answer` gives a question an answer.
   claim every method except [answer] { @question?.answer is none or @question == old @question }
 
+  // Only `dispute` begins a dispute, and nothing ends one.
+  claim every method except [dispute] { @is_disputed == old @is_disputed }
+
 pub Gift is store.Row, Equal
 
 pub fn Gift.new(donation: Donation, reference: Reference) -> Gift { Gift { donation, reference } }
 
-// **Nobody is charged twice.** At most one attempt has charged the donor or still might.
+// **Nobody is charged twice.** If workers keep their word, at most one attempt has charged the
+// donor or still might.
 pub proof fn charges_at_most_once(gift: Gift) {
   claim gift.attempts.count(attempt => attempt.outcome is none | some(:approved)) <= 1
 }
@@ -85,16 +94,20 @@ pub fn Gift.status(self) -> Status {
   // **What a donor is told.** Each status says what became of all the attempts. The first two mean
   // that nothing was charged, or can be.
   claim (result is :unrouted | :abandoned)
-    == every attempt in @attempts { attempt.outcome is some(:refused) }
+    == (not @is_disputed and every attempt in @attempts { attempt.outcome is some(:refused) })
   claim (result is :paid(_)) == any attempt in @attempts { attempt.outcome is some(:approved) }
-  claim (result is :declined) == any attempt in @attempts { attempt.outcome is some(:declined) }
+  claim (result is :declined)
+    == (not @is_disputed and any attempt in @attempts { attempt.outcome is some(:declined) })
+  claim (result is :disputed)
+    == (@is_disputed
+      and every attempt in @attempts { attempt.outcome is some(:refused | :declined) })
   claim (result is :pending | :asking(_, _)) == any attempt in @attempts { attempt.outcome is none }
 
   // Each attempt but the one that's reported was refused.
   claim every attempt in @attempts {
     attempt.outcome is some(:refused) or match result {
       :paid(route) => attempt.outcome is some(:approved) and attempt.route == route
-      :declined => attempt.outcome is some(:declined)
+      :declined | :disputed => attempt.outcome is some(:declined)
       else => attempt.outcome is none
     }
   }
@@ -114,6 +127,7 @@ pub fn Gift.status(self) -> Status {
       :pending
     }
     some(:approved) => :paid(last.route)
+    some(_) if @is_disputed => :disputed
     some(:declined) => :declined
     some(:refused) => if @has_donor_left { :abandoned } else { :unrouted }
   }
@@ -166,10 +180,36 @@ pub fn Gift.settle(edit self, processor: Processor, outcome: Outcome) -> Bool {
   true
 }
 
+// Whether this outcome takes back the worker's refusal, at a time when the gift can still be
+// stopped.
+pub fn Gift.is_refusal_taken_back(self, processor: Processor, outcome: Outcome) -> Bool {
+  claim result
+    == (outcome is :approved | :declined
+      and (any attempt in @attempts { attempt.outcome is none })
+      and any attempt in @attempts {
+        attempt.route.processor == processor and attempt.outcome is some(:refused)
+      })
+
+  outcome is not :refused
+    and @has_tried(processor)
+    and @holder() is some(holder)
+    and holder != processor
+}
+
+// The donor may have been charged already, so the open attempt is the last. It stays open, since
+// only its worker knows whether it has charged too.
+pub fn Gift.dispute(edit self) {
+  proved require @attempts.size > 1
+  claim @is_disputed
+
+  @question = none
+  @is_disputed = true
+}
+
 // ## Verification
 
 // A worker may repeat a question. One that has been overtaken, by a later question, the attempt's
-// outcome or the donor's leaving, is ignored.
+// outcome, a dispute or the donor's leaving, is ignored.
 pub fn Gift.ask(edit self, processor: Processor, worker_number: Int, text: Message, now: Moment) {
   claim @attempts == old @attempts
 
@@ -177,6 +217,7 @@ pub fn Gift.ask(edit self, processor: Processor, worker_number: Int, text: Messa
   // seen.
   spec is_new = old @holder() == processor
     and not old @has_donor_left
+    and not old @is_disputed
     and not old @is_time_up(now)
     and not (old @question is some(latest) and worker_number <= latest.worker_number)
   claim if is_new {
@@ -188,7 +229,7 @@ pub fn Gift.ask(edit self, processor: Processor, worker_number: Int, text: Messa
   }
 
   if not @has_tried(processor) { fail Rejection.missing }
-  if @holder() != processor or @has_donor_left or @is_time_up(now) { return }
+  if @holder() != processor or @has_donor_left or @is_disputed or @is_time_up(now) { return }
   if @question is some(latest) {
     if worker_number == latest.worker_number and text != latest.text { fail Rejection.conflict }
     if worker_number <= latest.worker_number { return }

@@ -134,6 +134,7 @@ fn status_line(id: Str, status: Status) -> Text {
     :asking(number, text) => "QUESTION {id} {number} {text}"
     :paid(route) => "PAID {id} {route.processor} {route.fee}"
     :declined => "DECLINED {id}"
+    :disputed => "DISPUTED {id}"
     :abandoned => "ABANDONED {id}"
     :unrouted => "UNROUTED {id}"
   }

@@ -289,6 +289,9 @@ pub fn ask(
   if gift != found { state.gifts.put(key, gift) }
 }
 
+// Taking back a refusal is a conflict, but it can't be a failure, since that would save nothing.
+pub type Settlement = accepted | taken_back
+
 pub fn settle(
   edit state: State,
   now: Moment,
@@ -296,7 +299,7 @@ pub fn settle(
   processor: Processor,
   reference: Reference,
   outcome: Outcome,
-) {
+) -> Settlement {
   claim before Gift.settle(settled, by, reported) {
     settled.reference == reference and by == processor and reported == outcome
   }
@@ -305,12 +308,31 @@ pub fn settle(
     fails :missing and identical(state, old state)
   }
 
-  // It changes only the gift that's named, and only if this worker has it.
+  // It changes only the gift that's named, and only if this worker has it or takes back a refusal.
   claim every key: GiftKey {
     state.gifts.row(key) == (old state).gifts.row(key)
       or ((old state).gifts.row(key) is some(was)
         and was.reference == reference
-        and was.holder() == processor)
+        and (was.holder() == processor or was.is_refusal_taken_back(processor, outcome)))
+  }
+
+  // **A refusal that's taken back stops the gift.** It gets no attempt or outcome, and the errand
+  // of its open attempt, if any, becomes to cancel.
+  claim every key: GiftKey {
+    if (old state).gifts.row(key) is some(was)
+        and was.reference == reference
+        and was.is_refusal_taken_back(processor, outcome)
+        and was.holder() is some(holder) {
+      succeeds
+        and result is :taken_back
+        and state.gifts.row(key) is some(gift)
+        and gift.is_disputed
+        and gift.attempts == was.attempts
+        and if not was.is_disputed
+            and (old state).switchboard.errands.row((holder, reference)) is not none {
+              state.switchboard.errands.row((holder, reference))?.order == :cancel
+            }
+    }
   }
 
   // The worker that has a gift can always settle it, and the outcome that it gave is saved.
@@ -319,17 +341,20 @@ pub fn settle(
         and was.reference == reference
         and was.holder() == processor {
       succeeds
+        and result is :accepted
         and state.gifts.row(key) is some(gift)
+        and gift.is_disputed == was.is_disputed
         and gift.attempts[was.attempts.size - 1].outcome == outcome
     }
   }
 
-  // **A refused gift goes on,** unless its donor has left.
+  // **A refused gift goes on,** unless it's disputed or its donor has left.
   claim every key: GiftKey {
     if (old state).gifts.row(key) is some(was)
         and was.reference == reference
         and was.holder() == processor
         and outcome is :refused
+        and not was.is_disputed
         and not was.has_donor_left
         and not was.is_time_up(now) {
       state.gifts.row(key) is some(gift) and is_routed(was, gift, old state, state, rates, now)
@@ -340,7 +365,17 @@ pub fn settle(
   spec unsettled = found
   var gift = found
   _ = gift.give_up_on_silent_donor(now)
-  if not gift.settle(processor, outcome) { return }
+  if gift.is_refusal_taken_back(processor, outcome) {
+    if not gift.is_disputed {
+      gift.dispute()
+      tell_holder(edit state, gift)
+      state.gifts.put(key, gift)
+    }
+
+    return :taken_back
+  }
+
+  if not gift.settle(processor, outcome) { return :accepted }
 
   state.switchboard.finish(processor, reference)
 
@@ -357,7 +392,10 @@ pub fn settle(
   }
 
   if gift.status() is :unrouted { try_next_route(edit state, edit gift, rates, now) }
-  prove if outcome is :refused and not unsettled.has_donor_left and not unsettled.is_time_up(now) {
+  prove if outcome is :refused
+      and not unsettled.is_disputed
+      and not unsettled.has_donor_left
+      and not unsettled.is_time_up(now) {
     is_routed(unsettled, gift, old state, state, rates, now)
   }
 
@@ -366,6 +404,7 @@ pub fn settle(
   }
 
   state.gifts.put(key, gift)
+  :accepted
 }
 
 // ## Silence
@@ -397,9 +436,9 @@ pub fn give_up_on_donor(edit state: State, now: Moment, key: GiftKey) {
   state.gifts.put(key, gift)
 }
 
-// Passes on what the donor has done. A worker that isn't connected is told when it returns.
+// Passes on an answer or a cancellation. A worker that isn't connected is told when it returns.
 fn tell_holder(edit state: State, gift: Gift) {
-  processor = gift.holder() else panic("only an open attempt has a question")
+  processor = gift.holder() else panic("only an open gift is answered or canceled")
   if not state.switchboard.errands.has((processor, gift.reference)) { return }
   state.switchboard.order(processor, gift.reference, reminder(gift))
 }
@@ -429,13 +468,13 @@ spec fn is_reminder(state: State, key: ErrandKey, order: Order) -> Bool {
 // How to ask about an open attempt. The worker may have missed an answer, so that's sent again.
 fn reminder(gift: Gift) -> Order {
   claim result is not :charge(_)
-  claim (result is :cancel) == gift.has_donor_left
+  claim (result is :cancel) == (gift.has_donor_left or gift.is_disputed)
   claim (result is :answer(_, _)) == (gift.question?.answer is not none)
   claim if result is :answer(number, text) {
     gift.question is some(question) and question.worker_number == number and question.answer == text
   }
 
-  if gift.has_donor_left {
+  if gift.has_donor_left or gift.is_disputed {
     :cancel
   } else if gift.question is some(question) and question.answer is some(text) {
     :answer(question.worker_number, text)

@@ -230,9 +230,16 @@ fn Pair.give(edit self, id: Size, donation: Donation) {
 
 fn Pair.report(edit self, id: Size, worker: Processor, outcome: Outcome?) {
   if not @model.connected.has(worker) { return }
-  @change(@model.report(id, worker, outcome), (state, tx, rates) => match outcome {
+
+  // A conflict that takes back a refusal is saved, so it comes as a result.
+  expected = @model.report(id, worker, outcome)
+  is_taken_back = expected is some(:conflict) and @model.gifts[id].status == "pending"
+  @change(if is_taken_back { none } else { expected }, (state, tx, rates) => match outcome {
     none => note_pending(edit state, worker, reference_of(id))
-    some(known) => settle(edit state, tx.now, rates, worker, reference_of(id), known)
+    some(known) => {
+      settlement = settle(edit state, tx.now, rates, worker, reference_of(id), known)
+      expect (settlement is :taken_back) == is_taken_back
+    }
   })
 }
 
@@ -325,6 +332,7 @@ fn Pair.expect_same_gifts(self) {
       :asking(number, text) =>
         expect is_asking and number == expected.questions_shown and expected.question?.text == text
       :declined => expect expected.status == "declined"
+      :disputed => expect expected.status == "disputed"
       :unrouted => expect expected.status == "unrouted"
       :abandoned => expect expected.status == "abandoned"
     }
@@ -424,6 +432,6 @@ test "a page with 10,000 open gifts can't add another until one ends" {
   give(edit state, now, rates, ("web", "g0"), donation, "repeat")
   give(edit state, now, rates, ("kiosk", "g0"), donation, "other page")
 
-  settle(edit state, now, rates, "birch", "ref0", :declined)
+  _ = settle(edit state, now, rates, "birch", "ref0", :declined)
   give(edit state, now, rates, ("web", "extra"), donation, "over")
 }

@@ -14,6 +14,10 @@ pub inline fn stops_when_donor_leaves(before: State, after: State, at: Moment) -
   after.gifts.all_changes(before.gifts, (_, was, now) => goes_no_further(was, now, at))
 }
 
+pub inline fn stops_when_disputed(before: State, after: State) -> Bool {
+  after.gifts.all_changes(before.gifts, (_, was, now) => keeps_dispute(was, now))
+}
+
 pub inline fn totals_add_up(before: State, after: State) -> Bool {
   adds_up(before, after, total => total.gifts, (_, _) => 1)
     and adds_up(before, after, total => total.volume, (gift, _) => gift.donation.amount)
@@ -45,7 +49,9 @@ pub inline fn keeps_questions(before: State, after: State) -> Bool {
 }
 
 pub fn adds_no_outcome(before: State, after: State) -> Bool {
-  after.gifts.all_changes(before.gifts, (_, was, now) => outcome_count(now) == outcome_count(was))
+  after.gifts.all_changes(before.gifts, (_, was, now) => {
+    outcome_count(now) == outcome_count(was) and is_disputed(now) == is_disputed(was)
+  })
 }
 
 pub fn adds_no_answer(before: State, after: State) -> Bool {
@@ -58,6 +64,8 @@ pub fn adds_no_answer(before: State, after: State) -> Bool {
 fn outcome_count(row: Gift?) -> Int {
   row?.attempts.count(attempt => attempt.outcome is not none) else 0
 }
+
+fn is_disputed(row: Gift?) -> Bool { row is some(gift) and gift.is_disputed }
 
 fn keeps_history(old_row: Gift?, new_row: Gift?) -> Bool {
   now = new_row else return false
@@ -76,7 +84,7 @@ fn keeps_history(old_row: Gift?, new_row: Gift?) -> Bool {
 // **An ending is final.** `keeps_history` allows no change to a gift that a page was told has
 // ended.
 pub proof fn ended_gift_never_changes(was: Gift, now: Gift?) {
-  claim if was.status() is :paid(_) | :declined | :abandoned | :unrouted {
+  claim if was.status() is :paid(_) | :declined | :disputed | :abandoned | :unrouted {
     not keeps_history(was, now)
   }
 }
@@ -87,6 +95,11 @@ fn goes_no_further(old_row: Gift?, new_row: Gift?, at: Moment) -> Bool {
   is_time_up = was.question is some(asked) and asked.answer is none and at >= asked.asked_at + 5m
   not (was.has_donor_left or is_time_up)
     or (new_row is some(now) and now.has_donor_left and now.attempts.size == was.attempts.size)
+}
+
+// No attempt begins in the change that disputes a gift, or in any after it.
+fn keeps_dispute(was: Gift?, now: Gift?) -> Bool {
+  if is_disputed(now) { now?.attempts.size == was?.attempts.size } else { not is_disputed(was) }
 }
 
 // Whether one figure of the totals has moved by just what the approved attempts are worth.

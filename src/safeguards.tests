@@ -16,7 +16,7 @@ fn state_with_gift(outcome: Outcome? = none) -> State {
   relay.connect(edit state, "birch", Session("b"))
   relay.give(edit state, Moment.epoch(), sample.parsed_rates(), key, donation, "ref")
   if outcome is some(known) {
-    relay.settle(edit state, Moment.epoch(), sample.parsed_rates(), "birch", "ref", known)
+    _ = relay.settle(edit state, Moment.epoch(), sample.parsed_rates(), "birch", "ref", known)
   }
 
   relay.connect(edit state, "acorn", Session("a"))
@@ -52,10 +52,32 @@ test "a gift can't be sent on, or have its donor back, once the donor has left" 
   // This is the same gift, in a State where its donor never left.
   var attended = state_with_gift()
   if each(false, true) {
-    relay.settle(edit attended, Moment.epoch(), sample.parsed_rates(), "birch", "ref", :refused)
+    _ = relay.settle(edit attended, Moment.epoch(), sample.parsed_rates(), "birch", "ref", :refused)
   }
 
   expect broken_rule(deserted, (_, gift) => { gift = attended.gift(key) }).contains("has left")
+}
+
+// Returns a State in which birch has refused the gift, and acorn has it. Cedar is free.
+fn state_with_second_attempt() -> State {
+  var state = state_with_gift()
+  relay.connect(edit state, "cedar", Session("c"))
+  _ = relay.settle(edit state, Moment.epoch(), sample.parsed_rates(), "birch", "ref", :refused)
+  state
+}
+
+test "a disputed gift can't be sent on, or stop being disputed" {
+  undisputed = state_with_second_attempt()
+  var disputed = copy undisputed, sent_on = copy undisputed
+  _ = relay.settle(edit disputed, Moment.epoch(), sample.parsed_rates(), "birch", "ref", :approved)
+  _ = relay.settle(edit sent_on, Moment.epoch(), sample.parsed_rates(), "acorn", "ref", :refused)
+
+  expect broken_rule(undisputed, (_, gift) => gift.dispute()) == ""
+  expect broken_rule(disputed, (_, gift) => { gift = undisputed.gift(key) }).contains("disputed")
+  expect broken_rule(each(undisputed, disputed), (_, gift) => {
+    gift = sent_on.gift(key)
+    gift.dispute()
+  }).contains("disputed")
 }
 
 test "the totals can't miss an approved gift, or move without one" {

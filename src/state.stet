@@ -55,6 +55,12 @@ pub State is saved_state.Stored {
     )
     proved require kept_departures
 
+    kept_disputes = tx.keeps_rule(
+      "a gift goes no further once it's disputed",
+      safeguards.stops_when_disputed(before, after),
+    )
+    proved require kept_disputes
+
     kept_totals = tx.keeps_rule(
       "the totals are those of the approved attempts",
       safeguards.totals_add_up(before, after),
@@ -103,12 +109,18 @@ pub proof fn starts_valid(gifts: store.Table<GiftKey, Gift, store.InMemory, Gift
 // outcome or an answer.
 pub fn save(apply: fn(edit State, edit Tx) fails Rejection) { commit(:nothing, apply) }
 pub fn save_gift(apply: fn(edit State, edit Tx) fails Rejection) { commit(:gift, apply) }
-pub fn save_outcome(apply: fn(edit State, edit Tx) fails Rejection) { commit(:outcome, apply) }
 pub fn save_answer(apply: fn(edit State, edit Tx) fails Rejection) { commit(:answer, apply) }
+
+pub fn save_outcome<R: Copy + Owned>(apply: fn(edit State, edit Tx) -> R fails Rejection) -> R {
+  commit(:outcome, apply)
+}
 
 type Addition = nothing | gift | outcome | answer
 
-fn commit(adds: Addition, apply: fn(edit State, edit Tx) fails Rejection) {
+fn commit<R: Copy + Owned>(
+  adds: Addition,
+  apply: fn(edit State, edit Tx) -> R fails Rejection,
+) -> R {
   database.change(
     rules.no_caller(),
     (state, tx) => make_change(edit state, edit tx, adds, apply),
@@ -118,26 +130,27 @@ fn commit(adds: Addition, apply: fn(edit State, edit Tx) fails Rejection) {
   }
 }
 
-fn make_change(
+fn make_change<R: Owned>(
   edit state: State,
   edit tx: Tx,
   adds: Addition,
-  apply: fn(edit State, edit Tx) fails Rejection,
-) {
+  apply: fn(edit State, edit Tx) -> R fails Rejection,
+) -> R {
   // When memory or the disk is nearly full, only new gifts are refused, since money may be moving
   // for those that are open.
   if adds is not :gift { tx.allow_when_full() }
 
   before = copy state
-  apply(edit state, edit tx)
+  made = apply(edit state, edit tx)
   tx.guard_rule(
-    "an outcome comes only from a worker's report",
+    "an outcome or a dispute comes only from a worker's report",
     adds is :outcome or safeguards.adds_no_outcome(before, state),
   )
   tx.guard_rule(
     "an answer comes only from a page's request",
     adds is :answer or safeguards.adds_no_answer(before, state),
   )
+  made
 }
 
 pub fn State.gift(self, key: GiftKey) -> Gift { @gifts.get(key) else fail Rejection.missing }

@@ -14,10 +14,27 @@ test "a change can't save an outcome or an answer unless that's what it's for" {
 
   (allowed, added) = (each(Addition.all), each(Addition.outcome, Addition.answer))
   make_change(edit state, edit tx, allowed, (draft, _) => if added is :outcome {
-    relay.settle(edit draft, now, rates, "birch", "ref", :refused)
+    _ = relay.settle(edit draft, now, rates, "birch", "ref", :refused)
   } else {
     relay.answer(edit draft, now, key, 1, "1234")
   })
 
   expect (tx.broken_rule is none) == (added == allowed)
+}
+
+test "a change can't save a dispute unless it's for an outcome" {
+  var state = State {}, tx = saved_state.fake_tx("", Moment.epoch())
+  (now, rates) = (Moment.epoch(), sample.parsed_rates())
+  donation = Donation { amount: 1000, currency: "USD", token: "tok" }
+  relay.connect(edit state, "acorn", Session("a"))
+  relay.connect(edit state, "birch", Session("b"))
+  relay.give(edit state, now, rates, ("web", "g1"), donation, "ref")
+  _ = relay.settle(edit state, now, rates, "birch", "ref", :refused)
+
+  allowed = each(Addition.all)
+  make_change(edit state, edit tx, allowed, (draft, _) => {
+    _ = relay.settle(edit draft, now, rates, "birch", "ref", :approved)
+  })
+
+  expect (tx.broken_rule is none) == (allowed is :outcome)
 }

@@ -157,13 +157,26 @@ fn respond(rates: Rates, processor: Processor, line: [u8]) {
 }
 
 fn settle(rates: Rates, processor: Processor, reference: Str, outcome: Outcome) {
-  save_outcome(
-    (state, tx) => relay.settle(edit state, tx.now, rates, processor, reference, outcome)
-  ) catch Rejection(:conflict) {
-    // The donor may have been charged twice, or told something false, so a person has to look.
-    Log.line("{processor} changed the outcome of {reference} to {outcome.name}, which is ignored")
+  settlement = save_outcome((state, tx) => {
+    made = relay.settle(edit state, tx.now, rates, processor, reference, outcome)
+
+    // This doesn't wait for the commit, so that it's logged even if it can't be saved.
+    if made is :taken_back {
+      log_conflict(processor, reference, outcome, "disputes the gift")
+    }
+
+    made
+  }) catch Rejection(:conflict) {
+    log_conflict(processor, reference, outcome, "is ignored")
     fail Rejection.conflict
   }
+
+  if settlement is :taken_back { fail Rejection.conflict }
+}
+
+// The donor may have been charged twice, or told something false, so a person has to look.
+fn log_conflict(processor: Processor, reference: Str, outcome: Outcome, effect: Literal) {
+  Log.line("{processor} changed the outcome of {reference} to {outcome.name}, which {effect}")
 }
 
 spec fn word_for(outcome: Outcome) -> Str {
