@@ -198,6 +198,56 @@ test "pages that send the same gift at once cause one charge" {
   })
 }
 
+// ## Daily quotas
+
+test "a page's new gifts stop at its quota until midnight, even after a restart" {
+  with_relay(() => {
+    scene.start_with_quota("2")
+    scene.move_to_before_midnight(1m)
+    since = checkpoint()
+    open_page("page")
+    for id in ["a", "a", "b"] {
+      expect say("page", "GIVE {id} 1000 USD t") == "UNROUTED {id}"
+    }
+
+    expect say("page", "GIVE c 1000 USD t") == "ERR busy"
+    expect say("page", "WAIT c") == "ERR missing"
+    expect say("page", "GIVE a 1000 USD t") == "UNROUTED a"
+    open_page("other", "kiosk")
+    expect say("other", "GIVE c 1000 USD t") == "UNROUTED c"
+
+    kill()
+    close("page")
+    start([])
+    open_page("page")
+    expect say("page", "GIVE c 1000 USD t") == "ERR busy"
+    logged = since.log_lines().filter(line => line.contains("quota"))
+    expect logged.size == 1 and logged[0].contains("web")
+
+    scene.move_to_before_midnight(1s)
+    expect say("page", "GIVE c 1000 USD t") == "ERR busy"
+    wait(1s)
+    expect say("page", "GIVE c 1000 USD t") == "UNROUTED c"
+  })
+}
+
+test "a page that has reached its quota can still see an open gift through" {
+  with_relay(() => {
+    scene.start_with_quota("1")
+    open_page("page")
+    open_workers(["birch"])
+    reference = give_ten_dollars()
+    expect say("birch", "ASK {reference} 1 Code?") == "OK"
+    expect hear("page") == "QUESTION g1 1 Code?"
+    expect say("page", "GIVE g2 1000 USD tok") == "ERR busy"
+    expect say("page", "ANSWER g1 1 1234") == ""
+    expect hear("birch") == "ANSWER {reference} 1 1234"
+    expect say("birch", "APPROVED {reference}") == "OK"
+    expect hear("page") == "PAID g1 birch 40"
+    expect say("page", "GIVE g2 1000 USD tok") == "ERR busy"
+  })
+}
+
 // ## A refusal that's taken back
 
 // Birch refuses a gift, and acorn has it now. Returns its reference.
@@ -646,6 +696,17 @@ test "the relay doesn't start with a processor that has no token, or a token wit
     wait(1s)
     expect since.exit_codes() == [2]
     expect since.was_logged(complaint)
+  })
+}
+
+test "the relay doesn't start with a quota that isn't a whole number from 1" {
+  with_relay(() => {
+    send_sigterm()
+    since = checkpoint()
+    scene.start_with_quota(each("0", "-1", "1.5", "1e3", "ten", ""))
+    wait(1s)
+    expect since.exit_codes() == [2]
+    expect since.was_logged("--daily-gifts")
   })
 }
 

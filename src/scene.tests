@@ -1,6 +1,6 @@
 // Helpers for the tests that run the real main on a simulated network, disk and clock.
 import time
-import server/scenarios { close, write_bytes }
+import server/scenarios { close, day, move_clock, start, write_bytes }
 
 pub const settings: [Str] = [
   "--listen", "127.0.0.1:8090", "--rates", "rates.json",
@@ -8,6 +8,17 @@ pub const settings: [Str] = [
   "STAFF_TOKENS=tess:secret-token-of-tess",
   "PAGE_TOKENS=web:secret-token-of-web,kiosk:secret-token-of-kiosk",
 ]
+
+// Starts the relay again, with this as each page's daily quota.
+pub fn start_with_quota(quota: Str) {
+  start(["--listen", "127.0.0.1:8090", "--rates", "rates.json", "--daily-gifts", quota])
+}
+
+// Sets the clock to this long before the day ends, in UTC.
+pub fn move_to_before_midnight(left: Duration) {
+  now = Clock.now()
+  move_clock(time.date(now).start_of_day() + day - left - now)
+}
 
 // Sends a line on the named connection, which stays open, and returns what arrives at once.
 pub fn say(connection: Str, line: Str) -> Text { exchange(connection, "{line}\n") }

@@ -1,6 +1,7 @@
-// Runs the built relay at its largest: a page fills its quota with gifts of the greatest amount and
-// the longest ids, the relay is killed, and the worker comes back to settle them all. Then it
-// fills a small relay's memory, and takes all of another's connections.
+// Runs the built relay at its largest: a page opens as many gifts as it may, with the greatest
+// amount and the longest ids, the relay is killed, and the worker comes back to settle them all.
+// Then it fills a small relay's memory, floods another from one page, and takes all of a third's
+// connections.
 import exec
 import io
 import net
@@ -9,7 +10,8 @@ import tasks
 import server/listener { Connection }
 
 const connections = 100
-const quota = 10_000
+const max_open = 10_000
+const daily_quota = 50_000
 const open_when_full = 2_000
 const amount = 100_000_000_000
 const fee = 30 + amount / 100
@@ -29,7 +31,7 @@ fn start_relay(port: net.Port, data: Setting, memory: Setting) -> exec.Child {
     copy Str(data),
   ])
   tokens: List<exec.EnvVar> = [
-    exec.EnvVar { name: "PAGE_TOKENS", value: "web:secret-token-of-web" },
+    exec.EnvVar { name: "PAGE_TOKENS", value: "web:secret-token-of-web,app:secret-token-of-app" },
     exec.EnvVar { name: "WORKER_TOKENS", value: "acorn:secret-token-of-acorn" },
     exec.EnvVar { name: "STAFF_TOKENS", value: "tess:secret-token-of-tess" },
     exec.EnvVar { name: "STET_MEMORY", value: memory },
@@ -102,8 +104,8 @@ fn ask_all(port: net.Port, gift_count: Int, question: Str) {
   )
 }
 
-fn fill_quota(port: net.Port) {
-  ask_all(port, quota, longest_message)
+fn open_all(port: net.Port) {
+  ask_all(port, max_open, longest_message)
   socket = net.connect("127.0.0.1", port)
   var page = sign_in(socket, "PAGE secret-token-of-web")
   expect_reply(edit page, "GIVE extra 1000 USD tok", "ERR busy")
@@ -130,6 +132,29 @@ fn fill_memory(port: net.Port, round: Str) {
 
     panic("the relay's memory never filled")
   })
+}
+
+// One page sends twice its quota of the largest unroutable gifts, and then another has to get in.
+fn flood(port: net.Port) {
+  taken = tasks.map_index(connections, client => {
+    socket = net.connect("127.0.0.1", port)
+    var page = sign_in(socket, "PAGE secret-token-of-web"), count = 0
+    for gift in client..2 * daily_quota by connections {
+      id = gift.zero_pad(256)
+      page.send("GIVE {id} {amount} GBP {id}\n")
+      reply = read(edit page)
+      if reply == "ERR busy" { continue }
+      if reply != "UNROUTED {id}" { panic("the flooding page was sent {reply}") }
+      count += 1
+    }
+
+    count
+  })
+
+  if taken.sum() != daily_quota { panic("{taken.sum()} gifts were taken") }
+  socket = net.connect("127.0.0.1", port)
+  var other = sign_in(socket, "PAGE secret-token-of-app")
+  expect_reply(edit other, "GIVE g1 1000 GBP tok", "UNROUTED g1")
 }
 
 // Makes every open gift as large as it can be, with the longest question and answer, and a
@@ -179,11 +204,11 @@ fn main() {
   port = settings.port("PORT") else panic("PORT isn't set")
   io.save("rates.json", rates)
   first = start_relay(port, "large", "1G")
-  fill_quota(port)
+  open_all(port)
   _ = exec.stop(first, :kill, 10s)
 
   second = start_relay(port, "large", "1G")
-  settle_all(port, quota)
+  settle_all(port, max_open)
   stop_cleanly(second)
 
   // With much less, the connections use up the last quarter, which the store leaves free, and the
@@ -198,6 +223,10 @@ fn main() {
   fill_memory(port, "second")
   settle_all(port, open_when_full)
   stop_cleanly(restarted)
+
+  flooded = start_relay(port, "flooded", "128M")
+  flood(port)
+  stop_cleanly(flooded)
 
   // This much memory has room for about 800 connections.
   for line in ["PAGE secret-token-of-web", "STAFF secret-token-of-tess"] {
