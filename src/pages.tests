@@ -1,0 +1,108 @@
+// Pages send random requests from several connections at once, over several days and restarts.
+import random
+import tasks
+import server/scenarios { checkpoint, close, day, kill, move_clock, power_loss, start }
+import ./main
+import ./sample
+import ./scene { open_page, say }
+
+with scenarios
+
+const pages: List<Text> = ["web", "kiosk"]
+const connections_per_page = 4
+
+// What one page has been told. `made_on` has the day of each gift that was taken.
+data History { made_on: Map<Text, Int> = Map() }
+
+fn History.count(self, today: Int) -> Int { @made_on.count((_, made) => made == today) }
+
+data Request { page: Text, connection: Text, id: Text, line: Text }
+
+// A line may be a new gift, a repeat, a conflict with an earlier gift or malformed.
+fn random_request(edit rng: random.Rng, page: Str, connection: Int, history: History) -> Request {
+  id = "g{rng.below(history.made_on.size + 6)}"
+  amount = match rng.below(6) {
+    0 => 0
+    1 if history.made_on.has(id) => 999
+    else => 1000
+  }
+
+  Request { page, connection: "{page}{connection}", id, line: "GIVE {id} {amount} USD tok" }
+}
+
+// Checks the replies to requests that one page sent at once, and notes the gifts that were taken.
+fn History.check(edit self, replies: [(Request, Text)], today: Int, quota: Int) {
+  for (request, reply) in replies {
+    if reply == "UNROUTED {request.id}" { _ = @made_on.get_or_insert(request.id, today) }
+  }
+
+  expect @count(today) <= quota
+  for (request, reply) in replies {
+    if request.line.contains(" 0 ") {
+      expect reply == "ERR bad"
+    } else if request.line.contains(" 999 ") {
+      expect reply == "ERR conflict"
+    } else if @made_on.has(request.id) {
+      expect reply == "UNROUTED {request.id}"
+    } else {
+      expect reply == "ERR busy" and @count(today) == quota
+      expect say(request.connection, "WAIT {request.id}") == "ERR missing"
+    }
+  }
+}
+
+fn open_connections(has_restarted: Bool) {
+  for page in pages {
+    for connection in 0..connections_per_page {
+      if has_restarted { close("{page}{connection}") }
+      open_page("{page}{connection}", page)
+    }
+  }
+}
+
+test "each page gets just its quota each day, whatever it and the others send" (seed: u64) {
+  var rng = random.new(seed), histories = pages.map(_ => History {}), today = 0
+  quota = 1 + rng.below(6)
+  files = [("rates.json", sample.rates_json)]
+  scenarios.run(main.main, settings: scene.settings, files: files, () => {
+    scene.start_with_quota("{quota}")
+    scene.move_to_before_midnight(12h)
+    since = checkpoint()
+    open_connections(has_restarted: false)
+    for _ in 0..10 {
+      var requests = List<Request>()
+      for at, page in pages {
+        for connection in 0..rng.below(connections_per_page + 1) {
+          requests.push(random_request(edit rng, page, connection, histories[at]))
+        }
+      }
+
+      replies = tasks.map(requests, sent => (copy sent, say(sent.connection, sent.line)))
+      for at, page in pages {
+        histories[at].check(replies.filter(((sent, _)) => sent.page == page), today, quota)
+      }
+
+      match rng.below(5) {
+        0 => {
+          // A clock that's put right may go back to a day that has been used.
+          days = [1, 1, -1][rng.below(3)]
+          today += days
+          move_clock(day * days)
+        }
+        1 => {
+          if rng.below(2) == 0 { kill() } else { power_loss() }
+          start([])
+          open_connections(has_restarted: true)
+        }
+        else => {}
+      }
+    }
+
+    for at, page in pages {
+      full_days =
+        Set.of(histories[at].made_on.values()).count(on => histories[at].count(on) == quota)
+      expect since.log_lines().count(line => line.contains("quota") and line.contains(page))
+        == full_days
+    }
+  })
+}
