@@ -8,7 +8,7 @@ SPEC.md is a brief. These are the decisions that its owner is most likely to wan
 - **May a fee be more than the gift?** Here it may not, since the charity would lose money. Such a route isn't eligible, so a gift of a few cents may have no route.
 - **Is a declined card that comes back under a new gift id the same gift?** Here it's a new one, and is routed afresh. Only the page's id tells gifts apart.
 - **May one page's gifts affect another's routes?** Here they may, since the tiers and the workers are the whole charity's. So from its own fees and routes, a page can notice that others' gifts have reached a tier, or that a worker is silent. The report has the sums of paid gifts, which give away the amount of a route's only gift.
-- **How long must gifts and their payment tokens be kept?** Here, forever, so that a repeated id never charges again. Nothing limits a page's ended gifts, so one page can fill the memory in seconds or minutes with gifts that have no route, and then no page can give until the limit is raised. The alternatives are a daily quota for each page, or forgetting ended gifts after some months.
+- **How long must gifts and their payment tokens be kept?** Here, forever, so that a repeated id never charges again.
 - **Should staff be able to settle an attempt whose worker is gone for good?** Here they can't, since a wrong guess could charge twice. Such gifts count toward their page's 10,000 forever.
 - **Should a refusal that comes days late still send the gift on?** Here it does, unless the donor left a question unanswered. The alternative is to end it as `UNROUTED` after some time.
 - **Should a question with a tab or a text direction mark be passed on?** Here it's rejected, though Hebrew or Arabic text may have such marks. The relay could remove them instead.
@@ -21,8 +21,9 @@ SPEC.md is a brief. These are the decisions that its owner is most likely to wan
 5. **Only money that arrived earns a discount.** A gift advances a tier once, and only if it succeeded.
 6. **What a donor was told stays true,** even after a crash or a power failure.
 7. **A donor's answer goes only to the processor that asked,** and only for the question that the donor saw.
-8. **A gift is private.** Its payment token goes only to the workers that are told to charge it. Other pages, other workers and the staff learn nothing of it, except through the monthly totals and its worker's silence. The log may name its reference, its processor and an outcome that the processor contradicts, but never its id, token, questions or answers.
+8. **A gift is private.** Its payment token goes only to the workers that are told to charge it. Other pages, other workers and the staff learn nothing of it, except through the monthly totals and its worker's silence. The log may name its reference, its processor and an outcome that the processor contradicts, and a page that has reached its quota, but never a gift's id, token, questions or answers.
 9. **A refusal that's taken back stops the gift.** Once a worker has taken back its refusal of an open gift, no further attempt begins, and its donor is never told that nothing was charged.
+10. **Each page has its own quota.** No page makes more new gifts in a day than its quota, however many connections it uses, and none uses up another's quota.
 
 ## Other rules
 - Months are calendar months in UTC. A gift counts toward the month in which its successful attempt began, however late that's settled.
@@ -39,6 +40,9 @@ SPEC.md is a brief. These are the decisions that its owner is most likely to wan
 - A gift's reference is random, so it tells a worker nothing about when the gift was made or how many others there were.
 - A gift is 1 to 100,000,000,000 cents, and a percentage has up to four decimal places. An id or a payment token is up to 256 ASCII characters with no spaces. A question or an answer is up to 2,000 bytes with no control characters or text direction marks. A line of over 4,096 bytes closes the connection.
 - A page may have 10,000 open gifts, and gets `ERR busy` for more.
+- A quota belongs to the name of the page's token, and gifts that were saved before there were quotas don't count. A new quota applies to the day's count so far. The log's line comes with the gift that reaches the quota, so there's none for a page that a lower quota finds beyond it.
+- A page that's beyond its quota gets `ERR busy` even when memory or the disk is full.
+- The relay exits with 2 if `--daily-gifts` isn't a whole number from 1.
 - Pages and staff share nine tenths of the connections that fit in the relay's memory and file limits, and the rest are kept for workers. A sign-in beyond that gets `ERR busy` and is disconnected.
 - Gifts are kept forever, in memory and on disk, along with their payment tokens. New gifts get `ERR down` once 70% of memory is taken, counting 32 KB more for each open gift, so that those can still be settled. So 10,000 open gifts need a limit of at least 512 MB.
 - The relay doesn't start if a plan's processor has no token, or if one token has two roles.

@@ -39,6 +39,8 @@ Each message is a line of UTF-8, with one space between words. The first is `PAG
 
 Each waits up to 20 seconds for news, so use a connection for each gift that's under way. If a `GIVE` got no reply, repeat it. `ERR missing` covers the lines that the relay has acted on, but not one that's still on its way.
 
+Each page may make 50,000 new gifts in a UTC day, whatever becomes of them, and `--daily-gifts N` sets another quota. Beyond it, a new gift gets `ERR busy`, and nothing of it is kept. Repeats and rejected lines don't count, and `WAIT`, `ANSWER` and repeats still work. The count survives a restart, and the log names a page when it reaches its quota. Gifts are kept forever, so **a flood over many days can still fill memory,** as can several pages' in one day. 50,000 of the largest unrouted gifts take about 40 MB.
+
 | Reply | Meaning |
 |-|-|
 | `PAID id processor fee` | The gift succeeded. |
@@ -92,17 +94,20 @@ The proofs take the libraries' word for how the store's tables and a connection'
 - No saved change removes a gift, alters an attempt's price or known outcome, or changes a gift that has ended. Once a question has gone unanswered for five minutes, the gift gets no further attempt, question or answer.
 
 **Routes and fees**
-- A new gift has the id, amount, currency and token that its page sent. It's taken unless that page has 10,000 open, memory is short, or it can't be saved. It goes at once by the cheapest route that's eligible by the totals at that moment, and so does a refused gift that isn't disputed and whose donor hasn't left. It's unrouted only if no route is eligible. That the routing is given the file's rates and today's date is only tested.
+- A new gift has the id, amount, currency and token that its page sent. It's taken unless that page has 10,000 open or has used its quota for the day, memory is short, or it can't be saved. It goes at once by the cheapest route that's eligible by the totals at that moment, and so does a refused gift that isn't disputed and whose donor hasn't left. It's unrouted only if no route is eligible. That the routing is given the file's rates and today's date is only tested.
 - A worker counts as able to take a gift exactly when it has a session and no overdue order. A further order never gives it more time for a reply that it owes. That sessions end with their connections, and when an order becomes overdue, are only tested.
 - A fee is the exact price of the tier that the volume has reached, rounded to the nearest cent. It's never more than the gift, and savings are never negative. That a saved attempt measures them from the dearest eligible route is only tested.
 - Each saved change moves the monthly totals, which decide the tiers, by just the gifts that it approves. Adding them up for the report is only tested.
+
+**Quotas**
+- A new gift is refused as busy, and changes nothing, once its own page's count for the day has reached the quota. Each new gift adds one to that count in the change that saves it, and nothing else moves any count. That the quota is the one that was set, the date that's used, and the reply when memory is short too, are only tested.
 
 **Questions and answers**
 - A gift takes an answer only from a line that its own page sent, and only while the question with that number is waiting for one. A number never comes to stand for another question, and an answer is never swapped for another.
 - An answer is ordered to be sent only to the worker that asked, under that worker's number for the question. That it's repeated until the attempt moves on is only tested.
 
 **Privacy**
-- Adding, changing or removing a gift's record, with its token and answer, makes no difference to another page's gift or rejection, or to the report. This holds the totals and the workers' orders fixed, so it leaves out what NOTES.md says can be noticed. It also leaves out `ERR down` when memory is short.
+- Adding, changing or removing a gift's record, with its token and answer, makes no difference to another page's gift or rejection, or to the report. This holds the totals, the daily counts and the workers' orders fixed, so it leaves out what NOTES.md says can be noticed. It also leaves out `ERR down` when memory is short.
 - A worker's report on a gift that it never had changes nothing, and is rejected just as if there were no such gift.
 
 The rules on saved changes are also checked on every change as the relay runs.
@@ -113,4 +118,5 @@ Everything else is only tested. That includes the rest of the protocol's text, t
 - Others are played on the wire, with kills and power failures. Each is also played with two sets of tokens and answers, and no reply, report or log line may differ, apart from the order that carries one (src/histories.tests).
 - Another page, a worker that never had a gift and the staff look for it, and have to see what they would if it didn't exist, but for the totals once it's paid (src/privacy.tests). Nothing checks how long a reply takes.
 - Random bursts of a worker's lines have to share their syncs, and do just what they would one at a time (src/workers.tests).
-- A script runs the built relay with 10,000 open gifts, and settles 2,000 of the largest with its memory full. It also checks that pages and staff can't shut a worker out.
+- Two pages send random bursts from several connections, over days and restarts, and each has to get just its quota (src/pages.tests).
+- A script runs the built relay with 10,000 open gifts, and settles 2,000 of the largest with its memory full. It also checks that a page's flood leaves room for another page, and that pages and staff can't shut a worker out.

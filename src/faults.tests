@@ -122,6 +122,22 @@ test "a gift that can't be saved isn't charged" {
   })
 }
 
+test "a gift that can't be saved uses no quota, and a full disk doesn't hide a full quota" {
+  with_relay(() => {
+    scene.start_with_quota("1")
+    open_page("page")
+    open_page("other", "kiosk")
+    expect say("page", "GIVE g1 1000 USD tok") == "UNROUTED g1"
+    set_disk_fault(:full)
+    expect say("other", "GIVE g1 1000 USD tok") == "ERR down"
+    expect say("page", "GIVE g2 1000 USD tok") == "ERR busy"
+
+    set_disk_fault(:ok)
+    wait(5s)
+    expect say("other", "GIVE g2 1000 USD tok") == "UNROUTED g2"
+  })
+}
+
 // Birch refuses a gift, and acorn has it now. Returns its reference.
 fn send_on_to_acorn() -> Text {
   open_page("page")

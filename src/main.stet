@@ -1,4 +1,4 @@
-// gift-relay --listen HOST:PORT --rates FILE [--data DIR]
+// gift-relay --listen HOST:PORT --rates FILE [--data DIR] [--daily-gifts N]
 //
 // Passes each donation to the connected payment worker with the lowest fee. README.md describes the
 // protocol and the settings.
@@ -10,6 +10,7 @@ import tasks
 import server/config
 import server/listener
 import server/saved_state
+import ./fields { Quota }
 import ./gifts
 import ./pages
 import ./privacy
@@ -59,18 +60,19 @@ claim never uses state.save_outcome except [workers.settle]
 claim never uses state.save_answer except [pages.respond]
 
 data Options is cli.Cli {
-  listen: net.Address,  // where clients connect
-  rates: cli.File,      // the processors' plans, as JSON
-  data: cli.File?,      // the folder that holds the gifts (data by default)
+  listen: net.Address,          // where clients connect
+  rates: cli.File,              // the processors' plans, as JSON
+  data: cli.File?,              // the folder that holds the gifts (data by default)
+  daily_gifts: Quota = 50_000,  // how many new gifts each page may make in a UTC day
 }
 
-fn run_listener(address: net.Address, access: talk.Access, rates: Rates) {
+fn run_listener(address: net.Address, access: talk.Access, rates: Rates, quota: Quota) {
   has_listened = listener.serve(
     address.host,
     address.port,
     talk.options,
     port => Console.line("listening on {address.line_with_port(port)}"),
-    connection => talk.handle_connection(edit connection, access, rates),
+    connection => talk.handle_connection(edit connection, access, rates, quota),
     talk.send_goodbye,
     background: reminders.run,
   )
@@ -108,6 +110,6 @@ fn main() {
   access = read_access(rates)
   data: Path = options.data?.path() else "data"
   with saved_state.Store = database.open_in(data, saved_state.Options {}) {
-    database.upkeep().run(() => run_listener(options.listen, access, rates))
+    database.upkeep().run(() => run_listener(options.listen, access, rates, options.daily_gifts))
   }
 }

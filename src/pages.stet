@@ -2,6 +2,7 @@
 import codec
 import server/listener
 import server/saved_state
+import ./fields { Quota }
 import ./gifts { Donation, GiftKey, Status }
 import ./rates { Rates }
 import ./rejection { Rejection }
@@ -12,8 +13,8 @@ import ./wire
 // How long a request waits for news of its gift, before it's told that the gift is pending.
 const max_wait = 20s
 
-pub fn serve(edit connection: listener.Connection, rates: Rates, page: Str) {
-  claim before respond(_, _, by, line) {
+pub fn serve(edit connection: listener.Connection, rates: Rates, quota: Quota, page: Str) {
+  claim before respond(_, _, _, by, line) {
     by == page and last listener.Connection.read_line returned read and read == line
   }
 
@@ -21,7 +22,7 @@ pub fn serve(edit connection: listener.Connection, rates: Rates, page: Str) {
   loop {
     connection.mark_idle()
     line = connection.read_line(wire.max_line_size)
-    reply = respond(edit connection, rates, page, line) catch Rejection(reason) {
+    reply = respond(edit connection, rates, quota, page, line) catch Rejection(reason) {
       wire.rejection_reply(reason)
     }
 
@@ -29,7 +30,13 @@ pub fn serve(edit connection: listener.Connection, rates: Rates, page: Str) {
   }
 }
 
-fn respond(edit connection: listener.Connection, rates: Rates, page: Str, line: [u8]) -> Text {
+fn respond(
+  edit connection: listener.Connection,
+  rates: Rates,
+  quota: Quota,
+  page: Str,
+  line: [u8],
+) -> Text {
   claim if succeeds { result == "OK" or await_news returned result }
 
   // A page is told only of its own gift, with the id that it gave.
@@ -38,8 +45,9 @@ fn respond(edit connection: listener.Connection, rates: Rates, page: Str, line: 
   }
 
   // A gift has the id, amount, currency and token that are in the line.
-  claim before relay.give(_, _, _, key, donation, _) {
-    key.0 == page
+  claim before relay.give(_, _, _, limit, key, donation, _) {
+    limit == quota
+      and key.0 == page
       and wire.split(line) returns parts
       and parts.0 == "GIVE"
       and parts.1.size == 4
@@ -71,13 +79,23 @@ fn respond(edit connection: listener.Connection, rates: Rates, page: Str, line: 
       }
 
       if not database.state().gifts.has(key) and not database.state().has_memory_for_new_gift() {
+        // A page that's beyond its quota is told that, and doesn't fill the log.
+        if database.state().gifts_made(page, Clock.now()) >= quota { fail Rejection.busy }
+
         Log.line("can't take a new gift: the memory that's left is kept for open ones")
         fail Rejection.down
       }
 
       // This isn't `tx.new_id()`, by which a worker could count the gifts that went to others.
       reference = codec.hex(Random.bytes(16))
-      save_gift((state, tx) => relay.give(edit state, tx.now, rates, key, donation, reference))
+      save_gift((state, tx) => {
+        is_new = not state.gifts.has(key)
+        relay.give(edit state, tx.now, rates, quota, key, donation, reference)
+        if is_new and state.gifts_made(page, tx.now) == quota {
+          log_full_quota(edit tx, page, quota)
+        }
+      })
+
       await_news(edit connection, key)
     }
     ("ANSWER", [id, number, ..]) => {
@@ -100,6 +118,10 @@ fn respond(edit connection: listener.Connection, rates: Rates, page: Str, line: 
     ("GIVE" | "ANSWER" | "WAIT" | "PING", _) => fail Rejection.bad
     else => fail Rejection.unknown
   }
+}
+
+fn log_full_quota(edit tx: saved_state.Tx, page: Str, quota: Quota) {
+  tx.log_after_commit("page {page} has reached its quota of {quota} new gifts for today")
 }
 
 // Returns the reply once the gift isn't pending, time is up, or the relay is shutting down.

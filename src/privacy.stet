@@ -1,7 +1,7 @@
 // Proves that a gift's record makes no difference to what other pages and staff are told. Each
 // proof makes one request twice, with and without a change to that record. Nothing calls this code.
 import time
-import ./fields { Message }
+import ./fields { Message, Quota }
 import ./gifts { Donation, Gift, GiftKey, Reference }
 import ./rates { Rates }
 import ./rejection { Rejection }
@@ -10,14 +10,15 @@ import ./staff
 import ./state { State }
 
 // Every request about a gift that pages.stet takes. Add a case for each new one.
-pub type Request = give(Donation, Reference) | answer(number: Int, text: Message) | wait
+pub type Request = give(Quota, Donation, Reference) | answer(number: Int, text: Message) | wait
 
 // A page is told of its own gift as the request has left it, or else why that was rejected.
 type Reply = told_of(Gift) | rejected(Rejection)
 
 fn serve(edit state: State, now: Moment, rates: Rates, key: GiftKey, request: Request) -> Gift {
   match request {
-    :give(donation, reference) => relay.give(edit state, now, rates, key, donation, reference)
+    :give(quota, donation, reference) =>
+      relay.give(edit state, now, rates, quota, key, donation, reference)
     :answer(number, text) => relay.answer(edit state, now, key, number, text)
     :wait => {}
   }

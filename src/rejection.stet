@@ -7,5 +7,5 @@ pub type Rejection =
   | missing   // This client has no such gift.
   | conflict  // That gift, outcome, question or answer was given differently before.
   | stale     // That question isn't waiting for an answer.
-  | busy      // The page has too many open gifts, or a sign-in found too many connections open.
+  | busy      // The page has too many gifts open or made today, or a sign-in found no room.
   | down      // The change couldn't be confirmed as saved. It's safe to send the line again.

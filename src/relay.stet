@@ -2,7 +2,7 @@
 // none of them waits.
 import time
 import server/saved_state { Tx }
-import ./fields { Message, Processor, Volume }
+import ./fields { Message, Processor, Quota, Volume }
 import ./gifts { Attempt, Donation, Gift, GiftKey, Outcome, Reference }
 import ./rates { Plan, Rates }
 import ./rejection { Rejection }
@@ -21,6 +21,7 @@ pub fn give(
   edit state: State,
   now: Moment,
   rates: Rates,
+  quota: Quota,
   key: GiftKey,
   donation: Donation,
   new_reference: Reference,
@@ -29,9 +30,15 @@ pub fn give(
     identical(state, old state) and succeeds == (earlier.donation == donation)
   }
 
-  // A new gift is taken unless its page is at the limit, and is routed at once.
+  // **Quotas.** A new gift is taken unless its own page is at a limit, and is routed at once.
+  spec made_today = (old state).gift_counts.row((key.0, time.date(now))) else 0
   claim if (old state).gifts.row(key) is none {
-    succeeds == ((old state).gifts.rows_with(it => it.open_by_page, key.0).size() < 10_000)
+    if made_today < quota
+        and (old state).gifts.rows_with(it => it.open_by_page, key.0).size() < 10_000 {
+      succeeds
+    } else {
+      fails :busy and identical(state, old state)
+    }
   }
 
   claim if (old state).gifts.row(key) is none and succeeds {
@@ -46,13 +53,14 @@ pub fn give(
     return
   }
 
-  if state.gifts.count_by(it => it.open_by_page, key.0) >= max_open_gifts_per_page {
-    fail Rejection.busy
-  }
+  made = state.gifts_made(key.0, now)
+  open = state.gifts.count_by(it => it.open_by_page, key.0)
+  if made >= quota or open >= max_open_gifts_per_page { fail Rejection.busy }
 
   var gift = Gift(donation, new_reference)
   try_next_route(edit state, edit gift, rates, now)
   state.gifts.insert(key, gift)
+  state.gift_counts.put((key.0, time.date(now)), made + 1)
 }
 
 pub fn answer(edit state: State, now: Moment, key: GiftKey, number: Int, text: Message) {

@@ -224,7 +224,15 @@ fn Pair.change(
 fn Pair.give(edit self, id: Size, donation: Donation) {
   @change(
     @model.give(id, donation),
-    (state, tx, rates) => give(edit state, tx.now, rates, key_of(id), donation, reference_of(id)),
+    (state, tx, rates) => give(
+      edit state,
+      tx.now,
+      rates,
+      sample.quota,
+      key_of(id),
+      donation,
+      reference_of(id),
+    ),
   )
 }
 
@@ -425,13 +433,13 @@ test "a page with 10,000 open gifts can't add another until one ends" {
     (sample.parsed_rates(), Donation { amount: 1000, currency: "USD", token: "tok" })
   connect(edit state, "birch", Session("session"))
   for id in 0..10_000 {
-    give(edit state, now, rates, ("web", "g{id}"), donation, "ref{id}")
+    give(edit state, now, rates, sample.quota, ("web", "g{id}"), donation, "ref{id}")
   }
 
-  expect give(edit state, now, rates, ("web", "extra"), donation, "over") fails :busy
-  give(edit state, now, rates, ("web", "g0"), donation, "repeat")
-  give(edit state, now, rates, ("kiosk", "g0"), donation, "other page")
+  expect give(edit state, now, rates, sample.quota, ("web", "extra"), donation, "over") fails :busy
+  give(edit state, now, rates, sample.quota, ("web", "g0"), donation, "repeat")
+  give(edit state, now, rates, sample.quota, ("kiosk", "g0"), donation, "other page")
 
   _ = settle(edit state, now, rates, "birch", "ref0", :declined)
-  give(edit state, now, rates, ("web", "extra"), donation, "over")
+  give(edit state, now, rates, sample.quota, ("web", "extra"), donation, "over")
 }

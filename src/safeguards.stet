@@ -2,7 +2,7 @@
 // that one slip can't be in both.
 import time
 import ./gifts { Attempt, Gift, Question }
-import ./state { State }
+import ./state { PageDay, State }
 import ./switchboard { Errand, ErrandKey }
 import ./totals { Total, TotalKey }
 
@@ -28,6 +28,18 @@ pub inline fn totals_add_up(before: State, after: State) -> Bool {
       total => total.saved,
       (_, paid) => paid.route.dearest_fee - paid.route.fee,
     )
+}
+
+// A change adds one gift at most, and the only count that moves is its page's, for that day.
+pub inline fn counts_new_gifts(before: State, after: State, at: Moment) -> Bool {
+  added = after.gifts.total_change(before.gifts, _ => 1)
+  added <= 1
+    and after.gift_counts.total_change(before.gift_counts, count => count) == added
+    and after.gift_counts.all_changes(before.gift_counts, (_, was, now) => is_one_more(was, now))
+    and after.gifts.all_changes(before.gifts, (key, was, _) => {
+      today: PageDay = (key.0, time.date(at))
+      was is not none or is_one_more(before.gift_counts.get(today), after.gift_counts.get(today))
+    })
 }
 
 pub inline fn charges_only_new_attempts(before: State, after: State) -> Bool {
@@ -64,6 +76,8 @@ pub fn adds_no_answer(before: State, after: State) -> Bool {
 fn outcome_count(row: Gift?) -> Int {
   row?.attempts.count(attempt => attempt.outcome is not none) else 0
 }
+
+fn is_one_more(was: Int?, now: Int?) -> Bool { now == (was else 0) + 1 }
 
 fn is_disputed(row: Gift?) -> Bool { row is some(gift) and gift.is_disputed }
 

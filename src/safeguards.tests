@@ -14,7 +14,7 @@ const donation = Donation { amount: 1000, currency: "USD", token: "tok" }
 fn state_with_gift(outcome: Outcome? = none) -> State {
   var state = State {}
   relay.connect(edit state, "birch", Session("b"))
-  relay.give(edit state, Moment.epoch(), sample.parsed_rates(), key, donation, "ref")
+  relay.give(edit state, Moment.epoch(), sample.parsed_rates(), sample.quota, key, donation, "ref")
   if outcome is some(known) {
     _ = relay.settle(edit state, Moment.epoch(), sample.parsed_rates(), "birch", "ref", known)
   }
@@ -88,6 +88,28 @@ test "the totals can't miss an approved gift, or move without one" {
   expect broken_rule(state_with_gift(each(Outcome.all)), (state, gift) => {
     state.totals.put(total_key(gift), state.total(total_key(gift)).plus(extra))
   }).contains("totals")
+}
+
+test "a new gift can't go uncounted, or count toward another page or day" {
+  today = time.date(Moment.epoch())
+  tomorrow = time.date(Moment.epoch() + 24h)
+  (added, counts, is_fair): (List<fields.Word>, List<(PageDay, Int)>, Bool) = each(
+    (["g2"], [(("web", today), 2)], true),
+    (["g2"], [], false),
+    (["g2"], [(("web", today), 3)], false),
+    (["g2"], [(("kiosk", today), 1)], false),
+    (["g2"], [(("web", tomorrow), 1)], false),
+    (["g2"], [(("web", today), 2), (("kiosk", today), 1)], false),
+    (["g2", "g3"], [(("web", today), 2), (("kiosk", today), 1)], false),
+    ([], [(("web", today), 2)], false),
+    ([], [(("web", today), 0), (("kiosk", today), 1)], false),
+  )
+  broken = broken_rule(state_with_gift(), (state, _) => {
+    for id in added { state.gifts.insert(("web", id), Gift(donation, "ref-{id}")) }
+    for (page_day, count) in counts { state.gift_counts.put(page_day, count) }
+  })
+
+  expect broken == if is_fair { "" } else { "a page's count for the day is that of its new gifts" }
 }
 
 test "no worker can be told to charge a gift that one has been told to" {

@@ -1,5 +1,6 @@
 // The stored data, and the one way to change it.
 import error
+import time
 import server/config
 import server/rules
 import server/saved_state { Tx }
@@ -30,9 +31,13 @@ pub GiftIndexes is store.Indexes<GiftKey, Gift> {
   }
 }
 
+// A page's name and a day in UTC. Past days are kept, since the clock may be set back to one.
+pub type PageDay = (Text, time.Date)
+
 pub type State {
   pub gifts: store.Table<GiftKey, Gift, store.InMemory, GiftIndexes> = store.Table(),
   pub totals: store.Table<TotalKey, Total> = store.Table(),
+  pub gift_counts: store.Table<PageDay, Int> = store.Table(),
   pub switchboard: Switchboard = Switchboard(),
 }
 
@@ -66,6 +71,12 @@ pub State is saved_state.Stored {
       safeguards.totals_add_up(before, after),
     )
     proved require kept_totals
+
+    kept_counts = tx.keeps_rule(
+      "a page's count for the day is that of its new gifts",
+      safeguards.counts_new_gifts(before, after, tx.now),
+    )
+    proved require kept_counts
 
     kept_questions = tx.keeps_rule(
       "a question keeps its number, its attempt and its first answer",
@@ -164,6 +175,11 @@ pub fn State.gifts_with_silent_donors(self, now: Moment) -> List<GiftKey> {
 }
 
 pub fn State.total(self, key: TotalKey) -> Total { @totals.get(key) else Total {} }
+
+// Returns how many new gifts the page has made on this moment's day.
+pub fn State.gifts_made(self, page: Str, now: Moment) -> Int {
+  @gift_counts.get((page, time.date(now))) else 0
+}
 
 // The most that an open gift can come to need: the longest question and answer, its orders, their
 // copies while its worker signs in, and a page's connection.

@@ -9,7 +9,7 @@ test "a change can't save an outcome or an answer unless that's what it's for" {
   (now, rates) = (Moment.epoch(), sample.parsed_rates())
   donation = Donation { amount: 1000, currency: "USD", token: "tok" }
   relay.connect(edit state, "birch", Session("b"))
-  relay.give(edit state, now, rates, key, donation, "ref")
+  relay.give(edit state, now, rates, sample.quota, key, donation, "ref")
   relay.ask(edit state, now, "birch", "ref", 1, "Code?")
 
   (allowed, added) = (each(Addition.all), each(Addition.outcome, Addition.answer))
@@ -28,7 +28,7 @@ test "a change can't save a dispute unless it's for an outcome" {
   donation = Donation { amount: 1000, currency: "USD", token: "tok" }
   relay.connect(edit state, "acorn", Session("a"))
   relay.connect(edit state, "birch", Session("b"))
-  relay.give(edit state, now, rates, ("web", "g1"), donation, "ref")
+  relay.give(edit state, now, rates, sample.quota, ("web", "g1"), donation, "ref")
   _ = relay.settle(edit state, now, rates, "birch", "ref", :refused)
 
   allowed = each(Addition.all)

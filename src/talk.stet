@@ -3,6 +3,7 @@ import net
 import server/auth_throttle
 import server/config
 import server/listener
+import ./fields { Quota }
 import ./pages
 import ./rates { Rates }
 import ./rejection { Rejection }
@@ -21,16 +22,21 @@ pub const options: listener.Options = listener.Options {
 // Each kind of client has its own access tokens, and a token's name says who is calling.
 pub data Access { pages: config.Tokens, workers: config.Tokens, staff: config.Tokens }
 
-pub fn handle_connection(edit connection: listener.Connection, access: Access, rates: Rates) {
-  serve(edit connection, access, rates) catch Rejection(reason) {
+pub fn handle_connection(
+  edit connection: listener.Connection,
+  access: Access,
+  rates: Rates,
+  quota: Quota,
+) {
+  serve(edit connection, access, rates, quota) catch Rejection(reason) {
     connection.send("ERR {reason.name}\n")
   }
 }
 
-fn serve(edit connection: listener.Connection, access: Access, rates: Rates) {
+fn serve(edit connection: listener.Connection, access: Access, rates: Rates, quota: Quota) {
   // A client is served only in the role, and under the name, of a token that it has shown.
   claim before workers.serve(_, _, processor) { has_signed_in(processor, access.workers) }
-  claim before pages.serve(_, _, page) { has_signed_in(page, access.pages) }
+  claim before pages.serve(_, _, _, page) { has_signed_in(page, access.pages) }
   claim before staff.serve(_) {
     any auth_throttle.verify_token_text(_, _, checked) returned :valid(_) {
       identical(checked, access.staff)
@@ -44,7 +50,7 @@ fn serve(edit connection: listener.Connection, access: Access, rates: Rates) {
     ("PAGE", [token]) => {
       page = identify(socket, token, access.pages)
       _seat = take_seat()
-      pages.serve(edit connection, rates, page)
+      pages.serve(edit connection, rates, quota, page)
     }
     ("WORKER", [token]) =>
       workers.serve(edit connection, rates, wire.word(identify(socket, token, access.workers)))

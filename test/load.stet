@@ -7,6 +7,7 @@ import io
 import net
 import settings
 import tasks
+import time
 import server/listener { Connection }
 
 const connections = 100
@@ -118,10 +119,10 @@ fn settle_all(port: net.Port, gift_count: Int) {
   give_all(port, gift_count, id => "PAID {id} acorn {fee}")
 }
 
-fn fill_memory(port: net.Port, round: Str) {
+fn fill_memory(port: net.Port, round: Str, name: Str = "web") {
   _ = tasks.map_index(connections, client => {
     socket = net.connect("127.0.0.1", port)
-    var page = sign_in(socket, "PAGE secret-token-of-web")
+    var page = sign_in(socket, "PAGE secret-token-of-{name}")
     for gift in 0..10_000 {
       id = "{round}-{client}-{gift}".pad_start(256, '0')
       page.send("GIVE {id} 1000 GBP {id}\n")
@@ -134,8 +135,10 @@ fn fill_memory(port: net.Port, round: Str) {
   })
 }
 
-// One page sends twice its quota of the largest unroutable gifts, and then another has to get in.
+// One page sends more of the largest unroutable gifts than fit in memory, and then another has to
+// get in.
 fn flood(port: net.Port) {
+  first_day = time.date(Clock.now())
   taken = tasks.map_index(connections, client => {
     socket = net.connect("127.0.0.1", port)
     var page = sign_in(socket, "PAGE secret-token-of-web"), count = 0
@@ -151,10 +154,25 @@ fn flood(port: net.Port) {
     count
   })
 
-  if taken.sum() != daily_quota { panic("{taken.sum()} gifts were taken") }
+  // A flood that runs through midnight has some of the next day's quota too.
+  days = if time.date(Clock.now()) == first_day { 1 } else { 2 }
+  if not daily_quota <= taken.sum() <= days * daily_quota {
+    panic("{taken.sum()} gifts were taken")
+  }
+
   socket = net.connect("127.0.0.1", port)
   var other = sign_in(socket, "PAGE secret-token-of-app")
   expect_reply(edit other, "GIVE g1 1000 GBP tok", "UNROUTED g1")
+
+  // The flooding page is still told of its quota once memory is full too.
+  fill_memory(port, "after", "app")
+  late_socket = net.connect("127.0.0.1", port)
+  var late = sign_in(late_socket, "PAGE secret-token-of-web")
+  late.send("GIVE extra 1000 GBP tok\n")
+  reply = read(edit late)
+  if reply != "ERR busy" and time.date(Clock.now()) == first_day {
+    panic("the flooding page was sent {reply}")
+  }
 }
 
 // Makes every open gift as large as it can be, with the longest question and answer, and a
@@ -224,7 +242,7 @@ fn main() {
   settle_all(port, open_when_full)
   stop_cleanly(restarted)
 
-  flooded = start_relay(port, "flooded", "128M")
+  flooded = start_relay(port, "flooded", "96M")
   flood(port)
   stop_cleanly(flooded)
 
