@@ -183,12 +183,14 @@ fn grow_open_gifts(port: net.Port) {
   work(edit worker, open_when_full, reference => "ASK {reference} 2 {longest_message}")
 
   // The relay goes on waiting after a page has stopped sending.
-  for gift in 0..open_when_full {
-    socket = net.connect("127.0.0.1", port)
-    var page = sign_in(socket, "PAGE secret-token-of-web")
-    page.send("ANSWER {gift.zero_pad(256)} 2 {longest_message}\n")
-    page.flush()
-  }
+  _ = tasks.map_index(connections, client => {
+    for gift in client..open_when_full by connections {
+      socket = net.connect("127.0.0.1", port)
+      var page = sign_in(socket, "PAGE secret-token-of-web")
+      page.send("ANSWER {gift.zero_pad(256)} 2 {longest_message}\n")
+      page.flush()
+    }
+  })
 
   work(edit worker, open_when_full, reference => "PENDING {reference}", ignores_checks: true)
 }
