@@ -613,6 +613,33 @@ test "a message can't be empty, too long or a way to add a line" {
   })
 }
 
+test "a question or an answer loses its direction marks, and a tab becomes a space" {
+  with_everyone(() => {
+    reference = give_ten_dollars()
+    expect say("birch", "ASK {reference} 1 \u{200F}קוד\tSMS?") == "OK"
+    expect hear("page") == "QUESTION g1 1 קוד SMS?"
+    expect say("birch", "ASK {reference} 1 קוד SMS?") == "OK"
+    expect say("page", "ANSWER g1 1 \u{202A}1234\u{202C}") == ""
+    expect hear("birch") == "ANSWER {reference} 1 1234"
+
+    // This is a repeat, so it waits for news too.
+    open_page("other")
+    expect say("other", "ANSWER g1 1 12\u{61C}34") == ""
+  })
+}
+
+test "a message's size is that of its cleaned text" {
+  with_everyone(() => {
+    reference = give_ten_dollars()
+    expect say("birch", "ASK {reference} 1 \u{200F}") == "ERR bad"
+    expect say("birch", "ASK {reference} 1 a\u{1B}b") == "ERR bad"
+    longest = "x".repeat(2_000)
+    expect say("birch", "ASK {reference} 1 {longest}\t") == "ERR bad"
+    expect say("birch", "ASK {reference} 1 \u{200E}{longest}") == "OK"
+    expect hear("page") == "QUESTION g1 1 {longest}"
+  })
+}
+
 test "a donor's silence cancels the attempt, but only the worker can say how it ended" {
   with_everyone(() => {
     reference = give_ten_dollars()
