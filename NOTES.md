@@ -11,7 +11,6 @@ SPEC.md is a brief. These are the decisions that its owner is most likely to wan
 - **How long must gifts and their payment tokens be kept?** Here, forever, so that a repeated id never charges again.
 - **Should staff be able to settle an attempt whose worker is gone for good?** Here they can't, since a wrong guess could charge twice. Such gifts count toward their page's 10,000 forever.
 - **Should a refusal that comes days late still send the gift on?** Here it does, unless the donor left a question unanswered. The alternative is to end it as `UNROUTED` after some time.
-- **Should a question with a tab or a text direction mark be passed on?** Here it's rejected, though Hebrew or Arabic text may have such marks. The relay could remove them instead.
 
 ## Rules that must always hold
 1. **Nobody is charged twice.** A gift goes to another processor only after the last one has said that it refused for now. Silence, a lost connection, a restart or a repeated request never sends it on.
@@ -24,6 +23,7 @@ SPEC.md is a brief. These are the decisions that its owner is most likely to wan
 8. **A gift is private.** Its payment token goes only to the workers that are told to charge it. Other pages, other workers and the staff learn nothing of it, except through the monthly totals and its worker's silence. The log may name its reference, its processor and an outcome that the processor contradicts, and a page that has reached its quota, but never a gift's id, token, questions or answers.
 9. **A refusal that's taken back stops the gift.** Once a worker has taken back its refusal of an open gift, no further attempt begins, and its donor is never told that nothing was charged.
 10. **Each page has its own quota.** No page makes more new gifts in a day than its quota, however many connections it uses, and none uses up another's quota.
+11. **Questions and answers are plain text.** No control character or direction mark in one is passed on.
 
 ## Other rules
 - Months are calendar months in UTC. A gift counts toward the month in which its successful attempt began, however late that's settled.
@@ -38,7 +38,7 @@ SPEC.md is a brief. These are the decisions that its owner is most likely to wan
 - A donor's five minutes go by the date, so they also run while the relay is down. Once they're over, the gift goes to no other processor, but may still turn out to be paid or declined.
 - Gift ids belong to the name of the page's token, so pages can't see each other's gifts.
 - A gift's reference is random, so it tells a worker nothing about when the gift was made or how many others there were.
-- A gift is 1 to 100,000,000,000 cents, and a percentage has up to four decimal places. An id or a payment token is up to 256 ASCII characters with no spaces. A question or an answer is up to 2,000 bytes with no control characters or text direction marks. A line of over 4,096 bytes closes the connection.
+- A gift is 1 to 100,000,000,000 cents, and a percentage has up to four decimal places. An id or a payment token is up to 256 ASCII characters with no spaces. A line of over 4,096 bytes closes the connection, even if it would be shorter without its direction marks. Unicode's line and paragraph separators count as control characters.
 - A page may have 10,000 open gifts, and gets `ERR busy` for more.
 - A quota belongs to the name of the page's token, and gifts that were saved before there were quotas don't count. A new quota applies to the day's count so far. The log's line comes with the gift that reaches the quota, so there's none for a page that a lower quota finds beyond it.
 - A page that's beyond its quota gets `ERR busy` even when memory or the disk is full.

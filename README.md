@@ -30,6 +30,8 @@ A route is **eligible** if its worker is connected and isn't silent, it takes th
 ## The protocol
 Each message is a line of UTF-8, with one space between words. The first is `PAGE token`, `WORKER token` or `STAFF token`. Every line gets one reply, in order, which is `OK` unless it's given below, or else `ERR word` ([src/rejection.stet](src/rejection.stet) explains each word). After `ERR down` or a lost connection, it's safe to send the same line again. A client that sends nothing for a minute is disconnected, so an idle one should send `PING`.
 
+In the text of a question or an answer, direction marks (U+061C, U+200E, U+200F, U+202A to U+202E and U+2066 to U+2069) are removed, and each tab becomes a space. The cleaned text is what's passed on and compared with a repeat. It has to be 1 to 2,000 bytes with no other control character, or the line gets `ERR bad`.
+
 ### Pages
 | Request | Meaning |
 |-|-|
@@ -105,6 +107,7 @@ The proofs take the libraries' word for how the store's tables and a connection'
 **Questions and answers**
 - A gift takes an answer only from a line that its own page sent, and only while the question with that number is waiting for one. A number never comes to stand for another question, and an answer is never swapped for another.
 - An answer is ordered to be sent only to the worker that asked, under that worker's number for the question. That it's repeated until the attempt moves on is only tested.
+- The text that's taken from a line has no control character or direction mark, which is checked on every call. That the rest of it is kept is only tested, for every character (src/wire.tests).
 
 **Privacy**
 - Adding, changing or removing a gift's record, with its token and answer, makes no difference to another page's gift or rejection, or to the report. This holds the totals, the daily counts and the workers' orders fixed, so it leaves out what NOTES.md says can be noticed. It also leaves out `ERR down` when memory is short.

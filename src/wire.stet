@@ -12,8 +12,26 @@ pub fn split(line: [u8]) -> (Str, List<Str>) {
 
 pub fn word(text: Str) -> Word { Word.of(text) else fail Rejection.bad }
 
-// A message is the rest of its line.
-pub fn message(words: [Str]) -> Message { Message.of(words.join(" ")) else fail Rejection.bad }
+// A message is the rest of its line, once that's been cleaned.
+pub fn message(words: [Str]) -> Message {
+  // No control character or direction mark is passed on.
+  claim if succeeds {
+    result.chars.all(c => Int(c) is not 0..=0x1F | 0x7F..=0x9F and not is_direction_mark(c))
+  }
+
+  var cleaned = ""
+  for c in words.join(" ").chars {
+    if not is_direction_mark(c) {
+      cleaned.push_char(if c == '\t' { ' ' } else { c })
+    }
+  }
+
+  Message.of(cleaned) else fail Rejection.bad
+}
+
+fn is_direction_mark(c: Char) -> Bool {
+  Int(c) is 0x061C | 0x200E | 0x200F | 0x202A..=0x202E | 0x2066..=0x2069
+}
 
 pub fn currency(text: Str) -> Currency { Currency.of(text) else fail Rejection.bad }
 
