@@ -726,6 +726,19 @@ test "the relay doesn't start with a processor that has no token, or a token wit
   })
 }
 
+test "the relay doesn't start with a token that has a space, and doesn't log that token" {
+  with_relay(() => {
+    send_sigterm()
+    since = checkpoint()
+    others = "acorn:secret-token-of-acorn,cedar:secret-token-of-cedar"
+    start(["WORKER_TOKENS={others},birch:demo token of birch"])
+    wait(1s)
+    expect since.exit_codes() == [2]
+    expect since.was_logged("WORKER_TOKENS")
+    expect since.places_reached("demo token") == [] and since.output() == ""
+  })
+}
+
 test "the relay doesn't start with a quota that isn't a whole number from 1" {
   with_relay(() => {
     send_sigterm()
