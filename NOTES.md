@@ -45,4 +45,4 @@ SPEC.md is a brief. These are the decisions that its owner is most likely to wan
 - The relay exits with 2 if `--daily-gifts` isn't a whole number from 1.
 - Pages and staff share nine tenths of the connections that fit in the relay's memory and file limits, and the rest are kept for workers. A sign-in beyond that gets `ERR busy` and is disconnected.
 - Gifts are kept forever, in memory and on disk, along with their payment tokens. New gifts get `ERR down` once 70% of memory is taken, counting 32 KB more for each open gift, so that those can still be settled. So 10,000 open gifts need a limit of at least 512 MB.
-- The relay doesn't start if a plan's processor has no token, or if one token has two roles.
+- The relay doesn't start if a plan's processor has no token, if one token has two roles, or if a token could never sign in: it has a space, it doesn't fit in a line, or it's a worker's and its name isn't ASCII with no spaces.

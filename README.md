@@ -21,7 +21,7 @@ In a second terminal, bash can play a worker, a page and a member of staff:
     echo STAFF demo-token-of-tess >&5; echo REPORT $(date -u +%Y-%m) >&5
     head -n 4 <&5    # ends with TOTAL USD gifts=1 volume=1000 fees=40 saved=0
 
-Use long random tokens for real, with no spaces. There's no TLS, so keep the relay on a trusted network or behind a tunnel.
+Use long random tokens for real. If one has a space, the relay exits with 2 and names the setting. There's no TLS, so keep the relay on a trusted network or behind a tunnel.
 
 The rates file is read at startup, and has a plan for each processor and currency, as [sample-rates.json](sample-rates.json) shows. Each tier applies once the month's successful gifts on that plan add up to `from`. Its fee is `fixed` plus `percent` of the gift, rounded to the nearest cent, with half a cent going up. All money, here and on the wire, is a whole number of the currency's smallest unit. A worker's token is named after its processor.
 
@@ -122,4 +122,5 @@ Everything else is only tested. That includes the rest of the protocol's text, t
 - Another page, a worker that never had a gift and the staff look for it, and have to see what they would if it didn't exist, but for the totals once it's paid (src/privacy.tests). Nothing checks how long a reply takes.
 - Random bursts of a worker's lines have to share their syncs, and do just what they would one at a time (src/workers.tests).
 - Two pages send random bursts from several connections, over days and restarts, and each has to get just its quota (src/pages.tests).
+- Odd access tokens are tried in each role, and each has to sign in or else stop startup, without being logged (src/talk.tests).
 - A script runs the built relay with 10,000 open gifts, and settles 2,000 of the largest with its memory full. It also checks that a page's flood leaves room for another page, and that pages and staff can't shut a worker out.

@@ -3,6 +3,7 @@
 // Passes each donation to the connected payment worker with the lowest fee. README.md describes the
 // protocol and the settings.
 import cli
+import json
 import net
 import settings
 import system
@@ -10,7 +11,7 @@ import tasks
 import server/config
 import server/listener
 import server/saved_state
-import ./fields { Quota }
+import ./fields { Processor, Quota }
 import ./gifts
 import ./pages
 import ./privacy
@@ -20,6 +21,7 @@ import ./reminders
 import ./state { database }
 import ./switchboard
 import ./talk
+import ./wire
 import ./workers
 
 // No attempt begins except by the cheapest route.
@@ -79,17 +81,42 @@ fn run_listener(address: net.Address, access: talk.Access, rates: Rates, quota: 
   if not has_listened { tasks.quit(1) }
 }
 
+// Reads the tokens of the clients whose first line begins with `role`.
+fn read_tokens(setting: Literal, role: Str) -> config.Tokens {
+  tokens = config.tokens_from_env(setting)
+
+  // The library keeps only their hashes, so the setting has to be read again.
+  listed = settings.secret(setting) else panic("the library has just read it")
+  for token in tokens_in(listed.expose()) {
+    if token.has(' ') or "{role} {token}".size > wire.max_line_size {
+      fail config.exit_error(2, "{setting} has a token with a space, or too long to sign in with")
+    }
+  }
+
+  tokens
+}
+
+// The library has accepted this as name:token pairs, or as a JSON object whose keys are the tokens.
+fn tokens_in(listed: Str) -> List<Text> {
+  if json.try_decode<Map<Text, Text>>(listed) is some(names) { return names.keys() }
+  listed.split(',').map(pair => copy (pair.cut(':').1 else panic("a pair has a colon")))
+}
+
 fn read_access(rates: Rates) -> talk.Access {
   access = talk.Access {
-    pages: config.tokens_from_env("PAGE_TOKENS"),
-    workers: config.tokens_from_env("WORKER_TOKENS"),
-    staff: config.tokens_from_env("STAFF_TOKENS"),
+    pages: read_tokens("PAGE_TOKENS", "PAGE"),
+    workers: read_tokens("WORKER_TOKENS", "WORKER"),
+    staff: read_tokens("STAFF_TOKENS", "STAFF"),
   }
 
   if access.pages.overlaps(access.workers)
       or access.pages.overlaps(access.staff)
       or access.workers.overlaps(access.staff) {
     fail config.exit_error(2, "a token can have only one role")
+  }
+
+  if access.workers.names().any(name => Processor.of(name) is none) {
+    fail config.exit_error(2, "WORKER_TOKENS has a name with a space, or that isn't ASCII")
   }
 
   // A misspelled name would quietly send gifts by a dearer route. A worker with no plan is fine,
