@@ -1,16 +1,8 @@
 # Notes
 
 ## Open questions
-SPEC.md is a brief. These are the decisions that its owner is most likely to want otherwise.
-
-- **What does "saved" compare with?** Here, with the dearest route that was eligible when the successful attempt began. A charity that used to have a single processor might rather compare with that one.
-- **Does a gift that crosses a tier get the discount?** Here it doesn't. The whole gift is priced at the tier that earlier successful gifts have reached, and that price stands however late the attempt is settled.
-- **May a fee be more than the gift?** Here it may not, since the charity would lose money. Such a route isn't eligible, so a gift of a few cents may have no route.
-- **Is a declined card that comes back under a new gift id the same gift?** Here it's a new one, and is routed afresh. Only the page's id tells gifts apart.
-- **May one page's gifts affect another's routes?** Here they may, since the tiers and the workers are the whole charity's. So from its own fees and routes, a page can notice that others' gifts have reached a tier, or that a worker is silent. The report has the sums of paid gifts, which give away the amount of a route's only gift.
-- **How long must gifts and their payment tokens be kept?** Here, forever, so that a repeated id never charges again.
-- **Should staff be able to settle an attempt whose worker is gone for good?** Here they can't, since a wrong guess could charge twice. Such gifts count toward their page's 10,000 forever.
-- **Should a refusal that comes days late still send the gift on?** Here it does, unless the donor left a question unanswered. The alternative is to end it as `UNROUTED` after some time.
+- **Should a disputed gift that's paid anyway be shown as a possible double charge?** Here the page is told `PAID` as usual, and the report doesn't list disputes. So only the log tells anyone to look for a refund.
+- **Should a worker's `APPROVED` after `REFUSED` stop the gift even if it can't be saved?** Here it doesn't until the worker has said it again. So if the disk recovers and the open attempt is refused first, the gift goes on.
 
 ## Rules that must always hold
 1. **Nobody is charged twice.** A gift goes to another processor only after the last one has said that it refused for now. Silence, a lost connection, a restart or a repeated request never sends it on.
@@ -28,9 +20,15 @@ SPEC.md is a brief. These are the decisions that its owner is most likely to wan
 ## Other rules
 - Months are calendar months in UTC. A gift counts toward the month in which its successful attempt began, however late that's settled.
 - Currencies are never converted. Each plan has its own volume, in its own currency.
+- "Saved" compares with the dearest route that was eligible when the successful attempt began.
+- A gift that crosses a tier doesn't get the discount. The whole gift is priced at the tier that earlier successful gifts have reached, and that price stands however late the attempt is settled.
+- A route whose fee is more than the gift isn't eligible, so a gift of a few cents may have no route.
+- The tiers and the workers are the whole charity's, so one page's gifts may affect another's routes. From its own fees and routes, a page can notice that others' gifts have reached a tier, or that a worker is silent. The report has the sums of paid gifts, which give away the amount of a route's only gift.
+- Only the page's id tells gifts apart, so a declined card that comes back under a new id is routed afresh.
 - Of routes that cost the same, the first in the rates file wins.
 - A gift with no eligible route ends at once as `UNROUTED`, and doesn't wait for a worker. Repeating its id gets the same reply.
-- An attempt whose worker never returns stays pending forever. Nobody else can settle it, so keep a retired processor's token until its attempts have ended.
+- An attempt whose worker never returns stays pending forever, and counts toward its page's 10,000 open gifts. Nobody else can settle it, not even staff, since a wrong guess could charge twice. So keep a retired processor's token until its attempts have ended.
+- A refusal sends the gift on even if it comes days late, unless the gift is disputed or its donor has left.
 - A refusal is taken back from the worker's `ERR conflict` on. If that can't be saved, it's logged, but the worker gets `ERR down` and has to say it again. Saying `REFUSED` once more doesn't end the dispute.
 - A dispute also withdraws a question that has been answered. The worker gets `CANCEL` in place of the answer, and repeating the answer gets `ERR stale`.
 - A worker's ten seconds include the relay's own time on the disk, so a disk that stalls for that long makes busy workers briefly silent.
@@ -44,5 +42,5 @@ SPEC.md is a brief. These are the decisions that its owner is most likely to wan
 - A page that's beyond its quota gets `ERR busy` even when memory or the disk is full.
 - The relay exits with 2 if `--daily-gifts` isn't a whole number from 1.
 - Pages and staff share nine tenths of the connections that fit in the relay's memory and file limits, and the rest are kept for workers. A sign-in beyond that gets `ERR busy` and is disconnected.
-- Gifts are kept forever, in memory and on disk, along with their payment tokens. New gifts get `ERR down` once 70% of memory is taken, counting 32 KB more for each open gift, so that those can still be settled. So 10,000 open gifts need a limit of at least 512 MB.
+- Gifts are kept forever, in memory and on disk, along with their payment tokens, so that a repeated id never charges again. New gifts get `ERR down` once 70% of memory is taken, counting 32 KB more for each open gift, so that those can still be settled. So 10,000 open gifts need a limit of at least 512 MB.
 - The relay doesn't start if a plan's processor has no token, if one token has two roles, or if a token could never sign in: it has a space, it doesn't fit in a line, or it's a worker's and its name isn't ASCII with no spaces.
