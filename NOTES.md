@@ -12,7 +12,7 @@
 5. **Only money that arrived earns a discount.** A gift advances a tier once, and only if it succeeded.
 6. **What a donor was told stays true,** even after a crash or a power failure.
 7. **A donor's answer goes only to the processor that asked,** and only for the question that the donor saw.
-8. **A gift is private.** Its payment token goes only to the workers that are told to charge it. Other pages, other workers and the staff learn nothing of it, except through the monthly totals and its worker's silence. The log may name its reference, its processor and an outcome that the processor contradicts, and a page that has reached its quota, but never a gift's id, token, questions or answers.
+8. **A gift is private.** Its payment token goes only to the workers that are told to charge it. Other pages, other workers and the staff learn nothing of it, except through the monthly totals and its worker's silence. The log may name its reference, its processor, an outcome that the processor contradicts and a page that has reached its quota, but never a gift's id, token, questions or answers.
 9. **A refusal that's taken back stops the gift.** Once a worker has taken back its refusal of an open gift, no further attempt begins, and its donor is never told that nothing was charged.
 10. **Each page has its own quota.** No page makes more new gifts in a day than its quota, however many connections it uses, and none uses up another's quota.
 11. **Questions and answers are plain text.** No control character or direction mark in one is passed on.
@@ -33,7 +33,7 @@
 - A dispute also withdraws a question that has been answered. The worker gets `CANCEL` in place of the answer, and repeating the answer gets `ERR stale`.
 - A worker's ten seconds include the relay's own time on the disk, so a disk that stalls for that long makes busy workers briefly silent.
 - A processor has one connection. A new one replaces the old, which gets `ERR replaced`.
-- A donor's five minutes go by the date, so they also run while the relay is down. Once they're over, the gift goes to no other processor, but may still turn out to be paid or declined.
+- A donor's five minutes go by the date, so they also run while the relay is down. Once they're over, the gift goes to no other processor, but may still turn out to be paid, declined or disputed.
 - Gift ids belong to the name of the page's token, so pages can't see each other's gifts.
 - A gift's reference is random, so it tells a worker nothing about when the gift was made or how many others there were.
 - A gift is 1 to 100,000,000,000 cents, and a percentage has up to four decimal places. An id or a payment token is up to 256 ASCII characters with no spaces. A line of over 4,096 bytes closes the connection, even if it would be shorter without its direction marks. Unicode's line and paragraph separators count as control characters.

@@ -88,7 +88,7 @@ The proofs take the libraries' word for how the store's tables and a connection'
 **Charging once**
 - In a gift's record, an attempt has another after it only if it was refused, and no processor is tried twice. So nothing follows an unknown outcome, a decline or an approval.
 - An attempt is settled only by a line `APPROVED`, `DECLINED` or `REFUSED` with its reference, read from a client that signed in as its worker. No timer or lost connection can do it.
-- When a worker takes back its refusal of an open gift, that change marks the gift as disputed, and orders its open attempt to be canceled if that worker is connected. Every later reminder is to cancel too. The gift stays disputed, has no question, and gets no further attempt. That `ERR conflict` waits until this is on disk is only tested.
+- When a worker takes back its refusal of an open gift, that change marks the gift as disputed, and replaces any order about its open attempt with one to cancel. Every later reminder is to cancel too. The gift stays disputed, has no question, and gets no further attempt. That a connected worker always has such an order, and that `ERR conflict` waits for the disk, are only tested.
 - Only the worker that has a gift has an order waiting about it. It's ordered to charge only in the change that begins its attempt, and never when it reconnects. A connection takes only its own worker's orders, from the state that's on disk. Wording them, and sending each once, are only tested.
 
 **What a donor is told**
