@@ -9,9 +9,6 @@ pub type Volume = Int where it >= 0
 pub type FixedFee = Int where 0 <= it <= max_amount
 pub type Fee = Int where 0 <= it <= 2 * max_amount
 
-// How many new gifts each page may make in a day.
-pub type Quota = Int where it >= 1, "must be at least 1"
-
 pub type Currency = Text where is_currency(it), "must be three capital letters"
 
 // A gift's id, or a payment token.

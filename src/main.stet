@@ -11,12 +11,12 @@ import tasks
 import server/config
 import server/listener
 import server/saved_state
-import ./fields { Processor, Quota }
+import ./fields { Processor }
 import ./gifts
 import ./pages
 import ./privacy
 import ./rates { Rates }
-import ./relay
+import ./relay { Quota }
 import ./reminders
 import ./state { database }
 import ./switchboard

@@ -2,11 +2,10 @@
 import codec
 import server/listener
 import server/saved_state
-import ./fields { Quota }
 import ./gifts { Donation, GiftKey, Status }
 import ./rates { Rates }
 import ./rejection { Rejection }
-import ./relay
+import ./relay { Quota }
 import ./state { database, save, save_answer, save_gift, State }
 import ./wire
 

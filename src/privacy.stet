@@ -1,11 +1,11 @@
 // Proves that a gift's record makes no difference to what other pages and staff are told. Each
 // proof makes one request twice, with and without a change to that record. Nothing calls this code.
 import time
-import ./fields { Message, Quota }
+import ./fields { Message }
 import ./gifts { Donation, Gift, GiftKey, Reference }
 import ./rates { Rates }
 import ./rejection { Rejection }
-import ./relay
+import ./relay { Quota }
 import ./staff
 import ./state { State }
 

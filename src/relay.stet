@@ -2,7 +2,7 @@
 // none of them waits.
 import time
 import server/saved_state { Tx }
-import ./fields { Message, Processor, Quota, Volume }
+import ./fields { Message, Processor, Volume }
 import ./gifts { Attempt, Donation, Gift, GiftKey, Outcome, Reference }
 import ./rates { Plan, Rates }
 import ./rejection { Rejection }
@@ -15,6 +15,9 @@ import ./totals { Totals }
 
 // This bounds the work of asking about open attempts.
 const max_open_gifts_per_page = 10_000
+
+// How many new gifts each page may make in a day.
+pub type Quota = Int where it >= 1, "must be at least 1"
 
 // A page may repeat a gift as often as it likes, and only the first time counts.
 pub fn give(

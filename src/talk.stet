@@ -3,10 +3,10 @@ import net
 import server/auth_throttle
 import server/config
 import server/listener
-import ./fields { Quota }
 import ./pages
 import ./rates { Rates }
 import ./rejection { Rejection }
+import ./relay { Quota }
 import ./seats { Seat, Seats }
 import ./staff
 import ./wire
