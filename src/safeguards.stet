@@ -1,7 +1,7 @@
 // The rules that every change to the State has to follow. They call none of the relay's helpers, so
 // that one slip can't be in both.
 import time
-import ./gifts { Attempt, Gift, Question }
+import ./gifts { Attempt, Donation, Gift, Question }
 import ./state { PageDay, State }
 import ./switchboard { Errand, ErrandKey }
 import ./totals { Total, TotalKey }
@@ -155,11 +155,19 @@ fn is_fair_errand(before: State, after: State, key: ErrandKey, was: Errand?, now
     return earlier.order == errand.order
   }
 
+  // One of the gifts that have changed has to have begun this attempt.
+  not after.gifts.all_changes(
+    before.gifts,
+    (_, earlier, gift) => not begins_attempt(earlier, gift, key, donation),
+  )
+}
+
+fn begins_attempt(was: Gift?, now: Gift?, key: ErrandKey, donation: Donation) -> Bool {
+  gift = now else return false
   (processor, reference) = key
-  (gift_key, gift) = after.gifts.find(it => it.reference, reference) else return false
-  earlier_attempts = before.gifts.get(gift_key)?.attempts.size else 0
-  gift.donation == donation
-    and gift.attempts.size > earlier_attempts
+  gift.reference == reference
+    and gift.donation == donation
+    and gift.attempts.size > (was?.attempts.size else 0)
     and gift.attempts.last() is some(last)
     and last.route.processor == processor
     and last.outcome is none
