@@ -1,35 +1,42 @@
 # Notes
 
 ## Open questions
-- **Should a disputed gift that's paid anyway be shown as a possible double charge?** Here the page is told `PAID` as usual, and the report doesn't list disputes. So only the log tells anyone to look for a refund.
-- **Should a worker's `APPROVED` after `REFUSED` stop the gift even if it can't be saved?** Here it doesn't until the worker has said it again. So if the disk recovers and the open attempt is refused first, the gift goes on.
+- **May a donor who was told `CLOSED` try again under a new id?** The processor may still turn out to have charged them, so README.md warns of that, and leaves the choice to the page.
+- **Should a finding that's replaced be kept?** Here only the latest is, so nothing shows who made an earlier one, or why a past month's report has changed.
 
 ## Rules that must always hold
-1. **Nobody is charged twice.** A gift goes to another processor only after the last one has said that it refused for now. Silence, a lost connection, a restart or a repeated request never sends it on.
+1. **Nobody is charged twice.** A gift goes to another processor only after the last one has said that it refused for now. Silence, a lost connection, a restart or a repeated request never sends it on. Nor does a finding, or any outcome of an attempt that has one.
 2. **No means no.** After a final decline, a gift goes to no other processor.
 3. **The charity pays the least it can.** Each attempt uses the cheapest route that's eligible at that moment.
-4. **Fees are exact to the cent,** and the report adds up to the gifts that were paid.
-5. **Only money that arrived earns a discount.** A gift advances a tier once, and only if it succeeded.
-6. **What a donor was told stays true,** even after a crash or a power failure.
+4. **Fees are exact to the cent,** and the report adds up to the gifts that were charged. An attempt is charged if its finding says so or, with no finding, if its first outcome was `APPROVED`.
+5. **Only money that arrived earns a discount.** A gift advances a tier once, by its last charged attempt, and only while it has one.
+6. **What a donor was told stands,** even after a crash or a power failure. An ended gift's reply never changes, even where a finding changes the books.
 7. **A donor's answer goes only to the processor that asked,** and only for the question that the donor saw.
-8. **A gift is private.** Its payment token goes only to the workers that are told to charge it. Other pages, other workers and the staff learn nothing of it, except through the monthly totals and its worker's silence. The log may name its reference, its processor, an outcome that the processor contradicts and a page that has reached its quota, but never a gift's id, token, questions or answers.
+8. **A gift is private.** Its payment token goes only to the workers that are told to charge it. Other pages and other workers learn nothing of it, except through the monthly totals and its worker's silence. Staff may look it up, but never see its token, a question or an answer. The log may name its reference, its processor, an outcome that contradicts another or a finding, and a page that has reached its quota, but never a gift's id, token, questions or answers.
 9. **A refusal that's taken back stops the gift.** Once a worker has taken back its refusal of an open gift, no further attempt begins, and its donor is never told that nothing was charged.
 10. **Each page has its own quota.** No page makes more new gifts in a day than its quota, however many connections it uses, and none uses up another's quota.
 11. **Questions and answers are plain text.** No control character or direction mark in one is passed on.
+12. **A statement adds up to its line of the report,** and no gift counts twice.
+13. **No contradiction is lost.** Each is saved before its worker's reply, even for an ended gift, and leaves its attempt in conflict until the next finding. One that can't be saved is logged, gets `ERR down`, and has to be repeated.
 
 ## Other rules
-- Months are calendar months in UTC. A gift counts toward the month in which its successful attempt began, however late that's settled.
+- Months are calendar months in UTC. A gift counts toward the month in which its last charged attempt began, however late that's settled or found.
 - Currencies are never converted. Each plan has its own volume, in its own currency.
-- "Saved" compares with the dearest route that was eligible when the successful attempt began.
+- "Saved" compares with the dearest route that was eligible when that attempt began.
 - A gift that crosses a tier doesn't get the discount. The whole gift is priced at the tier that earlier successful gifts have reached, and that price stands however late the attempt is settled.
 - A route whose fee is more than the gift isn't eligible, so a gift of a few cents may have no route.
 - The tiers and the workers are the whole charity's, so one page's gifts may affect another's routes. From its own fees and routes, a page can notice that others' gifts have reached a tier, or that a worker is silent. The report has the sums of paid gifts, which give away the amount of a route's only gift.
 - Only the page's id tells gifts apart, so a declined card that comes back under a new id is routed afresh.
 - Of routes that cost the same, the first in the rates file wins.
 - A gift with no eligible route ends at once as `UNROUTED`, and doesn't wait for a worker. Repeating its id gets the same reply.
-- An attempt whose worker never returns stays pending forever, and counts toward its page's 10,000 open gifts. Nobody else can settle it, not even staff, since a wrong guess could charge twice. So keep a retired processor's token until its attempts have ended.
+- An attempt whose worker never returns stays pending, and counts toward its page's 10,000 open gifts, until staff record a finding. That works even if its processor no longer has a plan or a token.
+- Silence is a worker's, so one missed reply makes all of its open attempts stuck. After a restart, every open attempt is stuck until its worker has signed in and reported on them all.
+- A finding that changes what a connected worker is asked sends it the new order at once, in place of any that it hasn't been sent. That gives it no more time for a reply that it owes.
+- A worker that repeats its first outcome gets `OK`, whatever it has said or staff have found since. Any other outcome gets `ERR conflict` each time, and raises a doubt the first time, even if it agrees with the finding.
+- Contradictions from before they were saved don't appear in `said`, so a worker that repeats one raises a doubt once more.
+- A statement for a processor or a currency that the relay doesn't know is empty. Each part of a long statement or list of doubts is read at its own moment, so parts read while gifts are ending or being found may not add up to a report.
 - A refusal sends the gift on even if it comes days late, unless the gift is disputed or its donor has left.
-- A refusal is taken back from the worker's `ERR conflict` on. If that can't be saved, it's logged, but the worker gets `ERR down` and has to say it again. Saying `REFUSED` once more doesn't end the dispute.
+- A refusal is taken back from the worker's `ERR conflict` on. After `ERR down`, the gift may go on until the worker has said it again. Neither a finding nor saying `REFUSED` once more ends the dispute.
 - A dispute also withdraws a question that has been answered. The worker gets `CANCEL` in place of the answer, and repeating the answer gets `ERR stale`.
 - A worker's ten seconds include the relay's own time on the disk, so a disk that stalls for that long makes busy workers briefly silent.
 - A processor has one connection. A new one replaces the old, which gets `ERR replaced`.
