@@ -42,6 +42,19 @@ pub type Status =
   | abandoned
   | unrouted
 
+// The first word of a page's reply, which is all that staff see of it.
+pub fn Status.word(self) -> Str {
+  match self {
+    :pending => "PENDING"
+    :asking(_, _) => "QUESTION"
+    :paid(_) => "PAID"
+    :declined => "DECLINED"
+    :disputed => "DISPUTED"
+    :abandoned => "ABANDONED"
+    :unrouted => "UNROUTED"
+  }
+}
+
 pub type Gift {
   pub readonly donation: Donation,
   pub readonly reference: Reference,

@@ -151,12 +151,8 @@ fn await_news(edit connection: listener.Connection, key: GiftKey) -> Text {
 
 fn status_line(id: Str, status: Status) -> Text {
   match status {
-    :pending => "PENDING {id}"
-    :asking(number, text) => "QUESTION {id} {number} {text}"
-    :paid(route) => "PAID {id} {route.processor} {route.fee}"
-    :declined => "DECLINED {id}"
-    :disputed => "DISPUTED {id}"
-    :abandoned => "ABANDONED {id}"
-    :unrouted => "UNROUTED {id}"
+    :asking(number, text) => "{status.word()} {id} {number} {text}"
+    :paid(route) => "{status.word()} {id} {route.processor} {route.fee}"
+    else => "{status.word()} {id}"
   }
 }

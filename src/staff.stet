@@ -1,9 +1,12 @@
 // Serves a member of the charity's staff, who can only read.
 import time
 import server/listener
+import ./doubts
 import ./fields { Currency }
+import ./gifts { Attempt, Gift, GiftKey }
 import ./rejection { Rejection }
 import ./state { database, State }
+import ./switchboard { Switchboard }
 import ./totals { Total }
 import ./wire
 
@@ -18,14 +21,50 @@ pub fn serve(edit connection: listener.Connection) {
 }
 
 fn respond(line: [u8]) -> Text {
-  match wire.split(line) {
-    ("REPORT", [month]) =>
-      report(database.state(), time.YearMonth.parse(month) else fail Rejection.bad)
+  (command, arguments) = wire.split(line)
+  match (command, arguments[..]) {
+    ("GIFT", [reference]) => {
+      state = database.state()
+      (key, gift) = state.gift_with_reference(wire.word(reference))
+      describe(key, gift, state.switchboard)
+    }
+    ("FIND", [id, ..]) => {
+      key: GiftKey = (wire.name(arguments[1..]), wire.word(id))
+      state = database.state()
+      describe(key, state.gift(key), state.switchboard)
+    }
+    ("REPORT", [month]) => report(database.state(), wire.month(month))
     ("PING", []) => "OK"
-    ("REPORT" | "PING", _) => fail Rejection.bad
+    ("GIFT" | "FIND" | "REPORT" | "PING", _) => fail Rejection.bad
     else => fail Rejection.unknown
   }
 }
+
+fn listing(take lines: List<Text>) -> Text {
+  lines.insert(0, "OK {lines.size}")
+  lines.join("\n")
+}
+
+// ## Gifts
+
+pub fn describe(key: GiftKey, gift: Gift, board: Switchboard) -> Text {
+  listing([gift_line(key, gift)] + gift.attempts.map(attempt => attempt_line(attempt, board)))
+}
+
+fn gift_line(key: GiftKey, gift: Gift) -> Text {
+  (page, id) = key
+  money = "{gift.donation.amount} {gift.donation.currency}"
+  "GIFT {gift.reference} {gift.status().word()} {money} {id} {page}"
+}
+
+fn attempt_line(attempt: Attempt, board: Switchboard) -> Text {
+  price = "{attempt.route.processor} {attempt.month} fee={attempt.route.fee}"
+  said = attempt.outcome?.name.upper_ascii() else "none"
+  doubt = doubts.about(attempt, board)?.name else "none"
+  "ATTEMPT {price} said={said} doubt={doubt} found=none"
+}
+
+// ## The books
 
 // Currencies are never converted, so each has its own sum.
 pub fn report(state: State, month: time.YearMonth) -> Text {
@@ -36,8 +75,7 @@ pub fn report(state: State, month: time.YearMonth) -> Text {
   }
 
   for currency, sum in sums { lines.push("TOTAL {currency} {figures(sum)}") }
-  lines.insert(0, "OK {lines.size}")
-  lines.join("\n")
+  listing(lines)
 }
 
 fn figures(total: Total) -> Text {

@@ -1,4 +1,5 @@
 // Splits a line into a command and its arguments, and reads the arguments.
+import time
 import ./fields { Amount, Currency, Message, Word }
 import ./rejection { Rejection }
 
@@ -11,6 +12,13 @@ pub fn split(line: [u8]) -> (Str, List<Str>) {
 }
 
 pub fn word(text: Str) -> Word { Word.of(text) else fail Rejection.bad }
+
+// A page's name is the rest of its line.
+pub fn name(words: [Str]) -> Text {
+  text = words.join(" ")
+  if text.is_empty() { fail Rejection.bad }
+  text
+}
 
 // A message is the rest of its line, once that's been cleaned.
 pub fn message(words: [Str]) -> Message {
@@ -34,6 +42,8 @@ fn is_direction_mark(c: Char) -> Bool {
 }
 
 pub fn currency(text: Str) -> Currency { Currency.of(text) else fail Rejection.bad }
+
+pub fn month(text: Str) -> time.YearMonth { time.YearMonth.parse(text) else fail Rejection.bad }
 
 pub fn number(text: Str) -> Int { text.parse_digits(10) else fail Rejection.bad }
 

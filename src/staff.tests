@@ -1,0 +1,112 @@
+// Runs the real main, with tess as the member of staff.
+import server/scenarios { close, start, wait }
+import ./main
+import ./sample
+import ./scene { hear, hear_charge, open_page, open_workers, say, this_month }
+
+with scenarios
+
+const everyone: [Str] = ["acorn", "birch", "cedar"]
+
+// Starts with a page, tess and these workers connected.
+fn with_workers(workers: [Str], scenario: fn()) {
+  files = [("rates.json", sample.rates_json)]
+  scenarios.run(main.main, settings: scene.settings, files: files, () => {
+    open_page_and_staff()
+    open_workers(workers)
+    scenario()
+  })
+}
+
+fn open_page_and_staff() {
+  open_page("page")
+  expect say("tess", "STAFF secret-token-of-tess") == "OK"
+}
+
+// Returns the lines that follow `OK n`.
+fn look(request: Str) -> List<Text> {
+  lines = say("tess", request).lines().map(line => copy line)
+  expect lines.first() == "OK {lines.size - 1}"
+  copy lines[1..]
+}
+
+// Returns what staff see of this worker's attempt, from `said` on.
+fn attempt_of(worker: Str, reference: Str) -> Text {
+  lines = look("GIFT {reference}").filter(line => line.starts_with("ATTEMPT {worker} "))
+  expect lines.size == 1
+  lines[0].split(' ').list()[4..].join(" ")
+}
+
+// Gives $10, which goes to birch. Returns the gift's reference.
+fn give(id: Str = "g") -> Text {
+  expect say("page", "GIVE {id} 1000 USD t") == ""
+  hear_charge("birch", "1000 USD t")
+}
+
+// Birch refuses a gift, and acorn has it now. Returns its reference.
+fn send_on_to_acorn() -> Text {
+  reference = give()
+  expect say("birch", "REFUSED {reference}") == "OK"
+  expect hear_charge("acorn", "1000 USD t") == reference
+  reference
+}
+
+// ## Looking up a gift
+
+test "staff find a donor's gift by its id or its reference" {
+  with_workers(everyone, () => {
+    reference = send_on_to_acorn()
+    expect say("acorn", "APPROVED {reference}") == "OK"
+    expect hear("page") == "PAID g acorn 52"
+    expect look("FIND g web") == [
+      "GIFT {reference} PAID 1000 USD g web",
+      "ATTEMPT birch {this_month()} fee=40 said=REFUSED doubt=none found=none",
+      "ATTEMPT acorn {this_month()} fee=52 said=APPROVED doubt=none found=none",
+    ]
+    expect look("GIFT {reference}") == look("FIND g web")
+
+    for request in ["FIND g app", "FIND g kiosk", "FIND h web", "GIFT g"] {
+      expect say("tess", request) == "ERR missing"
+    }
+
+    for other in ["page", "acorn"] { expect say(other, "GIFT {reference}") == "ERR unknown" }
+  })
+}
+
+test "a page's name is the rest of the line" {
+  with_workers([], () => {
+    close("page")
+    close("tess")
+    start(["PAGE_TOKENS=zoë's  big appeal:secret-token-of-web"])
+    open_page_and_staff()
+    expect say("page", "GIVE g 1000 USD t") == "UNROUTED g"
+    expect look("FIND g zoë's  big appeal") is [line]
+      and line.ends_with(" UNROUTED 1000 USD g zoë's  big appeal")
+    expect say("tess", "FIND g zoë's big appeal") == "ERR missing"
+  })
+}
+
+test "a malformed request from staff is rejected" {
+  with_workers([], () => {
+    for request in [
+      "GIFT", "GIFT ", "GIFT a b", "FIND", "FIND g", "FIND g ", "FIND  web", "FIND ö web",
+    ] {
+      expect say("tess", request) == "ERR bad"
+    }
+  })
+}
+
+test "an open attempt is stuck while its worker is silent or disconnected" {
+  with_workers(everyone, () => {
+    reference = give()
+    expect attempt_of("birch", reference) == "said=none doubt=none found=none"
+    wait(11s)
+    expect hear("birch") == "CHECK {reference}"
+    expect attempt_of("birch", reference) == "said=none doubt=stuck found=none"
+    expect say("birch", "PENDING {reference}") == "OK"
+    expect attempt_of("birch", reference) == "said=none doubt=none found=none"
+    close("birch")
+    wait(1s)
+    expect attempt_of("birch", reference) == "said=none doubt=stuck found=none"
+  })
+}
