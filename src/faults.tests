@@ -195,6 +195,27 @@ test "a refusal that's taken back stops the gift while that's still on its way t
   })
 }
 
+test "a contradiction about an ended gift is logged and has to be repeated, until it's saved" {
+  with_relay(() => {
+    reference = send_on_to_acorn()
+    expect say("acorn", "APPROVED {reference}") == "OK"
+    set_disk_fault(each(:full, :error))
+    for _ in 0..3 {
+      since = checkpoint()
+      expect say("birch", "APPROVED {reference}") == "ERR down"
+      expect since.was_logged("changed the outcome")
+    }
+
+    set_disk_fault(:ok)
+    wait(5s)
+    expect say("birch", "APPROVED {reference}") == "ERR conflict"
+    power_loss()
+    start([])
+    expect say("tess", "STAFF secret-token-of-tess\nGIFT {reference}")
+      .contains("said=REFUSED,APPROVED doubt=conflict")
+  })
+}
+
 test "no worker hears of a gift before it's on disk" {
   with_relay(() => {
     open_page("page")

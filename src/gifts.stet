@@ -21,7 +21,13 @@ pub type Outcome = approved | declined | refused
 
 // An attempt is open until its own worker gives its outcome. Its price and the month that it counts
 // toward are fixed when it begins.
-pub data Attempt { route: Route, month: time.YearMonth, outcome: Outcome? = none }
+pub data Attempt {
+  route: Route,
+  month: time.YearMonth,
+  outcome: Outcome? = none,
+  contradictions: List<Outcome> = [],  // The other outcomes that its worker went on to give.
+  is_in_conflict: Bool = false,
+}
 
 // Each attempt's worker numbers its own questions. The page's numbers count through the whole gift,
 // so that an answer meant for one processor can't be taken for another's.
@@ -84,8 +90,8 @@ pub type Gift {
   // A disputed gift asks its donor nothing.
   claim if @is_disputed { @attempts.size > 1 and @question is none }
 
-  // Only `settle` gives an attempt an outcome.
-  claim every method except [settle, begin_attempt] { @attempts == old @attempts }
+  // Only `settle` and `contradict` record an outcome.
+  claim every method except [settle, contradict, begin_attempt] { @attempts == old @attempts }
 
   // Only `answer` gives a question an answer.
   claim every method except [answer] { @question?.answer is none or @question == old @question }
@@ -161,6 +167,10 @@ pub fn Gift.has_tried(self, processor: Str) -> Bool {
   @attempts.any(attempt => attempt.route.processor == processor)
 }
 
+pub fn Gift.attempt_index(self, processor: Str) -> Size? {
+  @attempts.find_where(attempt => attempt.route.processor == processor)
+}
+
 pub fn Gift.begin_attempt(edit self, route: Route, month: time.YearMonth) {
   proved require @status() is :unrouted and not @has_tried(route.processor)
   claim @attempts == old @attempts + [Attempt { route, month }]
@@ -181,8 +191,7 @@ pub fn Gift.settle(edit self, processor: Processor, outcome: Outcome) -> Bool {
     self == old self
   }
 
-  index = @attempts.find_where(attempt => attempt.route.processor == processor)
-    else fail Rejection.missing
+  index = @attempt_index(processor) else fail Rejection.missing
   if @attempts[index].outcome is some(known) {
     if known != outcome { fail Rejection.conflict }
     return false
@@ -193,20 +202,34 @@ pub fn Gift.settle(edit self, processor: Processor, outcome: Outcome) -> Bool {
   true
 }
 
-// Whether this outcome takes back the worker's refusal, at a time when the gift can still be
-// stopped.
-pub fn Gift.is_refusal_taken_back(self, processor: Processor, outcome: Outcome) -> Bool {
-  claim result
-    == (outcome is :approved | :declined
-      and (any attempt in @attempts { attempt.outcome is none })
-      and any attempt in @attempts {
-        attempt.route.processor == processor and attempt.outcome is some(:refused)
-      })
+// Whether the worker has given its attempt an outcome, and this is another.
+pub fn Gift.is_contradicted(self, processor: Processor, outcome: Outcome) -> Bool {
+  claim result == any attempt in @attempts {
+    attempt.route.processor == processor and attempt.outcome is some(first) and first != outcome
+  }
 
-  outcome is not :refused
-    and @has_tried(processor)
-    and @holder() is some(holder)
-    and holder != processor
+  index = @attempt_index(processor) else return false
+  @attempts[index].outcome is some(first) and first != outcome
+}
+
+// The first outcome stands, and this one is kept for staff. Repeating it raises no new doubt.
+pub fn Gift.contradict(edit self, processor: Processor, outcome: Outcome) {
+  proved require @is_contradicted(processor, outcome)
+  claim @attempts.size == old @attempts.size
+  claim every i, was in old @attempts {
+    if was.route.processor == processor and not was.contradictions.has(outcome) {
+      @attempts[i].contradictions == was.contradictions + [outcome]
+        and @attempts[i]
+          == Attempt { ..was, contradictions: @attempts[i].contradictions, is_in_conflict: true }
+    } else {
+      @attempts[i] == was
+    }
+  }
+
+  index = @attempt_index(processor) else panic("the worker has given an outcome")
+  if @attempts[index].contradictions.has(outcome) { return }
+  @attempts[index].contradictions.push(outcome)
+  @attempts[index].is_in_conflict = true
 }
 
 // The donor may have been charged already, so the open attempt is the last. It stays open, since

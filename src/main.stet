@@ -30,6 +30,7 @@ claim never uses gifts.Gift.begin_attempt except [relay.try_next_route]
 // **A worker's own word.** An attempt gets an outcome only from a line that its worker has sent.
 // Each function here claims how it passes that line on to the one above.
 claim never uses gifts.Gift.settle except [relay.settle]
+claim never uses gifts.Gift.contradict except [relay.settle]
 claim never uses gifts.Gift.dispute except [relay.settle]
 claim never uses relay.settle except [workers.respond]
 claim never uses workers.respond except [workers.respond_to_all]

@@ -300,8 +300,11 @@ pub fn ask(
   if gift != found { state.gifts.put(key, gift) }
 }
 
-// Taking back a refusal is a conflict, but it can't be a failure, since that would save nothing.
-pub type Settlement = accepted | taken_back
+// A contradiction can't be a failure, since that would save nothing.
+pub type Settlement =
+  | accepted
+  | taken_back  // It contradicts the worker's refusal of a gift that's still open.
+  | too_late    // It contradicts the worker's outcome for a gift that has ended.
 
 pub fn settle(
   edit state: State,
@@ -319,12 +322,30 @@ pub fn settle(
     fails :missing and identical(state, old state)
   }
 
-  // It changes only the gift that's named, and only if this worker has it or takes back a refusal.
+  // It changes only the gift that's named, and only if this worker has it or contradicts itself.
   claim every key: GiftKey {
     state.gifts.row(key) == (old state).gifts.row(key)
       or ((old state).gifts.row(key) is some(was)
         and was.reference == reference
-        and (was.holder() == processor or was.is_refusal_taken_back(processor, outcome)))
+        and (was.holder() == processor or was.is_contradicted(processor, outcome)))
+  }
+
+  // **No contradiction is lost,** even if the gift has ended, and only a new one raises a doubt.
+  claim every key: GiftKey {
+    if (old state).gifts.row(key) is some(was) and was.reference == reference {
+      every i, attempt in was.attempts {
+        if attempt.route.processor == processor
+            and attempt.outcome is some(first)
+            and first != outcome {
+          succeeds
+            and result is :taken_back | :too_late
+            and state.gifts.row(key) is some(gift)
+            and gift.attempts[i].contradictions.has(outcome)
+            and gift.attempts[i].is_in_conflict
+              == (attempt.is_in_conflict or not attempt.contradictions.has(outcome))
+        }
+      }
+    }
   }
 
   // **A refusal that's taken back stops the gift.** It gets no attempt or outcome, and the errand
@@ -332,13 +353,14 @@ pub fn settle(
   claim every key: GiftKey {
     if (old state).gifts.row(key) is some(was)
         and was.reference == reference
-        and was.is_refusal_taken_back(processor, outcome)
+        and was.is_contradicted(processor, outcome)
         and was.holder() is some(holder) {
       succeeds
         and result is :taken_back
         and state.gifts.row(key) is some(gift)
         and gift.is_disputed
-        and gift.attempts == was.attempts
+        and gift.attempts.size == was.attempts.size
+        and gift.holder() == holder
         and if not was.is_disputed
             and (old state).switchboard.errands.row((holder, reference)) is not none {
               state.switchboard.errands.row((holder, reference))?.order == :cancel
@@ -376,14 +398,16 @@ pub fn settle(
   spec unsettled = found
   var gift = found
   _ = gift.give_up_on_silent_donor(now)
-  if gift.is_refusal_taken_back(processor, outcome) {
-    if not gift.is_disputed {
+  if gift.is_contradicted(processor, outcome) {
+    is_open = gift.holder() is not none
+    if is_open and not gift.is_disputed {
       gift.dispute()
       tell_holder(edit state, gift)
-      state.gifts.put(key, gift)
     }
 
-    return :taken_back
+    gift.contradict(processor, outcome)
+    if gift != found { state.gifts.put(key, gift) }
+    return if is_open { :taken_back } else { :too_late }
   }
 
   if not gift.settle(processor, outcome) { return :accepted }

@@ -26,7 +26,8 @@ data ModelGift {
   donation: Donation,
   status: Text = "unrouted",
   tried: List<Text> = [],
-  outcomes: Map<Text, Outcome> = Map(),
+  said: Map<Text, List<Outcome>> = Map(),
+  in_conflict: Set<Text> = Set(),
   fee: Int = 0,
   saved: Int = 0,
   month: Int = 0,
@@ -127,7 +128,14 @@ fn Model.report(edit self, id: Size, worker: Str, outcome: Outcome?) -> Rejectio
   is_late = @is_donor_late(id)
   edit gift = @gifts[id]
   if not gift.is_open_at(worker) {
-    if outcome is none or gift.outcomes.get(worker) == outcome { return none }
+    edit said = gift.said.get(worker) else panic("its attempt has ended")
+    latest = try outcome
+    if not said.has(latest) {
+      said.push(latest)
+      gift.in_conflict.add(worker)
+    }
+
+    if said[0] == latest { return none }
     if gift.status == "pending" and not gift.was_taken_back {
       gift.was_taken_back = true
       gift.question = none
@@ -139,7 +147,7 @@ fn Model.report(edit self, id: Size, worker: Str, outcome: Outcome?) -> Rejectio
 
   gift.lateness = 0
   known = try outcome
-  gift.outcomes[worker] = known
+  gift.said[worker] = [known]
   gift.question = none
   if is_late { gift.has_donor_left = true }
   match known {
@@ -239,14 +247,16 @@ fn Pair.give(edit self, id: Size, donation: Donation) {
 fn Pair.report(edit self, id: Size, worker: Processor, outcome: Outcome?) {
   if not @model.connected.has(worker) { return }
 
-  // A conflict that takes back a refusal is saved, so it comes as a result.
+  // A conflict is saved, so it comes as a result.
   expected = @model.report(id, worker, outcome)
-  is_taken_back = expected is some(:conflict) and @model.gifts[id].status == "pending"
-  @change(if is_taken_back { none } else { expected }, (state, tx, rates) => match outcome {
+  is_conflict = expected is some(:conflict)
+  is_taken_back = is_conflict and @model.gifts[id].status == "pending"
+  @change(if is_conflict { none } else { expected }, (state, tx, rates) => match outcome {
     none => note_pending(edit state, worker, reference_of(id))
     some(known) => {
       settlement = settle(edit state, tx.now, rates, worker, reference_of(id), known)
       expect (settlement is :taken_back) == is_taken_back
+      expect (settlement is :taken_back | :too_late) == is_conflict
     }
   })
 }
@@ -333,6 +343,13 @@ fn Pair.expect_same_gifts(self) {
   for id, expected in @model.gifts {
     gift = @state.gift(key_of(id))
     expect gift.attempts.map(attempt => copy attempt.route.processor) == expected.tried
+    for attempt in gift.attempts {
+      said = expected.said.get(attempt.route.processor) else []
+      expect attempt.outcome == said.first()
+      expect attempt.contradictions == said.filter(later => later != said[0])
+      expect attempt.is_in_conflict == expected.in_conflict.has(attempt.route.processor)
+    }
+
     is_asking = expected.question is some(asked) and asked.answer is none
     match gift.status() {
       :paid(route) => expect expected.status == "paid" and route.fee == expected.fee

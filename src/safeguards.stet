@@ -74,32 +74,46 @@ pub fn adds_no_answer(before: State, after: State) -> Bool {
 }
 
 fn outcome_count(row: Gift?) -> Int {
-  row?.attempts.count(attempt => attempt.outcome is not none) else 0
+  gift = row else return 0
+  gift.attempts.count(attempt => attempt.outcome is not none)
+    + gift.attempts.sum(attempt => attempt.contradictions.size)
 }
 
 fn is_one_more(was: Int?, now: Int?) -> Bool { now == (was else 0) + 1 }
 
 fn is_disputed(row: Gift?) -> Bool { row is some(gift) and gift.is_disputed }
 
+fn is_open(gift: Gift) -> Bool { gift.attempts.last() is some(last) and last.outcome is none }
+
 fn keeps_history(old_row: Gift?, new_row: Gift?) -> Bool {
   now = new_row else return false
   was = old_row else return true
-  was.attempts.last() is some(last)
-    and last.outcome is none
-    and now.donation == was.donation
+  now.donation == was.donation
     and now.reference == was.reference
+    and (is_open(was) or keeps_ending(was, now))
     and now.attempts.size >= was.attempts.size
-    and every i in 0..was.attempts.size {
-      was.attempts[i] == now.attempts[i]
-        or was.attempts[i] == Attempt { ..now.attempts[i], outcome: none }
-    }
+    and every i in 0..was.attempts.size { keeps_attempt(was.attempts[i], now.attempts[i]) }
 }
 
-// **An ending is final.** `keeps_history` allows no change to a gift that a page was told has
-// ended.
-pub proof fn ended_gift_never_changes(was: Gift, now: Gift?) {
-  claim if was.status() is :paid(_) | :declined | :disputed | :abandoned | :unrouted {
-    not keeps_history(was, now)
+fn keeps_attempt(was: Attempt, now: Attempt) -> Bool {
+  now.route == was.route
+    and now.month == was.month
+    and (was.outcome is none or now.outcome == was.outcome)
+    and now.contradictions.first_items(was.contradictions.size) == was.contradictions
+}
+
+fn keeps_ending(was: Gift, now: Gift) -> Bool {
+  now.attempts.size == was.attempts.size
+    and now.question_count == was.question_count
+    and now.has_donor_left == was.has_donor_left
+    and now.is_disputed == was.is_disputed
+}
+
+// **An ending is final.** `keeps_history` allows no change to what a page is told of a gift that
+// has ended.
+pub proof fn ending_never_changes(was: Gift, now: Gift?) {
+  claim if was.status() is not :pending | :asking(_, _) and keeps_history(was, now) {
+    now is some(gift) and gift.status() == was.status()
   }
 }
 

@@ -69,7 +69,7 @@ fn state_with_second_attempt() -> State {
 test "a disputed gift can't be sent on, or stop being disputed" {
   undisputed = state_with_second_attempt()
   var disputed = copy undisputed, sent_on = copy undisputed
-  _ = relay.settle(edit disputed, Moment.epoch(), sample.parsed_rates(), "birch", "ref", :approved)
+  expect disputed.gifts.update(key, gift => gift.dispute())
   _ = relay.settle(edit sent_on, Moment.epoch(), sample.parsed_rates(), "acorn", "ref", :refused)
 
   expect broken_rule(undisputed, (_, gift) => gift.dispute()) == ""
@@ -78,6 +78,21 @@ test "a disputed gift can't be sent on, or stop being disputed" {
     gift = sent_on.gift(key)
     gift.dispute()
   }).contains("disputed")
+}
+
+test "a contradiction can't be forgotten or swapped, or dispute a gift that has ended" {
+  (now, rates) = (Moment.epoch(), sample.parsed_rates())
+  var ended = state_with_second_attempt()
+  _ = relay.settle(edit ended, now, rates, "acorn", "ref", :declined)
+  expect broken_rule(ended, (_, gift) => gift.contradict("birch", :approved)) == ""
+  expect broken_rule(ended, (_, gift) => gift.dispute()).contains("ending")
+
+  var contradicted = copy ended
+  _ = relay.settle(edit contradicted, now, rates, "birch", "ref", :approved)
+  expect broken_rule(contradicted, (_, gift) => {
+    gift = ended.gift(key)
+    if each(false, true) { gift.contradict("birch", :declined) }
+  }).contains("history")
 }
 
 test "the totals can't miss an approved gift, or move without one" {

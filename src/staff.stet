@@ -59,9 +59,13 @@ fn gift_line(key: GiftKey, gift: Gift) -> Text {
 
 fn attempt_line(attempt: Attempt, board: Switchboard) -> Text {
   price = "{attempt.route.processor} {attempt.month} fee={attempt.route.fee}"
-  said = attempt.outcome?.name.upper_ascii() else "none"
   doubt = doubts.about(attempt, board)?.name else "none"
-  "ATTEMPT {price} said={said} doubt={doubt} found=none"
+  "ATTEMPT {price} said={said(attempt)} doubt={doubt} found=none"
+}
+
+fn said(attempt: Attempt) -> Text {
+  first = attempt.outcome else return "none"
+  ([first] + attempt.contradictions).map(outcome => outcome.name.upper_ascii()).join(",")
 }
 
 // ## The books

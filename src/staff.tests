@@ -1,5 +1,5 @@
 // Runs the real main, with tess as the member of staff.
-import server/scenarios { close, start, wait }
+import server/scenarios { close, kill, start, wait }
 import ./main
 import ./sample
 import ./scene { hear, hear_charge, open_page, open_workers, say, this_month }
@@ -21,6 +21,15 @@ fn with_workers(workers: [Str], scenario: fn()) {
 fn open_page_and_staff() {
   open_page("page")
   expect say("tess", "STAFF secret-token-of-tess") == "OK"
+}
+
+// Kills the relay, which had these workers connected, and starts it again without them.
+fn restart(workers: [Str]) {
+  kill()
+  for connection in ["page", "tess"] { close(connection) }
+  for worker in workers { close(worker) }
+  start([])
+  open_page_and_staff()
 }
 
 // Returns the lines that follow `OK n`.
@@ -108,5 +117,22 @@ test "an open attempt is stuck while its worker is silent or disconnected" {
     close("birch")
     wait(1s)
     expect attempt_of("birch", reference) == "said=none doubt=stuck found=none"
+  })
+}
+
+test "each different outcome is saved once, even after the gift has ended" {
+  with_workers(["birch"], () => {
+    reference = give()
+    expect say("birch", "REFUSED {reference}") == "OK"
+    for outcome in ["DECLINED", "APPROVED", "DECLINED"] {
+      expect say("birch", "{outcome} {reference}") == "ERR conflict"
+    }
+
+    expect say("birch", "REFUSED {reference}") == "OK"
+    restart(["birch"])
+    expect attempt_of("birch", reference)
+      == "said=REFUSED,DECLINED,APPROVED doubt=conflict found=none"
+    expect say("page", "WAIT g") == "UNROUTED g"
+    expect look("REPORT {this_month()}") == []
   })
 }

@@ -6,7 +6,7 @@ import server/rules
 import server/saved_state { Tx }
 import server/store
 import ./fields { Processor }
-import ./gifts { Gift, GiftKey, Reference }
+import ./gifts { Gift, GiftKey, Outcome, Reference }
 import ./rejection { Rejection }
 import ./safeguards
 import ./switchboard { ErrandKey, Switchboard }
@@ -49,7 +49,7 @@ pub State is saved_state.Stored {
   // This runs after every change, and nothing is saved if a rule is broken.
   fn rules(before: State, after: State, edit tx: Tx) {
     kept_histories = tx.keeps_rule(
-      "a gift's history is only added to, and an ended gift never changes",
+      "a gift's history is only added to, and its ending never changes",
       safeguards.keeps_histories(before, after),
     )
     proved require kept_histories
@@ -168,6 +168,16 @@ pub fn State.gift(self, key: GiftKey) -> Gift { @gifts.get(key) else fail Reject
 
 pub fn State.gift_with_reference(self, reference: Reference) -> (GiftKey, Gift) {
   @gifts.find(it => it.reference, reference) else fail Rejection.missing
+}
+
+pub fn State.is_contradicted(
+  self,
+  processor: Processor,
+  reference: Reference,
+  outcome: Outcome,
+) -> Bool {
+  (_, gift) = @gifts.find(it => it.reference, reference) else return false
+  gift.is_contradicted(processor, outcome)
 }
 
 pub fn State.gifts_with_silent_donors(self, now: Moment) -> List<GiftKey> {

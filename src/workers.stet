@@ -161,17 +161,23 @@ fn settle(rates: Rates, processor: Processor, reference: Str, outcome: Outcome) 
     made = relay.settle(edit state, tx.now, rates, processor, reference, outcome)
 
     // This doesn't wait for the commit, so that it's logged even if it can't be saved.
-    if made is :taken_back {
-      log_conflict(processor, reference, outcome, "disputes the gift")
+    match made {
+      :accepted => {}
+      :taken_back => log_conflict(processor, reference, outcome, "disputes the gift")
+      :too_late => log_conflict(processor, reference, outcome, "comes after the gift ended")
     }
 
     made
-  }) catch Rejection(:conflict) {
-    log_conflict(processor, reference, outcome, "is ignored")
-    fail Rejection.conflict
+  }) catch Rejection(:down) {
+    // A store whose disk has failed doesn't run the change at all.
+    if database.state().is_contradicted(processor, reference, outcome) {
+      log_conflict(processor, reference, outcome, "has to be repeated")
+    }
+
+    fail Rejection.down
   }
 
-  if settlement is :taken_back { fail Rejection.conflict }
+  if settlement is :taken_back | :too_late { fail Rejection.conflict }
 }
 
 // The donor may have been charged twice, or told something false, so a person has to look.
