@@ -99,7 +99,29 @@ pub type Gift {
   // Only `dispute` begins a dispute, and nothing ends one.
   claim every method except [dispute] { @is_disputed == old @is_disputed }
 
-pub Gift is store.Row, Equal
+pub Gift is Equal
+
+pub Gift is store.Row {
+  version = 2
+
+  // Nobody recorded which refusal was taken back, so each that sent a disputed gift on is in doubt.
+  fn upgrade(take old: GiftV1) -> Gift {
+    Gift {
+      donation: old.donation,
+      reference: old.reference,
+      attempts: List.filled_by(old.attempts.size, i => Attempt {
+        route: old.attempts[i].route,
+        month: old.attempts[i].month,
+        outcome: old.attempts[i].outcome,
+        is_in_conflict: old.is_disputed and i < old.attempts.size - 1,
+      }),
+      question: old.question,
+      question_count: old.question_count,
+      has_donor_left: old.has_donor_left,
+      is_disputed: old.is_disputed,
+    }
+  }
+}
 
 pub fn Gift.new(donation: Donation, reference: Reference) -> Gift { Gift { donation, reference } }
 
@@ -324,3 +346,35 @@ pub fn Gift.give_up_on_silent_donor(edit self, now: Moment) -> Bool {
   @has_donor_left = true
   true
 }
+
+// ## Old data
+
+data AttemptV1 { route: Route, month: time.YearMonth, outcome: Outcome? = none }
+
+// A gift as it was saved before contradictions were.
+type GiftV1 {
+  donation: Donation,
+  reference: Reference,
+  attempts: List<AttemptV1> = [],
+  question: Question? = none,
+  question_count: Int = 0,
+  has_donor_left: Bool = false,
+  is_disputed: Bool = false,
+}
+  claim every i in 1..@attempts.size { @attempts[i - 1].outcome is some(:refused) }
+
+  // allow(slow-guard): a gift has at most one attempt for each of the charity's processors.
+  claim every i in 0..@attempts.size {
+    every j in 0..i { @attempts[i].route.processor != @attempts[j].route.processor }
+  }
+
+  claim if @question is some(question) {
+    @attempts.size > 0
+      and @attempts[@attempts.size - 1].outcome is none
+      and question.page_number == @question_count
+      and not @has_donor_left
+  }
+
+  claim if @is_disputed { @attempts.size > 1 and @question is none }
+
+pub GiftV1 is store.Row

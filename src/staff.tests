@@ -136,3 +136,45 @@ test "each different outcome is saved once, even after the gift has ended" {
     expect look("REPORT {this_month()}") == []
   })
 }
+
+// ## Old data
+
+// This is the data folder of the last build that didn't save contradictions. Birch refused each
+// gift, and took that back for all but `plain`.
+const old_state_0: [u8] = embed "old_data/state.0"
+const old_state_1: [u8] = embed "old_data/state.1"
+
+fn with_old_data(scenario: fn()) {
+  files = [
+    ("rates.json", sample.rates_json),
+    ("data/state.0", old_state_0),
+    ("data/state.1", old_state_1),
+  ]
+  scenarios.run(main.main, settings: scene.settings, files: files, () => {
+    open_page_and_staff()
+    scenario()
+  })
+}
+
+// Returns the gift's status, and then each attempt's doubt.
+fn doubts_of(id: Str) -> Text {
+  look("FIND {id} web")
+    .map(line => match line.words().list() {
+      ["GIFT", _, status, ..] => copy status
+      ["ATTEMPT", _, _, _, _, doubt, ..] => copy doubt
+      else => panic("tess was sent {line}")
+    })
+    .join(" ")
+}
+
+test "in a gift that was disputed before, each attempt but the last is in conflict" {
+  with_old_data(
+    () => for _ in 0..2 {
+      expect doubts_of("plain") == "PAID doubt=none doubt=none"
+      expect doubts_of("paid") == "PAID doubt=conflict doubt=none"
+      expect doubts_of("ended") == "DISPUTED doubt=conflict doubt=conflict doubt=none"
+      expect doubts_of("open") == "PENDING doubt=conflict doubt=stuck"
+      restart([])
+    }
+  )
+}
