@@ -10,6 +10,8 @@ import ./switchboard { Switchboard }
 import ./totals { Total }
 import ./wire
 
+const max_lines = 1_000
+
 pub fn serve(edit connection: listener.Connection) {
   connection.send("OK\n")
   loop {
@@ -33,6 +35,7 @@ fn respond(line: [u8]) -> Text {
       state = database.state()
       describe(key, state.gift(key), state.switchboard)
     }
+    ("DOUBTS", _) => list_doubts(database.state(), wire.cursor(arguments))
     ("REPORT", [month]) => report(database.state(), wire.month(month))
     ("PING", []) => "OK"
     ("GIFT" | "FIND" | "REPORT" | "PING", _) => fail Rejection.bad
@@ -49,6 +52,13 @@ fn listing(take lines: List<Text>) -> Text {
 
 pub fn describe(key: GiftKey, gift: Gift, board: Switchboard) -> Text {
   listing([gift_line(key, gift)] + gift.attempts.map(attempt => attempt_line(attempt, board)))
+}
+
+pub fn list_doubts(state: State, after: Str) -> Text {
+  listing(doubts.references(state, after, max_lines).map(reference => {
+    (key, gift) = state.gift_with_reference(reference)
+    gift_line(key, gift)
+  }))
 }
 
 fn gift_line(key: GiftKey, gift: Gift) -> Text {

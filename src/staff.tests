@@ -1,5 +1,5 @@
 // Runs the real main, with tess as the member of staff.
-import server/scenarios { close, kill, start, wait }
+import server/scenarios { close, kill, start, wait, write_file }
 import ./main
 import ./sample
 import ./scene { hear, hear_charge, open_page, open_workers, say, this_month }
@@ -99,6 +99,7 @@ test "a malformed request from staff is rejected" {
   with_workers([], () => {
     for request in [
       "GIFT", "GIFT ", "GIFT a b", "FIND", "FIND g", "FIND g ", "FIND  web", "FIND ö web",
+      "DOUBTS ", "DOUBTS a b",
     ] {
       expect say("tess", request) == "ERR bad"
     }
@@ -134,6 +135,45 @@ test "each different outcome is saved once, even after the gift has ended" {
       == "said=REFUSED,DECLINED,APPROVED doubt=conflict found=none"
     expect say("page", "WAIT g") == "UNROUTED g"
     expect look("REPORT {this_month()}") == []
+  })
+}
+
+// ## Doubts
+
+test "each gift in doubt is listed once, in order, from after any word" {
+  with_workers(everyone, () => {
+    both = send_on_to_acorn()
+    expect say("birch", "APPROVED {both}") == "ERR conflict"
+    expect hear("acorn") == "CANCEL {both}"
+    var lines: List<Text> = ["GIFT {both} PENDING 1000 USD g web"]
+    routes = [("acorn", "9000 USD"), ("birch", "1000 USD"), ("cedar", "1000 EUR")]
+    for id in 0..9 {
+      (worker, money) = routes[id % 3]
+      expect say("page{id}", "PAGE secret-token-of-web\nGIVE {id} {money} t") == "OK"
+      reference = hear_charge(worker, "{money} t")
+      if worker != "birch" { lines.push("GIFT {reference} PENDING {money} {id} web") }
+    }
+
+    expect look("DOUBTS") == lines[..1]
+    for worker in ["acorn", "cedar"] { close(worker) }
+    wait(1s)
+    lines.sort()
+    expect look("DOUBTS") == lines and look("DOUBTS !") == lines
+    for at, line in lines {
+      expect look("DOUBTS {line.words().list()[1]}") == lines[at + 1..]
+    }
+
+    expect look("DOUBTS {"é".repeat(2_000)}") == []
+  })
+}
+
+test "a gift is stuck even if its processor has left the settings" {
+  with_workers(["birch"], () => {
+    reference = give()
+    write_file("rates.json", `{"plans": []}`)
+    start(["WORKER_TOKENS=acorn:secret-token-of-acorn"])
+    restart(["birch"])
+    expect look("DOUBTS") == ["GIFT {reference} PENDING 1000 USD g web"]
   })
 }
 
@@ -174,6 +214,7 @@ test "in a gift that was disputed before, each attempt but the last is in confli
       expect doubts_of("paid") == "PAID doubt=conflict doubt=none"
       expect doubts_of("ended") == "DISPUTED doubt=conflict doubt=conflict doubt=none"
       expect doubts_of("open") == "PENDING doubt=conflict doubt=stuck"
+      expect look("DOUBTS").size == 3
       restart([])
     }
   )

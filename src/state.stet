@@ -17,6 +17,8 @@ pub data GiftIndexes {
   holder: store.Index<Processor>,
   open_by_page: store.Index<Text>,
   answer_deadline: store.Index<Moment>,
+  open: store.Index<(Processor, Reference)>,
+  in_conflict: store.Index<Reference>,
 }
 
 pub GiftIndexes is store.Indexes<GiftKey, Gift> {
@@ -25,9 +27,11 @@ pub GiftIndexes is store.Indexes<GiftKey, Gift> {
     if gift.holder() is some(processor) {
       @holder.add(processor)
       @open_by_page.add(key.0)
+      @open.add((processor, gift.reference))
     }
 
     if gift.answer_deadline() is some(deadline) { @answer_deadline.add(deadline) }
+    if gift.attempts.any(attempt => attempt.is_in_conflict) { @in_conflict.add(gift.reference) }
   }
 }
 

@@ -20,6 +20,15 @@ pub fn name(words: [Str]) -> Text {
   text
 }
 
+// A list starts after its last argument, which is optional. Every reference sorts after "".
+pub fn cursor(words: [Str]) -> Text {
+  match words {
+    [] => ""
+    [after] if not after.is_empty() => after
+    else => fail Rejection.bad
+  }
+}
+
 // A message is the rest of its line, once that's been cleaned.
 pub fn message(words: [Str]) -> Message {
   // No control character or direction mark is passed on.
