@@ -7,7 +7,7 @@ import ./gifts { Attempt, Gift, GiftKey }
 import ./rejection { Rejection }
 import ./state { database, State }
 import ./switchboard { Switchboard }
-import ./totals { Total }
+import ./totals { Total, TotalKey }
 import ./wire
 
 const max_lines = 1_000
@@ -36,9 +36,13 @@ fn respond(line: [u8]) -> Text {
       describe(key, state.gift(key), state.switchboard)
     }
     ("DOUBTS", _) => list_doubts(database.state(), wire.cursor(arguments))
+    ("STATEMENT", [month, processor, currency, ..]) => {
+      key: TotalKey = (wire.month(month).first_day(), wire.currency(currency), wire.word(processor))
+      statement(database.state(), key, wire.cursor(arguments[3..]))
+    }
     ("REPORT", [month]) => report(database.state(), wire.month(month))
     ("PING", []) => "OK"
-    ("GIFT" | "FIND" | "REPORT" | "PING", _) => fail Rejection.bad
+    ("GIFT" | "FIND" | "STATEMENT" | "REPORT" | "PING", _) => fail Rejection.bad
     else => fail Rejection.unknown
   }
 }
@@ -79,6 +83,19 @@ fn said(attempt: Attempt) -> Text {
 }
 
 // ## The books
+
+// Lists the gifts that make up one line of the report.
+pub fn statement(state: State, key: TotalKey, after: Str) -> Text {
+  (month, currency, processor) = key
+  counted = state.gifts.all_by(it => it.statement).under(key)
+  items = counted.after((month, currency, processor, after)).limit(max_lines)
+  listing(items.map(row => row.read(item_line)))
+}
+
+fn item_line(gift: Gift) -> Text {
+  (_, share) = totals.share_of(gift) else panic("only a gift that counts is on a statement")
+  "ITEM {gift.reference} {share.volume} {share.fees}"
+}
 
 // Currencies are never converted, so each has its own sum.
 pub fn report(state: State, month: time.YearMonth) -> Text {

@@ -1,5 +1,5 @@
 // Runs the real main, with tess as the member of staff.
-import server/scenarios { close, kill, start, wait, write_file }
+import server/scenarios { close, kill, start, wait, write_bytes, write_file }
 import ./main
 import ./sample
 import ./scene { hear, hear_charge, open_page, open_workers, say, this_month }
@@ -73,6 +73,8 @@ test "staff find a donor's gift by its id or its reference" {
       "ATTEMPT acorn {this_month()} fee=52 said=APPROVED doubt=none found=none",
     ]
     expect look("GIFT {reference}") == look("FIND g web")
+    expect look("STATEMENT {this_month()} acorn USD") == ["ITEM {reference} 1000 52"]
+    expect look("STATEMENT {this_month()} birch USD") == [] and look("DOUBTS") == []
 
     for request in ["FIND g app", "FIND g kiosk", "FIND h web", "GIFT g"] {
       expect say("tess", request) == "ERR missing"
@@ -98,8 +100,22 @@ test "a page's name is the rest of the line" {
 test "a malformed request from staff is rejected" {
   with_workers([], () => {
     for request in [
-      "GIFT", "GIFT ", "GIFT a b", "FIND", "FIND g", "FIND g ", "FIND  web", "FIND ö web",
-      "DOUBTS ", "DOUBTS a b",
+      "GIFT",
+      "GIFT ",
+      "GIFT a b",
+      "FIND",
+      "FIND g",
+      "FIND g ",
+      "FIND  web",
+      "FIND ö web",
+      "DOUBTS ",
+      "DOUBTS a b",
+      "STATEMENT 2027-01 acorn",
+      "STATEMENT 2027-13 acorn USD",
+      "STATEMENT 2027-01 acorn usd",
+      "STATEMENT 2027-01  USD",
+      "STATEMENT 2027-01 acorn USD ",
+      "STATEMENT 2027-01 acorn USD a b",
     ] {
       expect say("tess", request) == "ERR bad"
     }
@@ -174,6 +190,36 @@ test "a gift is stuck even if its processor has left the settings" {
     start(["WORKER_TOKENS=acorn:secret-token-of-acorn"])
     restart(["birch"])
     expect look("DOUBTS") == ["GIFT {reference} PENDING 1000 USD g web"]
+  })
+}
+
+// ## Statements
+
+test "a long statement comes in parts, which add up to its line of the report" {
+  with_workers(["acorn"], () => {
+    var items = List<Text>()
+    for page in 0..91 { open_page("page{page}") }
+    for round in 0..11 {
+      for page in 0..91 {
+        _ = write_bytes("page{page}", "GIVE {round}-{page} 1000 USD t\n", 1ms)
+      }
+
+      references = hear("acorn").lines().map(order => copy order.words().list()[1])
+      _ = say("acorn", references.map(reference => "APPROVED {reference}").join("\n"))
+      items.append(references.map(reference => "ITEM {reference} 1000 52"))
+    }
+
+    items.sort()
+    request = "STATEMENT {this_month()} acorn USD"
+    expect items.size == 1_001 and look(request) == items[..1_000]
+    expect look("{request} {items[999].words().list()[1]}") == items[1_000..]
+    expect look("{request} {items[1_000].words().list()[1]}") == []
+    expect look("REPORT {this_month()}").first()
+      == "ROUTE acorn USD gifts=1001 volume=1001000 fees=52052 saved=0"
+
+    for other in ["0000-01 acorn USD", "{this_month()} acor USD", "{this_month()} acorn EUR"] {
+      expect look("STATEMENT {other}") == []
+    }
   })
 }
 

@@ -5,7 +5,7 @@ import server/config
 import server/rules
 import server/saved_state { Tx }
 import server/store
-import ./fields { Processor }
+import ./fields { Currency, Processor }
 import ./gifts { Gift, GiftKey, Outcome, Reference }
 import ./rejection { Rejection }
 import ./safeguards
@@ -19,6 +19,7 @@ pub data GiftIndexes {
   answer_deadline: store.Index<Moment>,
   open: store.Index<(Processor, Reference)>,
   in_conflict: store.Index<Reference>,
+  statement: store.Index<(time.Date, Currency, Processor, Reference)>,
 }
 
 pub GiftIndexes is store.Indexes<GiftKey, Gift> {
@@ -32,6 +33,9 @@ pub GiftIndexes is store.Indexes<GiftKey, Gift> {
 
     if gift.answer_deadline() is some(deadline) { @answer_deadline.add(deadline) }
     if gift.attempts.any(attempt => attempt.is_in_conflict) { @in_conflict.add(gift.reference) }
+    if totals.share_of(gift) is some(((month, currency, processor), _)) {
+      @statement.add((month, currency, processor, gift.reference))
+    }
   }
 }
 
