@@ -19,6 +19,11 @@ pub data Donation { amount: Amount, currency: Currency, token: Word }
 // A decline is final. A refusal is temporary, and promises that the attempt will never charge.
 pub type Outcome = approved | declined | refused
 
+pub type Verdict = charged | uncharged
+
+// What a member of staff saw in the processor's own records.
+pub data Finding { verdict: Verdict, by: Text }
+
 // An attempt is open until its own worker gives its outcome. Its price and the month that it counts
 // toward are fixed when it begins.
 pub data Attempt {
@@ -27,6 +32,11 @@ pub data Attempt {
   outcome: Outcome? = none,
   contradictions: List<Outcome> = [],  // The other outcomes that its worker went on to give.
   is_in_conflict: Bool = false,
+  finding: Finding? = none,
+}
+
+pub fn Attempt.is_charged(self) -> Bool {
+  if @finding is some(found) { found.verdict is :charged } else { @outcome is some(:approved) }
 }
 
 // Each attempt's worker numbers its own questions. The page's numbers count through the whole gift,
@@ -90,8 +100,10 @@ pub type Gift {
   // A disputed gift asks its donor nothing.
   claim if @is_disputed { @attempts.size > 1 and @question is none }
 
-  // Only `settle` and `contradict` record an outcome.
-  claim every method except [settle, contradict, begin_attempt] { @attempts == old @attempts }
+  // Only `settle` and `contradict` record an outcome, and only `record_finding` a finding.
+  claim every method except [settle, contradict, record_finding, begin_attempt] {
+    @attempts == old @attempts
+  }
 
   // Only `answer` gives a question an answer.
   claim every method except [answer] { @question?.answer is none or @question == old @question }
@@ -262,6 +274,19 @@ pub fn Gift.dispute(edit self) {
 
   @question = none
   @is_disputed = true
+}
+
+// ## Findings
+
+pub fn Gift.record_finding(edit self, index: Size, finding: Finding) {
+  proved require index < @attempts.size
+  claim @attempts.size == old @attempts.size
+  claim every i, was in old @attempts {
+    @attempts[i] == if i == index { Attempt { ..was, finding, is_in_conflict: false } } else { was }
+  }
+
+  @attempts[index].finding = finding
+  @attempts[index].is_in_conflict = false
 }
 
 // ## Verification

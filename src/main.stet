@@ -18,6 +18,7 @@ import ./privacy
 import ./rates { Rates }
 import ./relay { Quota }
 import ./reminders
+import ./staff
 import ./state { database }
 import ./switchboard
 import ./talk
@@ -49,7 +50,13 @@ claim never uses relay.answer except [pages.respond]
 claim never uses pages.respond except [pages.serve]
 claim never uses pages.serve except [talk.serve]
 
-// However a Gift was built, no other change can save an outcome or an answer.
+// A finding comes only from a line that a member of staff has sent.
+claim never uses gifts.Gift.record_finding except [relay.record_finding]
+claim never uses relay.record_finding except [staff.respond]
+claim never uses staff.respond except [staff.serve]
+claim never uses staff.serve except [talk.serve]
+
+// However a Gift was built, no other change can save an outcome, an answer or a finding.
 claim never uses saved_state.Database.change except [state.commit]
 
 claim never uses state.commit except [
@@ -57,10 +64,12 @@ claim never uses state.commit except [
   state.save_gift,
   state.save_outcome,
   state.save_answer,
+  state.save_finding,
 ]
 
 claim never uses state.save_outcome except [workers.settle]
 claim never uses state.save_answer except [pages.respond]
+claim never uses state.save_finding except [staff.respond]
 
 data Options is cli.Cli {
   listen: net.Address,          // where clients connect

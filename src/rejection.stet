@@ -4,8 +4,8 @@ pub type Rejection =
   | denied    // The access token is wrong. The connection is closed.
   | replaced  // The worker has signed in again elsewhere. This connection is closed.
   | bad       // An argument is missing, malformed or out of range.
-  | missing   // This client has no such gift.
+  | missing   // This client has no such gift or attempt.
   | conflict  // That gift, outcome, question or answer was given differently before.
-  | stale     // That question isn't waiting for an answer.
+  | stale     // That question isn't waiting for an answer, or that attempt isn't in doubt.
   | busy      // The page has too many gifts open or made today, or a sign-in found no room.
   | down      // The change couldn't be confirmed as saved. It's safe to send the line again.

@@ -2,8 +2,9 @@
 // none of them waits.
 import time
 import server/saved_state { Tx }
+import ./doubts
 import ./fields { Message, Processor, Volume }
-import ./gifts { Attempt, Donation, Gift, GiftKey, Outcome, Reference }
+import ./gifts { Attempt, Donation, Finding, Gift, GiftKey, Outcome, Reference }
 import ./rates { Plan, Rates }
 import ./rejection { Rejection }
 import ./routing { Candidates, Route }
@@ -434,12 +435,41 @@ pub fn settle(
     is_routed(unsettled, gift, old state, state, rates, now)
   }
 
-  if totals.share_of(gift) is some((total_key, share)) {
-    state.totals.put(total_key, state.total(total_key).plus(share))
-  }
-
+  recount(edit state, found, gift)
   state.gifts.put(key, gift)
   :accepted
+}
+
+// A gift may already count by an earlier attempt, on another route or in another month.
+fn recount(edit state: State, was: Gift, gift: Gift) {
+  if totals.share_of(was) is some((key, share)) {
+    state.totals.put(key, state.total(key).minus(share))
+  }
+
+  if totals.share_of(gift) is some((key, share)) {
+    state.totals.put(key, state.total(key).plus(share))
+  }
+}
+
+// ## Staff
+
+pub fn record_finding(
+  edit state: State,
+  reference: Reference,
+  processor: Processor,
+  finding: Finding,
+) {
+  (key, was) = state.gift_with_reference(reference)
+  index = was.attempt_index(processor) else fail Rejection.missing
+  attempt = was.attempts[index]
+  if attempt.finding is none and doubts.about(attempt, state.switchboard) is not some(:conflict) {
+    fail Rejection.stale
+  }
+
+  var gift = was
+  gift.record_finding(index, finding)
+  recount(edit state, was, gift)
+  state.gifts.put(key, gift)
 }
 
 // ## Silence

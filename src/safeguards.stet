@@ -18,6 +18,10 @@ pub inline fn stops_when_disputed(before: State, after: State) -> Bool {
   after.gifts.all_changes(before.gifts, (_, was, now) => keeps_dispute(was, now))
 }
 
+pub inline fn stops_when_found(before: State, after: State) -> Bool {
+  after.gifts.all_changes(before.gifts, (_, was, now) => stays_once_found(was, now))
+}
+
 pub inline fn totals_add_up(before: State, after: State) -> Bool {
   adds_up(before, after, total => total.gifts, (_, _) => 1)
     and adds_up(before, after, total => total.volume, (gift, _) => gift.donation.amount)
@@ -73,6 +77,13 @@ pub fn adds_no_answer(before: State, after: State) -> Bool {
   )
 }
 
+pub fn adds_no_finding(before: State, after: State) -> Bool {
+  after.gifts.all_changes(before.gifts, (_, was, now) => {
+    gift = now else return true
+    every i, attempt in gift.attempts { attempt.finding == was?.attempts.get(i)?.finding }
+  })
+}
+
 fn outcome_count(row: Gift?) -> Int {
   gift = row else return 0
   gift.attempts.count(attempt => attempt.outcome is not none)
@@ -99,6 +110,7 @@ fn keeps_attempt(was: Attempt, now: Attempt) -> Bool {
   now.route == was.route
     and now.month == was.month
     and (was.outcome is none or now.outcome == was.outcome)
+    and (was.finding is none or now.finding is not none)
     and now.contradictions.first_items(was.contradictions.size) == was.contradictions
 }
 
@@ -130,7 +142,12 @@ fn keeps_dispute(was: Gift?, now: Gift?) -> Bool {
   if is_disputed(now) { now?.attempts.size == was?.attempts.size } else { not is_disputed(was) }
 }
 
-// Whether one figure of the totals has moved by just what the approved attempts are worth.
+fn stays_once_found(was: Gift?, now: Gift?) -> Bool {
+  gift = now else return true
+  was?.attempts.size == gift.attempts.size or gift.attempts.all(attempt => attempt.finding is none)
+}
+
+// Whether one figure of the totals has moved by just what the attempts that count are worth.
 inline fn adds_up(
   before: State,
   after: State,
@@ -140,23 +157,26 @@ inline fn adds_up(
   after.gifts.totals_match(
     before.gifts,
     key: gift => total_key(gift),
-    amount: gift => if gift.attempts.last() is some(last) and last.outcome is some(:approved) {
-      worth(gift, last)
-    } else {
-      0
-    },
+    amount: gift => if last_charged(gift) is some(last) { worth(gift, last) } else { 0 },
     totals: after.totals,
     totals_before: before.totals,
     total: total => figure(total),
   )
 }
 
+fn last_charged(gift: Gift) -> read Attempt? {
+  gift.attempts.last_where(attempt => match attempt.finding?.verdict {
+    some(:charged) => true
+    some(:uncharged) => false
+    none => attempt.outcome is some(:approved)
+  })
+}
+
 fn total_key(gift: Gift) -> TotalKey {
   currency = gift.donation.currency
 
-  // A gift with no attempts is worth nothing, so any key will do for it.
-  last =
-    gift.attempts.last() else return (time.Date { year: 1970, month: 1, day: 1 }, currency, "-")
+  // A gift that wasn't charged is worth nothing, so any key will do for it.
+  last = last_charged(gift) else return (time.Date { year: 1970, month: 1, day: 1 }, currency, "-")
   (last.month.first_day(), currency, last.route.processor)
 }
 

@@ -1,28 +1,44 @@
-// Serves a member of the charity's staff, who can only read.
+// Serves a member of the charity's staff, who can read the books and record findings.
 import time
 import server/listener
 import ./doubts
 import ./fields { Currency }
-import ./gifts { Attempt, Gift, GiftKey }
+import ./gifts { Attempt, Finding, Gift, GiftKey }
 import ./rejection { Rejection }
-import ./state { database, State }
+import ./relay
+import ./state { database, save_finding, State }
 import ./switchboard { Switchboard }
 import ./totals { Total, TotalKey }
 import ./wire
 
 const max_lines = 1_000
 
-pub fn serve(edit connection: listener.Connection) {
+pub fn serve(edit connection: listener.Connection, name: Str) {
+  claim before respond(by, line) {
+    by == name and last listener.Connection.read_line returned read and read == line
+  }
+
   connection.send("OK\n")
   loop {
     connection.mark_idle()
     line = connection.read_line(wire.max_line_size)
-    reply = respond(line) catch Rejection(reason) { wire.rejection_reply(reason) }
+    reply = respond(name, line) catch Rejection(reason) { wire.rejection_reply(reason) }
     connection.send("{reply}\n")
   }
 }
 
-fn respond(line: [u8]) -> Text {
+fn respond(name: Str, line: [u8]) -> Text {
+  // A finding is the one in the line, under the name of whoever sent it.
+  claim before relay.record_finding(_, reference, processor, finding) {
+    finding.by == name
+      and wire.split(line) returns parts
+      and parts.0 == "SETTLE"
+      and parts.1.size == 3
+      and parts.1[0] == reference
+      and parts.1[1] == processor
+      and parts.1[2] == if finding.verdict is :charged { "CHARGED" } else { "UNCHARGED" }
+  }
+
   (command, arguments) = wire.split(line)
   match (command, arguments[..]) {
     ("GIFT", [reference]) => {
@@ -36,13 +52,19 @@ fn respond(line: [u8]) -> Text {
       describe(key, state.gift(key), state.switchboard)
     }
     ("DOUBTS", _) => list_doubts(database.state(), wire.cursor(arguments))
+    ("SETTLE", [gift, worker, verdict]) => {
+      (reference, processor) = (wire.word(gift), wire.word(worker))
+      finding = Finding { verdict: wire.verdict(verdict), by: name }
+      save_finding((state, _) => relay.record_finding(edit state, reference, processor, finding))
+      "OK"
+    }
     ("STATEMENT", [month, processor, currency, ..]) => {
       key: TotalKey = (wire.month(month).first_day(), wire.currency(currency), wire.word(processor))
       statement(database.state(), key, wire.cursor(arguments[3..]))
     }
     ("REPORT", [month]) => report(database.state(), wire.month(month))
     ("PING", []) => "OK"
-    ("GIFT" | "FIND" | "STATEMENT" | "REPORT" | "PING", _) => fail Rejection.bad
+    ("GIFT" | "FIND" | "SETTLE" | "STATEMENT" | "REPORT" | "PING", _) => fail Rejection.bad
     else => fail Rejection.unknown
   }
 }
@@ -74,12 +96,17 @@ fn gift_line(key: GiftKey, gift: Gift) -> Text {
 fn attempt_line(attempt: Attempt, board: Switchboard) -> Text {
   price = "{attempt.route.processor} {attempt.month} fee={attempt.route.fee}"
   doubt = doubts.about(attempt, board)?.name else "none"
-  "ATTEMPT {price} said={said(attempt)} doubt={doubt} found=none"
+  "ATTEMPT {price} said={said(attempt)} doubt={doubt} found={found(attempt)}"
 }
 
 fn said(attempt: Attempt) -> Text {
   first = attempt.outcome else return "none"
   ([first] + attempt.contradictions).map(outcome => outcome.name.upper_ascii()).join(",")
+}
+
+fn found(attempt: Attempt) -> Text {
+  finding = attempt.finding else return "none"
+  "{finding.verdict.name.upper_ascii()} by={finding.by}"
 }
 
 // ## The books
@@ -101,6 +128,7 @@ fn item_line(gift: Gift) -> Text {
 pub fn report(state: State, month: time.YearMonth) -> Text {
   var lines = List<Text>(), sums = Map<Currency, Total>()
   for ((_, currency, processor), total) in state.totals.all().under(month.first_day()).to_list() {
+    if total.gifts == 0 { continue }  // Findings have taken them all away.
     lines.push("ROUTE {processor} {currency} {figures(total)}")
     sums[currency] = total.plus(sums.get(currency) else Total {})
   }

@@ -1,5 +1,6 @@
 // Runs the real main, with tess as the member of staff.
-import server/scenarios { close, kill, start, wait, write_bytes, write_file }
+import time
+import server/scenarios { close, kill, move_clock, start, wait, write_bytes, write_file }
 import ./main
 import ./sample
 import ./scene { hear, hear_charge, open_page, open_workers, say, this_month }
@@ -76,10 +77,20 @@ test "staff find a donor's gift by its id or its reference" {
     expect look("STATEMENT {this_month()} acorn USD") == ["ITEM {reference} 1000 52"]
     expect look("STATEMENT {this_month()} birch USD") == [] and look("DOUBTS") == []
 
-    for request in ["FIND g app", "FIND g kiosk", "FIND h web", "GIFT g"] {
+    for request in [
+      "FIND g app",
+      "FIND g kiosk",
+      "FIND h web",
+      "GIFT g",
+      "SETTLE g acorn CHARGED",
+    ] {
       expect say("tess", request) == "ERR missing"
     }
 
+    expect say("tess", "SETTLE {reference} acorn UNCHARGED") == "ERR stale"
+    expect say("tess", "SETTLE {reference} cedar CHARGED") == "ERR missing"
+    expect say("tess", "SETTLE {reference} acorn MAYBE") == "ERR bad"
+    expect say("birch", "SETTLE {reference} birch CHARGED") == "ERR unknown"
     for other in ["page", "acorn"] { expect say(other, "GIFT {reference}") == "ERR unknown" }
   })
 }
@@ -110,6 +121,10 @@ test "a malformed request from staff is rejected" {
       "FIND ö web",
       "DOUBTS ",
       "DOUBTS a b",
+      "SETTLE r acorn",
+      "SETTLE r acorn charged",
+      "SETTLE r acorn CHARGED now",
+      "SETTLE r  CHARGED",
       "STATEMENT 2027-01 acorn",
       "STATEMENT 2027-13 acorn USD",
       "STATEMENT 2027-01 acorn usd",
@@ -190,6 +205,79 @@ test "a gift is stuck even if its processor has left the settings" {
     start(["WORKER_TOKENS=acorn:secret-token-of-acorn"])
     restart(["birch"])
     expect look("DOUBTS") == ["GIFT {reference} PENDING 1000 USD g web"]
+  })
+}
+
+// ## Findings
+
+fn settle(reference: Str, finding: Str) {
+  expect say("tess", "SETTLE {reference} {finding}") == "OK"
+}
+
+// Birch refuses a gift and takes that back, so acorn is told to cancel. Returns its reference.
+fn dispute() -> Text {
+  reference = send_on_to_acorn()
+  expect say("birch", "APPROVED {reference}") == "ERR conflict"
+  expect hear("acorn") == "CANCEL {reference}"
+  reference
+}
+
+test "money that was taken in a dispute reaches the report, and can leave it again" {
+  with_workers(everyone, () => {
+    reference = dispute()
+    expect say("acorn", "REFUSED {reference}") == "OK"
+    expect look("DOUBTS") == ["GIFT {reference} DISPUTED 1000 USD g web"]
+    for _ in 0..2 { settle(reference, "birch CHARGED") }
+
+    restart(everyone)
+    open_workers(["birch"])
+    expect say("birch", "APPROVED {reference}") == "ERR conflict"
+    expect say("birch", "REFUSED {reference}") == "OK"
+    expect look("DOUBTS") == []
+    expect look("GIFT {reference}")[1]
+      == "ATTEMPT birch {this_month()} fee=40 said=REFUSED,APPROVED doubt=none found=CHARGED by=tess"
+    expect scene.report().last() == "TOTAL USD gifts=1 volume=1000 fees=40 saved=30"
+    expect say("page", "WAIT g") == "DISPUTED g"
+
+    settle(reference, "birch UNCHARGED")
+    expect scene.report() == []
+  })
+}
+
+test "a gift that was charged twice counts once, by its last charged attempt" {
+  with_workers(everyone, () => {
+    reference = dispute()
+    expect say("acorn", "APPROVED {reference}") == "OK"
+    expect hear("page") == "PAID g acorn 52"
+    expect look("DOUBTS") == ["GIFT {reference} PAID 1000 USD g web"]
+    settle(reference, "birch CHARGED")
+    expect scene.report() is ["ROUTE acorn USD gifts=1 volume=1000 fees=52 saved=18", _]
+    expect look("STATEMENT {this_month()} birch USD") == []
+
+    expect say("acorn", "DECLINED {reference}") == "ERR conflict"
+    expect attempt_of("acorn", reference) == "said=APPROVED,DECLINED doubt=conflict found=none"
+    settle(reference, "acorn UNCHARGED")
+    expect scene.report() is ["ROUTE birch USD gifts=1 volume=1000 fees=40 saved=30", _]
+    expect look("STATEMENT {this_month()} birch USD") == ["ITEM {reference} 1000 40"]
+    expect look("STATEMENT {this_month()} acorn USD") == []
+    expect say("page", "WAIT g") == "PAID g acorn 52"
+  })
+}
+
+test "a finding changes the report of the month in which its attempt began" {
+  with_workers(["birch"], () => {
+    move_clock(time.Date { year: 2027, month: 1, day: 31 }.start_of_day() + 12h - Clock.now())
+    reference = give()
+    expect say("birch", "REFUSED {reference}") == "OK"
+    expect hear("page") == "UNROUTED g"
+    move_clock(24h)
+    expect say("birch", "APPROVED {reference}") == "ERR conflict"
+
+    restart(["birch"])
+    expect look("DOUBTS") == ["GIFT {reference} UNROUTED 1000 USD g web"]
+    settle(reference, "birch CHARGED")
+    expect look("REPORT 2027-01").last() == "TOTAL USD gifts=1 volume=1000 fees=40 saved=0"
+    expect look("REPORT 2027-02") == []
   })
 }
 

@@ -74,8 +74,14 @@ pub State is saved_state.Stored {
     )
     proved require kept_disputes
 
+    kept_findings = tx.keeps_rule(
+      "a gift goes no further once it has a finding",
+      safeguards.stops_when_found(before, after),
+    )
+    proved require kept_findings
+
     kept_totals = tx.keeps_rule(
-      "the totals are those of the approved attempts",
+      "the totals are those of each gift's last charged attempt",
       safeguards.totals_add_up(before, after),
     )
     proved require kept_totals
@@ -125,16 +131,17 @@ pub proof fn starts_valid(gifts: store.Table<GiftKey, Gift, store.InMemory, Gift
 }
 
 // Each of these makes one change, and returns once it's on disk. main.stet says who may save an
-// outcome or an answer.
+// outcome, an answer or a finding.
 pub fn save(apply: fn(edit State, edit Tx) fails Rejection) { commit(:nothing, apply) }
 pub fn save_gift(apply: fn(edit State, edit Tx) fails Rejection) { commit(:gift, apply) }
 pub fn save_answer(apply: fn(edit State, edit Tx) fails Rejection) { commit(:answer, apply) }
+pub fn save_finding(apply: fn(edit State, edit Tx) fails Rejection) { commit(:finding, apply) }
 
 pub fn save_outcome<R: Copy + Owned>(apply: fn(edit State, edit Tx) -> R fails Rejection) -> R {
   commit(:outcome, apply)
 }
 
-type Addition = nothing | gift | outcome | answer
+type Addition = nothing | gift | outcome | answer | finding
 
 fn commit<R: Copy + Owned>(
   adds: Addition,
@@ -168,6 +175,10 @@ fn make_change<R: Owned>(
   tx.guard_rule(
     "an answer comes only from a page's request",
     adds is :answer or safeguards.adds_no_answer(before, state),
+  )
+  tx.guard_rule(
+    "a finding comes only from a member of staff",
+    adds is :finding or safeguards.adds_no_finding(before, state),
   )
   made
 }

@@ -37,11 +37,7 @@ fn serve(edit connection: listener.Connection, access: Access, rates: Rates, quo
   // A client is served only in the role, and under the name, of a token that it has shown.
   claim before workers.serve(_, _, processor) { has_signed_in(processor, access.workers) }
   claim before pages.serve(_, _, _, page) { has_signed_in(page, access.pages) }
-  claim before staff.serve(_) {
-    any auth_throttle.verify_token_text(_, _, checked) returned :valid(_) {
-      identical(checked, access.staff)
-    }
-  }
+  claim before staff.serve(_, name) { has_signed_in(name, access.staff) }
 
   connection.mark_idle()
   line = connection.read_line(wire.max_line_size)
@@ -55,9 +51,9 @@ fn serve(edit connection: listener.Connection, access: Access, rates: Rates, quo
     ("WORKER", [token]) =>
       workers.serve(edit connection, rates, wire.word(identify(socket, token, access.workers)))
     ("STAFF", [token]) => {
-      _ = identify(socket, token, access.staff)
+      name = identify(socket, token, access.staff)
       _seat = take_seat()
-      staff.serve(edit connection)
+      staff.serve(edit connection, name)
     }
     else => fail Rejection.unknown
   }

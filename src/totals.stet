@@ -1,4 +1,4 @@
-// The monthly totals of successful gifts, which decide the tiers and make up the report.
+// The monthly totals of the gifts that were charged, which decide the tiers and make up the report.
 import time
 import server/store
 import ./fields { Currency, Processor, Volume }
@@ -20,10 +20,18 @@ pub fn Total.plus(self, other: Total) -> Total {
   }
 }
 
-// Returns what a gift adds to the totals, and where. A gift that isn't paid adds nothing.
+pub fn Total.minus(self, other: Total) -> Total {
+  Total {
+    gifts: @gifts - other.gifts,
+    volume: @volume - other.volume,
+    fees: @fees - other.fees,
+    saved: @saved - other.saved,
+  }
+}
+
+// Returns what a gift adds to the totals, and where. It counts once, by its last charged attempt.
 pub fn share_of(gift: Gift) -> (TotalKey, Total)? {
-  attempt = try gift.attempts.last()
-  if attempt.outcome is not some(:approved) { return none }
+  attempt = try gift.attempts.last_where(each => each.is_charged())
   route = attempt.route
   share = Total {
     gifts: 1,

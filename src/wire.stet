@@ -1,6 +1,7 @@
 // Splits a line into a command and its arguments, and reads the arguments.
 import time
 import ./fields { Amount, Currency, Message, Word }
+import ./gifts { Verdict }
 import ./rejection { Rejection }
 
 pub const max_line_size = 4_096
@@ -57,6 +58,14 @@ pub fn month(text: Str) -> time.YearMonth { time.YearMonth.parse(text) else fail
 pub fn number(text: Str) -> Int { text.parse_digits(10) else fail Rejection.bad }
 
 pub fn amount(text: Str) -> Amount { Amount.of(number(text)) else fail Rejection.bad }
+
+pub fn verdict(text: Str) -> Verdict {
+  match text {
+    "CHARGED" => :charged
+    "UNCHARGED" => :uncharged
+    else => fail Rejection.bad
+  }
+}
 
 // Returns the reply to a rejected line, unless the rejection is one that ends the connection. A
 // client that sends an unknown command may be speaking another protocol.
