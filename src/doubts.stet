@@ -8,8 +8,7 @@ pub type Doubt = stuck | conflict
 
 pub fn about(attempt: Attempt, board: Switchboard) -> Doubt? {
   if attempt.is_in_conflict { return :conflict }
-  if attempt.outcome is none and not board.is_ready(attempt.route.processor) { return :stuck }
-  none
+  if attempt.is_open() and not board.is_ready(attempt.route.processor) { :stuck } else { none }
 }
 
 // Returns the first gifts after this reference that have an attempt in doubt. It reads only the

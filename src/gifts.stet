@@ -24,8 +24,8 @@ pub type Verdict = charged | uncharged
 // What a member of staff saw in the processor's own records.
 pub data Finding { verdict: Verdict, by: Text }
 
-// An attempt is open until its own worker gives its outcome. Its price and the month that it counts
-// toward are fixed when it begins.
+// An attempt is open until its own worker gives its outcome, or staff record a finding. Its price
+// and the month that it counts toward are fixed when it begins.
 pub data Attempt {
   route: Route,
   month: time.YearMonth,
@@ -34,6 +34,8 @@ pub data Attempt {
   is_in_conflict: Bool = false,
   finding: Finding? = none,
 }
+
+pub fn Attempt.is_open(self) -> Bool { @outcome is none and @finding is none }
 
 pub fn Attempt.is_charged(self) -> Bool {
   if @finding is some(found) { found.verdict is :charged } else { @outcome is some(:approved) }
@@ -57,6 +59,7 @@ pub type Status =
   | disputed
   | abandoned
   | unrouted
+  | closed
 
 // The first word of a page's reply, which is all that staff see of it.
 pub fn Status.word(self) -> Str {
@@ -68,6 +71,7 @@ pub fn Status.word(self) -> Str {
     :disputed => "DISPUTED"
     :abandoned => "ABANDONED"
     :unrouted => "UNROUTED"
+    :closed => "CLOSED"
   }
 }
 
@@ -79,6 +83,7 @@ pub type Gift {
   pub readonly question_count: Int = 0,
   pub readonly has_donor_left: Bool = false,
   pub readonly is_disputed: Bool = false,  // A worker took back its refusal while this was open.
+  pub readonly ended_by: Verdict? = none,  // This stands even if its finding is replaced.
 }
   // **One at a time.** An attempt has another after it only if it was refused.
   claim every i in 1..@attempts.size { @attempts[i - 1].outcome is some(:refused) }
@@ -100,6 +105,22 @@ pub type Gift {
   // A disputed gift asks its donor nothing.
   claim if @is_disputed { @attempts.size > 1 and @question is none }
 
+  // A finding that comes before its attempt's outcome has ended the gift.
+  claim if @ended_by is not none {
+    @attempts.size > 0 and @attempts[@attempts.size - 1].finding is not none and @question is none
+  }
+
+  claim every attempt in @attempts {
+    if attempt.outcome is none {
+      not attempt.is_in_conflict and (attempt.finding is none or @ended_by is not none)
+    }
+  }
+
+  // A gift that could still go on has no conflict or finding.
+  claim if not @is_disputed and @attempts.last() is some(last) and last.is_open() {
+    every attempt in @attempts { attempt.finding is none and not attempt.is_in_conflict }
+  }
+
   // Only `settle` and `contradict` record an outcome, and only `record_finding` a finding.
   claim every method except [settle, contradict, record_finding, begin_attempt] {
     @attempts == old @attempts
@@ -110,6 +131,8 @@ pub type Gift {
 
   // Only `dispute` begins a dispute, and nothing ends one.
   claim every method except [dispute] { @is_disputed == old @is_disputed }
+
+  claim every method except [record_finding] { @ended_by == old @ended_by }
 
 pub Gift is Equal
 
@@ -144,20 +167,29 @@ pub proof fn charges_at_most_once(gift: Gift) {
 }
 
 pub fn Gift.status(self) -> Status {
-  // **What a donor is told.** Each status says what became of all the attempts. The first two mean
-  // that nothing was charged, or can be.
-  claim (result is :unrouted | :abandoned)
-    == (not @is_disputed and every attempt in @attempts { attempt.outcome is some(:refused) })
-  claim (result is :paid(_)) == any attempt in @attempts { attempt.outcome is some(:approved) }
-  claim (result is :declined)
-    == (not @is_disputed and any attempt in @attempts { attempt.outcome is some(:declined) })
-  claim (result is :disputed)
-    == (@is_disputed
-      and every attempt in @attempts { attempt.outcome is some(:refused | :declined) })
-  claim (result is :pending | :asking(_, _)) == any attempt in @attempts { attempt.outcome is none }
+  // **What a donor is told.** Unless a finding ended the gift, each status says what became of all
+  // the attempts. The first two mean that nothing was charged, or can be.
+  claim if @ended_by is none {
+    (result is :unrouted | :abandoned)
+        == (not @is_disputed and every attempt in @attempts { attempt.outcome is some(:refused) })
+      and (result is :paid(_)) == (any attempt in @attempts { attempt.outcome is some(:approved) })
+      and (result is :declined)
+        == (not @is_disputed and any attempt in @attempts { attempt.outcome is some(:declined) })
+      and (result is :disputed)
+        == (@is_disputed
+          and every attempt in @attempts { attempt.outcome is some(:refused | :declined) })
+      and result is not :closed
+  }
+
+  claim (result is :pending | :asking(_, _))
+    == any attempt in @attempts { attempt.outcome is none and attempt.finding is none }
+  claim if @ended_by is some(:charged) { result == :paid(@attempts[@attempts.size - 1].route) }
+  claim if @ended_by is some(:uncharged) {
+    if @is_disputed { result is :disputed } else { result is :closed }
+  }
 
   // Each attempt but the one that's reported was refused.
-  claim every attempt in @attempts {
+  claim @ended_by is not none or every attempt in @attempts {
     attempt.outcome is some(:refused) or match result {
       :paid(route) => attempt.outcome is some(:approved) and attempt.route == route
       :declined | :disputed => attempt.outcome is some(:declined)
@@ -173,6 +205,13 @@ pub fn Gift.status(self) -> Status {
   }
 
   last = @attempts.last() else return :unrouted
+  if @ended_by is some(verdict) {
+    return match verdict {
+      :charged => :paid(last.route)
+      :uncharged => if @is_disputed { :disputed } else { :closed }
+    }
+  }
+
   match last.outcome {
     none => if @question is some(question) and question.answer is none {
       :asking(question.page_number, question.text)
@@ -186,7 +225,7 @@ pub fn Gift.status(self) -> Status {
   }
 }
 
-// Returns the processor whose attempt is open.
+// Returns the processor that has yet to give its outcome, even if a finding has ended the gift.
 pub fn Gift.holder(self) -> Processor? {
   claim (result is not none) == any attempt in @attempts { attempt.outcome is none }
   claim every attempt in @attempts {
@@ -195,6 +234,12 @@ pub fn Gift.holder(self) -> Processor? {
 
   last = try @attempts.last()
   if last.outcome is none { last.route.processor } else { none }
+}
+
+pub fn Gift.is_open(self) -> Bool {
+  claim result == (@status() is :pending | :asking(_, _))
+
+  @attempts.last() is some(last) and last.is_open()
 }
 
 pub fn Gift.has_tried(self, processor: Str) -> Bool {
@@ -207,6 +252,10 @@ pub fn Gift.attempt_index(self, processor: Str) -> Size? {
 
 pub fn Gift.begin_attempt(edit self, route: Route, month: time.YearMonth) {
   proved require @status() is :unrouted and not @has_tried(route.processor)
+  proved require every attempt in @attempts {
+    attempt.finding is none and not attempt.is_in_conflict
+  }
+
   claim @attempts == old @attempts + [Attempt { route, month }]
 
   @attempts.push(Attempt { route, month })
@@ -219,7 +268,11 @@ pub fn Gift.settle(edit self, processor: Processor, outcome: Outcome) -> Bool {
   claim if succeeds and result {
     spec last = old @attempts.size - 1
     @attempts.size == last + 1
-      and @attempts[last] == Attempt { ..(old @attempts)[last], outcome }
+      and @attempts[last] == Attempt {
+        ..(old @attempts)[last],
+        outcome,
+        is_in_conflict: old @is_finding_contradicted(processor, outcome),
+      }
       and every i in 0..last { @attempts[i] == (old @attempts)[i] }
   } else {
     self == old self
@@ -231,6 +284,7 @@ pub fn Gift.settle(edit self, processor: Processor, outcome: Outcome) -> Bool {
     return false
   }
 
+  @attempts[index].is_in_conflict = @is_finding_contradicted(processor, outcome)
   @attempts[index].outcome = outcome
   @question = none
   true
@@ -246,9 +300,23 @@ pub fn Gift.is_contradicted(self, processor: Processor, outcome: Outcome) -> Boo
   @attempts[index].outcome is some(first) and first != outcome
 }
 
+// Whether this is the worker's first outcome, and differs from a finding on whether the donor paid.
+pub fn Gift.is_finding_contradicted(self, processor: Processor, outcome: Outcome) -> Bool {
+  claim result == any attempt in @attempts {
+    attempt.route.processor == processor
+      and attempt.outcome is none
+      and (attempt.finding?.verdict, outcome) is (some(:charged), :declined | :refused)
+        | (some(:uncharged), :approved)
+  }
+
+  @holder() == processor
+    and @attempts.last()?.finding is some(found)
+    and (found.verdict is :charged) != (outcome is :approved)
+}
+
 // The first outcome stands, and this one is kept for staff. Repeating it raises no new doubt.
 pub fn Gift.contradict(edit self, processor: Processor, outcome: Outcome) {
-  proved require @is_contradicted(processor, outcome)
+  proved require @is_contradicted(processor, outcome) and (@is_disputed or not @is_open())
   claim @attempts.size == old @attempts.size
   claim every i, was in old @attempts {
     if was.route.processor == processor and not was.contradictions.has(outcome) {
@@ -278,11 +346,24 @@ pub fn Gift.dispute(edit self) {
 
 // ## Findings
 
+// A finding on the open attempt ends the gift.
 pub fn Gift.record_finding(edit self, index: Size, finding: Finding) {
   proved require index < @attempts.size
+  proved require @attempts[index].outcome is none or @is_disputed or not @is_open()
   claim @attempts.size == old @attempts.size
   claim every i, was in old @attempts {
     @attempts[i] == if i == index { Attempt { ..was, finding, is_in_conflict: false } } else { was }
+  }
+
+  claim if (old @attempts)[index].is_open() {
+    @ended_by == finding.verdict
+  } else {
+    @ended_by == old @ended_by and @question == old @question
+  }
+
+  if @attempts[index].is_open() {
+    @ended_by = finding.verdict
+    @question = none
   }
 
   @attempts[index].finding = finding
@@ -292,13 +373,14 @@ pub fn Gift.record_finding(edit self, index: Size, finding: Finding) {
 // ## Verification
 
 // A worker may repeat a question. One that has been overtaken, by a later question, the attempt's
-// outcome, a dispute or the donor's leaving, is ignored.
+// outcome, a finding, a dispute or the donor's leaving, is ignored.
 pub fn Gift.ask(edit self, processor: Processor, worker_number: Int, text: Message, now: Moment) {
   claim @attempts == old @attempts
 
   // A new question is always taken. It has no answer yet, and a number that the page has never
   // seen.
   spec is_new = old @holder() == processor
+    and old @is_open()
     and not old @has_donor_left
     and not old @is_disputed
     and not old @is_time_up(now)
@@ -312,7 +394,8 @@ pub fn Gift.ask(edit self, processor: Processor, worker_number: Int, text: Messa
   }
 
   if not @has_tried(processor) { fail Rejection.missing }
-  if @holder() != processor or @has_donor_left or @is_disputed or @is_time_up(now) { return }
+  if @holder() != processor or not @is_open() { return }
+  if @has_donor_left or @is_disputed or @is_time_up(now) { return }
   if @question is some(latest) {
     if worker_number == latest.worker_number and text != latest.text { fail Rejection.conflict }
     if worker_number <= latest.worker_number { return }

@@ -236,7 +236,7 @@ spec fn volume_now(
 // ## Workers
 
 // The worker may have missed any order, and we may have missed any reply. So it's asked about each
-// of its open attempts, and has to reply before it's given more.
+// attempt that has no outcome, and has to reply before it's given more.
 pub fn connect(edit state: State, processor: Processor, session: Session) {
   // A new session is sent all of its worker's errands, so none of them may be to charge.
   claim every key: ErrandKey {
@@ -304,8 +304,9 @@ pub fn ask(
 // A contradiction can't be a failure, since that would save nothing.
 pub type Settlement =
   | accepted
-  | taken_back  // It contradicts the worker's refusal of a gift that's still open.
-  | too_late    // It contradicts the worker's outcome for a gift that has ended.
+  | against_finding  // It's accepted as the worker's first, but staff found otherwise.
+  | taken_back       // It contradicts the worker's refusal of a gift that's still open.
+  | too_late         // It contradicts the worker's outcome for a gift that has ended.
 
 pub fn settle(
   edit state: State,
@@ -355,6 +356,7 @@ pub fn settle(
     if (old state).gifts.row(key) is some(was)
         and was.reference == reference
         and was.is_contradicted(processor, outcome)
+        and was.is_open()
         and was.holder() is some(holder) {
       succeeds
         and result is :taken_back
@@ -375,19 +377,22 @@ pub fn settle(
         and was.reference == reference
         and was.holder() == processor {
       succeeds
-        and result is :accepted
+        and result is :accepted | :against_finding
         and state.gifts.row(key) is some(gift)
         and gift.is_disputed == was.is_disputed
         and gift.attempts[was.attempts.size - 1].outcome == outcome
+        and gift.attempts[was.attempts.size - 1].is_in_conflict
+          == was.is_finding_contradicted(processor, outcome)
     }
   }
 
-  // **A refused gift goes on,** unless it's disputed or its donor has left.
+  // **A refused gift goes on,** unless it has a finding or a dispute, or its donor has left.
   claim every key: GiftKey {
     if (old state).gifts.row(key) is some(was)
         and was.reference == reference
         and was.holder() == processor
         and outcome is :refused
+        and was.is_open()
         and not was.is_disputed
         and not was.has_donor_left
         and not was.is_time_up(now) {
@@ -400,15 +405,14 @@ pub fn settle(
   var gift = found
   _ = gift.give_up_on_silent_donor(now)
   if gift.is_contradicted(processor, outcome) {
-    is_open = gift.holder() is not none
-    if is_open and not gift.is_disputed {
+    if gift.is_open() and not gift.is_disputed {
       gift.dispute()
       tell_holder(edit state, gift)
     }
 
     gift.contradict(processor, outcome)
     if gift != found { state.gifts.put(key, gift) }
-    return if is_open { :taken_back } else { :too_late }
+    return if gift.is_open() { :taken_back } else { :too_late }
   }
 
   if not gift.settle(processor, outcome) { return :accepted }
@@ -429,6 +433,7 @@ pub fn settle(
 
   if gift.status() is :unrouted { try_next_route(edit state, edit gift, rates, now) }
   prove if outcome is :refused
+      and unsettled.is_open()
       and not unsettled.is_disputed
       and not unsettled.has_donor_left
       and not unsettled.is_time_up(now) {
@@ -437,7 +442,7 @@ pub fn settle(
 
   recount(edit state, found, gift)
   state.gifts.put(key, gift)
-  :accepted
+  if found.is_finding_contradicted(processor, outcome) { :against_finding } else { :accepted }
 }
 
 // A gift may already count by an earlier attempt, on another route or in another month.
@@ -455,6 +460,7 @@ fn recount(edit state: State, was: Gift, gift: Gift) {
 
 pub fn record_finding(
   edit state: State,
+  now: Moment,
   reference: Reference,
   processor: Processor,
   finding: Finding,
@@ -462,12 +468,17 @@ pub fn record_finding(
   (key, was) = state.gift_with_reference(reference)
   index = was.attempt_index(processor) else fail Rejection.missing
   attempt = was.attempts[index]
-  if attempt.finding is none and doubts.about(attempt, state.switchboard) is not some(:conflict) {
+  if attempt.finding is none and doubts.about(attempt, state.switchboard) is none {
     fail Rejection.stale
   }
 
   var gift = was
+  _ = gift.give_up_on_silent_donor(now)
   gift.record_finding(index, finding)
+  if attempt.outcome is none and attempt.finding?.verdict != finding.verdict {
+    tell_holder(edit state, gift)
+  }
+
   recount(edit state, was, gift)
   state.gifts.put(key, gift)
 }
@@ -501,9 +512,9 @@ pub fn give_up_on_donor(edit state: State, now: Moment, key: GiftKey) {
   state.gifts.put(key, gift)
 }
 
-// Passes on an answer or a cancellation. A worker that isn't connected is told when it returns.
+// Replaces the order about a gift. A worker that isn't connected is told when it returns.
 fn tell_holder(edit state: State, gift: Gift) {
-  processor = gift.holder() else panic("only an open gift is answered or canceled")
+  processor = gift.holder() else panic("only an attempt with no outcome has orders")
   if not state.switchboard.errands.has((processor, gift.reference)) { return }
   state.switchboard.order(processor, gift.reference, reminder(gift))
 }
@@ -530,16 +541,23 @@ spec fn is_reminder(state: State, key: ErrandKey, order: Order) -> Bool {
   }
 }
 
-// How to ask about an open attempt. The worker may have missed an answer, so that's sent again.
+// How to ask for an attempt's outcome. The worker may have missed an answer, so that's sent again.
 fn reminder(gift: Gift) -> Order {
   claim result is not :charge(_)
-  claim (result is :cancel) == (gift.has_donor_left or gift.is_disputed)
+  claim match gift.attempts.last()?.finding?.verdict {
+    some(:charged) => result is :check
+    some(:uncharged) => result is :cancel
+    none => (result is :cancel) == (gift.has_donor_left or gift.is_disputed)
+  }
+
   claim (result is :answer(_, _)) == (gift.question?.answer is not none)
   claim if result is :answer(number, text) {
     gift.question is some(question) and question.worker_number == number and question.answer == text
   }
 
-  if gift.has_donor_left or gift.is_disputed {
+  if gift.attempts.last()?.finding is some(found) {
+    if found.verdict is :charged { :check } else { :cancel }
+  } else if gift.has_donor_left or gift.is_disputed {
     :cancel
   } else if gift.question is some(question) and question.answer is some(text) {
     :answer(question.worker_number, text)

@@ -360,6 +360,7 @@ fn Pair.expect_same_gifts(self) {
       :disputed => expect expected.status == "disputed"
       :unrouted => expect expected.status == "unrouted"
       :abandoned => expect expected.status == "abandoned"
+      :closed => expect expected.status == "closed"
     }
 
     // No open attempt is forgotten, and no settled one is asked about.
@@ -459,4 +460,9 @@ test "a page with 10,000 open gifts can't add another until one ends" {
 
   _ = settle(edit state, now, rates, "birch", "ref0", :declined)
   give(edit state, now, rates, sample.quota, ("web", "extra"), donation, "over")
+
+  state.switchboard.disconnect("birch", Session("session"))
+  expect give(edit state, now, rates, sample.quota, ("web", "last"), donation, "end") fails :busy
+  record_finding(edit state, now, "ref1", "birch", Finding { verdict: :uncharged, by: "tess" })
+  give(edit state, now, rates, sample.quota, ("web", "last"), donation, "end")
 }

@@ -94,7 +94,9 @@ fn is_one_more(was: Int?, now: Int?) -> Bool { now == (was else 0) + 1 }
 
 fn is_disputed(row: Gift?) -> Bool { row is some(gift) and gift.is_disputed }
 
-fn is_open(gift: Gift) -> Bool { gift.attempts.last() is some(last) and last.outcome is none }
+fn is_open(gift: Gift) -> Bool {
+  gift.attempts.last() is some(last) and last.outcome is none and last.finding is none
+}
 
 fn keeps_history(old_row: Gift?, new_row: Gift?) -> Bool {
   now = new_row else return false
@@ -119,6 +121,7 @@ fn keeps_ending(was: Gift, now: Gift) -> Bool {
     and now.question_count == was.question_count
     and now.has_donor_left == was.has_donor_left
     and now.is_disputed == was.is_disputed
+    and now.ended_by == was.ended_by
 }
 
 // **An ending is final.** `keeps_history` allows no change to what a page is told of a gift that

@@ -29,7 +29,7 @@ pub fn serve(edit connection: listener.Connection, name: Str) {
 
 fn respond(name: Str, line: [u8]) -> Text {
   // A finding is the one in the line, under the name of whoever sent it.
-  claim before relay.record_finding(_, reference, processor, finding) {
+  claim before relay.record_finding(_, _, reference, processor, finding) {
     finding.by == name
       and wire.split(line) returns parts
       and parts.0 == "SETTLE"
@@ -55,7 +55,9 @@ fn respond(name: Str, line: [u8]) -> Text {
     ("SETTLE", [gift, worker, verdict]) => {
       (reference, processor) = (wire.word(gift), wire.word(worker))
       finding = Finding { verdict: wire.verdict(verdict), by: name }
-      save_finding((state, _) => relay.record_finding(edit state, reference, processor, finding))
+      save_finding(
+        (state, tx) => relay.record_finding(edit state, tx.now, reference, processor, finding)
+      )
       "OK"
     }
     ("STATEMENT", [month, processor, currency, ..]) => {

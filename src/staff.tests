@@ -281,6 +281,104 @@ test "a finding changes the report of the month in which its attempt began" {
   })
 }
 
+// ## Findings on stuck attempts
+
+fn disconnect(worker: Str) {
+  close(worker)
+  wait(1s)
+}
+
+test "staff close a gift whose worker is gone, and its refusal sends the gift nowhere" {
+  with_workers(everyone, () => {
+    reference = give()
+    expect say("birch", "ASK {reference} 1 code?") == "OK"
+    expect hear("page") == "QUESTION g 1 code?"
+    expect say("tess", "SETTLE {reference} birch UNCHARGED") == "ERR stale"
+    disconnect("birch")
+    expect look("DOUBTS") == ["GIFT {reference} QUESTION 1000 USD g web"]
+    expect attempt_of("birch", reference) == "said=none doubt=stuck found=none"
+    settle(reference, "birch UNCHARGED")
+    expect say("page", "WAIT g") == "CLOSED g"
+    expect say("page", "ANSWER g 1 1234") == "ERR stale"
+
+    restart(["acorn", "cedar"])
+    open_workers(["acorn", "cedar"])
+    expect say("birch", "WORKER secret-token-of-birch") == "OK\nCANCEL {reference}"
+    expect say("birch", "REFUSED {reference}") == "OK"
+    expect hear("acorn") == "" and hear("cedar") == ""
+    expect look("DOUBTS") == []
+    expect say("page", "GIVE g 1000 USD t") == "CLOSED g"
+  })
+}
+
+test "a disputed gift that's stuck needs a finding on each attempt" {
+  with_workers(everyone, () => {
+    reference = dispute()
+    disconnect("acorn")
+    expect look("DOUBTS") == ["GIFT {reference} PENDING 1000 USD g web"]
+    settle(reference, "birch CHARGED")
+    expect look("DOUBTS") == ["GIFT {reference} PENDING 1000 USD g web"]
+    reported = scene.report()
+    expect reported.last() == "TOTAL USD gifts=1 volume=1000 fees=40 saved=30"
+
+    settle(reference, "acorn UNCHARGED")
+    expect hear("page") == "DISPUTED g"
+    expect look("DOUBTS") == [] and scene.report() == reported
+  })
+}
+
+test "findings win and lose a tier, and prices that were fixed stand" {
+  with_workers(["birch"], () => {
+    expect say("page", "GIVE big 100000 USD t") == ""
+    reference = hear_charge("birch", "100000 USD t")
+    disconnect("birch")
+    settle(reference, "birch CHARGED")
+    expect hear("page") == "PAID big birch 3505"
+
+    expect say("birch", "WORKER secret-token-of-birch") == "OK\nCHECK {reference}"
+    expect say("birch", "REFUSED {reference}") == "OK"
+    expect attempt_of("birch", reference) == "said=REFUSED doubt=conflict found=CHARGED by=tess"
+    expect say("birch", "APPROVED {give("h")}") == "OK"
+    expect hear("page") == "PAID h birch 20"
+
+    settle(reference, "birch UNCHARGED")
+    expect say("birch", "APPROVED {give("i")}") == "OK"
+    expect hear("page") == "PAID i birch 40"
+    expect scene.report().last() == "TOTAL USD gifts=2 volume=2000 fees=60 saved=0"
+    expect say("page", "WAIT big") == "PAID big birch 3505"
+  })
+}
+
+test "a silent worker is asked as the finding says, and stays silent until it replies" {
+  with_workers(["birch"], () => {
+    reference = give()
+    wait(11s)
+    expect hear("birch") == "CHECK {reference}"
+    for (verdict, order) in [("UNCHARGED", "CANCEL"), ("CHARGED", "CHECK")] {
+      for _ in 0..2 { settle(reference, "birch {verdict}") }
+      expect hear("birch") == "{order} {reference}"
+      wait(11s)
+      expect hear("birch") == "{order} {reference}"
+    }
+
+    expect hear("page") == "CLOSED g"
+    expect say("page", "GIVE h 1000 USD t") == "UNROUTED h"
+    expect say("birch", "ASK {reference} 1 code?") == "OK"
+    expect say("page", "WAIT g") == "CLOSED g"
+    _ = give("i")
+  })
+}
+
+test "a refusal that's taken back doesn't change a gift that staff have closed" {
+  with_workers(everyone, () => {
+    reference = send_on_to_acorn()
+    disconnect("acorn")
+    settle(reference, "acorn UNCHARGED")
+    expect say("birch", "APPROVED {reference}") == "ERR conflict"
+    expect look("DOUBTS") == ["GIFT {reference} CLOSED 1000 USD g web"]
+  })
+}
+
 // ## Statements
 
 test "a long statement comes in parts, which add up to its line of the report" {

@@ -27,8 +27,10 @@ pub GiftIndexes is store.Indexes<GiftKey, Gift> {
     @reference.add_unique(gift.reference)
     if gift.holder() is some(processor) {
       @holder.add(processor)
-      @open_by_page.add(key.0)
-      @open.add((processor, gift.reference))
+      if gift.is_open() {
+        @open_by_page.add(key.0)
+        @open.add((processor, gift.reference))
+      }
     }
 
     if gift.answer_deadline() is some(deadline) { @answer_deadline.add(deadline) }
@@ -196,7 +198,7 @@ pub fn State.is_contradicted(
   outcome: Outcome,
 ) -> Bool {
   (_, gift) = @gifts.find(it => it.reference, reference) else return false
-  gift.is_contradicted(processor, outcome)
+  gift.is_contradicted(processor, outcome) or gift.is_finding_contradicted(processor, outcome)
 }
 
 pub fn State.gifts_with_silent_donors(self, now: Moment) -> List<GiftKey> {
@@ -216,5 +218,5 @@ const room_per_open_gift = 32 << 10
 
 // The store counts only what gifts use now, so it would let new ones take what the open ones need.
 pub fn State.has_memory_for_new_gift(self) -> Bool {
-  config.has_memory_for_growth(@gifts.all_by(it => it.holder).count() * room_per_open_gift)
+  config.has_memory_for_growth(@gifts.all_by(it => it.open).count() * room_per_open_gift)
 }

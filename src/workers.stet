@@ -163,6 +163,7 @@ fn settle(rates: Rates, processor: Processor, reference: Str, outcome: Outcome) 
     // This doesn't wait for the commit, so that it's logged even if it can't be saved.
     match made {
       :accepted => {}
+      :against_finding => log_conflict(processor, reference, outcome, "contradicts a finding")
       :taken_back => log_conflict(processor, reference, outcome, "disputes the gift")
       :too_late => log_conflict(processor, reference, outcome, "comes after the gift ended")
     }
