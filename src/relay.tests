@@ -3,8 +3,9 @@
 import random
 import tasks
 import server/saved_state
-import ./gifts { Status }
+import ./gifts { Status, Verdict }
 import ./sample
+import ./staff
 import ./switchboard { Switchboard }
 
 const workers: List<Text> = ["acorn", "birch", "cedar"]
@@ -22,15 +23,17 @@ table price(worker: Str, currency: Str, volume: Int) -> (Int, Int)? {
 
 data ModelQuestion { worker_number: Int, text: Message, asked_at: Moment, answer: Message? = none }
 
+data ModelPrice { fee: Int, saved: Int, month: Int }
+
 data ModelGift {
+  reference: Reference,
   donation: Donation,
   status: Text = "unrouted",
   tried: List<Text> = [],
   said: Map<Text, List<Outcome>> = Map(),
   in_conflict: Set<Text> = Set(),
-  fee: Int = 0,
-  saved: Int = 0,
-  month: Int = 0,
+  findings: Map<Text, Finding> = Map(),
+  prices: Map<Text, ModelPrice> = Map(),
   // 0 once its worker has replied, and 1 while a reply is due. With more, the worker is silent.
   lateness: Int = 0,
   question: ModelQuestion? = none,
@@ -39,8 +42,21 @@ data ModelGift {
   was_taken_back: Bool = false,
 }
 
-fn ModelGift.is_open_at(self, worker: Str) -> Bool {
-  @status == "pending" and @tried.last() == worker
+fn ModelGift.awaits(self, worker: Str) -> Bool { @tried.has(worker) and not @said.has(worker) }
+
+fn ModelGift.price_at(self, worker: Str) -> ModelPrice {
+  @prices.get(worker) else panic("it was never tried there")
+}
+
+fn ModelGift.last_charged(self) -> Text? {
+  var last: Text? = none
+  for worker in @tried {
+    verdict = @findings.get(worker)?.verdict
+    was_approved = @said.get(worker) is some([:approved, ..])
+    if verdict is some(:charged) or (verdict is none and was_approved) { last = worker }
+  }
+
+  last
 }
 
 // `orders` has what the workers have to be sent in this step, each with its gift's reference.
@@ -60,19 +76,21 @@ fn Model.now(self) -> Moment { first_of(@month).start_of_day() + 1m * @minute }
 
 fn Model.paid(self, worker: Str, currency: Str, month: Int) -> List<ModelGift> {
   @gifts.filter(gift => {
-    gift.status == "paid"
-      and gift.tried.last() == worker
+    gift.last_charged() == worker
       and gift.donation.currency == currency
-      and gift.month == month
+      and gift.price_at(worker).month == month
   })
+}
+
+fn Model.is_away(self, worker: Str) -> Bool {
+  not @connected.has(worker) or @gifts.any(gift => gift.awaits(worker) and gift.lateness > 1)
 }
 
 fn Model.route(edit self, id: Size) {
   Donation { amount, currency, .. } = copy @gifts[id].donation
   var offers = List<(Int, Text)>()
   for worker in workers {
-    is_silent = @gifts.any(gift => gift.is_open_at(worker) and gift.lateness > 1)
-    if is_silent or not @connected.has(worker) or @gifts[id].tried.has(worker) { continue }
+    if @is_away(worker) or @gifts[id].tried.has(worker) { continue }
     volume = @paid(worker, currency, @month).sum(gift => gift.donation.amount)
     (fixed, rate) = price(worker, currency, volume) else continue
     fee = fixed + amount * rate / 1000 + (if amount * rate % 1000 >= 500 { 1 } else { 0 })
@@ -84,20 +102,22 @@ fn Model.route(edit self, id: Size) {
   gift.status = if offers.is_empty() { "unrouted" } else { "pending" }
   (fee, worker) = offers.first() else return
   gift.tried.push(worker)
-  gift.fee = fee
-  gift.saved = offers[offers.size - 1].0 - fee
-  gift.month = @month
+  gift.prices[worker] = ModelPrice { fee, saved: offers[offers.size - 1].0 - fee, month: @month }
   gift.lateness = 1
   @orders.push((worker, reference_of(id), :charge(gift.donation)))
 }
 
-// Asks an open gift's worker about it, if that worker is connected.
+// Asks a gift's last worker about it, if that worker is connected.
 fn Model.remind(edit self, id: Size) {
   edit gift = @gifts[id]
   worker = gift.tried[gift.tried.size - 1]
   var order = if gift.has_donor_left or gift.was_taken_back { Order.cancel } else { Order.check }
   if gift.question is some(asked) and asked.answer is some(text) {
     order = :answer(asked.worker_number, text)
+  }
+
+  if gift.findings.get(worker) is some(found) {
+    order = if found.verdict is :charged { :check } else { :cancel }
   }
 
   gift.lateness = max(gift.lateness, 1)
@@ -109,7 +129,7 @@ fn Model.give(edit self, id: Size, donation: Donation) -> Rejection? {
     return if earlier.donation == donation { none } else { :conflict }
   }
 
-  @gifts.push(ModelGift { donation })
+  @gifts.push(ModelGift { reference: reference_of(id), donation })
   @route(id)
   none
 }
@@ -127,7 +147,7 @@ fn Model.report(edit self, id: Size, worker: Str, outcome: Outcome?) -> Rejectio
   if not @has_had(id, worker) { return :missing }
   is_late = @is_donor_late(id)
   edit gift = @gifts[id]
-  if not gift.is_open_at(worker) {
+  if not gift.awaits(worker) {
     edit said = gift.said.get(worker) else panic("its attempt has ended")
     latest = try outcome
     if not said.has(latest) {
@@ -148,6 +168,11 @@ fn Model.report(edit self, id: Size, worker: Str, outcome: Outcome?) -> Rejectio
   gift.lateness = 0
   known = try outcome
   gift.said[worker] = [known]
+  if gift.findings.get(worker) is some(found) {
+    if (found.verdict is :charged) != (known is :approved) { gift.in_conflict.add(worker) }
+    return none
+  }
+
   gift.question = none
   if is_late { gift.has_donor_left = true }
   match known {
@@ -165,14 +190,14 @@ fn Model.ask(edit self, id: Size, worker: Str, question: ModelQuestion) -> Rejec
   if not @has_had(id, worker) { return :missing }
   is_late = @is_donor_late(id)
   edit gift = @gifts[id]
-  if not gift.is_open_at(worker) { return none }
+  if not gift.awaits(worker) { return none }
   latest_number = if is_late { -1 } else { gift.question?.worker_number else -1 }
   if question.worker_number == latest_number and gift.question?.text != question.text {
     return :conflict
   }
 
   gift.lateness = 0
-  is_stopped = gift.has_donor_left or is_late or gift.was_taken_back
+  is_stopped = gift.has_donor_left or is_late or gift.was_taken_back or gift.status != "pending"
   if question.worker_number > latest_number and not is_stopped {
     gift.question = question
     gift.questions_shown += 1
@@ -193,6 +218,52 @@ fn Model.answer(edit self, id: Size, number: Int, text: Message) -> Rejection? {
   question.answer = text
   @remind(id)
   none
+}
+
+fn Model.doubt(self, id: Size, worker: Str) -> Text {
+  gift = @gifts[id]
+  if gift.in_conflict.has(worker) { return "conflict" }
+  if gift.said.has(worker) or gift.findings.has(worker) { return "none" }
+  if @is_away(worker) { "stuck" } else { "none" }
+}
+
+fn Model.record_finding(edit self, id: Size, worker: Str, finding: Finding) -> Rejection? {
+  if not @has_had(id, worker) { return :missing }
+  doubt = @doubt(id, worker)
+  edit gift = @gifts[id]
+  earlier = gift.findings.get(worker)?.verdict
+  if doubt == "none" and earlier is none { return :stale }
+
+  gift.findings[worker] = finding
+  gift.in_conflict.swap_remove(worker)
+  if doubt == "stuck" {
+    gift.question = none
+    gift.status = match finding.verdict {
+      :charged => "paid"
+      :uncharged => if gift.was_taken_back { "disputed" } else { "closed" }
+    }
+  }
+
+  if gift.awaits(worker) and earlier != finding.verdict { @remind(id) }
+  none
+}
+
+// Returns the lines that staff are shown of a gift.
+fn Model.describe(self, id: Size) -> List<Text> {
+  gift = @gifts[id]
+  is_asking = gift.question is some(asked) and asked.answer is none
+  status: Text = if is_asking { "QUESTION" } else { gift.status.upper_ascii() }
+  (page, name) = key_of(id)
+  money = "{gift.donation.amount} {gift.donation.currency}"
+  var lines: List<Text> = ["GIFT {reference_of(id)} {status} {money} {name} {page}"]
+  for worker, cost in gift.prices {
+    said = gift.said.get(worker)?.map(each => each.name.upper_ascii()).join(",") else "none"
+    found = gift.findings.get(worker).map(it => "{it.verdict.name.upper_ascii()} by={it.by}")
+    details = "said={said} doubt={@doubt(id, worker)} found={found else "none"}"
+    lines.push("ATTEMPT {worker} 2027-0{cost.month} fee={cost.fee} {details}")
+  }
+
+  lines
 }
 
 // The real relay and the model, which take each step together. `last_sent` has the serial of the
@@ -277,10 +348,17 @@ fn Pair.answer(edit self, id: Size, number: Int, text: Message) {
   )
 }
 
+fn Pair.record_finding(edit self, id: Size, worker: Processor, finding: Finding) {
+  @change(
+    @model.record_finding(id, worker, finding),
+    (state, tx, _) => record_finding(edit state, tx.now, reference_of(id), worker, finding),
+  )
+}
+
 fn Pair.connect(edit self, worker: Processor) {
   @model.connected.add(worker)
   for id in 0..@model.gifts.size {
-    if not @model.gifts[id].is_open_at(worker) { continue }
+    if not @model.gifts[id].awaits(worker) { continue }
     @model.gifts[id].lateness = 2
     @model.remind(id)
   }
@@ -302,7 +380,7 @@ fn Pair.restart(edit self) {
 
 fn Pair.wait_ten_seconds(edit self) {
   for id in 0..@model.gifts.size {
-    if @model.gifts[id].status != "pending" { continue }
+    if not workers.any(worker => @model.gifts[id].awaits(worker)) { continue }
     @model.gifts[id].lateness += 1
     @model.remind(id)
   }
@@ -343,16 +421,11 @@ fn Pair.expect_same_gifts(self) {
   for id, expected in @model.gifts {
     gift = @state.gift(key_of(id))
     expect gift.attempts.map(attempt => copy attempt.route.processor) == expected.tried
-    for attempt in gift.attempts {
-      said = expected.said.get(attempt.route.processor) else []
-      expect attempt.outcome == said.first()
-      expect attempt.contradictions == said.filter(later => later != said[0])
-      expect attempt.is_in_conflict == expected.in_conflict.has(attempt.route.processor)
-    }
-
     is_asking = expected.question is some(asked) and asked.answer is none
     match gift.status() {
-      :paid(route) => expect expected.status == "paid" and route.fee == expected.fee
+      :paid(route) => expect expected.status == "paid"
+        and expected.tried.last() == route.processor
+        and route.fee == expected.price_at(route.processor).fee
       :pending => expect expected.status == "pending" and not is_asking
       :asking(number, text) =>
         expect is_asking and number == expected.questions_shown and expected.question?.text == text
@@ -363,11 +436,30 @@ fn Pair.expect_same_gifts(self) {
       :closed => expect expected.status == "closed"
     }
 
-    // No open attempt is forgotten, and no settled one is asked about.
+    // A worker is asked about an attempt until it gives an outcome, and no longer.
     for worker in workers {
       expect @state.switchboard.errands.has((worker, gift.reference))
-        == (expected.is_open_at(worker) and @model.connected.has(worker))
+        == (expected.awaits(worker) and @model.connected.has(worker))
     }
+  }
+}
+
+fn reply_of(lines: [Text]) -> Text { "OK {lines.size}\n{lines.join("\n")}".trim_end() }
+
+fn Pair.expect_same_doubts(self) {
+  var in_doubt = List<Text>()
+  for id, gift in @model.gifts {
+    lines = @model.describe(id)
+    expect staff.describe(key_of(id), @state.gift(key_of(id)), @state.switchboard)
+      == reply_of(lines)
+    if gift.tried.any(worker => @model.doubt(id, worker) != "none") { in_doubt.push(lines[0]) }
+  }
+
+  in_doubt.sort()
+  expect staff.list_doubts(@state, "") == reply_of(in_doubt)
+  references = in_doubt.map(line => copy line.words().list()[1])
+  for at, reference in references {
+    expect doubts.references(@state, reference, 2) == references[at + 1..].first_items(2)
   }
 }
 
@@ -376,9 +468,14 @@ fn Pair.expect_same_totals(self, worker: Processor, currency: fields.Currency, m
   expect @state.total((first_of(month), currency, worker)) == totals.Total {
     gifts: paid.size,
     volume: paid.sum(gift => gift.donation.amount),
-    fees: paid.sum(gift => gift.fee),
-    saved: paid.sum(gift => gift.saved),
+    fees: paid.sum(gift => gift.price_at(worker).fee),
+    saved: paid.sum(gift => gift.price_at(worker).saved),
   }
+
+  items =
+    paid.map(gift => "ITEM {gift.reference} {gift.donation.amount} {gift.price_at(worker).fee}")
+  expect staff.statement(@state, (first_of(month), currency, worker), "")
+    == reply_of(items.sorted())
 }
 
 fn Pair.take_random_step(edit self, edit rng: random.Rng) {
@@ -388,7 +485,7 @@ fn Pair.take_random_step(edit self, edit rng: random.Rng) {
   worker =
     copy (if rng.below(5) == 0 { anyone } else { @model.gifts.get(id)?.tried.last() else anyone })
   messages: List<Message> = ["red", "green"]
-  match rng.below(73) {
+  match rng.below(86) {
     0..=11 => @give(if rng.below(5) == 0 { id } else { @model.gifts.size }, Donation {
       amount: 1 + rng.below([40, 3_000, 150_000][rng.below(3)]),
       currency: if rng.below(4) == 0 { "EUR" } else { "USD" },
@@ -422,6 +519,13 @@ fn Pair.take_random_step(edit self, edit rng: random.Rng) {
     69..=71 => if @model.gifts.get(id)?.tried.first() is some(first) {
       @report(id, copy first, Outcome.all[rng.below(3)])
     }
+    72..=84 => {
+      if rng.below(4) == 0 { @connect(worker) }  // This makes it silent, if it has gifts.
+      @expect_same_orders()
+      tried = @model.gifts.get(id)?.tried else []
+      finding = Finding { verdict: Verdict.all[rng.below(2)], by: ["tess", "al b"][rng.below(2)] }
+      @record_finding(id, rng.choice(tried) else anyone, finding)
+    }
     else => @model.month = 1 + rng.below(2)
   }
 }
@@ -430,10 +534,11 @@ test "the relay agrees with a plain model" (seed: u64) {
   var rng = random.new(seed), pair = Pair { rates: sample.parsed_rates() }
   for worker in workers { pair.connect(worker) }
 
-  for _ in 0..150 {
+  for _ in 0..180 {
     pair.take_random_step(edit rng)
     pair.expect_same_orders()
     pair.expect_same_gifts()
+    pair.expect_same_doubts()
   }
 
   for worker in workers {
