@@ -12,17 +12,24 @@ with scenarios
 
 const workers: List<Text> = ["acorn", "birch", "cedar"]
 
-// An attempt, as its worker knows it. It has asked `questions`, and `outcome` is what it has said.
-data Attempt { worker: Text, questions: Int = 0, outcome: Text? = none }
+// An attempt, as its worker knows it. It has asked `questions`, and `outcome` is what it said
+// first. `found` is the last finding that staff were told was saved.
+data Attempt { worker: Text, questions: Int = 0, outcome: Text? = none, found: Text? = none }
+
+fn Attempt.is_open(self) -> Bool { @outcome is none and @found is none }
+
+fn Attempt.was_charged(self) -> Bool { (@found else @outcome) is some("CHARGED" | "APPROVED") }
 
 // `question` is the last that the donor saw, with its number, and `ending` is the page's final
-// reply. `was_taken_back` is whether a worker took back its refusal while the gift was open.
+// reply. `was_taken_back` is whether a worker took back its refusal while the gift was open, and
+// `ended_by` is the finding that ended it.
 data Gift {
   reference: Text? = none,
   attempts: List<Attempt> = [],
   question: (Text, Text)? = none,
   was_canceled: Bool = false,
   was_taken_back: Bool = false,
+  ended_by: Text? = none,
   ending: Text? = none,
 }
 
@@ -77,6 +84,7 @@ fn Clients.check_order(edit self, worker: Str, line: Str) {
     edit gift = @gifts[index]
     expect gift.attempts.all(earlier => earlier.worker != worker and earlier.outcome == "REFUSED")
     expect gift.ending is none and not gift.was_canceled and not gift.was_taken_back
+    expect gift.attempts.all(earlier => earlier.found is none)
     gift.reference = reference
     gift.attempts.push(Attempt { worker })
     return
@@ -115,7 +123,9 @@ fn Clients.take_orders(edit self) {
   for worker in @connected.keys() { expect @work(worker, "PING") == "OK" }
   for gift in @gifts {
     last = gift.attempts.last() else continue
-    if gift.was_taken_back and @connected.has(last.worker) { expect gift.was_canceled }
+    if gift.was_taken_back and last.found is none and @connected.has(last.worker) {
+      expect gift.was_canceled
+    }
   }
 }
 
@@ -162,7 +172,7 @@ fn Clients.contradict(edit self, index: Size, edit rng: random.Rng) {
   if not @connected.has(attempt.worker) { return }
 
   others = ["APPROVED", "DECLINED", "REFUSED"].filter(other => attempt.outcome != other)
-  if gift.attempts.any(each => each.outcome is none) { gift.was_taken_back = true }
+  if gift.attempts.any(each => each.is_open()) { gift.was_taken_back = true }
   expect @work(attempt.worker, "{others[rng.below(2)]} {reference}") == "ERR conflict"
 }
 
@@ -180,6 +190,9 @@ fn Clients.request(edit self, index: Size, line: Str) -> Text {
   expect gift.ending is none or gift.ending == reply
   (id, last) = (id_of(index), gift.attempts.last())
   match reply.words().list() {
+    _ if gift.ended_by == "CHARGED" => expect reply.starts_with("PAID {id} {last?.worker else ""} ")
+    _ if gift.ended_by == "UNCHARGED" =>
+      expect reply == "{if gift.was_taken_back { "DISPUTED" } else { "CLOSED" }} {id}"
     [] => return reply
     ["QUESTION", _, number, text] => {
       expect not gift.was_taken_back
@@ -219,6 +232,56 @@ fn Clients.answer(edit self, index: Size) {
   _ = @request(index, "ANSWER {id_of(index)} {number} {@answer_to(text)}")
 }
 
+// ## Staff
+
+// Sends a request on a new connection, and returns the lines of its reply.
+fn Clients.ask_as_staff(edit self, line: Str) -> List<Text> {
+  received = say("staff", "STAFF secret-token-of-tess\n{line}")
+  close("staff")
+  @note("staff", received.lines())
+  received.lines()[1..].map(each => copy each)
+}
+
+fn Clients.investigate(edit self, index: Size, edit rng: random.Rng) {
+  _ = @ask_as_staff("DOUBTS\nFIND {id_of(index)} {page_of(index)}")
+  reference = copy (@gifts[index].reference else return)
+  at = rng.below(@gifts[index].attempts.size)
+  (worker, verdict) =
+    (copy @gifts[index].attempts[at].worker, ["CHARGED", "UNCHARGED"][rng.below(2)])
+  reply = @ask_as_staff("SETTLE {reference} {worker} {verdict}\nGIFT {reference}")
+  edit gift = @gifts[index]
+  if reply[0] != "OK" {
+    expect reply[0] == "ERR stale" and gift.attempts[at].found is none
+    expect gift.attempts[at].outcome is not none or @connected.has(worker)
+    return
+  }
+
+  if gift.attempts[at].is_open() { gift.ended_by = verdict }
+  gift.attempts[at].found = verdict
+}
+
+// A statement has to list the gifts that its worker was the last to charge. Returns their fees.
+fn Clients.check_statement(edit self, worker: Str, reported: [Text]) -> Int {
+  items = @ask_as_staff("STATEMENT {scene.this_month()} {worker} USD")
+  var count = 0, volume = 0, fees = 0
+  for index, gift in @gifts {
+    if gift.attempts.last_where(each => each.was_charged())?.worker != worker { continue }
+    prefix = "ITEM {gift.reference else ""} {amount_of(index)} "
+    item = items.first_where(each => each.starts_with(prefix)) else panic("{prefix}is missing")
+    fee = item.trim_prefix(prefix).to_int() else panic("{item} has no fee")
+    told = gift.ending?.strip_prefix("PAID {id_of(index)} {worker} ")
+    expect told is none or told == "{fee}"
+    count += 1
+    volume += amount_of(index)
+    fees += fee
+  }
+
+  expect items[0] == "OK {count}"
+  route = "ROUTE {worker} USD gifts={count} volume={volume} fees={fees} "
+  expect reported.any(line => line.starts_with(route)) == (count > 0)
+  fees
+}
+
 // ## Histories
 
 fn Clients.restart(edit self, has_lost_power: Bool) {
@@ -232,7 +295,7 @@ fn Clients.take_random_step(edit self, edit rng: random.Rng) {
   anyone = workers[rng.below(3)]
   holder = copy (@gifts[index].attempts.last()?.worker else anyone)
   commands = ["ASK", "ASK", "ASK", "PENDING", "REFUSED", "REFUSED", "APPROVED", "DECLINED"]
-  match rng.below(27) {
+  match rng.below(31) {
     0..=2 => @give(@gifts.size)
     3..=10 => @speak(index, holder, commands[rng.below(8)])
     11..=12 => @speak(index, anyone, commands[rng.below(8)])
@@ -245,6 +308,10 @@ fn Clients.take_random_step(edit self, edit rng: random.Rng) {
       wait(1s)
     }
     23..=25 => @contradict(index, edit rng)
+    26..=29 => {
+      if rng.below(2) == 0 { @connect(holder) }  // This makes it silent, if it has gifts.
+      @investigate(index, edit rng)
+    }
     else => {
       @restart(rng.below(2) == 0)
       for worker in workers {
@@ -260,24 +327,25 @@ fn Clients.take_random_step(edit self, edit rng: random.Rng) {
 }
 
 // Every worker comes back and approves what it still has. Then every gift has to have ended, and
-// the report has to add up to what the pages were told.
+// the books have to add up to what was charged, at the fees that the pages were told.
 fn Clients.finish(edit self) {
   @restart(has_lost_power: true)
   for worker in workers { @connect(worker) }
 
-  var paid = 0, volume = 0, fees = 0
+  var paid = 0, volume = 0
   for index in 0..@gifts.size {
     if @gifts[index].attempts.last() is some(last) { @speak(index, copy last.worker, "APPROVED") }
     reply = @request(index, "WAIT {id_of(index)}")
     expect @gifts[index].ending == reply
-    ["PAID", _, _, fee] = reply.words().list() else continue
+    if not @gifts[index].attempts.any(each => each.was_charged()) { continue }
     paid += 1
     volume += amount_of(index)
-    fees += fee.to_int() else 0
   }
 
   lines = report()
   @note("staff", [lines.join("\n")])
+  var fees = 0
+  for worker in workers { fees += @check_statement(worker, lines) }
   total = lines.last() else "TOTAL USD gifts=0 volume=0 fees=0 saved=0"
   expect total.starts_with("TOTAL USD gifts={paid} volume={volume} fees={fees} saved=")
 }
@@ -293,7 +361,7 @@ fn Clients.play(edit self, seed: u64) {
       for worker in workers { @connect(worker) }
       @give(0)
       @take_orders()
-      for _ in 0..45 { @take_random_step(edit rng) }
+      for _ in 0..52 { @take_random_step(edit rng) }
       @finish()
       @note("log", since.log_lines().map(line => line[..]))
       @note("output", since.output().lines())
