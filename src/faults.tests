@@ -1,5 +1,6 @@
 // Runs the real main through crashes, power failures and a bad disk. `simulate` tries each fault at
 // each write and sync in turn.
+import tasks
 import server/scenarios {
   checkpoint, close, kill, power_loss, set_disk_fault, start, wait, write_bytes,
 }
@@ -213,6 +214,79 @@ test "a contradiction about an ended gift is logged and has to be repeated, unti
     start([])
     expect say("tess", "STAFF secret-token-of-tess\nGIFT {reference}")
       .contains("said=REFUSED,APPROVED doubt=conflict")
+  })
+}
+
+fn open_staff(connection: Str) { expect say(connection, "STAFF secret-token-of-tess") == "OK" }
+
+// Acorn has a gift that birch refused, and is silent. Returns its reference.
+fn leave_stuck_at_acorn() -> Text {
+  reference = send_on_to_acorn()
+  wait(11s)
+  expect hear("acorn") == "CHECK {reference}"
+  open_staff("tess")
+  reference
+}
+
+test "whatever fails, a finding that was confirmed is kept, and repeating it counts once" {
+  with_relay(() => {
+    reference = leave_stuck_at_acorn()
+    (reply, told) = simulate(() => (say("tess", "SETTLE {reference} acorn CHARGED"), hear("page")))
+    power_loss()
+    for connection in ["page", "tess"] { close(connection) }
+    start([])
+
+    total = "TOTAL USD gifts=1 volume=1000 fees=52 saved=18"
+    expect reply is "OK" | "" | "ERR down"
+    if reply == "OK" or told.starts_with("PAID") { expect report().last() == total }
+    open_staff("tess")
+    expect say("tess", "SETTLE {reference} acorn CHARGED") == "OK"
+    expect report().last() == total
+    expect say("page", "PAGE secret-token-of-web\nWAIT g1") == "OK\nPAID g1 acorn 52"
+  })
+}
+
+test "of findings and a refusal that come at once, the first decides whether the gift goes on" {
+  with_relay(() => {
+    reference = leave_stuck_at_acorn()
+    open_staff("other")
+    lines: List<(Text, Text)> = [
+      ("tess", "SETTLE {reference} acorn CHARGED"),
+      ("other", "SETTLE {reference} acorn UNCHARGED"),
+      ("acorn", "REFUSED {reference}"),
+    ]
+    first = each(0..3)
+    set_disk_fault(:slow(1s))
+    _ = tasks.map_index(3, at => {
+      if at != first { wait(100ms) }
+      expect say(lines[at].0, lines[at].1) == ""
+    })
+
+    wait(4s)
+    expect hear("page") == ["PAID g1 acorn 52", "CLOSED g1", ""][first]
+    expect hear("cedar") == if first == 2 { "CHARGE {reference} 1000 USD tok" } else { "" }
+    for staff in ["tess", "other"] {
+      expect hear(staff) == if first == 2 { "ERR stale" } else { "OK" }
+    }
+  })
+}
+
+test "an outcome that contradicts a finding is logged and has to be repeated, until it's saved" {
+  with_relay(() => {
+    reference = leave_stuck_at_acorn()
+    expect say("tess", "SETTLE {reference} acorn UNCHARGED") == "OK"
+    expect hear("acorn") == "CANCEL {reference}"
+    set_disk_fault(each(:full, :error))
+    for _ in 0..3 {
+      since = checkpoint()
+      expect say("acorn", "APPROVED {reference}") == "ERR down"
+      expect since.was_logged("changed the outcome")
+    }
+
+    set_disk_fault(:ok)
+    wait(5s)
+    expect say("acorn", "APPROVED {reference}") == "OK"
+    expect say("tess", "DOUBTS") == "OK 1\nGIFT {reference} CLOSED 1000 USD g1 web"
   })
 }
 

@@ -1,7 +1,7 @@
 // These tests break each rule on purpose, which the relay never does.
 import server/saved_state
 import ./fields
-import ./gifts { Donation, GiftKey, Outcome }
+import ./gifts { Donation, Finding, GiftKey, Outcome, Verdict }
 import ./relay
 import ./routing
 import ./sample
@@ -93,6 +93,37 @@ test "a contradiction can't be forgotten or swapped, or dispute a gift that has 
     gift = ended.gift(key)
     if each(false, true) { gift.contradict("birch", :declined) }
   }).contains("history")
+}
+
+// Acorn has gone, and staff record this finding on its attempt.
+fn with_finding(before: State, verdict: Verdict) -> State {
+  var state = copy before
+  state.switchboard.disconnect("acorn", Session("a"))
+  relay.record_finding(edit state, Moment.epoch(), "ref", "acorn", Finding { verdict, by: "tess" })
+  state
+}
+
+test "a finding can't be forgotten, change an ending or come with a new attempt" {
+  open = state_with_second_attempt()
+  closed = with_finding(open, :uncharged)
+  paid_then_corrected = with_finding(with_finding(open, :charged), :uncharged)
+  other = each(open, paid_then_corrected)
+  expect broken_rule(closed, (_, gift) => { gift = other.gift(key) }).contains("history")
+  expect broken_rule(state_with_gift(), (_, gift) => { gift = closed.gift(key) })
+    .contains("has a finding")
+}
+
+test "the totals can't miss a finding, or count a gift twice" {
+  var disputed = state_with_second_attempt()
+  _ = relay.settle(edit disputed, Moment.epoch(), sample.parsed_rates(), "birch", "ref", :approved)
+  finding = Finding { verdict: :charged, by: "tess" }
+  expect broken_rule(disputed, (_, gift) => gift.record_finding(0, finding)).contains("totals")
+
+  relay.record_finding(edit disputed, Moment.epoch(), "ref", "birch", finding)
+  expect broken_rule(disputed, (state, gift) => {
+    _ = gift.settle("acorn", :approved)
+    state.totals.put(total_key(gift), Total { gifts: 1, volume: 1000, fees: 52, saved: 18 })
+  }).contains("totals")
 }
 
 test "the totals can't miss an approved gift, or move without one" {

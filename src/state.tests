@@ -1,9 +1,9 @@
-import ./gifts { Donation }
+import ./gifts { Donation, Finding }
 import ./relay
 import ./sample
 import ./switchboard { Session }
 
-test "a change can't save an outcome or an answer unless that's what it's for" {
+test "a change can't save an outcome, an answer or a finding unless that's what it's for" {
   var state = State {}, tx = saved_state.fake_tx("", Moment.epoch())
   key: GiftKey = ("web", "g1")
   (now, rates) = (Moment.epoch(), sample.parsed_rates())
@@ -11,12 +11,17 @@ test "a change can't save an outcome or an answer unless that's what it's for" {
   relay.connect(edit state, "birch", Session("b"))
   relay.give(edit state, now, rates, sample.quota, key, donation, "ref")
   relay.ask(edit state, now, "birch", "ref", 1, "Code?")
+  state.switchboard.disconnect("birch", Session("b"))
 
-  (allowed, added) = (each(Addition.all), each(Addition.outcome, Addition.answer))
-  make_change(edit state, edit tx, allowed, (draft, _) => if added is :outcome {
-    _ = relay.settle(edit draft, now, rates, "birch", "ref", :refused)
-  } else {
-    relay.answer(edit draft, now, key, 1, "1234")
+  allowed = each(Addition.all)
+  added = each(Addition.outcome, Addition.answer, Addition.finding)
+  finding = Finding { verdict: :charged, by: "tess" }
+  make_change(edit state, edit tx, allowed, (draft, _) => match added {
+    :outcome => {
+      _ = relay.settle(edit draft, now, rates, "birch", "ref", :refused)
+    }
+    :answer => relay.answer(edit draft, now, key, 1, "1234")
+    else => relay.record_finding(edit draft, now, "ref", "birch", finding)
   })
 
   expect (tx.broken_rule is none) == (added == allowed)
