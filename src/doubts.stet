@@ -16,10 +16,11 @@ pub fn about(attempt: Attempt, board: Switchboard) -> Doubt? {
 pub fn references(state: State, after: Str, limit: Size) -> List<Reference> {
   in_conflict = state.gifts.all_by(it => it.in_conflict).after(after)
   var found = in_conflict.limit(limit).map(row => row.walk_key())
-  for processor in processors_with_open_gifts(state) {
+  for processor in holders(state) {
     if state.switchboard.is_ready(processor) { continue }
-    stuck = state.gifts.all_by(it => it.open).under(processor).after((processor, after))
-    found.append(stuck.limit(limit).map(row => row.walk_key().1))
+    open = state.gifts.all_by(it => it.holder).under((processor, true))
+    stuck = open.after((processor, true, after))
+    found.append(stuck.limit(limit).map(row => row.walk_key().2))
   }
 
   found.sort()
@@ -29,9 +30,9 @@ pub fn references(state: State, after: Str, limit: Size) -> List<Reference> {
 }
 
 // These aren't taken from the settings, since a retired processor may still have gifts.
-fn processors_with_open_gifts(state: State) -> List<Processor> {
+fn holders(state: State) -> List<Processor> {
   var found = List<Processor>()
-  while state.gifts.all_by(it => it.open).after(found.last()).first() is some(row) {
+  while state.gifts.all_by(it => it.holder).after(found.last()).first() is some(row) {
     found.push(row.walk_key().0)
   }
 

@@ -248,7 +248,7 @@ pub fn connect(edit state: State, processor: Processor, session: Session) {
   claim only_reminds(old state, state)
 
   state.switchboard.connect(processor, session)
-  for gift in state.gifts.all_with_key(it => it.holder, processor).values() {
+  for gift in state.gifts.all_by(it => it.holder).under(processor).values() {
     invariant only_reminds(old state, state)
 
     state.switchboard.order(processor, gift.reference, reminder(gift), is_overdue: true)

@@ -14,10 +14,9 @@ import ./totals { Total, TotalKey }
 
 pub data GiftIndexes {
   reference: store.Index<Reference>,
-  holder: store.Index<Processor>,
+  holder: store.Index<(Processor, Bool, Reference)>,  // The Bool is whether the gift is open.
   open_by_page: store.Index<Text>,
   answer_deadline: store.Index<Moment>,
-  open: store.Index<(Processor, Reference)>,
   in_conflict: store.Index<Reference>,
   statement: store.Index<(time.Date, Currency, Processor, Reference)>,
 }
@@ -25,14 +24,9 @@ pub data GiftIndexes {
 pub GiftIndexes is store.Indexes<GiftKey, Gift> {
   fn add_keys(edit self, key: GiftKey, gift: Gift) {
     @reference.add_unique(gift.reference)
-    if gift.holder() is some(processor) {
-      @holder.add(processor)
-      if gift.is_open() {
-        @open_by_page.add(key.0)
-        @open.add((processor, gift.reference))
-      }
-    }
+    if gift.holder() is some(processor) { @holder.add((processor, gift.is_open(), gift.reference)) }
 
+    if gift.is_open() { @open_by_page.add(key.0) }
     if gift.answer_deadline() is some(deadline) { @answer_deadline.add(deadline) }
     if gift.attempts.any(attempt => attempt.is_in_conflict) { @in_conflict.add(gift.reference) }
     if totals.share_of(gift) is some(((month, currency, processor), _)) {
@@ -218,5 +212,5 @@ const room_per_open_gift = 32 << 10
 
 // The store counts only what gifts use now, so it would let new ones take what the open ones need.
 pub fn State.has_memory_for_new_gift(self) -> Bool {
-  config.has_memory_for_growth(@gifts.all_by(it => it.open).count() * room_per_open_gift)
+  config.has_memory_for_growth(@gifts.all_by(it => it.open_by_page).count() * room_per_open_gift)
 }
