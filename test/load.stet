@@ -1,109 +1,13 @@
 // Runs the built relay at its largest: a page opens as many gifts as it may, with the greatest
 // amount and the longest ids, the relay is killed, and the worker comes back to settle them all.
-// Then it fills a small relay's memory, floods another from one page, and takes all of a third's
-// connections.
 import exec
-import io
 import net
 import settings
-import tasks
-import time
-import server/listener { Connection }
+import ./clients {
+  ask_all, expect_reply, longest_message, settle_all, sign_in, start_relay, stop_cleanly,
+}
 
-const connections = 100
 const max_open = 10_000
-const daily_quota = 50_000
-const open_when_full = 2_000
-const amount = 100_000_000_000
-const fee = 30 + amount / 100
-const longest_message: Text = "?".repeat(2_000)
-
-const rates =
-  `{"plans":[{"processor":"acorn","currency":"USD","tiers":[{"from":0,"fixed":30,"percent":1}]}]}`
-
-fn start_relay(port: net.Port, data: Setting, memory: Setting) -> exec.Child {
-  program = Env.get("PROGRAM") else panic("PROGRAM isn't set")
-  command = exec.any_program(program, [
-    "--listen",
-    "127.0.0.1:{port}",
-    "--rates",
-    "rates.json",
-    "--data",
-    copy Str(data),
-  ])
-  tokens: List<exec.EnvVar> = [
-    exec.EnvVar { name: "PAGE_TOKENS", value: "web:secret-token-of-web,app:secret-token-of-app" },
-    exec.EnvVar { name: "WORKER_TOKENS", value: "acorn:secret-token-of-acorn" },
-    exec.EnvVar { name: "STAFF_TOKENS", value: "tess:secret-token-of-tess" },
-    exec.EnvVar { name: "STET_MEMORY", value: memory },
-  ]
-  :started(relay) = exec.start(command, exec.Start {
-    output: :pipe,
-    error: :inherit,
-    settings: tokens,
-  }) else panic("the relay didn't start")
-
-  if Exec.stream(relay, :output)?.next() is none { panic("the relay didn't start") }
-  relay
-}
-
-fn read(edit connection: Connection) -> Text { connection.read_line(4_096).utf8_lossy() }
-
-fn expect_reply(edit connection: Connection, request: Str, expected: Str) {
-  connection.send("{request}\n")
-  reply = read(edit connection)
-  if reply != expected { panic("expected {expected}, but got {reply}") }
-}
-
-fn sign_in(socket: net.Conn, line: Str) -> Connection {
-  var connection = listener.wrap_outgoing(socket.id(), 60s)
-  expect_reply(edit connection, line, "OK")
-  connection
-}
-
-// Replies to each order, until the relay has confirmed a reply about every gift.
-fn work(
-  edit worker: Connection,
-  gift_count: Int,
-  reply_to: fn(Str) -> Text,
-  ignores_checks: Bool = false,
-) {
-  var unconfirmed = Deque<Text>(), confirmed = Set<Text>()
-  while confirmed.size < gift_count or not unconfirmed.is_empty() {
-    line = read(edit worker)
-    match line.words().list() {
-      ["OK"] => confirmed.add(unconfirmed.pop_front() else panic("an OK came unasked"))
-      ["CHECK", _] if ignores_checks => {}
-      ["CHARGE" | "CHECK" | "ANSWER", reference, ..] => {
-        worker.send("{reply_to(reference)}\n")
-        unconfirmed.push_back(reference)
-      }
-      else => panic("the worker was sent {line}")
-    }
-  }
-}
-
-// Sends every gift, from many connections at once.
-fn give_all(port: net.Port, gift_count: Int, expected_reply: fn(Str) -> Text) {
-  _ = tasks.map_index(connections, client => {
-    socket = net.connect("127.0.0.1", port)
-    var page = sign_in(socket, "PAGE secret-token-of-web")
-    for gift in client..gift_count by connections {
-      id = gift.zero_pad(256)
-      expect_reply(edit page, "GIVE {id} {amount} USD {id}", expected_reply(id))
-    }
-  })
-}
-
-// The worker signs in and asks this about every gift, and the page sends them all and sees it.
-fn ask_all(port: net.Port, gift_count: Int, question: Str) {
-  socket = net.connect("127.0.0.1", port)
-  var worker = sign_in(socket, "WORKER secret-token-of-acorn")
-  _ = tasks.all(
-    () => work(edit worker, gift_count, reference => "ASK {reference} 1 {question}"),
-    () => give_all(port, gift_count, id => "QUESTION {id} 1 {question}"),
-  )
-}
 
 fn open_all(port: net.Port) {
   ask_all(port, max_open, longest_message)
@@ -112,117 +16,8 @@ fn open_all(port: net.Port) {
   expect_reply(edit page, "GIVE extra 1000 USD tok", "ERR busy")
 }
 
-fn settle_all(port: net.Port, gift_count: Int) {
-  socket = net.connect("127.0.0.1", port)
-  var worker = sign_in(socket, "WORKER secret-token-of-acorn")
-  work(edit worker, gift_count, reference => "APPROVED {reference}")
-  give_all(port, gift_count, id => "PAID {id} acorn {fee}")
-}
-
-fn fill_memory(port: net.Port, round: Str, name: Str = "web") {
-  _ = tasks.map_index(connections, client => {
-    socket = net.connect("127.0.0.1", port)
-    var page = sign_in(socket, "PAGE secret-token-of-{name}")
-    for gift in 0..10_000 {
-      id = "{round}-{client}-{gift}".pad_start(256, '0')
-      page.send("GIVE {id} 1000 GBP {id}\n")
-      reply = read(edit page)
-      if reply == "ERR down" { return }
-      if reply != "UNROUTED {id}" { panic("the page was sent {reply}") }
-    }
-
-    panic("the relay's memory never filled")
-  })
-}
-
-// One page sends more of the largest unroutable gifts than fit in memory, and then another has to
-// get in.
-fn flood(port: net.Port) {
-  first_day = time.date(Clock.now())
-  taken = tasks.map_index(connections, client => {
-    socket = net.connect("127.0.0.1", port)
-    var page = sign_in(socket, "PAGE secret-token-of-web"), count = 0
-    for gift in client..2 * daily_quota by connections {
-      id = gift.zero_pad(256)
-      page.send("GIVE {id} {amount} GBP {id}\n")
-      reply = read(edit page)
-      if reply == "ERR busy" { continue }
-      if reply != "UNROUTED {id}" { panic("the flooding page was sent {reply}") }
-      count += 1
-    }
-
-    count
-  })
-
-  // A flood that runs through midnight has some of the next day's quota too.
-  days = if time.date(Clock.now()) == first_day { 1 } else { 2 }
-  if not daily_quota <= taken.sum() <= days * daily_quota {
-    panic("{taken.sum()} gifts were taken")
-  }
-
-  socket = net.connect("127.0.0.1", port)
-  var other = sign_in(socket, "PAGE secret-token-of-app")
-  expect_reply(edit other, "GIVE g1 1000 GBP tok", "UNROUTED g1")
-
-  // The flooding page is still told of its quota once memory is full too.
-  fill_memory(port, "after", "app")
-  late_socket = net.connect("127.0.0.1", port)
-  var late = sign_in(late_socket, "PAGE secret-token-of-web")
-  late.send("GIVE extra 1000 GBP tok\n")
-  reply = read(edit late)
-  if reply != "ERR busy" and time.date(Clock.now()) == first_day {
-    panic("the flooding page was sent {reply}")
-  }
-}
-
-// Makes every open gift as large as it can be, with the longest question and answer, and a
-// connection that waits for its news.
-fn grow_open_gifts(port: net.Port) {
-  worker_socket = net.connect("127.0.0.1", port)
-  var worker = sign_in(worker_socket, "WORKER secret-token-of-acorn")
-  work(edit worker, open_when_full, reference => "ASK {reference} 2 {longest_message}")
-
-  // The relay goes on waiting after a page has stopped sending.
-  _ = tasks.map_index(connections, client => {
-    for gift in client..open_when_full by connections {
-      socket = net.connect("127.0.0.1", port)
-      var page = sign_in(socket, "PAGE secret-token-of-web")
-      page.send("ANSWER {gift.zero_pad(256)} 2 {longest_message}\n")
-      page.flush()
-    }
-  })
-
-  work(edit worker, open_when_full, reference => "PENDING {reference}", ignores_checks: true)
-}
-
-// Clients sign in with this line until one is turned away, and then a worker has to get in.
-fn crowd_with(port: net.Port, line: Str) {
-  var crowd = List<net.Conn>()
-  loop {
-    socket = net.connect("127.0.0.1", port)
-    if not is_let_in(socket, line) { break }
-    crowd.push(socket)
-  }
-
-  if crowd.size < 700 { panic("only {crowd.size} clients were let in") }
-  socket = net.connect("127.0.0.1", port)
-  if not is_let_in(socket, "WORKER secret-token-of-acorn") { panic("the worker was shut out") }
-}
-
-fn is_let_in(socket: net.Conn, line: Str) -> Bool {
-  var connection = listener.wrap_outgoing(socket.id(), 60s)
-  connection.send("{line}\n") catch _ { return false }
-  reply = read(edit connection) catch _ { return false }
-  reply == "OK"
-}
-
-fn stop_cleanly(relay: exec.Child) {
-  if exec.stop(relay, :term, 10s) is not :exited(0) { panic("the relay didn't stop cleanly") }
-}
-
 fn main() {
   port = settings.port("PORT") else panic("PORT isn't set")
-  io.save("rates.json", rates)
   first = start_relay(port, "large", "1G")
   open_all(port)
   _ = exec.stop(first, :kill, 10s)
@@ -230,28 +25,4 @@ fn main() {
   second = start_relay(port, "large", "1G")
   settle_all(port, max_open)
   stop_cleanly(second)
-
-  // With much less, the connections use up the last quarter, which the store leaves free, and the
-  // runtime starts to end them before any gift is refused.
-  small = start_relay(port, "small", "128M")
-  ask_all(port, open_when_full, "?")
-  fill_memory(port, "first")
-  grow_open_gifts(port)
-  _ = exec.stop(small, :kill, 10s)
-
-  restarted = start_relay(port, "small", "128M")
-  fill_memory(port, "second")
-  settle_all(port, open_when_full)
-  stop_cleanly(restarted)
-
-  flooded = start_relay(port, "flooded", "96M")
-  flood(port)
-  stop_cleanly(flooded)
-
-  // This much memory has room for about 800 connections.
-  for line in ["PAGE secret-token-of-web", "STAFF secret-token-of-tess"] {
-    crowded = start_relay(port, "crowded", "32M")
-    crowd_with(port, line)
-    stop_cleanly(crowded)
-  }
 }
