@@ -67,7 +67,7 @@ pub fn work(
     match line.words().list() {
       ["OK"] => confirmed.add(unconfirmed.pop_front() else panic("an OK came unasked"))
       ["CHECK", _] if ignores_checks => {}
-      ["CHARGE" | "CHECK" | "ANSWER", reference, ..] => {
+      ["CHARGE" | "CHECK" | "ANSWER" | "CANCEL", reference, ..] => {
         worker.send("{reply_to(reference)}\n")
         unconfirmed.push_back(reference)
       }
