@@ -250,12 +250,13 @@ pub fn Gift.attempt_index(self, processor: Str) -> Size? {
   @attempts.find_where(attempt => attempt.route.processor == processor)
 }
 
+pub spec fn Gift.is_uncontested(self) -> Bool {
+  every attempt in @attempts { attempt.finding is none and not attempt.is_in_conflict }
+}
+
 pub fn Gift.begin_attempt(edit self, route: Route, month: time.YearMonth) {
   proved require @status() is :unrouted and not @has_tried(route.processor)
-  proved require every attempt in @attempts {
-    attempt.finding is none and not attempt.is_in_conflict
-  }
-
+  proved require @is_uncontested()
   claim @attempts == old @attempts + [Attempt { route, month }]
 
   @attempts.push(Attempt { route, month })

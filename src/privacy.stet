@@ -8,6 +8,7 @@ import ./rejection { Rejection }
 import ./relay { Quota }
 import ./staff
 import ./state { State }
+import ./switchboard { Switchboard }
 
 // Every request about a gift that pages.stet takes. Add a case for each new one.
 pub type Request = give(Quota, Donation, Reference) | answer(number: Int, text: Message) | wait
@@ -66,4 +67,19 @@ pub fn report_shows_no_gift(
   before = staff.report(state, month)
   set_gift(edit state, secret_key, secret)
   staff.report(state, month) == before
+}
+
+// **Staff never see a token, a question or an answer.** Gifts that differ only in those look alike.
+pub proof fn staff_see_no_secret(key: GiftKey, a: Gift, b: Gift, board: Switchboard) {
+  require a.reference == b.reference and a.attempts == b.attempts
+  require a.donation.amount == b.donation.amount and a.donation.currency == b.donation.currency
+  require a.has_donor_left == b.has_donor_left and a.is_disputed == b.is_disputed
+  require a.ended_by == b.ended_by
+  require (a.status() is :asking(_, _)) == (b.status() is :asking(_, _))
+
+  claim staff.gift_line(key, a) == staff.gift_line(key, b)
+  claim staff.describe(key, a, board) == staff.describe(key, b, board)
+  claim if a.attempts.any(attempt => attempt.is_charged()) {
+    staff.item_line(a) == staff.item_line(b)
+  }
 }

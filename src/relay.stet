@@ -8,6 +8,7 @@ import ./gifts { Attempt, Donation, Finding, Gift, GiftKey, Outcome, Reference }
 import ./rates { Plan, Rates }
 import ./rejection { Rejection }
 import ./routing { Candidates, Route }
+import ./safeguards
 import ./state { State }
 import ./switchboard { ErrandKey, Order, Session, Standing, Switchboard }
 import ./totals { Totals }
@@ -108,7 +109,7 @@ pub fn answer(edit state: State, now: Moment, key: GiftKey, number: Int, text: M
 
 // Sends the gift to the cheapest worker that hasn't had it yet. If there's none, it stays unrouted.
 fn try_next_route(edit state: State, edit gift: Gift, rates: Rates, now: Moment) {
-  proved require gift.status() is :unrouted
+  proved require gift.status() is :unrouted and gift.is_uncontested()
   spec this_month = time.date(now).year_month()
   claim match next_route(old state, old gift, rates, this_month) {
     none => gift == old gift
@@ -248,7 +249,7 @@ pub fn connect(edit state: State, processor: Processor, session: Session) {
   claim only_reminds(old state, state)
 
   state.switchboard.connect(processor, session)
-  for gift in state.gifts.all_by(it => it.holder).under(processor).values() {
+  for gift in state.gifts_held_by(processor) {
     invariant only_reminds(old state, state)
 
     state.switchboard.order(processor, gift.reference, reminder(gift), is_overdue: true)
@@ -411,6 +412,7 @@ pub fn settle(
     }
 
     gift.contradict(processor, outcome)
+    prove safeguards.keeps_history(found, gift) and safeguards.keeps_question(found, gift)
     if gift != found { state.gifts.put(key, gift) }
     return if gift.is_open() { :taken_back } else { :too_late }
   }
@@ -440,20 +442,10 @@ pub fn settle(
     is_routed(unsettled, gift, old state, state, rates, now)
   }
 
-  recount(edit state, found, gift)
+  prove safeguards.keeps_history(found, gift) and safeguards.keeps_question(found, gift)
+  totals.recount(edit state.totals, found, gift)
   state.gifts.put(key, gift)
   if found.is_finding_contradicted(processor, outcome) { :against_finding } else { :accepted }
-}
-
-// A gift may already count by an earlier attempt, on another route or in another month.
-fn recount(edit state: State, was: Gift, gift: Gift) {
-  if totals.share_of(was) is some((key, share)) {
-    state.totals.put(key, state.total(key).minus(share))
-  }
-
-  if totals.share_of(gift) is some((key, share)) {
-    state.totals.put(key, state.total(key).plus(share))
-  }
 }
 
 // ## Staff
@@ -465,6 +457,32 @@ pub fn record_finding(
   processor: Processor,
   finding: Finding,
 ) {
+  claim if not has_had(old state, processor, reference) {
+    fails :missing and identical(state, old state)
+  }
+
+  // It changes only the gift that's named.
+  claim every key: GiftKey {
+    state.gifts.row(key) == (old state).gifts.row(key)
+      or (old state).gifts.row(key)?.reference == reference
+  }
+
+  // **Findings.** One is saved exactly when its attempt is in doubt or has one already.
+  claim every key: GiftKey {
+    if (old state).gifts.row(key) is some(was) and was.reference == reference {
+      every i, attempt in was.attempts {
+        attempt.route.processor != processor
+          or if is_for_staff(attempt, old state.switchboard) {
+            succeeds
+              and state.gifts.row(key) is some(gift)
+              and gift.attempts[i] == Attempt { ..attempt, finding, is_in_conflict: false }
+          } else {
+            fails :stale and identical(state, old state)
+          }
+      }
+    }
+  }
+
   (key, was) = state.gift_with_reference(reference)
   index = was.attempt_index(processor) else fail Rejection.missing
   attempt = was.attempts[index]
@@ -475,12 +493,21 @@ pub fn record_finding(
   var gift = was
   _ = gift.give_up_on_silent_donor(now)
   gift.record_finding(index, finding)
+  prove gift.holder() == was.holder() and gift.reference == was.reference
+  prove gift.question is none and gift.question_count == was.question_count
   if attempt.outcome is none and attempt.finding?.verdict != finding.verdict {
     tell_holder(edit state, gift)
   }
 
-  recount(edit state, was, gift)
+  totals.recount(edit state.totals, was, gift)
   state.gifts.put(key, gift)
+}
+
+spec fn is_for_staff(attempt: Attempt, board: Switchboard) -> Bool {
+  worker = attempt.route.processor
+  attempt.finding is not none
+    or attempt.is_in_conflict
+    or (attempt.outcome is none and (not board.is_connected(worker) or board.is_silent(worker)))
 }
 
 // ## Silence
@@ -514,6 +541,17 @@ pub fn give_up_on_donor(edit state: State, now: Moment, key: GiftKey) {
 
 // Replaces the order about a gift. A worker that isn't connected is told when it returns.
 fn tell_holder(edit state: State, gift: Gift) {
+  claim if (old state).switchboard.has_serials_in_use() { state.switchboard.has_serials_in_use() }
+  claim every key: ErrandKey {
+    if gift.holder() == key.0
+        and gift.reference == key.1
+        and (old state).switchboard.errands.row(key) is not none {
+      state.switchboard.errands.row(key)?.order == reminder(gift)
+    } else {
+      state.switchboard.errands.row(key) == (old state).switchboard.errands.row(key)
+    }
+  }
+
   processor = gift.holder() else panic("only an attempt with no outcome has orders")
   if not state.switchboard.errands.has((processor, gift.reference)) { return }
   state.switchboard.order(processor, gift.reference, reminder(gift))

@@ -465,12 +465,13 @@ fn Pair.expect_same_doubts(self) {
 
 fn Pair.expect_same_totals(self, worker: Processor, currency: fields.Currency, month: Int) {
   paid = @model.paid(worker, currency, month)
-  expect @state.total((first_of(month), currency, worker)) == totals.Total {
-    gifts: paid.size,
-    volume: paid.sum(gift => gift.donation.amount),
-    fees: paid.sum(gift => gift.price_at(worker).fee),
-    saved: paid.sum(gift => gift.price_at(worker).saved),
-  }
+  expect (@state.totals.get((first_of(month), currency, worker)) else totals.Total {})
+    == totals.Total {
+      gifts: paid.size,
+      volume: paid.sum(gift => gift.donation.amount),
+      fees: paid.sum(gift => gift.price_at(worker).fee),
+      saved: paid.sum(gift => gift.price_at(worker).saved),
+    }
 
   items =
     paid.map(gift => "ITEM {gift.reference} {gift.donation.amount} {gift.price_at(worker).fee}")

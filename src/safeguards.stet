@@ -98,7 +98,7 @@ fn is_open(gift: Gift) -> Bool {
   gift.attempts.last() is some(last) and last.outcome is none and last.finding is none
 }
 
-fn keeps_history(old_row: Gift?, new_row: Gift?) -> Bool {
+pub fn keeps_history(old_row: Gift?, new_row: Gift?) -> Bool {
   now = new_row else return false
   was = old_row else return true
   now.donation == was.donation
@@ -167,7 +167,7 @@ inline fn adds_up(
   )
 }
 
-fn last_charged(gift: Gift) -> read Attempt? {
+pub fn last_charged(gift: Gift) -> read Attempt? {
   gift.attempts.last_where(attempt => match attempt.finding?.verdict {
     some(:charged) => true
     some(:uncharged) => false
@@ -224,7 +224,7 @@ fn is_fair_answer(after: State, key: ErrandKey, was: Errand?, now: Errand?) -> B
 }
 
 // A number that a page has seen never stands for another question, or for another attempt's.
-fn keeps_question(old_row: Gift?, new_row: Gift?) -> Bool {
+pub fn keeps_question(old_row: Gift?, new_row: Gift?) -> Bool {
   was = old_row else return true
   now = new_row else return true
   if now.question_count != was.question_count {

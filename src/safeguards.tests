@@ -132,7 +132,7 @@ test "the totals can't miss an approved gift, or move without one" {
 
   extra = each(Total { gifts: 1 }, Total { volume: 1 }, Total { fees: 1 }, Total { saved: 1 })
   expect broken_rule(state_with_gift(each(Outcome.all)), (state, gift) => {
-    state.totals.put(total_key(gift), state.total(total_key(gift)).plus(extra))
+    state.totals.put(total_key(gift), extra.plus(state.totals.get(total_key(gift)) else Total {}))
   }).contains("totals")
 }
 

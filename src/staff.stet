@@ -89,7 +89,7 @@ pub fn list_doubts(state: State, after: Str) -> Text {
   }))
 }
 
-fn gift_line(key: GiftKey, gift: Gift) -> Text {
+pub fn gift_line(key: GiftKey, gift: Gift) -> Text {
   (page, id) = key
   money = "{gift.donation.amount} {gift.donation.currency}"
   "GIFT {gift.reference} {gift.status().word()} {money} {id} {page}"
@@ -115,13 +115,10 @@ fn found(attempt: Attempt) -> Text {
 
 // Lists the gifts that make up one line of the report.
 pub fn statement(state: State, key: TotalKey, after: Str) -> Text {
-  (month, currency, processor) = key
-  counted = state.gifts.all_by(it => it.statement).under(key)
-  items = counted.after((month, currency, processor, after)).limit(max_lines)
-  listing(items.map(row => row.read(item_line)))
+  listing(state.gifts_counted_in(key, after, max_lines).map(item_line))
 }
 
-fn item_line(gift: Gift) -> Text {
+pub fn item_line(gift: Gift) -> Text {
   (_, share) = totals.share_of(gift) else panic("only a gift that counts is on a statement")
   "ITEM {gift.reference} {share.volume} {share.fees}"
 }

@@ -195,11 +195,27 @@ pub fn State.is_contradicted(
   gift.is_contradicted(processor, outcome) or gift.is_finding_contradicted(processor, outcome)
 }
 
+pub fn State.gifts_held_by(self, processor: Processor) -> List<Gift> {
+  claim every gift in result { gift.holder() == processor }
+  claim every gift in result {
+    any key: GiftKey { @gifts.row(key) == gift }
+  }
+
+  @gifts.all_by(it => it.holder).under(processor).values()
+}
+
 pub fn State.gifts_with_silent_donors(self, now: Moment) -> List<GiftKey> {
   @gifts.all_by(it => it.answer_deadline).through(now).keys()
 }
 
-pub fn State.total(self, key: TotalKey) -> Total { @totals.get(key) else Total {} }
+// Returns the first gifts after this reference that count toward this total.
+pub fn State.gifts_counted_in(self, key: TotalKey, after: Str, limit: Size) -> List<Gift> {
+  claim every gift in result { totals.share_of(gift) is not none }
+
+  (month, currency, processor) = key
+  counted = @gifts.all_by(it => it.statement).under(key)
+  counted.after((month, currency, processor, after)).limit(limit).values()
+}
 
 // Returns how many new gifts the page has made on this moment's day.
 pub fn State.gifts_made(self, page: Str, now: Moment) -> Int {

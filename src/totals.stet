@@ -3,6 +3,7 @@ import time
 import server/store
 import ./fields { Currency, Processor, Volume }
 import ./gifts { Gift }
+import ./safeguards
 
 // A month is known by its first day.
 pub type TotalKey = (time.Date, Currency, Processor)
@@ -31,6 +32,16 @@ pub fn Total.minus(self, other: Total) -> Total {
 
 // Returns what a gift adds to the totals, and where. It counts once, by its last charged attempt.
 pub fn share_of(gift: Gift) -> (TotalKey, Total)? {
+  claim match safeguards.last_charged(gift) {
+    none => result is none
+    some(last) => result is some((key, share))
+      and key == (last.month.first_day(), gift.donation.currency, last.route.processor)
+      and share.gifts == 1
+      and share.volume == gift.donation.amount
+      and share.fees == last.route.fee
+      and share.saved == last.route.dearest_fee - last.route.fee
+  }
+
   attempt = try gift.attempts.last_where(each => each.is_charged())
   route = attempt.route
   share = Total {
@@ -41,4 +52,15 @@ pub fn share_of(gift: Gift) -> (TotalKey, Total)? {
   }
 
   ((attempt.month.first_day(), gift.donation.currency, route.processor), share)
+}
+
+// A gift may already count by another attempt, on another route or in another month.
+pub fn recount(edit monthly: Totals, was: Gift, now: Gift) {
+  if share_of(was) is some((key, share)) {
+    monthly.put(key, (monthly.get(key) else panic("it was counted there")).minus(share))
+  }
+
+  if share_of(now) is some((key, share)) {
+    monthly.put(key, (monthly.get(key) else Total {}).plus(share))
+  }
 }
