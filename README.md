@@ -97,7 +97,7 @@ These requests get `OK n` and then n lines. Staff never see a payment token, a q
 
 An attempt is in doubt as `stuck` while it has no outcome or finding, and its worker is disconnected or silent. It's in doubt as `conflict` from when its worker contradicts its own outcome or a finding, until the next finding. Repeating an outcome raises no new doubt.
 
-`SETTLE reference processor CHARGED`, or `UNCHARGED`, records a **finding**, which is what the processor's own records show. It gets `ERR stale` unless the attempt is in doubt or has a finding, which it replaces. A finding on a stuck attempt ends the gift, withdraws its question and frees its place among the page's open gifts. `CHARGED` ends it as `PAID`, and `UNCHARGED` as `CLOSED`, or as `DISPUTED` if it's disputed. Its worker is still asked until it gives an outcome, by `CHECK` while the finding is `CHARGED`, and by `CANCEL` while it's `UNCHARGED`. Its questions are ignored. Its first outcome gets `OK`, even if that contradicts the finding, and never sends the gift on.
+`SETTLE reference processor CHARGED`, or `UNCHARGED`, records a **finding**, which is what the processor's own records show. It gets `ERR stale` unless the attempt is in doubt or has a finding, which it replaces. A finding on a stuck attempt ends the gift, withdraws its question and frees its place among the page's open gifts. `CHARGED` ends it as `PAID`, and `UNCHARGED` as `CLOSED`, or as `DISPUTED` if it's disputed. Its worker is still asked until it gives an outcome, by `CHECK` while the finding is `CHARGED`, and by `CANCEL` while it's `UNCHARGED`. It's silent if it doesn't reply, and its questions are ignored. Its first outcome gets `OK`, even if that contradicts the finding, and never sends the gift on.
 
 In the books, an attempt is charged if its finding says so or, with no finding, if its first outcome was `APPROVED`. A gift counts once, by its last charged attempt, with that attempt's month and fee. Savings are measured from the dearest route that was eligible for that attempt. Reports and tiers follow each finding at once, up or down, even in past months, and prices that are already fixed stand. There are two limits:
 - **An ended gift's reply to its page never changes,** even where the books do. So a donor who was told `PAID` may turn out not to have paid, and the other way round.

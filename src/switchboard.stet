@@ -15,9 +15,9 @@ const patience = 10s
 pub type Standing =
   | awaited  // The worker owes a reply, and still has time.
   | overdue  // The worker owes a reply, and gets no new gifts until it gives one.
-  | heard    // The worker has replied, but the attempt is still open.
+  | heard    // The worker has replied, but not with an outcome.
 
-// An errand is the latest order about one open attempt. Serials count up within a session, so that
+// An errand is the latest order about one attempt. Serials count up within a session, so that
 // its connection can send each order once. Another order follows when it falls due.
 pub data Errand { order: Order, serial: Int, standing: Standing, due: MonotonicTime }
 
