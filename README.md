@@ -25,7 +25,7 @@ Use long random tokens for real. If one has a space, the relay exits with 2 and 
 
 The rates file is read at startup, and has a plan for each processor and currency, as [sample-rates.json](sample-rates.json) shows. Each tier applies once the month's successful gifts on that plan add up to `from`. Its fee is `fixed` plus `percent` of the gift, rounded to the nearest cent, with half a cent going up. All money, here and on the wire, is a whole number of the currency's smallest unit. A worker's token is named after its processor.
 
-Data from before staff could record findings is upgraded as it's opened, and the older build can't open it again, so back it up first. Its paid gifts then take about a third more memory.
+Data from before staff could record findings is upgraded as it's opened, and the older build can't open it again, so back it up first. **Raise the memory limit (`STET_MEMORY`) by a third too,** since the index behind statements makes each paid gift that much larger. A relay that was nearly full can't serve anyone at its old limit.
 
 A route is **eligible** if its worker is connected and isn't silent, it takes the gift's currency, it hasn't had this gift already, and its fee isn't more than the gift.
 
