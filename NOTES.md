@@ -1,11 +1,10 @@
 # Notes
 
 ## Open questions
-- **May a donor who was told `CLOSED` try again under a new id?** The processor may still turn out to have charged them, so README.md warns of that, and leaves the choice to the page.
-- **Should a finding that's replaced be kept?** Here only the latest is, so nothing shows who made an earlier one, or why a past month's report has changed.
+- **Is it acceptable that a paused processor can still keep a donor waiting?** The ticket has a pause move each open gift, but SPEC.md forbids a second processor while the first attempt's outcome is unknown, and that wins (rule 1). So a pause cancels the attempt, and the gift goes on once its worker says `REFUSED`. If that worker is gone or silent, the gift stays pending until it's back or staff record a finding.
 
 ## Rules that must always hold
-1. **Nobody is charged twice.** A gift goes to another processor only after the last one has said that it refused for now. Silence, a lost connection, a restart or a repeated request never sends it on. Nor does a finding, or any outcome of an attempt that has one.
+1. **Nobody is charged twice.** A gift goes to another processor only after the last one has said that it refused for now. Silence, a lost connection, a restart, a pause or a repeated request never sends it on. Nor does a finding, or any outcome of an attempt that has one.
 2. **No means no.** After a final decline, a gift goes to no other processor.
 3. **The charity pays the least it can.** Each attempt uses the cheapest route that's eligible at that moment.
 4. **Fees are exact to the cent,** and the report adds up to the gifts that were charged. An attempt is charged if its finding says so or, with no finding, if its first outcome was `APPROVED`.
@@ -18,6 +17,8 @@
 11. **Questions and answers are plain text.** No control character or direction mark in one is passed on.
 12. **A statement adds up to its line of the report,** and no gift counts twice.
 13. **No contradiction is lost.** Each is saved before its worker's reply, even for an ended gift, and leaves its attempt in conflict until the next finding. One that can't be saved is logged, gets `ERR down`, and has to be repeated.
+14. **No attempt begins at a processor while it's paused.**
+15. **Only staff can pause or resume a processor,** and once they get `OK`, that lasts through a crash.
 
 ## Other rules
 - Months are calendar months in UTC. A gift counts toward the month in which its last charged attempt began, however late that's settled or found.
@@ -38,6 +39,13 @@
 - A refusal sends the gift on even if it comes days late, unless the gift is disputed or its donor has left.
 - A refusal is taken back from the worker's `ERR conflict` on. After `ERR down`, the gift may go on until the worker has said it again. Neither a finding nor saying `REFUSED` once more ends the dispute.
 - A dispute also withdraws a question that has been answered. The worker gets `CANCEL` in place of the answer, and repeating the answer gets `ERR stale`.
+- Whether a donor who was told `CLOSED` may try again is the page's decision.
+- Only an attempt's latest finding is kept, so nothing shows who made an earlier one.
+- A pause cancels each attempt that's open at its processor, and neither `RESUME` nor a restart takes that back. One that's approved or declined anyway ends its gift as usual. One that's refused goes on by the routes that are eligible then, which never include the processor that had it, so it may end as `UNROUTED`.
+- A pause also withdraws a question that has been answered, and stops the donor's five minutes. A donor whose time was already up has still left, and a disputed gift is still disputed, so neither gift goes on.
+- A pause leaves alone a gift that a finding has ended, whose worker is still asked as the finding says.
+- A worker has ten seconds to reply to a pause's `CANCEL`, as to any order, and gets no more time for a reply that it already owes.
+- A processor stays paused if its plans leave the rates file, and can still be resumed.
 - A worker's ten seconds include the relay's own time on the disk, so a disk that stalls for that long makes busy workers briefly silent.
 - A processor has one connection. A new one replaces the old, which gets `ERR replaced`.
 - A donor's five minutes go by the date, so they also run while the relay is down. Once they're over, the gift goes to no other processor, but may still turn out to be paid, declined or disputed.
