@@ -50,13 +50,15 @@ claim never uses relay.answer except [pages.respond]
 claim never uses pages.respond except [pages.serve]
 claim never uses pages.serve except [talk.serve]
 
-// A finding comes only from a line that a member of staff has sent.
+// A finding, or a change to what's paused, comes only from a line that a member of staff has sent.
 claim never uses gifts.Gift.record_finding except [relay.record_finding]
 claim never uses relay.record_finding except [staff.respond]
+claim never uses relay.pause except [staff.respond]
+claim never uses relay.resume except [staff.respond]
 claim never uses staff.respond except [staff.serve]
 claim never uses staff.serve except [talk.serve]
 
-// However a Gift was built, no other change can save an outcome, an answer or a finding.
+// However a Gift was built, no other change can save an outcome, an answer, a finding or a pause.
 claim never uses saved_state.Database.change except [state.commit]
 
 claim never uses state.commit except [
@@ -65,11 +67,13 @@ claim never uses state.commit except [
   state.save_outcome,
   state.save_answer,
   state.save_finding,
+  state.save_pause,
 ]
 
 claim never uses state.save_outcome except [workers.settle]
 claim never uses state.save_answer except [pages.respond]
 claim never uses state.save_finding except [staff.respond]
+claim never uses state.save_pause except [staff.respond]
 
 data Options is cli.Cli {
   listen: net.Address,          // where clients connect

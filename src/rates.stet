@@ -23,6 +23,10 @@ pub data Rates { plans: List<Plan> }
 
 pub Rates is Json
 
+pub fn Rates.has_plan_for(self, processor: Processor) -> Bool {
+  @plans.any(plan => plan.processor == processor)
+}
+
 fn has_no_repeats(plans: [Plan]) -> Bool {
   plans.all(plan => {
     plans.count(other => other.processor == plan.processor and other.currency == plan.currency) == 1

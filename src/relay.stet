@@ -9,7 +9,7 @@ import ./rates { Plan, Rates }
 import ./rejection { Rejection }
 import ./routing { Candidates, Route }
 import ./safeguards
-import ./state { State }
+import ./state { Pauses, State }
 import ./switchboard { ErrandKey, Order, Session, Standing, Switchboard }
 import ./totals { Totals }
 
@@ -125,7 +125,7 @@ fn try_next_route(edit state: State, edit gift: Gift, rates: Rates, now: Moment)
 }
 
 fn next_route(state: State, gift: Gift, rates: Rates, month: time.YearMonth) -> Route? {
-  // **At that moment.** The route is the cheapest by the workers and totals of this very State.
+  // **At that moment.** The route is the cheapest by this very State's workers, pauses and totals.
   claim (result is not none) == any plan in rates.plans { can_take(plan, state, gift, month) }
   claim if result is some(route) {
     any plan in rates.plans {
@@ -144,20 +144,21 @@ fn next_route(state: State, gift: Gift, rates: Rates, month: time.YearMonth) -> 
   claim if result is some(route) { route.fee <= route.dearest_fee <= gift.donation.amount }
 
   donation = gift.donation
-  available = candidates(state.switchboard, state.totals, gift, rates, month)
+  available = candidates(state.switchboard, state.pauses, state.totals, gift, rates, month)
   routing.cheapest(rates, donation.amount, donation.currency, available)
 }
 
 // This isn't given the other gifts, which count only through the totals and their workers' silence.
 fn candidates(
   board: Switchboard,
+  pauses: Pauses,
   monthly: Totals,
   gift: Gift,
   rates: Rates,
   month: time.YearMonth,
 ) -> Candidates {
   claim every plan in rates.plans {
-    result.has(plan.processor) == is_free(plan.processor, board, gift)
+    result.has(plan.processor) == is_free(plan.processor, board, pauses, gift)
   }
 
   claim every processor, volume in result { volume == volume_now(processor, monthly, gift, month) }
@@ -165,10 +166,13 @@ fn candidates(
   var found = Candidates()
   for plan in rates.plans {
     invariant every processor, volume in found {
-      is_free(processor, board, gift) and volume == volume_now(processor, monthly, gift, month)
+      is_free(processor, board, pauses, gift)
+        and volume == volume_now(processor, monthly, gift, month)
     }
 
-    if board.is_ready(plan.processor) and not gift.has_tried(plan.processor) {
+    if board.is_ready(plan.processor)
+        and not pauses.has(plan.processor)
+        and not gift.has_tried(plan.processor) {
       found[plan.processor] =
         monthly.get((month.first_day(), gift.donation.currency, plan.processor))?.volume else 0
     }
@@ -211,13 +215,14 @@ spec fn is_routed(
 
 spec fn can_take(plan: Plan, state: State, gift: Gift, month: time.YearMonth) -> Bool {
   plan.currency == gift.donation.currency
-    and is_free(plan.processor, state.switchboard, gift)
+    and is_free(plan.processor, state.switchboard, state.pauses, gift)
     and fee_now(plan, state, gift, month) <= gift.donation.amount
 }
 
-spec fn is_free(processor: Processor, board: Switchboard, gift: Gift) -> Bool {
+spec fn is_free(processor: Processor, board: Switchboard, pauses: Pauses, gift: Gift) -> Bool {
   board.is_connected(processor)
     and not board.is_silent(processor)
+    and pauses.row(processor) is none
     and every attempt in gift.attempts { attempt.route.processor != processor }
 }
 
@@ -424,8 +429,8 @@ pub fn settle(
   // Ending the attempt has changed no other route.
   spec month = time.date(now).year_month()
   prove every plan in rates.plans {
-    is_free(plan.processor, state.switchboard, gift)
-      == is_free(plan.processor, old state.switchboard, unsettled)
+    is_free(plan.processor, state.switchboard, state.pauses, gift)
+      == is_free(plan.processor, old state.switchboard, old state.pauses, unsettled)
   }
 
   prove every plan in rates.plans {
@@ -508,6 +513,23 @@ spec fn is_for_staff(attempt: Attempt, board: Switchboard) -> Bool {
   attempt.finding is not none
     or attempt.is_in_conflict
     or (attempt.outcome is none and (not board.is_connected(worker) or board.is_silent(worker)))
+}
+
+// ## Pauses
+
+pub fn pause(edit state: State, rates: Rates, processor: Processor) {
+  if state.pauses.has(processor) { return }
+  if not rates.has_plan_for(processor) { fail Rejection.missing }
+  state.pauses.put(processor, ())
+}
+
+// A processor may have lost its plans since it was paused.
+pub fn resume(edit state: State, rates: Rates, processor: Processor) {
+  if not state.pauses.has(processor) and not rates.has_plan_for(processor) {
+    fail Rejection.missing
+  }
+
+  state.pauses.remove(processor)
 }
 
 // ## Silence

@@ -22,6 +22,16 @@ pub inline fn stops_when_found(before: State, after: State) -> Bool {
   after.gifts.all_changes(before.gifts, (_, was, now) => stays_once_found(was, now))
 }
 
+pub inline fn avoids_paused(before: State, after: State) -> Bool {
+  after.gifts.all_changes(before.gifts, (_, was, now) => {
+    gift = now else return true
+    every i in (was?.attempts.size else 0)..gift.attempts.size {
+      not before.pauses.has(gift.attempts[i].route.processor)
+        and not after.pauses.has(gift.attempts[i].route.processor)
+    }
+  })
+}
+
 pub inline fn totals_add_up(before: State, after: State) -> Bool {
   adds_up(before, after, total => total.gifts, (_, _) => 1)
     and adds_up(before, after, total => total.volume, (gift, _) => gift.donation.amount)
@@ -82,6 +92,10 @@ pub fn adds_no_finding(before: State, after: State) -> Bool {
     gift = now else return true
     every i, attempt in gift.attempts { attempt.finding == was?.attempts.get(i)?.finding }
   })
+}
+
+pub fn changes_no_pause(before: State, after: State) -> Bool {
+  after.pauses.all_changes(before.pauses, (_, was, now) => was == now)
 }
 
 fn outcome_count(row: Gift?) -> Int {

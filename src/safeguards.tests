@@ -113,6 +113,29 @@ test "a finding can't be forgotten, change an ending or come with a new attempt"
     .contains("has a finding")
 }
 
+test "no attempt can begin at a processor that's paused before or after the change" {
+  (was_paused, is_paused) = (each(false, true), each(false, true))
+  var before = state_with_gift()
+  if was_paused { before.pauses.put("acorn", ()) }
+  is_new_gift = each(false, true)
+  broken = broken_rule(before, (state, gift) => {
+    state.pauses.remove("acorn")
+    (now, rates) = (Moment.epoch(), sample.parsed_rates())
+    if is_new_gift {
+      large = Donation { ..donation, amount: 9000 }
+      relay.give(edit state, now, rates, sample.quota, ("web", "g2"), large, "ref2")
+    } else {
+      _ = relay.settle(edit state, now, rates, "birch", "ref", :refused)
+      gift = state.gift(key)
+    }
+
+    if is_paused { state.pauses.put("acorn", ()) }
+  })
+
+  expect broken
+    == if was_paused or is_paused { "no attempt begins at a processor that's paused" } else { "" }
+}
+
 test "the totals can't miss a finding, or count a gift twice" {
   var disputed = state_with_second_attempt()
   _ = relay.settle(edit disputed, Moment.epoch(), sample.parsed_rates(), "birch", "ref", :approved)

@@ -1,20 +1,22 @@
-// Serves a member of the charity's staff, who can read the books and record findings.
+// Serves a member of the charity's staff, who can read the books, record findings and pause
+// processors.
 import time
 import server/listener
 import ./doubts
 import ./fields { Currency }
 import ./gifts { Attempt, Finding, Gift, GiftKey }
+import ./rates { Rates }
 import ./rejection { Rejection }
 import ./relay
-import ./state { database, save_finding, State }
+import ./state { database, save_finding, save_pause, State }
 import ./switchboard { Switchboard }
 import ./totals { Total, TotalKey }
 import ./wire
 
 const max_lines = 1_000
 
-pub fn serve(edit connection: listener.Connection, name: Str) {
-  claim before respond(by, line) {
+pub fn serve(edit connection: listener.Connection, rates: Rates, name: Str) {
+  claim before respond(_, by, line) {
     by == name and last listener.Connection.read_line returned read and read == line
   }
 
@@ -22,12 +24,12 @@ pub fn serve(edit connection: listener.Connection, name: Str) {
   loop {
     connection.mark_idle()
     line = connection.read_line(wire.max_line_size)
-    reply = respond(name, line) catch Rejection(reason) { wire.rejection_reply(reason) }
+    reply = respond(rates, name, line) catch Rejection(reason) { wire.rejection_reply(reason) }
     connection.send("{reply}\n")
   }
 }
 
-fn respond(name: Str, line: [u8]) -> Text {
+fn respond(rates: Rates, name: Str, line: [u8]) -> Text {
   // A finding is the one in the line, under the name of whoever sent it.
   claim before relay.record_finding(_, _, reference, processor, finding) {
     finding.by == name
@@ -65,8 +67,20 @@ fn respond(name: Str, line: [u8]) -> Text {
       statement(database.state(), key, wire.cursor(arguments[3..]))
     }
     ("REPORT", [month]) => report(database.state(), wire.month(month))
+    ("PAUSE", [worker]) => {
+      processor = wire.word(worker)
+      save_pause((state, _) => relay.pause(edit state, rates, processor))
+      "OK"
+    }
+    ("RESUME", [worker]) => {
+      processor = wire.word(worker)
+      save_pause((state, _) => relay.resume(edit state, rates, processor))
+      "OK"
+    }
+    ("PAUSED", []) => listing(database.state().pauses.all().keys().map(processor => copy processor))
     ("PING", []) => "OK"
     ("GIFT" | "FIND" | "SETTLE" | "STATEMENT" | "REPORT" | "PING", _) => fail Rejection.bad
+    ("PAUSE" | "RESUME" | "PAUSED", _) => fail Rejection.bad
     else => fail Rejection.unknown
   }
 }

@@ -121,6 +121,15 @@ test "a malformed request from staff is rejected" {
       "FIND ö web",
       "DOUBTS ",
       "DOUBTS a b",
+      "PAUSE",
+      "PAUSE ",
+      "PAUSE birch now",
+      "PAUSE björk",
+      "PAUSED ",
+      "PAUSED birch",
+      "RESUME",
+      "RESUME ",
+      "RESUME birch now",
       "SETTLE r acorn",
       "SETTLE r acorn charged",
       "SETTLE r acorn CHARGED now",
@@ -406,6 +415,110 @@ test "a long statement comes in parts, which add up to its line of the report" {
     for other in ["0000-01 acorn USD", "{this_month()} acor USD", "{this_month()} acorn EUR"] {
       expect look("STATEMENT {other}") == []
     }
+  })
+}
+
+// ## Pauses
+
+fn pause(processor: Str) { expect say("tess", "PAUSE {processor}") == "OK" }
+
+fn resume(processor: Str) { expect say("tess", "RESUME {processor}") == "OK" }
+
+// Gives a gift, which this worker has to get and approves. Returns the page's reply.
+fn pay_by(worker: Str, id: Str, amount: Int = 1000) -> Text {
+  expect say("page", "GIVE {id} {amount} USD t") == ""
+  expect say(worker, "APPROVED {hear_charge(worker, "{amount} USD t")}") == "OK"
+  hear("page")
+}
+
+test "a processor gets no gifts from when it's paused until it's resumed" {
+  with_workers(everyone, () => {
+    expect look("PAUSED") == []
+    for _ in 0..2 { pause("birch") }
+    expect look("PAUSED") == ["birch"]
+    expect pay_by("acorn", "g") == "PAID g acorn 52"
+
+    resume("birch")
+    expect look("PAUSED") == []
+    expect pay_by("birch", "h") == "PAID h birch 40"
+    expect scene.report().last() == "TOTAL USD gifts=2 volume=2000 fees=92 saved=48"
+  })
+}
+
+test "a paused processor plays no part in savings, and takes no currency" {
+  with_workers(everyone, () => {
+    pause("cedar")
+    expect pay_by("birch", "g") == "PAID g birch 40"
+    expect scene.report().last() == "TOTAL USD gifts=1 volume=1000 fees=40 saved=12"
+    expect say("page", "GIVE e 1000 EUR t") == "UNROUTED e"
+
+    resume("cedar")
+    expect say("page", "GIVE e 1000 EUR t") == "UNROUTED e"
+    expect hear("cedar") == ""
+  })
+}
+
+test "pauses last through a restart, and their workers can still sign in" {
+  with_workers(everyone, () => {
+    for processor in ["cedar", "birch"] { pause(processor) }
+    restart(everyone)
+    open_workers(everyone)
+    expect look("PAUSED") == ["birch", "cedar"]
+
+    expect say("page", "GIVE g 1000 USD t") == ""
+    expect say("acorn", "REFUSED {hear_charge("acorn", "1000 USD t")}") == "OK"
+    expect hear("page") == "UNROUTED g"
+    expect hear("birch") == "" and hear("cedar") == ""
+  })
+}
+
+test "a refused gift passes over a processor that has been paused since it was given" {
+  with_workers(everyone, () => {
+    reference = give()
+    pause("acorn")
+    expect hear("birch") == ""
+    expect say("birch", "REFUSED {reference}") == "OK"
+    expect say("cedar", "APPROVED {hear_charge("cedar", "1000 USD t")}") == "OK"
+    expect hear("page") == "PAID g cedar 70"
+    expect scene.report().last() == "TOTAL USD gifts=1 volume=1000 fees=70 saved=0"
+  })
+}
+
+test "a tier outlasts a pause" {
+  with_workers(everyone, () => {
+    pause("acorn")
+    expect pay_by("birch", "big", 100_000) == "PAID big birch 3505"
+    resume("acorn")
+    pause("birch")
+    expect pay_by("acorn", "h") == "PAID h acorn 52"
+    expect hear("birch") == ""
+
+    resume("birch")
+    expect pay_by("birch", "i") == "PAID i birch 20"
+    expect scene.report().last() == "TOTAL USD gifts=3 volume=102000 fees=3577 saved=593"
+  })
+}
+
+test "only staff can pause or resume, and only a processor that has a plan" {
+  with_workers(everyone, () => {
+    for command in ["PAUSE", "RESUME"] { expect say("tess", "{command} oak") == "ERR missing" }
+    resume("acorn")
+    request: Text = each("PAUSE birch", "RESUME birch", "PAUSED")
+    for other in ["page", "acorn"] { expect say(other, request) == "ERR unknown" }
+    expect look("PAUSED") == []
+  })
+}
+
+test "a processor can be paused with no worker, and resumed with no plan" {
+  with_workers([], () => {
+    pause("birch")
+    write_file("rates.json", `{"plans": []}`)
+    restart([])
+    pause("birch")
+    expect look("PAUSED") == ["birch"]
+    resume("birch")
+    expect look("PAUSED") == []
+    for command in ["PAUSE", "RESUME"] { expect say("tess", "{command} birch") == "ERR missing" }
   })
 }
 

@@ -38,10 +38,14 @@ pub GiftIndexes is store.Indexes<GiftKey, Gift> {
 // A page's name and a day in UTC. Past days are kept, since the clock may be set back to one.
 pub type PageDay = (Text, time.Date)
 
+// A processor has a row from when staff pause it until they resume it.
+pub type Pauses = store.Table<Processor, ()>
+
 pub type State {
   pub gifts: store.Table<GiftKey, Gift, store.InMemory, GiftIndexes> = store.Table(),
   pub totals: store.Table<TotalKey, Total> = store.Table(),
   pub gift_counts: store.Table<PageDay, Int> = store.Table(),
+  pub pauses: Pauses = store.Table(),
   pub switchboard: Switchboard = Switchboard(),
 }
 
@@ -75,6 +79,12 @@ pub State is saved_state.Stored {
       safeguards.stops_when_found(before, after),
     )
     proved require kept_findings
+
+    kept_pauses = tx.keeps_rule(
+      "no attempt begins at a processor that's paused",
+      safeguards.avoids_paused(before, after),
+    )
+    proved require kept_pauses
 
     kept_totals = tx.keeps_rule(
       "the totals are those of each gift's last charged attempt",
@@ -127,17 +137,18 @@ pub proof fn starts_valid(gifts: store.Table<GiftKey, Gift, store.InMemory, Gift
 }
 
 // Each of these makes one change, and returns once it's on disk. main.stet says who may save an
-// outcome, an answer or a finding.
+// outcome, an answer, a finding or a pause.
 pub fn save(apply: fn(edit State, edit Tx) fails Rejection) { commit(:nothing, apply) }
 pub fn save_gift(apply: fn(edit State, edit Tx) fails Rejection) { commit(:gift, apply) }
 pub fn save_answer(apply: fn(edit State, edit Tx) fails Rejection) { commit(:answer, apply) }
 pub fn save_finding(apply: fn(edit State, edit Tx) fails Rejection) { commit(:finding, apply) }
+pub fn save_pause(apply: fn(edit State, edit Tx) fails Rejection) { commit(:pause, apply) }
 
 pub fn save_outcome<R: Copy + Owned>(apply: fn(edit State, edit Tx) -> R fails Rejection) -> R {
   commit(:outcome, apply)
 }
 
-type Addition = nothing | gift | outcome | answer | finding
+type Addition = nothing | gift | outcome | answer | finding | pause
 
 fn commit<R: Copy + Owned>(
   adds: Addition,
@@ -175,6 +186,10 @@ fn make_change<R: Owned>(
   tx.guard_rule(
     "a finding comes only from a member of staff",
     adds is :finding or safeguards.adds_no_finding(before, state),
+  )
+  tx.guard_rule(
+    "only a member of staff pauses or resumes a processor",
+    adds is :pause or safeguards.changes_no_pause(before, state),
   )
   made
 }

@@ -3,7 +3,7 @@ import ./relay
 import ./sample
 import ./switchboard { Session }
 
-test "a change can't save an outcome, an answer or a finding unless that's what it's for" {
+test "a change can't save an outcome, an answer, a finding or a pause unless that's what it's for" {
   var state = State {}, tx = saved_state.fake_tx("", Moment.epoch())
   key: GiftKey = ("web", "g1")
   (now, rates) = (Moment.epoch(), sample.parsed_rates())
@@ -14,13 +14,14 @@ test "a change can't save an outcome, an answer or a finding unless that's what 
   state.switchboard.disconnect("birch", Session("b"))
 
   allowed = each(Addition.all)
-  added = each(Addition.outcome, Addition.answer, Addition.finding)
+  added = each(Addition.outcome, Addition.answer, Addition.finding, Addition.pause)
   finding = Finding { verdict: :charged, by: "tess" }
   make_change(edit state, edit tx, allowed, (draft, _) => match added {
     :outcome => {
       _ = relay.settle(edit draft, now, rates, "birch", "ref", :refused)
     }
     :answer => relay.answer(edit draft, now, key, 1, "1234")
+    :pause => relay.pause(edit draft, rates, "acorn")
     else => relay.record_finding(edit draft, now, "ref", "birch", finding)
   })
 
@@ -42,4 +43,14 @@ test "a change can't save a dispute unless it's for an outcome" {
   })
 
   expect (tx.broken_rule is none) == (allowed is :outcome)
+}
+
+test "a change can't resume a processor unless it's for a pause" {
+  var state = State {}, tx = saved_state.fake_tx("", Moment.epoch())
+  rates = sample.parsed_rates()
+  relay.pause(edit state, rates, "birch")
+
+  allowed = each(Addition.all)
+  make_change(edit state, edit tx, allowed, (draft, _) => relay.resume(edit draft, rates, "birch"))
+  expect (tx.broken_rule is none) == (allowed is :pause)
 }

@@ -37,7 +37,7 @@ fn serve(edit connection: listener.Connection, access: Access, rates: Rates, quo
   // A client is served only in the role, and under the name, of a token that it has shown.
   claim before workers.serve(_, _, processor) { has_signed_in(processor, access.workers) }
   claim before pages.serve(_, _, _, page) { has_signed_in(page, access.pages) }
-  claim before staff.serve(_, name) { has_signed_in(name, access.staff) }
+  claim before staff.serve(_, _, name) { has_signed_in(name, access.staff) }
 
   connection.mark_idle()
   line = connection.read_line(wire.max_line_size)
@@ -53,7 +53,7 @@ fn serve(edit connection: listener.Connection, access: Access, rates: Rates, quo
     ("STAFF", [token]) => {
       name = identify(socket, token, access.staff)
       _seat = take_seat()
-      staff.serve(edit connection, name)
+      staff.serve(edit connection, rates, name)
     }
     else => fail Rejection.unknown
   }
