@@ -83,6 +83,7 @@ pub type Gift {
   pub readonly question_count: Int = 0,
   pub readonly has_donor_left: Bool = false,
   pub readonly is_disputed: Bool = false,  // A worker took back its refusal while this was open.
+  pub readonly is_recalled: Bool = false,  // A pause has canceled the attempt that has no outcome.
   pub readonly ended_by: Verdict? = none,  // This stands even if its finding is replaced.
 }
   // **One at a time.** An attempt has another after it only if it was refused.
@@ -104,6 +105,11 @@ pub type Gift {
 
   // A disputed gift asks its donor nothing.
   claim if @is_disputed { @attempts.size > 1 and @question is none }
+
+  // Nor does a recalled one, until its worker has given an outcome.
+  claim if @is_recalled {
+    @attempts.size > 0 and @attempts[@attempts.size - 1].outcome is none and @question is none
+  }
 
   // A finding that comes before its attempt's outcome has ended the gift.
   claim if @ended_by is not none {
@@ -288,6 +294,7 @@ pub fn Gift.settle(edit self, processor: Processor, outcome: Outcome) -> Bool {
   @attempts[index].is_in_conflict = @is_finding_contradicted(processor, outcome)
   @attempts[index].outcome = outcome
   @question = none
+  @is_recalled = false
   true
 }
 
@@ -345,6 +352,16 @@ pub fn Gift.dispute(edit self) {
   @is_disputed = true
 }
 
+// Asks for the gift back from its processor. The attempt stays open, since only its worker knows
+// whether it has charged, and the gift can go on once that worker has refused it.
+pub fn Gift.recall(edit self) {
+  proved require @is_open()
+  claim self == Gift { ..old self, question: none, is_recalled: true }
+
+  @question = none
+  @is_recalled = true
+}
+
 // ## Findings
 
 // A finding on the open attempt ends the gift.
@@ -374,7 +391,7 @@ pub fn Gift.record_finding(edit self, index: Size, finding: Finding) {
 // ## Verification
 
 // A worker may repeat a question. One that has been overtaken, by a later question, the attempt's
-// outcome, a finding, a dispute or the donor's leaving, is ignored.
+// outcome, a finding, a dispute, a pause or the donor's leaving, is ignored.
 pub fn Gift.ask(edit self, processor: Processor, worker_number: Int, text: Message, now: Moment) {
   claim @attempts == old @attempts
 
@@ -384,6 +401,7 @@ pub fn Gift.ask(edit self, processor: Processor, worker_number: Int, text: Messa
     and old @is_open()
     and not old @has_donor_left
     and not old @is_disputed
+    and not old @is_recalled
     and not old @is_time_up(now)
     and not (old @question is some(latest) and worker_number <= latest.worker_number)
   claim if is_new {
@@ -396,7 +414,7 @@ pub fn Gift.ask(edit self, processor: Processor, worker_number: Int, text: Messa
 
   if not @has_tried(processor) { fail Rejection.missing }
   if @holder() != processor or not @is_open() { return }
-  if @has_donor_left or @is_disputed or @is_time_up(now) { return }
+  if @has_donor_left or @is_disputed or @is_recalled or @is_time_up(now) { return }
   if @question is some(latest) {
     if worker_number == latest.worker_number and text != latest.text { fail Rejection.conflict }
     if worker_number <= latest.worker_number { return }

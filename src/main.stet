@@ -53,6 +53,7 @@ claim never uses pages.serve except [talk.serve]
 // A finding, or a change to what's paused, comes only from a line that a member of staff has sent.
 claim never uses gifts.Gift.record_finding except [relay.record_finding]
 claim never uses relay.record_finding except [staff.respond]
+claim never uses gifts.Gift.recall except [relay.pause]
 claim never uses relay.pause except [staff.respond]
 claim never uses relay.resume except [staff.respond]
 claim never uses staff.respond except [staff.serve]

@@ -517,10 +517,18 @@ spec fn is_for_staff(attempt: Attempt, board: Switchboard) -> Bool {
 
 // ## Pauses
 
-pub fn pause(edit state: State, rates: Rates, processor: Processor) {
+// Each gift that's open there is recalled, and goes on by `settle` if its worker refuses it.
+pub fn pause(edit state: State, now: Moment, rates: Rates, processor: Processor) {
   if state.pauses.has(processor) { return }
   if not rates.has_plan_for(processor) { fail Rejection.missing }
   state.pauses.put(processor, ())
+  for key in state.gifts_open_at(processor) {
+    var gift = state.gift(key)
+    _ = gift.give_up_on_silent_donor(now)
+    gift.recall()
+    tell_holder(edit state, gift)
+    state.gifts.put(key, gift)
+  }
 }
 
 // A processor may have lost its plans since it was paused.
@@ -607,7 +615,7 @@ fn reminder(gift: Gift) -> Order {
   claim match gift.attempts.last()?.finding?.verdict {
     some(:charged) => result is :check
     some(:uncharged) => result is :cancel
-    none => (result is :cancel) == (gift.has_donor_left or gift.is_disputed)
+    none => (result is :cancel) == (gift.has_donor_left or gift.is_disputed or gift.is_recalled)
   }
 
   claim (result is :answer(_, _)) == (gift.question?.answer is not none)
@@ -617,7 +625,7 @@ fn reminder(gift: Gift) -> Order {
 
   if gift.attempts.last()?.finding is some(found) {
     if found.verdict is :charged { :check } else { :cancel }
-  } else if gift.has_donor_left or gift.is_disputed {
+  } else if gift.has_donor_left or gift.is_disputed or gift.is_recalled {
     :cancel
   } else if gift.question is some(question) and question.answer is some(text) {
     :answer(question.worker_number, text)

@@ -32,6 +32,10 @@ pub inline fn avoids_paused(before: State, after: State) -> Bool {
   })
 }
 
+pub inline fn keeps_recalls(before: State, after: State) -> Bool {
+  after.gifts.all_changes(before.gifts, (_, was, now) => keeps_recall(was, now))
+}
+
 pub inline fn totals_add_up(before: State, after: State) -> Bool {
   adds_up(before, after, total => total.gifts, (_, _) => 1)
     and adds_up(before, after, total => total.volume, (gift, _) => gift.donation.amount)
@@ -157,6 +161,14 @@ fn goes_no_further(old_row: Gift?, new_row: Gift?, at: Moment) -> Bool {
 // No attempt begins in the change that disputes a gift, or in any after it.
 fn keeps_dispute(was: Gift?, now: Gift?) -> Bool {
   if is_disputed(now) { now?.attempts.size == was?.attempts.size } else { not is_disputed(was) }
+}
+
+fn keeps_recall(old_row: Gift?, new_row: Gift?) -> Bool {
+  was = old_row else return true
+  now = new_row else return true
+  not was.is_recalled
+    or now.is_recalled
+    or now.attempts.get(was.attempts.size - 1)?.outcome is not none
 }
 
 fn stays_once_found(was: Gift?, now: Gift?) -> Bool {

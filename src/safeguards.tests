@@ -136,6 +136,14 @@ test "no attempt can begin at a processor that's paused before or after the chan
     == if was_paused or is_paused { "no attempt begins at a processor that's paused" } else { "" }
 }
 
+test "a recall can't be taken back, and ends only with its attempt's outcome" {
+  open = state_with_gift()
+  var recalled = copy open
+  relay.pause(edit recalled, Moment.epoch(), sample.parsed_rates(), "birch")
+  expect broken_rule(recalled, (_, gift) => { _ = gift.settle("birch", :refused) }) == ""
+  expect broken_rule(recalled, (_, gift) => { gift = open.gift(key) }).contains("recalled")
+}
+
 test "the totals can't miss a finding, or count a gift twice" {
   var disputed = state_with_second_attempt()
   _ = relay.settle(edit disputed, Moment.epoch(), sample.parsed_rates(), "birch", "ref", :approved)

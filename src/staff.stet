@@ -69,7 +69,7 @@ fn respond(rates: Rates, name: Str, line: [u8]) -> Text {
     ("REPORT", [month]) => report(database.state(), wire.month(month))
     ("PAUSE", [worker]) => {
       processor = wire.word(worker)
-      save_pause((state, _) => relay.pause(edit state, rates, processor))
+      save_pause((state, tx) => relay.pause(edit state, tx.now, rates, processor))
       "OK"
     }
     ("RESUME", [worker]) => {

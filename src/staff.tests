@@ -522,6 +522,116 @@ test "a processor can be paused with no worker, and resumed with no plan" {
   })
 }
 
+// ## Gifts that are open at a pause
+
+// Birch has a gift, and the page has seen its question. Returns the gift's reference.
+fn give_and_ask() -> Text {
+  reference = give()
+  expect say("birch", "ASK {reference} 1 code?") == "OK"
+  expect hear("page") == "QUESTION g 1 code?"
+  reference
+}
+
+fn recall_from_birch(reference: Str) {
+  pause("birch")
+  expect hear("birch") == "CANCEL {reference}"
+}
+
+test "a pause moves a donor to the next processor" {
+  with_workers(everyone, () => {
+    reference = give_and_ask()
+    recall_from_birch(reference)
+    expect say("birch", "REFUSED {reference}") == "OK"
+    expect hear_charge("acorn", "1000 USD t") == reference
+    expect say("acorn", "ASK {reference} 1 pin?") == "OK"
+    expect say("page", "ANSWER g 1 1234") == "ERR stale"
+    expect say("page", "WAIT g") == "QUESTION g 2 pin?"
+    expect say("page", "ANSWER g 2 5678") == ""
+    expect hear("acorn") == "ANSWER {reference} 1 5678"
+    expect say("acorn", "APPROVED {reference}") == "OK"
+    expect hear("page") == "PAID g acorn 52"
+    expect scene.report().last() == "TOTAL USD gifts=1 volume=1000 fees=52 saved=18"
+  })
+}
+
+test "a recalled gift goes nowhere until its worker refuses it, even after a resume or a restart" {
+  with_workers(everyone, () => {
+    reference = give_and_ask()
+    recall_from_birch(reference)
+    pause("birch")
+    expect hear("birch") == "" and look("DOUBTS") == []
+    if each(false, true) { resume("birch") }
+    wait(11s)
+    expect hear("birch") == "CANCEL {reference}" and hear("acorn") == ""
+
+    // The question was withdrawn, so its five minutes don't run.
+    restart(everyone)
+    move_clock(10m)
+    open_workers(["acorn", "cedar"])
+    expect say("birch", "WORKER secret-token-of-birch") == "OK\nCANCEL {reference}"
+    expect say("birch", "ASK {reference} 2 again?") == "OK"
+    expect say("page", "ANSWER g 1 1234") == "ERR stale"
+    expect say("page", "WAIT g") == "" and hear("acorn") == ""
+
+    (outcome, told, order): (Text, Text, Text) = each(
+      ("APPROVED", "PAID g birch 40", ""),
+      ("DECLINED", "DECLINED g", ""),
+      ("REFUSED", "", "CHARGE {reference} 1000 USD t"),
+    )
+    expect say("birch", "{outcome} {reference}") == "OK"
+    expect hear("page") == told and hear("acorn") == order and hear("cedar") == ""
+  })
+}
+
+test "a pause withdraws an answer that its worker was away for" {
+  with_workers(["birch"], () => {
+    reference = give_and_ask()
+    disconnect("birch")
+    expect say("other", "PAGE secret-token-of-web\nANSWER g 1 1234") == "OK"
+    pause("birch")
+    expect say("page", "ANSWER g 1 1234") == "ERR stale"
+
+    resume("birch")
+    expect say("birch", "WORKER secret-token-of-birch") == "OK\nCANCEL {reference}"
+    expect say("birch", "REFUSED {reference}") == "OK"
+    expect hear("other") == "UNROUTED g"
+  })
+}
+
+test "a pause doesn't bring back a donor whose time is up" {
+  with_workers(everyone, () => {
+    reference = give_and_ask()
+    move_clock(5m)
+    recall_from_birch(reference)
+    expect say("birch", "REFUSED {reference}") == "OK"
+    expect say("page", "WAIT g") == "ABANDONED g" and hear("acorn") == ""
+  })
+}
+
+test "a pause doesn't send on a disputed gift" {
+  with_workers(everyone, () => {
+    reference = dispute()
+    pause("acorn")
+    expect hear("acorn") == "CANCEL {reference}"
+    expect say("acorn", "REFUSED {reference}") == "OK"
+    expect hear("page") == "DISPUTED g" and hear("cedar") == ""
+  })
+}
+
+test "a pause doesn't cancel an attempt that staff have found charged" {
+  with_workers(everyone, () => {
+    reference = give()
+    disconnect("birch")
+    is_paused_first = each(false, true)
+    if is_paused_first { pause("birch") }
+    settle(reference, "birch CHARGED")
+    pause("birch")
+    expect say("birch", "WORKER secret-token-of-birch") == "OK\nCHECK {reference}"
+    expect say("birch", "REFUSED {reference}") == "OK"
+    expect hear("page") == "PAID g birch 40" and hear("acorn") == ""
+  })
+}
+
 // ## Old data
 
 // This is the data folder of the last build that didn't save contradictions. Birch refused each

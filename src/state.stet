@@ -86,6 +86,12 @@ pub State is saved_state.Stored {
     )
     proved require kept_pauses
 
+    kept_recalls = tx.keeps_rule(
+      "a gift stays recalled until its attempt has an outcome",
+      safeguards.keeps_recalls(before, after),
+    )
+    proved require kept_recalls
+
     kept_totals = tx.keeps_rule(
       "the totals are those of each gift's last charged attempt",
       safeguards.totals_add_up(before, after),
@@ -217,6 +223,10 @@ pub fn State.gifts_held_by(self, processor: Processor) -> List<Gift> {
   }
 
   @gifts.all_by(it => it.holder).under(processor).values()
+}
+
+pub fn State.gifts_open_at(self, processor: Processor) -> List<GiftKey> {
+  @gifts.all_by(it => it.holder).under((processor, true)).keys()
 }
 
 pub fn State.gifts_with_silent_donors(self, now: Moment) -> List<GiftKey> {

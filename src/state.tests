@@ -21,7 +21,7 @@ test "a change can't save an outcome, an answer, a finding or a pause unless tha
       _ = relay.settle(edit draft, now, rates, "birch", "ref", :refused)
     }
     :answer => relay.answer(edit draft, now, key, 1, "1234")
-    :pause => relay.pause(edit draft, rates, "acorn")
+    :pause => relay.pause(edit draft, now, rates, "acorn")
     else => relay.record_finding(edit draft, now, "ref", "birch", finding)
   })
 
@@ -48,7 +48,7 @@ test "a change can't save a dispute unless it's for an outcome" {
 test "a change can't resume a processor unless it's for a pause" {
   var state = State {}, tx = saved_state.fake_tx("", Moment.epoch())
   rates = sample.parsed_rates()
-  relay.pause(edit state, rates, "birch")
+  relay.pause(edit state, tx.now, rates, "birch")
 
   allowed = each(Addition.all)
   make_change(edit state, edit tx, allowed, (draft, _) => relay.resume(edit draft, rates, "birch"))
