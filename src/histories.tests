@@ -13,8 +13,16 @@ with scenarios
 const workers: List<Text> = ["acorn", "birch", "cedar"]
 
 // An attempt, as its worker knows it. It has asked `questions`, and `outcome` is what it said
-// first. `found` is the last finding that staff were told was saved.
-data Attempt { worker: Text, questions: Int = 0, outcome: Text? = none, found: Text? = none }
+// first. `found` is the last finding that staff were told was saved. `was_recalled` is whether
+// they paused its processor while it was open.
+data Attempt {
+  worker: Text,
+  questions: Int = 0,
+  outcome: Text? = none,
+  found: Text? = none,
+  was_recalled: Bool = false,
+  was_told_to_cancel: Bool = false,
+}
 
 fn Attempt.is_open(self) -> Bool { @outcome is none and @found is none }
 
@@ -22,7 +30,8 @@ fn Attempt.was_charged(self) -> Bool { (@found else @outcome) is some("CHARGED" 
 
 // `question` is the last that the donor saw, with its number, and `ending` is the page's final
 // reply. `was_taken_back` is whether a worker took back its refusal while the gift was open, and
-// `ended_by` is the finding that ended it.
+// `ended_by` is the finding that ended it. `was_canceled` leaves out a CANCEL that a pause
+// explains.
 data Gift {
   reference: Text? = none,
   attempts: List<Attempt> = [],
@@ -39,6 +48,7 @@ type Clients {
   has_plain_secrets: Bool = false,
   gifts: List<Gift> = [],
   connected: Set<Text> = Set(),
+  paused: Set<Text> = Set(),
   seen: List<Text> = [],
 }
 
@@ -80,7 +90,7 @@ fn Clients.check_order(edit self, worker: Str, line: Str) {
   words = line.words().list()
   if words[..] is ["CHARGE", reference, amount, "USD", token] {
     index = (amount.to_int() else 0) - amount_of(0)
-    expect token == @token_of(index)
+    expect token == @token_of(index) and not @paused.has(worker)
     edit gift = @gifts[index]
     expect gift.attempts.all(earlier => earlier.worker != worker and earlier.outcome == "REFUSED")
     expect gift.ending is none and not gift.was_canceled and not gift.was_taken_back
@@ -94,7 +104,12 @@ fn Clients.check_order(edit self, worker: Str, line: Str) {
   expect @gifts[index].attempts.last()?.worker == worker
   match words[..] {
     ["CHECK", _] => {}
-    ["CANCEL", _] => @gifts[index].was_canceled = true
+    ["CANCEL", _] => {
+      edit gift = @gifts[index]
+      last = gift.attempts.size - 1
+      gift.attempts[last].was_told_to_cancel = true
+      if gift.was_taken_back or not gift.attempts[last].was_recalled { gift.was_canceled = true }
+    }
     ["ANSWER", _, number, text] =>
       expect text == @answer_to(question_text(index, worker, number.to_int() else 0))
     else => panic("{worker} got {line}")
@@ -125,6 +140,10 @@ fn Clients.take_orders(edit self) {
     last = gift.attempts.last() else continue
     if gift.was_taken_back and last.found is none and @connected.has(last.worker) {
       expect gift.was_canceled
+    }
+
+    if last.was_recalled and last.is_open() and @connected.has(last.worker) {
+      expect last.was_told_to_cancel
     }
   }
 }
@@ -195,7 +214,7 @@ fn Clients.request(edit self, index: Size, line: Str) -> Text {
       expect reply == "{if gift.was_taken_back { "DISPUTED" } else { "CLOSED" }} {id}"
     [] => return reply
     ["QUESTION", _, number, text] => {
-      expect not gift.was_taken_back
+      expect not gift.was_taken_back and last?.was_recalled == false
       expect last is some(attempt)
         and attempt.outcome is none
         and reply
@@ -260,6 +279,22 @@ fn Clients.investigate(edit self, index: Size, edit rng: random.Rng) {
   gift.attempts[at].found = verdict
 }
 
+fn Clients.pause(edit self, worker: Str) {
+  expect @ask_as_staff("PAUSE {worker}") == ["OK"]
+  @paused.add(worker)
+  for edit gift in @gifts {
+    for edit attempt in gift.attempts {
+      if attempt.worker == worker and attempt.is_open() { attempt.was_recalled = true }
+    }
+  }
+}
+
+fn Clients.resume(edit self, worker: Str) {
+  expect @ask_as_staff("PAUSED")[1..] == @paused.keys().sorted()
+  expect @ask_as_staff("RESUME {worker}") == ["OK"]
+  @paused.swap_remove(worker)
+}
+
 // A statement has to list the gifts that its worker was the last to charge. Returns their fees.
 fn Clients.check_statement(edit self, worker: Str, reported: [Text]) -> Int {
   items = @ask_as_staff("STATEMENT {scene.this_month()} {worker} USD")
@@ -295,7 +330,7 @@ fn Clients.take_random_step(edit self, edit rng: random.Rng) {
   anyone = workers[rng.below(3)]
   holder = copy (@gifts[index].attempts.last()?.worker else anyone)
   commands = ["ASK", "ASK", "ASK", "PENDING", "REFUSED", "REFUSED", "APPROVED", "DECLINED"]
-  match rng.below(31) {
+  match rng.below(35) {
     0..=2 => @give(@gifts.size)
     3..=10 => @speak(index, holder, commands[rng.below(8)])
     11..=12 => @speak(index, anyone, commands[rng.below(8)])
@@ -312,6 +347,8 @@ fn Clients.take_random_step(edit self, edit rng: random.Rng) {
       if rng.below(2) == 0 { @connect(holder) }  // This makes it silent, if it has gifts.
       @investigate(index, edit rng)
     }
+    30 => @pause(holder)
+    31..=33 => @resume(anyone)
     else => {
       @restart(rng.below(2) == 0)
       for worker in workers {
@@ -361,7 +398,7 @@ fn Clients.play(edit self, seed: u64) {
       for worker in workers { @connect(worker) }
       @give(0)
       @take_orders()
-      for _ in 0..52 { @take_random_step(edit rng) }
+      for _ in 0..58 { @take_random_step(edit rng) }
       @finish()
       @note("log", since.log_lines().map(line => line[..]))
       @note("output", since.output().lines())

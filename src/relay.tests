@@ -40,6 +40,7 @@ data ModelGift {
   questions_shown: Int = 0,
   has_donor_left: Bool = false,
   was_taken_back: Bool = false,
+  canceled_by_pause: Set<Text> = Set(),
 }
 
 fn ModelGift.awaits(self, worker: Str) -> Bool { @tried.has(worker) and not @said.has(worker) }
@@ -63,6 +64,7 @@ fn ModelGift.last_charged(self) -> Text? {
 type Model {
   gifts: List<ModelGift> = [],
   connected: Set<Text> = Set(),
+  paused: Set<Text> = Set(),
   month: Int = 1,
   minute: Int = 0,
   orders: List<(Text, Reference, Order)> = [],
@@ -90,7 +92,7 @@ fn Model.route(edit self, id: Size) {
   Donation { amount, currency, .. } = copy @gifts[id].donation
   var offers = List<(Int, Text)>()
   for worker in workers {
-    if @is_away(worker) or @gifts[id].tried.has(worker) { continue }
+    if @is_away(worker) or @paused.has(worker) or @gifts[id].tried.has(worker) { continue }
     volume = @paid(worker, currency, @month).sum(gift => gift.donation.amount)
     (fixed, rate) = price(worker, currency, volume) else continue
     fee = fixed + amount * rate / 1000 + (if amount * rate % 1000 >= 500 { 1 } else { 0 })
@@ -116,6 +118,7 @@ fn Model.remind(edit self, id: Size) {
     order = :answer(asked.worker_number, text)
   }
 
+  if gift.canceled_by_pause.has(worker) { order = :cancel }
   if gift.findings.get(worker) is some(found) {
     order = if found.verdict is :charged { :check } else { :cancel }
   }
@@ -197,6 +200,7 @@ fn Model.ask(edit self, id: Size, worker: Str, question: ModelQuestion) -> Rejec
   }
 
   gift.lateness = 0
+  if gift.canceled_by_pause.has(worker) { return none }
   is_stopped = gift.has_donor_left or is_late or gift.was_taken_back or gift.status != "pending"
   if question.worker_number > latest_number and not is_stopped {
     gift.question = question
@@ -246,6 +250,26 @@ fn Model.record_finding(edit self, id: Size, worker: Str, finding: Finding) -> R
 
   if gift.awaits(worker) and earlier != finding.verdict { @remind(id) }
   none
+}
+
+fn Model.pause(edit self, worker: Str) -> Rejection? {
+  if not workers.has(worker) { return :missing }
+  if @paused.has(worker) { return none }
+  @paused.add(worker)
+  for id in 0..@gifts.size {
+    if not @gifts[id].awaits(worker) or @gifts[id].status != "pending" { continue }
+    if @is_donor_late(id) { @gifts[id].has_donor_left = true }
+    @gifts[id].question = none
+    @gifts[id].canceled_by_pause.add(worker)
+    @remind(id)
+  }
+
+  none
+}
+
+fn Model.resume(edit self, worker: Str) -> Rejection? {
+  @paused.swap_remove(worker)
+  if workers.has(worker) { none } else { :missing }
 }
 
 // Returns the lines that staff are shown of a gift.
@@ -353,6 +377,14 @@ fn Pair.record_finding(edit self, id: Size, worker: Processor, finding: Finding)
     @model.record_finding(id, worker, finding),
     (state, tx, _) => record_finding(edit state, tx.now, reference_of(id), worker, finding),
   )
+}
+
+fn Pair.pause(edit self, worker: Processor) {
+  @change(@model.pause(worker), (state, tx, rates) => pause(edit state, tx.now, rates, worker))
+}
+
+fn Pair.resume(edit self, worker: Processor) {
+  @change(@model.resume(worker), (state, _, rates) => resume(edit state, rates, worker))
 }
 
 fn Pair.connect(edit self, worker: Processor) {
@@ -486,7 +518,7 @@ fn Pair.take_random_step(edit self, edit rng: random.Rng) {
   worker =
     copy (if rng.below(5) == 0 { anyone } else { @model.gifts.get(id)?.tried.last() else anyone })
   messages: List<Message> = ["red", "green"]
-  match rng.below(86) {
+  match rng.below(96) {
     0..=11 => @give(if rng.below(5) == 0 { id } else { @model.gifts.size }, Donation {
       amount: 1 + rng.below([40, 3_000, 150_000][rng.below(3)]),
       currency: if rng.below(4) == 0 { "EUR" } else { "USD" },
@@ -527,6 +559,8 @@ fn Pair.take_random_step(edit self, edit rng: random.Rng) {
       finding = Finding { verdict: Verdict.all[rng.below(2)], by: ["tess", "al b"][rng.below(2)] }
       @record_finding(id, rng.choice(tried) else anyone, finding)
     }
+    85..=87 => @pause(if rng.below(10) == 0 { "oak" } else { worker })
+    88..=94 => @resume(if rng.below(10) == 0 { "oak" } else { anyone })
     else => @model.month = 1 + rng.below(2)
   }
 }
@@ -535,11 +569,12 @@ test "the relay agrees with a plain model" (seed: u64) {
   var rng = random.new(seed), pair = Pair { rates: sample.parsed_rates() }
   for worker in workers { pair.connect(worker) }
 
-  for _ in 0..180 {
+  for _ in 0..200 {
     pair.take_random_step(edit rng)
     pair.expect_same_orders()
     pair.expect_same_gifts()
     pair.expect_same_doubts()
+    expect pair.state.pauses.all().keys() == pair.model.paused.keys().sorted()
   }
 
   for worker in workers {
