@@ -290,6 +290,83 @@ test "an outcome that contradicts a finding is logged and has to be repeated, un
   })
 }
 
+test "whatever fails, a pause that was confirmed is kept, along with its cancellation" {
+  with_relay(() => {
+    reference = send_on_to_acorn()
+    open_staff("tess")
+    (reply, order) = simulate(() => (say("tess", "PAUSE acorn"), hear("acorn")))
+    power_loss()
+    for connection in ["acorn", "tess"] { close(connection) }
+    start([])
+
+    open_staff("tess")
+    is_paused = say("tess", "PAUSED") == "OK 1\nacorn"
+    expect reply is "OK" | "" | "ERR down"
+    expect is_paused or (reply != "OK" and not order.contains("CANCEL"))
+    expect say("acorn", "WORKER secret-token-of-acorn")
+      == "OK\n{if is_paused { "CANCEL" } else { "CHECK" }} {reference}"
+  })
+}
+
+test "whatever fails, a resume that was confirmed is kept" {
+  with_relay(() => {
+    open_staff("tess")
+    expect say("tess", "PAUSE birch") == "OK"
+    reply = simulate(() => say("tess", "RESUME birch"))
+    power_loss()
+    close("tess")
+    start([])
+
+    open_staff("tess")
+    expect reply is "OK" | "" | "ERR down"
+    if reply == "OK" { expect say("tess", "PAUSED") == "OK 0" }
+  })
+}
+
+test "a pause isn't confirmed until it's on disk, even to someone who repeats it" {
+  with_relay(() => {
+    for staff in ["tess", "other"] { open_staff(staff) }
+    for command in ["PAUSE", "RESUME"] {
+      set_disk_fault(:slow(2s))
+      for staff in ["tess", "other"] { expect say(staff, "{command} birch") == "" }
+      wait(8s)
+      for staff in ["tess", "other"] { expect hear(staff) == "OK" }
+    }
+
+    set_disk_fault(each(:full, :error))
+    for staff in ["tess", "other"] { expect say(staff, "PAUSE birch") == "ERR down" }
+  })
+}
+
+test "a gift that comes along with a pause either avoids its processor or is canceled there" {
+  with_relay(() => {
+    reference = send_on_to_acorn()
+    open_page("other")
+    open_staff("tess")
+    lines: List<(Text, Text)> = [
+      ("tess", "PAUSE cedar"),
+      ("acorn", "REFUSED {reference}"),
+      ("other", "GIVE g2 1000 EUR tok"),
+    ]
+    turns = each([0, 1, 2], [1, 0, 2], [1, 2, 0], [2, 1, 0])
+    set_disk_fault(:slow(1s))
+    _ = tasks.map_index(3, at => {
+      wait(100ms * turns[at])
+      expect say(lines[at].0, lines[at].1) == ""
+    })
+
+    wait(4s)
+    expect hear("tess") == "OK"
+    expect hear("page") == if turns[0] < turns[1] { "UNROUTED g1" } else { "" }
+    expect hear("other") == if turns[0] < turns[2] { "UNROUTED g2" } else { "" }
+
+    // A CANCEL takes the place of a CHARGE that hasn't been sent.
+    orders = hear("cedar").lines().map(order => copy order)
+    expect orders.count(order => order.starts_with("CANCEL")) == turns[0]
+    expect orders.last_items(turns[0]).all(order => order.starts_with("CANCEL"))
+  })
+}
+
 test "no worker hears of a gift before it's on disk" {
   with_relay(() => {
     open_page("page")

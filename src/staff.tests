@@ -674,3 +674,13 @@ test "in a gift that was disputed before, each attempt but the last is in confli
     }
   )
 }
+
+test "a processor can be paused while it has a gift from old data" {
+  with_old_data(() => {
+    expect look("PAUSED") == []
+    pause("acorn")
+    restart([])
+    expect look("PAUSED") == ["acorn"]
+    expect doubts_of("open") == "PENDING doubt=conflict doubt=stuck"
+  })
+}
