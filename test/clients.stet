@@ -10,8 +10,12 @@ pub const amount = 100_000_000_000
 const fee = 30 + amount / 100
 pub const longest_message: Text = "?".repeat(2_000)
 
-const rates =
-  `{"plans":[{"processor":"acorn","currency":"USD","tiers":[{"from":0,"fixed":30,"percent":1}]}]}`
+const rates = `
+  {"plans": [
+    {"processor": "acorn", "currency": "USD", "tiers": [{"from": 0, "fixed": 30, "percent": 1}]},
+    {"processor": "birch", "currency": "USD", "tiers": [{"from": 0, "fixed": 30, "percent": 2}]}
+  ]}
+  `
 
 pub fn start_relay(port: net.Port, data: Setting, memory: Setting) -> exec.Child {
   io.save("rates.json", rates)
@@ -26,7 +30,10 @@ pub fn start_relay(port: net.Port, data: Setting, memory: Setting) -> exec.Child
   ])
   tokens: List<exec.EnvVar> = [
     exec.EnvVar { name: "PAGE_TOKENS", value: "web:secret-token-of-web,app:secret-token-of-app" },
-    exec.EnvVar { name: "WORKER_TOKENS", value: "acorn:secret-token-of-acorn" },
+    exec.EnvVar {
+      name: "WORKER_TOKENS",
+      value: "acorn:secret-token-of-acorn,birch:secret-token-of-birch",
+    },
     exec.EnvVar { name: "STAFF_TOKENS", value: "tess:secret-token-of-tess" },
     exec.EnvVar { name: "STET_MEMORY", value: memory },
   ]
@@ -103,6 +110,22 @@ pub fn settle_all(port: net.Port, gift_count: Int) {
   var worker = sign_in(socket, "WORKER secret-token-of-acorn")
   work(edit worker, gift_count, reference => "APPROVED {reference}")
   give_all(port, gift_count, id => "PAID {id} acorn {fee}")
+}
+
+pub fn fill_memory(port: net.Port, round: Str, name: Str = "web") {
+  _ = tasks.map_index(connections, client => {
+    socket = net.connect("127.0.0.1", port)
+    var page = sign_in(socket, "PAGE secret-token-of-{name}")
+    for gift in 0..10_000 {
+      id = "{round}-{client}-{gift}".pad_start(256, '0')
+      page.send("GIVE {id} 1000 GBP {id}\n")
+      reply = read(edit page)
+      if reply == "ERR down" { return }
+      if reply != "UNROUTED {id}" { panic("the page was sent {reply}") }
+    }
+
+    panic("the relay's memory never filled")
+  })
 }
 
 pub fn stop_cleanly(relay: exec.Child) {

@@ -7,28 +7,12 @@ import tasks
 import time
 import server/listener
 import ./clients {
-  amount, ask_all, connections, expect_reply, longest_message, read, settle_all, sign_in,
-  start_relay, stop_cleanly, work,
+  amount, ask_all, connections, expect_reply, fill_memory, longest_message, read, settle_all,
+  sign_in, start_relay, stop_cleanly, work,
 }
 
 const daily_quota = 50_000
 const open_when_full = 2_000
-
-fn fill_memory(port: net.Port, round: Str, name: Str = "web") {
-  _ = tasks.map_index(connections, client => {
-    socket = net.connect("127.0.0.1", port)
-    var page = sign_in(socket, "PAGE secret-token-of-{name}")
-    for gift in 0..10_000 {
-      id = "{round}-{client}-{gift}".pad_start(256, '0')
-      page.send("GIVE {id} 1000 GBP {id}\n")
-      reply = read(edit page)
-      if reply == "ERR down" { return }
-      if reply != "UNROUTED {id}" { panic("the page was sent {reply}") }
-    }
-
-    panic("the relay's memory never filled")
-  })
-}
 
 // One page sends more of the largest unroutable gifts than fit in memory, and then another has to
 // get in.
