@@ -48,6 +48,14 @@ pub inline fn totals_add_up(before: State, after: State) -> Bool {
     )
 }
 
+// This implies `totals_add_up`, whose sums the prover can't follow through a loop over many gifts.
+pub inline fn leaves_books_alone(before: State, after: State) -> Bool {
+  after.totals.all_changes(before.totals, (_, was, now) => was == now)
+    and after.gifts.all_changes(before.gifts, (_, was, now) => {
+      now?.attempts == was?.attempts and now?.donation == was?.donation
+    })
+}
+
 // A change adds one gift at most, and the only count that moves is its page's, for that day.
 pub inline fn counts_new_gifts(before: State, after: State, at: Moment) -> Bool {
   added = after.gifts.total_change(before.gifts, _ => 1)

@@ -41,6 +41,10 @@ fn respond(rates: Rates, name: Str, line: [u8]) -> Text {
       and parts.1[2] == if finding.verdict is :charged { "CHARGED" } else { "UNCHARGED" }
   }
 
+  // A processor is paused or resumed only by a line that says so.
+  claim before relay.pause(_, _, _, processor) { line == "PAUSE {processor}".bytes }
+  claim before relay.resume(_, _, processor) { line == "RESUME {processor}".bytes }
+
   (command, arguments) = wire.split(line)
   match (command, arguments[..]) {
     ("GIFT", [reference]) => {

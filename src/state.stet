@@ -94,7 +94,7 @@ pub State is saved_state.Stored {
 
     kept_totals = tx.keeps_rule(
       "the totals are those of each gift's last charged attempt",
-      safeguards.totals_add_up(before, after),
+      safeguards.leaves_books_alone(before, after) or safeguards.totals_add_up(before, after),
     )
     proved require kept_totals
 
@@ -226,6 +226,16 @@ pub fn State.gifts_held_by(self, processor: Processor) -> List<Gift> {
 }
 
 pub fn State.gifts_open_at(self, processor: Processor) -> List<GiftKey> {
+  claim every key in result {
+    @gifts.row(key) is some(gift) and gift.holder() == processor and gift.is_open()
+  }
+
+  claim every key: GiftKey {
+    if @gifts.row(key) is some(gift) and gift.holder() == processor and gift.is_open() {
+      result.has(key)
+    }
+  }
+
   @gifts.all_by(it => it.holder).under((processor, true)).keys()
 }
 
