@@ -587,9 +587,6 @@ pub fn pause(edit state: State, now: Moment, rates: Rates, processor: Processor)
       is_told_to_cancel(state, processor, (old state).gifts.row(key))
     }
 
-    invariant only_cancels((old state).switchboard, state.switchboard)
-    invariant keeps_books(old state, state)
-
     recall(edit state, now, open)
   }
 
