@@ -1,6 +1,6 @@
 # Cheapest Route for Gifts
 
-A TCP relay for a charity's donations. Each payment processor's connector dials in as a *worker*, and donation pages send gifts. The relay gives each gift to the connected worker with the lowest fee, counting this month's volume tiers. It carries verification questions to the donor, tries the next cheapest worker after a temporary refusal, and reports the fees paid and saved. If a worker goes silent, the relay keeps asking that same worker, and nobody else gets the gift. Staff can look up gifts, check a processor's statement, and record what its own records show.
+A TCP relay for a charity's donations. Each payment processor's connector dials in as a *worker*, and donation pages send gifts. The relay gives each gift to the connected worker with the lowest fee, counting this month's volume tiers. It carries verification questions to the donor, tries the next cheapest worker after a temporary refusal, and reports the fees paid and saved. If a worker goes silent, the relay keeps asking that same worker, and nobody else gets the gift. Staff can look up gifts, check a processor's statement, record what its own records show, and pause it.
 
 ## Running it
 `stet build` writes tmp/main.
@@ -27,7 +27,9 @@ The rates file is read at startup, and has a plan for each processor and currenc
 
 Data from before staff could record findings is upgraded as it's opened, and the older build can't open it again, so back it up first. **Raise the memory limit (`STET_MEMORY`) by a third too,** since the index behind statements makes each paid gift that much larger. A relay that was nearly full can't serve anyone at its old limit.
 
-A route is **eligible** if its worker is connected and isn't silent, it takes the gift's currency, it hasn't had this gift already, and its fee isn't more than the gift.
+Data from before staff could pause a processor opens as it is. Once one has been paused, the older build may refuse it.
+
+A route is **eligible** if its processor isn't paused, its worker is connected and isn't silent, it takes the gift's currency, it hasn't had this gift already, and its fee isn't more than the gift.
 
 ## The protocol
 Each message is a line of UTF-8, with one space between words. The first is `PAGE token`, `WORKER token` or `STAFF token`. Every line gets one reply, in order, which is `OK` unless it's given below, or else `ERR word` ([src/rejection.stet](src/rejection.stet) explains each word). After `ERR down` or a lost connection, it's safe to send the same line again. A client that sends nothing for a minute is disconnected, so an idle one should send `PING`.
@@ -64,7 +66,7 @@ Orders arrive at any time, between the replies to the worker's own lines.
 | `CHARGE reference amount currency token` | Begin an attempt. This is sent once at most. |
 | `CHECK reference` | How does the attempt stand? |
 | `ANSWER reference number text` | The donor's answer. It's repeated in place of `CHECK`, so use it only once. |
-| `CANCEL reference` | The donor has left, another worker has taken back its refusal, or staff found no charge, so stop the attempt if that's still possible. It's repeated too. |
+| `CANCEL reference` | The donor has left, another worker has taken back its refusal, or staff found no charge or paused the processor, so stop the attempt if that's still possible. It's repeated too. |
 
 The worker responds to every order with how the attempt stands, and may also say so unasked.
 
@@ -91,6 +93,7 @@ These requests get `OK n` and then n lines. Staff never see a payment token, a q
 | `FIND id page` | The same. The page's name is the rest of the line. |
 | `DOUBTS` | The `GIFT` line of each gift that has an attempt in doubt. |
 | `STATEMENT yyyy-mm processor currency` | `ITEM reference amount fee` for each gift that counts there. |
+| `PAUSED` | The name of each paused processor, in ascending order. |
 | `REPORT yyyy-mm` | A `ROUTE processor currency …` for each plan that has a gift, and a `TOTAL currency …` for each currency that has. Each ends with `gifts=… volume=… fees=… saved=…`. |
 
 `said` has the worker's different outcomes, in order, joined by commas. A finding is followed by ` by=name`, and an empty field is `none`. `DOUBTS` and `STATEMENT` give at most 1,000 lines, in ascending order of reference. For more, add the last reference as a further argument. An unknown gift or attempt gets `ERR missing`.
@@ -103,8 +106,14 @@ In the books, an attempt is charged if its finding says so or, with no finding, 
 - **An ended gift's reply to its page never changes,** even where the books do. So a donor who was told `PAID` may turn out not to have paid, and the other way round.
 - **The relay refunds nothing.** A gift that was charged twice still counts once, and staff refund the second charge at the processor.
 
+`PAUSE processor` and `RESUME processor` get `OK` once that's saved, whether or not its worker is connected, and repeating either changes nothing. A name that has no plan and isn't paused gets `ERR missing`. A paused processor gets no new attempts, in any currency, and plays no part in their savings. Its worker can still sign in and report, and its tiers and books stay as they are.
+
+A pause also **recalls** each gift that's open there. Its question is withdrawn, so an answer to it gets `ERR stale`, and that worker's later questions are ignored. The worker is sent `CANCEL` until it gives an outcome, even after `RESUME`. **The gift goes on to the cheapest eligible route only once that worker says `REFUSED`,** since until then it may still charge the donor. If it's approved or declined instead, it ends that way. If the worker is gone or silent, the gift is stuck like any other, so leave a paused processor's connector running. A gift that's disputed, or whose donor has left, still goes no further.
+
+A pause is one change, and other changes wait for it. That took about a second for every 10,000 open gifts, tried up to 60,000. From about 70,000 at one processor, it may exceed the store's or the listener's limits, and then it isn't saved and gets no `OK`.
+
 ## What's proved
-The proofs take the libraries' word for how the store's tables and a connection's reads behave, and for who owns an access token. The claims on where outcomes, answers and findings come from cover every method that edits a Gift, and all code outside src/gifts.stet. Another kind of function in that file could get round them by building a Gift itself, which today only `Gift.new` and the upgrade of old data do. So it's also checked on every change that only a worker's report saves an outcome or a dispute, only a page's request an answer, and only a member of staff's a finding.
+The proofs take the libraries' word for how the store's tables and a connection's reads behave, and for who owns an access token. The claims on where outcomes, answers and findings come from cover every method that edits a Gift, and all code outside src/gifts.stet. Another kind of function in that file could get round them by building a Gift itself, which today only `Gift.new` and the upgrade of old data do. So it's also checked on every change that only a worker's report saves an outcome or a dispute, only a page's request an answer, and only a member of staff's a finding, a pause or a resume.
 
 **Charging once**
 - In a gift's record, an attempt has another after it only if it was refused, and no processor is tried twice. So nothing follows an unknown outcome, a decline or an approval.
@@ -128,6 +137,12 @@ The proofs take the libraries' word for how the store's tables and a connection'
 - A reminder about an attempt that has a finding is `CHECK` if it's charged, and `CANCEL` if not. That they're sent until the worker gives an outcome is only tested.
 - Each saved change moves the monthly totals, which decide the tiers, so that each gift counts once, by its last charged attempt, or else not at all. Adding them up for the report, and that a statement adds up to its line there, are only tested.
 
+**Pauses**
+- No saved change begins an attempt at a processor that's paused.
+- A processor is paused or resumed only by a `PAUSE` or `RESUME` line with its name, from a member of staff. Unless saving fails, that's taken exactly when the processor has a plan or is paused. That `OK` waits for the disk, and what `PAUSED` lists, are only tested.
+- A pause recalls every gift that's open at its processor, and changes no other gift. It withdraws the question, and replaces any order about the attempt with one to cancel. It ends no attempt, begins none, moves no total, and makes no worker silent or disconnected. Repeating it changes nothing.
+- A gift stays recalled until its attempt has an outcome. Meanwhile it has no question, and every reminder is to cancel, unless staff find that attempt charged. A resume changes nothing but whether that one processor is paused.
+
 **Quotas**
 - A new gift is refused as busy, and changes nothing, once its own page's count for the day has reached the quota. Each new gift adds one to that count in the change that saves it, and nothing else moves any count. That the quota is the one that was set, the date that's used, and the reply when memory is short too, are only tested.
 
@@ -145,11 +160,11 @@ The rules on saved changes are also checked on every change as the relay runs.
 
 ## What's only tested
 Everything else is only tested. That includes the rest of the protocol's text, the timers, what's logged, and recovery from crashes, power failures and a full disk.
-- Random histories, with questions, answers, departed donors, contradictions, findings and restarts, are compared with a plain model, down to each order, rejection, doubt and statement (src/relay.tests).
+- Random histories, with questions, answers, departed donors, contradictions, findings, pauses and restarts, are compared with a plain model, down to each order, rejection, doubt and statement (src/relay.tests).
 - Others are played on the wire, with kills and power failures, and each statement has to add up to its line of the report. Each is also played with two sets of tokens and answers, and no reply, report or log line may differ, apart from the order that carries one (src/histories.tests).
 - Another page and a worker that never had a gift look for it, and have to see what they would if it didn't exist. So does the report, until it's paid (src/privacy.tests). Nothing checks how long a reply takes.
 - Random bursts of a worker's lines have to share their syncs, and do just what they would one at a time (src/workers.tests).
 - Two pages send random bursts from several connections, over days and restarts, and each has to get just its quota (src/pages.tests).
 - Odd access tokens are tried in each role, and each has to sign in or else stop startup, without being logged (src/talk.tests).
 - A data folder that the build before findings wrote has to open, with its disputes in doubt (src/staff.tests).
-- A script runs the built relay with 10,000 open gifts, and has staff settle and reconcile as many. Another settles 2,000 of the largest with its memory full. It also checks that a page's flood leaves room for another page, and that pages and staff can't shut a worker out.
+- A script runs the built relay with 10,000 open gifts, and has staff settle and reconcile as many. Another settles 2,000 of the largest with its memory full. A third pauses a processor that has 10,000 open gifts, which all have to move, and another while memory is full. A fourth checks that a page's flood leaves room for another page, and that pages and staff can't shut a worker out.
