@@ -113,53 +113,66 @@ A pause also **recalls** each gift that's open there. Its question is withdrawn,
 A pause is one change, and other changes wait for it. That took about a second for every 10,000 open gifts, tried up to 60,000. From about 70,000 at one processor, it may exceed the store's or the listener's limits, and then it isn't saved and gets no `OK`.
 
 ## What's proved
-The proofs take the libraries' word for how the store's tables and a connection's reads behave, and for who owns an access token. The claims on where outcomes, answers and findings come from cover every method that edits a Gift, and all code outside src/gifts.stet. Another kind of function in that file could get round them by building a Gift itself, which today only `Gift.new` and the upgrade of old data do. So it's also checked on every change that only a worker's report saves an outcome or a dispute, only a page's request an answer, and only a member of staff's a finding, a pause or a resume.
+These limits apply to all of the rules below:
+- The proofs say what the relay does when it acts on a line and can save the change. That it acts on every line, how it words replies and orders, and that `OK` and `ERR conflict` wait for the disk, are only tested. So is what survives a crash.
+- They say which order is waiting for a worker. That a connected worker always has one until it gives an outcome, and that each is sent once, are only tested.
+- They say nothing about how long the relay takes, or when its timers fire.
+- The rules on who can cause a change are proved for the functions that make those changes today. New code could get round them by writing the data itself. So the relay also checks, on every change, that only a worker saves an outcome or a dispute, only a page an answer, and only staff a finding, a pause or a resume.
+- They trust the libraries for the store's tables, a connection's reads, and who owns an access token.
 
 **Charging once**
-- In a gift's record, an attempt has another after it only if it was refused, and no processor is tried twice. So nothing follows an unknown outcome, a decline or an approval.
-- An attempt gets an outcome only by a line `APPROVED`, `DECLINED` or `REFUSED` with its reference, read from a client that signed in as its worker. No timer or lost connection can do it.
-- When a worker takes back its refusal of an open gift, that change marks the gift as disputed, and replaces any order about its open attempt with one to cancel. Every later reminder is to cancel too, unless staff find that attempt charged. The gift stays disputed, has no question, and gets no further attempt. That a connected worker always has such an order, and that `ERR conflict` waits for the disk, are only tested.
-- Only the worker that has a gift has an order waiting about it. It's ordered to charge only in the change that begins its attempt, and never when it reconnects. A connection takes only its own worker's orders, from the state that's on disk. Wording them, and sending each once, are only tested.
+- A gift gets another attempt only if its last was refused, and no processor is tried twice. So nothing follows an unknown outcome, a decline or an approval.
+- An attempt gets an outcome only when its own worker sends `APPROVED`, `DECLINED` or `REFUSED` with its reference. No timer or lost connection can give it one.
+- When a worker takes back its refusal of an open gift, the gift is disputed for good. It has no question, and gets no further attempt. Its open attempt's orders are all `CANCEL` from then on, unless staff find that attempt charged.
+- Orders about a gift go only to the worker that has it, and only once they're on disk. `CHARGE` is ordered only as the attempt begins, and never when a worker reconnects.
 
 **What a donor is told**
-- A page is given the status of its gift as it is on disk, which goes by each attempt's first outcome. Unrouted and abandoned mean that every attempt, if any, was refused, and that the gift isn't disputed. Paid gives the processor and fee of the one attempt that was approved, or that a finding ended as charged. Declined means that one was declined, and closed that a finding ended it as uncharged. A disputed gift that has ended is reported as paid or else as disputed. Wording the status as a line is only tested.
-- No saved change removes a gift or a contradiction, alters an attempt's price or first outcome, leaves an attempt that had a finding without one, or changes the status of a gift that has ended. Once a question has gone unanswered for five minutes, the gift gets no further attempt, question or answer.
+- A page is told its gift's status as it is on disk, which goes by each attempt's first outcome:
+  - `UNROUTED` and `ABANDONED` mean that every attempt, if any, was refused, and that the gift isn't disputed.
+  - `PAID` gives the processor and fee of the one attempt that was approved, or that staff ended by finding it charged.
+  - `DECLINED` means that an attempt was declined, and `CLOSED` that staff ended one by finding it uncharged.
+  - A disputed gift ends as `PAID` or `DISPUTED`.
+- An ended gift's status never changes, and nor does an attempt's price or first outcome. No gift or contradiction is ever removed, and a finding can only be replaced.
+- Once a question has waited five minutes for its answer, the gift gets no further attempt, question or answer. A question that a pause withdrew before then doesn't count, so that gift can go on much later.
 
 **Routes and fees**
-- A new gift has the id, amount, currency and token that its page sent. It's taken unless that page has 10,000 open or has used its quota for the day, memory is short, or it can't be saved. It goes at once by the cheapest route that's eligible by the totals at that moment, and so does a refused gift that isn't disputed and whose donor hasn't left. It's unrouted only if no route is eligible. That the routing is given the file's rates and today's date is only tested.
-- A worker counts as able to take a gift exactly when it has a session and no overdue order. A further order never gives it more time for a reply that it owes. That sessions end with their connections, and when an order becomes overdue, are only tested.
-- A fee is the exact price of the tier that the volume has reached, rounded to the nearest cent. It's never more than the gift, and savings are never negative. That a saved attempt measures them from the dearest eligible route is only tested.
+- A new gift has the id, amount, currency and token that its page sent. It's taken unless that page has 10,000 open or has used its quota for the day, or memory is short.
+- A new gift goes at once by the cheapest eligible route, and is unrouted only if there's none. The same goes for a refused gift, unless it's disputed, it has a finding or its donor has left. That the routing is given the file's rates and today's date is only tested.
+- Routing treats a worker as available exactly when it's recorded as connected, with no reply overdue. A further order never gives it more time for a reply that it owes. Noticing that it has disconnected or is late is only tested.
+- A fee is the exact price of the tier that the month's volume has reached, rounded to the nearest cent. It's never more than the gift, and savings are never negative. That the savings in the books are measured from the dearest eligible route is only tested.
 
 **Findings and the books**
-- A finding comes only from a `SETTLE` line that a member of staff sent, and has their name. Unless saving fails, it's taken exactly when its attempt is stuck, in conflict or has one already, and it ends the conflict.
-- A gift that has a finding gets no further attempt, in that change or any later one.
-- An outcome that contradicts its worker's first is kept, even for an ended gift, and puts its attempt in conflict unless it's a repeat. A first outcome does so exactly when it differs from a finding. The worker's reply, which gifts `DOUBTS` lists, and the conflicts in old data are only tested.
-- A reminder about an attempt that has a finding is `CHECK` if it's charged, and `CANCEL` if not. That they're sent until the worker gives an outcome is only tested.
-- Each saved change moves the monthly totals, which decide the tiers, so that each gift counts once, by its last charged attempt, or else not at all. Adding them up for the report, and that a statement adds up to its line there, are only tested.
+- A finding comes only from a `SETTLE` that a member of staff sent, and has their name. It's taken exactly when its attempt is stuck, is in conflict or has a finding already, and it ends the conflict.
+- A gift that has a finding gets no further attempt.
+- If a worker contradicts its first outcome, that's kept, even for an ended gift. Each new contradiction puts the attempt in conflict, and so does a first outcome that differs from a finding. Which gifts `DOUBTS` lists, and the conflicts in old data, are only tested.
+- A worker is reminded of an attempt that has a finding by `CHECK` if it's charged, and by `CANCEL` if not.
+- In the monthly totals, which decide the tiers, each gift counts once, by its last charged attempt, or not at all if it has none. Adding them up for the report, and that a statement adds up to its line there, are only tested.
 
 **Pauses**
-- No saved change begins an attempt at a processor that's paused.
-- A processor is paused or resumed only by a `PAUSE` or `RESUME` line with its name, from a member of staff. Unless saving fails, that's taken exactly when the processor has a plan or is paused. That `OK` waits for the disk, and what `PAUSED` lists, are only tested.
-- A pause recalls every gift that's open at its processor, and changes no other gift. It withdraws the question, and replaces any order about the attempt with one to cancel. It ends no attempt, begins none, moves no total, and makes no worker silent or disconnected. Repeating it changes nothing.
-- A gift stays recalled until its attempt has an outcome. Meanwhile it has no question, and every reminder is to cancel, unless staff find that attempt charged. A resume changes nothing but whether that one processor is paused.
+- No attempt begins at a processor that's paused.
+- A processor is paused or resumed only by a `PAUSE` or `RESUME` with its name, from a member of staff. Either is taken exactly when the processor has a plan or is paused. What `PAUSED` lists is only tested.
+- A pause recalls every gift that's open at its processor, and changes no other gift. It ends no attempt, begins none and moves no total. Repeating it changes nothing.
+- A gift stays recalled until its attempt has an outcome. Meanwhile it has no question, and its orders are all `CANCEL`, unless staff find that attempt charged.
+- No worker is marked as silent or disconnected at the moment of a pause. **It isn't proved that none goes silent as a result.** After a pause of 30,000 open gifts, a worker that replied at once was taken for silent ([REVIEWS.md](REVIEWS.md)).
+- A resume changes nothing but whether that one processor is paused.
 
 **Quotas**
-- A new gift is refused as busy, and changes nothing, once its own page's count for the day has reached the quota. Each new gift adds one to that count in the change that saves it, and nothing else moves any count. That the quota is the one that was set, the date that's used, and the reply when memory is short too, are only tested.
+- Once a page's count for the day has reached the quota, its new gifts are refused as busy, and change nothing. Each new gift adds one to its own page's count, and nothing else moves any count. That the quota is the one that was set, the date that's used, and the reply when memory is short too, are only tested.
 
 **Questions and answers**
-- A gift takes an answer only from a line that its own page sent, and only while the question with that number is waiting for one. A number never comes to stand for another question, and an answer is never swapped for another.
-- An answer is ordered to be sent only to the worker that asked, under that worker's number for the question. That it's repeated until the attempt moves on is only tested.
-- The text that's taken from a line has no control character or direction mark, which is checked on every call. That the rest of it is kept is only tested, for every character (src/wire.tests).
+- A gift takes an answer only from its own page, and only while the question with that number is waiting for one. A number never comes to stand for another question, and an answer is never swapped for another.
+- An answer goes only to the worker that asked, under that worker's number for the question.
+- A question or an answer has no control character or direction mark, which is checked on every call. That the list of direction marks is right, and that the rest of the text is kept, are only tested, for every character (src/wire.tests).
 
 **Privacy**
-- Adding, changing or removing a gift's record, with its token and answer, makes no difference to another page's gift or rejection, or to the report. This holds the totals, the daily counts and the workers' orders fixed, so it leaves out what NOTES.md says can be noticed. It also leaves out `ERR down` when memory is short.
+- A gift's record, with its token and answer, makes no difference to what another page is told, or to the report. This leaves out what a gift does to the monthly totals, the daily counts, the workers' silence and the memory that's left. NOTES.md says what others can notice from those.
 - The `GIFT`, `ATTEMPT` and `ITEM` lines of a gift are the same whatever its token and the text of its question and answer. That staff are sent nothing else about it is only tested.
 - A worker's report on a gift that it never had changes nothing, and is rejected just as if there were no such gift.
 
-The rules on saved changes are also checked on every change as the relay runs.
+The relay also checks its rules on saved data at every change, and saves nothing that breaks one.
 
 ## What's only tested
-Everything else is only tested. That includes the rest of the protocol's text, the timers, what's logged, and recovery from crashes, power failures and a full disk.
+Everything else is only tested. That includes the protocol's text, the timers, what's logged, and recovery from crashes, power failures and a full disk.
 - Random histories, with questions, answers, departed donors, contradictions, findings, pauses and restarts, are compared with a plain model, down to each order, rejection, doubt and statement (src/relay.tests).
 - Others are played on the wire, with kills and power failures, and each statement has to add up to its line of the report. Each is also played with two sets of tokens and answers, and no reply, report or log line may differ, apart from the order that carries one (src/histories.tests).
 - Another page and a worker that never had a gift look for it, and have to see what they would if it didn't exist. So does the report, until it's paid (src/privacy.tests). Nothing checks how long a reply takes.
