@@ -12,7 +12,7 @@ I ran the built relay on four cores, with the sample rates. I found one bug, whi
 
 ### For the owner to decide
 I saw each of these. They follow from README.md or NOTES.md, but could hurt someone.
-1. **A paused worker that keeps saying `PENDING` holds its donor, and staff can't see or end that.** After five minutes of such replies to `CANCEL`, the gift was still pending, `DOUBTS` got `OK 0`, and `SETTLE` got `ERR stale`. Staff would have to shut down the connector. The open question in NOTES.md covers only a worker that's gone or silent.
+1. **A paused worker that keeps saying `PENDING` holds its donor, and staff can't settle the gift.** After five minutes of such replies to `CANCEL`, the gift was still pending, `DOUBTS` got `OK 0`, and `SETTLE` got `ERR stale`. Staff would have to shut down the connector. The open question in NOTES.md covers only a worker that's gone or silent.
 2. **A pause can have a donor charged after they've walked away.** A question was asked and never answered, and birch was paused. When birch refused, over five minutes later, acorn charged the gift. A gift whose processor hadn't been paused in that time was `ABANDONED`. There's no limit on how late that can be.
 3. **A pause ends a gift that has no other route, even after `RESUME`.** With a gift in euros open, `PAUSE cedar`, `RESUME cedar` and cedar's refusal gave `UNROUTED`. So did a gift in dollars after a restart, when paused birch signed in and refused before the other workers were back.
 4. **A donor who was told `UNROUTED` is still told so after a worker says that it charged them.** They may give again. Only `DOUBTS` and the log show it.
