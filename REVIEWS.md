@@ -26,3 +26,37 @@ I saw each of these. They follow from README.md or NOTES.md, but could hurt some
 - A second relay on the same data, and each data file cut short. It either refused to start or still had the gift and the pause.
 
 I didn't try a full disk, a change of month, or data from an older build.
+
+## 2027-01-08, a second look at the same code (d9e4d81)
+I ran the built relay with the sample rates, and began with what the review above didn't try. I found one more bug, which needs a disk fault. Nothing charged a donor twice, lost data or made the books wrong.
+
+### Bug: a worker that leaves during a disk fault is still given gifts
+**Input.**
+1. Connect birch, with no open attempts, and acorn, which approves everything.
+2. Make the relay's syncs fail, by `strace -f -p PID -e inject=fdatasync,fsync:error=EIO`. `GIVE x 1000 USD t` gets `ERR down`.
+3. Half a second later, close birch's connection. A second after that, stop strace, so that the disk works again.
+4. Wait 2 s, or 90 s. Then send a new gift of 1000 USD every half second, each on its own connection.
+
+**Right answer.** Each is `PAID … acorn 52` at once. README.md says that a route is eligible only if its worker is connected, and SPEC.md gives each gift to a connected worker.
+
+**What it did.** For ten seconds from the first gift, every gift began an attempt at birch, which had no connection. That was 20 or 21 gifts in each of three runs, and a busier relay would strand more. The first one's page got `PENDING`, so its donor mustn't try again. `FIND` showed `ATTEMPT birch 2027-01 fee=40 said=none`, and `DOUBTS` came to list them all. Such gifts stay open until birch returns or staff record a finding, although no `CHARGE` was sent. When birch signed in again and refused, acorn took over.
+
+Writes that fail as on a full disk (`inject=pwrite64,pwritev,fallocate:error=ENOSPC`) did the same in five runs of five, when birch left while acorn was repeating an `APPROVED` every 50 ms. They didn't when only new gifts were failing.
+
+### For the owner to decide
+I saw each of these. They follow from README.md, NOTES.md or the listener's way of stopping, but could hurt someone.
+1. **Waiting donors can keep staff from pausing a processor.** Pages and staff share their connections. With a limit of 1,024 files, and birch saying `PENDING` to everything, one page's 634 waiting donors took them all. Staff and another page then got `ERR busy` at sign-in, on just the kind of day that `PAUSE` is for. Staff got in 20 s after those donors had hung up.
+2. **An orderly stop goes on taking gifts after it has dropped the workers, and ends them as `UNROUTED`.** All three workers were approving everything, and 40 connections each sent a gift about every 50 ms. SIGTERM left 14 to 30 gifts `UNROUTED` in each of five runs, and a repeat after the restart got the same reply. With no gap between gifts, it left up to 35,359 in about 3 s, which is most of a day's quota. `ERR down` would let the page repeat them.
+3. **One worker's contradictions can fill memory and shut another worker out.** With `STET_MEMORY=128M`, new gifts got `ERR down` after birch had approved 57,674 of the largest. Birch then said `REFUSED` for each. After 33,825 the rest got `ERR down`, and so did acorn's sign-in. Acorn could sign in after a restart.
+
+### What else I tried
+- Two minutes of 30 donors at once, with random outcomes, questions and pauses, through 136 spells of failing writes or syncs and 40 kills during them. All 97,648 gifts matched the workers' own records, the report matched what the pages were told, and every confirmed pause or resume lasted.
+- The end of a month, with a tier reached, a quota used up and attempts open. Also a clock that was set a month or ten years ahead and then put right.
+- Data from four older builds, back to the first, each killed or stopped with gifts paid, declined, open, asked and answered. It all opened, and could be paused and settled. Those builds then refused the data, and the pause was kept.
+- A data folder that was replaced while in use or reached through a link, each of its files removed, and a bit flipped in the log. The relay refused to start or to save, or still had every gift.
+- Kills and restarts with memory full, at up to 343,811 paid gifts.
+- 10,000 donors who never answered. Each was canceled within a second of its five minutes, and no worker was silent.
+- Paging through `DOUBTS` and `STATEMENT` for 4,400 gifts at four retired processors, whose names begin alike.
+- A last line cut short, a worker's line split around an order, CRLF, text that isn't UTF-8, 80 s of pipelined waits, idle clients, a replaced worker, and malformed token settings.
+
+The disk faults were injected, and the disk was never really full. I didn't try restoring a backup, or a disk that's only slow. As the issue asked, I didn't check what README.md calls proved.
