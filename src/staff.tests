@@ -564,9 +564,8 @@ test "a recalled gift goes nowhere until its worker refuses it, even after a res
     wait(11s)
     expect hear("birch") == "CANCEL {reference}" and hear("acorn") == ""
 
-    // The question was withdrawn, so its five minutes don't run.
     restart(everyone)
-    move_clock(10m)
+    move_clock(4m)
     open_workers(["acorn", "cedar"])
     expect say("birch", "WORKER secret-token-of-birch") == "OK\nCANCEL {reference}"
     expect say("birch", "ASK {reference} 2 again?") == "OK"
@@ -605,6 +604,76 @@ test "a pause doesn't bring back a donor whose time is up" {
     recall_from_birch(reference)
     expect say("birch", "REFUSED {reference}") == "OK"
     expect say("page", "WAIT g") == "ABANDONED g" and hear("acorn") == ""
+  })
+}
+
+// For this long, the worker says `PENDING` to each order, and the others keep their connections.
+fn keep_pending(worker: Str, reference: Str, duration: Duration) {
+  end = Clock.now() + duration
+  while Clock.now() < end {
+    for other in ["page", "tess", "acorn", "birch", "cedar"] {
+      if other != worker { expect say(other, "PING") == "OK" }
+    }
+
+    if hear(worker) != "" { expect say(worker, "PENDING {reference}") == "OK" }
+    wait(3s)
+  }
+
+  _ = hear(worker)
+}
+
+// Birch asks a question, and is paused a minute later, before the donor's answer comes.
+fn withdraw_question() -> Text {
+  reference = give_and_ask()
+  keep_pending("birch", reference, 1m)
+  pause("birch")
+  expect say("page", "ANSWER g 1 1234") == "ERR stale"
+  reference
+}
+
+test "a donor who walks away from a question that's withdrawn isn't charged elsewhere" {
+  with_workers(everyone, () => {
+    reference = withdraw_question()
+    keep_pending("birch", reference, 1m)
+    if each(false, true) {
+      resume("birch")
+      restart(everyone)
+      open_workers(["acorn", "cedar"])
+      expect say("birch", "WORKER secret-token-of-birch\nPENDING {reference}")
+        == "OK\nCANCEL {reference}\nOK"
+    }
+
+    keep_pending("birch", reference, 210s)
+    (outcome, told): (Text, Text) =
+      each(("REFUSED", "ABANDONED g"), ("APPROVED", "PAID g birch 40"))
+    expect say("birch", "{outcome} {reference}") == "OK"
+    expect hear("acorn") == "" and hear("cedar") == ""
+    expect say("page", "WAIT g") == told
+    expect scene.report().is_empty() == (outcome == "REFUSED")
+  })
+}
+
+test "a withdrawn question no longer counts once its gift has moved in time" {
+  with_workers(everyone, () => {
+    reference = withdraw_question()
+    keep_pending("birch", reference, 3m)
+    expect say("birch", "REFUSED {reference}") == "OK"
+    keep_pending("acorn", reference, 3m)
+    expect say("acorn", "REFUSED {reference}") == "OK"
+    expect say("cedar", "APPROVED {hear_charge("cedar", "1000 USD t")}") == "OK"
+    expect say("page", "WAIT g") == "PAID g cedar 70"
+  })
+}
+
+test "a question that was answered before a pause sets no limit" {
+  with_workers(everyone, () => {
+    reference = give_and_ask()
+    expect say("other", "PAGE secret-token-of-web\nANSWER g 1 1234") == "OK"
+    pause("birch")
+    keep_pending("birch", reference, 10m)
+    expect say("birch", "REFUSED {reference}") == "OK"
+    expect say("acorn", "APPROVED {hear_charge("acorn", "1000 USD t")}") == "OK"
+    expect say("page", "WAIT g") == "PAID g acorn 52"
   })
 }
 
