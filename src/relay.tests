@@ -21,7 +21,13 @@ table price(worker: Str, currency: Str, volume: Int) -> (Int, Int)? {
   _       | _     | _          => none
 }
 
-data ModelQuestion { worker_number: Int, text: Message, asked_at: Moment, answer: Message? = none }
+data ModelQuestion {
+  worker_number: Int,
+  text: Message,
+  asked_at: Moment,
+  answer: Message? = none,
+  is_withdrawn: Bool = false,
+}
 
 data ModelPrice { fee: Int, saved: Int, month: Int }
 
@@ -44,6 +50,10 @@ data ModelGift {
 }
 
 fn ModelGift.awaits(self, worker: Str) -> Bool { @tried.has(worker) and not @said.has(worker) }
+
+fn ModelGift.is_asking(self) -> Bool {
+  @question is some(asked) and asked.answer is none and not asked.is_withdrawn
+}
 
 fn ModelGift.price_at(self, worker: Str) -> ModelPrice {
   @prices.get(worker) else panic("it was never tried there")
@@ -194,7 +204,8 @@ fn Model.ask(edit self, id: Size, worker: Str, question: ModelQuestion) -> Rejec
   is_late = @is_donor_late(id)
   edit gift = @gifts[id]
   if not gift.awaits(worker) { return none }
-  latest_number = if is_late { -1 } else { gift.question?.worker_number else -1 }
+  is_over = is_late or gift.question?.is_withdrawn == true
+  latest_number = if is_over { -1 } else { gift.question?.worker_number else -1 }
   if question.worker_number == latest_number and gift.question?.text != question.text {
     return :conflict
   }
@@ -215,6 +226,7 @@ fn Model.answer(edit self, id: Size, number: Int, text: Message) -> Rejection? {
   edit gift = @gifts.get(id) else return :missing
   if number != gift.questions_shown { return :stale }
   edit question = gift.question else return :stale
+  if question.is_withdrawn { return :stale }
   if question.answer is some(given) {
     return if given == text { none } else { :conflict }
   }
@@ -258,8 +270,12 @@ fn Model.pause(edit self, worker: Str) -> Rejection? {
   @paused.add(worker)
   for id in 0..@gifts.size {
     if not @gifts[id].awaits(worker) or @gifts[id].status != "pending" { continue }
-    if @is_donor_late(id) { @gifts[id].has_donor_left = true }
-    @gifts[id].question = none
+    if @is_donor_late(id) {
+      @gifts[id].has_donor_left = true
+      @gifts[id].question = none
+    }
+
+    if edit @gifts[id].question is some(asked) { asked.is_withdrawn = true }
     @gifts[id].canceled_by_pause.add(worker)
     @remind(id)
   }
@@ -275,8 +291,7 @@ fn Model.resume(edit self, worker: Str) -> Rejection? {
 // Returns the lines that staff are shown of a gift.
 fn Model.describe(self, id: Size) -> List<Text> {
   gift = @gifts[id]
-  is_asking = gift.question is some(asked) and asked.answer is none
-  status: Text = if is_asking { "QUESTION" } else { gift.status.upper_ascii() }
+  status: Text = if gift.is_asking() { "QUESTION" } else { gift.status.upper_ascii() }
   (page, name) = key_of(id)
   money = "{gift.donation.amount} {gift.donation.currency}"
   var lines: List<Text> = ["GIFT {reference_of(id)} {status} {money} {name} {page}"]
@@ -453,7 +468,7 @@ fn Pair.expect_same_gifts(self) {
   for id, expected in @model.gifts {
     gift = @state.gift(key_of(id))
     expect gift.attempts.map(attempt => copy attempt.route.processor) == expected.tried
-    is_asking = expected.question is some(asked) and asked.answer is none
+    is_asking = expected.is_asking()
     match gift.status() {
       :paid(route) => expect expected.status == "paid"
         and expected.tried.last() == route.processor

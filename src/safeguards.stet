@@ -14,6 +14,10 @@ pub inline fn stops_when_donor_leaves(before: State, after: State, at: Moment) -
   after.gifts.all_changes(before.gifts, (_, was, now) => goes_no_further(was, now, at))
 }
 
+pub inline fn keeps_deadlines(before: State, after: State) -> Bool {
+  after.gifts.all_changes(before.gifts, (_, was, now) => keeps_deadline(was, now))
+}
+
 pub inline fn stops_when_disputed(before: State, after: State) -> Bool {
   after.gifts.all_changes(before.gifts, (_, was, now) => keeps_dispute(was, now))
 }
@@ -161,9 +165,27 @@ pub proof fn ending_never_changes(was: Gift, now: Gift?) {
 // A donor has left once their time is up, whether or not the relay has noticed yet.
 fn goes_no_further(old_row: Gift?, new_row: Gift?, at: Moment) -> Bool {
   was = old_row else return true
-  is_time_up = was.question is some(asked) and asked.answer is none and at >= asked.asked_at + 5m
+  is_time_up = unanswered_since(was) is some(asked_at) and at >= asked_at + 5m
   not (was.has_donor_left or is_time_up)
     or (new_row is some(now) and now.has_donor_left and now.attempts.size == was.attempts.size)
+}
+
+fn unanswered_since(gift: Gift) -> Moment? {
+  question = try gift.question
+  if question.answer is none { question.asked_at } else { none }
+}
+
+// While its attempt is open and the gift could go on, only an answer or a later question stops the
+// clock. `keeps_question` allows no other change to a question that's still there.
+fn keeps_deadline(old_row: Gift?, new_row: Gift?) -> Bool {
+  was = old_row else return true
+  now = new_row else return true
+  asked_at = unanswered_since(was) else return true
+  if not is_open(now) or now.attempts.size != was.attempts.size { return true }
+  now.has_donor_left
+    or now.is_disputed
+    or now.question is not none
+    or unanswered_since(now) == asked_at
 }
 
 // No attempt begins in the change that disputes a gift, or in any after it.

@@ -68,6 +68,12 @@ pub State is saved_state.Stored {
     )
     proved require kept_departures
 
+    kept_deadlines = tx.keeps_rule(
+      "an unanswered question's five minutes run for as long as its attempt is open",
+      safeguards.keeps_deadlines(before, after),
+    )
+    proved require kept_deadlines
+
     kept_disputes = tx.keeps_rule(
       "a gift goes no further once it's disputed",
       safeguards.stops_when_disputed(before, after),
