@@ -1,7 +1,7 @@
 # Notes
 
 ## Open questions
-- **Is it acceptable that a paused processor can still keep a donor waiting?** The ticket has a pause move each open gift, but SPEC.md forbids a second processor while the first attempt's outcome is unknown, and that wins (rule 1). So a pause cancels the attempt, and the gift goes on once its worker says `REFUSED`. If that worker is gone or silent, the gift stays pending until it's back or staff record a finding.
+None.
 
 ## Rules that must always hold
 1. **Nobody is charged twice.** A gift goes to another processor only after the last one has said that it refused for now. Silence, a lost connection, a restart, a pause or a repeated request never sends it on. Nor does a finding, or any outcome of an attempt that has one.
@@ -19,6 +19,7 @@
 13. **No contradiction is lost.** Each is saved before its worker's reply, even for an ended gift, and leaves its attempt in conflict until the next finding. One that can't be saved is logged, gets `ERR down`, and has to be repeated.
 14. **No attempt begins at a processor while it's paused.**
 15. **Only staff can pause or resume a processor,** and once they get `OK`, that lasts through a crash.
+16. **A donor who has walked away isn't charged elsewhere.** An attempt that's still open when its latest question has gone five minutes unanswered is its gift's last, paused or not.
 
 ## Other rules
 - Months are calendar months in UTC. A gift counts toward the month in which its last charged attempt began, however late that's settled or found.
@@ -42,7 +43,7 @@
 - Whether a donor who was told `CLOSED` may try again is the page's decision.
 - Only an attempt's latest finding is kept, so nothing shows who made an earlier one.
 - A pause cancels each attempt that's open at its processor, and neither `RESUME` nor a restart takes that back. One that's approved or declined anyway ends its gift as usual. One that's refused goes on by the routes that are eligible then, which never include the processor that had it, so it may end as `UNROUTED`.
-- A pause also withdraws a question that has been answered, and stops the donor's five minutes. A donor whose time was already up has still left, and a disputed gift is still disputed, so neither gift goes on.
+- A pause also withdraws a question that has been answered, which sets no time limit. Nor does one that an older build withdrew. A question that's asked after the pause is never shown, so it neither starts nor restarts the donor's five minutes.
 - A pause leaves alone a gift that a finding has ended, whose worker is still asked as the finding says.
 - A worker has ten seconds to reply to a pause's `CANCEL`, as to any order, and gets no more time for a reply that it already owes.
 - A processor stays paused if its plans leave the rates file, and can still be resumed.

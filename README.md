@@ -27,7 +27,7 @@ The rates file is read at startup, and has a plan for each processor and currenc
 
 Data from before staff could record findings is upgraded as it's opened, and the older build can't open it again, so back it up first. **Raise the memory limit (`STET_MEMORY`) by a third too,** since the index behind statements makes each paid gift that much larger. A relay that was nearly full can't serve anyone at its old limit.
 
-Data from before staff could pause a processor opens as it is. Once one has been paused, the older build may refuse it.
+Data from before staff could pause a processor opens as it is. Once one has been paused, any older build may refuse it.
 
 A route is **eligible** if its processor isn't paused, its worker is connected and isn't silent, it takes the gift's currency, it hasn't had this gift already, and its fee isn't more than the gift.
 
@@ -108,7 +108,9 @@ In the books, an attempt is charged if its finding says so or, with no finding, 
 
 `PAUSE processor` and `RESUME processor` get `OK` once that's saved, whether or not its worker is connected, and repeating either changes nothing. A name that has no plan and isn't paused gets `ERR missing`. A paused processor gets no new attempts, in any currency, and plays no part in their savings. Its worker can still sign in and report, and its tiers and books stay as they are.
 
-A pause also **recalls** each gift that's open there. Its question is withdrawn, so an answer to it gets `ERR stale`, and that worker's later questions are ignored. The worker is sent `CANCEL` until it gives an outcome, even after `RESUME`. **The gift goes on to the cheapest eligible route only once that worker says `REFUSED`,** since until then it may still charge the donor. If it's approved or declined instead, it ends that way. If the worker is gone or silent, the gift is stuck like any other, so leave a paused processor's connector running. A gift that's disputed, or whose donor has left, still goes no further.
+A pause also **recalls** each gift that's open there. Its question is withdrawn, so an answer to it gets `ERR stale`, and that worker's later questions are ignored. The worker is sent `CANCEL` until it gives an outcome, even after `RESUME`. **The gift goes on to the cheapest eligible route only once that worker says `REFUSED`,** since until then it may still charge the donor. If it's approved or declined instead, it ends that way. If the worker is gone or silent, the gift is stuck like any other, so leave a paused processor's connector running. A gift that's disputed, or whose donor has left, still goes no further. If the withdrawn question had no answer, its five minutes keep running from when it was asked, and a refusal after them ends the gift as `ABANDONED`.
+
+A paused processor can keep a donor waiting by saying `PENDING`, and that gift isn't in doubt. **To end it, shut down the connector,** which makes the attempt stuck, **and record a finding.**
 
 A pause is one change, and other changes wait for it. That took about a second for every 10,000 open gifts, tried up to 60,000. From about 70,000 at one processor, it may exceed the store's or the listener's limits, and then it isn't saved and gets no `OK`.
 
@@ -133,7 +135,7 @@ These limits apply to all of the rules below:
   - `DECLINED` means that an attempt was declined, and `CLOSED` that staff ended one by finding it uncharged.
   - A disputed gift ends as `PAID` or `DISPUTED`.
 - An ended gift's status never changes, and nor does an attempt's price or first outcome. No gift or contradiction is ever removed, and a finding can only be replaced.
-- Once a question has waited five minutes for its answer, the gift gets no further attempt, question or answer. A question that a pause withdrew before then doesn't count, so that gift can go on much later.
+- Once a question has waited five minutes for its answer, the gift gets no further attempt, question or answer. Those minutes keep running if a pause withdraws the question, for as long as its attempt is open and the gift could go on.
 
 **Routes and fees**
 - A new gift has the id, amount, currency and token that its page sent. It's taken unless that page has 10,000 open or has used its quota for the day, or memory is short.

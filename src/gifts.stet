@@ -85,6 +85,9 @@ pub type Gift {
   pub readonly is_disputed: Bool = false,  // A worker took back its refusal while this was open.
   pub readonly is_recalled: Bool = false,  // A pause has canceled the attempt that has no outcome.
   pub readonly ended_by: Verdict? = none,  // This stands even if its finding is replaced.
+
+  // When the question was asked that a pause withdrew unanswered. Its five minutes are running.
+  pub readonly withdrawn_asked_at: Moment? = none,
 }
   // **One at a time.** An attempt has another after it only if it was refused.
   claim every i in 1..@attempts.size { @attempts[i - 1].outcome is some(:refused) }
@@ -109,6 +112,10 @@ pub type Gift {
   // Nor does a recalled one, until its worker has given an outcome.
   claim if @is_recalled {
     @attempts.size > 0 and @attempts[@attempts.size - 1].outcome is none and @question is none
+  }
+
+  claim if @withdrawn_asked_at is not none {
+    @is_recalled and not @has_donor_left and @ended_by is none
   }
 
   // A finding that comes before its attempt's outcome has ended the gift.
@@ -294,6 +301,7 @@ pub fn Gift.settle(edit self, processor: Processor, outcome: Outcome) -> Bool {
   @attempts[index].is_in_conflict = @is_finding_contradicted(processor, outcome)
   @attempts[index].outcome = outcome
   @question = none
+  @withdrawn_asked_at = none
   @is_recalled = false
   true
 }
@@ -349,6 +357,7 @@ pub fn Gift.dispute(edit self) {
   claim @is_disputed
 
   @question = none
+  @withdrawn_asked_at = none
   @is_disputed = true
 }
 
@@ -356,8 +365,14 @@ pub fn Gift.dispute(edit self) {
 // whether it has charged, and the gift can go on once that worker has refused it.
 pub fn Gift.recall(edit self) {
   proved require @is_open()
-  claim self == Gift { ..old self, question: none, is_recalled: true }
+  claim self == Gift {
+    ..old self,
+    question: none,
+    is_recalled: true,
+    withdrawn_asked_at: old @unanswered_since(),
+  }
 
+  @withdrawn_asked_at = @unanswered_since()
   @question = none
   @is_recalled = true
 }
@@ -382,6 +397,7 @@ pub fn Gift.record_finding(edit self, index: Size, finding: Finding) {
   if @attempts[index].is_open() {
     @ended_by = finding.verdict
     @question = none
+    @withdrawn_asked_at = none
   }
 
   @attempts[index].finding = finding
@@ -447,16 +463,23 @@ pub fn Gift.answer(edit self, page_number: Int, text: Message) -> Bool {
   true
 }
 
-// Returns none unless a question is waiting for its answer.
+fn Gift.unanswered_since(self) -> Moment? {
+  question = @question else return @withdrawn_asked_at
+  if question.answer is none { question.asked_at } else { none }
+}
+
+// Returns none unless the donor's five minutes are running.
 pub fn Gift.answer_deadline(self) -> Moment? {
-  question = try @question
-  if question.answer is none { question.asked_at + time_to_answer } else { none }
+  asked_at = try @unanswered_since()
+  asked_at + time_to_answer
 }
 
 // Whether the donor has left a question unanswered for too long. A line may arrive before the
 // reminders have noticed that, as it does after a restart.
 pub fn Gift.is_time_up(self, now: Moment) -> Bool {
-  claim result == (@question is some(asked) and asked.answer is none and now >= asked.asked_at + 5m)
+  claim result
+    == ((@question is some(asked) and asked.answer is none and now >= asked.asked_at + 5m)
+      or (@withdrawn_asked_at is some(asked_at) and now >= asked_at + 5m))
 
   @answer_deadline() is some(deadline) and now >= deadline
 }
@@ -470,6 +493,7 @@ pub fn Gift.give_up_on_silent_donor(edit self, now: Moment) -> Bool {
 
   if not @is_time_up(now) { return false }
   @question = none
+  @withdrawn_asked_at = none
   @has_donor_left = true
   true
 }

@@ -618,13 +618,14 @@ spec fn is_open_at(row: Gift?, processor: Processor) -> Bool {
     and last.finding is none
 }
 
-// No attempt has ended or begun, and a donor whose time was up has left.
+// No attempt has ended or begun. A donor whose time was up has left, and any other's still runs.
 spec fn is_recalled(old_row: Gift?, new_row: Gift?, now: Moment) -> Bool {
   old_row is some(was)
     and new_row is some(gift)
     and gift.is_recalled
     and gift.question is none
     and gift.has_donor_left == (was.has_donor_left or was.is_time_up(now))
+    and (gift.has_donor_left or gift.answer_deadline() == was.answer_deadline())
     and gift.attempts == was.attempts
     and gift.donation == was.donation
     and gift.reference == was.reference

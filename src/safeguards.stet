@@ -171,7 +171,7 @@ fn goes_no_further(old_row: Gift?, new_row: Gift?, at: Moment) -> Bool {
 }
 
 fn unanswered_since(gift: Gift) -> Moment? {
-  question = try gift.question
+  question = gift.question else return gift.withdrawn_asked_at
   if question.answer is none { question.asked_at } else { none }
 }
 

@@ -58,6 +58,20 @@ test "a gift can't be sent on, or have its donor back, once the donor has left" 
   expect broken_rule(deserted, (_, gift) => { gift = attended.gift(key) }).contains("has left")
 }
 
+test "a pause can't stop or restart an unanswered question's five minutes" {
+  var other = state_with_gift()
+  is_restarted = each(false, true)
+  if is_restarted {
+    relay.ask(edit other, Moment.epoch() + 1m, "birch", "ref", 7, "Code?")
+  }
+
+  relay.pause(edit other, Moment.epoch() + 1m, sample.parsed_rates(), "birch")
+
+  expect broken_rule(state_with_question(), (_, gift) => gift.recall()) == ""
+  expect broken_rule(state_with_question(), (_, gift) => { gift = other.gift(key) })
+    .contains("five minutes")
+}
+
 // Returns a State in which birch has refused the gift, and acorn has it. Cedar is free.
 fn state_with_second_attempt() -> State {
   var state = state_with_gift()
