@@ -17,7 +17,12 @@ const rates = `
   ]}
   `
 
-pub fn start_relay(port: net.Port, data: Setting, memory: Setting) -> exec.Child {
+pub fn start_relay(
+  port: net.Port,
+  data: Setting,
+  memory: Setting,
+  limits: List<exec.ResourceLimit> = [],
+) -> exec.Child {
   io.save("rates.json", rates)
   program = Env.get("PROGRAM") else panic("PROGRAM isn't set")
   command = exec.any_program(program, [
@@ -32,7 +37,7 @@ pub fn start_relay(port: net.Port, data: Setting, memory: Setting) -> exec.Child
     exec.EnvVar { name: "PAGE_TOKENS", value: "web:secret-token-of-web,app:secret-token-of-app" },
     exec.EnvVar {
       name: "WORKER_TOKENS",
-      value: "acorn:secret-token-of-acorn,birch:secret-token-of-birch",
+      value: "acorn:secret-token-of-acorn,birch:secret-token-of-birch,cedar:secret-token-of-cedar",
     },
     exec.EnvVar { name: "STAFF_TOKENS", value: "tess:secret-token-of-tess" },
     exec.EnvVar { name: "STET_MEMORY", value: memory },
@@ -41,6 +46,7 @@ pub fn start_relay(port: net.Port, data: Setting, memory: Setting) -> exec.Child
     output: :pipe,
     error: :inherit,
     settings: tokens,
+    limits,
   }) else panic("the relay didn't start")
 
   if Exec.stream(relay, :output)?.next() is none { panic("the relay didn't start") }
