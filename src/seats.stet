@@ -7,13 +7,20 @@ default Seats = Hall {}
 // However a connection ends, its seat is freed.
 pub unique type Seat { number: Int } cleanup Seats.release(number)
 
-pub type Hall { taken: Set<Int> = Set(), last_number: Int = 0 }
+pub type Role = page | staff
 
-pub fn Hall.reserve(edit self, max_connections: Int) -> Seat? {
-  if @taken.size >= max_connections - max_connections / 10 { return none }
+pub type Hall { pages: Set<Int> = Set(), staff: Set<Int> = Set(), last_number: Int = 0 }
+
+pub fn Hall.reserve(edit self, role: Role, max_connections: Int) -> Seat? {
+  seats = max_connections - max_connections / 10
+  if @pages.size + @staff.size >= seats { return none }
   @last_number += 1
-  @taken.add(@last_number)
+  edit taken = if role is :page { @pages } else { @staff }
+  taken.add(@last_number)
   Seat { number: @last_number }
 }
 
-pub fn Hall.release(edit self, number: Int) { @taken.swap_remove(number) }
+pub fn Hall.release(edit self, number: Int) {
+  @pages.swap_remove(number)
+  @staff.swap_remove(number)
+}

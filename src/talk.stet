@@ -7,7 +7,7 @@ import ./pages
 import ./rates { Rates }
 import ./rejection { Rejection }
 import ./relay { Quota }
-import ./seats { Seat, Seats }
+import ./seats { Role, Seat, Seats }
 import ./staff
 import ./wire
 import ./workers
@@ -45,14 +45,14 @@ fn serve(edit connection: listener.Connection, access: Access, rates: Rates, quo
   match wire.split(line) {
     ("PAGE", [token]) => {
       page = identify(socket, token, access.pages)
-      _seat = take_seat()
+      _seat = take_seat(:page)
       pages.serve(edit connection, rates, quota, page)
     }
     ("WORKER", [token]) =>
       workers.serve(edit connection, rates, wire.word(identify(socket, token, access.workers)))
     ("STAFF", [token]) => {
       name = identify(socket, token, access.staff)
-      _seat = take_seat()
+      _seat = take_seat(:staff)
       staff.serve(edit connection, rates, name)
     }
     else => fail Rejection.unknown
@@ -71,8 +71,8 @@ fn identify(socket: net.Conn, token: Str, tokens: config.Tokens) -> Text {
   name
 }
 
-fn take_seat() -> Seat {
-  Seats.reserve(options.effective_max_connections()) else fail Rejection.busy
+fn take_seat(role: Role) -> Seat {
+  Seats.reserve(role, options.effective_max_connections()) else fail Rejection.busy
 }
 
 // The protocol has no message for the end of a connection.
