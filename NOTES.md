@@ -20,6 +20,7 @@ None.
 14. **No attempt begins at a processor while it's paused.**
 15. **Only staff can pause or resume a processor,** and once they get `OK`, that lasts through a crash.
 16. **A donor who has walked away isn't charged elsewhere.** An attempt that's still open when its latest question has gone five minutes unanswered is its gift's last, paused or not.
+17. **Pages can't keep staff from signing in.** However many connections pages hold, there's room for five of staff's at once, and neither can shut workers out.
 
 ## Other rules
 - Months are calendar months in UTC. A gift counts toward the month in which its last charged attempt began, however late that's settled or found.
@@ -57,6 +58,5 @@ None.
 - A quota belongs to the name of the page's token, and gifts that were saved before there were quotas don't count. A new quota applies to the day's count so far. The log's line comes with the gift that reaches the quota, so there's none for a page that a lower quota finds beyond it.
 - A page that's beyond its quota gets `ERR busy` even when memory or the disk is full.
 - The relay exits with 2 if `--daily-gifts` isn't a whole number from 1.
-- Pages and staff share nine tenths of the connections that fit in the relay's memory and file limits, and the rest are kept for workers. A sign-in beyond that gets `ERR busy` and is disconnected.
 - Gifts are kept forever, in memory and on disk, along with their payment tokens, so that a repeated id never charges again. New gifts get `ERR down` once 70% of memory is taken, counting 32 KB more for each open gift, so that those can still be settled. So 10,000 open gifts need a limit of at least 512 MB.
 - The relay doesn't start if a plan's processor has no token, if one token has two roles, or if a token could never sign in: it has a space, it doesn't fit in a line, or it's a worker's and its name isn't ASCII with no spaces.

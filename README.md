@@ -29,6 +29,8 @@ Data from before staff could record findings is upgraded as it's opened, and the
 
 Data from before staff could pause a processor opens as it is. Once one has been paused, any older build may refuse it.
 
+**Connections are shared** out of those that fit in the relay's memory and file limits, which is 704 with 1,024 files. A tenth are kept for workers, and five more for staff. Pages may have the rest, which is then 629, and staff may also use any that pages don't. A sign-in beyond that gets `ERR busy` and is disconnected.
+
 A route is **eligible** if its processor isn't paused, its worker is connected and isn't silent, it takes the gift's currency, it hasn't had this gift already, and its fee isn't more than the gift.
 
 ## The protocol
@@ -181,5 +183,6 @@ Everything else is only tested. That includes the protocol's text, the timers, w
 - Random bursts of a worker's lines have to share their syncs, and do just what they would one at a time (src/workers.tests).
 - Two pages send random bursts from several connections, over days and restarts, and each has to get just its quota (src/pages.tests).
 - Odd access tokens are tried in each role, and each has to sign in or else stop startup, without being logged (src/talk.tests).
+- Random crowds of pages and staff have to leave room for five of staff, and for workers (src/seats.tests). A script does the same with waiting donors and 1,024 files.
 - A data folder that the build before findings wrote has to open, with its disputes in doubt (src/staff.tests).
 - A script runs the built relay with 10,000 open gifts, and has staff settle and reconcile as many. Another settles 2,000 of the largest with its memory full. A third pauses a processor that has 10,000 open gifts, which all have to move, and another while memory is full. A fourth checks that a page's flood leaves room for another page, and that pages and staff can't shut a worker out.
