@@ -123,6 +123,30 @@ test "a gift that can't be saved isn't charged" {
   })
 }
 
+test "a worker that leaves while syncs are failing plays no part in routes or savings" {
+  with_relay(() => {
+    (leaver, payee, fee, saved): (Text, Text, Int, Int) =
+      each(("birch", "acorn", 52, 18), ("cedar", "birch", 40, 12))
+    open_page("page")
+    open_staff("tess")
+    open_workers(workers)
+    set_disk_fault(:error)
+    expect say("page", "GIVE x 1000 USD t") == "ERR down"
+    close(leaver)
+    wait(1s)
+    set_disk_fault(:ok)
+    wait(2s)
+
+    expect say("page", "GIVE g 1000 USD t") == ""
+    reference = hear_charge(payee, "1000 USD t")
+    expect say(payee, "APPROVED {reference}") == "OK"
+    expect hear("page") == "PAID g {payee} {fee}"
+    expect say("tess", "FIND g web").lines() is ["OK 2", _, attempt]
+      and attempt.starts_with("ATTEMPT {payee} ")
+    expect report().last() == "TOTAL USD gifts=1 volume=1000 fees={fee} saved={saved}"
+  })
+}
+
 test "a gift that can't be saved uses no quota, and a full disk doesn't hide a full quota" {
   with_relay(() => {
     scene.start_with_quota("1")
