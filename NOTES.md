@@ -21,6 +21,7 @@ None.
 15. **Only staff can pause or resume a processor,** and once they get `OK`, that lasts through a crash.
 16. **A donor who has walked away isn't charged elsewhere.** An attempt that's still open when its latest question has gone five minutes unanswered is its gift's last, paused or not.
 17. **Pages can't keep staff from signing in.** However many connections pages hold, there's room for five of staff's at once, and neither can shut workers out.
+18. **A gift's route goes by the workers that are really there.** Once a worker's connection has ended, it counts as disconnected, for routes, savings and doubts, whatever the disk or memory was doing then.
 
 ## Other rules
 - Months are calendar months in UTC. A gift counts toward the month in which its last charged attempt began, however late that's settled or found.
@@ -50,6 +51,7 @@ None.
 - A processor stays paused if its plans leave the rates file, and can still be resumed.
 - A worker's ten seconds include the relay's own time on the disk, so a disk that stalls for that long makes busy workers briefly silent.
 - A processor has one connection. A new one replaces the old, which gets `ERR replaced`.
+- A worker that closes its sending side has left. It gets no more orders, but the lines that it sent are still acted on.
 - A donor's five minutes go by the date, so they also run while the relay is down. Once they're over, the gift goes to no other processor, but may still turn out to be paid, declined or disputed.
 - Gift ids belong to the name of the page's token, so pages can't see each other's gifts.
 - A gift's reference is random, so it tells a worker nothing about when the gift was made or how many others there were.

@@ -181,6 +181,7 @@ Everything else is only tested. That includes the protocol's text, the timers, w
 - Others are played on the wire, with kills and power failures, and each statement has to add up to its line of the report. Each is also played with two sets of tokens and answers, and no reply, report or log line may differ, apart from the order that carries one (src/histories.tests).
 - Another page and a worker that never had a gift look for it, and have to see what they would if it didn't exist. So does the report, until it's paid (src/privacy.tests). Nothing checks how long a reply takes.
 - Random bursts of a worker's lines have to share their syncs, and do just what they would one at a time (src/workers.tests).
+- Workers leave at random while the disk is full, failing or slow, and routes, savings and doubts have to go by those that are left (src/departures.tests).
 - Two pages send random bursts from several connections, over days and restarts, and each has to get just its quota (src/pages.tests).
 - Odd access tokens are tried in each role, and each has to sign in or else stop startup, without being logged (src/talk.tests).
 - Random crowds of pages and staff have to leave room for five of staff, and for workers (src/seats.tests). A script does the same with waiting donors and 1,024 files.

@@ -8,7 +8,7 @@ import ./gifts { Attempt, Finding, Gift, GiftKey }
 import ./rates { Rates }
 import ./rejection { Rejection }
 import ./relay
-import ./state { database, save_finding, save_pause, State }
+import ./state { current_state, database, save_finding, save_pause, State }
 import ./switchboard { Switchboard }
 import ./totals { Total, TotalKey }
 import ./wire
@@ -48,16 +48,16 @@ fn respond(rates: Rates, name: Str, line: [u8]) -> Text {
   (command, arguments) = wire.split(line)
   match (command, arguments[..]) {
     ("GIFT", [reference]) => {
-      state = database.state()
+      state = current_state()
       (key, gift) = state.gift_with_reference(wire.word(reference))
       describe(key, gift, state.switchboard)
     }
     ("FIND", [id, ..]) => {
       key: GiftKey = (wire.name(arguments[1..]), wire.word(id))
-      state = database.state()
+      state = current_state()
       describe(key, state.gift(key), state.switchboard)
     }
-    ("DOUBTS", _) => list_doubts(database.state(), wire.cursor(arguments))
+    ("DOUBTS", _) => list_doubts(current_state(), wire.cursor(arguments))
     ("SETTLE", [gift, worker, verdict]) => {
       (reference, processor) = (wire.word(gift), wire.word(worker))
       finding = Finding { verdict: wire.verdict(verdict), by: name }

@@ -5,6 +5,7 @@ import server/config
 import server/rules
 import server/saved_state { Tx }
 import server/store
+import ./departures { Departures }
 import ./fields { Currency, Processor }
 import ./gifts { Gift, GiftKey, Outcome, Reference }
 import ./rejection { Rejection }
@@ -166,13 +167,32 @@ fn commit<R: Copy + Owned>(
   adds: Addition,
   apply: fn(edit State, edit Tx) -> R fails Rejection,
 ) -> R {
-  database.change(
-    rules.no_caller(),
-    (state, tx) => make_change(edit state, edit tx, adds, apply),
-  ) catch error.Error(e) {
+  // Each change first disconnects the workers that have left, until one has been saved.
+  ended = Departures.all()
+  made = database.change(rules.no_caller(), (state, tx) => {
+    state.switchboard.disconnect_all(ended)
+    make_change(edit state, edit tx, adds, apply)
+  }) catch error.Error(e) {
     Log.line("can't save a change: {e}")
     fail Rejection.down
   }
+
+  for session, _ in ended { Departures.forget(session) }
+  made
+}
+
+// Brings the State up to date with the workers that have left, if there are any.
+pub fn catch_up() {
+  if not Departures.all().is_empty() {
+    save((_, _) => {})
+  }
+}
+
+// Returns the State that's on disk, without the workers that have left since.
+pub fn current_state() -> State {
+  var state = copy database.state().value
+  state.switchboard.disconnect_all(Departures.all())
+  state
 }
 
 fn make_change<R: Owned>(

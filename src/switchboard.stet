@@ -82,6 +82,16 @@ pub fn Switchboard.disconnect(edit self, processor: Processor, session: Session)
   @links.remove(processor)
 }
 
+pub fn Switchboard.disconnect_all(edit self, ended: Map<Session, Processor>) {
+  claim every session, processor in ended { not @is_current(processor, session) }
+  claim if (old self).has_serials_in_use() { @has_serials_in_use() }
+  claim every key: ErrandKey {
+    @errands.row(key) is none or @errands.row(key) == (old @errands).row(key)
+  }
+
+  for session, processor in ended { @disconnect(processor, session) }
+}
+
 fn Switchboard.drop_errands(edit self, processor: Processor) {
   claim identical(@links, old @links)
   claim every key: ErrandKey {

@@ -4,12 +4,13 @@ import codec
 import tasks
 import server/listener
 import server/saved_state
+import ./departures { Departures }
 import ./fields { Processor }
 import ./gifts { Outcome, Reference }
 import ./rates { Rates }
 import ./rejection { Rejection }
 import ./relay
-import ./state { database, save, save_outcome, State }
+import ./state { catch_up, database, save, save_outcome, State }
 import ./switchboard { Errand, Order, Session, Switchboard }
 import ./wire
 
@@ -22,11 +23,13 @@ const max_lines_at_once = 250
 const max_read_ahead = 4 << 20
 
 // However the connection ends, even in a panic, its worker gets no more gifts.
-unique type Shift { processor: Processor, session: Session } cleanup end_shift(processor, session)
+// `has_left` is set once it can send no more, though some of its lines may still be unread.
+unique type Shift { processor: Processor, session: Session, has_left: Bool = false }
+  cleanup end_shift(processor, session)
 
 fn end_shift(processor: Processor, session: Session) {
-  // If this fails, `save` logs it, and the worker is treated like any other that has gone silent.
-  save((state, _) => state.switchboard.disconnect(processor, session)) catch _ {}
+  Departures.add(processor, session)
+  catch_up() catch _ {}  // That's logged, and the next change tries again.
 }
 
 pub fn serve(edit connection: listener.Connection, rates: Rates, processor: Processor) {
@@ -41,8 +44,13 @@ pub fn serve(edit connection: listener.Connection, rates: Rates, processor: Proc
     }
   }
 
-  shift = Shift { processor, session: Session(codec.hex(Random.bytes(16))) }
-  save((state, _) => relay.connect(edit state, processor, shift.session))
+  // Otherwise each sign-in that fails during a disk fault would leave a departure to keep.
+  catch_up()
+
+  session = Session(codec.hex(Random.bytes(16)))
+  var shift = Shift { processor, session }
+  failure = watch_for_leaving(edit connection, edit shift, () => try_connect(processor, session))
+  if failure is some(reason) { fail reason }
   connection.send("OK\n")
 
   // Orders come from the State that's on disk, so no worker hears of an attempt that a crash could
@@ -57,21 +65,47 @@ pub fn serve(edit connection: listener.Connection, rates: Rates, processor: Proc
     }
 
     news = database.watch(
-      state => state.switchboard.has_news(processor, shift.session, last_sent)
+      state => not shift.has_left and state.switchboard.has_news(processor, session, last_sent)
     ) catch _ {
       fail Rejection.down
     }
 
     connection.mark_idle()
     lines = read_lines(edit connection, news)
-    for rejection in respond_to_all(rates, processor, lines) {
+    if lines.is_empty() { continue }
+    rejections =
+      watch_for_leaving(edit connection, edit shift, () => respond_to_all(rates, processor, lines))
+    for rejection in rejections {
       reply = if rejection is some(reason) { wire.rejection_reply(reason) } else { "OK" }
       connection.send_while_reading("{reply}\n", max_read_ahead)
     }
   }
 }
 
+fn try_connect(processor: Processor, session: Session) -> Rejection? {
+  save((state, _) => relay.connect(edit state, processor, session)) catch reason { return reason }
+  none
+}
+
+// Runs work that waits for the disk. A worker that leaves meanwhile is disconnected at once.
+fn watch_for_leaving<R: Owned>(
+  edit connection: listener.Connection,
+  edit shift: Shift,
+  work: concurrent fn() -> R,
+) -> R {
+  (_, result) = tasks.race(() => {
+    _ = connection.wait_for(tasks.Notify.new(), forever, () => false) catch _ { :peer_closed }
+    if tasks.is_canceled() { return }
+    shift.has_left = true
+    Departures.add(shift.processor, shift.session)
+    _ = tasks.sleep(forever)
+  }, work)
+
+  result
+}
+
 fn next_errands(board: Switchboard, shift: Shift, last_sent: Int) -> List<(Reference, Errand)> {
+  if shift.has_left { return [] }
   if not board.is_current(shift.processor, shift.session) { fail Rejection.replaced }
   board.errands_after(shift.processor, last_sent, orders_per_write)
 }

@@ -1,6 +1,6 @@
 // Sends a worker's lines all at once, as a busy one does.
 import random
-import server/scenarios { set_disk_fault, wait, write_bytes }
+import server/scenarios { close, set_disk_fault, wait, write_bytes }
 import ./main
 import ./sample
 import ./scene { hear, hear_charge, open_page, open_workers, report, say }
@@ -63,6 +63,23 @@ fn send_at_once(lines: [Text]) -> Text {
 
 test "lines that arrive together share their syncs, and do what they would in turn" (seed: u64) {
   expect play(seed, send_at_once) == play(seed, send_in_turn)
+}
+
+test "a worker's last lines are acted on, though it leaves before they're saved" {
+  files = [("rates.json", sample.rates_json)]
+  scenarios.run(main.main, settings: scene.settings, files: files, () => {
+    open_workers(["birch"])
+    open_page("page")
+    expect say("page", "GIVE g1 1000 USD tok") == ""
+    reference = hear_charge("birch", "1000 USD tok")
+    set_disk_fault(:slow(1s))
+    _ = write_bytes("birch", "ASK {reference} 1 Code?\n", 1ms)
+    _ = write_bytes("birch", "APPROVED {reference}\n", 1ms)
+    close("birch")
+    wait(5s)
+    expect hear("page") == "QUESTION g1 1 Code?"
+    expect say("page", "WAIT g1") == "PAID g1 birch 40"
+  })
 }
 
 test "a line that ends the connection stops those after it, and not those before" {
