@@ -463,3 +463,23 @@ test "a worker that replies at once to a rush of gifts isn't taken for silent" {
     expect hear("birch").ends_with("1000 USD tok")
   })
 }
+
+// A slow disk stands in for the work of a large pause, which takes no time in a scene.
+test "the time that a pause takes to save doesn't make a prompt worker silent" {
+  with_relay(() => {
+    reference = send_on_to_acorn()
+    open_staff("tess")
+    expect say("acorn", "PENDING {reference}") == "OK"
+    since = checkpoint()
+    set_disk_fault(:slow(12s))
+    expect say("tess", "PAUSE acorn") == ""
+    set_disk_fault(:ok)
+    expect write_bytes("acorn", "", 15s).bytes() == "CANCEL {reference}\n".bytes
+    expect hear("tess") == "OK"
+    wait(1s)
+    expect say("tess", "DOUBTS") == "OK 0" and not since.was_logged("silent")
+
+    wait(10s)
+    expect say("tess", "DOUBTS").starts_with("OK 1") and since.was_logged("silent")
+  })
+}

@@ -6,11 +6,14 @@ import tasks
 import server/listener { Connection }
 
 pub const connections = 100
+pub const page_names: [Literal] = ["web", "app", "p1", "p2", "p3", "p4", "p5", "p6", "p7", "p8", "p9"]
 pub const amount = 100_000_000_000
 const fee = 30 + amount / 100
 pub const longest_message: Text = "?".repeat(2_000)
 
-const rates = `
+pub const sample_rates: [u8] = embed "../sample-rates.json"
+
+const flat_rates = `
   {"plans": [
     {"processor": "acorn", "currency": "USD", "tiers": [{"from": 0, "fixed": 30, "percent": 1}]},
     {"processor": "birch", "currency": "USD", "tiers": [{"from": 0, "fixed": 30, "percent": 2}]}
@@ -22,6 +25,8 @@ pub fn start_relay(
   data: Setting,
   memory: Setting,
   limits: List<exec.ResourceLimit> = [],
+  rates: [u8] = flat_rates.bytes,
+  log: exec.Stdio = :inherit,
 ) -> exec.Child {
   io.save("rates.json", rates)
   program = Env.get("PROGRAM") else panic("PROGRAM isn't set")
@@ -33,8 +38,10 @@ pub fn start_relay(
     "--data",
     copy Str(data),
   ])
+  var pages: Setting = "web:secret-token-of-web"
+  for page in page_names[1..] { pages = "{pages},{page}:secret-token-of-{page}" }
   tokens: List<exec.EnvVar> = [
-    exec.EnvVar { name: "PAGE_TOKENS", value: "web:secret-token-of-web,app:secret-token-of-app" },
+    exec.EnvVar { name: "PAGE_TOKENS", value: pages },
     exec.EnvVar {
       name: "WORKER_TOKENS",
       value: "acorn:secret-token-of-acorn,birch:secret-token-of-birch,cedar:secret-token-of-cedar",
@@ -44,7 +51,7 @@ pub fn start_relay(
   ]
   :started(relay) = exec.start(command, exec.Start {
     output: :pipe,
-    error: :inherit,
+    error: log,
     settings: tokens,
     limits,
   }) else panic("the relay didn't start")
