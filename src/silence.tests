@@ -1,0 +1,64 @@
+// The relay is held up at random, by a disk that stalls for longer than a worker's ten seconds. A
+// worker has to be silent just when it has kept an order for that long without replying.
+import random
+import server/scenarios { checkpoint, set_disk_fault, wait, write_bytes }
+import ./main
+import ./sample
+import ./scene { open_page, open_workers, say }
+
+with scenarios
+
+// `owed` has the time at which each order came that birch hasn't replied to.
+type Birch { delay: Duration, owed: Map<Text, Moment> = Map(), ignored: Text? = none }
+
+fn Birch.work(edit self) {
+  var lines: Text = "PING\n"
+  for reference, came in copy @owed {
+    if reference == @ignored or Clock.now() < came + @delay { continue }
+    lines += "ASK {reference} 1 Code?\n"
+    @owed.swap_remove(reference)
+  }
+
+  for line in write_bytes("birch", lines, 100ms).bytes().utf8_lossy().lines() {
+    if line.words().list() is ["CHARGE" | "CHECK" | "CANCEL", reference, ..] {
+      _ = @owed.get_or_insert(reference, Clock.now())
+    }
+  }
+
+  wait(500ms)
+}
+
+test "a worker is silent only for its own delay, however long the relay takes" (seed: u64) {
+  var rng = random.new(seed), birch = Birch { delay: 1s * rng.below(8) }
+  files = [("rates.json", sample.rates_json)]
+  scenarios.run(main.main, settings: scene.settings, files: files, () => {
+    since = checkpoint()
+    open_workers(["birch"])
+    expect say("first", "PAGE secret-token-of-web\nGIVE first 1000 USD t") == "OK"
+    for step in 0..6 {
+      if rng.below(2) == 0 {
+        set_disk_fault(:slow(1s * (1 + rng.below(25))), optional: true)
+      }
+
+      _ = match rng.below(4) {
+        0 => say("s{step}", "STAFF secret-token-of-tess\nPAUSE birch\nRESUME birch")
+        else => say("p{step}", "PAGE secret-token-of-web\nGIVE g{step} 1000 USD t")
+      }
+
+      for _ in 0..rng.below(3) { birch.work() }
+      set_disk_fault(:ok)
+      for _ in 0..rng.below(20) { birch.work() }
+    }
+
+    // Once the stalls are over, birch ignores one order, and goes on with the rest.
+    for _ in 0..90 { birch.work() }
+    while birch.owed.is_empty() { birch.work() }
+    (reference, came) = (copy birch.owed.keys()[0], birch.owed.values()[0])
+    birch.ignored = reference
+    while Clock.now() < came + 8s { birch.work() }
+    expect not since.was_logged("silent")
+    while Clock.now() < came + 11s { birch.work() }
+    expect since.log_lines().filter(line => line.contains("silent")) is [line]
+      and line.contains(reference)
+  })
+}
