@@ -49,7 +49,8 @@ None.
 - A pause leaves alone a gift that a finding has ended, whose worker is still asked as the finding says.
 - A worker has ten seconds to reply to a pause's `CANCEL`, as to any order, and gets no more time for a reply that it already owes.
 - A processor stays paused if its plans leave the rates file, and can still be resumed.
-- A worker's ten seconds include the relay's own time on the disk, so a disk that stalls for that long makes busy workers briefly silent.
+- A worker's ten seconds begin when its order is sent, and its reply counts from when it arrives, however long the relay or its disk then takes. So while the relay has hundreds of a worker's reports still to read, it doesn't find that worker silent. Pings and rejected lines don't put that off. If a worker stops reading, the orders that it holds up count as sent.
+- An order to charge doesn't wait behind other orders, so it may overtake those about other gifts.
 - A processor has one connection. A new one replaces the old, which gets `ERR replaced`.
 - A worker that closes its sending side has left. It gets no more orders, but the lines that it sent are still acted on.
 - A donor's five minutes go by the date, so they also run while the relay is down. Once they're over, the gift goes to no other processor, but may still turn out to be paid, declined or disputed.

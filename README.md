@@ -80,7 +80,7 @@ The worker responds to every order with how the attempt stands, and may also say
 | `ASK reference number text` | The attempt is waiting for this question's answer. Each new question needs a higher number. |
 | `PENDING reference` | The worker doesn't know yet. |
 
-An open attempt is asked about every ten seconds, and whenever its worker reconnects. A worker is **silent** from when it misses those ten seconds, or reconnects with open attempts, until it has reported on each of them. A rejected line isn't a report, so a worker whose `ASK` gets `ERR bad` has to reword it or end the attempt.
+An open attempt is asked about every ten seconds, and whenever its worker reconnects. A worker has ten seconds to reply from when an order is sent, and the relay's own delays don't count. It's **silent** from when it misses those, or reconnects with open attempts, until it has reported on each of them. A rejected line isn't a report, so a worker whose `ASK` gets `ERR bad` has to reword it or end the attempt.
 
 Charging only once depends on workers keeping their word. A worker has to remember its attempts through its own restarts. If it's asked about a reference that it has never seen, it says `REFUSED`, and has to ignore a `CHARGE` for that reference that turns up later.
 
@@ -114,7 +114,7 @@ A pause also **recalls** each gift that's open there. Its question is withdrawn,
 
 A paused processor can keep a donor waiting by saying `PENDING`, and that gift isn't in doubt. **To end it, shut down the connector,** which makes the attempt stuck, **and record a finding.**
 
-A pause is one change, and other changes wait for it. That took about a second for every 10,000 open gifts, tried up to 60,000. From about 70,000 at one processor, it may exceed the store's or the listener's limits, and then it isn't saved and gets no `OK`.
+A pause is one change, and the relay does nothing else meanwhile. That takes about a second for every 10,000 open gifts, and moving them takes several more, none of which counts against a worker. **The largest pause that was tried had 180,000 open gifts,** which is all that fit in 8 GB, and took 14 seconds. With the longest ids and tokens it was 100,000, in 12 seconds. Two limits remain, and a pause beyond either isn't saved and gets no `OK`: a change may write 64 MiB, which is roughly 110,000 of those largest gifts, and may compute for a minute.
 
 ## What's proved
 These limits apply to all of the rules below:
@@ -157,7 +157,7 @@ These limits apply to all of the rules below:
 - A processor is paused or resumed only by a `PAUSE` or `RESUME` with its name, from a member of staff. Either is taken exactly when the processor has a plan or is paused. What `PAUSED` lists is only tested.
 - A pause recalls every gift that's open at its processor, and changes no other gift. It ends no attempt, begins none and moves no total. Repeating it changes nothing.
 - A gift stays recalled until its attempt has an outcome. Meanwhile it has no question, and its orders are all `CANCEL`, unless staff find that attempt charged.
-- No worker is marked as silent or disconnected at the moment of a pause. **It isn't proved that none goes silent as a result.** After a pause of 30,000 open gifts, a worker that replied at once was taken for silent ([REVIEWS.md](REVIEWS.md)).
+- No worker is marked as silent or disconnected at the moment of a pause. That a prompt one doesn't go silent as a result is only tested.
 - A resume changes nothing but whether that one processor is paused.
 
 **Quotas**
@@ -182,6 +182,7 @@ Everything else is only tested. That includes the protocol's text, the timers, w
 - Another page and a worker that never had a gift look for it, and have to see what they would if it didn't exist. So does the report, until it's paid (src/privacy.tests). Nothing checks how long a reply takes.
 - Random bursts of a worker's lines have to share their syncs, and do just what they would one at a time (src/workers.tests).
 - Workers leave at random while the disk is full, failing or slow, and routes, savings and doubts have to go by those that are left (src/departures.tests).
+- The relay stalls at random, and a worker has to be silent just when it has kept an order for ten seconds (src/silence.tests). slow/large_pause.stet, which the gate doesn't run, pauses a processor that has 100,000 open gifts.
 - Two pages send random bursts from several connections, over days and restarts, and each has to get just its quota (src/pages.tests).
 - Odd access tokens are tried in each role, and each has to sign in or else stop startup, without being logged (src/talk.tests).
 - Random crowds of pages and staff have to leave room for five of staff, and for workers (src/seats.tests). A script does the same with waiting donors and 1,024 files.

@@ -5,6 +5,7 @@ import server/saved_state { Tx }
 import ./doubts
 import ./fields { Message, Processor, Volume }
 import ./gifts { Attempt, Donation, Finding, Gift, GiftKey, Outcome, Reference }
+import ./outbox { Delivery }
 import ./rates { Plan, Rates }
 import ./rejection { Rejection }
 import ./routing { Candidates, Route }
@@ -683,19 +684,37 @@ pub fn resume(edit state: State, rates: Rates, processor: Processor) {
 const errands_per_change = 1_000
 
 // Asks again about some of the attempts that have fallen due. Time alone never settles an attempt.
-pub fn follow_up(edit state: State, edit tx: Tx) {
+pub fn follow_up(edit state: State) {
   claim only_reminds(old state, state)
 
   for ((processor, reference), errand) in state.switchboard.due_errands(errands_per_change) {
     invariant only_reminds(old state, state)
 
-    if errand.standing is :awaited {
-      tx.log_after_commit("{processor} is silent about {reference}")
-    }
-
-    is_overdue = errand.standing is not :heard
+    is_overdue = errand.standing is :overdue
     (_, gift) = state.gift_with_reference(reference)
     state.switchboard.order(processor, reference, reminder(gift), is_overdue)
+  }
+}
+
+// The session has had its time for these orders, so its worker is silent about any that it hasn't
+// replied to, and is asked again.
+pub fn note_silence(
+  edit state: State,
+  edit tx: Tx,
+  processor: Processor,
+  session: Session,
+  expired: [Delivery],
+) {
+  claim only_reminds(old state, state)
+
+  if not state.switchboard.is_current(processor, session) { return }
+  for Delivery { reference, serial, .. } in expired {
+    invariant only_reminds(old state, state)
+
+    if not state.switchboard.awaits_reply(processor, reference, serial) { continue }
+    tx.log_after_commit("{processor} is silent about {reference}")
+    (_, gift) = state.gift_with_reference(reference)
+    state.switchboard.order(processor, reference, reminder(gift), is_overdue: true)
   }
 }
 

@@ -4,6 +4,7 @@ import random
 import tasks
 import server/saved_state
 import ./gifts { Status, Verdict }
+import ./outbox { Outbox }
 import ./sample
 import ./staff
 import ./switchboard { Switchboard }
@@ -305,13 +306,13 @@ fn Model.describe(self, id: Size) -> List<Text> {
   lines
 }
 
-// The real relay and the model, which take each step together. `last_sent` has the serial of the
-// last order that each worker's connection has sent.
+// The real relay and the model, which take each step together. `outboxes` has what each worker's
+// connection has sent.
 type Pair {
   state: State = State {},
   model: Model = Model {},
   rates: Rates,
-  last_sent: Map<Processor, Int> = Map(),
+  outboxes: Map<Processor, Outbox> = Map(),
 }
 
 // Two pages use the same ids.
@@ -411,7 +412,7 @@ fn Pair.connect(edit self, worker: Processor) {
   }
 
   @change(none, (state, _, _) => connect(edit state, worker, Session("session")))
-  @last_sent[worker] = 0
+  @outboxes[worker] = Outbox(worker)
 }
 
 fn Pair.disconnect(edit self, worker: Processor) {
@@ -433,7 +434,12 @@ fn Pair.wait_ten_seconds(edit self) {
   }
 
   _ = tasks.sleep(10s)
-  @change(none, (state, tx, _) => follow_up(edit state, edit tx))
+  @change(none, (state, _, _) => follow_up(edit state))
+  for worker, sent in copy @outboxes {
+    @change(none, (state, tx, _) => {
+      note_silence(edit state, edit tx, worker, Session("session"), sent.expired())
+    })
+  }
 }
 
 fn Pair.give_up_on_donors(edit self) {
@@ -453,11 +459,11 @@ fn Pair.give_up_on_donors(edit self) {
 fn Pair.expect_same_orders(edit self) {
   var sent = List<(Text, Reference, Order)>()
   for worker in workers {
-    last_sent = @last_sent.get(worker) else 0
-    for (reference, errand) in @state.switchboard.errands_after(worker, last_sent, 1_000) {
-      sent.push((worker, reference, errand.order))
-      @last_sent[worker] = errand.serial
-    }
+    edit box = @outboxes.get(worker) else continue
+    errands = box.next_errands(@state.switchboard)
+    for (reference, errand) in errands { sent.push((worker, reference, errand.order)) }
+    box.note_sent(errands)
+    _ = box.next_deadline(@state.switchboard)
   }
 
   expect sent.sorted_by(order => order.1[..]) == @model.orders.sorted_by(order => order.1[..])

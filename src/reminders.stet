@@ -1,4 +1,4 @@
-// The background work that notices silence, from workers and from donors.
+// The background work that asks workers again, and notices when donors have left.
 import tasks
 import ./relay
 import ./state { database, save }
@@ -11,7 +11,7 @@ fn remind_workers() {
   while tasks.sleep(interval) is :woke {
     while database.state().switchboard.has_due_errands() {
       // `save` has logged a failure, and the errands will still be due next time.
-      save((state, tx) => relay.follow_up(edit state, edit tx)) catch _ { break }
+      save((state, _) => relay.follow_up(edit state)) catch _ { break }
     }
   }
 }

@@ -1,10 +1,11 @@
 // The relay is held up at random, by a disk that stalls for longer than a worker's ten seconds. A
 // worker has to be silent just when it has kept an order for that long without replying.
 import random
+import tasks
 import server/scenarios { checkpoint, set_disk_fault, wait, write_bytes }
 import ./main
 import ./sample
-import ./scene { open_page, open_workers, say }
+import ./scene { open_workers, say }
 
 with scenarios
 
@@ -60,5 +61,44 @@ test "a worker is silent only for its own delay, however long the relay takes" (
     while Clock.now() < came + 11s { birch.work() }
     expect since.log_lines().filter(line => line.contains("silent")) is [line]
       and line.contains(reference)
+  })
+}
+
+test "a worker that stops reading is silent, though its orders can't all be sent" {
+  files = [("rates.json", sample.rates_json)]
+  scenarios.run(main.main, settings: scene.settings, files: files, () => {
+    open_workers(["birch"])
+    expect say("tess", "STAFF secret-token-of-tess") == "OK"
+
+    // A scene's connection holds 64 KB.
+    _ = tasks.map_index(300, page => {
+      say("p{page}", "PAGE secret-token-of-web\nGIVE g{page} 1000 USD {"t".repeat(256)}")
+    })
+
+    wait(8s)
+    expect say("tess", "DOUBTS") == "OK 0"
+    wait(4s)
+    expect say("tess", "DOUBTS").starts_with("OK 300\n")
+  })
+}
+
+test "a reply that waits behind other reports isn't late, but a flood of pings is no excuse" {
+  files = [("rates.json", sample.rates_json)]
+  scenarios.run(main.main, settings: scene.settings, files: files, () => {
+    open_workers(["birch"])
+    references = ["g1", "g2"].map(id => {
+      expect say(id, "PAGE secret-token-of-web\nGIVE {id} 1000 USD t") == "OK"
+      scene.hear_charge("birch", "1000 USD t")
+    })
+
+    since = checkpoint()
+    set_disk_fault(:slow(12s))
+    expect say("birch", "ASK {references[0]} 1 Code?") == ""
+    set_disk_fault(:ok)
+    is_ping = each(false, true)
+    filler = if is_ping { "PING\n" } else { "PENDING {references[0]}\n" }
+    expect say("birch", "{filler.repeat(600)}PENDING {references[1]}") == ""
+    wait(15s)
+    expect since.was_logged("silent") == is_ping
   })
 }

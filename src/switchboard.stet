@@ -10,31 +10,34 @@ pub type Session = distinct Text
 pub type Order = charge(Donation) | check | answer(number: Int, text: Message) | cancel
 
 // How long a worker has to reply to an order, and how long after a reply it's asked again.
-const patience = 10s
+pub const patience = 10s
 
 pub type Standing =
-  | awaited  // The worker owes a reply, and still has time.
-  | overdue  // The worker owes a reply, and gets no new gifts until it gives one.
-  | heard    // The worker has replied, but not with an outcome.
+  | awaited(since: Int)  // The worker owes a reply, from the order with this serial on.
+  | overdue              // The worker owes a reply, and gets no new gifts until it gives one.
+  | heard                // The worker has replied, but not with an outcome.
 
 // An errand is the latest order about one attempt. Serials count up within a session, so that
-// its connection can send each order once. Another order follows when it falls due.
+// its connection can send each order once. Another order follows when it falls due, unless a reply
+// is awaited, whose time its connection keeps.
 pub data Errand { order: Order, serial: Int, standing: Standing, due: MonotonicTime }
+
+pub fn Errand.is_charge(self) -> Bool { @order is :charge(_) }
 
 data Link { session: Session, last_serial: Int = 0 }
 
 pub type ErrandKey = (Processor, Reference)
 
 data ErrandIndexes {
-  serial: store.Index<(Processor, Int)>,
+  serial: store.Index<(Processor, Bool, Int)>,  // The Bool is whether the order is to charge.
   due: store.Index<Int>,
   overdue: store.Index<Processor>,
 }
 
 ErrandIndexes is store.Indexes<ErrandKey, Errand> {
   fn add_keys(edit self, key: ErrandKey, errand: Errand) {
-    @serial.add((key.0, errand.serial))
-    @due.add(time_key(errand.due))
+    @serial.add((key.0, errand.is_charge(), errand.serial))
+    if errand.standing is not :awaited(_) { @due.add(time_key(errand.due)) }
     if errand.standing is :overdue { @overdue.add(key.0) }
   }
 }
@@ -159,21 +162,19 @@ pub fn Switchboard.order(
   // No order gives a worker more time for a reply that it owes, or ends its silence.
   claim every key: ErrandKey {
     if (old @errands).row(key) is some(was) and was.standing is not :heard {
-      @errands.row(key) is some(now)
-        and (now.standing is :overdue or (now.standing == was.standing and now.due == was.due))
+      @errands.row(key) is some(now) and (now.standing is :overdue or now.standing == was.standing)
     }
   }
 
   var link = @links.get(processor) else panic("only a connected worker is given orders")
   link.last_serial += 1
-  later = Clock.monotonic() + patience
-  (standing, due) = match @errands.get((processor, reference)) {
-    _ if is_overdue => (Standing.overdue, later)
-    some(owed) if owed.standing is :overdue => (Standing.overdue, later)
-    some(owed) if owed.standing is :awaited => (Standing.awaited, owed.due)
-    else => (Standing.awaited, later)
+  standing = match @errands.get((processor, reference)) {
+    _ if is_overdue => Standing.overdue
+    some(owed) if owed.standing is not :heard => owed.standing
+    else => Standing.awaited(link.last_serial)
   }
 
+  due = Clock.monotonic() + patience
   @errands.put((processor, reference), Errand { order, serial: link.last_serial, standing, due })
   @links.put(processor, link)
 }
@@ -197,15 +198,21 @@ pub fn Switchboard.finish(edit self, processor: Processor, reference: Reference)
   @errands.remove((processor, reference))
 }
 
-// Whether this session has orders to send after this serial, or has been replaced.
-pub fn Switchboard.has_news(self, processor: Processor, session: Session, serial: Int) -> Bool {
-  not @is_current(processor, session) or not @errands_after(processor, serial, 1).is_empty()
+// Whether the worker has yet to reply to the order with this serial, and isn't silent about it.
+pub fn Switchboard.awaits_reply(
+  self,
+  processor: Processor,
+  reference: Reference,
+  serial: Int,
+) -> Bool {
+  @errands.get((processor, reference))?.standing is some(:awaited(since)) and since <= serial
 }
 
-// Returns the worker's errands after this serial, in order.
+// Returns the worker's errands after this serial that are to charge, or the others, in order.
 pub fn Switchboard.errands_after(
   self,
   processor: Processor,
+  is_charge: Bool,
   serial: Int,
   limit: Size,
 ) -> List<(Reference, Errand)> {
@@ -215,8 +222,8 @@ pub fn Switchboard.errands_after(
 
   @errands
     .all_by(it => it.serial)
-    .under(processor)
-    .after((processor, serial))
+    .under((processor, is_charge))
+    .after((processor, is_charge, serial))
     .limit(limit)
     .to_list()
     .map(((key, errand)) => (key.1, errand))

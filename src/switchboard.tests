@@ -1,5 +1,5 @@
 fn references(board: Switchboard, processor: Processor, after: Int = 0) -> List<Reference> {
-  board.errands_after(processor, after, 10).map(((reference, _)) => reference)
+  board.errands_after(processor, is_charge: false, after, 10).map(((reference, _)) => reference)
 }
 
 fn connected_board() -> Switchboard {

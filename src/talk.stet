@@ -1,5 +1,6 @@
 // Signs a client in by its first line, and hands it to the module that serves its kind.
 import net
+import tasks
 import server/auth_throttle
 import server/config
 import server/listener
@@ -17,6 +18,9 @@ pub const options: listener.Options = listener.Options {
   request_read_timeout: 30s,
   shutdown_timeout: 4s,
   files_per_connection: 0,
+
+  // A pause is one change, and a large one can take longer than the usual ten seconds.
+  limits: tasks.Limits { cpu: :per_slice(60s) },
 }
 
 // Each kind of client has its own access tokens, and a token's name says who is calling.

@@ -7,24 +7,27 @@ import server/saved_state
 import ./departures { Departures }
 import ./fields { Processor }
 import ./gifts { Outcome, Reference }
+import ./outbox { Delivery, Outbox }
 import ./rates { Rates }
 import ./rejection { Rejection }
 import ./relay
 import ./state { catch_up, database, save, save_outcome, State }
-import ./switchboard { Errand, Order, Session, Switchboard }
+import ./switchboard { Order, Session, Switchboard }
 import ./wire
 
 const commands: [Str] = ["APPROVED", "DECLINED", "REFUSED", "PENDING", "ASK", "PING"]
 
-const orders_per_write = 100
-const max_lines_at_once = 250
+// This is more than a turn's orders, so that their replies can't pile up.
+const max_lines_at_once = 500
 
 // A worker may be writing reports while we write orders, so each write also reads this far ahead.
 const max_read_ahead = 4 << 20
 
+const retry_interval = 500ms
+
 // However the connection ends, even in a panic, its worker gets no more gifts.
 // `has_left` is set once it can send no more, though some of its lines may still be unread.
-unique type Shift { processor: Processor, session: Session, has_left: Bool = false }
+unique type Shift { processor: Processor, session: Session, outbox: Outbox, has_left: Bool = false }
   cleanup end_shift(processor, session)
 
 fn end_shift(processor: Processor, session: Session) {
@@ -33,58 +36,82 @@ fn end_shift(processor: Processor, session: Session) {
 }
 
 pub fn serve(edit connection: listener.Connection, rates: Rates, processor: Processor) {
-  claim before respond_to_all(_, by, lines) {
-    by == processor and last read_lines returned read and read == lines
-  }
-
-  // A worker is sent only its own orders, as they are on disk.
-  claim before order_line(reference, order) {
-    any saved_state.Database<State>.state(_) returned saved {
-      saved.switchboard.errands.row((processor, reference))?.order == order
-    }
-  }
+  claim before take_turn(_, shift, _) { shift.processor == processor }
 
   // Otherwise each sign-in that fails during a disk fault would leave a departure to keep.
   catch_up()
 
   session = Session(codec.hex(Random.bytes(16)))
-  var shift = Shift { processor, session }
+  var shift = Shift { processor, session, outbox: Outbox(processor) }
   failure = watch_for_leaving(edit connection, edit shift, () => try_connect(processor, session))
   if failure is some(reason) { fail reason }
   connection.send("OK\n")
-
-  // Orders come from the State that's on disk, so no worker hears of an attempt that a crash could
-  // make us forget.
-  var last_sent = 0
-  loop {
-    errands = next_errands(database.state().switchboard, shift, last_sent)
-    if errands.last() is some((_, last)) {
-      orders = errands.map(((reference, errand)) => order_line(reference, errand.order))
-      connection.send_while_reading(orders.join(""), max_read_ahead)
-      last_sent = last.serial
-    }
-
-    news = database.watch(
-      state => not shift.has_left and state.switchboard.has_news(processor, session, last_sent)
-    ) catch _ {
-      fail Rejection.down
-    }
-
-    connection.mark_idle()
-    lines = read_lines(edit connection, news)
-    if lines.is_empty() { continue }
-    rejections =
-      watch_for_leaving(edit connection, edit shift, () => respond_to_all(rates, processor, lines))
-    for rejection in rejections {
-      reply = if rejection is some(reason) { wire.rejection_reply(reason) } else { "OK" }
-      connection.send_while_reading("{reply}\n", max_read_ahead)
-    }
-  }
+  loop { take_turn(edit connection, edit shift, rates) }
 }
 
 fn try_connect(processor: Processor, session: Session) -> Rejection? {
   save((state, _) => relay.connect(edit state, processor, session)) catch reason { return reason }
   none
+}
+
+// Sends some orders, acts on some lines, and notes any silence.
+fn take_turn(edit connection: listener.Connection, edit shift: Shift, rates: Rates) {
+  claim before respond_to_all(_, by, lines) {
+    by == old shift.processor and last read_lines returned read and read == lines
+  }
+
+  claim shift.processor == old shift.processor
+
+  send_orders(edit connection, edit shift)
+  deadline = shift.outbox.next_deadline(database.state().switchboard)
+  expired = shift.outbox.expired()
+
+  // The relay may have been too busy to notice the replies that have come.
+  if not expired.is_empty() { read_ahead(edit connection, edit shift, 1ms) }
+
+  connection.mark_idle()
+  lines = read_lines(edit connection, edit shift, deadline)
+  (processor, session) = (copy shift.processor, copy shift.session)
+  var is_behind = false
+  if not lines.is_empty() {
+    rejections =
+      watch_for_leaving(edit connection, edit shift, () => respond_to_all(rates, processor, lines))
+    send_replies(edit connection, shift, rejections)
+    is_behind = may_have_more_reports(lines, rejections)
+  }
+
+  if expired.is_empty() or is_behind { return }
+  is_saved =
+    watch_for_leaving(edit connection, edit shift, () => note_silence(processor, session, expired))
+  if not is_saved { read_ahead(edit connection, edit shift, retry_interval) }
+}
+
+// ## Silence and leaving
+
+// A reply that waits behind other reports isn't late. A flood of pings or bad lines is no excuse.
+fn may_have_more_reports(lines: [List<u8>], rejections: [Rejection?]) -> Bool {
+  lines.size == max_lines_at_once
+    and any at, line in lines { rejections[at] is none and line != "PING".bytes }
+}
+
+// Returns false if it couldn't be saved, which `save` has logged.
+fn note_silence(processor: Processor, session: Session, expired: [Delivery]) -> Bool {
+  save(
+    (state, tx) => relay.note_silence(edit state, edit tx, processor, session, expired)
+  ) catch _ {
+    return false
+  }
+
+  true
+}
+
+// Takes in what the worker sends for this long, or until it leaves, which disconnects it.
+fn read_ahead(edit connection: listener.Connection, edit shift: Shift, duration: Duration) {
+  ending = connection.wait_for(tasks.Notify.new(), duration, () => false) catch _ { :peer_closed }
+  if ending is :peer_closed and not tasks.is_canceled() {
+    shift.has_left = true
+    Departures.add(shift.processor, shift.session)
+  }
 }
 
 // Runs work that waits for the disk. A worker that leaves meanwhile is disconnected at once.
@@ -94,20 +121,66 @@ fn watch_for_leaving<R: Owned>(
   work: concurrent fn() -> R,
 ) -> R {
   (_, result) = tasks.race(() => {
-    _ = connection.wait_for(tasks.Notify.new(), forever, () => false) catch _ { :peer_closed }
-    if tasks.is_canceled() { return }
-    shift.has_left = true
-    Departures.add(shift.processor, shift.session)
+    read_ahead(edit connection, edit shift, forever)
     _ = tasks.sleep(forever)
   }, work)
 
   result
 }
 
-fn next_errands(board: Switchboard, shift: Shift, last_sent: Int) -> List<(Reference, Errand)> {
-  if shift.has_left { return [] }
-  if not board.is_current(shift.processor, shift.session) { fail Rejection.replaced }
-  board.errands_after(shift.processor, last_sent, orders_per_write)
+// ## Sending
+
+// Orders come from the State that's on disk, so no worker hears of an attempt that a crash could
+// make us forget.
+fn send_orders(edit connection: listener.Connection, edit shift: Shift) {
+  // A worker is sent only its own orders, as they are on disk.
+  claim before order_line(reference, order) {
+    any saved_state.Database<State>.state(_) returned saved {
+      saved.switchboard.errands.row((old shift.processor, reference))?.order == order
+    }
+  }
+
+  if shift.has_left { return }
+  if not database.state().switchboard.is_current(shift.processor, shift.session) {
+    fail Rejection.replaced
+  }
+
+  errands = shift.outbox.next_errands(database.state().switchboard)
+  if errands.is_empty() { return }
+  orders = errands.map(((reference, errand)) => order_line(reference, errand.order))
+  send(edit connection, shift, orders.join(""))
+  shift.outbox.note_sent(errands)
+}
+
+// The reply to an unknown command ends the connection, after those before it have been sent.
+fn send_replies(edit connection: listener.Connection, shift: Shift, rejections: [Rejection?]) {
+  var replies: Text = ""
+  for rejection in rejections {
+    if rejection is some(:unknown) { send(edit connection, shift, replies) }
+    replies += if rejection is some(reason) { "{wire.rejection_reply(reason)}\n" } else { "OK\n" }
+  }
+
+  send(edit connection, shift, replies)
+}
+
+fn send(edit connection: listener.Connection, shift: Shift, text: Str) {
+  tasks.cancel_when(
+    () => connection.send_while_reading(text, max_read_ahead),
+    () => keep_time_while_blocked(shift),
+  )
+}
+
+// A worker that has stopped reading holds up its own orders, so they count as sent.
+fn keep_time_while_blocked(shift: Shift) {
+  // It takes two sleeps, since the relay may be busy with something else for all of one.
+  if tasks.sleep(retry_interval) is not :woke { return }
+  var outbox = copy shift.outbox
+  while tasks.sleep(retry_interval) is :woke {
+    outbox.note_sent(outbox.next_errands(database.state().switchboard))
+    _ = outbox.next_deadline(database.state().switchboard)
+    expired = outbox.expired()
+    if not expired.is_empty() { _ = note_silence(shift.processor, shift.session, expired) }
+  }
 }
 
 fn order_line(reference: Reference, order: Order) -> Text {
@@ -120,9 +193,15 @@ fn order_line(reference: Reference, order: Order) -> Text {
   }
 }
 
-// Waits for a line, unless there's news first, and returns it with those that have arrived since.
-// It stops after an unknown command, since that ends the connection.
-fn read_lines(edit connection: listener.Connection, news: saved_state.Watch) -> List<List<u8>> {
+// ## Reading
+
+// Waits for a line, unless there's news or the deadline comes first, and returns those that have
+// arrived. It stops after an unknown command, since that ends the connection.
+fn read_lines(
+  edit connection: listener.Connection,
+  edit shift: Shift,
+  deadline: MonotonicTime?,
+) -> List<List<u8>> {
   claim if succeeds {
     every line in result {
       listener.Connection.read_line_or returned some(line)
@@ -130,15 +209,47 @@ fn read_lines(edit connection: listener.Connection, news: saved_state.Watch) -> 
     }
   }
 
-  first = connection.read_line_or(wire.max_line_size, news.key, () => news.is_due()) else return []
-  var lines: List<List<u8>> = [first]
+  var lines = List<List<u8>>()
+  if await_line(edit connection, shift, deadline) is some(first) { lines.push(first) }
   while lines.size < max_lines_at_once
-      and subject(lines[lines.size - 1]) is not none
-      and connection.buffered().first_items(wire.max_line_size).has('\n') {
+      and (lines.is_empty() or subject(lines[lines.size - 1]) is not none) {
+    if not has_whole_line(connection) { read_ahead(edit connection, edit shift, 0s) }
+    if not has_whole_line(connection) { break }
     lines.push(connection.read_line(wire.max_line_size))
   }
 
   lines
+}
+
+fn has_whole_line(connection: listener.Connection) -> Bool {
+  connection.buffered().first_items(wire.max_line_size).has('\n')
+}
+
+fn await_line(
+  edit connection: listener.Connection,
+  shift: Shift,
+  deadline: MonotonicTime?,
+) -> List<u8>? {
+  news = database.watch(state => has_news(state.switchboard, shift)) catch _ { fail Rejection.down }
+  due = deadline else Clock.monotonic() + forever
+  tasks.cancel_when(
+    () => connection.read_line_or(
+      wire.max_line_size,
+      news.key,
+      () => news.is_due() or Clock.monotonic() >= due,
+    ),
+    () => {
+      if tasks.sleep(due - Clock.monotonic()) is :woke { news.key.wake_all() }
+      _ = tasks.sleep(forever)
+    },
+  )
+}
+
+// Whether this session has orders to send, or has been replaced.
+fn has_news(board: Switchboard, shift: Shift) -> Bool {
+  if shift.has_left { return false }
+  not board.is_current(shift.processor, shift.session)
+    or not shift.outbox.next_errands(board, 1).is_empty()
 }
 
 // Returns the reference that a line is about, which may be empty, or none for an unknown command.

@@ -6,7 +6,11 @@ import tasks
 import server/listener { Connection }
 
 pub const connections = 100
-pub const page_names: [Literal] = ["web", "app", "p1", "p2", "p3", "p4", "p5", "p6", "p7", "p8", "p9"]
+
+pub const page_names: [Literal] = [
+  "web", "app", "p1", "p2", "p3", "p4", "p5", "p6", "p7", "p8", "p9",
+]
+
 pub const amount = 100_000_000_000
 const fee = 30 + amount / 100
 pub const longest_message: Text = "?".repeat(2_000)

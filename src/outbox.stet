@@ -1,0 +1,67 @@
+// What one session of a worker has been sent, and when. Only its connection knows that, so a
+// worker's ten seconds are counted here, and leave out the time that an order waits to be sent.
+import ./fields { Processor }
+import ./gifts { Reference }
+import ./switchboard { Errand, patience, Switchboard }
+
+const orders_per_queue = 200
+const max_late_at_once = 1_000
+
+// An order that has been sent, and when its reply is due.
+pub data Delivery { reference: Reference, serial: Int, due: MonotonicTime }
+
+// Orders to charge have a queue of their own, so that a new gift doesn't wait for all of a large
+// pause's cancellations. This has the last serial that each queue has sent.
+pub type Outbox {
+  processor: Processor,
+  last_charge: Int = 0,
+  last_other: Int = 0,
+  deliveries: Deque<Delivery> = Deque(),
+}
+
+pub fn Outbox.new(processor: Processor) -> Outbox { Outbox { processor } }
+
+// Returns some of the errands that have yet to be sent, in order.
+pub fn Outbox.next_errands(
+  self,
+  board: Switchboard,
+  limit: Size = orders_per_queue,
+) -> List<(Reference, Errand)> {
+  claim every item in result { board.errands.row((@processor, item.0)) == item.1 }
+
+  charges = board.errands_after(@processor, is_charge: true, @last_charge, limit)
+  others = board.errands_after(@processor, is_charge: false, @last_other, limit)
+  (charges + others).sorted_by(((_, errand)) => errand.serial)
+}
+
+pub fn Outbox.note_sent(edit self, errands: [(Reference, Errand)]) {
+  due = Clock.monotonic() + patience
+  for (reference, errand) in errands {
+    if errand.is_charge() { @last_charge = errand.serial } else { @last_other = errand.serial }
+    if errand.standing is :awaited(_) {
+      @deliveries.push_back(Delivery { reference, serial: errand.serial, due })
+    }
+  }
+}
+
+// Returns when the next reply is due, if any is awaited, and forgets the deliveries before that.
+pub fn Outbox.next_deadline(edit self, board: Switchboard) -> MonotonicTime? {
+  while @deliveries.first() is some(first) {
+    if board.awaits_reply(@processor, first.reference, first.serial) { return first.due }
+    _ = @deliveries.pop_front()
+  }
+
+  none
+}
+
+// Returns the first deliveries whose time is up. Some may have had their replies.
+pub fn Outbox.expired(self) -> List<Delivery> {
+  now = Clock.monotonic()
+  var found = List<Delivery>()
+  for delivery in @deliveries {
+    if delivery.due > now or found.size == max_late_at_once { break }
+    found.push(delivery)
+  }
+
+  found
+}
