@@ -1,0 +1,118 @@
+// Stops the relay while donors are giving. That must never end a gift, or change its route.
+import random
+import tasks
+import server/scenarios {
+  checkpoint, close, send_sigterm, start, wait, write_bytes, write_bytes_until,
+}
+import ./main
+import ./sample
+import ./scene { report, say }
+
+with scenarios
+
+// A worker gives this outcome to every order. `charges` has the gifts that it was told to charge.
+data Worker { name: Text, outcome: Text = "APPROVED", charges: Set<Text> = Set() }
+
+// Sends this text, and replies to orders until the connection ends or the time is up.
+fn Worker.work(edit self, text: Str, duration: Duration) {
+  end = Clock.now() + duration
+  var lines = copy text
+  while Clock.now() < end {
+    received = write_bytes(@name, lines, 10ms)
+    lines = ""
+    for order in received.bytes().utf8_lossy().lines() {
+      words = order.words().list()
+      if words[0] == "CHARGE" { expect @charges.add(words[1]) }
+      if words[0] is "CHARGE" | "CHECK" { lines += "{@outcome} {words[1]}\n" }
+    }
+
+    if received.is_closed() { return }
+  }
+}
+
+// Returns the reply, which is empty if the connection has ended.
+fn give(page: Str, id: Str) -> Text {
+  line = "GIVE {id} 1000 USD t\n"
+  write_bytes_until(page, line, 30s, reply => reply.bytes().has('\n')).bytes().utf8_lossy().trim()
+}
+
+// Sends new gifts until the relay has stopped, and returns their ids.
+fn keep_giving(page: Str, seed: u64) -> List<Text> {
+  var rng = random.new(seed), ids = List<Text>()
+  loop {
+    id = "{page}-{ids.size}"
+    ids.push(id)
+    reply = give(page, id)
+    if reply == "" { return ids }
+    expect reply == "ERR down" or reply == "PENDING {id}" or reply.starts_with("PAID {id} ")
+    wait(1ms * rng.below(101))
+    if write_bytes(page, "", 1ms).is_closed() { return ids }
+  }
+}
+
+// `stop` stops the relay while these pages are giving. Returns the ids that each has sent.
+fn give_until_stopped(
+  edit workers: List<Worker>,
+  pages: [Text],
+  stop: concurrent fn(),
+) -> List<List<Text>> {
+  scene.open_workers(workers.map(worker => worker.name[..]))
+  _ = tasks.map(pages, page => scene.open_page(page))
+  since = checkpoint()
+  (_, sent, _) = tasks.all(
+    () => tasks.each(edit workers, (_, worker) => worker.work("", 30s)),
+    () => tasks.map_index(pages.size, at => keep_giving(pages[at], u64(at))),
+    stop,
+  )
+  expect since.exit_codes() == [0]
+  sent
+}
+
+// The workers sign in and report in turn, and then every gift is repeated, and has to be paid.
+fn expect_all_paid(edit workers: List<Worker>, sent: [List<Text>], payee: Str) {
+  start([])
+  for edit worker in workers {
+    close(worker.name)
+    worker.work("WORKER secret-token-of-{worker.name}\n", 500ms)
+  }
+
+  longest = sent.map(ids => ids.size).max() else 0
+  _ = tasks.all(
+    () => tasks.each(edit workers, (_, worker) => worker.work("", 2s + 300ms * longest)),
+    () => tasks.map_index(sent.size, at => {
+      scene.open_page("again{at}")
+      for id in sent[at] {
+        expect give("again{at}", id).starts_with("PAID {id} {payee} ")
+      }
+    }),
+  )
+
+  count = sent.sum(ids => ids.size)
+  expect report() is [route, _]
+    and route.starts_with("ROUTE {payee} USD gifts={count} volume={count * 1000} ")
+    and (payee != "acorn" or route.contains(" fees={count * 52} "))
+  expect workers.all(worker => worker.name != "cedar" or worker.charges.is_empty())
+}
+
+fn with_relay(scenario: fn()) {
+  files = [("rates.json", sample.rates_json)]
+  scenarios.run(main.main, settings: scene.settings, files: files, scenario)
+}
+
+// Birch gives this outcome, and signs in last.
+fn all_workers(outcome: Str) -> List<Worker> {
+  [Worker { name: "acorn" }, Worker { name: "cedar" }, Worker { name: "birch", outcome }]
+}
+
+test "a stop under load turns no donor away, even among refusals" {
+  with_relay(() => {
+    (outcome, payee): (Text, Text) = each(("APPROVED", "birch"), ("REFUSED", "acorn"))
+    var workers = all_workers(outcome)
+    sent = give_until_stopped(edit workers, List.filled_by(40, page => "p{page}"), () => {
+      wait(1s)
+      send_sigterm()
+    })
+
+    expect_all_paid(edit workers, sent, payee)
+  })
+}
