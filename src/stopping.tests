@@ -2,7 +2,7 @@
 import random
 import tasks
 import server/scenarios {
-  checkpoint, close, send_sigterm, start, wait, write_bytes, write_bytes_until,
+  checkpoint, close, send_sigterm, set_disk_fault, start, wait, write_bytes, write_bytes_until,
 }
 import ./main
 import ./sample
@@ -10,7 +10,8 @@ import ./scene { report, say }
 
 with scenarios
 
-// A worker gives this outcome to every order. `charges` has the gifts that it was told to charge.
+// A worker gives this outcome for each gift in `charges`, which it was told to charge. It has to
+// refuse any other, so an order that's lost in a stop would change its gift's route.
 data Worker { name: Text, outcome: Text = "APPROVED", charges: Set<Text> = Set() }
 
 // Sends this text, and replies to orders until the connection ends or the time is up.
@@ -23,7 +24,8 @@ fn Worker.work(edit self, text: Str, duration: Duration) {
     for order in received.bytes().utf8_lossy().lines() {
       words = order.words().list()
       if words[0] == "CHARGE" { expect @charges.add(words[1]) }
-      if words[0] is "CHARGE" | "CHECK" { lines += "{@outcome} {words[1]}\n" }
+      if words[0] is not "CHARGE" | "CHECK" { continue }
+      lines += "{if @charges.has(words[1]) { @outcome[..] } else { "REFUSED" }} {words[1]}\n"
     }
 
     if received.is_closed() { return }
@@ -111,6 +113,26 @@ test "a stop under load turns no donor away, even among refusals" {
     sent = give_until_stopped(edit workers, List.filled_by(40, page => "p{page}"), () => {
       wait(1s)
       send_sigterm()
+    })
+
+    expect_all_paid(edit workers, sent, payee)
+  })
+}
+
+test "whenever the relay is stopped, each gift is paid by the route that it would have had" (
+  seed: u64,
+) {
+  var rng = random.new(seed)
+  (outcome, payee): (Text, Text) = [("APPROVED", "birch"), ("REFUSED", "acorn")][rng.below(2)]
+  pages = List.filled_by(1 + rng.below(6), page => "p{page}")
+  (sync_time, stop_time) = (1ms * rng.below([5, 100, 900][rng.below(3)]), 1ms * rng.below(1_500))
+  with_relay(() => {
+    var workers = all_workers(outcome)
+    sent = give_until_stopped(edit workers, pages, () => {
+      set_disk_fault(:slow(sync_time), optional: true)
+      wait(stop_time)
+      send_sigterm()
+      set_disk_fault(:ok)
     })
 
     expect_all_paid(edit workers, sent, payee)
