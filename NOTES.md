@@ -22,6 +22,7 @@ None.
 16. **A donor who has walked away isn't charged elsewhere.** An attempt that's still open when its latest question has gone five minutes unanswered is its gift's last, paused or not.
 17. **Pages can't keep staff from signing in.** However many connections pages hold, there's room for five of staff's at once, and neither can shut workers out.
 18. **A gift's route goes by the workers that are really there.** Once a worker's connection has ended, it counts as disconnected, for routes, savings and doubts, whatever the disk or memory was doing then.
+19. **Stopping the relay never ends a gift,** and is never why one takes a dearer route.
 
 ## Other rules
 - Months are calendar months in UTC. A gift counts toward the month in which its last charged attempt began, however late that's settled or found.
@@ -32,7 +33,7 @@ None.
 - The tiers and the workers are the whole charity's, so one page's gifts may affect another's routes. From its own fees and routes, a page can notice that others' gifts have reached a tier, or that a worker is silent. The report has the sums of paid gifts, which give away the amount of a route's only gift.
 - Only the page's id tells gifts apart, so a declined card that comes back under a new id is routed afresh.
 - Of routes that cost the same, the first in the rates file wins.
-- A gift with no eligible route ends at once as `UNROUTED`, and doesn't wait for a worker. Repeating its id gets the same reply.
+- A gift with no eligible route ends at once as `UNROUTED`, and doesn't wait for a worker, even just after a restart. Repeating its id gets the same reply.
 - An attempt whose worker never returns stays pending, and counts toward its page's 10,000 open gifts, until staff record a finding. That works even if its processor no longer has a plan or a token.
 - Silence is a worker's, so one missed reply makes all of its open attempts stuck. After a restart, every open attempt is stuck until its worker has signed in and reported on them all.
 - A finding that changes what a connected worker is asked sends it the new order at once, in place of any that it hasn't been sent. That gives it no more time for a reply that it owes.
@@ -59,7 +60,7 @@ None.
 - A gift is 1 to 100,000,000,000 cents, and a percentage has up to four decimal places. An id or a payment token is up to 256 ASCII characters with no spaces. A line of over 4,096 bytes closes the connection, even if it would be shorter without its direction marks. Unicode's line and paragraph separators count as control characters.
 - A page may have 10,000 open gifts, and gets `ERR busy` for more.
 - A quota belongs to the name of the page's token, and gifts that were saved before there were quotas don't count. A new quota applies to the day's count so far. The log's line comes with the gift that reaches the quota, so there's none for a page that a lower quota finds beyond it.
-- A page that's beyond its quota gets `ERR busy` even when memory or the disk is full.
+- A page that's beyond its quota gets `ERR busy` even when memory or the disk is full, or the relay is stopping.
 - The relay exits with 2 if `--daily-gifts` isn't a whole number from 1.
 - Gifts are kept forever, in memory and on disk, along with their payment tokens, so that a repeated id never charges again. New gifts get `ERR down` once 70% of memory is taken, counting 32 KB more for each open gift, so that those can still be settled. So 10,000 open gifts need a limit of at least 512 MB.
 - The relay doesn't start if a plan's processor has no token, if one token has two roles, or if a token could never sign in: it has a space, it doesn't fit in a line, or it's a worker's and its name isn't ASCII with no spaces.

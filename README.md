@@ -29,6 +29,8 @@ Data from before staff could record findings is upgraded as it's opened, and the
 
 Data from before staff could pause a processor opens as it is. Once one has been paused, any older build may refuse it.
 
+**SIGTERM stops the relay** without ending any gift. From then on a new gift gets `ERR down`, and nothing of it is kept. So does a refusal that would send a gift on, which stays open until its worker is asked again after the restart. Each worker is sent the orders that are left, and has a second to reply. That's given three seconds in all, so if the disk or the worker stalls for longer, a `CHARGE` may go unsent, as in a crash.
+
 **Connections are shared** out of those that fit in the relay's memory and file limits, which is 704 with 1,024 files. A tenth are kept for workers, and five more for staff. Pages may have the rest, which is then 629, and staff may also use any that pages don't. A sign-in beyond that gets `ERR busy` and is disconnected.
 
 A route is **eligible** if its processor isn't paused, its worker is connected and isn't silent, it takes the gift's currency, it hasn't had this gift already, and its fee isn't more than the gift.
@@ -140,8 +142,9 @@ These limits apply to all of the rules below:
 - Once a question has waited five minutes for its answer, the gift gets no further attempt, question or answer. Those minutes keep running if a pause withdraws the question, for as long as its attempt is open and the gift could go on.
 
 **Routes and fees**
-- A new gift has the id, amount, currency and token that its page sent. It's taken unless that page has 10,000 open or has used its quota for the day, or memory is short.
+- A new gift has the id, amount, currency and token that its page sent. It's taken unless that page has 10,000 open or has used its quota for the day, memory is short, or the relay is stopping.
 - A new gift goes at once by the cheapest eligible route, and is unrouted only if there's none. The same goes for a refused gift, unless it's disputed, it has a finding or its donor has left. That the routing is given the file's rates and today's date is only tested.
+- Once the relay has recorded that it's stopping, it takes no new gift, and a refused gift that would go on stays open. That it records this before it drops any worker, and sends the orders that are left, is only tested.
 - Routing treats a worker as available exactly when it's recorded as connected, with no reply overdue. A further order never gives it more time for a reply that it owes. Noticing that it has disconnected or is late is only tested.
 - A fee is the exact price of the tier that the month's volume has reached, rounded to the nearest cent. It's never more than the gift, and savings are never negative. That the savings in the books are measured from the dearest eligible route is only tested.
 
@@ -177,12 +180,13 @@ The relay also checks its rules on saved data at every change, and saves nothing
 
 ## What's only tested
 Everything else is only tested. That includes the protocol's text, the timers, what's logged, and recovery from crashes, power failures and a full disk.
-- Random histories, with questions, answers, departed donors, contradictions, findings, pauses and restarts, are compared with a plain model, down to each order, rejection, doubt and statement (src/relay.tests).
+- Random histories, with questions, answers, departed donors, contradictions, findings, pauses, stops and restarts, are compared with a plain model, down to each order, rejection, doubt and statement (src/relay.tests).
 - Others are played on the wire, with kills and power failures, and each statement has to add up to its line of the report. Each is also played with two sets of tokens and answers, and no reply, report or log line may differ, apart from the order that carries one (src/histories.tests).
 - Another page and a worker that never had a gift look for it, and have to see what they would if it didn't exist. So does the report, until it's paid (src/privacy.tests). Nothing checks how long a reply takes.
 - Random bursts of a worker's lines have to share their syncs, and do just what they would one at a time (src/workers.tests).
 - Workers leave at random while the disk is full, failing or slow, and routes, savings and doubts have to go by those that are left (src/departures.tests).
 - The relay stalls at random, and a worker has to be silent just when it has kept an order for ten seconds (src/silence.tests). slow/large_pause.stet, which the gate doesn't run, pauses a processor that has 100,000 open gifts.
+- The relay is stopped at random under load, and each gift has to be paid in the end by the route that it would have had (src/stopping.tests).
 - Two pages send random bursts from several connections, over days and restarts, and each has to get just its quota (src/pages.tests).
 - Odd access tokens are tried in each role, and each has to sign in or else stop startup, without being logged (src/talk.tests).
 - Random crowds of pages and staff have to leave room for five of staff, and for workers (src/seats.tests). A script does the same with waiting donors and 1,024 files.

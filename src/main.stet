@@ -36,7 +36,8 @@ claim never uses gifts.Gift.dispute except [relay.settle]
 claim never uses relay.settle except [workers.respond]
 claim never uses workers.respond except [workers.respond_to_all]
 claim never uses workers.respond_to_all except [workers.take_turn]
-claim never uses workers.take_turn except [workers.serve]
+claim never uses workers.take_turn except [workers.serve, workers.hand_over]
+claim never uses workers.hand_over except [workers.serve]
 claim never uses workers.serve except [talk.serve]
 
 // Only a worker's own report counts as its reply to an order.

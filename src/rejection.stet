@@ -8,4 +8,4 @@ pub type Rejection =
   | conflict  // That gift, outcome, question or answer was given differently before.
   | stale     // That question isn't waiting for an answer, or that attempt isn't in doubt.
   | busy      // The page has too many gifts open or made today, or a sign-in found no room.
-  | down      // The change couldn't be confirmed as saved. It's safe to send the line again.
+  | down      // It couldn't be confirmed as saved, or the relay is stopping. Send it again.

@@ -36,12 +36,17 @@ pub fn give(
     identical(state, old state) and succeeds == (earlier.donation == donation)
   }
 
-  // **Quotas.** A new gift is taken unless its own page is at a limit, and is routed at once.
+  // **Quotas.** A new gift is taken unless its own page is at a limit or the relay is stopping, and
+  // is routed at once.
   spec made_today = (old state).gift_counts.row((key.0, time.date(now))) else 0
   claim if (old state).gifts.row(key) is none {
     if made_today < quota
         and (old state).gifts.rows_with(it => it.open_by_page, key.0).size() < 10_000 {
-      succeeds
+      if (old state).switchboard.is_stopping() {
+        fails :down and identical(state, old state)
+      } else {
+        succeeds
+      }
     } else {
       fails :busy and identical(state, old state)
     }
@@ -111,19 +116,28 @@ pub fn answer(edit state: State, now: Moment, key: GiftKey, number: Int, text: M
 // Sends the gift to the cheapest worker that hasn't had it yet. If there's none, it stays unrouted.
 fn try_next_route(edit state: State, edit gift: Gift, rates: Rates, now: Moment) {
   proved require gift.status() is :unrouted and gift.is_uncontested()
+
+  // **A stop ends no gift.** It drops the workers, so routing has to wait for the restart.
+  claim if (old state).switchboard.is_stopping() {
+    fails :down and identical(state, old state)
+  } else {
+    succeeds
+  }
+
   spec this_month = time.date(now).year_month()
-  claim match next_route(old state, old gift, rates, this_month) {
+  claim fails or match next_route(old state, old gift, rates, this_month) {
     none => gift == old gift
     some(route) => gift.attempts == old gift.attempts + [Attempt { route, month: this_month }]
   }
 
-  claim is_routed(old gift, gift, old state, state, rates, now)
+  claim fails or is_routed(old gift, gift, old state, state, rates, now)
   claim if (old state).switchboard.has_serials_in_use() { state.switchboard.has_serials_in_use() }
   claim every key: ErrandKey {
     state.switchboard.errands.row(key) == (old state).switchboard.errands.row(key)
       or (gift.holder() == key.0 and gift.reference == key.1)
   }
 
+  if state.switchboard.is_stopping() { fail Rejection.down }
   month = time.date(now).year_month()
   route = next_route(state, gift, rates, month) else return
   gift.begin_attempt(route, month)
@@ -383,11 +397,14 @@ pub fn settle(
     }
   }
 
-  // The worker that has a gift can always settle it, and the outcome that it gave is saved.
+  // The worker that has a gift can settle it, and the outcome that it gave is saved, unless the
+  // gift would have to be routed during a stop.
+  spec is_stopping = (old state).switchboard.is_stopping()
   claim every key: GiftKey {
     if (old state).gifts.row(key) is some(was)
         and was.reference == reference
-        and was.holder() == processor {
+        and was.holder() == processor
+        and not (is_stopping and goes_on(was, outcome, now)) {
       succeeds
         and result is :accepted | :against_finding
         and state.gifts.row(key) is some(gift)
@@ -398,17 +415,17 @@ pub fn settle(
     }
   }
 
-  // **A refused gift goes on,** unless it has a finding or a dispute, or its donor has left.
+  // **A refused gift goes on,** or during a stop stays open.
   claim every key: GiftKey {
     if (old state).gifts.row(key) is some(was)
         and was.reference == reference
         and was.holder() == processor
-        and outcome is :refused
-        and was.is_open()
-        and not was.is_disputed
-        and not was.has_donor_left
-        and not was.is_time_up(now) {
-      state.gifts.row(key) is some(gift) and is_routed(was, gift, old state, state, rates, now)
+        and goes_on(was, outcome, now) {
+      if is_stopping {
+        fails :down and state.gifts.row(key) == was
+      } else {
+        state.gifts.row(key) is some(gift) and is_routed(was, gift, old state, state, rates, now)
+      }
     }
   }
 
@@ -448,11 +465,7 @@ pub fn settle(
   }
 
   if gift.status() is :unrouted { try_next_route(edit state, edit gift, rates, now) }
-  prove if outcome is :refused
-      and unsettled.is_open()
-      and not unsettled.is_disputed
-      and not unsettled.has_donor_left
-      and not unsettled.is_time_up(now) {
+  prove if goes_on(unsettled, outcome, now) {
     is_routed(unsettled, gift, old state, state, rates, now)
   }
 
@@ -477,6 +490,15 @@ pub fn settle(
 
   prove if (old state).is_valid() { state.is_valid() }
   if found.is_finding_contradicted(processor, outcome) { :against_finding } else { :accepted }
+}
+
+// A refusal sends a gift on unless it has a finding or a dispute, or its donor has left.
+spec fn goes_on(gift: Gift, outcome: Outcome, now: Moment) -> Bool {
+  outcome is :refused
+    and gift.is_open()
+    and not gift.is_disputed
+    and not gift.has_donor_left
+    and not gift.is_time_up(now)
 }
 
 // ## Staff

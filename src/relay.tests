@@ -76,6 +76,7 @@ type Model {
   gifts: List<ModelGift> = [],
   connected: Set<Text> = Set(),
   paused: Set<Text> = Set(),
+  is_stopping: Bool = false,
   month: Int = 1,
   minute: Int = 0,
   orders: List<(Text, Reference, Order)> = [],
@@ -143,6 +144,7 @@ fn Model.give(edit self, id: Size, donation: Donation) -> Rejection? {
     return if earlier.donation == donation { none } else { :conflict }
   }
 
+  if @is_stopping { return :down }
   @gifts.push(ModelGift { reference: reference_of(id), donation })
   @route(id)
   none
@@ -178,6 +180,9 @@ fn Model.report(edit self, id: Size, worker: Str, outcome: Outcome?) -> Rejectio
 
     return :conflict
   }
+
+  is_last = gift.status != "pending" or gift.was_taken_back or gift.has_donor_left or is_late
+  if @is_stopping and outcome is some(:refused) and not is_last { return :down }
 
   gift.lateness = 0
   known = try outcome
@@ -420,8 +425,14 @@ fn Pair.disconnect(edit self, worker: Processor) {
   @change(none, (state, _, _) => state.switchboard.disconnect(worker, Session("session")))
 }
 
+fn Pair.stop(edit self) {
+  @model.is_stopping = true
+  @change(none, (state, _, _) => state.switchboard.stop())
+}
+
 // Only the saved tables are left.
 fn Pair.restart(edit self) {
+  @model.is_stopping = false
   @model.connected.clear()
   @state.switchboard = Switchboard()
 }
@@ -539,7 +550,9 @@ fn Pair.take_random_step(edit self, edit rng: random.Rng) {
   worker =
     copy (if rng.below(5) == 0 { anyone } else { @model.gifts.get(id)?.tried.last() else anyone })
   messages: List<Message> = ["red", "green"]
-  match rng.below(96) {
+
+  // A stop lasts a few steps.
+  match if @model.is_stopping and rng.below(6) == 0 { 59 } else { rng.below(97) } {
     0..=11 => @give(if rng.below(5) == 0 { id } else { @model.gifts.size }, Donation {
       amount: 1 + rng.below([40, 3_000, 150_000][rng.below(3)]),
       currency: if rng.below(4) == 0 { "EUR" } else { "USD" },
@@ -582,6 +595,7 @@ fn Pair.take_random_step(edit self, edit rng: random.Rng) {
     }
     85..=87 => @pause(if rng.below(10) == 0 { "oak" } else { worker })
     88..=94 => @resume(if rng.below(10) == 0 { "oak" } else { anyone })
+    95 => @stop()
     else => @model.month = 1 + rng.below(2)
   }
 }

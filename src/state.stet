@@ -2,6 +2,7 @@
 import error
 import time
 import server/config
+import server/listener
 import server/rules
 import server/saved_state { Tx }
 import server/store
@@ -167,9 +168,11 @@ fn commit<R: Copy + Owned>(
   adds: Addition,
   apply: fn(edit State, edit Tx) -> R fails Rejection,
 ) -> R {
-  // Each change first disconnects the workers that have left, until one has been saved.
-  ended = Departures.all()
+  // Each change first disconnects the workers that have left, until one has been saved. If a stop
+  // is why they've left, no change sees that without seeing the stop.
+  (ended, is_stopping) = (Departures.all(), listener.is_stopping())
   made = database.change(rules.no_caller(), (state, tx) => {
+    if is_stopping { state.switchboard.stop() }
     state.switchboard.disconnect_all(ended)
     make_change(edit state, edit tx, adds, apply)
   }) catch error.Error(e) {

@@ -48,6 +48,9 @@ pub type Switchboard {
   links: store.Table<Processor, Link, store.Unsaved> = store.Table(),
   pub readonly errands: store.Table<ErrandKey, Errand, store.Unsaved, ErrandIndexes> =
     store.Table(),
+
+  // This has one row once the relay is stopping. It's a table, since other fields are saved.
+  stops: store.Table<Int, (), store.Unsaved> = store.Table(),
 }
 
 pub Switchboard is store.Tables
@@ -55,6 +58,15 @@ pub Switchboard is store.Tables
 pub fn Switchboard.new() -> Switchboard { Switchboard {} }
 
 // ## Connections
+
+// From now on, who's connected says nothing about which routes there are.
+pub fn Switchboard.stop(edit self) {
+  claim @is_stopping()
+
+  if not @is_stopping() { @stops.put(0, ()) }
+}
+
+pub fn Switchboard.is_stopping(self) -> Bool { @stops.has(0) }
 
 // A new session replaces the worker's last, which may be dead without anyone knowing. It doesn't
 // inherit the errands, because nobody can say which of those the worker received.

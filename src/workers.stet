@@ -25,6 +25,10 @@ const max_read_ahead = 4 << 20
 
 const retry_interval = 500ms
 
+// These fit in the listener's time for shutting down.
+const max_hand_over = 3s
+const time_for_last_replies = 1s
+
 // However the connection ends, even in a panic, its worker gets no more gifts.
 // `has_left` is set once it can send no more, though some of its lines may still be unread.
 unique type Shift { processor: Processor, session: Session, outbox: Outbox, has_left: Bool = false }
@@ -37,6 +41,7 @@ fn end_shift(processor: Processor, session: Session) {
 
 pub fn serve(edit connection: listener.Connection, rates: Rates, processor: Processor) {
   claim before take_turn(_, shift, _) { shift.processor == processor }
+  claim before hand_over(_, shift, _) { shift.processor == processor }
 
   // Otherwise each sign-in that fails during a disk fault would leave a departure to keep.
   catch_up()
@@ -46,7 +51,31 @@ pub fn serve(edit connection: listener.Connection, rates: Rates, processor: Proc
   failure = watch_for_leaving(edit connection, edit shift, () => try_connect(processor, session))
   if failure is some(reason) { fail reason }
   connection.send("OK\n")
-  loop { take_turn(edit connection, edit shift, rates) }
+  while not listener.is_stopping() {
+    take_turn(edit connection, edit shift, rates) catch listener.EndReason(:draining) { break }
+  }
+
+  tasks.uncanceled(max_hand_over, () => hand_over(edit connection, edit shift, rates))
+}
+
+// A worker that missed an order to charge would refuse the gift after the restart, and so send it
+// by a dearer route. So before the relay stops, it's sent every order, and has a moment to reply.
+fn hand_over(edit connection: listener.Connection, edit shift: Shift, rates: Rates) {
+  claim before take_turn(_, turn, _) { turn.processor == old shift.processor }
+
+  // This waits for the changes before it, and no attempt begins after it.
+  save((_, _) => {}) catch _ {}
+
+  while send_orders(edit connection, edit shift) {}
+  end = Clock.monotonic() + time_for_last_replies
+  while shift.outbox.next_deadline(database.state().switchboard) is not none
+      and not shift.has_left
+      and Clock.monotonic() < end
+      and not tasks.is_canceled() {
+    // The listener no longer lets a read wait for a line.
+    read_ahead(edit connection, edit shift, 5ms)
+    take_turn(edit connection, edit shift, rates) catch listener.EndReason(:draining) {}
+  }
 }
 
 fn try_connect(processor: Processor, session: Session) -> Rejection? {
@@ -62,7 +91,7 @@ fn take_turn(edit connection: listener.Connection, edit shift: Shift, rates: Rat
 
   claim shift.processor == old shift.processor
 
-  send_orders(edit connection, edit shift)
+  _ = send_orders(edit connection, edit shift)
   deadline = shift.outbox.next_deadline(database.state().switchboard)
   expired = shift.outbox.expired()
 
@@ -131,8 +160,8 @@ fn watch_for_leaving<R: Owned>(
 // ## Sending
 
 // Orders come from the State that's on disk, so no worker hears of an attempt that a crash could
-// make us forget.
-fn send_orders(edit connection: listener.Connection, edit shift: Shift) {
+// make us forget. Returns whether there were any.
+fn send_orders(edit connection: listener.Connection, edit shift: Shift) -> Bool {
   // A worker is sent only its own orders, as they are on disk.
   claim before order_line(reference, order) {
     any saved_state.Database<State>.state(_) returned saved {
@@ -140,16 +169,17 @@ fn send_orders(edit connection: listener.Connection, edit shift: Shift) {
     }
   }
 
-  if shift.has_left { return }
+  if shift.has_left { return false }
   if not database.state().switchboard.is_current(shift.processor, shift.session) {
     fail Rejection.replaced
   }
 
   errands = shift.outbox.next_errands(database.state().switchboard)
-  if errands.is_empty() { return }
+  if errands.is_empty() { return false }
   orders = errands.map(((reference, errand)) => order_line(reference, errand.order))
   send(edit connection, shift, orders.join(""))
   shift.outbox.note_sent(errands)
+  true
 }
 
 // The reply to an unknown command ends the connection, after those before it have been sent.
@@ -167,7 +197,9 @@ fn send(edit connection: listener.Connection, shift: Shift, text: Str) {
   tasks.cancel_when(
     () => connection.send_while_reading(text, max_read_ahead),
     () => keep_time_while_blocked(shift),
-  )
+  ) catch :draining {
+    fail listener.EndReason.aborted  // Part may have been sent, so `hand_over` mustn't repeat it.
+  }
 }
 
 // A worker that has stopped reading holds up its own orders, so they count as sent.
