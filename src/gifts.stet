@@ -463,7 +463,7 @@ pub fn Gift.answer(edit self, page_number: Int, text: Message) -> Bool {
   true
 }
 
-fn Gift.unanswered_since(self) -> Moment? {
+pub fn Gift.unanswered_since(self) -> Moment? {
   question = @question else return @withdrawn_asked_at
   if question.answer is none { question.asked_at } else { none }
 }

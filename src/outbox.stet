@@ -13,11 +13,12 @@ pub data Delivery { reference: Reference, serial: Int, due: MonotonicTime }
 // Orders to charge have a queue of their own, so that a new gift doesn't wait for all of a large
 // pause's cancellations. This has the last serial that each queue has sent.
 pub type Outbox {
-  processor: Processor,
+  pub readonly processor: Processor,
   last_charge: Int = 0,
   last_other: Int = 0,
   deliveries: Deque<Delivery> = Deque(),
 }
+  claim every method { @processor == old @processor }
 
 pub fn Outbox.new(processor: Processor) -> Outbox { Outbox { processor } }
 

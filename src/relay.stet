@@ -471,8 +471,8 @@ pub fn settle(
 
   prove safeguards.keeps_history(found, gift) and safeguards.keeps_question(found, gift)
   spec next_holder = gift.holder()
-  totals.recount(edit state.totals, found, gift)
-  state.gifts.put(key, gift)
+  put_and_recount(edit state, key, found, gift)
+  prove safeguards.totals_add_up(old state, state)
   prove if (old state).is_valid() { state.switchboard.has_serials_in_use() }
   prove if next_holder is some(next) { state.is_held_by(next, reference) }
   prove every errand: ErrandKey {
@@ -490,6 +490,15 @@ pub fn settle(
 
   prove if (old state).is_valid() { state.is_valid() }
   if found.is_finding_contradicted(processor, outcome) { :against_finding } else { :accepted }
+}
+
+fn put_and_recount(edit state: State, key: GiftKey, was: Gift, take gift: Gift) {
+  proved require state.gifts.row(key) == was
+  claim safeguards.totals_add_up(old state, state)
+  claim state.gifts.row(key) == gift and state.gifts.differs_only_at((old state).gifts, key)
+
+  totals.recount(edit state.totals, was, gift)
+  state.gifts.put(key, gift)
 }
 
 // A refusal sends a gift on unless it has a finding or a dispute, or its donor has left.
@@ -553,8 +562,7 @@ pub fn record_finding(
     tell_holder(edit state, gift)
   }
 
-  totals.recount(edit state.totals, was, gift)
-  state.gifts.put(key, gift)
+  put_and_recount(edit state, key, was, gift)
 }
 
 spec fn is_for_staff(attempt: Attempt, board: Switchboard) -> Bool {
@@ -648,7 +656,7 @@ spec fn is_recalled(old_row: Gift?, new_row: Gift?, now: Moment) -> Bool {
     and gift.is_recalled
     and gift.question is none
     and gift.has_donor_left == (was.has_donor_left or was.is_time_up(now))
-    and (gift.has_donor_left or gift.answer_deadline() == was.answer_deadline())
+    and (gift.has_donor_left or gift.withdrawn_asked_at == was.unanswered_since())
     and gift.attempts == was.attempts
     and gift.donation == was.donation
     and gift.reference == was.reference

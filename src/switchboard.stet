@@ -29,14 +29,16 @@ data Link { session: Session, last_serial: Int = 0 }
 pub type ErrandKey = (Processor, Reference)
 
 data ErrandIndexes {
-  serial: store.Index<(Processor, Bool, Int)>,  // The Bool is whether the order is to charge.
+  charges: store.Index<(Processor, Int)>,  // Each errand is in one of these two, by its serial.
+  others: store.Index<(Processor, Int)>,
   due: store.Index<Int>,
   overdue: store.Index<Processor>,
 }
 
 ErrandIndexes is store.Indexes<ErrandKey, Errand> {
   fn add_keys(edit self, key: ErrandKey, errand: Errand) {
-    @serial.add((key.0, errand.is_charge(), errand.serial))
+    place = (key.0, errand.serial)
+    if errand.is_charge() { @charges.add(place) } else { @others.add(place) }
     if errand.standing is not :awaited(_) { @due.add(time_key(errand.due)) }
     if errand.standing is :overdue { @overdue.add(key.0) }
   }
@@ -61,7 +63,7 @@ pub fn Switchboard.new() -> Switchboard { Switchboard {} }
 
 // From now on, who's connected says nothing about which routes there are.
 pub fn Switchboard.stop(edit self) {
-  claim @is_stopping()
+  claim @is_stopping() and identical(self, Switchboard { ..old self, stops: @stops })
 
   if not @is_stopping() { @stops.put(0, ()) }
 }
@@ -100,11 +102,18 @@ pub fn Switchboard.disconnect(edit self, processor: Processor, session: Session)
 pub fn Switchboard.disconnect_all(edit self, ended: Map<Session, Processor>) {
   claim every session, processor in ended { not @is_current(processor, session) }
   claim if (old self).has_serials_in_use() { @has_serials_in_use() }
-  claim every key: ErrandKey {
-    @errands.row(key) is none or @errands.row(key) == (old @errands).row(key)
-  }
+  claim @only_drops(old self)
 
   for session, processor in ended { @disconnect(processor, session) }
+}
+
+spec fn Switchboard.only_drops(self, before: Switchboard) -> Bool {
+  (every worker: Processor {
+    @links.row(worker) is none or @links.row(worker) == before.links.row(worker)
+  })
+    and every key: ErrandKey {
+      @errands.row(key) is none or @errands.row(key) == before.errands.row(key)
+    }
 }
 
 fn Switchboard.drop_errands(edit self, processor: Processor) {
@@ -232,10 +241,14 @@ pub fn Switchboard.errands_after(
     @errands.row((processor, item.0)) == item.1 and item.1.serial > serial
   }
 
-  @errands
-    .all_by(it => it.serial)
-    .under((processor, is_charge))
-    .after((processor, is_charge, serial))
+  queue = if is_charge {
+    @errands.all_by(it => it.charges)
+  } else {
+    @errands.all_by(it => it.others)
+  }
+
+  queue.under(processor)
+    .after((processor, serial))
     .limit(limit)
     .to_list()
     .map(((key, errand)) => (key.1, errand))

@@ -33,6 +33,7 @@ const time_for_last_replies = 1s
 // `has_left` is set once it can send no more, though some of its lines may still be unread.
 unique type Shift { processor: Processor, session: Session, outbox: Outbox, has_left: Bool = false }
   cleanup end_shift(processor, session)
+  claim @outbox.processor == @processor
 
 fn end_shift(processor: Processor, session: Session) {
   Departures.add(processor, session)
