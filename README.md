@@ -145,7 +145,7 @@ These limits apply to all of the rules below:
 - A new gift has the id, amount, currency and token that its page sent. It's taken unless that page has 10,000 open or has used its quota for the day, memory is short, or the relay is stopping.
 - A new gift goes at once by the cheapest eligible route, and is unrouted only if there's none. The same goes for a refused gift, unless it's disputed, it has a finding or its donor has left. That the routing is given the file's rates and today's date is only tested.
 - Once the relay has recorded that it's stopping, it takes no new gift, and a refused gift that would go on stays open. That it records this before it drops any worker, and sends the orders that are left, is only tested.
-- Routing treats a worker as available exactly when it's recorded as connected, with no reply overdue. A further order never gives it more time for a reply that it owes. Noticing that it has disconnected or is late is only tested.
+- Routing treats a worker as available exactly when it's recorded as connected, with no reply overdue. A further order never ends its silence, or changes which order it has owed a reply since. Counting its ten seconds from that order, and noticing that it has disconnected, are only tested.
 - A fee is the exact price of the tier that the month's volume has reached, rounded to the nearest cent. It's never more than the gift, and savings are never negative. That the savings in the books are measured from the dearest eligible route is only tested.
 
 **Findings and the books**

@@ -93,6 +93,7 @@ fn take_turn(edit connection: listener.Connection, edit shift: Shift, rates: Rat
   claim shift.processor == old shift.processor
 
   _ = send_orders(edit connection, edit shift)
+  if shift.has_left { shift.outbox = Outbox(shift.processor) }  // It owes no more replies.
   deadline = shift.outbox.next_deadline(database.state().switchboard)
   expired = shift.outbox.expired()
 
