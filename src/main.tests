@@ -165,6 +165,26 @@ test "routes are chosen from the workers that are connected at each attempt" {
   })
 }
 
+test "of routes that cost the same, the first in the rates file wins" {
+  with_everyone(() => {
+    expect say("page", "GIVE g 1923 USD t") == ""
+    expect say("acorn", "APPROVED {hear_charge("acorn", "1923 USD t")}") == "OK"
+    expect hear("page") == "PAID g acorn 72"
+
+    plans = sample.parsed_rates().plans.sorted_by(plan => plan.processor != "birch")
+    write_file("rates.json", json.encode(Rates { plans }))
+    send_sigterm()
+    for connection in ["page", "acorn", "birch", "cedar"] { close(connection) }
+    start([])
+    open_page("page")
+    open_workers(["acorn", "birch", "cedar"])
+    expect say("page", "GIVE h 1923 USD t") == ""
+    expect say("birch", "APPROVED {hear_charge("birch", "1923 USD t")}") == "OK"
+    expect hear("page") == "PAID h birch 72"
+    expect report().last() == "TOTAL USD gifts=2 volume=3846 fees=144 saved=70"
+  })
+}
+
 test "a worker's new connection replaces its old one" {
   with_everyone(() => {
     expect say("birch again", "WORKER secret-token-of-birch") == "OK"
@@ -228,6 +248,30 @@ test "a page's new gifts stop at its quota until midnight, even after a restart"
     expect say("page", "GIVE c 1000 USD t") == "ERR busy"
     wait(1s)
     expect say("page", "GIVE c 1000 USD t") == "UNROUTED c"
+  })
+}
+
+test "a new quota applies to the day's count so far" {
+  with_relay(() => {
+    since = checkpoint()
+    open_page("page")
+    for id in ["a", "b", "c"] {
+      expect say("page", "GIVE {id} 1000 USD t") == "UNROUTED {id}"
+    }
+
+    close("page")
+    scene.start_with_quota("2")
+    open_page("page")
+    expect say("page", "GIVE d 1000 USD t") == "ERR busy"
+    expect say("page", "GIVE c 1000 USD t") == "UNROUTED c"
+    expect not since.was_logged("quota")
+
+    close("page")
+    scene.start_with_quota("4")
+    open_page("page")
+    expect say("page", "GIVE d 1000 USD t") == "UNROUTED d"
+    expect say("page", "GIVE e 1000 USD t") == "ERR busy"
+    expect since.log_lines().count(line => line.contains("quota")) == 1
   })
 }
 

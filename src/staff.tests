@@ -207,6 +207,29 @@ test "each gift in doubt is listed once, in order, from after any word" {
   })
 }
 
+test "a worker that has returned is silent until it has reported on every attempt" {
+  with_workers(everyone, () => {
+    first = give()
+    expect say("other", "PAGE secret-token-of-web\nGIVE h 1000 USD t") == "OK"
+    second = hear_charge("birch", "1000 USD t")
+    close("birch")
+    orders = say("birch", "WORKER secret-token-of-birch")
+    expect orders == "OK\nCHECK {min(first, second)}\nCHECK {max(first, second)}"
+
+    expect say("birch", "PENDING {first}") == "OK"
+    expect look("DOUBTS")
+      == ["GIFT {first} PENDING 1000 USD g web", "GIFT {second} PENDING 1000 USD h web"].sorted()
+    expect say("third", "PAGE secret-token-of-web\nGIVE i 1000 USD t") == "OK"
+    expect say("acorn", "APPROVED {hear_charge("acorn", "1000 USD t")}") == "OK"
+    expect hear("third") == "PAID i acorn 52"
+
+    expect say("birch", "PENDING {second}") == "OK"
+    expect look("DOUBTS") == []
+    expect say("third", "GIVE j 1000 USD t") == ""
+    _ = hear_charge("birch", "1000 USD t")
+  })
+}
+
 test "a gift is stuck even if its processor has left the settings" {
   with_workers(["birch"], () => {
     reference = give()
@@ -701,12 +724,32 @@ test "a pause doesn't cancel an attempt that staff have found charged" {
   })
 }
 
+test "staff can end a gift that a paused processor holds, once its worker has gone" {
+  with_workers(everyone, () => {
+    reference = give()
+    recall_from_birch(reference)
+    expect say("birch", "PENDING {reference}") == "OK"
+    expect look("DOUBTS") == []
+    expect say("tess", "SETTLE {reference} birch UNCHARGED") == "ERR stale"
+
+    disconnect("birch")
+    expect look("DOUBTS") == ["GIFT {reference} PENDING 1000 USD g web"]
+    settle(reference, "birch UNCHARGED")
+    expect hear("page") == "CLOSED g"
+
+    expect say("birch", "WORKER secret-token-of-birch") == "OK\nCANCEL {reference}"
+    expect say("birch", "REFUSED {reference}") == "OK"
+    expect hear("acorn") == "" and hear("cedar") == ""
+    expect say("page", "WAIT g") == "CLOSED g"
+  })
+}
+
 // ## Old data
 
 // This is the data folder of the last build that didn't save contradictions. Birch refused each
 // gift, and took that back for all but `plain`.
-const old_state_0: [u8] = embed "old_data/state.0"
-const old_state_1: [u8] = embed "old_data/state.1"
+const old_state_0: [u8] = embed "old_data/before_findings/state.0"
+const old_state_1: [u8] = embed "old_data/before_findings/state.1"
 
 fn with_old_data(scenario: fn()) {
   files = [
@@ -751,5 +794,34 @@ test "a processor can be paused while it has a gift from old data" {
     restart([])
     expect look("PAUSED") == ["acorn"]
     expect doubts_of("open") == "PENDING doubt=conflict doubt=stuck"
+  })
+}
+
+// This is the data folder of the last build before the code was tidied, without its empty padding.
+// Birch approved h and asked about g, and the relay was killed just after staff had paused birch.
+const paused_state_0: [u8] = embed "old_data/before_tidy/state.0"
+const paused_state_1: [u8] = embed "old_data/before_tidy/state.1"
+
+test "a pause and its withdrawn question are read from data that an earlier build wrote" {
+  files = [
+    ("rates.json", sample.rates_json),
+    ("data/state.0", paused_state_0),
+    ("data/state.1", paused_state_1),
+  ]
+  scenarios.run(main.main, autostart: false, settings: scene.settings, files: files, () => {
+    reference = "ccb4a5abfe9432257b36d0ed8b246d99"
+    asked_at = time.parse("2027-01-08T16:41:56Z") else panic("that's a time")
+    move_clock(asked_at + 4m - Clock.now())
+    start([])
+    open_page_and_staff()
+    open_workers(["acorn"])
+    expect say("birch", "WORKER secret-token-of-birch") == "OK\nCANCEL {reference}"
+    expect look("PAUSED") == ["birch"]
+    expect say("page", "ANSWER g 1 1234") == "ERR stale"
+
+    expect say("birch", "REFUSED {reference}") == "OK"
+    expect say("acorn", "APPROVED {hear_charge("acorn", "1000 USD t")}") == "OK"
+    expect say("page", "WAIT g") == "PAID g acorn 52"
+    expect look("REPORT 2027-01").last() == "TOTAL USD gifts=2 volume=2000 fees=92 saved=30"
   })
 }

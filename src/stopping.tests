@@ -6,7 +6,7 @@ import server/scenarios {
 }
 import ./main
 import ./sample
-import ./scene { report, say }
+import ./scene { hear, hear_charge, report, say }
 
 with scenarios
 
@@ -136,5 +136,40 @@ test "whenever the relay is stopped, each gift is paid by the route that it woul
     })
 
     expect_all_paid(edit workers, sent, payee)
+  })
+}
+
+test "in a stop's last second, an approval is saved, and a refusal waits for the restart" {
+  with_relay(() => {
+    scene.open_workers(["acorn", "birch", "cedar"])
+    references = ["g", "h"].map(id => {
+      expect say(id, "PAGE secret-token-of-web\nGIVE {id} 1000 USD t") == "OK"
+      hear_charge("birch", "1000 USD t")
+    })
+
+    (approved, refused) = (references[0], references[1])
+    since = checkpoint()
+    _ = tasks.all(
+      () => send_sigterm(),
+      () => {
+        wait(300ms)
+        expect say("birch", "APPROVED {approved}") == "OK"
+        expect say("birch", "REFUSED {refused}") == "ERR down"
+      },
+    )
+
+    expect since.exit_codes() == [0]
+    expect hear("acorn") == "" and hear("cedar") == ""
+
+    for worker in ["acorn", "birch"] { close(worker) }
+    start([])
+    scene.open_workers(["acorn"])
+    expect say("birch", "WORKER secret-token-of-birch") == "OK\nCHECK {refused}"
+    expect say("birch", "REFUSED {refused}") == "OK"
+    expect hear_charge("acorn", "1000 USD t") == refused
+    expect say("acorn", "APPROVED {refused}") == "OK"
+    scene.open_page("page")
+    expect say("page", "WAIT g") == "PAID g birch 40"
+    expect say("page", "WAIT h") == "PAID h acorn 52"
   })
 }
