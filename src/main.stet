@@ -24,6 +24,7 @@ import ./switchboard
 import ./talk
 import ./wire
 import ./workers
+import ./workers/protocol
 
 // No attempt begins except by the cheapest route.
 claim never uses gifts.Gift.begin_attempt except [relay.try_next_route]
@@ -33,17 +34,17 @@ claim never uses gifts.Gift.begin_attempt except [relay.try_next_route]
 claim never uses gifts.Gift.settle except [relay.settle]
 claim never uses gifts.Gift.contradict except [relay.settle]
 claim never uses gifts.Gift.dispute except [relay.settle]
-claim never uses relay.settle except [workers.respond]
-claim never uses workers.respond except [workers.respond_to_all]
-claim never uses workers.respond_to_all except [workers.take_turn]
+claim never uses relay.settle except [protocol.respond]
+claim never uses protocol.respond except [protocol.respond_to_all]
+claim never uses protocol.respond_to_all except [workers.take_turn]
 claim never uses workers.take_turn except [workers.serve, workers.hand_over]
 claim never uses workers.hand_over except [workers.serve]
 claim never uses workers.serve except [talk.serve]
 
 // Only a worker's own report counts as its reply to an order.
 claim never uses switchboard.Switchboard.note_reply except [relay.note_pending, relay.ask]
-claim never uses relay.note_pending except [workers.respond]
-claim never uses relay.ask except [workers.respond]
+claim never uses relay.note_pending except [protocol.respond]
+claim never uses relay.ask except [protocol.respond]
 
 // In the same way, a gift or an answer comes only from a line that its page has sent.
 claim never uses relay.give except [pages.respond]
@@ -73,7 +74,7 @@ claim never uses state.commit except [
   state.save_pause,
 ]
 
-claim never uses state.save_outcome except [workers.settle]
+claim never uses state.save_outcome except [protocol.settle]
 claim never uses state.save_answer except [pages.respond]
 claim never uses state.save_finding except [staff.respond]
 claim never uses state.save_pause except [staff.respond]

@@ -6,16 +6,14 @@ import server/listener
 import server/saved_state
 import ./departures { Departures }
 import ./fields { Processor }
-import ./gifts { Outcome, Reference }
 import ./outbox { Delivery, Outbox }
 import ./rates { Rates }
 import ./rejection { Rejection }
 import ./relay
-import ./state { catch_up, database, save, save_outcome, State }
-import ./switchboard { Order, Session, Switchboard }
+import ./state { catch_up, database, save, State }
+import ./switchboard { Session, Switchboard }
 import ./wire
-
-const commands: [Str] = ["APPROVED", "DECLINED", "REFUSED", "PENDING", "ASK", "PING"]
+import ./workers/protocol
 
 // This is more than a turn's orders, so that their replies can't pile up.
 const max_lines_at_once = 500
@@ -86,7 +84,7 @@ fn try_connect(processor: Processor, session: Session) -> Rejection? {
 
 // Sends some orders, acts on some lines, and notes any silence.
 fn take_turn(edit connection: listener.Connection, edit shift: Shift, rates: Rates) {
-  claim before respond_to_all(_, by, lines) {
+  claim before protocol.respond_to_all(_, by, lines) {
     by == old shift.processor and last read_lines returned read and read == lines
   }
 
@@ -105,8 +103,11 @@ fn take_turn(edit connection: listener.Connection, edit shift: Shift, rates: Rat
   (processor, session) = (copy shift.processor, copy shift.session)
   var is_behind = false
   if not lines.is_empty() {
-    rejections =
-      watch_for_leaving(edit connection, edit shift, () => respond_to_all(rates, processor, lines))
+    rejections = watch_for_leaving(
+      edit connection,
+      edit shift,
+      () => protocol.respond_to_all(rates, processor, lines),
+    )
     send_replies(edit connection, shift, rejections)
     is_behind = may_have_more_reports(lines, rejections)
   }
@@ -165,7 +166,7 @@ fn watch_for_leaving<R: Owned>(
 // make us forget. Returns whether there were any.
 fn send_orders(edit connection: listener.Connection, edit shift: Shift) -> Bool {
   // A worker is sent only its own orders, as they are on disk.
-  claim before order_line(reference, order) {
+  claim before protocol.order_line(reference, order) {
     any saved_state.Database<State>.state(_) returned saved {
       saved.switchboard.errands.row((old shift.processor, reference))?.order == order
     }
@@ -178,7 +179,7 @@ fn send_orders(edit connection: listener.Connection, edit shift: Shift) -> Bool 
 
   errands = shift.outbox.next_errands(database.state().switchboard)
   if errands.is_empty() { return false }
-  orders = errands.map(((reference, errand)) => order_line(reference, errand.order))
+  orders = errands.map(((reference, errand)) => protocol.order_line(reference, errand.order))
   send(edit connection, shift, orders.join(""))
   shift.outbox.note_sent(errands)
   true
@@ -217,16 +218,6 @@ fn keep_time_while_blocked(shift: Shift) {
   }
 }
 
-fn order_line(reference: Reference, order: Order) -> Text {
-  match order {
-    :charge(donation) =>
-      "CHARGE {reference} {donation.amount} {donation.currency} {donation.token}\n"
-    :answer(number, text) => "ANSWER {reference} {number} {text}\n"
-    :cancel => "CANCEL {reference}\n"
-    :check => "CHECK {reference}\n"
-  }
-}
-
 // ## Reading
 
 // Waits for a line, unless there's news or the deadline comes first, and returns those that have
@@ -246,7 +237,7 @@ fn read_lines(
   var lines = List<List<u8>>()
   if await_line(edit connection, shift, deadline) is some(first) { lines.push(first) }
   while lines.size < max_lines_at_once
-      and (lines.is_empty() or subject(lines[lines.size - 1]) is not none) {
+      and (lines.is_empty() or protocol.subject(lines[lines.size - 1]) is not none) {
     if not has_whole_line(connection) { read_ahead(edit connection, edit shift, 0s) }
     if not has_whole_line(connection) { break }
     lines.push(connection.read_line(wire.max_line_size))
@@ -284,91 +275,4 @@ fn has_news(board: Switchboard, shift: Shift) -> Bool {
   if shift.has_left { return false }
   not board.is_current(shift.processor, shift.session)
     or not shift.outbox.next_errands(board, 1).is_empty()
-}
-
-// Returns the reference that a line is about, which may be empty, or none for an unknown command.
-fn subject(line: [u8]) -> Reference? {
-  (command, arguments) = wire.split(line) catch _ { return none }
-  if commands.has(command) { arguments.first() else "" } else { none }
-}
-
-// Returns each line's rejection, if any. One gift's lines go in turn, and different gifts' go side
-// by side, to share their syncs. Otherwise we'd fall behind a busy worker, and take it for silent.
-fn respond_to_all(rates: Rates, processor: Processor, lines: [List<u8>]) -> List<Rejection?> {
-  claim before respond(_, by, line) { by == processor and lines.any(sent => sent == line) }
-
-  by_gift = List.filled_by(lines.size, at => at).group_by(at => subject(lines[at]))
-  results = tasks.map(
-    by_gift.values(),
-    positions => positions.map(at => (at, try_respond(rates, processor, lines[at]))),
-  )
-  results.flat_map(group => group).sorted_by(((at, _)) => at).map(((_, rejection)) => rejection)
-}
-
-fn try_respond(rates: Rates, processor: Processor, line: [u8]) -> Rejection? {
-  respond(rates, processor, line) catch reason { return reason }
-  none
-}
-
-fn respond(rates: Rates, processor: Processor, line: [u8]) {
-  claim before relay.settle(_, _, _, by, reference, outcome) {
-    by == processor and line == "{word_for(outcome)} {reference}".bytes
-  }
-
-  claim before relay.ask(_, _, by, _, _, _) { by == processor }
-  claim before relay.note_pending(_, by, _) { by == processor }
-
-  (command, arguments) = wire.split(line)
-  match (command, arguments[..]) {
-    ("APPROVED", [reference]) => settle(rates, processor, reference, :approved)
-    ("DECLINED", [reference]) => settle(rates, processor, reference, :declined)
-    ("REFUSED", [reference]) => settle(rates, processor, reference, :refused)
-    ("PENDING", [reference]) =>
-      save((state, _) => relay.note_pending(edit state, processor, reference))
-    ("ASK", [reference, number, ..]) => {
-      (asked, text) = (wire.number(number), wire.message(arguments[2..]))
-      save((state, tx) => relay.ask(edit state, tx.now, processor, reference, asked, text))
-    }
-    ("PING", []) => {}
-    _ if commands.has(command) => fail Rejection.bad
-    else => fail Rejection.unknown
-  }
-}
-
-fn settle(rates: Rates, processor: Processor, reference: Str, outcome: Outcome) {
-  settlement = save_outcome((state, tx) => {
-    made = relay.settle(edit state, tx.now, rates, processor, reference, outcome)
-
-    // This doesn't wait for the commit, so that it's logged even if it can't be saved.
-    match made {
-      :accepted => {}
-      :against_finding => log_conflict(processor, reference, outcome, "contradicts a finding")
-      :taken_back => log_conflict(processor, reference, outcome, "disputes the gift")
-      :too_late => log_conflict(processor, reference, outcome, "comes after the gift ended")
-    }
-
-    made
-  }) catch Rejection(:down) {
-    // A store whose disk has failed doesn't run the change at all.
-    if database.state().is_contradicted(processor, reference, outcome) {
-      log_conflict(processor, reference, outcome, "has to be repeated")
-    }
-
-    fail Rejection.down
-  }
-
-  if settlement is :taken_back | :too_late { fail Rejection.conflict }
-}
-
-// The donor may have been charged twice, or told something false, so a person has to look.
-fn log_conflict(processor: Processor, reference: Str, outcome: Outcome, effect: Literal) {
-  Log.line("{processor} changed the outcome of {reference} to {outcome.name}, which {effect}")
-}
-
-spec fn word_for(outcome: Outcome) -> Str {
-  match outcome {
-    :approved => "APPROVED"
-    :declined => "DECLINED"
-    :refused => "REFUSED"
-  }
 }
