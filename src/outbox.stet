@@ -45,24 +45,27 @@ pub fn Outbox.note_sent(edit self, errands: [(Reference, Errand)]) {
   }
 }
 
-// Returns when the next reply is due, if any is awaited, and forgets the deliveries before that.
-pub fn Outbox.next_deadline(edit self, board: Switchboard) -> MonotonicTime? {
-  while @deliveries.first() is some(first) {
-    if board.awaits_reply(@processor, first.reference, first.serial) { return first.due }
+pub fn Outbox.is_owed_reply(self, board: Switchboard) -> Bool {
+  @deliveries.any(delivery => board.awaits_reply(@processor, delivery.reference, delivery.serial))
+}
+
+// Returns when the oldest delivery's time is up, which is when to sweep again.
+pub fn Outbox.next_deadline(self) -> MonotonicTime? { @deliveries.first()?.due }
+
+// Forgets the oldest deliveries that have had their replies, and returns the first of the rest
+// whose time is up. The first of those still awaits its reply, but the others may not.
+pub fn Outbox.sweep(edit self, board: Switchboard) -> List<Delivery> {
+  while @deliveries.first() is some(first)
+      and not board.awaits_reply(@processor, first.reference, first.serial) {
     _ = @deliveries.pop_front()
   }
 
-  none
-}
-
-// Returns the first deliveries whose time is up. Some may have had their replies.
-pub fn Outbox.expired(self) -> List<Delivery> {
   now = Clock.monotonic()
-  var found = List<Delivery>()
+  var expired = List<Delivery>()
   for delivery in @deliveries {
-    if delivery.due > now or found.size == max_late_at_once { break }
-    found.push(delivery)
+    if delivery.due > now or expired.size == max_late_at_once { break }
+    expired.push(delivery)
   }
 
-  found
+  expired
 }

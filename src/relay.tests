@@ -446,9 +446,11 @@ fn Pair.wait_ten_seconds(edit self) {
 
   _ = tasks.sleep(10s)
   @change(none, (state, _, _) => follow_up(edit state))
-  for worker, sent in copy @outboxes {
+  for worker in @outboxes.keys() {
+    edit box = @outboxes.get(worker) else panic("that's one of its keys")
+    expired = box.sweep(@state.switchboard)
     @change(none, (state, tx, _) => {
-      note_silence(edit state, edit tx, worker, Session("session"), sent.expired())
+      note_silence(edit state, edit tx, worker, Session("session"), expired)
     })
   }
 }
@@ -474,7 +476,6 @@ fn Pair.expect_same_orders(edit self) {
     errands = box.next_errands(@state.switchboard)
     for (reference, errand) in errands { sent.push((worker, reference, errand.order)) }
     box.note_sent(errands)
-    _ = box.next_deadline(@state.switchboard)
   }
 
   expect sent.sorted_by(order => order.1[..]) == @model.orders.sorted_by(order => order.1[..])

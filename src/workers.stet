@@ -67,7 +67,7 @@ fn hand_over(edit connection: listener.Connection, edit shift: Shift, rates: Rat
 
   while send_orders(edit connection, edit shift) {}
   end = Clock.monotonic() + time_for_last_replies
-  while shift.outbox.next_deadline(database.state().switchboard) is not none
+  while shift.outbox.is_owed_reply(database.state().switchboard)
       and not shift.has_left
       and Clock.monotonic() < end
       and not tasks.is_canceled() {
@@ -92,14 +92,13 @@ fn take_turn(edit connection: listener.Connection, edit shift: Shift, rates: Rat
 
   _ = send_orders(edit connection, edit shift)
   if shift.has_left { shift.outbox = Outbox(shift.processor) }  // It owes no more replies.
-  deadline = shift.outbox.next_deadline(database.state().switchboard)
-  expired = shift.outbox.expired()
+  expired = shift.outbox.sweep(database.state().switchboard)
 
   // The relay may have been too busy to notice the replies that have come.
   if not expired.is_empty() { read_ahead(edit connection, edit shift, 1ms) }
 
   connection.mark_idle()
-  lines = read_lines(edit connection, edit shift, deadline)
+  lines = read_lines(edit connection, edit shift)
   (processor, session) = (copy shift.processor, copy shift.session)
   var is_behind = false
   if not lines.is_empty() {
@@ -212,21 +211,16 @@ fn keep_time_while_blocked(shift: Shift) {
   var outbox = copy shift.outbox
   while tasks.sleep(retry_interval) is :woke {
     outbox.note_sent(outbox.next_errands(database.state().switchboard))
-    _ = outbox.next_deadline(database.state().switchboard)
-    expired = outbox.expired()
+    expired = outbox.sweep(database.state().switchboard)
     if not expired.is_empty() { _ = note_silence(shift.processor, shift.session, expired) }
   }
 }
 
 // ## Reading
 
-// Waits for a line, unless there's news or the deadline comes first, and returns those that have
+// Waits for a line, unless there's news or a reply falls due first, and returns those that have
 // arrived. It stops after an unknown command, since that ends the connection.
-fn read_lines(
-  edit connection: listener.Connection,
-  edit shift: Shift,
-  deadline: MonotonicTime?,
-) -> List<List<u8>> {
+fn read_lines(edit connection: listener.Connection, edit shift: Shift) -> List<List<u8>> {
   claim if succeeds {
     every line in result {
       listener.Connection.read_line_or returned some(line)
@@ -235,7 +229,7 @@ fn read_lines(
   }
 
   var lines = List<List<u8>>()
-  if await_line(edit connection, shift, deadline) is some(first) { lines.push(first) }
+  if await_line(edit connection, shift) is some(first) { lines.push(first) }
   while lines.size < max_lines_at_once
       and (lines.is_empty() or protocol.subject(lines[lines.size - 1]) is not none) {
     if not has_whole_line(connection) { read_ahead(edit connection, edit shift, 0s) }
@@ -250,13 +244,9 @@ fn has_whole_line(connection: listener.Connection) -> Bool {
   connection.buffered().first_items(wire.max_line_size).has('\n')
 }
 
-fn await_line(
-  edit connection: listener.Connection,
-  shift: Shift,
-  deadline: MonotonicTime?,
-) -> List<u8>? {
+fn await_line(edit connection: listener.Connection, shift: Shift) -> List<u8>? {
   news = database.watch(state => has_news(state.switchboard, shift)) catch _ { fail Rejection.down }
-  due = deadline else Clock.monotonic() + forever
+  due = shift.outbox.next_deadline() else Clock.monotonic() + forever
   tasks.cancel_when(
     () => connection.read_line_or(
       wire.max_line_size,
