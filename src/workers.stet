@@ -4,9 +4,8 @@ import codec
 import tasks
 import server/listener
 import server/saved_state
-import ./departures { Departures }
 import ./fields { Processor }
-import ./outbox { Delivery, Outbox }
+import ./outbox { Delivery }
 import ./rates { Rates }
 import ./rejection { Rejection }
 import ./relay
@@ -14,6 +13,7 @@ import ./state { catch_up, database, save, State }
 import ./switchboard { Session, Switchboard }
 import ./wire
 import ./workers/protocol
+import ./workers/shift { Shift }
 
 // This is more than a turn's orders, so that their replies can't pile up.
 const max_lines_at_once = 500
@@ -21,22 +21,18 @@ const max_lines_at_once = 500
 // A worker may be writing reports while we write orders, so each write also reads this far ahead.
 const max_read_ahead = 4 << 20
 
-const retry_interval = 500ms
+// The relay may have been too busy to notice the replies that have come.
+const time_to_notice_replies = 1ms
+
+const save_retry_delay = 500ms
+const blocked_check_interval = 500ms
 
 // These fit in the listener's time for shutting down.
 const max_hand_over = 3s
 const time_for_last_replies = 1s
 
-// However the connection ends, even in a panic, its worker gets no more gifts.
-// `has_left` is set once it can send no more, though some of its lines may still be unread.
-unique type Shift { processor: Processor, session: Session, outbox: Outbox, has_left: Bool = false }
-  cleanup end_shift(processor, session)
-  claim @outbox.processor == @processor
-
-fn end_shift(processor: Processor, session: Session) {
-  Departures.add(processor, session)
-  catch_up() catch _ {}  // That's logged, and the next change tries again.
-}
+// During a stop, the listener no longer lets a read wait for a line.
+const poll_interval = 5ms
 
 pub fn serve(edit connection: listener.Connection, rates: Rates, processor: Processor) {
   claim before take_turn(_, shift, _) { shift.processor == processor }
@@ -46,8 +42,8 @@ pub fn serve(edit connection: listener.Connection, rates: Rates, processor: Proc
   catch_up()
 
   session = Session(codec.hex(Random.bytes(16)))
-  var shift = Shift { processor, session, outbox: Outbox(processor) }
-  failure = watch_for_leaving(edit connection, edit shift, () => try_connect(processor, session))
+  var shift = Shift(processor, session)
+  failure = shift.watch_for_leaving(edit connection, () => try_connect(processor, session))
   if failure is some(reason) { fail reason }
   connection.send("OK\n")
   while not listener.is_stopping() {
@@ -71,8 +67,7 @@ fn hand_over(edit connection: listener.Connection, edit shift: Shift, rates: Rat
       and not shift.has_left
       and Clock.monotonic() < end
       and not tasks.is_canceled() {
-    // The listener no longer lets a read wait for a line.
-    read_ahead(edit connection, edit shift, 5ms)
+    shift.sleep(edit connection, poll_interval)
     take_turn(edit connection, edit shift, rates) catch listener.EndReason(:draining) {}
   }
 }
@@ -91,20 +86,16 @@ fn take_turn(edit connection: listener.Connection, edit shift: Shift, rates: Rat
   claim shift.processor == old shift.processor
 
   _ = send_orders(edit connection, edit shift)
-  if shift.has_left { shift.outbox = Outbox(shift.processor) }  // It owes no more replies.
-  expired = shift.outbox.sweep(database.state().switchboard)
-
-  // The relay may have been too busy to notice the replies that have come.
-  if not expired.is_empty() { read_ahead(edit connection, edit shift, 1ms) }
+  expired = shift.sweep()
+  if not expired.is_empty() { shift.sleep(edit connection, time_to_notice_replies) }
 
   connection.mark_idle()
   lines = read_lines(edit connection, edit shift)
   (processor, session) = (copy shift.processor, copy shift.session)
   var is_behind = false
   if not lines.is_empty() {
-    rejections = watch_for_leaving(
+    rejections = shift.watch_for_leaving(
       edit connection,
-      edit shift,
       () => protocol.respond_to_all(rates, processor, lines),
     )
     send_replies(edit connection, shift, rejections)
@@ -113,11 +104,11 @@ fn take_turn(edit connection: listener.Connection, edit shift: Shift, rates: Rat
 
   if expired.is_empty() or is_behind { return }
   is_saved =
-    watch_for_leaving(edit connection, edit shift, () => note_silence(processor, session, expired))
-  if not is_saved { read_ahead(edit connection, edit shift, retry_interval) }
+    shift.watch_for_leaving(edit connection, () => note_silence(processor, session, expired))
+  if not is_saved { shift.sleep(edit connection, save_retry_delay) }
 }
 
-// ## Silence and leaving
+// ## Silence
 
 // A reply that waits behind other reports isn't late. A flood of pings or bad lines is no excuse.
 fn may_have_more_reports(lines: [List<u8>], rejections: [Rejection?]) -> Bool {
@@ -134,29 +125,6 @@ fn note_silence(processor: Processor, session: Session, expired: [Delivery]) -> 
   }
 
   true
-}
-
-// Takes in what the worker sends for this long, or until it leaves, which disconnects it.
-fn read_ahead(edit connection: listener.Connection, edit shift: Shift, duration: Duration) {
-  ending = connection.wait_for(tasks.Notify.new(), duration, () => false) catch _ { :peer_closed }
-  if ending is :peer_closed and not tasks.is_canceled() {
-    shift.has_left = true
-    Departures.add(shift.processor, shift.session)
-  }
-}
-
-// Runs work that waits for the disk. A worker that leaves meanwhile is disconnected at once.
-fn watch_for_leaving<R: Owned>(
-  edit connection: listener.Connection,
-  edit shift: Shift,
-  work: concurrent fn() -> R,
-) -> R {
-  (_, result) = tasks.race(() => {
-    read_ahead(edit connection, edit shift, forever)
-    _ = tasks.sleep(forever)
-  }, work)
-
-  result
 }
 
 // ## Sending
@@ -180,7 +148,7 @@ fn send_orders(edit connection: listener.Connection, edit shift: Shift) -> Bool 
   if errands.is_empty() { return false }
   orders = errands.map(((reference, errand)) => protocol.order_line(reference, errand.order))
   send(edit connection, shift, orders.join(""))
-  shift.outbox.note_sent(errands)
+  shift.note_sent(errands)
   true
 }
 
@@ -207,9 +175,9 @@ fn send(edit connection: listener.Connection, shift: Shift, text: Str) {
 // A worker that has stopped reading holds up its own orders, so they count as sent.
 fn keep_time_while_blocked(shift: Shift) {
   // It takes two sleeps, since the relay may be busy with something else for all of one.
-  if tasks.sleep(retry_interval) is not :woke { return }
+  if tasks.sleep(blocked_check_interval) is not :woke { return }
   var outbox = copy shift.outbox
-  while tasks.sleep(retry_interval) is :woke {
+  while tasks.sleep(blocked_check_interval) is :woke {
     outbox.note_sent(outbox.next_errands(database.state().switchboard))
     expired = outbox.sweep(database.state().switchboard)
     if not expired.is_empty() { _ = note_silence(shift.processor, shift.session, expired) }
@@ -232,7 +200,7 @@ fn read_lines(edit connection: listener.Connection, edit shift: Shift) -> List<L
   if await_line(edit connection, shift) is some(first) { lines.push(first) }
   while lines.size < max_lines_at_once
       and (lines.is_empty() or protocol.subject(lines[lines.size - 1]) is not none) {
-    if not has_whole_line(connection) { read_ahead(edit connection, edit shift, 0s) }
+    if not has_whole_line(connection) { shift.poll(edit connection) }
     if not has_whole_line(connection) { break }
     lines.push(connection.read_line(wire.max_line_size))
   }
