@@ -25,6 +25,7 @@ import ./talk
 import ./wire
 import ./workers
 import ./workers/protocol
+import ./workers/stopping
 
 // No attempt begins except by the cheapest route.
 claim never uses gifts.Gift.begin_attempt except [relay.try_next_route]
@@ -37,8 +38,8 @@ claim never uses gifts.Gift.dispute except [relay.settle]
 claim never uses relay.settle except [protocol.respond]
 claim never uses protocol.respond except [protocol.respond_to_all]
 claim never uses protocol.respond_to_all except [workers.take_turn]
-claim never uses workers.take_turn except [workers.serve, workers.hand_over]
-claim never uses workers.hand_over except [workers.serve]
+claim never uses workers.take_turn except [workers.serve, stopping.hand_over]
+claim never uses stopping.hand_over except [workers.serve]
 claim never uses workers.serve except [talk.serve]
 
 // Only a worker's own report counts as its reply to an order.
