@@ -277,6 +277,8 @@ pub fn Gift.begin_attempt(edit self, route: Route, month: time.YearMonth) {
 
 // Records what a worker says became of its own attempt. Returns false if that was already known.
 pub fn Gift.settle(edit self, processor: Processor, outcome: Outcome) -> Bool {
+  proved require not @is_contradicted(processor, outcome)
+
   // Only the worker that has the gift can settle it, and it always can.
   claim (succeeds and result) == (old @holder() == processor)
   claim if succeeds and result {
@@ -293,10 +295,7 @@ pub fn Gift.settle(edit self, processor: Processor, outcome: Outcome) -> Bool {
   }
 
   index = @attempt_index(processor) else fail Rejection.missing
-  if @attempts[index].outcome is some(known) {
-    if known != outcome { fail Rejection.conflict }
-    return false
-  }
+  if @attempts[index].outcome is not none { return false }
 
   @attempts[index].is_in_conflict = @is_finding_contradicted(processor, outcome)
   @attempts[index].outcome = outcome

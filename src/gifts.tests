@@ -40,10 +40,11 @@ test "an outcome can be repeated, but not changed" {
   (first, second) = (each(Outcome.all), each(Outcome.all))
   var gift = second_attempt()
   expect gift.settle("birch", first)
+  expect gift.is_contradicted("birch", second) == (second != first)
   if second == first {
     expect not gift.settle("birch", second)
   } else {
-    expect gift.settle("birch", second) fails :conflict
+    gift.contradict("birch", second)
   }
 
   expect gift.attempts[1].outcome == first

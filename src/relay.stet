@@ -1,7 +1,8 @@
 // Every change to the State, whether a page, a worker, a member of staff or the passing of time
 // causes it. Each public function is one change, and none of them waits. This file has what several
 // of the parts share.
-part relay/giving, relay/attempts, relay/reports, relay/findings, relay/pauses, relay/follow_ups
+part relay/giving, relay/attempts, relay/reports, relay/outcomes
+part relay/findings, relay/pauses, relay/follow_ups
 
 import time
 import server/saved_state { Tx }
@@ -24,6 +25,15 @@ spec fn has_had(state: State, processor: Processor, reference: Reference) -> Boo
       and gift.reference == reference
       and any attempt in gift.attempts { attempt.route.processor == processor }
   }
+}
+
+// Returns the gift with its donor given up on, if their time is up. The reminders may not have
+// noticed that yet, as after a restart. A change that takes away a gift's question starts from
+// this, or the five minutes would go with the question. It then ends the attempt or gives its
+// worker a new order anyway, so it needn't know whether the donor has only just left.
+fn as_of(take gift: Gift, now: Moment) -> Gift {
+  _ = gift.give_up_on_silent_donor(now)
+  gift
 }
 
 fn put_and_recount(edit state: State, key: GiftKey, was: Gift, take gift: Gift) {

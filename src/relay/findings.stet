@@ -41,8 +41,7 @@ pub fn record_finding(
     fail Rejection.stale
   }
 
-  var gift = was
-  _ = gift.give_up_on_silent_donor(now)
+  var gift = as_of(was, now)
   gift.record_finding(index, finding)
   prove gift.holder() == was.holder() and gift.reference == was.reference
   prove gift.question is none and gift.question_count == was.question_count

@@ -61,8 +61,7 @@ fn recall(edit state: State, now: Moment, key: GiftKey) {
 
   claim only_cancels((old state).switchboard, state.switchboard)
 
-  var gift = state.gift(key)
-  _ = gift.give_up_on_silent_donor(now)
+  var gift = as_of(state.gift(key), now)
   gift.recall()
   tell_holder(edit state, gift)
   state.gifts.put(key, gift)
