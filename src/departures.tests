@@ -2,9 +2,7 @@
 // to go by those that are really there.
 import random
 import server/scenarios { close, DiskFault, set_disk_fault, wait }
-import ./main
-import ./sample
-import ./scene { hear_charge, open_workers, report, say }
+import ./scene { hear_charge, open_workers, report, say, with_relay }
 
 with scenarios
 
@@ -59,8 +57,7 @@ fn expect_routes(sent: [(Text, List<Worker>)]) {
 test "a worker is disconnected from when its connection ends, whatever the disk does" (seed: u64) {
   var rng = random.new(seed), present = copy workers, sent = List<(Text, List<Worker>)>()
   faults: List<DiskFault> = [:ok, :full, :error, :slow(3s)]
-  files = [("rates.json", sample.rates_json)]
-  scenarios.run(main.main, settings: scene.settings, files: files, () => {
+  with_relay(() => {
     open_workers(["acorn", "birch", "cedar"])
     expect say("tess", "STAFF secret-token-of-tess") == "OK"
     references = open_own_gifts()

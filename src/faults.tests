@@ -4,20 +4,11 @@ import tasks
 import server/scenarios {
   checkpoint, close, kill, power_loss, set_disk_fault, start, wait, write_bytes,
 }
-import ./main
-import ./sample
-import ./scene { hear, hear_charge, open_page, open_workers, report, say }
+import ./scene {
+  hear, hear_charge, open_page, open_workers, report, say, start_with_quota, with_relay,
+}
 
 with scenarios
-
-fn with_relay(scenario: fn()) {
-  scenarios.run(
-    main.main,
-    settings: scene.settings,
-    files: [("rates.json", sample.rates_json)],
-    scenario,
-  )
-}
 
 // The processors' side of one gift. Birch refuses it, and the others approve it after a question.
 // `outcomes` has what each has done, or promised never to do.
@@ -149,7 +140,7 @@ test "a worker that leaves while syncs are failing plays no part in routes or sa
 
 test "a gift that can't be saved uses no quota, and a full disk doesn't hide a full quota" {
   with_relay(() => {
-    scene.start_with_quota("1")
+    start_with_quota("1")
     open_page("page")
     open_page("other", "kiosk")
     expect say("page", "GIVE g1 1000 USD tok") == "UNROUTED g1"

@@ -4,9 +4,7 @@
 import random
 import sim
 import server/scenarios { checkpoint, close, kill, move_clock, power_loss, start, wait }
-import ./main
-import ./sample
-import ./scene { hear, report, say }
+import ./scene { report, say, this_month, with_relay }
 
 with scenarios
 
@@ -297,7 +295,7 @@ fn Clients.resume(edit self, worker: Str) {
 
 // A statement has to list the gifts that its worker was the last to charge. Returns their fees.
 fn Clients.check_statement(edit self, worker: Str, reported: [Text]) -> Int {
-  items = @ask_as_staff("STATEMENT {scene.this_month()} {worker} USD")
+  items = @ask_as_staff("STATEMENT {this_month()} {worker} USD")
   var count = 0, volume = 0, fees = 0
   for index, gift in @gifts {
     if gift.attempts.last_where(each => each.was_charged())?.worker != worker { continue }
@@ -389,21 +387,16 @@ fn Clients.finish(edit self) {
 
 fn Clients.play(edit self, seed: u64) {
   var rng = random.new(seed)
-  scenarios.run(
-    main.main,
-    settings: scene.settings,
-    files: [("rates.json", sample.rates_json)],
-    () => {
-      since = checkpoint()
-      for worker in workers { @connect(worker) }
-      @give(0)
-      @take_orders()
-      for _ in 0..58 { @take_random_step(edit rng) }
-      @finish()
-      @note("log", since.log_lines().map(line => line[..]))
-      @note("output", since.output().lines())
-    },
-  )
+  with_relay(() => {
+    since = checkpoint()
+    for worker in workers { @connect(worker) }
+    @give(0)
+    @take_orders()
+    for _ in 0..58 { @take_random_step(edit rng) }
+    @finish()
+    @note("log", since.log_lines().map(line => line[..]))
+    @note("output", since.output().lines())
+  })
 }
 
 test "in any history, no gift is charged twice, and no donor is misled" (seed: u64) {

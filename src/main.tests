@@ -5,18 +5,12 @@ import server/scenarios {
   write_file,
 }
 import ./sample
-import ./scene { hear, hear_charge, open_page, open_workers, report, say, this_month }
+import ./scene {
+  hear, hear_charge, move_to_before_midnight, open_page, open_workers, report, say,
+  start_with_quota, this_month, with_relay,
+}
 
 with scenarios
-
-fn with_relay(scenario: fn()) {
-  scenarios.run(
-    main,
-    settings: scene.settings,
-    files: [("rates.json", sample.rates_json)],
-    scenario,
-  )
-}
 
 // Starts with a page and all three workers connected.
 fn with_everyone(scenario: fn()) {
@@ -222,8 +216,8 @@ test "pages that send the same gift at once cause one charge" {
 
 test "a page's new gifts stop at its quota until midnight, even after a restart" {
   with_relay(() => {
-    scene.start_with_quota("2")
-    scene.move_to_before_midnight(1m)
+    start_with_quota("2")
+    move_to_before_midnight(1m)
     since = checkpoint()
     open_page("page")
     for id in ["a", "a", "b"] {
@@ -244,7 +238,7 @@ test "a page's new gifts stop at its quota until midnight, even after a restart"
     logged = since.log_lines().filter(line => line.contains("quota"))
     expect logged.size == 1 and logged[0].contains("web")
 
-    scene.move_to_before_midnight(1s)
+    move_to_before_midnight(1s)
     expect say("page", "GIVE c 1000 USD t") == "ERR busy"
     wait(1s)
     expect say("page", "GIVE c 1000 USD t") == "UNROUTED c"
@@ -260,14 +254,14 @@ test "a new quota applies to the day's count so far" {
     }
 
     close("page")
-    scene.start_with_quota("2")
+    start_with_quota("2")
     open_page("page")
     expect say("page", "GIVE d 1000 USD t") == "ERR busy"
     expect say("page", "GIVE c 1000 USD t") == "UNROUTED c"
     expect not since.was_logged("quota")
 
     close("page")
-    scene.start_with_quota("4")
+    start_with_quota("4")
     open_page("page")
     expect say("page", "GIVE d 1000 USD t") == "UNROUTED d"
     expect say("page", "GIVE e 1000 USD t") == "ERR busy"
@@ -277,7 +271,7 @@ test "a new quota applies to the day's count so far" {
 
 test "a page that has reached its quota can still see an open gift through" {
   with_relay(() => {
-    scene.start_with_quota("1")
+    start_with_quota("1")
     open_page("page")
     open_workers(["birch"])
     reference = give_ten_dollars()
@@ -787,7 +781,7 @@ test "the relay doesn't start with a quota that isn't a whole number from 1" {
   with_relay(() => {
     send_sigterm()
     since = checkpoint()
-    scene.start_with_quota(each("0", "-1", "1.5", "1e3", "ten", ""))
+    start_with_quota(each("0", "-1", "1.5", "1e3", "ten", ""))
     wait(1s)
     expect since.exit_codes() == [2]
     expect since.was_logged("--daily-gifts")

@@ -2,9 +2,7 @@
 import random
 import tasks
 import server/scenarios { checkpoint, close, day, kill, move_clock, power_loss, start }
-import ./main
-import ./sample
-import ./scene { open_page, say }
+import ./scene { move_to_before_midnight, open_page, say, start_with_quota, with_relay }
 
 with scenarios
 
@@ -63,10 +61,9 @@ fn open_connections(has_restarted: Bool) {
 test "each page gets just its quota each day, whatever it and the others send" (seed: u64) {
   var rng = random.new(seed), histories = pages.map(_ => History {}), today = 0
   quota = 1 + rng.below(6)
-  files = [("rates.json", sample.rates_json)]
-  scenarios.run(main.main, settings: scene.settings, files: files, () => {
-    scene.start_with_quota("{quota}")
-    scene.move_to_before_midnight(12h)
+  with_relay(() => {
+    start_with_quota("{quota}")
+    move_to_before_midnight(12h)
     since = checkpoint()
     open_connections(has_restarted: false)
     for _ in 0..10 {

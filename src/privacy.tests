@@ -1,24 +1,17 @@
 // Runs the real main with and without a gift, and compares all that outsiders are sent. The proofs
 // cover the gift's record, and this covers the wire, the log and the gift's orders too.
-import server/scenarios { checkpoint, close, move_clock, set_disk_fault, wait }
-import ./main
-import ./sample
-import ./scene { hear, hear_charge, open_page, open_workers, report, say }
+import server/scenarios { checkpoint, move_clock, set_disk_fault, wait }
+import ./scene { hear, hear_charge, open_page, open_workers, report, say, with_relay }
 
 with scenarios
 
 fn with_everyone(scenario: fn()) {
-  scenarios.run(
-    main.main,
-    settings: scene.settings,
-    files: [("rates.json", sample.rates_json)],
-    () => {
-      open_page("web")
-      open_page("kiosk", "kiosk")
-      open_workers(["acorn", "birch", "cedar"])
-      scenario()
-    },
-  )
+  with_relay(() => {
+    open_page("web")
+    open_page("kiosk", "kiosk")
+    open_workers(["acorn", "birch", "cedar"])
+    scenario()
+  })
 }
 
 type Fate = open | asked | answered | deserted | declined | sent_on | paid

@@ -1,13 +1,24 @@
 // Helpers for the tests that run the real main on a simulated network, disk and clock.
 import time
 import server/scenarios { close, day, move_clock, start, write_bytes }
+import ./main
+import ./sample
 
-pub const settings: [Str] = [
+const settings: [Str] = [
   "--listen", "127.0.0.1:8090", "--rates", "rates.json",
   "WORKER_TOKENS=acorn:secret-token-of-acorn,birch:secret-token-of-birch,cedar:secret-token-of-cedar",
   "STAFF_TOKENS=tess:secret-token-of-tess",
   "PAGE_TOKENS=web:secret-token-of-web,kiosk:secret-token-of-kiosk",
 ]
+
+// Plays a scenario on a relay that has just started, with the sample rates and no data.
+pub fn with_relay(scenario: fn()) { with_disk([], autostart: true, scenario) }
+
+// The disk has these files, as well as the sample rates.
+pub fn with_disk(take files: List<(Str, [u8])>, autostart: Bool, scenario: fn()) {
+  files.push(("rates.json", sample.rates_json))
+  scenarios.run(main.main, autostart, settings, files, scenario)
+}
 
 // Starts the relay again, with this as each page's daily quota.
 pub fn start_with_quota(quota: Str) {

@@ -3,9 +3,7 @@
 import random
 import tasks
 import server/scenarios { checkpoint, set_disk_fault, wait, write_bytes }
-import ./main
-import ./sample
-import ./scene { open_workers, say }
+import ./scene { hear_charge, open_workers, say, with_relay }
 
 with scenarios
 
@@ -31,8 +29,7 @@ fn Birch.work(edit self) {
 
 test "a worker is silent only for its own delay, however long the relay takes" (seed: u64) {
   var rng = random.new(seed), birch = Birch { delay: 1s * rng.below(8) }
-  files = [("rates.json", sample.rates_json)]
-  scenarios.run(main.main, settings: scene.settings, files: files, () => {
+  with_relay(() => {
     since = checkpoint()
     open_workers(["birch"])
     expect say("first", "PAGE secret-token-of-web\nGIVE first 1000 USD t") == "OK"
@@ -65,8 +62,7 @@ test "a worker is silent only for its own delay, however long the relay takes" (
 }
 
 test "a worker that stops reading is silent, though its orders can't all be sent" {
-  files = [("rates.json", sample.rates_json)]
-  scenarios.run(main.main, settings: scene.settings, files: files, () => {
+  with_relay(() => {
     open_workers(["birch"])
     expect say("tess", "STAFF secret-token-of-tess") == "OK"
 
@@ -83,12 +79,11 @@ test "a worker that stops reading is silent, though its orders can't all be sent
 }
 
 test "a reply that waits behind other reports isn't late, but a flood of pings is no excuse" {
-  files = [("rates.json", sample.rates_json)]
-  scenarios.run(main.main, settings: scene.settings, files: files, () => {
+  with_relay(() => {
     open_workers(["birch"])
     references = ["g1", "g2"].map(id => {
       expect say(id, "PAGE secret-token-of-web\nGIVE {id} 1000 USD t") == "OK"
-      scene.hear_charge("birch", "1000 USD t")
+      hear_charge("birch", "1000 USD t")
     })
 
     since = checkpoint()

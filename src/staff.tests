@@ -1,9 +1,9 @@
 // Runs the real main, with tess as the member of staff.
 import time
-import server/scenarios { close, kill, move_clock, start, wait, write_bytes, write_file }
-import ./main
-import ./sample
-import ./scene { hear, hear_charge, open_page, open_workers, say, this_month }
+import server/scenarios { close, day, kill, move_clock, start, wait, write_bytes, write_file }
+import ./scene {
+  hear, hear_charge, open_page, open_workers, say, this_month, with_disk, with_relay,
+}
 
 with scenarios
 
@@ -11,8 +11,7 @@ const everyone: [Str] = ["acorn", "birch", "cedar"]
 
 // Starts with a page, tess and these workers connected.
 fn with_workers(workers: [Str], scenario: fn()) {
-  files = [("rates.json", sample.rates_json)]
-  scenarios.run(main.main, settings: scene.settings, files: files, () => {
+  with_relay(() => {
     open_page_and_staff()
     open_workers(workers)
     scenario()
@@ -752,12 +751,8 @@ const old_state_0: [u8] = embed "old_data/before_findings/state.0"
 const old_state_1: [u8] = embed "old_data/before_findings/state.1"
 
 fn with_old_data(scenario: fn()) {
-  files = [
-    ("rates.json", sample.rates_json),
-    ("data/state.0", old_state_0),
-    ("data/state.1", old_state_1),
-  ]
-  scenarios.run(main.main, settings: scene.settings, files: files, () => {
+  files: List<(Str, [u8])> = [("data/state.0", old_state_0), ("data/state.1", old_state_1)]
+  with_disk(files, autostart: true, () => {
     open_page_and_staff()
     scenario()
   })
@@ -803,12 +798,8 @@ const paused_state_0: [u8] = embed "old_data/before_tidy/state.0"
 const paused_state_1: [u8] = embed "old_data/before_tidy/state.1"
 
 test "a pause and its withdrawn question are read from data that an earlier build wrote" {
-  files = [
-    ("rates.json", sample.rates_json),
-    ("data/state.0", paused_state_0),
-    ("data/state.1", paused_state_1),
-  ]
-  scenarios.run(main.main, autostart: false, settings: scene.settings, files: files, () => {
+  files: List<(Str, [u8])> = [("data/state.0", paused_state_0), ("data/state.1", paused_state_1)]
+  with_disk(files, autostart: false, () => {
     reference = "ccb4a5abfe9432257b36d0ed8b246d99"
     asked_at = time.parse("2027-01-08T16:41:56Z") else panic("that's a time")
     move_clock(asked_at + 4m - Clock.now())

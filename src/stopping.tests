@@ -4,9 +4,7 @@ import tasks
 import server/scenarios {
   checkpoint, close, send_sigterm, set_disk_fault, start, wait, write_bytes, write_bytes_until,
 }
-import ./main
-import ./sample
-import ./scene { hear, hear_charge, report, say }
+import ./scene { hear, hear_charge, open_page, open_workers, report, say, with_relay }
 
 with scenarios
 
@@ -58,8 +56,8 @@ fn give_until_stopped(
   pages: [Text],
   stop: concurrent fn(),
 ) -> List<List<Text>> {
-  scene.open_workers(workers.map(worker => worker.name[..]))
-  _ = tasks.map(pages, page => scene.open_page(page))
+  open_workers(workers.map(worker => worker.name[..]))
+  _ = tasks.map(pages, page => open_page(page))
   since = checkpoint()
   (_, sent, _) = tasks.all(
     () => tasks.each(edit workers, (_, worker) => worker.work("", 30s)),
@@ -82,7 +80,7 @@ fn expect_all_paid(edit workers: List<Worker>, sent: [List<Text>], payee: Str) {
   _ = tasks.all(
     () => tasks.each(edit workers, (_, worker) => worker.work("", 2s + 300ms * longest)),
     () => tasks.map_index(sent.size, at => {
-      scene.open_page("again{at}")
+      open_page("again{at}")
       for id in sent[at] {
         expect give("again{at}", id).starts_with("PAID {id} {payee} ")
       }
@@ -94,11 +92,6 @@ fn expect_all_paid(edit workers: List<Worker>, sent: [List<Text>], payee: Str) {
     and route.starts_with("ROUTE {payee} USD gifts={count} volume={count * 1000} ")
     and (payee != "acorn" or route.contains(" fees={count * 52} "))
   expect workers.all(worker => worker.name != "cedar" or worker.charges.is_empty())
-}
-
-fn with_relay(scenario: fn()) {
-  files = [("rates.json", sample.rates_json)]
-  scenarios.run(main.main, settings: scene.settings, files: files, scenario)
 }
 
 // Birch gives this outcome, and signs in last.
@@ -141,7 +134,7 @@ test "whenever the relay is stopped, each gift is paid by the route that it woul
 
 test "in a stop's last second, an approval is saved, and a refusal waits for the restart" {
   with_relay(() => {
-    scene.open_workers(["acorn", "birch", "cedar"])
+    open_workers(["acorn", "birch", "cedar"])
     references = ["g", "h"].map(id => {
       expect say(id, "PAGE secret-token-of-web\nGIVE {id} 1000 USD t") == "OK"
       hear_charge("birch", "1000 USD t")
@@ -163,12 +156,12 @@ test "in a stop's last second, an approval is saved, and a refusal waits for the
 
     for worker in ["acorn", "birch"] { close(worker) }
     start([])
-    scene.open_workers(["acorn"])
+    open_workers(["acorn"])
     expect say("birch", "WORKER secret-token-of-birch") == "OK\nCHECK {refused}"
     expect say("birch", "REFUSED {refused}") == "OK"
     expect hear_charge("acorn", "1000 USD t") == refused
     expect say("acorn", "APPROVED {refused}") == "OK"
-    scene.open_page("page")
+    open_page("page")
     expect say("page", "WAIT g") == "PAID g birch 40"
     expect say("page", "WAIT h") == "PAID h acorn 52"
   })

@@ -1,8 +1,7 @@
 // Starts the real main with odd access tokens, in both of the forms that a setting can have.
 import json
-import server/scenarios { checkpoint, send_sigterm, start, wait }
-import ./main
-import ./scene { say }
+import server/scenarios { checkpoint, send_sigterm, start, wait, write_file }
+import ./scene { say, with_relay }
 
 with scenarios
 
@@ -37,11 +36,11 @@ fn setting_for(name: Str, token: Str, form: Form) -> Text {
 }
 
 test "every token that the relay starts with can sign in, and no such token is refused" {
-  files = [("rates.json", `{"plans": []}`.bytes)]
-  scenarios.run(main.main, settings: scene.settings, files: files, () => {
+  with_relay(() => {
     (role, form): (Text, Form) = (each("PAGE", "WORKER", "STAFF"), each(Form.all))
     (name, token, is_usable) = each(accounts(role))
     send_sigterm()
+    write_file("rates.json", `{"plans": []}`)
     since = checkpoint()
     start(["{role}_TOKENS={setting_for(name, token, form)}"])
     wait(1s)

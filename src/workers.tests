@@ -1,9 +1,7 @@
 // Sends a worker's lines all at once, as a busy one does.
 import random
 import server/scenarios { close, set_disk_fault, wait, write_bytes }
-import ./main
-import ./sample
-import ./scene { hear, hear_charge, open_page, open_workers, report, say }
+import ./scene { hear, hear_charge, open_page, open_workers, report, say, with_relay }
 
 with scenarios
 
@@ -24,8 +22,7 @@ fn random_line(edit rng: random.Rng, references: [Text], position: Int) -> Text 
 // with what the pages and the staff are then told, and the gifts that went on to acorn.
 fn play(seed: u64, send: fn([Text]) -> Text) -> List<Text> {
   var rng = random.new(seed), seen = List<Text>()
-  files = [("rates.json", sample.rates_json)]
-  scenarios.run(main.main, settings: scene.settings, files: files, () => {
+  with_relay(() => {
     open_workers(["acorn", "birch"])
     references = List.filled_by(gift_count, gift => {
       expect say("giver{gift}", "PAGE secret-token-of-web\nGIVE g{gift} 1000 USD tok") == "OK"
@@ -66,8 +63,7 @@ test "lines that arrive together share their syncs, and do what they would in tu
 }
 
 test "a worker's last lines are acted on, though it leaves before they're saved" {
-  files = [("rates.json", sample.rates_json)]
-  scenarios.run(main.main, settings: scene.settings, files: files, () => {
+  with_relay(() => {
     open_workers(["birch"])
     open_page("page")
     expect say("page", "GIVE g1 1000 USD tok") == ""
@@ -83,8 +79,7 @@ test "a worker's last lines are acted on, though it leaves before they're saved"
 }
 
 test "a line that ends the connection stops those after it, and not those before" {
-  files = [("rates.json", sample.rates_json)]
-  scenarios.run(main.main, settings: scene.settings, files: files, () => {
+  with_relay(() => {
     open_workers(["birch"])
     open_page("page")
     expect say("page", "GIVE g1 1000 USD tok") == ""
