@@ -20,7 +20,7 @@ type Processors {
 
 fn Processors.obey(edit self, worker: Str, order: Str) -> Text? {
   match order.words().list() {
-    ["CHARGE", reference, "1000", "USD", "tok"] => {
+    ["CHARGE", reference, "1000", "USD", "t"] => {
       expect not @told_to_charge.has(worker)
       expect @outcomes.all((other, outcome) => other == worker or outcome == "REFUSED")
       @told_to_charge.push(worker)
@@ -70,8 +70,8 @@ test "whatever fails, a gift is charged once, and the page and the report say so
     var processors = Processors {}
     open_workers(workers)
     last_told = simulate(() => {
-      reply = processors.round("GIVE g1 1000 USD tok")
-      if reply == "QUESTION g1 1 Code?" { processors.round("ANSWER g1 1 1234") } else { reply }
+      reply = processors.round("GIVE g 1000 USD t")
+      if reply == "QUESTION g 1 Code?" { processors.round("ANSWER g 1 1234") } else { reply }
     })
 
     // Everyone dials in again, dearest first so that a refusal has somewhere to go.
@@ -79,8 +79,8 @@ test "whatever fails, a gift is charged once, and the page and the report say so
     processors.cut_off.clear()
     for worker in reverse workers { processors.work(worker, "WORKER secret-token-of-{worker}\n") }
 
-    var reply = processors.round("GIVE g1 1000 USD tok")
-    if reply == "QUESTION g1 1 Code?" { reply = processors.round("ANSWER g1 1 1234") }
+    var reply = processors.round("GIVE g 1000 USD t")
+    if reply == "QUESTION g 1 Code?" { reply = processors.round("ANSWER g 1 1234") }
 
     // Acorn refuses a gift whose order it never got.
     (payee, fee, saved) = if processors.told_to_charge.has("acorn") {
@@ -89,8 +89,8 @@ test "whatever fails, a gift is charged once, and the page and the report say so
       ("cedar", 70, 0)
     }
 
-    expect reply == "PAID g1 {payee} {fee}"
-    expect last_told is "" | "ERR down" | "PENDING g1" | "QUESTION g1 1 Code?" or last_told == reply
+    expect reply == "PAID g {payee} {fee}"
+    expect last_told is "" | "ERR down" | "PENDING g" | "QUESTION g 1 Code?" or last_told == reply
     expect processors.outcomes.filter((_, outcome) => outcome != "REFUSED").keys() == [copy payee]
     expect report().last() == "TOTAL USD gifts=1 volume=1000 fees={fee} saved={saved}"
   })
@@ -101,7 +101,7 @@ test "a gift that can't be saved isn't charged" {
     open_page("page")
     open_workers(workers)
     set_disk_fault(:full)
-    expect say("page", "GIVE g1 1000 USD tok") == "ERR down"
+    expect say("page", "GIVE g 1000 USD t") == "ERR down"
     expect hear("birch") == ""
 
     // The relay still notices who comes and goes.
@@ -109,8 +109,8 @@ test "a gift that can't be saved isn't charged" {
     wait(1s)
     set_disk_fault(:ok)
     wait(5s)
-    expect say("page", "GIVE g1 1000 USD tok") == ""
-    _ = hear_charge("acorn", "1000 USD tok")
+    expect say("page", "GIVE g 1000 USD t") == ""
+    _ = hear_charge("acorn", "1000 USD t")
   })
 }
 
@@ -143,14 +143,14 @@ test "a gift that can't be saved uses no quota, and a full disk doesn't hide a f
     start_with_quota("1")
     open_page("page")
     open_page("other", "kiosk")
-    expect say("page", "GIVE g1 1000 USD tok") == "UNROUTED g1"
+    expect say("page", "GIVE g 1000 USD t") == "UNROUTED g"
     set_disk_fault(:full)
-    expect say("other", "GIVE g1 1000 USD tok") == "ERR down"
-    expect say("page", "GIVE g2 1000 USD tok") == "ERR busy"
+    expect say("other", "GIVE g 1000 USD t") == "ERR down"
+    expect say("page", "GIVE h 1000 USD t") == "ERR busy"
 
     set_disk_fault(:ok)
     wait(5s)
-    expect say("other", "GIVE g2 1000 USD tok") == "UNROUTED g2"
+    expect say("other", "GIVE h 1000 USD t") == "UNROUTED h"
   })
 }
 
@@ -158,10 +158,10 @@ test "a gift that can't be saved uses no quota, and a full disk doesn't hide a f
 fn send_on_to_acorn() -> Text {
   open_page("page")
   open_workers(workers)
-  expect say("page", "GIVE g1 1000 USD tok") == ""
-  reference = hear_charge("birch", "1000 USD tok")
+  expect say("page", "GIVE g 1000 USD t") == ""
+  reference = hear_charge("birch", "1000 USD t")
   expect say("birch", "REFUSED {reference}") == "OK"
-  expect hear_charge("acorn", "1000 USD tok") == reference
+  expect hear_charge("acorn", "1000 USD t") == reference
   reference
 }
 
@@ -184,7 +184,7 @@ test "whatever fails, a gift goes no further once a worker has heard that its re
     expect say("acorn", "WORKER secret-token-of-acorn") == "OK\nCANCEL {reference}"
     expect say("acorn", "REFUSED {reference}") == "OK"
     expect hear("cedar") == ""
-    expect say("page", "PAGE secret-token-of-web\nWAIT g1") == "OK\nDISPUTED g1"
+    expect say("page", "PAGE secret-token-of-web\nWAIT g") == "OK\nDISPUTED g"
   })
 }
 
@@ -207,7 +207,7 @@ test "a refusal that's taken back stops the gift while that's still on its way t
     wait(5s)
     expect hear("birch") == "ERR conflict"
     expect hear("cedar") == ""
-    expect hear("page") == "DISPUTED g1"
+    expect hear("page") == "DISPUTED g"
   })
 }
 
@@ -257,7 +257,7 @@ test "whatever fails, a finding that was confirmed is kept, and repeating it cou
     open_staff("tess")
     expect say("tess", "SETTLE {reference} acorn CHARGED") == "OK"
     expect report().last() == total
-    expect say("page", "PAGE secret-token-of-web\nWAIT g1") == "OK\nPAID g1 acorn 52"
+    expect say("page", "PAGE secret-token-of-web\nWAIT g") == "OK\nPAID g acorn 52"
   })
 }
 
@@ -278,8 +278,8 @@ test "of findings and a refusal that come at once, the first decides whether the
     })
 
     wait(4s)
-    expect hear("page") == ["PAID g1 acorn 52", "CLOSED g1", ""][first]
-    expect hear("cedar") == if first == 2 { "CHARGE {reference} 1000 USD tok" } else { "" }
+    expect hear("page") == ["PAID g acorn 52", "CLOSED g", ""][first]
+    expect hear("cedar") == if first == 2 { "CHARGE {reference} 1000 USD t" } else { "" }
     for staff in ["tess", "other"] {
       expect hear(staff) == if first == 2 { "ERR stale" } else { "OK" }
     }
@@ -301,7 +301,7 @@ test "an outcome that contradicts a finding is logged and has to be repeated, un
     set_disk_fault(:ok)
     wait(5s)
     expect say("acorn", "APPROVED {reference}") == "OK"
-    expect say("tess", "DOUBTS") == "OK 1\nGIFT {reference} CLOSED 1000 USD g1 web"
+    expect say("tess", "DOUBTS") == "OK 1\nGIFT {reference} CLOSED 1000 USD g web"
   })
 }
 
@@ -361,7 +361,7 @@ test "a gift that comes along with a pause either avoids its processor or is can
     lines: List<(Text, Text)> = [
       ("tess", "PAUSE cedar"),
       ("acorn", "REFUSED {reference}"),
-      ("other", "GIVE g2 1000 EUR tok"),
+      ("other", "GIVE h 1000 EUR t"),
     ]
     turns = each([0, 1, 2], [1, 0, 2], [1, 2, 0], [2, 1, 0])
     set_disk_fault(:slow(1s))
@@ -372,8 +372,8 @@ test "a gift that comes along with a pause either avoids its processor or is can
 
     wait(4s)
     expect hear("tess") == "OK"
-    expect hear("page") == if turns[0] < turns[1] { "UNROUTED g1" } else { "" }
-    expect hear("other") == if turns[0] < turns[2] { "UNROUTED g2" } else { "" }
+    expect hear("page") == if turns[0] < turns[1] { "UNROUTED g" } else { "" }
+    expect hear("other") == if turns[0] < turns[2] { "UNROUTED h" } else { "" }
 
     // A CANCEL takes the place of a CHARGE that hasn't been sent.
     orders = hear("cedar").lines().map(order => copy order)
@@ -387,11 +387,11 @@ test "no worker hears of a gift before it's on disk" {
     open_page("page")
     open_workers(workers)
     set_disk_fault(:slow(3s))
-    expect say("page", "GIVE g1 1000 USD tok") == ""
+    expect say("page", "GIVE g 1000 USD t") == ""
     wait(2s)
     expect hear("birch") == ""
     wait(5s)
-    _ = hear_charge("birch", "1000 USD tok")
+    _ = hear_charge("birch", "1000 USD t")
   })
 }
 
@@ -400,15 +400,15 @@ test "a page that reconnects isn't told that its gift is missing while it's bein
     open_page("page")
     open_workers(workers)
     set_disk_fault(:slow(3s))
-    expect say("page", "GIVE g1 1000 USD tok") == ""
+    expect say("page", "GIVE g 1000 USD t") == ""
     close("page")
     open_page("page")
-    expect say("page", "WAIT g1") == ""
+    expect say("page", "WAIT g") == ""
 
     set_disk_fault(:ok)
     wait(5s)
-    expect say("birch", "APPROVED {hear_charge("birch", "1000 USD tok")}") == "OK"
-    expect hear("page") == "PAID g1 birch 40"
+    expect say("birch", "APPROVED {hear_charge("birch", "1000 USD t")}") == "OK"
+    expect hear("page") == "PAID g birch 40"
   })
 }
 
@@ -416,8 +416,8 @@ test "whatever the disk does, a gift that was reported missing never turns up" {
   with_relay(() => {
     for page in ["page", "other"] { open_page(page) }
     set_disk_fault(each(:slow(3s), :error, :full))
-    _ = say("page", "GIVE g1 1000 USD tok")
-    request: Text = each("WAIT g1", "ANSWER g1 1 1234", "GIVE g1 1000 USD tok")
+    _ = say("page", "GIVE g 1000 USD t")
+    request: Text = each("WAIT g", "ANSWER g 1 1234", "GIVE g 1000 USD t")
     var told = say("other", request)
 
     is_killed = each(false, true)
@@ -428,7 +428,7 @@ test "whatever the disk does, a gift that was reported missing never turns up" {
     if not is_killed { told += hear("other") }
 
     open_page("later")
-    is_missing = say("later", "WAIT g1") == "ERR missing"
+    is_missing = say("later", "WAIT g") == "ERR missing"
     expect is_missing or told != "ERR missing"
     expect is_killed or told != ""
   })
@@ -441,17 +441,17 @@ test "a worker that replies at once to a rush of gifts isn't taken for silent" {
     open_page("page")
     open_workers(workers)
     set_disk_fault(:slow(100ms))
-    for page in pages { _ = write_bytes(page, "GIVE {page} 500 USD tok\n", 1ms) }
+    for page in pages { _ = write_bytes(page, "GIVE {page} 500 USD t\n", 1ms) }
     wait(1s)
     reports = hear("birch").lines().map(order => "APPROVED {order.words().list()[1]}\n")
     expect reports.size == pages.size
     _ = write_bytes("birch", reports.join(""), 1ms)
 
     wait(11s)
-    expect say("page", "GIVE late 1000 USD tok") == ""
+    expect say("page", "GIVE late 1000 USD t") == ""
     wait(1s)
     expect hear("acorn") == ""
-    expect hear("birch").ends_with("1000 USD tok")
+    expect hear("birch").ends_with("1000 USD t")
   })
 }
 

@@ -22,9 +22,9 @@ fn with_everyone(scenario: fn()) {
 }
 
 // Gives $10, which goes to birch, and then to acorn and cedar. Returns the gift's reference.
-fn give_ten_dollars(id: Str = "g1") -> Text {
-  expect say("page", "GIVE {id} 1000 USD tok") == ""
-  hear_charge("birch", "1000 USD tok")
+fn give_ten_dollars(id: Str = "g") -> Text {
+  expect say("page", "GIVE {id} 1000 USD t") == ""
+  hear_charge("birch", "1000 USD t")
 }
 
 // ## Signing in and bad lines
@@ -38,7 +38,7 @@ test "a client that hasn't signed in gets one error, and is disconnected" {
       ("STAFF secret-token-of-web", "denied"),
       ("REPORT 2027-01", "unknown"),
       ("PAGE", "unknown"),
-      ("GIVE g1 1000 USD tok", "unknown"),
+      ("GIVE g 1000 USD t", "unknown"),
     ] {
       reply = write_bytes(line, "{line}\nPAGE secret-token-of-web\n", 1s)
       expect reply.bytes() == "ERR {error}\n".bytes
@@ -51,20 +51,20 @@ test "a malformed gift is rejected, and an unknown command closes the connection
   with_relay(() => {
     open_page("page")
     for arguments in [
-      "g1 1000 USD",
-      "g1 0 USD tok",
-      "g1 -5 USD tok",
-      "g1 10.00 USD tok",
-      "g1 100000000001 USD tok",
-      "g1 99999999999999999999 USD tok",
-      "g1 1000 usd tok",
-      "g1 1000 USD tök",
-      " 1000 USD tok",
+      "g 1000 USD",
+      "g 0 USD t",
+      "g -5 USD t",
+      "g 10.00 USD t",
+      "g 100000000001 USD t",
+      "g 99999999999999999999 USD t",
+      "g 1000 usd t",
+      "g 1000 USD tök",
+      " 1000 USD t",
     ] {
       expect say("page", "GIVE {arguments}") == "ERR bad"
     }
 
-    reply = write_bytes("page", "TAKE g1\nGIVE g1 1000 USD tok\n", 1s)
+    reply = write_bytes("page", "TAKE g\nGIVE g 1000 USD t\n", 1s)
     expect reply.bytes() == "ERR unknown\n"
     expect reply.is_closed()
   })
@@ -75,19 +75,19 @@ test "a malformed gift is rejected, and an unknown command closes the connection
 test "an id names one gift of one page, even after a power failure" {
   with_relay(() => {
     open_page("page")
-    expect say("page", "GIVE g1 1000 USD tok") == "UNROUTED g1"
+    expect say("page", "GIVE g 1000 USD t") == "UNROUTED g"
 
     power_loss()
     close("page")
     start([])
     open_page("page")
-    expect say("page", "GIVE g1 1001 USD tok") == "ERR conflict"
-    expect say("page", "GIVE g1 1000 EUR tok") == "ERR conflict"
-    expect say("page", "GIVE g1 1000 USD other") == "ERR conflict"
-    expect say("page", "GIVE g1 1000 USD tok") == "UNROUTED g1"
+    expect say("page", "GIVE g 1001 USD t") == "ERR conflict"
+    expect say("page", "GIVE g 1000 EUR t") == "ERR conflict"
+    expect say("page", "GIVE g 1000 USD other") == "ERR conflict"
+    expect say("page", "GIVE g 1000 USD t") == "UNROUTED g"
 
     open_page("other", "kiosk")
-    expect say("other", "GIVE g1 1001 USD tok") == "UNROUTED g1"
+    expect say("other", "GIVE g 1001 USD t") == "UNROUTED g"
   })
 }
 
@@ -95,13 +95,13 @@ test "a gift goes to the cheapest worker, and its page is told the fee" {
   with_everyone(() => {
     reference = give_ten_dollars()
     expect say("birch", "APPROVED {reference}") == "OK"
-    expect hear("page") == "PAID g1 birch 40"
-    expect say("page", "GIVE g1 1000 USD tok") == "PAID g1 birch 40"
-    expect say("page", "WAIT g1") == "PAID g1 birch 40"
+    expect hear("page") == "PAID g birch 40"
+    expect say("page", "GIVE g 1000 USD t") == "PAID g birch 40"
+    expect say("page", "WAIT g") == "PAID g birch 40"
     expect ["acorn", "birch", "cedar"].all(worker => hear(worker) == "")
 
     open_page("other", "kiosk")
-    expect say("other", "WAIT g1") == "ERR missing"
+    expect say("other", "WAIT g") == "ERR missing"
   })
 }
 
@@ -109,13 +109,13 @@ test "each refusal sends the gift to the next cheapest worker, until none is lef
   with_everyone(() => {
     reference = give_ten_dollars()
     expect say("birch", "REFUSED {reference}") == "OK"
-    expect hear_charge("acorn", "1000 USD tok") == reference
+    expect hear_charge("acorn", "1000 USD t") == reference
     expect say("birch", "REFUSED {reference}") == "OK"
     expect hear("cedar") == ""
     expect say("acorn", "REFUSED {reference}") == "OK"
-    expect hear_charge("cedar", "1000 USD tok") == reference
+    expect hear_charge("cedar", "1000 USD t") == reference
     expect say("cedar", "REFUSED {reference}") == "OK"
-    expect hear("page") == "UNROUTED g1"
+    expect hear("page") == "UNROUTED g"
   })
 }
 
@@ -123,12 +123,12 @@ test "a decline is final" {
   with_everyone(() => {
     reference = give_ten_dollars()
     expect say("birch", "DECLINED {reference}") == "OK"
-    expect hear("page") == "DECLINED g1"
+    expect hear("page") == "DECLINED g"
 
     since = checkpoint()
     expect say("birch", "REFUSED {reference}") == "ERR conflict"
     expect since.was_logged("changed the outcome")
-    expect say("page", "GIVE g1 1000 USD tok") == "DECLINED g1"
+    expect say("page", "GIVE g 1000 USD t") == "DECLINED g"
     expect hear("acorn") == "" and hear("cedar") == ""
   })
 }
@@ -148,14 +148,14 @@ test "routes are chosen from the workers that are connected at each attempt" {
     close("birch")
     close("acorn")
     expect say("page", "PING") == "OK"
-    expect say("page", "GIVE g1 1000 USD tok") == ""
-    reference = hear_charge("cedar", "1000 USD tok")
+    expect say("page", "GIVE g 1000 USD t") == ""
+    reference = hear_charge("cedar", "1000 USD t")
 
     open_workers(["acorn"])
     expect say("cedar", "REFUSED {reference}") == "OK"
-    expect hear_charge("acorn", "1000 USD tok") == reference
+    expect hear_charge("acorn", "1000 USD t") == reference
     expect say("acorn", "APPROVED {reference}") == "OK"
-    expect hear("page") == "PAID g1 acorn 52"
+    expect hear("page") == "PAID g acorn 52"
   })
 }
 
@@ -183,8 +183,8 @@ test "a worker's new connection replaces its old one" {
   with_everyone(() => {
     expect say("birch again", "WORKER secret-token-of-birch") == "OK"
     expect hear("birch") == "ERR replaced"
-    expect say("page", "GIVE g1 1000 USD tok") == ""
-    _ = hear_charge("birch again", "1000 USD tok")
+    expect say("page", "GIVE g 1000 USD t") == ""
+    _ = hear_charge("birch again", "1000 USD t")
   })
 }
 
@@ -193,7 +193,7 @@ test "a worker can't count other gifts, or date its own, by their references" {
   with_everyone(() => {
     move_clock(-1h)
     var beginnings = Set<Text>()
-    for id in ["g1", "g2", "g3"] {
+    for id in ["g", "h", "i"] {
       reference = give_ten_dollars(id)
       expect beginnings.add(reference[..6])
       expect say("birch", "DECLINED {reference}") == "OK"
@@ -206,9 +206,9 @@ test "pages that send the same gift at once cause one charge" {
   with_everyone(() => {
     pages = ["a", "b", "c"]
     for page in pages { open_page(page) }
-    _ = simulate(only: [], () => tasks.map(pages, page => say(page, "GIVE g1 1000 USD tok")))
-    expect say("birch", "APPROVED {hear_charge("birch", "1000 USD tok")}") == "OK"
-    expect pages.all(page => hear(page) == "PAID g1 birch 40")
+    _ = simulate(only: [], () => tasks.map(pages, page => say(page, "GIVE g 1000 USD t")))
+    expect say("birch", "APPROVED {hear_charge("birch", "1000 USD t")}") == "OK"
+    expect pages.all(page => hear(page) == "PAID g birch 40")
   })
 }
 
@@ -276,13 +276,13 @@ test "a page that has reached its quota can still see an open gift through" {
     open_workers(["birch"])
     reference = give_ten_dollars()
     expect say("birch", "ASK {reference} 1 Code?") == "OK"
-    expect hear("page") == "QUESTION g1 1 Code?"
-    expect say("page", "GIVE g2 1000 USD tok") == "ERR busy"
-    expect say("page", "ANSWER g1 1 1234") == ""
+    expect hear("page") == "QUESTION g 1 Code?"
+    expect say("page", "GIVE h 1000 USD t") == "ERR busy"
+    expect say("page", "ANSWER g 1 1234") == ""
     expect hear("birch") == "ANSWER {reference} 1 1234"
     expect say("birch", "APPROVED {reference}") == "OK"
-    expect hear("page") == "PAID g1 birch 40"
-    expect say("page", "GIVE g2 1000 USD tok") == "ERR busy"
+    expect hear("page") == "PAID g birch 40"
+    expect say("page", "GIVE h 1000 USD t") == "ERR busy"
   })
 }
 
@@ -292,7 +292,7 @@ test "a page that has reached its quota can still see an open gift through" {
 fn send_on_to_acorn() -> Text {
   reference = give_ten_dollars()
   expect say("birch", "REFUSED {reference}") == "OK"
-  expect hear_charge("acorn", "1000 USD tok") == reference
+  expect hear_charge("acorn", "1000 USD t") == reference
   reference
 }
 
@@ -309,9 +309,9 @@ test "a gift goes no further once a refusal is taken back, and ends as disputed"
 
     expect say("acorn", "REFUSED {reference}") == "OK"
     expect hear("cedar") == ""
-    expect hear("page") == "DISPUTED g1"
-    expect say("page", "WAIT g1") == "DISPUTED g1"
-    expect say("page", "GIVE g1 1000 USD tok") == "DISPUTED g1"
+    expect hear("page") == "DISPUTED g"
+    expect say("page", "WAIT g") == "DISPUTED g"
+    expect say("page", "GIVE g 1000 USD t") == "DISPUTED g"
     expect report() == []
   })
 }
@@ -327,7 +327,7 @@ test "a canceled attempt is still canceled after a crash, and is paid if it's ap
     expect say("acorn", "WORKER secret-token-of-acorn") == "OK\nCANCEL {reference}"
     expect say("acorn", "APPROVED {reference}") == "OK"
     open_page("page")
-    expect say("page", "WAIT g1") == "PAID g1 acorn 52"
+    expect say("page", "WAIT g") == "PAID g acorn 52"
     expect report().last() == "TOTAL USD gifts=1 volume=1000 fees=52 saved=18"
   })
 }
@@ -336,15 +336,15 @@ test "taking back a refusal withdraws the question, and no new one is passed on"
   with_everyone(() => {
     reference = send_on_to_acorn()
     expect say("acorn", "ASK {reference} 1 code?") == "OK"
-    expect hear("page") == "QUESTION g1 1 code?"
+    expect hear("page") == "QUESTION g 1 code?"
     expect say("birch", "DECLINED {reference}") == "ERR conflict"
     expect hear("acorn") == "CANCEL {reference}"
-    expect say("page", "ANSWER g1 1 1234") == "ERR stale"
+    expect say("page", "ANSWER g 1 1234") == "ERR stale"
 
     expect say("acorn", "ASK {reference} 2 PIN?") == "OK"
-    expect say("page", "WAIT g1") == ""
+    expect say("page", "WAIT g") == ""
     expect say("acorn", "DECLINED {reference}") == "OK"
-    expect hear("page") == "DISPUTED g1"
+    expect hear("page") == "DISPUTED g"
   })
 }
 
@@ -352,7 +352,7 @@ test "a donor who has left isn't told that nothing was charged, once a refusal i
   with_everyone(() => {
     reference = send_on_to_acorn()
     expect say("acorn", "ASK {reference} 1 code?") == "OK"
-    expect hear("page") == "QUESTION g1 1 code?"
+    expect hear("page") == "QUESTION g 1 code?"
     move_clock(5m)
     wait(1s)
     expect hear("acorn") == "CANCEL {reference}"
@@ -360,7 +360,7 @@ test "a donor who has left isn't told that nothing was charged, once a refusal i
     expect say("birch", "APPROVED {reference}") == "ERR conflict"
     _ = hear("acorn")
     expect say("acorn", "REFUSED {reference}") == "OK"
-    expect say("page", "WAIT g1") == "DISPUTED g1"
+    expect say("page", "WAIT g") == "DISPUTED g"
   })
 }
 
@@ -370,12 +370,12 @@ test "taking back a refusal doesn't change a gift that has ended" {
     open_workers(["birch"])
     reference = give_ten_dollars()
     expect say("birch", "REFUSED {reference}") == "OK"
-    expect hear("page") == "UNROUTED g1"
+    expect hear("page") == "UNROUTED g"
 
     since = checkpoint()
     expect say("birch", "APPROVED {reference}") == "ERR conflict"
     expect since.was_logged("changed the outcome")
-    expect say("page", "WAIT g1") == "UNROUTED g1"
+    expect say("page", "WAIT g") == "UNROUTED g"
   })
 }
 
@@ -383,41 +383,41 @@ test "taking back a refusal doesn't change a gift that has ended" {
 
 // Gives this many cents, expects the gift to go to this worker, and has it report this outcome.
 fn give_through(worker: Str, id: Str, amount: Str, outcome: Str) -> Text {
-  expect say("page", "GIVE {id} {amount} tok") == ""
-  expect say(worker, "{outcome} {hear_charge(worker, "{amount} tok")}") == "OK"
+  expect say("page", "GIVE {id} {amount} t") == ""
+  expect say(worker, "{outcome} {hear_charge(worker, "{amount} t")}") == "OK"
   hear("page")
 }
 
 test "only successful gifts advance a tier, and each does so once" {
   with_everyone(() => {
-    expect give_through("cedar", "g1", "50000 EUR", "DECLINED") == "DECLINED g1"
-    expect give_through("cedar", "g2", "50000 EUR", "REFUSED") == "UNROUTED g2"
+    expect give_through("cedar", "g", "50000 EUR", "DECLINED") == "DECLINED g"
+    expect give_through("cedar", "h", "50000 EUR", "REFUSED") == "UNROUTED h"
     open_page("other")
-    expect say("other", "GIVE open 50000 EUR tok") == ""
-    _ = hear_charge("cedar", "50000 EUR tok")
+    expect say("other", "GIVE open 50000 EUR t") == ""
+    _ = hear_charge("cedar", "50000 EUR t")
 
-    expect say("page", "GIVE g3 49999 EUR tok") == ""
-    reference = hear_charge("cedar", "49999 EUR tok")
+    expect say("page", "GIVE i 49999 EUR t") == ""
+    reference = hear_charge("cedar", "49999 EUR t")
     for _ in 0..2 { expect say("cedar", "APPROVED {reference}") == "OK" }
-    expect hear("page") == "PAID g3 cedar 725"
+    expect hear("page") == "PAID i cedar 725"
 
     // The gift that crosses into a tier is still priced at the one before.
-    expect give_through("cedar", "g4", "10000 EUR", "APPROVED") == "PAID g4 cedar 165"
-    expect give_through("cedar", "g5", "10000 EUR", "APPROVED") == "PAID g5 cedar 140"
+    expect give_through("cedar", "j", "10000 EUR", "APPROVED") == "PAID j cedar 165"
+    expect give_through("cedar", "k", "10000 EUR", "APPROVED") == "PAID k cedar 140"
   })
 }
 
 test "a discount changes the route, until the month ends" {
   with_everyone(() => {
-    expect say("page", "GIVE g1 100000 USD tok") == ""
-    reference = hear_charge("acorn", "100000 USD tok")
+    expect say("page", "GIVE g 100000 USD t") == ""
+    reference = hear_charge("acorn", "100000 USD t")
     expect say("acorn", "REFUSED {reference}") == "OK"
-    expect say("birch", "APPROVED {hear_charge("birch", "100000 USD tok")}") == "OK"
-    expect hear("page") == "PAID g1 birch 3505"
-    expect give_through("birch", "g2", "10000 USD", "APPROVED") == "PAID g2 birch 155"
+    expect say("birch", "APPROVED {hear_charge("birch", "100000 USD t")}") == "OK"
+    expect hear("page") == "PAID g birch 3505"
+    expect give_through("birch", "h", "10000 USD", "APPROVED") == "PAID h birch 155"
 
     move_clock(day * 31)
-    expect give_through("acorn", "g3", "10000 USD", "APPROVED") == "PAID g3 acorn 250"
+    expect give_through("acorn", "i", "10000 USD", "APPROVED") == "PAID i acorn 250"
   })
 }
 
@@ -434,11 +434,11 @@ test "a gift counts toward the month in which its attempt began" {
 
 test "the report adds up the fees paid and saved, by route and by currency" {
   with_everyone(() => {
-    _ = give_through("birch", "g1", "1000 USD", "APPROVED")
-    _ = give_through("birch", "g2", "500 USD", "APPROVED")
-    _ = give_through("birch", "g3", "700 USD", "DECLINED")
-    _ = give_through("acorn", "g4", "10000 USD", "APPROVED")
-    _ = give_through("cedar", "g5", "1000 EUR", "APPROVED")
+    _ = give_through("birch", "g", "1000 USD", "APPROVED")
+    _ = give_through("birch", "h", "500 USD", "APPROVED")
+    _ = give_through("birch", "i", "700 USD", "DECLINED")
+    _ = give_through("acorn", "j", "10000 USD", "APPROVED")
+    _ = give_through("cedar", "k", "1000 EUR", "APPROVED")
 
     power_loss()
     start([])
@@ -465,11 +465,11 @@ test "a silent worker is asked again and again, and nobody else gets its gift" {
       expect hear("birch") == "CHECK {reference}"
     }
 
-    expect hear("page") == "PENDING g1"
+    expect hear("page") == "PENDING g"
     expect hear("acorn") == "" and hear("cedar") == ""
-    expect say("page", "WAIT g1") == ""
+    expect say("page", "WAIT g") == ""
     expect say("birch", "APPROVED {reference}") == "OK"
-    expect hear("page") == "PAID g1 birch 40"
+    expect hear("page") == "PAID g birch 40"
     wait(30s)
     expect hear("birch") == ""
   })
@@ -482,17 +482,17 @@ test "a silent worker gets no new gifts until it replies, even if it pings" {
     expect hear("birch") == "CHECK {reference}"
     expect say("birch", "PING") == "OK"
     open_page("other")
-    expect say("other", "GIVE g2 1000 USD tok") == ""
-    expect say("acorn", "APPROVED {hear_charge("acorn", "1000 USD tok")}") == "OK"
-    expect hear("other") == "PAID g2 acorn 52"
+    expect say("other", "GIVE h 1000 USD t") == ""
+    expect say("acorn", "APPROVED {hear_charge("acorn", "1000 USD t")}") == "OK"
+    expect hear("other") == "PAID h acorn 52"
 
     // Being asked again after a reply isn't silence.
     expect say("acorn", "PENDING {reference}") == "ERR missing"
     expect say("birch", "PENDING {reference}") == "OK"
     wait(11s)
     expect hear("birch") == "CHECK {reference}"
-    expect say("other", "GIVE g3 1000 USD tok") == ""
-    _ = hear_charge("birch", "1000 USD tok")
+    expect say("other", "GIVE i 1000 USD t") == ""
+    _ = hear_charge("birch", "1000 USD t")
   })
 }
 
@@ -500,15 +500,15 @@ test "a donor's answer doesn't give a silent worker more time" {
   with_everyone(() => {
     reference = give_ten_dollars()
     expect say("birch", "ASK {reference} 1 Code?") == "OK"
-    expect hear("page") == "QUESTION g1 1 Code?"
+    expect hear("page") == "QUESTION g 1 Code?"
     wait(18s)
     expect hear("birch") == "CHECK {reference}"
-    expect say("page", "ANSWER g1 1 1234") == ""
+    expect say("page", "ANSWER g 1 1234") == ""
     wait(4s)
 
     open_page("other")
-    expect say("other", "GIVE g2 1000 USD tok") == ""
-    _ = hear_charge("acorn", "1000 USD tok")
+    expect say("other", "GIVE h 1000 USD t") == ""
+    _ = hear_charge("acorn", "1000 USD t")
   })
 }
 
@@ -521,7 +521,7 @@ test "after a mishap the same worker is asked, and isn't told to charge again" {
       :worker_drops => {}
       :relay_stops => {
         send_sigterm()
-        expect hear("page") == "PENDING g1"
+        expect hear("page") == "PENDING g"
         start([])
       }
       :power_fails => {
@@ -533,16 +533,16 @@ test "after a mishap the same worker is asked, and isn't told to charge again" {
     for connection in ["page", "acorn", "birch"] { close(connection) }
     open_page("page")
     open_workers(["acorn"])
-    expect say("page", "GIVE g1 1000 USD tok") == ""
+    expect say("page", "GIVE g 1000 USD t") == ""
     wait(30s)
-    expect hear("page") == "PENDING g1"
+    expect hear("page") == "PENDING g"
     expect hear("acorn") == ""
 
     expect say("birch", "WORKER secret-token-of-birch") == "OK\nCHECK {reference}"
-    expect say("page", "GIVE g2 500 USD tok") == ""
-    _ = hear_charge("acorn", "500 USD tok")
+    expect say("page", "GIVE h 500 USD t") == ""
+    _ = hear_charge("acorn", "500 USD t")
     expect say("birch", "REFUSED {reference}") == "OK"
-    expect hear_charge("acorn", "1000 USD tok") == reference
+    expect hear_charge("acorn", "1000 USD t") == reference
   })
 }
 
@@ -551,8 +551,8 @@ test "a worker that says nothing at all for a minute is disconnected" {
     wait(50s)
     expect say("page", "PING") == "OK" and say("acorn", "PING") == "OK"
     wait(15s)
-    expect say("page", "GIVE g1 1000 USD tok") == ""
-    _ = hear_charge("acorn", "1000 USD tok")
+    expect say("page", "GIVE g 1000 USD t") == ""
+    _ = hear_charge("acorn", "1000 USD t")
   })
 }
 
@@ -571,8 +571,8 @@ test "questions go to the donor, and answers back to the worker" {
   with_everyone(() => {
     reference = give_ten_dollars()
     expect say("birch", "ASK {reference} 7 What's the  code?") == "OK"
-    expect hear("page") == "QUESTION g1 1 What's the  code?"
-    expect say("page", "ANSWER g1 1 12 34") == ""
+    expect hear("page") == "QUESTION g 1 What's the  code?"
+    expect say("page", "ANSWER g 1 12 34") == ""
     expect hear("birch") == "ANSWER {reference} 7 12 34"
 
     // The donor isn't asked twice.
@@ -582,12 +582,12 @@ test "questions go to the donor, and answers back to the worker" {
 
     expect say("birch", "ASK {reference} 8 Votre code postal, s'il vous plaît ?") == "OK"
     expect say("birch", "ASK {reference} 7 What's the  code?") == "OK"
-    expect hear("page") == "QUESTION g1 2 Votre code postal, s'il vous plaît ?"
-    expect say("page", "ANSWER g1 1 12 34") == "ERR stale"
-    expect say("page", "ANSWER g1 2 75001") == ""
+    expect hear("page") == "QUESTION g 2 Votre code postal, s'il vous plaît ?"
+    expect say("page", "ANSWER g 1 12 34") == "ERR stale"
+    expect say("page", "ANSWER g 2 75001") == ""
     expect hear("birch") == "ANSWER {reference} 8 75001"
     expect say("birch", "APPROVED {reference}") == "OK"
-    expect hear("page") == "PAID g1 birch 40"
+    expect hear("page") == "PAID g birch 40"
   })
 }
 
@@ -595,16 +595,16 @@ test "an answer for one processor never reaches the next" {
   with_everyone(() => {
     reference = give_ten_dollars()
     expect say("birch", "ASK {reference} 1 Code?") == "OK"
-    expect hear("page") == "QUESTION g1 1 Code?"
+    expect hear("page") == "QUESTION g 1 Code?"
     expect say("birch", "REFUSED {reference}") == "OK"
-    _ = hear_charge("acorn", "1000 USD tok")
-    expect say("page", "ANSWER g1 1 1234") == "ERR stale"
+    _ = hear_charge("acorn", "1000 USD t")
+    expect say("page", "ANSWER g 1 1234") == "ERR stale"
 
     expect say("acorn", "ASK {reference} 1 Code?") == "OK"
     expect say("birch", "ASK {reference} 2 Still there?") == "OK"
     expect say("cedar", "ASK {reference} 2 Your PIN?") == "ERR missing"
-    expect say("page", "ANSWER g1 1 1234") == "ERR stale"
-    expect say("page", "WAIT g1") == "QUESTION g1 2 Code?"
+    expect say("page", "ANSWER g 1 1234") == "ERR stale"
+    expect say("page", "WAIT g") == "QUESTION g 2 Code?"
     expect hear("acorn") == ""
   })
 }
@@ -613,9 +613,9 @@ test "an answer is kept for a worker that's away, and repeated until it replies"
   with_everyone(() => {
     reference = give_ten_dollars()
     expect say("birch", "ASK {reference} 1 Code?") == "OK"
-    expect hear("page") == "QUESTION g1 1 Code?"
+    expect hear("page") == "QUESTION g 1 Code?"
     close("birch")
-    expect say("page", "ANSWER g1 1 1234") == ""
+    expect say("page", "ANSWER g 1 1234") == ""
 
     power_loss()
     start([])
@@ -631,7 +631,7 @@ test "of two answers that are given at once, one is passed on" {
     expect say("birch", "ASK {reference} 1 Code?") == "OK"
     for page in ["a", "b"] { open_page(page) }
     replies =
-      simulate(only: [], () => tasks.map(["a", "b"], page => say(page, "ANSWER g1 1 {page}")))
+      simulate(only: [], () => tasks.map(["a", "b"], page => say(page, "ANSWER g 1 {page}")))
     expect replies.sorted() == ["", "ERR conflict"]
     expect hear("birch") == "ANSWER {reference} 1 {if replies[0] == "" { "a" } else { "b" }}"
   })
@@ -642,10 +642,10 @@ test "a message can't be empty, too long or a way to add a line" {
     reference = give_ten_dollars()
     longest = "x".repeat(2_000)
     expect say("birch", "ASK {reference} 1 {longest}") == "OK"
-    expect hear("page") == "QUESTION g1 1 {longest}"
-    texts: List<Text> = ["", "{longest}x", "1\rCHARGE x 1 USD tok", "1\u{2028}2", "1\u{85}2"]
+    expect hear("page") == "QUESTION g 1 {longest}"
+    texts: List<Text> = ["", "{longest}x", "1\rCHARGE x 1 USD t", "1\u{2028}2", "1\u{85}2"]
     for text in texts {
-      expect say("page", "ANSWER g1 1 {text}") == "ERR bad"
+      expect say("page", "ANSWER g 1 {text}") == "ERR bad"
       expect say("birch", "ASK {reference} 2 {text}") == "ERR bad"
     }
   })
@@ -655,14 +655,14 @@ test "a question or an answer loses its direction marks, and a tab becomes a spa
   with_everyone(() => {
     reference = give_ten_dollars()
     expect say("birch", "ASK {reference} 1 \u{200F}קוד\tSMS?") == "OK"
-    expect hear("page") == "QUESTION g1 1 קוד SMS?"
+    expect hear("page") == "QUESTION g 1 קוד SMS?"
     expect say("birch", "ASK {reference} 1 קוד SMS?") == "OK"
-    expect say("page", "ANSWER g1 1 \u{202A}1234\u{202C}") == ""
+    expect say("page", "ANSWER g 1 \u{202A}1234\u{202C}") == ""
     expect hear("birch") == "ANSWER {reference} 1 1234"
 
     // This is a repeat, so it waits for news too.
     open_page("other")
-    expect say("other", "ANSWER g1 1 12\u{61C}34") == ""
+    expect say("other", "ANSWER g 1 12\u{61C}34") == ""
   })
 }
 
@@ -674,7 +674,7 @@ test "a message's size is that of its cleaned text" {
     longest = "x".repeat(2_000)
     expect say("birch", "ASK {reference} 1 {longest}\t") == "ERR bad"
     expect say("birch", "ASK {reference} 1 \u{200E}{longest}") == "OK"
-    expect hear("page") == "QUESTION g1 1 {longest}"
+    expect hear("page") == "QUESTION g 1 {longest}"
   })
 }
 
@@ -682,21 +682,18 @@ test "a donor's silence cancels the attempt, but only the worker can say how it 
   with_everyone(() => {
     reference = give_ten_dollars()
     expect say("birch", "ASK {reference} 1 Code?") == "OK"
-    expect hear("page") == "QUESTION g1 1 Code?"
+    expect hear("page") == "QUESTION g 1 Code?"
     move_clock(297s)
     wait(2s)
     expect hear("birch") == ""
     wait(1s)
     expect hear("birch") == "CANCEL {reference}"
 
-    expect say("page", "ANSWER g1 1 1234") == "ERR stale"
+    expect say("page", "ANSWER g 1 1234") == "ERR stale"
     expect say("birch", "ASK {reference} 2 Hello?") == "OK"
-    expect say("page", "WAIT g1") == ""
-    (outcome, reply) = each(
-      ("REFUSED", "ABANDONED g1"),
-      ("DECLINED", "DECLINED g1"),
-      ("APPROVED", "PAID g1 birch 40"),
-    )
+    expect say("page", "WAIT g") == ""
+    (outcome, reply) =
+      each(("REFUSED", "ABANDONED g"), ("DECLINED", "DECLINED g"), ("APPROVED", "PAID g birch 40"))
     expect say("birch", "{outcome} {reference}") == "OK"
     expect hear("page") == reply
     expect hear("acorn") == ""
@@ -707,11 +704,11 @@ test "a donor's time runs out even while the worker is away" {
   with_everyone(() => {
     reference = give_ten_dollars()
     expect say("birch", "ASK {reference} 1 Code?") == "OK"
-    expect hear("page") == "QUESTION g1 1 Code?"
+    expect hear("page") == "QUESTION g 1 Code?"
     close("birch")
     move_clock(5m)
     wait(1s)
-    expect say("page", "ANSWER g1 1 1234") == "ERR stale"
+    expect say("page", "ANSWER g 1 1234") == "ERR stale"
     expect say("birch", "WORKER secret-token-of-birch") == "OK\nCANCEL {reference}"
   })
 }
@@ -720,7 +717,7 @@ test "a donor whose time ran out while the relay was down isn't charged elsewher
   with_everyone(() => {
     reference = give_ten_dollars()
     expect say("birch", "ASK {reference} 1 Code?") == "OK"
-    expect hear("page") == "QUESTION g1 1 Code?"
+    expect hear("page") == "QUESTION g 1 Code?"
     power_loss()
     for connection in ["page", "acorn", "birch"] { close(connection) }
     move_clock(1h)
@@ -730,7 +727,7 @@ test "a donor whose time ran out while the relay was down isn't charged elsewher
     _ = say("birch", "WORKER secret-token-of-birch\nREFUSED {reference}")
     expect hear("acorn") == ""
     open_page("page")
-    expect say("page", "WAIT g1") == "ABANDONED g1"
+    expect say("page", "WAIT g") == "ABANDONED g"
   })
 }
 
@@ -738,8 +735,8 @@ test "a donor who has answered isn't given up on" {
   with_everyone(() => {
     reference = give_ten_dollars()
     expect say("birch", "ASK {reference} 1 Code?") == "OK"
-    expect hear("page") == "QUESTION g1 1 Code?"
-    expect say("page", "ANSWER g1 1 1234") == ""
+    expect hear("page") == "QUESTION g 1 Code?"
+    expect say("page", "ANSWER g 1 1234") == ""
     expect hear("birch") == "ANSWER {reference} 1 1234"
     move_clock(1h)
     wait(11s)
@@ -798,7 +795,7 @@ test "new rates leave an open attempt's fee alone, and a retired processor can s
     expect say("birch again", "APPROVED {reference}") == "OK"
 
     open_page("other")
-    expect say("other", "WAIT g1") == "PAID g1 birch 40"
-    expect say("other", "GIVE g2 1000 USD tok") == "UNROUTED g2"
+    expect say("other", "WAIT g") == "PAID g birch 40"
+    expect say("other", "GIVE h 1000 USD t") == "UNROUTED h"
   })
 }
