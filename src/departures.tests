@@ -2,7 +2,7 @@
 // to go by those that are really there.
 import random
 import server/scenarios { close, DiskFault, set_disk_fault, wait }
-import ./scene { hear_charge, open_workers, report, say, with_relay }
+import ./scene { everyone, hear_charge, open_staff, open_workers, report, say, with_relay }
 
 with scenarios
 
@@ -58,8 +58,8 @@ test "a worker is disconnected from when its connection ends, whatever the disk 
   var rng = random.new(seed), present = copy workers, sent = List<(Text, List<Worker>)>()
   faults: List<DiskFault> = [:ok, :full, :error, :slow(3s)]
   with_relay(() => {
-    open_workers(["acorn", "birch", "cedar"])
-    expect say("tess", "STAFF secret-token-of-tess") == "OK"
+    open_workers(everyone)
+    open_staff()
     references = open_own_gifts()
     set_disk_fault(faults[rng.below(4)], optional: true)
     for step in 0..5 {

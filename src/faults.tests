@@ -5,7 +5,8 @@ import server/scenarios {
   checkpoint, close, kill, power_loss, set_disk_fault, start, wait, write_bytes,
 }
 import ./scene {
-  hear, hear_charge, open_page, open_workers, report, say, start_with_quota, with_relay,
+  hear, hear_charge, open_page, open_staff, open_workers, report, say, send_on_to_acorn,
+  start_with_quota, with_everyone, with_relay,
 }
 
 with scenarios
@@ -97,9 +98,7 @@ test "whatever fails, a gift is charged once, and the page and the report say so
 }
 
 test "a gift that can't be saved isn't charged" {
-  with_relay(() => {
-    open_page("page")
-    open_workers(workers)
+  with_everyone(() => {
     set_disk_fault(:full)
     expect say("page", "GIVE g 1000 USD t") == "ERR down"
     expect hear("birch") == ""
@@ -115,12 +114,9 @@ test "a gift that can't be saved isn't charged" {
 }
 
 test "a worker that leaves while syncs are failing plays no part in routes or savings" {
-  with_relay(() => {
+  with_everyone(() => {
     (leaver, payee, fee, saved): (Text, Text, Int, Int) =
       each(("birch", "acorn", 52, 18), ("cedar", "birch", 40, 12))
-    open_page("page")
-    open_staff("tess")
-    open_workers(workers)
     set_disk_fault(:error)
     expect say("page", "GIVE x 1000 USD t") == "ERR down"
     close(leaver)
@@ -154,19 +150,8 @@ test "a gift that can't be saved uses no quota, and a full disk doesn't hide a f
   })
 }
 
-// Birch refuses a gift, and acorn has it now. Returns its reference.
-fn send_on_to_acorn() -> Text {
-  open_page("page")
-  open_workers(workers)
-  expect say("page", "GIVE g 1000 USD t") == ""
-  reference = hear_charge("birch", "1000 USD t")
-  expect say("birch", "REFUSED {reference}") == "OK"
-  expect hear_charge("acorn", "1000 USD t") == reference
-  reference
-}
-
 test "whatever fails, a gift goes no further once a worker has heard that its refusal conflicts" {
-  with_relay(() => {
+  with_everyone(() => {
     reference = send_on_to_acorn()
     reply = simulate(() => say("birch", "APPROVED {reference}"))
     power_loss()
@@ -189,7 +174,7 @@ test "whatever fails, a gift goes no further once a worker has heard that its re
 }
 
 test "a refusal that's taken back is logged even if that can't be saved" {
-  with_relay(() => {
+  with_everyone(() => {
     reference = send_on_to_acorn()
     since = checkpoint()
     set_disk_fault(:full)
@@ -199,7 +184,7 @@ test "a refusal that's taken back is logged even if that can't be saved" {
 }
 
 test "a refusal that's taken back stops the gift while that's still on its way to the disk" {
-  with_relay(() => {
+  with_everyone(() => {
     reference = send_on_to_acorn()
     set_disk_fault(:slow(1s))
     expect say("birch", "APPROVED {reference}") == ""
@@ -212,7 +197,7 @@ test "a refusal that's taken back stops the gift while that's still on its way t
 }
 
 test "a contradiction about an ended gift is logged and has to be repeated, until it's saved" {
-  with_relay(() => {
+  with_everyone(() => {
     reference = send_on_to_acorn()
     expect say("acorn", "APPROVED {reference}") == "OK"
     set_disk_fault(each(:full, :error))
@@ -226,25 +211,23 @@ test "a contradiction about an ended gift is logged and has to be repeated, unti
     wait(5s)
     expect say("birch", "APPROVED {reference}") == "ERR conflict"
     power_loss()
+    close("tess")
     start([])
     expect say("tess", "STAFF secret-token-of-tess\nGIFT {reference}")
       .contains("said=REFUSED,APPROVED doubt=conflict")
   })
 }
 
-fn open_staff(connection: Str) { expect say(connection, "STAFF secret-token-of-tess") == "OK" }
-
 // Acorn has a gift that birch refused, and is silent. Returns its reference.
 fn leave_stuck_at_acorn() -> Text {
   reference = send_on_to_acorn()
   wait(11s)
   expect hear("acorn") == "CHECK {reference}"
-  open_staff("tess")
   reference
 }
 
 test "whatever fails, a finding that was confirmed is kept, and repeating it counts once" {
-  with_relay(() => {
+  with_everyone(() => {
     reference = leave_stuck_at_acorn()
     (reply, told) = simulate(() => (say("tess", "SETTLE {reference} acorn CHARGED"), hear("page")))
     power_loss()
@@ -254,7 +237,7 @@ test "whatever fails, a finding that was confirmed is kept, and repeating it cou
     total = "TOTAL USD gifts=1 volume=1000 fees=52 saved=18"
     expect reply is "OK" | "" | "ERR down"
     if reply == "OK" or told.starts_with("PAID") { expect report().last() == total }
-    open_staff("tess")
+    open_staff()
     expect say("tess", "SETTLE {reference} acorn CHARGED") == "OK"
     expect report().last() == total
     expect say("page", "PAGE secret-token-of-web\nWAIT g") == "OK\nPAID g acorn 52"
@@ -262,7 +245,7 @@ test "whatever fails, a finding that was confirmed is kept, and repeating it cou
 }
 
 test "of findings and a refusal that come at once, the first decides whether the gift goes on" {
-  with_relay(() => {
+  with_everyone(() => {
     reference = leave_stuck_at_acorn()
     open_staff("other")
     lines: List<(Text, Text)> = [
@@ -287,7 +270,7 @@ test "of findings and a refusal that come at once, the first decides whether the
 }
 
 test "an outcome that contradicts a finding is logged and has to be repeated, until it's saved" {
-  with_relay(() => {
+  with_everyone(() => {
     reference = leave_stuck_at_acorn()
     expect say("tess", "SETTLE {reference} acorn UNCHARGED") == "OK"
     expect hear("acorn") == "CANCEL {reference}"
@@ -306,15 +289,14 @@ test "an outcome that contradicts a finding is logged and has to be repeated, un
 }
 
 test "whatever fails, a pause that was confirmed is kept, along with its cancellation" {
-  with_relay(() => {
+  with_everyone(() => {
     reference = send_on_to_acorn()
-    open_staff("tess")
     (reply, order) = simulate(() => (say("tess", "PAUSE acorn"), hear("acorn")))
     power_loss()
     for connection in ["acorn", "tess"] { close(connection) }
     start([])
 
-    open_staff("tess")
+    open_staff()
     is_paused = say("tess", "PAUSED") == "OK 1\nacorn"
     expect reply is "OK" | "" | "ERR down"
     expect is_paused or (reply != "OK" and not order.contains("CANCEL"))
@@ -325,14 +307,14 @@ test "whatever fails, a pause that was confirmed is kept, along with its cancell
 
 test "whatever fails, a resume that was confirmed is kept" {
   with_relay(() => {
-    open_staff("tess")
+    open_staff()
     expect say("tess", "PAUSE birch") == "OK"
     reply = simulate(() => say("tess", "RESUME birch"))
     power_loss()
     close("tess")
     start([])
 
-    open_staff("tess")
+    open_staff()
     expect reply is "OK" | "" | "ERR down"
     if reply == "OK" { expect say("tess", "PAUSED") == "OK 0" }
   })
@@ -354,10 +336,9 @@ test "a pause isn't confirmed until it's on disk, even to someone who repeats it
 }
 
 test "a gift that comes along with a pause either avoids its processor or is canceled there" {
-  with_relay(() => {
+  with_everyone(() => {
     reference = send_on_to_acorn()
     open_page("other")
-    open_staff("tess")
     lines: List<(Text, Text)> = [
       ("tess", "PAUSE cedar"),
       ("acorn", "REFUSED {reference}"),
@@ -383,9 +364,7 @@ test "a gift that comes along with a pause either avoids its processor or is can
 }
 
 test "no worker hears of a gift before it's on disk" {
-  with_relay(() => {
-    open_page("page")
-    open_workers(workers)
+  with_everyone(() => {
     set_disk_fault(:slow(3s))
     expect say("page", "GIVE g 1000 USD t") == ""
     wait(2s)
@@ -396,9 +375,7 @@ test "no worker hears of a gift before it's on disk" {
 }
 
 test "a page that reconnects isn't told that its gift is missing while it's being saved" {
-  with_relay(() => {
-    open_page("page")
-    open_workers(workers)
+  with_everyone(() => {
     set_disk_fault(:slow(3s))
     expect say("page", "GIVE g 1000 USD t") == ""
     close("page")
@@ -457,9 +434,8 @@ test "a worker that replies at once to a rush of gifts isn't taken for silent" {
 
 // A slow disk stands in for the work of a large pause, which takes no time in a scene.
 test "the time that a pause takes to save doesn't make a prompt worker silent" {
-  with_relay(() => {
+  with_everyone(() => {
     reference = send_on_to_acorn()
-    open_staff("tess")
     expect say("acorn", "PENDING {reference}") == "OK"
     since = checkpoint()
     set_disk_fault(:slow(12s))

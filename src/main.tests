@@ -6,26 +6,11 @@ import server/scenarios {
 }
 import ./sample
 import ./scene {
-  hear, hear_charge, move_to_before_midnight, open_page, open_workers, report, say,
-  start_with_quota, this_month, with_relay,
+  give_ten_dollars, hear, hear_charge, move_to_before_midnight, open_page, open_workers, report,
+  say, send_on_to_acorn, start_with_quota, this_month, with_everyone, with_relay, with_workers,
 }
 
 with scenarios
-
-// Starts with a page and all three workers connected.
-fn with_everyone(scenario: fn()) {
-  with_relay(() => {
-    open_page("page")
-    open_workers(["acorn", "birch", "cedar"])
-    scenario()
-  })
-}
-
-// Gives $10, which goes to birch, and then to acorn and cedar. Returns the gift's reference.
-fn give_ten_dollars(id: Str = "g") -> Text {
-  expect say("page", "GIVE {id} 1000 USD t") == ""
-  hear_charge("birch", "1000 USD t")
-}
 
 // ## Signing in and bad lines
 
@@ -288,14 +273,6 @@ test "a page that has reached its quota can still see an open gift through" {
 
 // ## A refusal that's taken back
 
-// Birch refuses a gift, and acorn has it now. Returns its reference.
-fn send_on_to_acorn() -> Text {
-  reference = give_ten_dollars()
-  expect say("birch", "REFUSED {reference}") == "OK"
-  expect hear_charge("acorn", "1000 USD t") == reference
-  reference
-}
-
 test "a gift goes no further once a refusal is taken back, and ends as disputed" {
   with_everyone(() => {
     reference = send_on_to_acorn()
@@ -365,9 +342,7 @@ test "a donor who has left isn't told that nothing was charged, once a refusal i
 }
 
 test "taking back a refusal doesn't change a gift that has ended" {
-  with_relay(() => {
-    open_page("page")
-    open_workers(["birch"])
+  with_workers(["birch"], () => {
     reference = give_ten_dollars()
     expect say("birch", "REFUSED {reference}") == "OK"
     expect hear("page") == "UNROUTED g"

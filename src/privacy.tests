@@ -1,24 +1,15 @@
 // Runs the real main with and without a gift, and compares all that outsiders are sent. The proofs
 // cover the gift's record, and this covers the wire, the log and the gift's orders too.
 import server/scenarios { checkpoint, move_clock, set_disk_fault, wait }
-import ./scene { hear, hear_charge, open_page, open_workers, report, say, with_relay }
+import ./scene { hear, hear_charge, open_page, report, say, with_everyone }
 
 with scenarios
-
-fn with_everyone(scenario: fn()) {
-  with_relay(() => {
-    open_page("web")
-    open_page("kiosk", "kiosk")
-    open_workers(["acorn", "birch", "cedar"])
-    scenario()
-  })
-}
 
 type Fate = open | asked | answered | deserted | declined | sent_on | paid
 
 // The page web gives a gift that cedar never has. Returns its reference.
 fn give_in_secret(fate: Fate) -> Text {
-  expect say("web", "GIVE g1 1000 USD tok") == ""
+  expect say("page", "GIVE g1 1000 USD tok") == ""
   reference = hear_charge("birch", "1000 USD tok")
   line = match fate {
     :open => "PENDING {reference}"
@@ -29,8 +20,8 @@ fn give_in_secret(fate: Fate) -> Text {
   }
 
   expect say("birch", line) == "OK"
-  _ = hear("web")
-  if fate is :answered { expect say("web", "ANSWER g1 1 1234") == "" }
+  _ = hear("page")
+  if fate is :answered { expect say("page", "ANSWER g1 1 1234") == "" }
   if fate is :deserted { move_clock(5m) }
   wait(1s)
   _ = hear("birch")
@@ -42,6 +33,7 @@ fn give_in_secret(fate: Fate) -> Text {
 fn outsiders_view(fate: Fate?) -> (List<Text>, List<Text>) {
   var seen = List<Text>(), reported = List<Text>()
   with_everyone(() => {
+    open_page("kiosk", "kiosk")
     since = checkpoint()
     reference = if fate is some(known) { give_in_secret(known) } else { "0".repeat(32) }
     for command in ["PENDING", "APPROVED", "DECLINED", "REFUSED"] {
@@ -77,28 +69,29 @@ test "outsiders can't tell that a gift exists, except by the totals once it's pa
 
 test "when things go wrong, the log has nothing that a page or a question said" {
   with_everyone(() => {
+    open_page("kiosk", "kiosk")
     since = checkpoint()
     gift = "GIVE PRIVATE-id 1000 USD PRIVATE-token"
-    expect say("web", gift) == ""
+    expect say("page", gift) == ""
     reference = hear_charge("birch", "1000 USD PRIVATE-token")
     expect say("birch", "ASK {reference} 1 PRIVATE-question") == "OK"
-    expect hear("web") == "QUESTION PRIVATE-id 1 PRIVATE-question"
+    expect hear("page") == "QUESTION PRIVATE-id 1 PRIVATE-question"
 
     set_disk_fault(:full)
-    expect say("web", "ANSWER PRIVATE-id 1 PRIVATE-answer") == "ERR down"
-    expect say("web", "GIVE PRIVATE-other 1000 USD PRIVATE-token") == "ERR down"
+    expect say("page", "ANSWER PRIVATE-id 1 PRIVATE-answer") == "ERR down"
+    expect say("page", "GIVE PRIVATE-other 1000 USD PRIVATE-token") == "ERR down"
     set_disk_fault(:ok)
     wait(5s)
-    expect say("web", "ANSWER PRIVATE-id 1 PRIVATE-answer") == ""
+    expect say("page", "ANSWER PRIVATE-id 1 PRIVATE-answer") == ""
     wait(21s)
-    _ = (hear("web"), hear("birch"))
+    _ = (hear("page"), hear("birch"))
 
-    expect say("web", "ANSWER PRIVATE-id 1 PRIVATE-change") == "ERR conflict"
-    expect say("web", "{gift}2") == "ERR conflict"
-    expect say("web", "{gift} PRIVATE-extra") == "ERR bad"
+    expect say("page", "ANSWER PRIVATE-id 1 PRIVATE-change") == "ERR conflict"
+    expect say("page", "{gift}2") == "ERR conflict"
+    expect say("page", "{gift} PRIVATE-extra") == "ERR bad"
     expect say("birch", "DECLINED {reference}") == "OK"
     expect say("birch", "APPROVED {reference}") == "ERR conflict"
-    expect say("web", "GIFT PRIVATE-token") == "ERR unknown"
+    expect say("page", "GIFT PRIVATE-token") == "ERR unknown"
     expect say("stranger", gift) == "ERR unknown"
     expect say("impostor", "PAGE PRIVATE-token") == "ERR denied"
     expect say("kiosk", "{gift}{"x".repeat(5_000)}") == ""

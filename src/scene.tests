@@ -11,6 +11,10 @@ const settings: [Str] = [
   "PAGE_TOKENS=web:secret-token-of-web,kiosk:secret-token-of-kiosk",
 ]
 
+pub const everyone: [Str] = ["acorn", "birch", "cedar"]
+
+// ## Starting
+
 // Plays a scenario on a relay that has just started, with the sample rates and no data.
 pub fn with_relay(scenario: fn()) { with_disk([], autostart: true, scenario) }
 
@@ -20,16 +24,33 @@ pub fn with_disk(take files: List<(Str, [u8])>, autostart: Bool, scenario: fn())
   scenarios.run(main.main, autostart, settings, files, scenario)
 }
 
+// Starts with a page, tess and these workers connected.
+pub fn with_workers(workers: [Str], scenario: fn()) {
+  with_relay(() => {
+    open_page_and_staff()
+    open_workers(workers)
+    scenario()
+  })
+}
+
+pub fn with_everyone(scenario: fn()) { with_workers(everyone, scenario) }
+
 // Starts the relay again, with this as each page's daily quota.
 pub fn start_with_quota(quota: Str) {
   start(["--listen", "127.0.0.1:8090", "--rates", "rates.json", "--daily-gifts", quota])
 }
+
+// ## Time
 
 // Sets the clock to this long before the day ends, in UTC.
 pub fn move_to_before_midnight(left: Duration) {
   now = Clock.now()
   move_clock(time.date(now).start_of_day() + day - left - now)
 }
+
+pub fn this_month() -> time.YearMonth { time.date(Clock.now()).year_month() }
+
+// ## Connections
 
 // Sends a line on the named connection, which stays open, and returns what arrives at once.
 pub fn say(connection: Str, line: Str) -> Text { exchange(connection, "{line}\n") }
@@ -46,12 +67,24 @@ pub fn open_page(connection: Str, page: Str = "web") {
   expect say(connection, "PAGE secret-token-of-{page}") == "OK"
 }
 
+// Opens a new connection as tess, who is the member of staff.
+pub fn open_staff(connection: Str = "tess") {
+  expect say(connection, "STAFF secret-token-of-tess") == "OK"
+}
+
+pub fn open_page_and_staff() {
+  open_page("page")
+  open_staff()
+}
+
 // Opens a new connection for each of these workers, named after it.
 pub fn open_workers(processors: [Str]) {
   for processor in processors {
     expect say(processor, "WORKER secret-token-of-{processor}") == "OK"
   }
 }
+
+// ## Gifts
 
 // Expects the worker to have been sent exactly one order, to charge this donation. Returns its
 // reference.
@@ -62,7 +95,22 @@ pub fn hear_charge(worker: Str, donation: Str) -> Text {
   copy reference
 }
 
-pub fn this_month() -> time.YearMonth { time.date(Clock.now()).year_month() }
+// The page gives $10, which goes to birch, and if it's refused to acorn and then cedar. Returns the
+// gift's reference.
+pub fn give_ten_dollars(id: Str = "g") -> Text {
+  expect say("page", "GIVE {id} 1000 USD t") == ""
+  hear_charge("birch", "1000 USD t")
+}
+
+// Birch refuses a gift, and acorn has it now. Returns its reference.
+pub fn send_on_to_acorn() -> Text {
+  reference = give_ten_dollars()
+  expect say("birch", "REFUSED {reference}") == "OK"
+  expect hear_charge("acorn", "1000 USD t") == reference
+  reference
+}
+
+// ## Staff
 
 // Returns the lines of the report for a month, or else for this one.
 pub fn report(month: time.YearMonth? = none) -> List<Text> {

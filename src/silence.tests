@@ -3,7 +3,7 @@
 import random
 import tasks
 import server/scenarios { checkpoint, set_disk_fault, wait, write_bytes }
-import ./scene { hear_charge, open_workers, say, with_relay }
+import ./scene { hear_charge, open_staff, open_workers, say, with_relay }
 
 with scenarios
 
@@ -64,7 +64,7 @@ test "a worker is silent only for its own delay, however long the relay takes" (
 test "a worker that stops reading is silent, though its orders can't all be sent" {
   with_relay(() => {
     open_workers(["birch"])
-    expect say("tess", "STAFF secret-token-of-tess") == "OK"
+    open_staff()
 
     // A scene's connection holds 64 KB.
     _ = tasks.map_index(300, page => {

@@ -2,26 +2,11 @@
 import time
 import server/scenarios { close, day, kill, move_clock, start, wait, write_bytes, write_file }
 import ./scene {
-  hear, hear_charge, open_page, open_workers, say, this_month, with_disk, with_relay,
+  everyone, give_ten_dollars, hear, hear_charge, open_page, open_page_and_staff, open_workers, say,
+  send_on_to_acorn, this_month, with_disk, with_everyone, with_workers,
 }
 
 with scenarios
-
-const everyone: [Str] = ["acorn", "birch", "cedar"]
-
-// Starts with a page, tess and these workers connected.
-fn with_workers(workers: [Str], scenario: fn()) {
-  with_relay(() => {
-    open_page_and_staff()
-    open_workers(workers)
-    scenario()
-  })
-}
-
-fn open_page_and_staff() {
-  open_page("page")
-  expect say("tess", "STAFF secret-token-of-tess") == "OK"
-}
 
 // Kills the relay, which had these workers connected, and starts it again without them.
 fn restart(workers: [Str]) {
@@ -46,24 +31,10 @@ fn attempt_of(worker: Str, reference: Str) -> Text {
   lines[0].split(' ').list()[4..].join(" ")
 }
 
-// Gives $10, which goes to birch. Returns the gift's reference.
-fn give(id: Str = "g") -> Text {
-  expect say("page", "GIVE {id} 1000 USD t") == ""
-  hear_charge("birch", "1000 USD t")
-}
-
-// Birch refuses a gift, and acorn has it now. Returns its reference.
-fn send_on_to_acorn() -> Text {
-  reference = give()
-  expect say("birch", "REFUSED {reference}") == "OK"
-  expect hear_charge("acorn", "1000 USD t") == reference
-  reference
-}
-
 // ## Looking up a gift
 
 test "staff find a donor's gift by its id or its reference" {
-  with_workers(everyone, () => {
+  with_everyone(() => {
     reference = send_on_to_acorn()
     expect say("acorn", "APPROVED {reference}") == "OK"
     expect hear("page") == "PAID g acorn 52"
@@ -146,8 +117,8 @@ test "a malformed request from staff is rejected" {
 }
 
 test "an open attempt is stuck while its worker is silent or disconnected" {
-  with_workers(everyone, () => {
-    reference = give()
+  with_everyone(() => {
+    reference = give_ten_dollars()
     expect attempt_of("birch", reference) == "said=none doubt=none found=none"
     wait(11s)
     expect hear("birch") == "CHECK {reference}"
@@ -162,7 +133,7 @@ test "an open attempt is stuck while its worker is silent or disconnected" {
 
 test "each different outcome is saved once, even after the gift has ended" {
   with_workers(["birch"], () => {
-    reference = give()
+    reference = give_ten_dollars()
     expect say("birch", "REFUSED {reference}") == "OK"
     for outcome in ["DECLINED", "APPROVED", "DECLINED"] {
       expect say("birch", "{outcome} {reference}") == "ERR conflict"
@@ -180,7 +151,7 @@ test "each different outcome is saved once, even after the gift has ended" {
 // ## Doubts
 
 test "each gift in doubt is listed once, in order, from after any word" {
-  with_workers(everyone, () => {
+  with_everyone(() => {
     both = send_on_to_acorn()
     expect say("birch", "APPROVED {both}") == "ERR conflict"
     expect hear("acorn") == "CANCEL {both}"
@@ -207,8 +178,8 @@ test "each gift in doubt is listed once, in order, from after any word" {
 }
 
 test "a worker that has returned is silent until it has reported on every attempt" {
-  with_workers(everyone, () => {
-    first = give()
+  with_everyone(() => {
+    first = give_ten_dollars()
     expect say("other", "PAGE secret-token-of-web\nGIVE h 1000 USD t") == "OK"
     second = hear_charge("birch", "1000 USD t")
     close("birch")
@@ -231,7 +202,7 @@ test "a worker that has returned is silent until it has reported on every attemp
 
 test "a gift is stuck even if its processor has left the settings" {
   with_workers(["birch"], () => {
-    reference = give()
+    reference = give_ten_dollars()
     write_file("rates.json", `{"plans": []}`)
     start(["WORKER_TOKENS=acorn:secret-token-of-acorn"])
     restart(["birch"])
@@ -254,7 +225,7 @@ fn dispute() -> Text {
 }
 
 test "money that was taken in a dispute reaches the report, and can leave it again" {
-  with_workers(everyone, () => {
+  with_everyone(() => {
     reference = dispute()
     expect say("acorn", "REFUSED {reference}") == "OK"
     expect look("DOUBTS") == ["GIFT {reference} DISPUTED 1000 USD g web"]
@@ -276,7 +247,7 @@ test "money that was taken in a dispute reaches the report, and can leave it aga
 }
 
 test "a gift that was charged twice counts once, by its last charged attempt" {
-  with_workers(everyone, () => {
+  with_everyone(() => {
     reference = dispute()
     expect say("acorn", "APPROVED {reference}") == "OK"
     expect hear("page") == "PAID g acorn 52"
@@ -298,7 +269,7 @@ test "a gift that was charged twice counts once, by its last charged attempt" {
 test "a finding changes the report of the month in which its attempt began" {
   with_workers(["birch"], () => {
     move_clock(time.Date { year: 2027, month: 1, day: 31 }.start_of_day() + 12h - Clock.now())
-    reference = give()
+    reference = give_ten_dollars()
     expect say("birch", "REFUSED {reference}") == "OK"
     expect hear("page") == "UNROUTED g"
     move_clock(24h)
@@ -320,8 +291,8 @@ fn disconnect(worker: Str) {
 }
 
 test "staff close a gift whose worker is gone, and its refusal sends the gift nowhere" {
-  with_workers(everyone, () => {
-    reference = give()
+  with_everyone(() => {
+    reference = give_ten_dollars()
     expect say("birch", "ASK {reference} 1 code?") == "OK"
     expect hear("page") == "QUESTION g 1 code?"
     expect say("tess", "SETTLE {reference} birch UNCHARGED") == "ERR stale"
@@ -343,7 +314,7 @@ test "staff close a gift whose worker is gone, and its refusal sends the gift no
 }
 
 test "a disputed gift that's stuck needs a finding on each attempt" {
-  with_workers(everyone, () => {
+  with_everyone(() => {
     reference = dispute()
     disconnect("acorn")
     expect look("DOUBTS") == ["GIFT {reference} PENDING 1000 USD g web"]
@@ -369,11 +340,11 @@ test "findings win and lose a tier, and prices that were fixed stand" {
     expect say("birch", "WORKER secret-token-of-birch") == "OK\nCHECK {reference}"
     expect say("birch", "REFUSED {reference}") == "OK"
     expect attempt_of("birch", reference) == "said=REFUSED doubt=conflict found=CHARGED by=tess"
-    expect say("birch", "APPROVED {give("h")}") == "OK"
+    expect say("birch", "APPROVED {give_ten_dollars("h")}") == "OK"
     expect hear("page") == "PAID h birch 20"
 
     settle(reference, "birch UNCHARGED")
-    expect say("birch", "APPROVED {give("i")}") == "OK"
+    expect say("birch", "APPROVED {give_ten_dollars("i")}") == "OK"
     expect hear("page") == "PAID i birch 40"
     expect scene.report().last() == "TOTAL USD gifts=2 volume=2000 fees=60 saved=0"
     expect say("page", "WAIT big") == "PAID big birch 3505"
@@ -382,7 +353,7 @@ test "findings win and lose a tier, and prices that were fixed stand" {
 
 test "a silent worker is asked as the finding says, and stays silent until it replies" {
   with_workers(["birch"], () => {
-    reference = give()
+    reference = give_ten_dollars()
     wait(11s)
     expect hear("birch") == "CHECK {reference}"
     for (verdict, order) in [("UNCHARGED", "CANCEL"), ("CHARGED", "CHECK")] {
@@ -396,12 +367,12 @@ test "a silent worker is asked as the finding says, and stays silent until it re
     expect say("page", "GIVE h 1000 USD t") == "UNROUTED h"
     expect say("birch", "ASK {reference} 1 code?") == "OK"
     expect say("page", "WAIT g") == "CLOSED g"
-    _ = give("i")
+    _ = give_ten_dollars("i")
   })
 }
 
 test "a refusal that's taken back doesn't change a gift that staff have closed" {
-  with_workers(everyone, () => {
+  with_everyone(() => {
     reference = send_on_to_acorn()
     disconnect("acorn")
     settle(reference, "acorn UNCHARGED")
@@ -454,7 +425,7 @@ fn pay_by(worker: Str, id: Str, amount: Int = 1000) -> Text {
 }
 
 test "a processor gets no gifts from when it's paused until it's resumed" {
-  with_workers(everyone, () => {
+  with_everyone(() => {
     expect look("PAUSED") == []
     for _ in 0..2 { pause("birch") }
     expect look("PAUSED") == ["birch"]
@@ -468,7 +439,7 @@ test "a processor gets no gifts from when it's paused until it's resumed" {
 }
 
 test "a paused processor plays no part in savings, and takes no currency" {
-  with_workers(everyone, () => {
+  with_everyone(() => {
     pause("cedar")
     expect pay_by("birch", "g") == "PAID g birch 40"
     expect scene.report().last() == "TOTAL USD gifts=1 volume=1000 fees=40 saved=12"
@@ -481,7 +452,7 @@ test "a paused processor plays no part in savings, and takes no currency" {
 }
 
 test "pauses last through a restart, and their workers can still sign in" {
-  with_workers(everyone, () => {
+  with_everyone(() => {
     for processor in ["cedar", "birch"] { pause(processor) }
     restart(everyone)
     open_workers(everyone)
@@ -495,8 +466,8 @@ test "pauses last through a restart, and their workers can still sign in" {
 }
 
 test "a refused gift passes over a processor that has been paused since it was given" {
-  with_workers(everyone, () => {
-    reference = give()
+  with_everyone(() => {
+    reference = give_ten_dollars()
     pause("acorn")
     expect hear("birch") == ""
     expect say("birch", "REFUSED {reference}") == "OK"
@@ -507,7 +478,7 @@ test "a refused gift passes over a processor that has been paused since it was g
 }
 
 test "a tier outlasts a pause" {
-  with_workers(everyone, () => {
+  with_everyone(() => {
     pause("acorn")
     expect pay_by("birch", "big", 100_000) == "PAID big birch 3505"
     resume("acorn")
@@ -522,7 +493,7 @@ test "a tier outlasts a pause" {
 }
 
 test "only staff can pause or resume, and only a processor that has a plan" {
-  with_workers(everyone, () => {
+  with_everyone(() => {
     for command in ["PAUSE", "RESUME"] { expect say("tess", "{command} oak") == "ERR missing" }
     resume("acorn")
     request: Text = each("PAUSE birch", "RESUME birch", "PAUSED")
@@ -548,7 +519,7 @@ test "a processor can be paused with no worker, and resumed with no plan" {
 
 // Birch has a gift, and the page has seen its question. Returns the gift's reference.
 fn give_and_ask() -> Text {
-  reference = give()
+  reference = give_ten_dollars()
   expect say("birch", "ASK {reference} 1 code?") == "OK"
   expect hear("page") == "QUESTION g 1 code?"
   reference
@@ -560,7 +531,7 @@ fn recall_from_birch(reference: Str) {
 }
 
 test "a pause moves a donor to the next processor" {
-  with_workers(everyone, () => {
+  with_everyone(() => {
     reference = give_and_ask()
     recall_from_birch(reference)
     expect say("birch", "REFUSED {reference}") == "OK"
@@ -577,7 +548,7 @@ test "a pause moves a donor to the next processor" {
 }
 
 test "a recalled gift goes nowhere until its worker refuses it, even after a resume or a restart" {
-  with_workers(everyone, () => {
+  with_everyone(() => {
     reference = give_and_ask()
     recall_from_birch(reference)
     pause("birch")
@@ -620,7 +591,7 @@ test "a pause withdraws an answer that its worker was away for" {
 }
 
 test "a pause doesn't bring back a donor whose time is up" {
-  with_workers(everyone, () => {
+  with_everyone(() => {
     reference = give_and_ask()
     move_clock(5m)
     recall_from_birch(reference)
@@ -654,7 +625,7 @@ fn withdraw_question() -> Text {
 }
 
 test "a donor who walks away from a question that's withdrawn isn't charged elsewhere" {
-  with_workers(everyone, () => {
+  with_everyone(() => {
     reference = withdraw_question()
     keep_pending("birch", reference, 1m)
     if each(false, true) {
@@ -676,7 +647,7 @@ test "a donor who walks away from a question that's withdrawn isn't charged else
 }
 
 test "a withdrawn question no longer counts once its gift has moved in time" {
-  with_workers(everyone, () => {
+  with_everyone(() => {
     reference = withdraw_question()
     keep_pending("birch", reference, 3m)
     expect say("birch", "REFUSED {reference}") == "OK"
@@ -688,7 +659,7 @@ test "a withdrawn question no longer counts once its gift has moved in time" {
 }
 
 test "a question that was answered before a pause sets no limit" {
-  with_workers(everyone, () => {
+  with_everyone(() => {
     reference = give_and_ask()
     expect say("other", "PAGE secret-token-of-web\nANSWER g 1 1234") == "OK"
     pause("birch")
@@ -700,7 +671,7 @@ test "a question that was answered before a pause sets no limit" {
 }
 
 test "a pause doesn't send on a disputed gift" {
-  with_workers(everyone, () => {
+  with_everyone(() => {
     reference = dispute()
     pause("acorn")
     expect hear("acorn") == "CANCEL {reference}"
@@ -710,8 +681,8 @@ test "a pause doesn't send on a disputed gift" {
 }
 
 test "a pause doesn't cancel an attempt that staff have found charged" {
-  with_workers(everyone, () => {
-    reference = give()
+  with_everyone(() => {
+    reference = give_ten_dollars()
     disconnect("birch")
     is_paused_first = each(false, true)
     if is_paused_first { pause("birch") }
@@ -724,8 +695,8 @@ test "a pause doesn't cancel an attempt that staff have found charged" {
 }
 
 test "staff can end a gift that a paused processor holds, once its worker has gone" {
-  with_workers(everyone, () => {
-    reference = give()
+  with_everyone(() => {
+    reference = give_ten_dollars()
     recall_from_birch(reference)
     expect say("birch", "PENDING {reference}") == "OK"
     expect look("DOUBTS") == []

@@ -4,7 +4,7 @@ import tasks
 import server/scenarios {
   checkpoint, close, send_sigterm, set_disk_fault, start, wait, write_bytes, write_bytes_until,
 }
-import ./scene { hear, hear_charge, open_page, open_workers, report, say, with_relay }
+import ./scene { everyone, hear, hear_charge, open_page, open_workers, report, say, with_relay }
 
 with scenarios
 
@@ -134,7 +134,7 @@ test "whenever the relay is stopped, each gift is paid by the route that it woul
 
 test "in a stop's last second, an approval is saved, and a refusal waits for the restart" {
   with_relay(() => {
-    open_workers(["acorn", "birch", "cedar"])
+    open_workers(everyone)
     references = ["g", "h"].map(id => {
       expect say(id, "PAGE secret-token-of-web\nGIVE {id} 1000 USD t") == "OK"
       hear_charge("birch", "1000 USD t")

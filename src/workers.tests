@@ -1,7 +1,9 @@
 // Sends a worker's lines all at once, as a busy one does.
 import random
 import server/scenarios { close, set_disk_fault, wait, write_bytes }
-import ./scene { hear, hear_charge, open_page, open_workers, report, say, with_relay }
+import ./scene {
+  give_ten_dollars, hear, hear_charge, open_workers, report, say, with_relay, with_workers,
+}
 
 with scenarios
 
@@ -63,32 +65,26 @@ test "lines that arrive together share their syncs, and do what they would in tu
 }
 
 test "a worker's last lines are acted on, though it leaves before they're saved" {
-  with_relay(() => {
-    open_workers(["birch"])
-    open_page("page")
-    expect say("page", "GIVE g1 1000 USD tok") == ""
-    reference = hear_charge("birch", "1000 USD tok")
+  with_workers(["birch"], () => {
+    reference = give_ten_dollars()
     set_disk_fault(:slow(1s))
     _ = write_bytes("birch", "ASK {reference} 1 Code?\n", 1ms)
     _ = write_bytes("birch", "APPROVED {reference}\n", 1ms)
     close("birch")
     wait(5s)
-    expect hear("page") == "QUESTION g1 1 Code?"
-    expect say("page", "WAIT g1") == "PAID g1 birch 40"
+    expect hear("page") == "QUESTION g 1 Code?"
+    expect say("page", "WAIT g") == "PAID g birch 40"
   })
 }
 
 test "a line that ends the connection stops those after it, and not those before" {
-  with_relay(() => {
-    open_workers(["birch"])
-    open_page("page")
-    expect say("page", "GIVE g1 1000 USD tok") == ""
-    reference = hear_charge("birch", "1000 USD tok")
+  with_workers(["birch"], () => {
+    reference = give_ten_dollars()
     (last, replies): (Text, Text) =
       each(("HELLO", "OK\nERR unknown\n"), ("x".repeat(4_097), "OK\n"))
     received = write_bytes("birch", "ASK {reference} 1 Code?\n{last}\nAPPROVED {reference}\n", 1s)
     expect received.bytes() == replies.bytes and received.is_closed()
-    expect hear("page") == "QUESTION g1 1 Code?"
-    expect say("page", "WAIT g1") == "QUESTION g1 1 Code?"
+    expect hear("page") == "QUESTION g 1 Code?"
+    expect say("page", "WAIT g") == "QUESTION g 1 Code?"
   })
 }
