@@ -2,7 +2,9 @@
 // to go by those that are really there.
 import random
 import server/scenarios { close, DiskFault, set_disk_fault, wait }
-import ./scene { everyone, hear_charge, open_staff, open_workers, report, say, with_relay }
+import ./scene {
+  everyone, hear_charge, look, open_staff, open_workers, report, say, say_as_page, with_relay,
+}
 
 with scenarios
 
@@ -15,9 +17,7 @@ const workers: List<Worker> = [
   Worker { name: "cedar", own_gift: "500 EUR", fee: 70 },
 ]
 
-fn give(id: Str, money: Str = "1000 USD") {
-  _ = say(id, "PAGE secret-token-of-web\nGIVE {id} {money} t")
-}
+fn give(id: Str, money: Str = "1000 USD") { _ = say_as_page(id, "GIVE {id} {money} t") }
 
 // Returns the references of the gifts that the workers now have open.
 fn open_own_gifts() -> List<Text> {
@@ -30,7 +30,7 @@ fn open_own_gifts() -> List<Text> {
 }
 
 fn expect_stuck_unless_present(references: [Text], present: [Worker]) {
-  doubts = say("tess", "DOUBTS")
+  doubts = look("DOUBTS").join("\n")
   for at, worker in workers {
     expect doubts.contains(references[at]) == not present.has(worker)
     expect say("tess", "GIFT {references[at]}").contains("doubt=stuck") == not present.has(worker)

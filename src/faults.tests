@@ -1,12 +1,10 @@
 // Runs the real main through crashes, power failures and a bad disk. `simulate` tries each fault at
 // each write and sync in turn.
 import tasks
-import server/scenarios {
-  checkpoint, close, kill, power_loss, set_disk_fault, start, wait, write_bytes,
-}
+import server/scenarios { checkpoint, close, kill, set_disk_fault, start, wait, write_bytes }
 import ./scene {
-  hear, hear_charge, open_page, open_staff, open_workers, report, say, send_on_to_acorn,
-  start_with_quota, with_everyone, with_relay,
+  hear, hear_charge, look, open_page, open_staff, open_workers, report, restart, restart_with_quota,
+  say, say_as_page, say_as_staff, send_on_to_acorn, with_everyone, with_relay,
 }
 
 with scenarios
@@ -59,7 +57,7 @@ const workers: [Str] = ["birch", "acorn", "cedar"]
 
 // Sends a request on a new connection, and gives each worker a turn. Returns the page's reply.
 fn Processors.round(edit self, request: Str) -> Text {
-  var received = say("page", "PAGE secret-token-of-web\n{request}")
+  var received = say_as_page("page", request)
   for worker in workers { @work(worker) }
   received += hear("page")
   close("page")
@@ -128,15 +126,14 @@ test "a worker that leaves while syncs are failing plays no part in routes or sa
     reference = hear_charge(payee, "1000 USD t")
     expect say(payee, "APPROVED {reference}") == "OK"
     expect hear("page") == "PAID g {payee} {fee}"
-    expect say("tess", "FIND g web").lines() is ["OK 2", _, attempt]
-      and attempt.starts_with("ATTEMPT {payee} ")
+    expect look("FIND g web") is [_, attempt] and attempt.starts_with("ATTEMPT {payee} ")
     expect report().last() == "TOTAL USD gifts=1 volume=1000 fees={fee} saved={saved}"
   })
 }
 
 test "a gift that can't be saved uses no quota, and a full disk doesn't hide a full quota" {
   with_relay(() => {
-    start_with_quota("1")
+    restart_with_quota("1")
     open_page("page")
     open_page("other", "kiosk")
     expect say("page", "GIVE g 1000 USD t") == "UNROUTED g"
@@ -154,9 +151,7 @@ test "whatever fails, a gift goes no further once a worker has heard that its re
   with_everyone(() => {
     reference = send_on_to_acorn()
     reply = simulate(() => say("birch", "APPROVED {reference}"))
-    power_loss()
-    for connection in ["page", "acorn", "birch", "cedar"] { close(connection) }
-    start([])
+    restart(:power_loss, ["page", "acorn", "birch", "cedar"])
 
     // Any other reply leaves the worker to say it again.
     if reply != "ERR conflict" {
@@ -169,7 +164,7 @@ test "whatever fails, a gift goes no further once a worker has heard that its re
     expect say("acorn", "WORKER secret-token-of-acorn") == "OK\nCANCEL {reference}"
     expect say("acorn", "REFUSED {reference}") == "OK"
     expect hear("cedar") == ""
-    expect say("page", "PAGE secret-token-of-web\nWAIT g") == "OK\nDISPUTED g"
+    expect say_as_page("page", "WAIT g") == "OK\nDISPUTED g"
   })
 }
 
@@ -210,11 +205,8 @@ test "a contradiction about an ended gift is logged and has to be repeated, unti
     set_disk_fault(:ok)
     wait(5s)
     expect say("birch", "APPROVED {reference}") == "ERR conflict"
-    power_loss()
-    close("tess")
-    start([])
-    expect say("tess", "STAFF secret-token-of-tess\nGIFT {reference}")
-      .contains("said=REFUSED,APPROVED doubt=conflict")
+    restart(:power_loss, ["tess"])
+    expect say_as_staff("tess", "GIFT {reference}").contains("said=REFUSED,APPROVED doubt=conflict")
   })
 }
 
@@ -230,9 +222,7 @@ test "whatever fails, a finding that was confirmed is kept, and repeating it cou
   with_everyone(() => {
     reference = leave_stuck_at_acorn()
     (reply, told) = simulate(() => (say("tess", "SETTLE {reference} acorn CHARGED"), hear("page")))
-    power_loss()
-    for connection in ["page", "tess"] { close(connection) }
-    start([])
+    restart(:power_loss, ["page", "tess"])
 
     total = "TOTAL USD gifts=1 volume=1000 fees=52 saved=18"
     expect reply is "OK" | "" | "ERR down"
@@ -240,7 +230,7 @@ test "whatever fails, a finding that was confirmed is kept, and repeating it cou
     open_staff()
     expect say("tess", "SETTLE {reference} acorn CHARGED") == "OK"
     expect report().last() == total
-    expect say("page", "PAGE secret-token-of-web\nWAIT g") == "OK\nPAID g acorn 52"
+    expect say_as_page("page", "WAIT g") == "OK\nPAID g acorn 52"
   })
 }
 
@@ -284,7 +274,7 @@ test "an outcome that contradicts a finding is logged and has to be repeated, un
     set_disk_fault(:ok)
     wait(5s)
     expect say("acorn", "APPROVED {reference}") == "OK"
-    expect say("tess", "DOUBTS") == "OK 1\nGIFT {reference} CLOSED 1000 USD g web"
+    expect look("DOUBTS") == ["GIFT {reference} CLOSED 1000 USD g web"]
   })
 }
 
@@ -292,12 +282,10 @@ test "whatever fails, a pause that was confirmed is kept, along with its cancell
   with_everyone(() => {
     reference = send_on_to_acorn()
     (reply, order) = simulate(() => (say("tess", "PAUSE acorn"), hear("acorn")))
-    power_loss()
-    for connection in ["acorn", "tess"] { close(connection) }
-    start([])
+    restart(:power_loss, ["acorn", "tess"])
 
     open_staff()
-    is_paused = say("tess", "PAUSED") == "OK 1\nacorn"
+    is_paused = look("PAUSED") == ["acorn"]
     expect reply is "OK" | "" | "ERR down"
     expect is_paused or (reply != "OK" and not order.contains("CANCEL"))
     expect say("acorn", "WORKER secret-token-of-acorn")
@@ -310,13 +298,11 @@ test "whatever fails, a resume that was confirmed is kept" {
     open_staff()
     expect say("tess", "PAUSE birch") == "OK"
     reply = simulate(() => say("tess", "RESUME birch"))
-    power_loss()
-    close("tess")
-    start([])
+    restart(:power_loss, ["tess"])
 
     open_staff()
     expect reply is "OK" | "" | "ERR down"
-    if reply == "OK" { expect say("tess", "PAUSED") == "OK 0" }
+    if reply == "OK" { expect look("PAUSED") == [] }
   })
 }
 
@@ -444,9 +430,9 @@ test "the time that a pause takes to save doesn't make a prompt worker silent" {
     expect write_bytes("acorn", "", 15s).bytes() == "CANCEL {reference}\n".bytes
     expect hear("tess") == "OK"
     wait(1s)
-    expect say("tess", "DOUBTS") == "OK 0" and not since.was_logged("silent")
+    expect look("DOUBTS") == [] and not since.was_logged("silent")
 
     wait(10s)
-    expect say("tess", "DOUBTS").starts_with("OK 1") and since.was_logged("silent")
+    expect look("DOUBTS").size == 1 and since.was_logged("silent")
   })
 }

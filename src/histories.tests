@@ -3,8 +3,8 @@
 // could do. relay.tests checks the choice of routes.
 import random
 import sim
-import server/scenarios { checkpoint, close, kill, move_clock, power_loss, start, wait }
-import ./scene { report, say, this_month, with_relay }
+import server/scenarios { checkpoint, close, move_clock, wait }
+import ./scene { report, restart, say, say_as_page, say_as_staff, Shutdown, this_month, with_relay }
 
 with scenarios
 
@@ -197,7 +197,7 @@ fn Clients.contradict(edit self, index: Size, edit rng: random.Rng) {
 
 // Sends a request on a new connection, and returns the reply if there's one at once.
 fn Clients.request(edit self, index: Size, line: Str) -> Text {
-  received = say("page", "PAGE secret-token-of-{page_of(index)}\n{line}")
+  received = say_as_page("page", line, page_of(index))
   close("page")
   @note(page_of(index), [received])
   reply = copy received.trim_prefix("OK").trim()
@@ -253,7 +253,7 @@ fn Clients.answer(edit self, index: Size) {
 
 // Sends a request on a new connection, and returns the lines of its reply.
 fn Clients.ask_as_staff(edit self, line: Str) -> List<Text> {
-  received = say("staff", "STAFF secret-token-of-tess\n{line}")
+  received = say_as_staff("staff", line)
   close("staff")
   @note("staff", received.lines())
   received.lines()[1..].map(each => copy each)
@@ -317,10 +317,9 @@ fn Clients.check_statement(edit self, worker: Str, reported: [Text]) -> Int {
 
 // ## Histories
 
-fn Clients.restart(edit self, has_lost_power: Bool) {
-  if has_lost_power { power_loss() } else { kill() }
+fn Clients.restart(edit self, shutdown: Shutdown) {
+  restart(shutdown)
   for worker in workers { @disconnect(worker) }
-  start([])
 }
 
 fn Clients.take_random_step(edit self, edit rng: random.Rng) {
@@ -348,7 +347,7 @@ fn Clients.take_random_step(edit self, edit rng: random.Rng) {
     30 => @pause(holder)
     31..=33 => @resume(anyone)
     else => {
-      @restart(rng.below(2) == 0)
+      @restart(if rng.below(2) == 0 { :power_loss } else { :kill })
       for worker in workers {
         if rng.below(4) > 0 { @connect(worker) }
       }
@@ -364,7 +363,7 @@ fn Clients.take_random_step(edit self, edit rng: random.Rng) {
 // Every worker comes back and approves what it still has. Then every gift has to have ended, and
 // the books have to add up to what was charged, at the fees that the pages were told.
 fn Clients.finish(edit self) {
-  @restart(has_lost_power: true)
+  @restart(:power_loss)
   for worker in workers { @connect(worker) }
 
   var paid = 0, volume = 0

@@ -1,13 +1,14 @@
 // These tests run the real main on a simulated network, disk and clock.
 import tasks
 import server/scenarios {
-  checkpoint, close, day, kill, move_clock, power_loss, send_sigterm, start, wait, write_bytes,
+  checkpoint, close, day, move_clock, power_loss, send_sigterm, start, wait, write_bytes,
   write_file,
 }
 import ./sample
 import ./scene {
-  give_ten_dollars, hear, hear_charge, move_to_before_midnight, open_page, open_workers, report,
-  say, send_on_to_acorn, start_with_quota, this_month, with_everyone, with_relay, with_workers,
+  everyone, give_ten_dollars, hear, hear_charge, move_to_before_midnight, open_page, open_workers,
+  report, restart, restart_with_quota, restart_without, say, say_as_staff, send_on_to_acorn,
+  Shutdown, this_month, with_everyone, with_relay, with_workers,
 }
 
 with scenarios
@@ -62,9 +63,7 @@ test "an id names one gift of one page, even after a power failure" {
     open_page("page")
     expect say("page", "GIVE g 1000 USD t") == "UNROUTED g"
 
-    power_loss()
-    close("page")
-    start([])
+    restart(:power_loss, ["page"])
     open_page("page")
     expect say("page", "GIVE g 1001 USD t") == "ERR conflict"
     expect say("page", "GIVE g 1000 EUR t") == "ERR conflict"
@@ -83,7 +82,7 @@ test "a gift goes to the cheapest worker, and its page is told the fee" {
     expect hear("page") == "PAID g birch 40"
     expect say("page", "GIVE g 1000 USD t") == "PAID g birch 40"
     expect say("page", "WAIT g") == "PAID g birch 40"
-    expect ["acorn", "birch", "cedar"].all(worker => hear(worker) == "")
+    expect everyone.all(worker => hear(worker) == "")
 
     open_page("other", "kiosk")
     expect say("other", "WAIT g") == "ERR missing"
@@ -152,11 +151,8 @@ test "of routes that cost the same, the first in the rates file wins" {
 
     plans = sample.parsed_rates().plans.sorted_by(plan => plan.processor != "birch")
     write_file("rates.json", json.encode(Rates { plans }))
-    send_sigterm()
-    for connection in ["page", "acorn", "birch", "cedar"] { close(connection) }
-    start([])
-    open_page("page")
-    open_workers(["acorn", "birch", "cedar"])
+    restart_without(everyone, :sigterm)
+    open_workers(everyone)
     expect say("page", "GIVE h 1923 USD t") == ""
     expect say("birch", "APPROVED {hear_charge("birch", "1923 USD t")}") == "OK"
     expect hear("page") == "PAID h birch 72"
@@ -201,7 +197,7 @@ test "pages that send the same gift at once cause one charge" {
 
 test "a page's new gifts stop at its quota until midnight, even after a restart" {
   with_relay(() => {
-    start_with_quota("2")
+    restart_with_quota("2")
     move_to_before_midnight(1m)
     since = checkpoint()
     open_page("page")
@@ -215,9 +211,7 @@ test "a page's new gifts stop at its quota until midnight, even after a restart"
     open_page("other", "kiosk")
     expect say("other", "GIVE c 1000 USD t") == "UNROUTED c"
 
-    kill()
-    close("page")
-    start([])
+    restart(:kill, ["page"])
     open_page("page")
     expect say("page", "GIVE c 1000 USD t") == "ERR busy"
     logged = since.log_lines().filter(line => line.contains("quota"))
@@ -238,15 +232,13 @@ test "a new quota applies to the day's count so far" {
       expect say("page", "GIVE {id} 1000 USD t") == "UNROUTED {id}"
     }
 
-    close("page")
-    start_with_quota("2")
+    restart_with_quota("2", ["page"])
     open_page("page")
     expect say("page", "GIVE d 1000 USD t") == "ERR busy"
     expect say("page", "GIVE c 1000 USD t") == "UNROUTED c"
     expect not since.was_logged("quota")
 
-    close("page")
-    start_with_quota("4")
+    restart_with_quota("4", ["page"])
     open_page("page")
     expect say("page", "GIVE d 1000 USD t") == "UNROUTED d"
     expect say("page", "GIVE e 1000 USD t") == "ERR busy"
@@ -256,7 +248,7 @@ test "a new quota applies to the day's count so far" {
 
 test "a page that has reached its quota can still see an open gift through" {
   with_relay(() => {
-    start_with_quota("1")
+    restart_with_quota("1")
     open_page("page")
     open_workers(["birch"])
     reference = give_ten_dollars()
@@ -297,9 +289,7 @@ test "a canceled attempt is still canceled after a crash, and is paid if it's ap
   with_everyone(() => {
     reference = send_on_to_acorn()
     expect say("birch", "APPROVED {reference}") == "ERR conflict"
-    if each(false, true) { power_loss() } else { kill() }
-    for connection in ["page", "acorn"] { close(connection) }
-    start([])
+    restart(each(Shutdown.kill, Shutdown.power_loss), ["page", "acorn"])
 
     expect say("acorn", "WORKER secret-token-of-acorn") == "OK\nCANCEL {reference}"
     expect say("acorn", "APPROVED {reference}") == "OK"
@@ -415,8 +405,7 @@ test "the report adds up the fees paid and saved, by route and by currency" {
     _ = give_through("acorn", "j", "10000 USD", "APPROVED")
     _ = give_through("cedar", "k", "1000 EUR", "APPROVED")
 
-    power_loss()
-    start([])
+    restart(:power_loss)
     expect report() == [
       "ROUTE cedar EUR gifts=1 volume=1000 fees=39 saved=0",
       "ROUTE acorn USD gifts=1 volume=10000 fees=250 saved=180",
@@ -424,7 +413,7 @@ test "the report adds up the fees paid and saved, by route and by currency" {
       "TOTAL EUR gifts=1 volume=1000 fees=39 saved=0",
       "TOTAL USD gifts=3 volume=11500 fees=313 saved=237",
     ]
-    expect say("staff", "STAFF secret-token-of-tess\nREPORT 2027-13") == "OK\nERR bad"
+    expect say_as_staff("staff", "REPORT 2027-13") == "OK\nERR bad"
   })
 }
 
@@ -499,10 +488,7 @@ test "after a mishap the same worker is asked, and isn't told to charge again" {
         expect hear("page") == "PENDING g"
         start([])
       }
-      :power_fails => {
-        power_loss()
-        start([])
-      }
+      :power_fails => restart(:power_loss)
     }
 
     for connection in ["page", "acorn", "birch"] { close(connection) }
@@ -592,8 +578,7 @@ test "an answer is kept for a worker that's away, and repeated until it replies"
     close("birch")
     expect say("page", "ANSWER g 1 1234") == ""
 
-    power_loss()
-    start([])
+    restart(:power_loss)
     expect say("birch", "WORKER secret-token-of-birch") == "OK\nANSWER {reference} 1 1234"
     wait(11s)
     expect hear("birch") == "ANSWER {reference} 1 1234"
@@ -753,7 +738,7 @@ test "the relay doesn't start with a quota that isn't a whole number from 1" {
   with_relay(() => {
     send_sigterm()
     since = checkpoint()
-    start_with_quota(each("0", "-1", "1.5", "1e3", "ten", ""))
+    restart_with_quota(each("0", "-1", "1.5", "1e3", "ten", ""))
     wait(1s)
     expect since.exit_codes() == [2]
     expect since.was_logged("--daily-gifts")
@@ -763,9 +748,8 @@ test "the relay doesn't start with a quota that isn't a whole number from 1" {
 test "new rates leave an open attempt's fee alone, and a retired processor can still settle" {
   with_everyone(() => {
     reference = give_ten_dollars()
-    send_sigterm()
     write_file("rates.json", `{"plans": []}`)
-    start([])
+    restart(:sigterm)
     expect say("birch again", "WORKER secret-token-of-birch") == "OK\nCHECK {reference}"
     expect say("birch again", "APPROVED {reference}") == "OK"
 

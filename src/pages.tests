@@ -1,8 +1,8 @@
 // Pages send random requests from several connections at once, over several days and restarts.
 import random
 import tasks
-import server/scenarios { checkpoint, close, day, kill, move_clock, power_loss, start }
-import ./scene { move_to_before_midnight, open_page, say, start_with_quota, with_relay }
+import server/scenarios { checkpoint, close, day, move_clock }
+import ./scene { move_to_before_midnight, open_page, restart, restart_with_quota, say, with_relay }
 
 with scenarios
 
@@ -62,7 +62,7 @@ test "each page gets just its quota each day, whatever it and the others send" (
   var rng = random.new(seed), histories = pages.map(_ => History {}), today = 0
   quota = 1 + rng.below(6)
   with_relay(() => {
-    start_with_quota("{quota}")
+    restart_with_quota("{quota}")
     move_to_before_midnight(12h)
     since = checkpoint()
     open_connections(has_restarted: false)
@@ -87,8 +87,7 @@ test "each page gets just its quota each day, whatever it and the others send" (
           move_clock(day * days)
         }
         1 => {
-          if rng.below(2) == 0 { kill() } else { power_loss() }
-          start([])
+          restart(if rng.below(2) == 0 { :kill } else { :power_loss })
           open_connections(has_restarted: true)
         }
         else => {}

@@ -1,6 +1,6 @@
 // Helpers for the tests that run the real main on a simulated network, disk and clock.
 import time
-import server/scenarios { close, day, move_clock, start, write_bytes }
+import server/scenarios { close, day, kill, move_clock, power_loss, start, write_bytes }
 import ./main
 import ./sample
 
@@ -35,9 +35,34 @@ pub fn with_workers(workers: [Str], scenario: fn()) {
 
 pub fn with_everyone(scenario: fn()) { with_workers(everyone, scenario) }
 
-// Starts the relay again, with this as each page's daily quota.
-pub fn start_with_quota(quota: Str) {
-  start(["--listen", "127.0.0.1:8090", "--rates", "rates.json", "--daily-gifts", quota])
+// ## Restarting
+
+pub type Shutdown = sigterm | kill | power_loss
+
+// Ends the relay and starts it again, with any new arguments. These connections are closed, so that
+// their names can be used for new ones.
+pub fn restart(shutdown: Shutdown, connections: [Str] = [], arguments: [Text] = []) {
+  match shutdown {
+    :sigterm => {}  // `start` sends it, if the relay is running.
+    :kill => kill()
+    :power_loss => power_loss()
+  }
+
+  start(arguments)
+  for connection in connections { close(connection) }
+}
+
+// Restarts the relay that `with_workers` began. The page and tess sign in again, and these workers
+// are left for the test to bring back.
+pub fn restart_without(workers: [Str], shutdown: Shutdown = :kill, arguments: [Text] = []) {
+  restart(shutdown, ["page", "tess"], arguments)
+  for worker in workers { close(worker) }
+  open_page_and_staff()
+}
+
+pub fn restart_with_quota(quota: Str, connections: [Str] = []) {
+  arguments: List<Text> = ["--listen", "127.0.0.1:8090", "--rates", "rates.json"]
+  restart(:sigterm, connections, arguments + ["--daily-gifts", quota])
 }
 
 // ## Time
@@ -70,6 +95,16 @@ pub fn open_page(connection: Str, page: Str = "web") {
 // Opens a new connection as tess, who is the member of staff.
 pub fn open_staff(connection: Str = "tess") {
   expect say(connection, "STAFF secret-token-of-tess") == "OK"
+}
+
+// These two sign in on a new connection and send the lines, all in one write. What they return
+// begins with the reply to the sign-in.
+pub fn say_as_page(connection: Str, lines: Str, page: Str = "web") -> Text {
+  say(connection, "PAGE secret-token-of-{page}\n{lines}")
+}
+
+pub fn say_as_staff(connection: Str, lines: Str) -> Text {
+  say(connection, "STAFF secret-token-of-tess\n{lines}")
 }
 
 pub fn open_page_and_staff() {
@@ -112,11 +147,18 @@ pub fn send_on_to_acorn() -> Text {
 
 // ## Staff
 
-// Returns the lines of the report for a month, or else for this one.
-pub fn report(month: time.YearMonth? = none) -> List<Text> {
-  expect say("staff", "STAFF secret-token-of-tess") == "OK"
-  lines = say("staff", "REPORT {month else this_month()}").lines().map(line => copy line)
-  close("staff")
+// Returns the lines that follow `OK n`.
+pub fn look(request: Str, connection: Str = "tess") -> List<Text> {
+  lines = say(connection, request).lines().map(line => copy line)
   expect lines.first() == "OK {lines.size - 1}"
   copy lines[1..]
+}
+
+// Returns the lines of the report for a month, or else for this one. It has a connection of its
+// own.
+pub fn report(month: time.YearMonth? = none) -> List<Text> {
+  open_staff("reporter")
+  lines = look("REPORT {month else this_month()}", "reporter")
+  close("reporter")
+  lines
 }

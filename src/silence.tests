@@ -3,7 +3,9 @@
 import random
 import tasks
 import server/scenarios { checkpoint, set_disk_fault, wait, write_bytes }
-import ./scene { hear_charge, open_staff, open_workers, say, with_relay }
+import ./scene {
+  hear_charge, look, open_staff, open_workers, say, say_as_page, say_as_staff, with_relay,
+}
 
 with scenarios
 
@@ -32,15 +34,15 @@ test "a worker is silent only for its own delay, however long the relay takes" (
   with_relay(() => {
     since = checkpoint()
     open_workers(["birch"])
-    expect say("first", "PAGE secret-token-of-web\nGIVE first 1000 USD t") == "OK"
+    expect say_as_page("first", "GIVE first 1000 USD t") == "OK"
     for step in 0..6 {
       if rng.below(2) == 0 {
         set_disk_fault(:slow(1s * (1 + rng.below(25))), optional: true)
       }
 
       _ = match rng.below(4) {
-        0 => say("s{step}", "STAFF secret-token-of-tess\nPAUSE birch\nRESUME birch")
-        else => say("p{step}", "PAGE secret-token-of-web\nGIVE g{step} 1000 USD t")
+        0 => say_as_staff("s{step}", "PAUSE birch\nRESUME birch")
+        else => say_as_page("p{step}", "GIVE g{step} 1000 USD t")
       }
 
       for _ in 0..rng.below(3) { birch.work() }
@@ -68,13 +70,13 @@ test "a worker that stops reading is silent, though its orders can't all be sent
 
     // A scene's connection holds 64 KB.
     _ = tasks.map_index(300, page => {
-      say("p{page}", "PAGE secret-token-of-web\nGIVE g{page} 1000 USD {"t".repeat(256)}")
+      say_as_page("p{page}", "GIVE g{page} 1000 USD {"t".repeat(256)}")
     })
 
     wait(8s)
-    expect say("tess", "DOUBTS") == "OK 0"
+    expect look("DOUBTS") == []
     wait(4s)
-    expect say("tess", "DOUBTS").starts_with("OK 300\n")
+    expect look("DOUBTS").size == 300
   })
 }
 
@@ -82,7 +84,7 @@ test "a reply that waits behind other reports isn't late, but a flood of pings i
   with_relay(() => {
     open_workers(["birch"])
     references = ["g1", "g2"].map(id => {
-      expect say(id, "PAGE secret-token-of-web\nGIVE {id} 1000 USD t") == "OK"
+      expect say_as_page(id, "GIVE {id} 1000 USD t") == "OK"
       hear_charge("birch", "1000 USD t")
     })
 

@@ -1,28 +1,13 @@
 // Runs the real main, with tess as the member of staff.
 import time
-import server/scenarios { close, day, kill, move_clock, start, wait, write_bytes, write_file }
+import server/scenarios { close, day, move_clock, start, wait, write_bytes, write_file }
 import ./scene {
-  everyone, give_ten_dollars, hear, hear_charge, open_page, open_page_and_staff, open_workers, say,
-  send_on_to_acorn, this_month, with_disk, with_everyone, with_workers,
+  everyone, give_ten_dollars, hear, hear_charge, look, open_page, open_page_and_staff, open_workers,
+  restart, restart_without, say, say_as_page, send_on_to_acorn, this_month, with_disk,
+  with_everyone, with_workers,
 }
 
 with scenarios
-
-// Kills the relay, which had these workers connected, and starts it again without them.
-fn restart(workers: [Str]) {
-  kill()
-  for connection in ["page", "tess"] { close(connection) }
-  for worker in workers { close(worker) }
-  start([])
-  open_page_and_staff()
-}
-
-// Returns the lines that follow `OK n`.
-fn look(request: Str) -> List<Text> {
-  lines = say("tess", request).lines().map(line => copy line)
-  expect lines.first() == "OK {lines.size - 1}"
-  copy lines[1..]
-}
 
 // Returns what staff see of this worker's attempt, from `said` on.
 fn attempt_of(worker: Str, reference: Str) -> Text {
@@ -67,10 +52,7 @@ test "staff find a donor's gift by its id or its reference" {
 
 test "a page's name is the rest of the line" {
   with_workers([], () => {
-    close("page")
-    close("tess")
-    start(["PAGE_TOKENS=zoë's  big appeal:secret-token-of-web"])
-    open_page_and_staff()
+    restart_without([], :sigterm, ["PAGE_TOKENS=zoë's  big appeal:secret-token-of-web"])
     expect say("page", "GIVE g 1000 USD t") == "UNROUTED g"
     expect look("FIND g zoë's  big appeal") is [line]
       and line.ends_with(" UNROUTED 1000 USD g zoë's  big appeal")
@@ -140,11 +122,11 @@ test "each different outcome is saved once, even after the gift has ended" {
     }
 
     expect say("birch", "REFUSED {reference}") == "OK"
-    restart(["birch"])
+    restart_without(["birch"])
     expect attempt_of("birch", reference)
       == "said=REFUSED,DECLINED,APPROVED doubt=conflict found=none"
     expect say("page", "WAIT g") == "UNROUTED g"
-    expect look("REPORT {this_month()}") == []
+    expect scene.report() == []
   })
 }
 
@@ -159,7 +141,7 @@ test "each gift in doubt is listed once, in order, from after any word" {
     routes = [("acorn", "9000 USD"), ("birch", "1000 USD"), ("cedar", "1000 EUR")]
     for id in 0..9 {
       (worker, money) = routes[id % 3]
-      expect say("page{id}", "PAGE secret-token-of-web\nGIVE {id} {money} t") == "OK"
+      expect say_as_page("page{id}", "GIVE {id} {money} t") == "OK"
       reference = hear_charge(worker, "{money} t")
       if worker != "birch" { lines.push("GIFT {reference} PENDING {money} {id} web") }
     }
@@ -180,7 +162,7 @@ test "each gift in doubt is listed once, in order, from after any word" {
 test "a worker that has returned is silent until it has reported on every attempt" {
   with_everyone(() => {
     first = give_ten_dollars()
-    expect say("other", "PAGE secret-token-of-web\nGIVE h 1000 USD t") == "OK"
+    expect say_as_page("other", "GIVE h 1000 USD t") == "OK"
     second = hear_charge("birch", "1000 USD t")
     close("birch")
     orders = say("birch", "WORKER secret-token-of-birch")
@@ -189,7 +171,7 @@ test "a worker that has returned is silent until it has reported on every attemp
     expect say("birch", "PENDING {first}") == "OK"
     expect look("DOUBTS")
       == ["GIFT {first} PENDING 1000 USD g web", "GIFT {second} PENDING 1000 USD h web"].sorted()
-    expect say("third", "PAGE secret-token-of-web\nGIVE i 1000 USD t") == "OK"
+    expect say_as_page("third", "GIVE i 1000 USD t") == "OK"
     expect say("acorn", "APPROVED {hear_charge("acorn", "1000 USD t")}") == "OK"
     expect hear("third") == "PAID i acorn 52"
 
@@ -204,8 +186,8 @@ test "a gift is stuck even if its processor has left the settings" {
   with_workers(["birch"], () => {
     reference = give_ten_dollars()
     write_file("rates.json", `{"plans": []}`)
-    start(["WORKER_TOKENS=acorn:secret-token-of-acorn"])
-    restart(["birch"])
+    restart(:sigterm, arguments: ["WORKER_TOKENS=acorn:secret-token-of-acorn"])
+    restart_without(["birch"])
     expect look("DOUBTS") == ["GIFT {reference} PENDING 1000 USD g web"]
   })
 }
@@ -231,7 +213,7 @@ test "money that was taken in a dispute reaches the report, and can leave it aga
     expect look("DOUBTS") == ["GIFT {reference} DISPUTED 1000 USD g web"]
     for _ in 0..2 { settle(reference, "birch CHARGED") }
 
-    restart(everyone)
+    restart_without(everyone)
     open_workers(["birch"])
     expect say("birch", "APPROVED {reference}") == "ERR conflict"
     expect say("birch", "REFUSED {reference}") == "OK"
@@ -275,7 +257,7 @@ test "a finding changes the report of the month in which its attempt began" {
     move_clock(24h)
     expect say("birch", "APPROVED {reference}") == "ERR conflict"
 
-    restart(["birch"])
+    restart_without(["birch"])
     expect look("DOUBTS") == ["GIFT {reference} UNROUTED 1000 USD g web"]
     settle(reference, "birch CHARGED")
     expect look("REPORT 2027-01").last() == "TOTAL USD gifts=1 volume=1000 fees=40 saved=0"
@@ -303,7 +285,7 @@ test "staff close a gift whose worker is gone, and its refusal sends the gift no
     expect say("page", "WAIT g") == "CLOSED g"
     expect say("page", "ANSWER g 1 1234") == "ERR stale"
 
-    restart(["acorn", "cedar"])
+    restart_without(["acorn", "cedar"])
     open_workers(["acorn", "cedar"])
     expect say("birch", "WORKER secret-token-of-birch") == "OK\nCANCEL {reference}"
     expect say("birch", "REFUSED {reference}") == "OK"
@@ -402,8 +384,7 @@ test "a long statement comes in parts, which add up to its line of the report" {
     expect items.size == 1_001 and look(request) == items[..1_000]
     expect look("{request} {items[999].words().list()[1]}") == items[1_000..]
     expect look("{request} {items[1_000].words().list()[1]}") == []
-    expect look("REPORT {this_month()}").first()
-      == "ROUTE acorn USD gifts=1001 volume=1001000 fees=52052 saved=0"
+    expect scene.report().first() == "ROUTE acorn USD gifts=1001 volume=1001000 fees=52052 saved=0"
 
     for other in ["0000-01 acorn USD", "{this_month()} acor USD", "{this_month()} acorn EUR"] {
       expect look("STATEMENT {other}") == []
@@ -454,7 +435,7 @@ test "a paused processor plays no part in savings, and takes no currency" {
 test "pauses last through a restart, and their workers can still sign in" {
   with_everyone(() => {
     for processor in ["cedar", "birch"] { pause(processor) }
-    restart(everyone)
+    restart_without(everyone)
     open_workers(everyone)
     expect look("PAUSED") == ["birch", "cedar"]
 
@@ -506,7 +487,7 @@ test "a processor can be paused with no worker, and resumed with no plan" {
   with_workers([], () => {
     pause("birch")
     write_file("rates.json", `{"plans": []}`)
-    restart([])
+    restart_without([])
     pause("birch")
     expect look("PAUSED") == ["birch"]
     resume("birch")
@@ -557,7 +538,7 @@ test "a recalled gift goes nowhere until its worker refuses it, even after a res
     wait(11s)
     expect hear("birch") == "CANCEL {reference}" and hear("acorn") == ""
 
-    restart(everyone)
+    restart_without(everyone)
     move_clock(4m)
     open_workers(["acorn", "cedar"])
     expect say("birch", "WORKER secret-token-of-birch") == "OK\nCANCEL {reference}"
@@ -579,7 +560,7 @@ test "a pause withdraws an answer that its worker was away for" {
   with_workers(["birch"], () => {
     reference = give_and_ask()
     disconnect("birch")
-    expect say("other", "PAGE secret-token-of-web\nANSWER g 1 1234") == "OK"
+    expect say_as_page("other", "ANSWER g 1 1234") == "OK"
     pause("birch")
     expect say("page", "ANSWER g 1 1234") == "ERR stale"
 
@@ -630,7 +611,7 @@ test "a donor who walks away from a question that's withdrawn isn't charged else
     keep_pending("birch", reference, 1m)
     if each(false, true) {
       resume("birch")
-      restart(everyone)
+      restart_without(everyone)
       open_workers(["acorn", "cedar"])
       expect say("birch", "WORKER secret-token-of-birch\nPENDING {reference}")
         == "OK\nCANCEL {reference}\nOK"
@@ -661,7 +642,7 @@ test "a withdrawn question no longer counts once its gift has moved in time" {
 test "a question that was answered before a pause sets no limit" {
   with_everyone(() => {
     reference = give_and_ask()
-    expect say("other", "PAGE secret-token-of-web\nANSWER g 1 1234") == "OK"
+    expect say_as_page("other", "ANSWER g 1 1234") == "OK"
     pause("birch")
     keep_pending("birch", reference, 10m)
     expect say("birch", "REFUSED {reference}") == "OK"
@@ -748,7 +729,7 @@ test "in a gift that was disputed before, each attempt but the last is in confli
       expect doubts_of("ended") == "DISPUTED doubt=conflict doubt=conflict doubt=none"
       expect doubts_of("open") == "PENDING doubt=conflict doubt=stuck"
       expect look("DOUBTS").size == 3
-      restart([])
+      restart_without([])
     }
   )
 }
@@ -757,7 +738,7 @@ test "a processor can be paused while it has a gift from old data" {
   with_old_data(() => {
     expect look("PAUSED") == []
     pause("acorn")
-    restart([])
+    restart_without([])
     expect look("PAUSED") == ["acorn"]
     expect doubts_of("open") == "PENDING doubt=conflict doubt=stuck"
   })

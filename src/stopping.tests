@@ -4,7 +4,9 @@ import tasks
 import server/scenarios {
   checkpoint, close, send_sigterm, set_disk_fault, start, wait, write_bytes, write_bytes_until,
 }
-import ./scene { everyone, hear, hear_charge, open_page, open_workers, report, say, with_relay }
+import ./scene {
+  everyone, hear, hear_charge, open_page, open_workers, report, say, say_as_page, with_relay,
+}
 
 with scenarios
 
@@ -136,7 +138,7 @@ test "in a stop's last second, an approval is saved, and a refusal waits for the
   with_relay(() => {
     open_workers(everyone)
     references = ["g", "h"].map(id => {
-      expect say(id, "PAGE secret-token-of-web\nGIVE {id} 1000 USD t") == "OK"
+      expect say_as_page(id, "GIVE {id} 1000 USD t") == "OK"
       hear_charge("birch", "1000 USD t")
     })
 

@@ -2,7 +2,8 @@
 import random
 import server/scenarios { close, set_disk_fault, wait, write_bytes }
 import ./scene {
-  give_ten_dollars, hear, hear_charge, open_workers, report, say, with_relay, with_workers,
+  give_ten_dollars, hear, hear_charge, open_workers, report, say, say_as_page, with_relay,
+  with_workers,
 }
 
 with scenarios
@@ -27,7 +28,7 @@ fn play(seed: u64, send: fn([Text]) -> Text) -> List<Text> {
   with_relay(() => {
     open_workers(["acorn", "birch"])
     references = List.filled_by(gift_count, gift => {
-      expect say("giver{gift}", "PAGE secret-token-of-web\nGIVE g{gift} 1000 USD tok") == "OK"
+      expect say_as_page("giver{gift}", "GIVE g{gift} 1000 USD tok") == "OK"
       hear_charge("birch", "1000 USD tok")
     })
 
@@ -35,7 +36,7 @@ fn play(seed: u64, send: fn([Text]) -> Text) -> List<Text> {
     seen.push(send(lines))
     orders = hear("acorn")
     for gift, reference in references {
-      seen.push(say("asker{gift}", "PAGE secret-token-of-web\nWAIT g{gift}"))
+      seen.push(say_as_page("asker{gift}", "WAIT g{gift}"))
       seen.push("{orders.count("CHARGE {reference}")} charges")
     }
 
