@@ -1,6 +1,6 @@
 // Helpers for the tests that run the real main on a simulated network, disk and clock.
 import time
-import server/scenarios { close, day, kill, move_clock, power_loss, start, write_bytes }
+import server/scenarios { close, day, kill, move_clock, power_loss, start, wait, write_bytes }
 import ./main
 import ./sample
 
@@ -119,6 +119,12 @@ pub fn open_workers(processors: [Str]) {
   }
 }
 
+// Returns once the relay has noticed.
+pub fn disconnect(worker: Str) {
+  close(worker)
+  wait(1s)
+}
+
 // ## Gifts
 
 // Expects the worker to have been sent exactly one order, to charge this donation. Returns its
@@ -145,6 +151,14 @@ pub fn send_on_to_acorn() -> Text {
   reference
 }
 
+// Birch refuses a gift and takes that back, so acorn is told to cancel. Returns its reference.
+pub fn dispute() -> Text {
+  reference = send_on_to_acorn()
+  expect say("birch", "APPROVED {reference}") == "ERR conflict"
+  expect hear("acorn") == "CANCEL {reference}"
+  reference
+}
+
 // ## Staff
 
 // Returns the lines that follow `OK n`.
@@ -162,3 +176,9 @@ pub fn report(month: time.YearMonth? = none) -> List<Text> {
   close("reporter")
   lines
 }
+
+pub fn settle(reference: Str, finding: Str) {
+  expect say("tess", "SETTLE {reference} {finding}") == "OK"
+}
+
+pub fn pause(processor: Str) { expect say("tess", "PAUSE {processor}") == "OK" }

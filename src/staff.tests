@@ -1,10 +1,10 @@
-// Runs the real main, with tess as the member of staff.
+// Staff look up gifts and doubts, record findings and read statements.
 import time
-import server/scenarios { close, day, move_clock, start, wait, write_bytes, write_file }
+import server/scenarios { close, day, move_clock, wait, write_bytes, write_file }
 import ./scene {
-  everyone, give_ten_dollars, hear, hear_charge, look, open_page, open_page_and_staff, open_workers,
-  restart, restart_without, say, say_as_page, send_on_to_acorn, this_month, with_disk,
-  with_everyone, with_workers,
+  disconnect, dispute, everyone, give_ten_dollars, hear, hear_charge, look, open_page, open_workers,
+  restart, restart_without, say, say_as_page, send_on_to_acorn, settle, this_month, with_everyone,
+  with_workers,
 }
 
 with scenarios
@@ -194,18 +194,6 @@ test "a gift is stuck even if its processor has left the settings" {
 
 // ## Findings
 
-fn settle(reference: Str, finding: Str) {
-  expect say("tess", "SETTLE {reference} {finding}") == "OK"
-}
-
-// Birch refuses a gift and takes that back, so acorn is told to cancel. Returns its reference.
-fn dispute() -> Text {
-  reference = send_on_to_acorn()
-  expect say("birch", "APPROVED {reference}") == "ERR conflict"
-  expect hear("acorn") == "CANCEL {reference}"
-  reference
-}
-
 test "money that was taken in a dispute reaches the report, and can leave it again" {
   with_everyone(() => {
     reference = dispute()
@@ -266,11 +254,6 @@ test "a finding changes the report of the month in which its attempt began" {
 }
 
 // ## Findings on stuck attempts
-
-fn disconnect(worker: Str) {
-  close(worker)
-  wait(1s)
-}
 
 test "staff close a gift whose worker is gone, and its refusal sends the gift nowhere" {
   with_everyone(() => {
@@ -389,382 +372,5 @@ test "a long statement comes in parts, which add up to its line of the report" {
     for other in ["0000-01 acorn USD", "{this_month()} acor USD", "{this_month()} acorn EUR"] {
       expect look("STATEMENT {other}") == []
     }
-  })
-}
-
-// ## Pauses
-
-fn pause(processor: Str) { expect say("tess", "PAUSE {processor}") == "OK" }
-
-fn resume(processor: Str) { expect say("tess", "RESUME {processor}") == "OK" }
-
-// Gives a gift, which this worker has to get and approves. Returns the page's reply.
-fn pay_by(worker: Str, id: Str, amount: Int = 1000) -> Text {
-  expect say("page", "GIVE {id} {amount} USD t") == ""
-  expect say(worker, "APPROVED {hear_charge(worker, "{amount} USD t")}") == "OK"
-  hear("page")
-}
-
-test "a processor gets no gifts from when it's paused until it's resumed" {
-  with_everyone(() => {
-    expect look("PAUSED") == []
-    for _ in 0..2 { pause("birch") }
-    expect look("PAUSED") == ["birch"]
-    expect pay_by("acorn", "g") == "PAID g acorn 52"
-
-    resume("birch")
-    expect look("PAUSED") == []
-    expect pay_by("birch", "h") == "PAID h birch 40"
-    expect scene.report().last() == "TOTAL USD gifts=2 volume=2000 fees=92 saved=48"
-  })
-}
-
-test "a paused processor plays no part in savings, and takes no currency" {
-  with_everyone(() => {
-    pause("cedar")
-    expect pay_by("birch", "g") == "PAID g birch 40"
-    expect scene.report().last() == "TOTAL USD gifts=1 volume=1000 fees=40 saved=12"
-    expect say("page", "GIVE e 1000 EUR t") == "UNROUTED e"
-
-    resume("cedar")
-    expect say("page", "GIVE e 1000 EUR t") == "UNROUTED e"
-    expect hear("cedar") == ""
-  })
-}
-
-test "pauses last through a restart, and their workers can still sign in" {
-  with_everyone(() => {
-    for processor in ["cedar", "birch"] { pause(processor) }
-    restart_without(everyone)
-    open_workers(everyone)
-    expect look("PAUSED") == ["birch", "cedar"]
-
-    expect say("page", "GIVE g 1000 USD t") == ""
-    expect say("acorn", "REFUSED {hear_charge("acorn", "1000 USD t")}") == "OK"
-    expect hear("page") == "UNROUTED g"
-    expect hear("birch") == "" and hear("cedar") == ""
-  })
-}
-
-test "a refused gift passes over a processor that has been paused since it was given" {
-  with_everyone(() => {
-    reference = give_ten_dollars()
-    pause("acorn")
-    expect hear("birch") == ""
-    expect say("birch", "REFUSED {reference}") == "OK"
-    expect say("cedar", "APPROVED {hear_charge("cedar", "1000 USD t")}") == "OK"
-    expect hear("page") == "PAID g cedar 70"
-    expect scene.report().last() == "TOTAL USD gifts=1 volume=1000 fees=70 saved=0"
-  })
-}
-
-test "a tier outlasts a pause" {
-  with_everyone(() => {
-    pause("acorn")
-    expect pay_by("birch", "big", 100_000) == "PAID big birch 3505"
-    resume("acorn")
-    pause("birch")
-    expect pay_by("acorn", "h") == "PAID h acorn 52"
-    expect hear("birch") == ""
-
-    resume("birch")
-    expect pay_by("birch", "i") == "PAID i birch 20"
-    expect scene.report().last() == "TOTAL USD gifts=3 volume=102000 fees=3577 saved=593"
-  })
-}
-
-test "only staff can pause or resume, and only a processor that has a plan" {
-  with_everyone(() => {
-    for command in ["PAUSE", "RESUME"] { expect say("tess", "{command} oak") == "ERR missing" }
-    resume("acorn")
-    request: Text = each("PAUSE birch", "RESUME birch", "PAUSED")
-    for other in ["page", "acorn"] { expect say(other, request) == "ERR unknown" }
-    expect look("PAUSED") == []
-  })
-}
-
-test "a processor can be paused with no worker, and resumed with no plan" {
-  with_workers([], () => {
-    pause("birch")
-    write_file("rates.json", `{"plans": []}`)
-    restart_without([])
-    pause("birch")
-    expect look("PAUSED") == ["birch"]
-    resume("birch")
-    expect look("PAUSED") == []
-    for command in ["PAUSE", "RESUME"] { expect say("tess", "{command} birch") == "ERR missing" }
-  })
-}
-
-// ## Gifts that are open at a pause
-
-// Birch has a gift, and the page has seen its question. Returns the gift's reference.
-fn give_and_ask() -> Text {
-  reference = give_ten_dollars()
-  expect say("birch", "ASK {reference} 1 code?") == "OK"
-  expect hear("page") == "QUESTION g 1 code?"
-  reference
-}
-
-fn recall_from_birch(reference: Str) {
-  pause("birch")
-  expect hear("birch") == "CANCEL {reference}"
-}
-
-test "a pause moves a donor to the next processor" {
-  with_everyone(() => {
-    reference = give_and_ask()
-    recall_from_birch(reference)
-    expect say("birch", "REFUSED {reference}") == "OK"
-    expect hear_charge("acorn", "1000 USD t") == reference
-    expect say("acorn", "ASK {reference} 1 pin?") == "OK"
-    expect say("page", "ANSWER g 1 1234") == "ERR stale"
-    expect say("page", "WAIT g") == "QUESTION g 2 pin?"
-    expect say("page", "ANSWER g 2 5678") == ""
-    expect hear("acorn") == "ANSWER {reference} 1 5678"
-    expect say("acorn", "APPROVED {reference}") == "OK"
-    expect hear("page") == "PAID g acorn 52"
-    expect scene.report().last() == "TOTAL USD gifts=1 volume=1000 fees=52 saved=18"
-  })
-}
-
-test "a recalled gift goes nowhere until its worker refuses it, even after a resume or a restart" {
-  with_everyone(() => {
-    reference = give_and_ask()
-    recall_from_birch(reference)
-    pause("birch")
-    expect hear("birch") == "" and look("DOUBTS") == []
-    if each(false, true) { resume("birch") }
-    wait(11s)
-    expect hear("birch") == "CANCEL {reference}" and hear("acorn") == ""
-
-    restart_without(everyone)
-    move_clock(4m)
-    open_workers(["acorn", "cedar"])
-    expect say("birch", "WORKER secret-token-of-birch") == "OK\nCANCEL {reference}"
-    expect say("birch", "ASK {reference} 2 again?") == "OK"
-    expect say("page", "ANSWER g 1 1234") == "ERR stale"
-    expect say("page", "WAIT g") == "" and hear("acorn") == ""
-
-    (outcome, told, order): (Text, Text, Text) = each(
-      ("APPROVED", "PAID g birch 40", ""),
-      ("DECLINED", "DECLINED g", ""),
-      ("REFUSED", "", "CHARGE {reference} 1000 USD t"),
-    )
-    expect say("birch", "{outcome} {reference}") == "OK"
-    expect hear("page") == told and hear("acorn") == order and hear("cedar") == ""
-  })
-}
-
-test "a pause withdraws an answer that its worker was away for" {
-  with_workers(["birch"], () => {
-    reference = give_and_ask()
-    disconnect("birch")
-    expect say_as_page("other", "ANSWER g 1 1234") == "OK"
-    pause("birch")
-    expect say("page", "ANSWER g 1 1234") == "ERR stale"
-
-    resume("birch")
-    expect say("birch", "WORKER secret-token-of-birch") == "OK\nCANCEL {reference}"
-    expect say("birch", "REFUSED {reference}") == "OK"
-    expect hear("other") == "UNROUTED g"
-  })
-}
-
-test "a pause doesn't bring back a donor whose time is up" {
-  with_everyone(() => {
-    reference = give_and_ask()
-    move_clock(5m)
-    recall_from_birch(reference)
-    expect say("birch", "REFUSED {reference}") == "OK"
-    expect say("page", "WAIT g") == "ABANDONED g" and hear("acorn") == ""
-  })
-}
-
-// For this long, the worker says `PENDING` to each order, and the others keep their connections.
-fn keep_pending(worker: Str, reference: Str, duration: Duration) {
-  end = Clock.now() + duration
-  while Clock.now() < end {
-    for other in ["page", "tess", "acorn", "birch", "cedar"] {
-      if other != worker { expect say(other, "PING") == "OK" }
-    }
-
-    if hear(worker) != "" { expect say(worker, "PENDING {reference}") == "OK" }
-    wait(3s)
-  }
-
-  _ = hear(worker)
-}
-
-// Birch asks a question, and is paused a minute later, before the donor's answer comes.
-fn withdraw_question() -> Text {
-  reference = give_and_ask()
-  keep_pending("birch", reference, 1m)
-  pause("birch")
-  expect say("page", "ANSWER g 1 1234") == "ERR stale"
-  reference
-}
-
-test "a donor who walks away from a question that's withdrawn isn't charged elsewhere" {
-  with_everyone(() => {
-    reference = withdraw_question()
-    keep_pending("birch", reference, 1m)
-    if each(false, true) {
-      resume("birch")
-      restart_without(everyone)
-      open_workers(["acorn", "cedar"])
-      expect say("birch", "WORKER secret-token-of-birch\nPENDING {reference}")
-        == "OK\nCANCEL {reference}\nOK"
-    }
-
-    keep_pending("birch", reference, 210s)
-    (outcome, told): (Text, Text) =
-      each(("REFUSED", "ABANDONED g"), ("APPROVED", "PAID g birch 40"))
-    expect say("birch", "{outcome} {reference}") == "OK"
-    expect hear("acorn") == "" and hear("cedar") == ""
-    expect say("page", "WAIT g") == told
-    expect scene.report().is_empty() == (outcome == "REFUSED")
-  })
-}
-
-test "a withdrawn question no longer counts once its gift has moved in time" {
-  with_everyone(() => {
-    reference = withdraw_question()
-    keep_pending("birch", reference, 3m)
-    expect say("birch", "REFUSED {reference}") == "OK"
-    keep_pending("acorn", reference, 3m)
-    expect say("acorn", "REFUSED {reference}") == "OK"
-    expect say("cedar", "APPROVED {hear_charge("cedar", "1000 USD t")}") == "OK"
-    expect say("page", "WAIT g") == "PAID g cedar 70"
-  })
-}
-
-test "a question that was answered before a pause sets no limit" {
-  with_everyone(() => {
-    reference = give_and_ask()
-    expect say_as_page("other", "ANSWER g 1 1234") == "OK"
-    pause("birch")
-    keep_pending("birch", reference, 10m)
-    expect say("birch", "REFUSED {reference}") == "OK"
-    expect say("acorn", "APPROVED {hear_charge("acorn", "1000 USD t")}") == "OK"
-    expect say("page", "WAIT g") == "PAID g acorn 52"
-  })
-}
-
-test "a pause doesn't send on a disputed gift" {
-  with_everyone(() => {
-    reference = dispute()
-    pause("acorn")
-    expect hear("acorn") == "CANCEL {reference}"
-    expect say("acorn", "REFUSED {reference}") == "OK"
-    expect hear("page") == "DISPUTED g" and hear("cedar") == ""
-  })
-}
-
-test "a pause doesn't cancel an attempt that staff have found charged" {
-  with_everyone(() => {
-    reference = give_ten_dollars()
-    disconnect("birch")
-    is_paused_first = each(false, true)
-    if is_paused_first { pause("birch") }
-    settle(reference, "birch CHARGED")
-    pause("birch")
-    expect say("birch", "WORKER secret-token-of-birch") == "OK\nCHECK {reference}"
-    expect say("birch", "REFUSED {reference}") == "OK"
-    expect hear("page") == "PAID g birch 40" and hear("acorn") == ""
-  })
-}
-
-test "staff can end a gift that a paused processor holds, once its worker has gone" {
-  with_everyone(() => {
-    reference = give_ten_dollars()
-    recall_from_birch(reference)
-    expect say("birch", "PENDING {reference}") == "OK"
-    expect look("DOUBTS") == []
-    expect say("tess", "SETTLE {reference} birch UNCHARGED") == "ERR stale"
-
-    disconnect("birch")
-    expect look("DOUBTS") == ["GIFT {reference} PENDING 1000 USD g web"]
-    settle(reference, "birch UNCHARGED")
-    expect hear("page") == "CLOSED g"
-
-    expect say("birch", "WORKER secret-token-of-birch") == "OK\nCANCEL {reference}"
-    expect say("birch", "REFUSED {reference}") == "OK"
-    expect hear("acorn") == "" and hear("cedar") == ""
-    expect say("page", "WAIT g") == "CLOSED g"
-  })
-}
-
-// ## Old data
-
-// This is the data folder of the last build that didn't save contradictions. Birch refused each
-// gift, and took that back for all but `plain`.
-const old_state_0: [u8] = embed "old_data/before_findings/state.0"
-const old_state_1: [u8] = embed "old_data/before_findings/state.1"
-
-fn with_old_data(scenario: fn()) {
-  files: List<(Str, [u8])> = [("data/state.0", old_state_0), ("data/state.1", old_state_1)]
-  with_disk(files, autostart: true, () => {
-    open_page_and_staff()
-    scenario()
-  })
-}
-
-// Returns the gift's status, and then each attempt's doubt.
-fn doubts_of(id: Str) -> Text {
-  look("FIND {id} web")
-    .map(line => match line.words().list() {
-      ["GIFT", _, status, ..] => copy status
-      ["ATTEMPT", _, _, _, _, doubt, ..] => copy doubt
-      else => panic("tess was sent {line}")
-    })
-    .join(" ")
-}
-
-test "in a gift that was disputed before, each attempt but the last is in conflict" {
-  with_old_data(
-    () => for _ in 0..2 {
-      expect doubts_of("plain") == "PAID doubt=none doubt=none"
-      expect doubts_of("paid") == "PAID doubt=conflict doubt=none"
-      expect doubts_of("ended") == "DISPUTED doubt=conflict doubt=conflict doubt=none"
-      expect doubts_of("open") == "PENDING doubt=conflict doubt=stuck"
-      expect look("DOUBTS").size == 3
-      restart_without([])
-    }
-  )
-}
-
-test "a processor can be paused while it has a gift from old data" {
-  with_old_data(() => {
-    expect look("PAUSED") == []
-    pause("acorn")
-    restart_without([])
-    expect look("PAUSED") == ["acorn"]
-    expect doubts_of("open") == "PENDING doubt=conflict doubt=stuck"
-  })
-}
-
-// This is the data folder of the last build before the code was tidied, without its empty padding.
-// Birch approved h and asked about g, and the relay was killed just after staff had paused birch.
-const paused_state_0: [u8] = embed "old_data/before_tidy/state.0"
-const paused_state_1: [u8] = embed "old_data/before_tidy/state.1"
-
-test "a pause and its withdrawn question are read from data that an earlier build wrote" {
-  files: List<(Str, [u8])> = [("data/state.0", paused_state_0), ("data/state.1", paused_state_1)]
-  with_disk(files, autostart: false, () => {
-    reference = "ccb4a5abfe9432257b36d0ed8b246d99"
-    asked_at = time.parse("2027-01-08T16:41:56Z") else panic("that's a time")
-    move_clock(asked_at + 4m - Clock.now())
-    start([])
-    open_page_and_staff()
-    open_workers(["acorn"])
-    expect say("birch", "WORKER secret-token-of-birch") == "OK\nCANCEL {reference}"
-    expect look("PAUSED") == ["birch"]
-    expect say("page", "ANSWER g 1 1234") == "ERR stale"
-
-    expect say("birch", "REFUSED {reference}") == "OK"
-    expect say("acorn", "APPROVED {hear_charge("acorn", "1000 USD t")}") == "OK"
-    expect say("page", "WAIT g") == "PAID g acorn 52"
-    expect look("REPORT 2027-01").last() == "TOTAL USD gifts=2 volume=2000 fees=92 saved=30"
   })
 }
