@@ -1,9 +1,10 @@
-// Workers leave at random while the disk is full, failing or slow. Routes, savings and doubts have
+// Workers leave while the disk is full, failing or slow. Routes, savings and doubts have
 // to go by those that are really there.
 import random
 import server/scenarios { close, DiskFault, set_disk_fault, wait }
 import ./scene {
-  everyone, hear_charge, look, open_staff, open_workers, report, say, say_as_page, with_relay,
+  everyone, hear, hear_charge, look, open_staff, open_workers, report, say, say_as_page,
+  with_everyone, with_relay,
 }
 
 with scenarios
@@ -92,5 +93,25 @@ test "a worker is disconnected from when its connection ends, whatever the disk 
     for worker in present { close(worker.name) }
     wait(1s)
     expect_routes(sent)
+  })
+}
+
+test "a worker that leaves while syncs are failing plays no part in routes or savings" {
+  with_everyone(() => {
+    (leaver, payee, fee, saved): (Text, Text, Int, Int) =
+      each(("birch", "acorn", 52, 18), ("cedar", "birch", 40, 12))
+    set_disk_fault(:error)
+    expect say("page", "GIVE x 1000 USD t") == "ERR down"
+    close(leaver)
+    wait(1s)
+    set_disk_fault(:ok)
+    wait(2s)
+
+    expect say("page", "GIVE g 1000 USD t") == ""
+    reference = hear_charge(payee, "1000 USD t")
+    expect say(payee, "APPROVED {reference}") == "OK"
+    expect hear("page") == "PAID g {payee} {fee}"
+    expect look("FIND g web") is [_, attempt] and attempt.starts_with("ATTEMPT {payee} ")
+    expect report().last() == "TOTAL USD gifts=1 volume=1000 fees={fee} saved={saved}"
   })
 }

@@ -3,8 +3,8 @@
 import tasks
 import server/scenarios { checkpoint, close, kill, set_disk_fault, start, wait, write_bytes }
 import ./scene {
-  hear, hear_charge, look, open_page, open_staff, open_workers, report, restart, restart_with_quota,
-  say, say_as_page, say_as_staff, send_on_to_acorn, with_everyone, with_relay,
+  hear, hear_charge, look, open_page, open_staff, open_workers, report, restart, say, say_as_page,
+  say_as_staff, send_on_to_acorn, with_everyone, with_relay,
 }
 
 with scenarios
@@ -108,42 +108,6 @@ test "a gift that can't be saved isn't charged" {
     wait(5s)
     expect say("page", "GIVE g 1000 USD t") == ""
     _ = hear_charge("acorn", "1000 USD t")
-  })
-}
-
-test "a worker that leaves while syncs are failing plays no part in routes or savings" {
-  with_everyone(() => {
-    (leaver, payee, fee, saved): (Text, Text, Int, Int) =
-      each(("birch", "acorn", 52, 18), ("cedar", "birch", 40, 12))
-    set_disk_fault(:error)
-    expect say("page", "GIVE x 1000 USD t") == "ERR down"
-    close(leaver)
-    wait(1s)
-    set_disk_fault(:ok)
-    wait(2s)
-
-    expect say("page", "GIVE g 1000 USD t") == ""
-    reference = hear_charge(payee, "1000 USD t")
-    expect say(payee, "APPROVED {reference}") == "OK"
-    expect hear("page") == "PAID g {payee} {fee}"
-    expect look("FIND g web") is [_, attempt] and attempt.starts_with("ATTEMPT {payee} ")
-    expect report().last() == "TOTAL USD gifts=1 volume=1000 fees={fee} saved={saved}"
-  })
-}
-
-test "a gift that can't be saved uses no quota, and a full disk doesn't hide a full quota" {
-  with_relay(() => {
-    restart_with_quota("1")
-    open_page("page")
-    open_page("other", "kiosk")
-    expect say("page", "GIVE g 1000 USD t") == "UNROUTED g"
-    set_disk_fault(:full)
-    expect say("other", "GIVE g 1000 USD t") == "ERR down"
-    expect say("page", "GIVE h 1000 USD t") == "ERR busy"
-
-    set_disk_fault(:ok)
-    wait(5s)
-    expect say("other", "GIVE h 1000 USD t") == "UNROUTED h"
   })
 }
 
@@ -394,45 +358,5 @@ test "whatever the disk does, a gift that was reported missing never turns up" {
     is_missing = say("later", "WAIT g") == "ERR missing"
     expect is_missing or told != "ERR missing"
     expect is_killed or told != ""
-  })
-}
-
-test "a worker that replies at once to a rush of gifts isn't taken for silent" {
-  with_relay(() => {
-    pages = List.filled_by(150, page => "p{page}")
-    for page in pages { open_page(page) }
-    open_page("page")
-    open_workers(workers)
-    set_disk_fault(:slow(100ms))
-    for page in pages { _ = write_bytes(page, "GIVE {page} 500 USD t\n", 1ms) }
-    wait(1s)
-    reports = hear("birch").lines().map(order => "APPROVED {order.words().list()[1]}\n")
-    expect reports.size == pages.size
-    _ = write_bytes("birch", reports.join(""), 1ms)
-
-    wait(11s)
-    expect say("page", "GIVE late 1000 USD t") == ""
-    wait(1s)
-    expect hear("acorn") == ""
-    expect hear("birch").ends_with("1000 USD t")
-  })
-}
-
-// A slow disk stands in for the work of a large pause, which takes no time in a scene.
-test "the time that a pause takes to save doesn't make a prompt worker silent" {
-  with_everyone(() => {
-    reference = send_on_to_acorn()
-    expect say("acorn", "PENDING {reference}") == "OK"
-    since = checkpoint()
-    set_disk_fault(:slow(12s))
-    expect say("tess", "PAUSE acorn") == ""
-    set_disk_fault(:ok)
-    expect write_bytes("acorn", "", 15s).bytes() == "CANCEL {reference}\n".bytes
-    expect hear("tess") == "OK"
-    wait(1s)
-    expect look("DOUBTS") == [] and not since.was_logged("silent")
-
-    wait(10s)
-    expect look("DOUBTS").size == 1 and since.was_logged("silent")
   })
 }

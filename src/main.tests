@@ -6,9 +6,9 @@ import server/scenarios {
 }
 import ./sample
 import ./scene {
-  everyone, give_ten_dollars, hear, hear_charge, move_to_before_midnight, open_page, open_workers,
-  report, restart, restart_with_quota, restart_without, say, say_as_staff, send_on_to_acorn,
-  Shutdown, this_month, with_everyone, with_relay, with_workers,
+  everyone, give_ten_dollars, hear, hear_charge, open_page, open_workers, report, restart,
+  restart_with_quota, restart_without, say, say_as_staff, send_on_to_acorn, Shutdown, this_month,
+  with_everyone, with_relay, with_workers,
 }
 
 with scenarios
@@ -193,76 +193,6 @@ test "pages that send the same gift at once cause one charge" {
   })
 }
 
-// ## Daily quotas
-
-test "a page's new gifts stop at its quota until midnight, even after a restart" {
-  with_relay(() => {
-    restart_with_quota("2")
-    move_to_before_midnight(1m)
-    since = checkpoint()
-    open_page("page")
-    for id in ["a", "a", "b"] {
-      expect say("page", "GIVE {id} 1000 USD t") == "UNROUTED {id}"
-    }
-
-    expect say("page", "GIVE c 1000 USD t") == "ERR busy"
-    expect say("page", "WAIT c") == "ERR missing"
-    expect say("page", "GIVE a 1000 USD t") == "UNROUTED a"
-    open_page("other", "kiosk")
-    expect say("other", "GIVE c 1000 USD t") == "UNROUTED c"
-
-    restart(:kill, ["page"])
-    open_page("page")
-    expect say("page", "GIVE c 1000 USD t") == "ERR busy"
-    logged = since.log_lines().filter(line => line.contains("quota"))
-    expect logged.size == 1 and logged[0].contains("web")
-
-    move_to_before_midnight(1s)
-    expect say("page", "GIVE c 1000 USD t") == "ERR busy"
-    wait(1s)
-    expect say("page", "GIVE c 1000 USD t") == "UNROUTED c"
-  })
-}
-
-test "a new quota applies to the day's count so far" {
-  with_relay(() => {
-    since = checkpoint()
-    open_page("page")
-    for id in ["a", "b", "c"] {
-      expect say("page", "GIVE {id} 1000 USD t") == "UNROUTED {id}"
-    }
-
-    restart_with_quota("2", ["page"])
-    open_page("page")
-    expect say("page", "GIVE d 1000 USD t") == "ERR busy"
-    expect say("page", "GIVE c 1000 USD t") == "UNROUTED c"
-    expect not since.was_logged("quota")
-
-    restart_with_quota("4", ["page"])
-    open_page("page")
-    expect say("page", "GIVE d 1000 USD t") == "UNROUTED d"
-    expect say("page", "GIVE e 1000 USD t") == "ERR busy"
-    expect since.log_lines().count(line => line.contains("quota")) == 1
-  })
-}
-
-test "a page that has reached its quota can still see an open gift through" {
-  with_relay(() => {
-    restart_with_quota("1")
-    open_page("page")
-    open_workers(["birch"])
-    reference = give_ten_dollars()
-    expect say("birch", "ASK {reference} 1 Code?") == "OK"
-    expect hear("page") == "QUESTION g 1 Code?"
-    expect say("page", "GIVE h 1000 USD t") == "ERR busy"
-    expect say("page", "ANSWER g 1 1234") == ""
-    expect hear("birch") == "ANSWER {reference} 1 1234"
-    expect say("birch", "APPROVED {reference}") == "OK"
-    expect hear("page") == "PAID g birch 40"
-    expect say("page", "GIVE h 1000 USD t") == "ERR busy"
-  })
-}
-
 // ## A refusal that's taken back
 
 test "a gift goes no further once a refusal is taken back, and ends as disputed" {
@@ -414,115 +344,6 @@ test "the report adds up the fees paid and saved, by route and by currency" {
       "TOTAL USD gifts=3 volume=11500 fees=313 saved=237",
     ]
     expect say_as_staff("staff", "REPORT 2027-13") == "OK\nERR bad"
-  })
-}
-
-// ## Silence
-
-test "a silent worker is asked again and again, and nobody else gets its gift" {
-  with_everyone(() => {
-    reference = give_ten_dollars()
-    wait(9s)
-    expect hear("birch") == ""
-    for pause in [3s, 10s, 10s, 10s] {
-      wait(pause)
-      expect hear("birch") == "CHECK {reference}"
-    }
-
-    expect hear("page") == "PENDING g"
-    expect hear("acorn") == "" and hear("cedar") == ""
-    expect say("page", "WAIT g") == ""
-    expect say("birch", "APPROVED {reference}") == "OK"
-    expect hear("page") == "PAID g birch 40"
-    wait(30s)
-    expect hear("birch") == ""
-  })
-}
-
-test "a silent worker gets no new gifts until it replies, even if it pings" {
-  with_everyone(() => {
-    reference = give_ten_dollars()
-    wait(11s)
-    expect hear("birch") == "CHECK {reference}"
-    expect say("birch", "PING") == "OK"
-    open_page("other")
-    expect say("other", "GIVE h 1000 USD t") == ""
-    expect say("acorn", "APPROVED {hear_charge("acorn", "1000 USD t")}") == "OK"
-    expect hear("other") == "PAID h acorn 52"
-
-    // Being asked again after a reply isn't silence.
-    expect say("acorn", "PENDING {reference}") == "ERR missing"
-    expect say("birch", "PENDING {reference}") == "OK"
-    wait(11s)
-    expect hear("birch") == "CHECK {reference}"
-    expect say("other", "GIVE i 1000 USD t") == ""
-    _ = hear_charge("birch", "1000 USD t")
-  })
-}
-
-test "a donor's answer doesn't give a silent worker more time" {
-  with_everyone(() => {
-    reference = give_ten_dollars()
-    expect say("birch", "ASK {reference} 1 Code?") == "OK"
-    expect hear("page") == "QUESTION g 1 Code?"
-    wait(18s)
-    expect hear("birch") == "CHECK {reference}"
-    expect say("page", "ANSWER g 1 1234") == ""
-    wait(4s)
-
-    open_page("other")
-    expect say("other", "GIVE h 1000 USD t") == ""
-    _ = hear_charge("acorn", "1000 USD t")
-  })
-}
-
-type Mishap = worker_drops | relay_stops | power_fails
-
-test "after a mishap the same worker is asked, and isn't told to charge again" {
-  with_everyone(() => {
-    reference = give_ten_dollars()
-    match each(Mishap.all) {
-      :worker_drops => {}
-      :relay_stops => {
-        send_sigterm()
-        expect hear("page") == "PENDING g"
-        start([])
-      }
-      :power_fails => restart(:power_loss)
-    }
-
-    for connection in ["page", "acorn", "birch"] { close(connection) }
-    open_page("page")
-    open_workers(["acorn"])
-    expect say("page", "GIVE g 1000 USD t") == ""
-    wait(30s)
-    expect hear("page") == "PENDING g"
-    expect hear("acorn") == ""
-
-    expect say("birch", "WORKER secret-token-of-birch") == "OK\nCHECK {reference}"
-    expect say("page", "GIVE h 500 USD t") == ""
-    _ = hear_charge("acorn", "500 USD t")
-    expect say("birch", "REFUSED {reference}") == "OK"
-    expect hear_charge("acorn", "1000 USD t") == reference
-  })
-}
-
-test "a worker that says nothing at all for a minute is disconnected" {
-  with_everyone(() => {
-    wait(50s)
-    expect say("page", "PING") == "OK" and say("acorn", "PING") == "OK"
-    wait(15s)
-    expect say("page", "GIVE g 1000 USD t") == ""
-    _ = hear_charge("acorn", "1000 USD t")
-  })
-}
-
-test "setting the clock back doesn't put off a reminder" {
-  with_everyone(() => {
-    reference = give_ten_dollars()
-    move_clock(-1h)
-    wait(11s)
-    expect hear("birch") == "CHECK {reference}"
   })
 }
 

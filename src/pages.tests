@@ -1,10 +1,99 @@
-// Pages send random requests from several connections at once, over several days and restarts.
+// Each page has a daily quota of new gifts.
 import random
 import tasks
-import server/scenarios { checkpoint, close, day, move_clock }
-import ./scene { move_to_before_midnight, open_page, restart, restart_with_quota, say, with_relay }
+import server/scenarios { checkpoint, close, day, move_clock, set_disk_fault, wait }
+import ./scene {
+  give_ten_dollars, hear, move_to_before_midnight, open_page, open_workers, restart,
+  restart_with_quota, say, with_relay,
+}
 
 with scenarios
+
+test "a page's new gifts stop at its quota until midnight, even after a restart" {
+  with_relay(() => {
+    restart_with_quota("2")
+    move_to_before_midnight(1m)
+    since = checkpoint()
+    open_page("page")
+    for id in ["a", "a", "b"] {
+      expect say("page", "GIVE {id} 1000 USD t") == "UNROUTED {id}"
+    }
+
+    expect say("page", "GIVE c 1000 USD t") == "ERR busy"
+    expect say("page", "WAIT c") == "ERR missing"
+    expect say("page", "GIVE a 1000 USD t") == "UNROUTED a"
+    open_page("other", "kiosk")
+    expect say("other", "GIVE c 1000 USD t") == "UNROUTED c"
+
+    restart(:kill, ["page"])
+    open_page("page")
+    expect say("page", "GIVE c 1000 USD t") == "ERR busy"
+    logged = since.log_lines().filter(line => line.contains("quota"))
+    expect logged.size == 1 and logged[0].contains("web")
+
+    move_to_before_midnight(1s)
+    expect say("page", "GIVE c 1000 USD t") == "ERR busy"
+    wait(1s)
+    expect say("page", "GIVE c 1000 USD t") == "UNROUTED c"
+  })
+}
+
+test "a new quota applies to the day's count so far" {
+  with_relay(() => {
+    since = checkpoint()
+    open_page("page")
+    for id in ["a", "b", "c"] {
+      expect say("page", "GIVE {id} 1000 USD t") == "UNROUTED {id}"
+    }
+
+    restart_with_quota("2", ["page"])
+    open_page("page")
+    expect say("page", "GIVE d 1000 USD t") == "ERR busy"
+    expect say("page", "GIVE c 1000 USD t") == "UNROUTED c"
+    expect not since.was_logged("quota")
+
+    restart_with_quota("4", ["page"])
+    open_page("page")
+    expect say("page", "GIVE d 1000 USD t") == "UNROUTED d"
+    expect say("page", "GIVE e 1000 USD t") == "ERR busy"
+    expect since.log_lines().count(line => line.contains("quota")) == 1
+  })
+}
+
+test "a page that has reached its quota can still see an open gift through" {
+  with_relay(() => {
+    restart_with_quota("1")
+    open_page("page")
+    open_workers(["birch"])
+    reference = give_ten_dollars()
+    expect say("birch", "ASK {reference} 1 Code?") == "OK"
+    expect hear("page") == "QUESTION g 1 Code?"
+    expect say("page", "GIVE h 1000 USD t") == "ERR busy"
+    expect say("page", "ANSWER g 1 1234") == ""
+    expect hear("birch") == "ANSWER {reference} 1 1234"
+    expect say("birch", "APPROVED {reference}") == "OK"
+    expect hear("page") == "PAID g birch 40"
+    expect say("page", "GIVE h 1000 USD t") == "ERR busy"
+  })
+}
+
+test "a gift that can't be saved uses no quota, and a full disk doesn't hide a full quota" {
+  with_relay(() => {
+    restart_with_quota("1")
+    open_page("page")
+    open_page("other", "kiosk")
+    expect say("page", "GIVE g 1000 USD t") == "UNROUTED g"
+    set_disk_fault(:full)
+    expect say("other", "GIVE g 1000 USD t") == "ERR down"
+    expect say("page", "GIVE h 1000 USD t") == "ERR busy"
+
+    set_disk_fault(:ok)
+    wait(5s)
+    expect say("other", "GIVE h 1000 USD t") == "UNROUTED h"
+  })
+}
+
+// ## Random requests from several connections at once, over several days and restarts
 
 const pages: List<Text> = ["web", "kiosk"]
 const connections_per_page = 4

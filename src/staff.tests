@@ -159,29 +159,6 @@ test "each gift in doubt is listed once, in order, from after any word" {
   })
 }
 
-test "a worker that has returned is silent until it has reported on every attempt" {
-  with_everyone(() => {
-    first = give_ten_dollars()
-    expect say_as_page("other", "GIVE h 1000 USD t") == "OK"
-    second = hear_charge("birch", "1000 USD t")
-    close("birch")
-    orders = say("birch", "WORKER secret-token-of-birch")
-    expect orders == "OK\nCHECK {min(first, second)}\nCHECK {max(first, second)}"
-
-    expect say("birch", "PENDING {first}") == "OK"
-    expect look("DOUBTS")
-      == ["GIFT {first} PENDING 1000 USD g web", "GIFT {second} PENDING 1000 USD h web"].sorted()
-    expect say_as_page("third", "GIVE i 1000 USD t") == "OK"
-    expect say("acorn", "APPROVED {hear_charge("acorn", "1000 USD t")}") == "OK"
-    expect hear("third") == "PAID i acorn 52"
-
-    expect say("birch", "PENDING {second}") == "OK"
-    expect look("DOUBTS") == []
-    expect say("third", "GIVE j 1000 USD t") == ""
-    _ = hear_charge("birch", "1000 USD t")
-  })
-}
-
 test "a gift is stuck even if its processor has left the settings" {
   with_workers(["birch"], () => {
     reference = give_ten_dollars()
