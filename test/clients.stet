@@ -64,35 +64,70 @@ pub fn start_relay(
   relay
 }
 
-pub fn read(edit connection: Connection) -> Text { connection.read_line(4_096).utf8_lossy() }
-
-pub fn expect_reply(edit connection: Connection, request: Str, expected: Str) {
-  connection.send("{request}\n")
-  reply = read(edit connection)
-  if reply != expected { panic("expected {expected}, but got {reply}") }
+pub fn stop_cleanly(relay: exec.Child) {
+  if exec.stop(relay, :term, 10s) is not :exited(0) { panic("the relay didn't stop cleanly") }
 }
 
-pub fn sign_in(socket: net.Conn, line: Str) -> Connection {
-  var connection = listener.wrap_outgoing(socket.id(), 60s)
-  expect_reply(edit connection, line, "OK")
-  connection
+// ## One client
+
+// Dropping a client closes its socket.
+pub type Client { pub socket: net.Conn, connection: Connection }
+
+fn connect(port: net.Port) -> Client {
+  socket = net.connect("127.0.0.1", port)
+  connection = listener.wrap_outgoing(socket.id(), 60s)
+  Client { socket, connection }
+}
+
+fn sign_in(port: net.Port, role: Str, name: Str) -> Client {
+  var client = connect(port)
+  client.expect_reply("{role} secret-token-of-{name}", "OK")
+  client
+}
+
+pub fn open_page(port: net.Port, name: Str = "web") -> Client { sign_in(port, "PAGE", name) }
+
+pub fn open_worker(port: net.Port, name: Str) -> Client { sign_in(port, "WORKER", name) }
+
+pub fn open_staff(port: net.Port) -> Client { sign_in(port, "STAFF", "tess") }
+
+// The line may be held back until the next read or `flush`.
+pub fn Client.send(edit self, line: Str) { @connection.send("{line}\n") }
+
+pub fn Client.flush(edit self) { @connection.flush() }
+
+pub fn Client.read(edit self) -> Text { @connection.read_line(4_096).utf8_lossy() }
+
+pub fn Client.say(edit self, line: Str) -> Text {
+  @send(line)
+  @read()
+}
+
+pub fn Client.expect_line(edit self, expected: Str) {
+  line = @read()
+  if line != expected { panic("expected {expected}, but got {line}") }
+}
+
+pub fn Client.expect_reply(edit self, request: Str, expected: Str) {
+  @send(request)
+  @expect_line(expected)
 }
 
 // Replies to each order, until the relay has confirmed a reply about every gift.
 pub fn work(
-  edit worker: Connection,
+  edit worker: Client,
   gift_count: Int,
   reply_to: fn(Str) -> Text,
   ignores_checks: Bool = false,
 ) {
   var unconfirmed = Deque<Text>(), confirmed = Set<Text>()
   while confirmed.size < gift_count or not unconfirmed.is_empty() {
-    line = read(edit worker)
+    line = worker.read()
     match line.words().list() {
       ["OK"] => confirmed.add(unconfirmed.pop_front() else panic("an OK came unasked"))
       ["CHECK", _] if ignores_checks => {}
       ["CHARGE" | "CHECK" | "ANSWER" | "CANCEL", reference, ..] => {
-        worker.send("{reply_to(reference)}\n")
+        worker.send(reply_to(reference))
         unconfirmed.push_back(reference)
       }
       else => panic("the worker was sent {line}")
@@ -100,22 +135,39 @@ pub fn work(
   }
 }
 
+// ## Many clients
+
+// Clients sign in with this line, and each then runs `act`, until one is turned away. Returns those
+// that got in, and the reply to the one that didn't, which is empty if it had none.
+pub fn gather_crowd<E>(
+  port: net.Port,
+  line: Str,
+  act: fn(edit Client, Int) fails E,
+) -> (List<Client>, Text) {
+  var crowd = List<Client>()
+  loop {
+    var client = connect(port)
+    reply = client.say(line) catch _ { "" }
+    if reply != "OK" { return (crowd, reply) }
+    act(edit client, crowd.size)
+    crowd.push(client)
+  }
+}
+
 // Sends every gift, from many connections at once.
 pub fn give_all(port: net.Port, gift_count: Int, expected_reply: fn(Str) -> Text) {
   _ = tasks.map_index(connections, client => {
-    socket = net.connect("127.0.0.1", port)
-    var page = sign_in(socket, "PAGE secret-token-of-web")
+    var page = open_page(port)
     for gift in client..gift_count by connections {
       id = gift.zero_pad(256)
-      expect_reply(edit page, "GIVE {id} {amount} USD {id}", expected_reply(id))
+      page.expect_reply("GIVE {id} {amount} USD {id}", expected_reply(id))
     }
   })
 }
 
 // The worker signs in and asks this about every gift, and the page sends them all and sees it.
 pub fn ask_all(port: net.Port, gift_count: Int, question: Str) {
-  socket = net.connect("127.0.0.1", port)
-  var worker = sign_in(socket, "WORKER secret-token-of-acorn")
+  var worker = open_worker(port, "acorn")
   _ = tasks.all(
     () => work(edit worker, gift_count, reference => "ASK {reference} 1 {question}"),
     () => give_all(port, gift_count, id => "QUESTION {id} 1 {question}"),
@@ -123,28 +175,21 @@ pub fn ask_all(port: net.Port, gift_count: Int, question: Str) {
 }
 
 pub fn settle_all(port: net.Port, gift_count: Int) {
-  socket = net.connect("127.0.0.1", port)
-  var worker = sign_in(socket, "WORKER secret-token-of-acorn")
+  var worker = open_worker(port, "acorn")
   work(edit worker, gift_count, reference => "APPROVED {reference}")
   give_all(port, gift_count, id => "PAID {id} acorn {fee}")
 }
 
 pub fn fill_memory(port: net.Port, round: Str, name: Str = "web") {
   _ = tasks.map_index(connections, client => {
-    socket = net.connect("127.0.0.1", port)
-    var page = sign_in(socket, "PAGE secret-token-of-{name}")
+    var page = open_page(port, name)
     for gift in 0..10_000 {
       id = "{round}-{client}-{gift}".pad_start(256, '0')
-      page.send("GIVE {id} 1000 GBP {id}\n")
-      reply = read(edit page)
+      reply = page.say("GIVE {id} 1000 GBP {id}")
       if reply == "ERR down" { return }
       if reply != "UNROUTED {id}" { panic("the page was sent {reply}") }
     }
 
     panic("the relay's memory never filled")
   })
-}
-
-pub fn stop_cleanly(relay: exec.Child) {
-  if exec.stop(relay, :term, 10s) is not :exited(0) { panic("the relay didn't stop cleanly") }
 }

@@ -3,9 +3,8 @@ import net
 import settings
 import tasks
 import time
-import server/listener
 import ./clients {
-  amount, connections, expect_reply, fill_memory, read, sign_in, start_relay, stop_cleanly,
+  amount, connections, fill_memory, gather_crowd, open_page, open_worker, start_relay, stop_cleanly,
 }
 
 const daily_quota = 50_000
@@ -15,12 +14,10 @@ const daily_quota = 50_000
 fn flood(port: net.Port) {
   first_day = time.date(Clock.now())
   taken = tasks.map_index(connections, client => {
-    socket = net.connect("127.0.0.1", port)
-    var page = sign_in(socket, "PAGE secret-token-of-web"), count = 0
+    var page = open_page(port), count = 0
     for gift in client..2 * daily_quota by connections {
       id = gift.zero_pad(256)
-      page.send("GIVE {id} {amount} GBP {id}\n")
-      reply = read(edit page)
+      reply = page.say("GIVE {id} {amount} GBP {id}")
       if reply == "ERR busy" { continue }
       if reply != "UNROUTED {id}" { panic("the flooding page was sent {reply}") }
       count += 1
@@ -35,16 +32,13 @@ fn flood(port: net.Port) {
     panic("{taken.sum()} gifts were taken")
   }
 
-  socket = net.connect("127.0.0.1", port)
-  var other = sign_in(socket, "PAGE secret-token-of-app")
-  expect_reply(edit other, "GIVE g1 1000 GBP tok", "UNROUTED g1")
+  var other = open_page(port, "app")
+  other.expect_reply("GIVE g1 1000 GBP tok", "UNROUTED g1")
 
   // The flooding page is still told of its quota once memory is full too.
   fill_memory(port, "after", "app")
-  late_socket = net.connect("127.0.0.1", port)
-  var late = sign_in(late_socket, "PAGE secret-token-of-web")
-  late.send("GIVE extra 1000 GBP tok\n")
-  reply = read(edit late)
+  var late = open_page(port)
+  reply = late.say("GIVE extra 1000 GBP tok")
   if reply != "ERR busy" and time.date(Clock.now()) == first_day {
     panic("the flooding page was sent {reply}")
   }
@@ -52,23 +46,9 @@ fn flood(port: net.Port) {
 
 // Clients sign in with this line until one is turned away, and then a worker has to get in.
 fn crowd_with(port: net.Port, line: Str) {
-  var crowd = List<net.Conn>()
-  loop {
-    socket = net.connect("127.0.0.1", port)
-    if not is_let_in(socket, line) { break }
-    crowd.push(socket)
-  }
-
+  (crowd, _) = gather_crowd(port, line, (_, _) => {})
   if crowd.size < 700 { panic("only {crowd.size} clients were let in") }
-  socket = net.connect("127.0.0.1", port)
-  if not is_let_in(socket, "WORKER secret-token-of-acorn") { panic("the worker was shut out") }
-}
-
-fn is_let_in(socket: net.Conn, line: Str) -> Bool {
-  var connection = listener.wrap_outgoing(socket.id(), 60s)
-  connection.send("{line}\n") catch _ { return false }
-  reply = read(edit connection) catch _ { return false }
-  reply == "OK"
+  _worker = open_worker(port, "acorn")
 }
 
 fn main() {

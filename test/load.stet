@@ -6,32 +6,29 @@ import net
 import settings
 import tasks
 import time
-import server/listener { Connection }
 import ./clients {
-  ask_all, connections, expect_reply, give_all, longest_message, read, settle_all, sign_in,
-  start_relay, stop_cleanly, work,
+  ask_all, Client, connections, give_all, longest_message, open_page, open_staff, open_worker,
+  settle_all, start_relay, stop_cleanly, work,
 }
 
 const max_open = 10_000
 
 fn open_all(port: net.Port) {
   ask_all(port, max_open, longest_message)
-  socket = net.connect("127.0.0.1", port)
-  var page = sign_in(socket, "PAGE secret-token-of-web")
-  expect_reply(edit page, "GIVE extra 1000 USD tok", "ERR busy")
+  var page = open_page(port)
+  page.expect_reply("GIVE extra 1000 USD tok", "ERR busy")
 }
 
-fn look(edit staff: Connection, request: Str) -> List<Text> {
-  staff.send("{request}\n")
-  reply = read(edit staff)
+fn look(edit staff: Client, request: Str) -> List<Text> {
+  reply = staff.say(request)
   count = reply.strip_prefix("OK ")?.to_int() else panic("staff were sent {reply}")
   var lines = List<Text>()
-  for _ in 0..count { lines.push(read(edit staff)) }
+  for _ in 0..count { lines.push(staff.read()) }
   lines
 }
 
 // Reads all the parts of a list, and returns its gifts' references.
-fn list_all(edit staff: Connection, request: Str) -> List<Text> {
+fn list_all(edit staff: Client, request: Str) -> List<Text> {
   var references = List<Text>()
   loop {
     lines = look(edit staff, "{request} {references.last() else "!"}")
@@ -44,27 +41,24 @@ fn list_all(edit staff: Connection, request: Str) -> List<Text> {
   references
 }
 
-fn resolve_doubts(edit staff: Connection, port: net.Port, verdict: Str) {
+fn resolve_doubts(edit staff: Client, port: net.Port, verdict: Str) {
   references = list_all(edit staff, "DOUBTS")
   if references.size != max_open { panic("{references.size} gifts were in doubt") }
   _ = tasks.map_index(connections, client => {
-    socket = net.connect("127.0.0.1", port)
-    var colleague = sign_in(socket, "STAFF secret-token-of-tess")
+    var colleague = open_staff(port)
     for at in client..references.size by connections {
-      expect_reply(edit colleague, "SETTLE {references[at]} acorn {verdict}", "OK")
+      colleague.expect_reply("SETTLE {references[at]} acorn {verdict}", "OK")
     }
   })
 
-  expect_reply(edit staff, "DOUBTS", "OK 0")
+  staff.expect_reply("DOUBTS", "OK 0")
 }
 
 // Staff close every stuck gift, its worker comes back and approves it, and staff correct the books.
 fn reconcile_all(port: net.Port, first_month: time.YearMonth) {
-  socket = net.connect("127.0.0.1", port)
-  var staff = sign_in(socket, "STAFF secret-token-of-tess")
+  var staff = open_staff(port)
   resolve_doubts(edit staff, port, "UNCHARGED")
-  worker_socket = net.connect("127.0.0.1", port)
-  var worker = sign_in(worker_socket, "WORKER secret-token-of-acorn")
+  var worker = open_worker(port, "acorn")
   work(edit worker, max_open, reference => "APPROVED {reference}")
   resolve_doubts(edit staff, port, "CHARGED")
 

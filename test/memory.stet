@@ -4,8 +4,8 @@ import net
 import settings
 import tasks
 import ./clients {
-  ask_all, connections, fill_memory, longest_message, settle_all, sign_in, start_relay,
-  stop_cleanly, work,
+  ask_all, connections, fill_memory, longest_message, open_page, open_worker, settle_all,
+  start_relay, stop_cleanly, work,
 }
 
 const open_when_full = 2_000
@@ -13,16 +13,14 @@ const open_when_full = 2_000
 // Makes every open gift as large as it can be, with the longest question and answer, and a
 // connection that waits for its news.
 fn grow_open_gifts(port: net.Port) {
-  worker_socket = net.connect("127.0.0.1", port)
-  var worker = sign_in(worker_socket, "WORKER secret-token-of-acorn")
+  var worker = open_worker(port, "acorn")
   work(edit worker, open_when_full, reference => "ASK {reference} 2 {longest_message}")
 
   // The relay goes on waiting after a page has stopped sending.
   _ = tasks.map_index(connections, client => {
     for gift in client..open_when_full by connections {
-      socket = net.connect("127.0.0.1", port)
-      var page = sign_in(socket, "PAGE secret-token-of-web")
-      page.send("ANSWER {gift.zero_pad(256)} 2 {longest_message}\n")
+      var page = open_page(port)
+      page.send("ANSWER {gift.zero_pad(256)} 2 {longest_message}")
       page.flush()
     }
   })

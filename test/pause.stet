@@ -4,28 +4,25 @@ import net
 import settings
 import tasks
 import ./clients {
-  amount, ask_all, expect_reply, fill_memory, give_all, longest_message, sign_in, start_relay,
+  amount, ask_all, fill_memory, give_all, longest_message, open_staff, open_worker, start_relay,
   stop_cleanly, work,
 }
 
 const max_open = 10_000
 
 fn pause_acorn(port: net.Port) {
-  socket = net.connect("127.0.0.1", port)
-  var staff = sign_in(socket, "STAFF secret-token-of-tess")
-  expect_reply(edit staff, "PAUSE acorn", "OK")
+  var staff = open_staff(port)
+  staff.expect_reply("PAUSE acorn", "OK")
 }
 
 fn move_all(port: net.Port) {
-  acorn_socket = net.connect("127.0.0.1", port)
-  var acorn = sign_in(acorn_socket, "WORKER secret-token-of-acorn")
+  var acorn = open_worker(port, "acorn")
   work(edit acorn, max_open, reference => "PENDING {reference}")
 
   _ = tasks.all(
     () => work(edit acorn, max_open, reference => "REFUSED {reference}", ignores_checks: true),
     () => {
-      birch_socket = net.connect("127.0.0.1", port)
-      var birch = sign_in(birch_socket, "WORKER secret-token-of-birch")
+      var birch = open_worker(port, "birch")
       pause_acorn(port)
       work(edit birch, max_open, reference => "APPROVED {reference}")
     },
