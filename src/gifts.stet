@@ -134,8 +134,8 @@ pub type Gift {
     every attempt in @attempts { attempt.finding is none and not attempt.is_in_conflict }
   }
 
-  // Only `settle` and `contradict` record an outcome, and only `record_finding` a finding.
-  claim every method except [settle, contradict, record_finding, begin_attempt] {
+  // Only `record_outcome` and `contradict` record an outcome, and only `record_finding` a finding.
+  claim every method except [record_outcome, contradict, record_finding, begin_attempt] {
     @attempts == old @attempts
   }
 
@@ -276,10 +276,10 @@ pub fn Gift.begin_attempt(edit self, route: Route, month: time.YearMonth) {
 }
 
 // Records what a worker says became of its own attempt. Returns false if that was already known.
-pub fn Gift.settle(edit self, processor: Processor, outcome: Outcome) -> Bool {
+pub fn Gift.record_outcome(edit self, processor: Processor, outcome: Outcome) -> Bool {
   proved require not @is_contradicted(processor, outcome)
 
-  // Only the worker that has the gift can settle it, and it always can.
+  // Only the worker that has the gift can give its outcome, and it always can.
   claim (succeeds and result) == (old @holder() == processor)
   claim if succeeds and result {
     spec last = old @attempts.size - 1

@@ -10,7 +10,7 @@ fn new_gift() -> Gift {
 fn second_attempt() -> Gift {
   var gift = new_gift()
   gift.begin_attempt(route_to("acorn"), january)
-  expect gift.settle("acorn", :refused)
+  expect gift.record_outcome("acorn", :refused)
   gift.begin_attempt(route_to("birch"), january)
   gift
 }
@@ -24,25 +24,25 @@ test "a gift's status follows its latest attempt" {
   ] {
     var gift = second_attempt()
     expect gift.status() == :pending
-    expect gift.settle("birch", outcome)
+    expect gift.record_outcome("birch", outcome)
     expect gift.status() == status
   }
 }
 
-test "only the worker that has the gift can settle it" {
+test "only the worker that has the gift can give its outcome" {
   var gift = second_attempt()
-  expect gift.settle("cedar", each(Outcome.all)) fails :missing
-  expect not gift.settle("acorn", :refused)
+  expect gift.record_outcome("cedar", each(Outcome.all)) fails :missing
+  expect not gift.record_outcome("acorn", :refused)
   expect gift == second_attempt()
 }
 
 test "an outcome can be repeated, but not changed" {
   (first, second) = (each(Outcome.all), each(Outcome.all))
   var gift = second_attempt()
-  expect gift.settle("birch", first)
+  expect gift.record_outcome("birch", first)
   expect gift.is_contradicted("birch", second) == (second != first)
   if second == first {
-    expect not gift.settle("birch", second)
+    expect not gift.record_outcome("birch", second)
   } else {
     gift.contradict("birch", second)
   }

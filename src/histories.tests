@@ -184,8 +184,8 @@ fn Clients.speak(edit self, index: Size, worker: Str, command: Str) {
 fn Clients.contradict(edit self, index: Size, edit rng: random.Rng) {
   edit gift = @gifts[index]
   reference = copy (gift.reference else return)
-  settled = gift.attempts.filter(each => each.outcome is not none)
-  attempt = rng.choice(settled) else return
+  ended = gift.attempts.filter(each => each.outcome is not none)
+  attempt = rng.choice(ended) else return
   if not @connected.has(attempt.worker) { return }
 
   others = ["APPROVED", "DECLINED", "REFUSED"].filter(other => attempt.outcome != other)

@@ -32,10 +32,10 @@ claim never uses gifts.Gift.begin_attempt except [relay.try_next_route]
 
 // **A worker's own word.** An attempt gets an outcome only from a line that its worker has sent.
 // Each function here claims how it passes that line on to the one above.
-claim never uses gifts.Gift.settle except [relay.settle]
-claim never uses gifts.Gift.contradict except [relay.settle]
-claim never uses gifts.Gift.dispute except [relay.settle]
-claim never uses relay.settle except [protocol.respond]
+claim never uses gifts.Gift.record_outcome except [relay.record_outcome]
+claim never uses gifts.Gift.contradict except [relay.record_outcome]
+claim never uses gifts.Gift.dispute except [relay.record_outcome]
+claim never uses relay.record_outcome except [protocol.respond]
 claim never uses protocol.respond except [protocol.respond_to_all]
 claim never uses protocol.respond_to_all except [workers.take_turn]
 claim never uses workers.take_turn except [workers.serve, stopping.hand_over]
@@ -75,7 +75,7 @@ claim never uses state.commit except [
   state.save_pause,
 ]
 
-claim never uses state.save_outcome except [protocol.settle]
+claim never uses state.save_outcome except [protocol.report_outcome]
 claim never uses state.save_answer except [pages.respond]
 claim never uses state.save_finding except [staff.respond]
 claim never uses state.save_pause except [staff.respond]
@@ -139,7 +139,7 @@ fn read_access(rates: Rates) -> talk.Access {
   }
 
   // A misspelled name would quietly send gifts by a dearer route. A worker with no plan is fine,
-  // since a processor that's being retired may still have attempts to settle.
+  // since a processor that's being retired may still have attempts to end.
   for plan in rates.plans {
     if not access.workers.has(plan.processor) {
       fail config.exit_error(2, "WORKER_TOKENS has no token for {plan.processor}")

@@ -566,7 +566,7 @@ test "the relay doesn't start with a quota that isn't a whole number from 1" {
   })
 }
 
-test "new rates leave an open attempt's fee alone, and a retired processor can still settle" {
+test "new rates leave an open attempt's fee alone, and a retired processor can still end it" {
   with_everyone(() => {
     reference = give_ten_dollars()
     write_file("rates.json", `{"plans": []}`)

@@ -370,9 +370,9 @@ fn Pair.report(edit self, id: Size, worker: Processor, outcome: Outcome?) {
   @change(if is_conflict { none } else { expected }, (state, tx, rates) => match outcome {
     none => note_pending(edit state, worker, reference_of(id))
     some(known) => {
-      settlement = settle(edit state, tx.now, rates, worker, reference_of(id), known)
-      expect (settlement is :taken_back) == is_taken_back
-      expect (settlement is :taken_back | :too_late) == is_conflict
+      effect = record_outcome(edit state, tx.now, rates, worker, reference_of(id), known)
+      expect (effect is :taken_back) == is_taken_back
+      expect (effect is :taken_back | :too_late) == is_conflict
     }
   })
 }
@@ -635,7 +635,7 @@ test "a page with 10,000 open gifts can't add another until one ends" {
   give(edit state, now, rates, sample.quota, ("web", "g0"), donation, "repeat")
   give(edit state, now, rates, sample.quota, ("kiosk", "g0"), donation, "other page")
 
-  _ = settle(edit state, now, rates, "birch", "ref0", :declined)
+  _ = record_outcome(edit state, now, rates, "birch", "ref0", :declined)
   give(edit state, now, rates, sample.quota, ("web", "extra"), donation, "over")
 
   state.switchboard.disconnect("birch", Session("session"))

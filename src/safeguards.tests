@@ -10,13 +10,20 @@ import ./switchboard { Session }
 const key: GiftKey = ("web", "g1")
 const donation = Donation { amount: 1000, currency: "USD", token: "tok" }
 
-// Returns a State with one gift, which birch has, or has settled in this way.
+// Returns a State with one gift, which birch has, or has given this outcome.
 fn state_with_gift(outcome: Outcome? = none) -> State {
   var state = State {}
   relay.connect(edit state, "birch", Session("b"))
   relay.give(edit state, Moment.epoch(), sample.parsed_rates(), sample.quota, key, donation, "ref")
   if outcome is some(known) {
-    _ = relay.settle(edit state, Moment.epoch(), sample.parsed_rates(), "birch", "ref", known)
+    _ = relay.record_outcome(
+      edit state,
+      Moment.epoch(),
+      sample.parsed_rates(),
+      "birch",
+      "ref",
+      known,
+    )
   }
 
   relay.connect(edit state, "acorn", Session("a"))
@@ -33,7 +40,10 @@ fn broken_rule<E>(before: State, make_edit: fn(edit State, edit Gift) fails E) -
 }
 
 test "a gift can't be removed, started afresh or sent on after it has ended" {
-  expect broken_rule(state_with_gift(), (_, gift) => { _ = gift.settle("birch", :declined) }) == ""
+  expect broken_rule(state_with_gift(), (_, gift) => {
+    _ = gift.record_outcome("birch", :declined)
+  }) == ""
+
   expect broken_rule(state_with_gift(), (state, _) => state.gifts.remove(key)).contains("history")
   expect broken_rule(state_with_gift(), (_, gift) => { gift = Gift(donation, gift.reference) })
     .contains("history")
@@ -47,12 +57,19 @@ test "a gift can't be sent on, or have its donor back, once the donor has left" 
   var deserted = state_with_gift()
   relay.ask(edit deserted, Moment.epoch(), "birch", "ref", 1, "Code?")
   relay.give_up_on_donor(edit deserted, Moment.epoch() + 5m, key)
-  expect broken_rule(deserted, (_, gift) => { _ = gift.settle("birch", :refused) }) == ""
+  expect broken_rule(deserted, (_, gift) => { _ = gift.record_outcome("birch", :refused) }) == ""
 
   // This is the same gift, in a State where its donor never left.
   var attended = state_with_gift()
   if each(false, true) {
-    _ = relay.settle(edit attended, Moment.epoch(), sample.parsed_rates(), "birch", "ref", :refused)
+    _ = relay.record_outcome(
+      edit attended,
+      Moment.epoch(),
+      sample.parsed_rates(),
+      "birch",
+      "ref",
+      :refused,
+    )
   }
 
   expect broken_rule(deserted, (_, gift) => { gift = attended.gift(key) }).contains("has left")
@@ -76,7 +93,14 @@ test "a pause can't stop or restart an unanswered question's five minutes" {
 fn state_with_second_attempt() -> State {
   var state = state_with_gift()
   relay.connect(edit state, "cedar", Session("c"))
-  _ = relay.settle(edit state, Moment.epoch(), sample.parsed_rates(), "birch", "ref", :refused)
+  _ = relay.record_outcome(
+    edit state,
+    Moment.epoch(),
+    sample.parsed_rates(),
+    "birch",
+    "ref",
+    :refused,
+  )
   state
 }
 
@@ -84,7 +108,14 @@ test "a disputed gift can't be sent on, or stop being disputed" {
   undisputed = state_with_second_attempt()
   var disputed = copy undisputed, sent_on = copy undisputed
   expect disputed.gifts.update(key, gift => gift.dispute())
-  _ = relay.settle(edit sent_on, Moment.epoch(), sample.parsed_rates(), "acorn", "ref", :refused)
+  _ = relay.record_outcome(
+    edit sent_on,
+    Moment.epoch(),
+    sample.parsed_rates(),
+    "acorn",
+    "ref",
+    :refused,
+  )
 
   expect broken_rule(undisputed, (_, gift) => gift.dispute()) == ""
   expect broken_rule(disputed, (_, gift) => { gift = undisputed.gift(key) }).contains("disputed")
@@ -97,12 +128,12 @@ test "a disputed gift can't be sent on, or stop being disputed" {
 test "a contradiction can't be forgotten or swapped, or dispute a gift that has ended" {
   (now, rates) = (Moment.epoch(), sample.parsed_rates())
   var ended = state_with_second_attempt()
-  _ = relay.settle(edit ended, now, rates, "acorn", "ref", :declined)
+  _ = relay.record_outcome(edit ended, now, rates, "acorn", "ref", :declined)
   expect broken_rule(ended, (_, gift) => gift.contradict("birch", :approved)) == ""
   expect broken_rule(ended, (_, gift) => gift.dispute()).contains("ending")
 
   var contradicted = copy ended
-  _ = relay.settle(edit contradicted, now, rates, "birch", "ref", :approved)
+  _ = relay.record_outcome(edit contradicted, now, rates, "birch", "ref", :approved)
   expect broken_rule(contradicted, (_, gift) => {
     gift = ended.gift(key)
     if each(false, true) { gift.contradict("birch", :declined) }
@@ -139,7 +170,7 @@ test "no attempt can begin at a processor that's paused before or after the chan
       large = Donation { ..donation, amount: 9000 }
       relay.give(edit state, now, rates, sample.quota, ("web", "g2"), large, "ref2")
     } else {
-      _ = relay.settle(edit state, now, rates, "birch", "ref", :refused)
+      _ = relay.record_outcome(edit state, now, rates, "birch", "ref", :refused)
       gift = state.gift(key)
     }
 
@@ -154,26 +185,34 @@ test "a recall can't be taken back, and ends only with its attempt's outcome" {
   open = state_with_gift()
   var recalled = copy open
   relay.pause(edit recalled, Moment.epoch(), sample.parsed_rates(), "birch")
-  expect broken_rule(recalled, (_, gift) => { _ = gift.settle("birch", :refused) }) == ""
+  expect broken_rule(recalled, (_, gift) => { _ = gift.record_outcome("birch", :refused) }) == ""
   expect broken_rule(recalled, (_, gift) => { gift = open.gift(key) }).contains("recalled")
 }
 
 test "the totals can't miss a finding, or count a gift twice" {
   var disputed = state_with_second_attempt()
-  _ = relay.settle(edit disputed, Moment.epoch(), sample.parsed_rates(), "birch", "ref", :approved)
+  _ = relay.record_outcome(
+    edit disputed,
+    Moment.epoch(),
+    sample.parsed_rates(),
+    "birch",
+    "ref",
+    :approved,
+  )
   finding = Finding { verdict: :charged, by: "tess" }
   expect broken_rule(disputed, (_, gift) => gift.record_finding(0, finding)).contains("totals")
 
   relay.record_finding(edit disputed, Moment.epoch(), "ref", "birch", finding)
   expect broken_rule(disputed, (state, gift) => {
-    _ = gift.settle("acorn", :approved)
+    _ = gift.record_outcome("acorn", :approved)
     state.totals.put(total_key(gift), Total { gifts: 1, volume: 1000, fees: 52, saved: 18 })
   }).contains("totals")
 }
 
 test "the totals can't miss an approved gift, or move without one" {
-  expect broken_rule(state_with_gift(), (_, gift) => { _ = gift.settle("birch", :approved) })
-    .contains("totals")
+  expect broken_rule(state_with_gift(), (_, gift) => {
+    _ = gift.record_outcome("birch", :approved)
+  }).contains("totals")
 
   extra = each(Total { gifts: 1 }, Total { volume: 1 }, Total { fees: 1 }, Total { saved: 1 })
   expect broken_rule(state_with_gift(each(Outcome.all)), (state, gift) => {

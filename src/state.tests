@@ -18,7 +18,7 @@ test "a change can't save an outcome, an answer, a finding or a pause unless tha
   finding = Finding { verdict: :charged, by: "tess" }
   make_change(edit state, edit tx, allowed, (draft, _) => match added {
     :outcome => {
-      _ = relay.settle(edit draft, now, rates, "birch", "ref", :refused)
+      _ = relay.record_outcome(edit draft, now, rates, "birch", "ref", :refused)
     }
     :answer => relay.answer(edit draft, now, key, 1, "1234")
     :pause => relay.pause(edit draft, now, rates, "acorn")
@@ -35,11 +35,11 @@ test "a change can't save a dispute unless it's for an outcome" {
   relay.connect(edit state, "acorn", Session("a"))
   relay.connect(edit state, "birch", Session("b"))
   relay.give(edit state, now, rates, sample.quota, ("web", "g1"), donation, "ref")
-  _ = relay.settle(edit state, now, rates, "birch", "ref", :refused)
+  _ = relay.record_outcome(edit state, now, rates, "birch", "ref", :refused)
 
   allowed = each(Addition.all)
   make_change(edit state, edit tx, allowed, (draft, _) => {
-    _ = relay.settle(edit draft, now, rates, "birch", "ref", :approved)
+    _ = relay.record_outcome(edit draft, now, rates, "birch", "ref", :approved)
   })
 
   expect (tx.broken_rule is none) == (allowed is :outcome)

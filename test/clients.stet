@@ -174,7 +174,7 @@ pub fn ask_all(port: net.Port, gift_count: Int, question: Str) {
   )
 }
 
-pub fn settle_all(port: net.Port, gift_count: Int) {
+pub fn approve_all(port: net.Port, gift_count: Int) {
   var worker = open_worker(port, "acorn")
   work(edit worker, gift_count, reference => "APPROVED {reference}")
   give_all(port, gift_count, id => "PAID {id} acorn {fee}")

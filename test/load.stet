@@ -1,5 +1,5 @@
 // Runs the built relay at its largest: a page opens as many gifts as it may, with the greatest
-// amount and the longest ids, the relay is killed, and the worker comes back to settle them all.
+// amount and the longest ids, the relay is killed, and the worker comes back to approve them all.
 // Then staff settle as many again, and their worker contradicts them.
 import exec
 import net
@@ -8,7 +8,7 @@ import tasks
 import time
 import ./clients {
   ask_all, Client, connections, give_all, longest_message, open_page, open_staff, open_worker,
-  settle_all, start_relay, stop_cleanly, work,
+  approve_all, start_relay, stop_cleanly, work,
 }
 
 const max_open = 10_000
@@ -81,7 +81,7 @@ fn main() {
   _ = exec.stop(first, :kill, 10s)
 
   second = start_relay(port, "large", "1G")
-  settle_all(port, max_open)
+  approve_all(port, max_open)
   stop_cleanly(second)
 
   first_month = this_month()

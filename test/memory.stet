@@ -1,10 +1,10 @@
-// Fills a small relay's memory, and its open gifts still have to grow and be settled.
+// Fills a small relay's memory, and its open gifts still have to grow and be paid.
 import exec
 import net
 import settings
 import tasks
 import ./clients {
-  ask_all, connections, fill_memory, longest_message, open_page, open_worker, settle_all,
+  ask_all, connections, fill_memory, longest_message, open_page, open_worker, approve_all,
   start_relay, stop_cleanly, work,
 }
 
@@ -41,6 +41,6 @@ fn main() {
 
   restarted = start_relay(port, "small", "128M")
   fill_memory(port, "second")
-  settle_all(port, open_when_full)
+  approve_all(port, open_when_full)
   stop_cleanly(restarted)
 }

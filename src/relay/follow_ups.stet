@@ -3,7 +3,7 @@ part of relay
 
 const errands_per_change = 1_000
 
-// Asks again about some of the attempts that have fallen due. Time alone never settles an attempt.
+// Asks again about some of the attempts that have fallen due. Time alone never ends an attempt.
 pub fn follow_up(edit state: State) {
   claim only_reminds(old state, state)
 

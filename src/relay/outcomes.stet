@@ -2,22 +2,22 @@
 part of relay
 
 // A contradiction can't be a failure, since that would save nothing.
-pub type Settlement =
+pub type OutcomeEffect =
   | accepted
   | against_finding  // It's accepted as the worker's first, but staff found otherwise.
   | taken_back       // It contradicts the worker's refusal of a gift that's still open.
   | too_late         // It contradicts the worker's outcome for a gift that has ended.
 
-pub fn settle(
+pub fn record_outcome(
   edit state: State,
   now: Moment,
   rates: Rates,
   processor: Processor,
   reference: Reference,
   outcome: Outcome,
-) -> Settlement {
-  claim before Gift.settle(settled, by, reported) {
-    settled.reference == reference and by == processor and reported == outcome
+) -> OutcomeEffect {
+  claim before Gift.record_outcome(gift, by, reported) {
+    gift.reference == reference and by == processor and reported == outcome
   }
 
   claim if not has_had(old state, processor, reference) {
@@ -39,7 +39,8 @@ pub fn settle(
         and was.reference == reference
         and was.is_contradicted(processor, outcome) {
       succeeds
-        and result == (if was.is_open() { Settlement.taken_back } else { Settlement.too_late })
+        and result
+          == (if was.is_open() { OutcomeEffect.taken_back } else { OutcomeEffect.too_late })
         and keeps_contradiction(was, state.gifts.row(key), processor, outcome)
         and is_stopped_if_open(was, state.gifts.row(key), old state, state)
     }
@@ -157,7 +158,7 @@ fn record_first_outcome(
   claim if succeeds and (old state).is_valid() { state.is_valid() }
 
   var gift = as_of(was, now)
-  if not gift.settle(processor, outcome) { return }
+  if not gift.record_outcome(processor, outcome) { return }
   state.switchboard.finish(processor, was.reference)
   proof has_same_routes(old state, state, was, gift, rates, now)
   if gift.status() is :unrouted { try_next_route(edit state, edit gift, rates, now) }

@@ -1,7 +1,7 @@
 // What staff's `PAUSE` and `RESUME` do.
 part of relay
 
-// Each gift that's open there is recalled, and goes on by `settle` if its worker refuses it.
+// Each gift that's open there is recalled, and goes on only if its worker then refuses it.
 pub fn pause(edit state: State, now: Moment, rates: Rates, processor: Processor) {
   spec is_known = any plan in rates.plans { plan.processor == processor }
   spec was_paused = (old state).pauses.row(processor) is not none

@@ -47,7 +47,7 @@ fn try_respond(rates: Rates, processor: Processor, line: [u8]) -> Rejection? {
 }
 
 fn respond(rates: Rates, processor: Processor, line: [u8]) {
-  claim before relay.settle(_, _, _, by, reference, outcome) {
+  claim before relay.record_outcome(_, _, _, by, reference, outcome) {
     by == processor and line == "{word_for(outcome)} {reference}".bytes
   }
 
@@ -56,9 +56,9 @@ fn respond(rates: Rates, processor: Processor, line: [u8]) {
 
   (command, arguments) = wire.split(line)
   match (command, arguments[..]) {
-    ("APPROVED", [reference]) => settle(rates, processor, reference, :approved)
-    ("DECLINED", [reference]) => settle(rates, processor, reference, :declined)
-    ("REFUSED", [reference]) => settle(rates, processor, reference, :refused)
+    ("APPROVED", [reference]) => report_outcome(rates, processor, reference, :approved)
+    ("DECLINED", [reference]) => report_outcome(rates, processor, reference, :declined)
+    ("REFUSED", [reference]) => report_outcome(rates, processor, reference, :refused)
     ("PENDING", [reference]) =>
       save((state, _) => relay.note_pending(edit state, processor, reference))
     ("ASK", [reference, number, ..]) => {
@@ -71,9 +71,9 @@ fn respond(rates: Rates, processor: Processor, line: [u8]) {
   }
 }
 
-fn settle(rates: Rates, processor: Processor, reference: Str, outcome: Outcome) {
-  settlement = save_outcome((state, tx) => {
-    made = relay.settle(edit state, tx.now, rates, processor, reference, outcome)
+fn report_outcome(rates: Rates, processor: Processor, reference: Str, outcome: Outcome) {
+  effect = save_outcome((state, tx) => {
+    made = relay.record_outcome(edit state, tx.now, rates, processor, reference, outcome)
 
     // This doesn't wait for the commit, so that it's logged even if it can't be saved.
     match made {
@@ -93,7 +93,7 @@ fn settle(rates: Rates, processor: Processor, reference: Str, outcome: Outcome) 
     fail Rejection.down
   }
 
-  if settlement is :taken_back | :too_late { fail Rejection.conflict }
+  if effect is :taken_back | :too_late { fail Rejection.conflict }
 }
 
 // The donor may have been charged twice, or told something false, so a person has to look.
