@@ -485,7 +485,7 @@ pub fn Gift.is_time_up(self, now: Moment) -> Bool {
 
 // Gives up on a donor whose time is up, and returns whether it did. The attempt stays open, since
 // only its worker knows whether it has charged.
-pub fn Gift.give_up_on_silent_donor(edit self, now: Moment) -> Bool {
+pub fn Gift.give_up_on_late_donor(edit self, now: Moment) -> Bool {
   claim @attempts == old @attempts
   claim result == old @is_time_up(now)
   claim if result { @holder() is not none and @has_donor_left } else { self == old self }

@@ -459,7 +459,7 @@ test "a message's size is that of its cleaned text" {
   })
 }
 
-test "a donor's silence cancels the attempt, but only the worker can say how it ended" {
+test "an unanswered question cancels the attempt, but only the worker can say how it ended" {
   with_everyone(() => {
     reference = give_ten_dollars()
     expect say("birch", "ASK {reference} 1 Code?") == "OK"

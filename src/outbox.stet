@@ -2,8 +2,9 @@
 // worker's ten seconds are counted here, and leave out the time that an order waits to be sent.
 import ./fields { Processor }
 import ./gifts { Reference }
-import ./switchboard { Errand, patience, Switchboard }
+import ./switchboard { Errand, Switchboard }
 
+const time_to_reply = 10s
 const orders_per_queue = 200
 const max_late_at_once = 1_000
 
@@ -36,7 +37,7 @@ pub fn Outbox.next_errands(
 }
 
 pub fn Outbox.note_sent(edit self, errands: [(Reference, Errand)]) {
-  due = Clock.monotonic() + patience
+  due = Clock.monotonic() + time_to_reply
   for (reference, errand) in errands {
     if errand.is_charge() { @last_charge = errand.serial } else { @last_other = errand.serial }
     if errand.standing is :awaited(_) {

@@ -32,7 +32,7 @@ spec fn has_had(state: State, processor: Processor, reference: Reference) -> Boo
 // this, or the five minutes would go with the question. It then ends the attempt or gives its
 // worker a new order anyway, so it needn't know whether the donor has only just left.
 fn as_of(take gift: Gift, now: Moment) -> Gift {
-  _ = gift.give_up_on_silent_donor(now)
+  _ = gift.give_up_on_late_donor(now)
   gift
 }
 

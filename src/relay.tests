@@ -463,7 +463,7 @@ fn Pair.give_up_on_donors(edit self) {
     @model.remind(id)
   }
 
-  for key in @state.gifts_with_silent_donors(@model.now()) {
+  for key in @state.gifts_with_late_donors(@model.now()) {
     @change(none, (state, tx, _) => give_up_on_donor(edit state, tx.now, key))
   }
 }

@@ -18,7 +18,7 @@ fn remind_workers() {
 
 fn give_up_on_donors() {
   while tasks.sleep(interval) is :woke {
-    for key in database.state().gifts_with_silent_donors(Clock.now()) {
+    for key in database.state().gifts_with_late_donors(Clock.now()) {
       save((state, tx) => relay.give_up_on_donor(edit state, tx.now, key)) catch _ { break }
     }
   }

@@ -64,11 +64,11 @@ pub State is saved_state.Stored {
     )
     proved require kept_histories
 
-    kept_departures = tx.keeps_rule(
+    kept_abandonments = tx.keeps_rule(
       "a gift goes no further once its donor has left",
       safeguards.stops_when_donor_leaves(before, after, tx.now),
     )
-    proved require kept_departures
+    proved require kept_abandonments
 
     kept_deadlines = tx.keeps_rule(
       "an unanswered question's five minutes run for as long as its attempt is open",
@@ -268,7 +268,7 @@ pub fn State.gifts_open_at(self, processor: Processor) -> List<GiftKey> {
   @gifts.all_by(it => it.holder).under((processor, true)).keys()
 }
 
-pub fn State.gifts_with_silent_donors(self, now: Moment) -> List<GiftKey> {
+pub fn State.gifts_with_late_donors(self, now: Moment) -> List<GiftKey> {
   @gifts.all_by(it => it.answer_deadline).through(now).keys()
 }
 

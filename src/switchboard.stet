@@ -9,8 +9,8 @@ pub type Session = distinct Text
 
 pub type Order = charge(Donation) | check | answer(number: Int, text: Message) | cancel
 
-// How long a worker has to reply to an order, and how long after a reply it's asked again.
-pub const patience = 10s
+// How long after a reply a worker is asked again, and how often while it's silent.
+const reminder_interval = 10s
 
 pub type Standing =
   | awaited(since: Int)  // The worker owes a reply, from the order with this serial on.
@@ -195,14 +195,14 @@ pub fn Switchboard.order(
     else => Standing.awaited(link.last_serial)
   }
 
-  due = Clock.monotonic() + patience
+  due = Clock.monotonic() + reminder_interval
   @errands.put((processor, reference), Errand { order, serial: link.last_serial, standing, due })
   @links.put(processor, link)
 }
 
 // The order is kept, since the reply may be to an earlier one, and this one may not be sent yet.
 pub fn Switchboard.note_reply(edit self, processor: Processor, reference: Reference) {
-  due = Clock.monotonic() + patience
+  due = Clock.monotonic() + reminder_interval
   _ = @errands.update((processor, reference), errand => {
     errand.standing = :heard
     errand.due = due

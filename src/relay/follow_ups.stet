@@ -40,7 +40,7 @@ pub fn note_silence(
 
 pub fn give_up_on_donor(edit state: State, now: Moment, key: GiftKey) {
   var gift = state.gift(key)
-  if not gift.give_up_on_silent_donor(now) { return }
+  if not gift.give_up_on_late_donor(now) { return }
 
   tell_holder(edit state, gift)
   state.gifts.put(key, gift)
