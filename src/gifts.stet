@@ -297,10 +297,9 @@ pub fn Gift.record_outcome(edit self, processor: Processor, outcome: Outcome) ->
   index = @attempt_index(processor) else fail Rejection.missing
   if @attempts[index].outcome is not none { return false }
 
+  @drop_question()
   @attempts[index].is_in_conflict = @is_finding_contradicted(processor, outcome)
   @attempts[index].outcome = outcome
-  @question = none
-  @withdrawn_asked_at = none
   @is_recalled = false
   true
 }
@@ -355,8 +354,7 @@ pub fn Gift.dispute(edit self) {
   proved require @attempts.size > 1
   claim @is_disputed
 
-  @question = none
-  @withdrawn_asked_at = none
+  @drop_question()
   @is_disputed = true
 }
 
@@ -394,9 +392,8 @@ pub fn Gift.record_finding(edit self, index: Size, finding: Finding) {
   }
 
   if @attempts[index].is_open() {
+    @drop_question()
     @ended_by = finding.verdict
-    @question = none
-    @withdrawn_asked_at = none
   }
 
   @attempts[index].finding = finding
@@ -462,6 +459,13 @@ pub fn Gift.answer(edit self, page_number: Int, text: Message) -> Bool {
   true
 }
 
+// A question is kept as `question`, or once a pause has withdrawn it unanswered, as
+// `withdrawn_asked_at`. This drops it in either form, and so stops its five minutes.
+fn Gift.drop_question(edit self) {
+  @question = none
+  @withdrawn_asked_at = none
+}
+
 pub fn Gift.unanswered_since(self) -> Moment? {
   question = @question else return @withdrawn_asked_at
   if question.answer is none { question.asked_at } else { none }
@@ -491,8 +495,7 @@ pub fn Gift.give_up_on_late_donor(edit self, now: Moment) -> Bool {
   claim if result { @holder() is not none and @has_donor_left } else { self == old self }
 
   if not @is_time_up(now) { return false }
-  @question = none
-  @withdrawn_asked_at = none
+  @drop_question()
   @has_donor_left = true
   true
 }
