@@ -3,6 +3,7 @@ import codec
 import server/listener
 import server/saved_state
 import ./gifts { Donation, GiftKey, Status }
+import ./memory
 import ./rates { Rates }
 import ./rejection { Rejection }
 import ./relay { Quota }
@@ -77,7 +78,8 @@ fn respond(
         token: wire.word(token),
       }
 
-      if not database.state().gifts.has(key) and not database.state().has_memory_for_new_gift() {
+      if not database.state().gifts.has(key)
+          and not memory.has_room_for_new_gift(database.state()) {
         // A page that's beyond its quota is told that, and doesn't fill the log.
         if database.state().gifts_made(page, Clock.now()) >= quota { fail Rejection.busy }
 
