@@ -7,7 +7,7 @@ import ./memory
 import ./rates { Rates }
 import ./rejection { Rejection }
 import ./relay { Quota }
-import ./state { database, save, save_answer, save_gift, State }
+import ./state { database, flush_changes, save_answer, save_gift, State }
 import ./wire
 
 // How long a request waits for news of its gift, before it's told that the gift is pending.
@@ -108,10 +108,8 @@ fn respond(
     ("WAIT", [id]) => {
       key: GiftKey = (page, wire.word(id))
 
-      // The gift may be on its way to the disk, and even an empty change waits for earlier ones.
-      if not database.state().gifts.has(key) {
-        save((_, _) => {})
-      }
+      // The gift may be on its way to the disk.
+      if not database.state().gifts.has(key) { flush_changes() }
 
       await_news(edit connection, key)
     }

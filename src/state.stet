@@ -54,6 +54,11 @@ pub type State {
 
 pub State is store.Tables
 
+// `database.state()` is the State after the last change that reached the disk. That will do for the
+// gifts, the books and the pauses, and for a worker's connection, which knows if its own worker has
+// left. But it shows a worker that has left as connected until another change has been saved, which
+// a disk fault can put off. So ask `current_state()` for anything that goes by who is connected,
+// such as a doubt. The State that a change is given is always current.
 pub const database = saved_state.Database<State>.new()
 
 // Returns the State that's on disk, without the workers that have left since.

@@ -12,7 +12,7 @@ import ./fields { Processor }
 import ./rates { Rates }
 import ./rejection { Rejection }
 import ./relay
-import ./state { catch_up, save }
+import ./state { save, save_departures }
 import ./switchboard { Session }
 import ./workers/protocol
 import ./workers/reading
@@ -26,7 +26,7 @@ pub fn serve(edit connection: listener.Connection, rates: Rates, processor: Proc
   claim before stopping.hand_over(_, shift, _) { shift.processor == processor }
 
   // Otherwise each sign-in that fails during a disk fault would leave a departure to keep.
-  catch_up()
+  save_departures()
 
   session = Session(codec.hex(Random.bytes(16)))
   var shift = Shift(processor, session)

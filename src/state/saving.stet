@@ -66,9 +66,13 @@ fn make_change<R: Owned>(
   made
 }
 
-// Brings the State up to date with the workers that have left, if there are any.
-pub fn catch_up() {
-  if not Departures.all().is_empty() {
-    save((_, _) => {})
-  }
+// Makes an empty change. When it returns, `database.state()` has every change that began before it,
+// and shows the workers that had left and any stop.
+pub fn flush_changes() {
+  save((_, _) => {})
+}
+
+// Lets `Departures` forget the workers that have left, if there are any.
+pub fn save_departures() {
+  if not Departures.all().is_empty() { flush_changes() }
 }

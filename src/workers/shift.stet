@@ -6,7 +6,7 @@ import ../departures { Departures }
 import ../fields { Processor }
 import ../gifts { Reference }
 import ../outbox { Delivery, Outbox }
-import ../state { catch_up, database }
+import ../state { database, save_departures }
 import ../switchboard { Errand, Session }
 
 // However the connection ends, even in a panic, its worker gets no more gifts.
@@ -26,7 +26,7 @@ pub fn Shift.new(processor: Processor, session: Session) -> Shift {
 
 fn end_shift(processor: Processor, session: Session) {
   Departures.add(processor, session)
-  catch_up() catch _ {}  // That's logged, and the next change tries again.
+  save_departures() catch _ {}  // That's logged, and the next change tries again.
 }
 
 // ## Orders

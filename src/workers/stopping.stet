@@ -2,7 +2,7 @@
 import tasks
 import server/listener
 import ../rates { Rates }
-import ../state { database, save }
+import ../state { database, flush_changes }
 import ../workers
 import ./sending
 import ./shift { Shift }
@@ -19,8 +19,8 @@ const poll_interval = 5ms
 pub fn hand_over(edit connection: listener.Connection, edit shift: Shift, rates: Rates) {
   claim before workers.take_turn(_, turn, _) { turn.processor == old shift.processor }
 
-  // This waits for the changes before it, and no attempt begins after it.
-  save((_, _) => {}) catch _ {}
+  // This records the stop, so no attempt begins after it.
+  flush_changes() catch _ {}
 
   while sending.send_orders(edit connection, edit shift) {}
   end = Clock.monotonic() + time_for_last_replies
