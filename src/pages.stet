@@ -78,25 +78,7 @@ fn respond(
         token: wire.word(token),
       }
 
-      if not database.state().gifts.has(key)
-          and not memory.has_room_for_new_gift(database.state()) {
-        // A page that's beyond its quota is told that, and doesn't fill the log.
-        if database.state().gifts_made(page, Clock.now()) >= quota { fail Rejection.busy }
-
-        Log.line("can't take a new gift: the memory that's left is kept for open ones")
-        fail Rejection.down
-      }
-
-      // This isn't `tx.new_id()`, by which a worker could count the gifts that went to others.
-      reference = codec.hex(Random.bytes(16))
-      save_gift((state, tx) => {
-        is_new = not state.gifts.has(key)
-        relay.give(edit state, tx.now, rates, quota, key, donation, reference)
-        if is_new and state.gifts_made(page, tx.now) == quota {
-          log_full_quota(edit tx, page, quota)
-        }
-      })
-
+      give(rates, quota, key, donation)
       await_news(edit connection, key)
     }
     ("ANSWER", [id, number, ..]) => {
@@ -119,7 +101,31 @@ fn respond(
   }
 }
 
-fn log_full_quota(edit tx: saved_state.Tx, page: Str, quota: Quota) {
+fn give(rates: Rates, quota: Quota, key: GiftKey, donation: Donation) {
+  check_memory(quota, key)
+
+  // This isn't `tx.new_id()`, by which a worker could count the gifts that went to others.
+  reference = codec.hex(Random.bytes(16))
+  save_gift((state, tx) => {
+    is_new = not state.gifts.has(key)
+    relay.give(edit state, tx.now, rates, quota, key, donation, reference)
+    if is_new { log_if_quota_reached(state, edit tx, key.0, quota) }
+  })
+}
+
+// Rejects a new gift if memory is short.
+fn check_memory(quota: Quota, key: GiftKey) {
+  if database.state().gifts.has(key) or memory.has_room_for_new_gift(database.state()) { return }
+
+  // A page that's beyond its quota is still told that, and doesn't fill the log.
+  if database.state().gifts_made(key.0, Clock.now()) >= quota { fail Rejection.busy }
+
+  Log.line("can't take a new gift: the memory that's left is kept for open ones")
+  fail Rejection.down
+}
+
+fn log_if_quota_reached(state: State, edit tx: saved_state.Tx, page: Str, quota: Quota) {
+  if state.gifts_made(page, tx.now) != quota { return }
   tx.log_after_commit("page {page} has reached its quota of {quota} new gifts for today")
 }
 
