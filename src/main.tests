@@ -56,6 +56,23 @@ test "a malformed gift is rejected, and an unknown command closes the connection
   })
 }
 
+test "a client's own command with the wrong arguments is bad, and any other is unknown" {
+  with_workers(["birch"], () => {
+    clients: List<(Text, List<Text>)> = [
+      ("page", ["GIVE", "ANSWER", "WAIT"]),
+      ("birch", ["APPROVED", "DECLINED", "REFUSED", "PENDING", "ASK"]),
+      (
+        "tess",
+        ["GIFT", "FIND", "DOUBTS", "SETTLE", "STATEMENT", "REPORT", "PAUSE", "RESUME", "PAUSED"],
+      ),
+    ]
+    (client, own) = each(clients)
+    command = each(clients.flat_map(((_, commands)) => commands) + ["PING", "ping", "approved"])
+    reply = say(client, "{command} ö ö ö ö ö ö")
+    expect reply == if own.has(command) or command == "PING" { "ERR bad" } else { "ERR unknown" }
+  })
+}
+
 // ## Gifts
 
 test "an id names one gift of one page, even after a power failure" {
