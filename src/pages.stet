@@ -69,8 +69,9 @@ fn respond(
   }
 
   (command, arguments) = wire.split(line)
-  match (command, arguments[..]) {
-    ("GIVE", [id, amount, currency, token]) => {
+  match command {
+    "GIVE" => {
+      [id, amount, currency, token] = arguments[..] else fail Rejection.bad
       key: GiftKey = (page, wire.word(id))
       donation = Donation {
         amount: wire.amount(amount),
@@ -81,22 +82,25 @@ fn respond(
       give(rates, quota, key, donation)
       await_news(edit connection, key)
     }
-    ("ANSWER", [id, number, ..]) => {
+    "ANSWER" => {
+      [id, number, ..] = arguments[..] else fail Rejection.bad
       key: GiftKey = (page, wire.word(id))
       (answered, text) = (wire.number(number), wire.message(arguments[2..]))
       save_answer((state, tx) => relay.answer(edit state, tx.now, key, answered, text))
       await_news(edit connection, key)
     }
-    ("WAIT", [id]) => {
-      key: GiftKey = (page, wire.word(id))
+    "WAIT" => {
+      key: GiftKey = (page, wire.word(wire.only(arguments)))
 
       // The gift may be on its way to the disk.
       if not database.state().gifts.has(key) { flush_changes() }
 
       await_news(edit connection, key)
     }
-    ("PING", []) => "OK"
-    ("GIVE" | "ANSWER" | "WAIT" | "PING", _) => fail Rejection.bad
+    "PING" => {
+      wire.check_empty(arguments)
+      "OK"
+    }
     else => fail Rejection.unknown
   }
 }

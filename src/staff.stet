@@ -46,19 +46,22 @@ fn respond(rates: Rates, name: Str, line: [u8]) -> Text {
   claim before relay.resume(_, _, processor) { line == "RESUME {processor}".bytes }
 
   (command, arguments) = wire.split(line)
-  match (command, arguments[..]) {
-    ("GIFT", [reference]) => {
+  match command {
+    "GIFT" => {
+      reference = wire.word(wire.only(arguments))
       state = current_state()
-      (key, gift) = state.gift_with_reference(wire.word(reference))
+      (key, gift) = state.gift_with_reference(reference)
       describe(key, gift, state.switchboard)
     }
-    ("FIND", [id, ..]) => {
+    "FIND" => {
+      [id, ..] = arguments[..] else fail Rejection.bad
       key: GiftKey = (wire.name(arguments[1..]), wire.word(id))
       state = current_state()
       describe(key, state.gift(key), state.switchboard)
     }
-    ("DOUBTS", _) => list_doubts(current_state(), wire.cursor(arguments))
-    ("SETTLE", [gift, worker, verdict]) => {
+    "DOUBTS" => list_doubts(current_state(), wire.cursor(arguments))
+    "SETTLE" => {
+      [gift, worker, verdict] = arguments[..] else fail Rejection.bad
       (reference, processor) = (wire.word(gift), wire.word(worker))
       finding = Finding { verdict: wire.verdict(verdict), by: name }
       save_finding(
@@ -66,25 +69,30 @@ fn respond(rates: Rates, name: Str, line: [u8]) -> Text {
       )
       "OK"
     }
-    ("STATEMENT", [month, processor, currency, ..]) => {
+    "STATEMENT" => {
+      [month, processor, currency, ..] = arguments[..] else fail Rejection.bad
       key: TotalKey = (wire.month(month).first_day(), wire.currency(currency), wire.word(processor))
       statement(database.state(), key, wire.cursor(arguments[3..]))
     }
-    ("REPORT", [month]) => report(database.state(), wire.month(month))
-    ("PAUSE", [worker]) => {
-      processor = wire.word(worker)
+    "REPORT" => report(database.state(), wire.month(wire.only(arguments)))
+    "PAUSE" => {
+      processor = wire.word(wire.only(arguments))
       save_pause((state, tx) => relay.pause(edit state, tx.now, rates, processor))
       "OK"
     }
-    ("RESUME", [worker]) => {
-      processor = wire.word(worker)
+    "RESUME" => {
+      processor = wire.word(wire.only(arguments))
       save_pause((state, _) => relay.resume(edit state, rates, processor))
       "OK"
     }
-    ("PAUSED", []) => listing(database.state().pauses.all().keys().map(processor => copy processor))
-    ("PING", []) => "OK"
-    ("GIFT" | "FIND" | "SETTLE" | "STATEMENT" | "REPORT" | "PING", _) => fail Rejection.bad
-    ("PAUSE" | "RESUME" | "PAUSED", _) => fail Rejection.bad
+    "PAUSED" => {
+      wire.check_empty(arguments)
+      listing(database.state().pauses.all().keys().map(processor => copy processor))
+    }
+    "PING" => {
+      wire.check_empty(arguments)
+      "OK"
+    }
     else => fail Rejection.unknown
   }
 }

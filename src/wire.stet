@@ -12,6 +12,16 @@ pub fn split(line: [u8]) -> (Str, List<Str>) {
   (command, if rest is some(arguments) { arguments.split(' ').list() } else { [] })
 }
 
+// Returns the argument of a command that takes just one.
+pub fn only(arguments: [Str]) -> Str {
+  [argument] = arguments else fail Rejection.bad
+  argument
+}
+
+pub fn check_empty(arguments: [Str]) {
+  if not arguments.is_empty() { fail Rejection.bad }
+}
+
 pub fn word(text: Str) -> Word { Word.of(text) else fail Rejection.bad }
 
 // A page's name is the rest of its line.

@@ -10,7 +10,17 @@ import ../state { database, save, save_outcome }
 import ../switchboard { Order }
 import ../wire
 
-const commands: [Str] = ["APPROVED", "DECLINED", "REFUSED", "PENDING", "ASK", "PING"]
+type Command = outcome(Outcome) | pending | ask | ping
+
+table command_named(word: Str) -> Command? {
+  "APPROVED" => :outcome(:approved)
+  "DECLINED" => :outcome(:declined)
+  "REFUSED"  => :outcome(:refused)
+  "PENDING"  => :pending
+  "ASK"      => :ask
+  "PING"     => :ping
+  else       => none
+}
 
 pub fn order_line(reference: Reference, order: Order) -> Text {
   match order {
@@ -24,8 +34,8 @@ pub fn order_line(reference: Reference, order: Order) -> Text {
 
 // Returns the reference that a line is about, which may be empty, or none for an unknown command.
 pub fn subject(line: [u8]) -> Reference? {
-  (command, arguments) = wire.split(line) catch _ { return none }
-  if commands.has(command) { arguments.first() else "" } else { none }
+  (word, arguments) = wire.split(line) catch _ { return none }
+  if command_named(word) is not none { arguments.first() else "" } else { none }
 }
 
 // Returns each line's rejection, if any. One gift's lines go in turn, and different gifts' go side
@@ -54,20 +64,20 @@ fn respond(rates: Rates, processor: Processor, line: [u8]) {
   claim before relay.ask(_, _, by, _, _, _) { by == processor }
   claim before relay.note_pending(_, by, _) { by == processor }
 
-  (command, arguments) = wire.split(line)
-  match (command, arguments[..]) {
-    ("APPROVED", [reference]) => report_outcome(rates, processor, reference, :approved)
-    ("DECLINED", [reference]) => report_outcome(rates, processor, reference, :declined)
-    ("REFUSED", [reference]) => report_outcome(rates, processor, reference, :refused)
-    ("PENDING", [reference]) =>
+  (word, arguments) = wire.split(line)
+  command = command_named(word) else fail Rejection.unknown
+  match command {
+    :outcome(outcome) => report_outcome(rates, processor, wire.only(arguments), outcome)
+    :pending => {
+      reference = wire.only(arguments)
       save((state, _) => relay.note_pending(edit state, processor, reference))
-    ("ASK", [reference, number, ..]) => {
+    }
+    :ask => {
+      [reference, number, ..] = arguments[..] else fail Rejection.bad
       (asked, text) = (wire.number(number), wire.message(arguments[2..]))
       save((state, tx) => relay.ask(edit state, tx.now, processor, reference, asked, text))
     }
-    ("PING", []) => {}
-    _ if commands.has(command) => fail Rejection.bad
-    else => fail Rejection.unknown
+    :ping => wire.check_empty(arguments)
   }
 }
 
