@@ -88,6 +88,7 @@ fn record_contradiction(
   outcome: Outcome,
 ) {
   proved require state.gifts.row(key) == was and was.is_contradicted(processor, outcome)
+  claim safeguards.totals_add_up(old state, state)
 
   var gift = as_of(was, now)
   if gift.is_open() and not gift.is_disputed {
