@@ -16,15 +16,16 @@
 9. **No contradiction is lost.** Each is saved before its worker's reply, even for an ended gift, and leaves its attempt in conflict until the next finding. One that can't be saved is logged, gets `ERR down`, and has to be repeated.
 10. **No attempt begins at a processor while it's paused.** Only staff can pause or resume one, and once they get `OK`, that lasts through a crash.
 11. **Pages can't keep staff from signing in.** However many connections pages hold, there's room for five of staff's at once, and neither can shut workers out.
-12. **Stopping the relay never ends a gift,** and is never why one takes a dearer route, within [README.md](README.md)'s limit on a stall during a stop.
+12. **Stopping the relay never ends a gift,** and is never why one takes a dearer route, within the [limit in README.md](README.md#limits) on a stall during a stop.
 
 ## Other rules
+These are the rules that SPEC.md, README.md and its PROTOCOL.md don't give.
+
 ### Routes and the books
 - Months are calendar months in UTC. An attempt belongs to the month in which it began, however late its outcome or finding comes.
 - Currencies are never converted, so each plan has its own volume.
 - A gift that crosses a tier doesn't get the discount. All of it is priced as its attempt begins, at the tier that earlier gifts have reached.
 - Of routes that cost the same, the first in the rates file wins.
-- A gift with no eligible route ends at once as `UNROUTED`, and doesn't wait for a worker, even just after a restart.
 - A refusal sends a gift on even if it comes days late. A gift that a pause recalled never goes back to that processor, so it may end as `UNROUTED` even after `RESUME`.
 - The tiers and the workers are the whole charity's. So from its own fees and routes, a page can notice that others' gifts have reached a tier, or that a worker is silent. The report's sums give away the amount of a route's only gift.
 
@@ -33,6 +34,7 @@
 - A new quota applies to the day's count so far, which leaves out gifts that were saved before there were quotas. The log's line comes with the gift that reaches the quota, so there's none for a page that a lower quota finds beyond it.
 - A page that's beyond its quota gets `ERR busy` even when memory or the disk is full, or the relay is stopping.
 - A donor's five minutes go by the date, so they also run while the relay is down. Once they're over, the gift may still turn out to be paid, declined or disputed.
+- Direction marks count toward a line's 4,096 bytes, and Unicode's line and paragraph separators count as control characters.
 - A dispute or a pause also withdraws a question that has been answered. The worker gets `CANCEL` in place of the answer, and repeating the answer gets `ERR stale`.
 - No five minutes run for a question that was answered before a pause, that an older build withdrew, or that's asked after the pause.
 
@@ -52,8 +54,5 @@
 - A processor stays paused if its plans leave the rates file, and can still be resumed.
 - A statement for a processor or a currency that the relay doesn't know is empty. Each part of a long statement or list of doubts is read at its own moment, so parts read while gifts are ending or being found may not add up to a report.
 
-### Settings and limits
-- The relay exits with 2 if `--daily-gifts` isn't a whole number from 1, if a plan's processor has no token, if one token has two roles, or if a token could never sign in: it has a space, it doesn't fit in a line, or it's a worker's and its name isn't ASCII with no spaces.
-- A gift is 1 to 100,000,000,000 cents, and a percentage has up to four decimal places. An id or a payment token is up to 256 ASCII characters with no spaces. A line of over 4,096 bytes closes the connection, even if it would be shorter without its direction marks. Unicode's line and paragraph separators count as control characters.
-- A page may have 10,000 open gifts, and gets `ERR busy` for more.
-- Gifts are kept in memory and on disk, along with their payment tokens, so that a repeated id never charges again. New gifts get `ERR down` once 70% of memory is taken, counting 32 KB more for each open gift, so that those can still end. So 10,000 open gifts need a limit of at least 512 MB.
+### Settings
+- The relay exits with 2, and says why, if `--daily-gifts` isn't a whole number from 1, if a plan's processor has no token, if one token has two roles, or if a token could never sign in: it has a space, it doesn't fit in a line, or it's a worker's and its name isn't ASCII with no spaces.
