@@ -1,5 +1,5 @@
-// Workers leave while the disk is full, failing or slow. Routes, savings and doubts have
-// to go by those that are really there.
+// Workers leave while the disk is full, failing or slow. Routes, savings and doubts have to go by
+// those that are really there.
 import random
 import server/scenarios { close, DiskFault, set_disk_fault, wait }
 import ./scene {
